@@ -1,0 +1,174 @@
+// Reads a transcript. README.md describes the notation.
+import scan { Scanner }
+import unicode
+import ./transcript { Guess, Item, Reading, Time, Transcript, is_punctuation }
+
+pub table Problem   | message: Str {
+  stray_mark        | "this character is a mark of the notation, and can't stand here"
+  control_character | "control characters aren't allowed"
+  unclosed          | "this bracket isn't closed on its line"
+  unknown_mark      | "expected a time, [unclear] or [sound: description]"
+  bad_time          | "expected a time such as [01:05], [01:05.25] or [1:01:05]"
+  time_goes_back    | "this time is earlier than the one before it"
+  misplaced_speaker | "a colon ends a speaker's name: one word, first on its line or after a time"
+}
+
+pub data Mistake { line: Int, column: Int, problem: Problem }
+
+// What a line's reader fails with. `offset` counts bytes from the start of the line.
+type Fault { offset: Size, problem: Problem }
+
+const digits = ascii_set("0123456789")
+
+// What carries over from one line to the next.
+type Reader {
+  items: Transcript = [],
+  speaker: List<Guess> = [Guess(:unclear)],
+  latest_time: Time? = none,
+}
+
+pub fn read(text: Str) -> Transcript {
+  var reader = Reader {}
+  for index, line in text.lines() {
+    if is_comment(line) { continue }
+    reader.read_line(line) catch fault {
+      column = scan.position(line, fault.offset).column
+      fail Mistake { line: index + 1, column, problem: fault.problem }
+    }
+  }
+
+  take reader.items
+}
+
+// A line such as "#2 engine" is refused later, so that speech is never skipped without a word.
+fn is_comment(line: Str) -> Bool {
+  rest = unicode.trim(line).strip_prefix("#") else return false
+  not starts_with_digit(rest)
+}
+
+fn starts_with_digit(text: Str) -> Bool { text.get(0) is some(first) and first.is_digit() }
+
+fn Reader.read_line(edit self, line: Str) {
+  var s = scan.new(line), may_name_speaker = true
+  while skip_spaces(edit s) {
+    start = s.offset()
+    if is_at_time(s) {
+      @add_time(read_time(edit s), start)
+      may_name_speaker = true
+      continue
+    }
+
+    items = read_plain(edit s, @speaker)
+    if s.eat(":") {
+      misplaced = Fault { offset: s.offset() - 1, problem: :misplaced_speaker }
+      [:speech(_, names)] = items else fail misplaced
+      if not may_name_speaker { fail misplaced }
+      @speaker = names
+      may_name_speaker = false
+    } else {
+      if items.any(item => item is :speech(_, _)) { may_name_speaker = false }
+      @items.append(items)
+    }
+  }
+}
+
+// Two lines may begin at the same time. Only the first mark is kept, so times always increase.
+fn Reader.add_time(edit self, time: Time, offset: Size) {
+  if @latest_time is some(latest) {
+    if time < latest { fail Fault { offset, problem: :time_goes_back } }
+    if time == latest { return }
+  }
+
+  @latest_time = time
+  @items.push(:time(time))
+}
+
+// Returns whether anything is left on the line.
+fn skip_spaces(edit s: Scanner) -> Bool {
+  _ = s.eat_chars_while(c => c.is_space())
+  not s.is_at_end()
+}
+
+fn is_at_time(s: Scanner) -> Bool {
+  s.rest.strip_prefix("[") is some(inside) and starts_with_digit(inside.trim_start())
+}
+
+fn read_time(edit s: Scanner) -> Time {
+  offset = s.offset()
+  parse_time(read_brackets(edit s)) else fail Fault { offset, problem: :bad_time }
+}
+
+fn parse_time(text: Str) -> Time? {
+  (clock, fraction) = text.cut('.')
+  fields = clock.split(':').list()
+  if fields.size is not 2..=3 { return none }
+
+  var seconds = try fields[0].parse_digits(10)
+  for field in fields[1..] {
+    value = try field.parse_digits(10)
+    if field.size != 2 or value >= 60 { return none }
+    seconds = try (try seconds.checked_mul(60)).checked_add(value)
+  }
+
+  decimals = fraction else "0"
+  if decimals.size is not 1..=3 { return none }
+  milliseconds = try decimals.pad_end(3, '0').parse_digits(10)
+  Time.of(try (try seconds.checked_mul(1000)).checked_add(milliseconds))
+}
+
+// Returns what's between square brackets, with single spaces between its words.
+fn read_brackets(edit s: Scanner) -> Text {
+  start = s.offset()
+  _ = s.eat("[")
+  inside = s.eat_chars_while(c => c is not '[' | ']' and not is_control(c))
+  if s.peek() is some(c) and is_control(c) {
+    fail Fault { offset: s.offset(), problem: :control_character }
+  }
+
+  if not s.eat("]") { fail Fault { offset: start, problem: :unclosed } }
+  unicode.words(inside).join(" ")
+}
+
+// Reads a word, [unclear] or a sound. Punctuation that stands alone gives no item.
+fn read_plain(edit s: Scanner, speaker: [Guess]) -> List<Item> {
+  offset = s.offset()
+  if s.rest.starts_with("[") {
+    reading = parse_mark(read_brackets(edit s)) else fail Fault { offset, problem: :unknown_mark }
+    guesses: List<Guess> = [Guess(reading)]
+    return [if reading is :sound(_) { :sound(guesses) } else { :speech(speaker, guesses) }]
+  }
+
+  word = read_word(edit s)
+  if word.is_empty() {
+    is_hidden = s.peek() is some(c) and is_control(c)
+    fail Fault { offset, problem: if is_hidden { :control_character } else { :stray_mark } }
+  }
+
+  if word.chars.all(is_punctuation) { [] } else { [:speech(speaker, [Guess(:word(word))])] }
+}
+
+fn parse_mark(inside: Str) -> Reading? {
+  if inside.equals_no_case_ascii("unclear") { return :unclear }
+  (name, rest) = inside.cut(':')
+  description = (try rest).trim()
+  if not name.trim().equals_no_case_ascii("sound") or description.is_empty() { return none }
+  :sound(description)
+}
+
+// A colon belongs to a word only inside a number, as in 10:30.
+fn read_word(edit s: Scanner) -> Text {
+  start = s.offset()
+  while not s.eat_while(digits).is_empty() and s.rest.strip_prefix(":") is some(after) {
+    if not starts_with_digit(after) { break }
+    _ = s.eat(":")
+  }
+
+  _ = s.eat_chars_while(c => not (c.is_space() or is_mark(c) or is_control(c)))
+  s.text_since(start)
+}
+
+fn is_mark(c: Char) -> Bool {
+  c is '[' | ']' | '(' | ')' | '{' | '}' | '|' | '~' | ':' | '#'
+}
+
+fn is_control(c: Char) -> Bool { c.is_unsafe_to_print() and not c.is_space() }

@@ -1,0 +1,62 @@
+// What one listener wrote, apart from how it's written down.
+import unicode
+
+// A position in the recording, in milliseconds.
+pub type Time = Int where it >= 0
+
+// The weight of one percent of confidence. Every number up to 16 divides it, so that equal shares
+// among alternatives add up exactly, and a tie isn't lost to rounding.
+pub const percent = 720_720
+pub const certain = 100 * percent
+
+pub type Weight = Int where 0 <= it <= certain
+
+// What could be heard at one place. A speaker's name is a `word` too.
+pub type Reading = word(Text) | sound(Text) | unclear | nothing
+
+// Guesses with the same key are the same reading, however they're spelled.
+pub data Guess { reading: Reading, key: Reading, weight: Weight }
+
+// Speech is one word or one unclear stretch. There are several guesses if the listener gave
+// alternatives.
+pub type Item =
+  | time(Time)
+  | speech(speaker: List<Guess>, guesses: List<Guess>)
+  | sound(guesses: List<Guess>)
+
+pub type Transcript = List<Item>
+
+pub fn Guess.new(take reading: Reading, weight: Weight = certain) -> Guess {
+  key: Reading = match reading {
+    :word(text) => :word(word_key(text))
+    :sound(text) => :sound(unicode.words(text).map(word => word_key(word)).join(" "))
+    :unclear | :nothing => reading
+  }
+
+  Guess { reading, key, weight }
+}
+
+pub fn is_punctuation(c: Char) -> Bool {
+  is_quote(c) or c is '.' | ',' | ';' | '!' | '?' | '…' | '-' | '–' | '—'
+}
+
+fn is_quote(c: Char) -> Bool {
+  c is '"' | '\'' | '“' | '”' | '‘' | '’' | '«' | '»' | '¿' | '¡'
+}
+
+// A point or a dash at the start stays if a digit follows it, since .5 and -5 aren't 5.
+fn word_key(word: Str) -> Text {
+  (body, _) = unicode.split_suffix_where(word, is_punctuation)
+  (_, unquoted) = unicode.split_prefix_where(body, is_quote)
+  (lead, bare) = unicode.split_prefix_where(unquoted, is_punctuation)
+  is_number = bare.get(0) is some(first) and first.is_digit()
+  keeps_lead = is_number and not lead.contains("..")
+  unicode.name_key(if keeps_lead { unquoted } else { bare }).replace("’", "'")
+}
+
+pub fn Item.guesses(self) -> [Guess] {
+  match self {
+    :time(_) => []
+    :speech(_, guesses) | :sound(guesses) => guesses
+  }
+}
