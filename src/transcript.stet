@@ -60,3 +60,14 @@ pub fn Item.guesses(self) -> [Guess] {
     :speech(_, guesses) | :sound(guesses) => guesses
   }
 }
+
+// Returns whether the place just before `items[at]` touches unclear speech. One such mark can stand
+// for any number of words. It reaches past a sound, which may be what hid them, but not past a
+// time.
+pub fn is_unclear_at(items: [Item], at: Size) -> Bool {
+  before = items[..at].last_where(item => item is not :sound(_))
+  after = items[at..].first_where(item => item is not :sound(_))
+  (before is some(a) and a.is_unclear()) or (after is some(b) and b.is_unclear())
+}
+
+fn Item.is_unclear(self) -> Bool { @guesses().any(guess => guess.key is :unclear) }

@@ -1,0 +1,88 @@
+// Scores how likely two listeners' items are to be the same moment of the recording.
+import ./transcript { Item, Reading, Time }
+
+// Any pair scores more than an item left alone, so a misheard word lands opposite the right one.
+// An exact match outweighs several such pairs, and a likeness never reaches an exact match.
+const same_score = 16
+const different_score = 3
+const max_likeness = 6
+const same_speaker_score = 1
+
+// Only items of one kind can share a column.
+pub type Kind = time | speech | sound
+
+// An item, reduced to numbers that are quick to compare.
+pub type Features {
+  pub readonly kind: Kind,
+  time: Time = 0,
+  speaker: Int? = none,
+  spellings: List<Spelling> = [],
+}
+
+// `pairs` has a bit for each pair of neighboring letters in the key.
+type Spelling { id: Int, pairs: u64 }
+
+// Numbers the keys. Features can only be compared if they came from one Vocabulary.
+pub type Vocabulary { ids: Map<Reading, Int> }
+
+pub fn Vocabulary.new() -> Vocabulary { Vocabulary { ids: Map() } }
+
+pub fn Vocabulary.features(edit self, item: Item) -> Features {
+  var spellings = List<Spelling>()
+  for guess in item.guesses() {
+    if guess.key is not :nothing { spellings.push(@spelling(guess.key)) }
+  }
+
+  match item {
+    :time(time) => Features { kind: :time, time }
+    :sound(_) => Features { kind: :sound, spellings }
+    :speech(names, _) => {
+      speaker: Int? = if names is [only] { @spelling(only.key).id } else { none }
+      Features { kind: :speech, speaker, spellings }
+    }
+  }
+}
+
+fn Vocabulary.spelling(edit self, key: Reading) -> Spelling {
+  id = @ids.get_or_insert(key, @ids.size)
+  pairs = match key {
+    :word(text) | :sound(text) => letter_pairs(text)
+    :unclear | :nothing => 0
+  }
+
+  Spelling { id, pairs }
+}
+
+fn letter_pairs(text: Str) -> u64 {
+  var pairs: u64 = 0, previous = 0
+  for byte in text.bytes {
+    pairs |= u64(1) << ((previous * 29 + Int(byte)) % 64)
+    previous = Int(byte)
+  }
+
+  pairs
+}
+
+pub fn score(a: Features, b: Features) -> Int {
+  require a.kind == b.kind
+
+  if a.kind is :time {
+    if a.time == b.time { return same_score }
+    seconds_apart = (a.time - b.time).abs() / 1000
+    return different_score + max(max_likeness - seconds_apart, 0)
+  }
+
+  var best = different_score
+  for x in a.spellings {
+    for y in b.spellings { best = max(best, spelling_score(x, y)) }
+  }
+
+  if a.speaker is not none and a.speaker == b.speaker { best + same_speaker_score } else { best }
+}
+
+fn spelling_score(a: Spelling, b: Spelling) -> Int {
+  if a.id == b.id { return same_score }
+  common = (a.pairs & b.pairs).count_ones()
+  if common == 0 { return different_score }
+  different_score + max_likeness * 2 * common / (a.pairs.count_ones() + b.pairs.count_ones())
+}

@@ -1,0 +1,31 @@
+// Generated transcripts. They have few different pieces, so that listeners often agree or tie.
+
+pub table Piece | text: Str {
+  flaps         | "flaps"
+  flaps_again   | "Flaps,"
+  fifteen       | "fifteen"
+  fifty         | "fifty"
+  unclear       | "[unclear]"
+  click         | "[sound: click]"
+  thump         | "[sound: thump]"
+  captain       | "\nCAPT:"
+  first_officer | "\nFO:"
+  next_second   | ""
+  later_second  | ""
+}
+
+pub type Script = List<Piece> where it.size <= 12
+pub type Panel = List<Script> where 1 <= it.size <= 5
+
+pub fn text_of(script: [Piece]) -> Text {
+  var text = "[0:00]", seconds = 0
+  for piece in script {
+    text.add(" {piece.text}")
+    if piece is :next_second | :later_second {
+      seconds += if piece is :next_second { 1 } else { 2 }
+      text.add("[0:{seconds.zero_pad(2)}]")
+    }
+  }
+
+  text
+}
