@@ -1,6 +1,7 @@
 // Reads a transcript. README.md describes the notation.
 import scan { Scanner }
 import unicode
+import ./hedges { Choice, Percent }
 import ./transcript { Guess, Item, Reading, Time, Transcript, is_punctuation }
 
 pub table Problem   | message: Str {
@@ -11,6 +12,11 @@ pub table Problem   | message: Str {
   bad_time          | "expected a time such as [01:05], [01:05.25] or [1:01:05]"
   time_goes_back    | "this time is earlier than the one before it"
   misplaced_speaker | "a colon ends a speaker's name: one word, first on its line or after a time"
+  nested            | "only words, [unclear] and sounds can stand inside ( ) or \{ }"
+  empty_brackets    | "there's nothing in these brackets"
+  one_alternative   | "alternatives need a | between them"
+  bad_confidence    | "expected a confidence from ~1 to ~99, after the words that it's for"
+  too_confident     | "these confidences add up to over 100, or leave nothing for an alternative"
 }
 
 pub data Mistake { line: Int, column: Int, problem: Problem }
@@ -58,7 +64,12 @@ fn Reader.read_line(edit self, line: Str) {
       continue
     }
 
-    items = read_plain(edit s, @speaker)
+    items = match s.peek() {
+      '(' => read_doubt(edit s, @speaker)
+      '{' => read_alternatives(edit s, @speaker)
+      else => read_plain(edit s, @speaker)
+    }
+
     if s.eat(":") {
       misplaced = Fault { offset: s.offset() - 1, problem: :misplaced_speaker }
       [:speech(_, names)] = items else fail misplaced
@@ -127,6 +138,60 @@ fn read_brackets(edit s: Scanner) -> Text {
 
   if not s.eat("]") { fail Fault { offset: start, problem: :unclosed } }
   unicode.words(inside).join(" ")
+}
+
+fn read_doubt(edit s: Scanner, speaker: [Guess]) -> List<Item> {
+  offset = s.offset()
+  _ = s.eat("(")
+  choice = read_choice(edit s, speaker)
+  expect_close(edit s, ")", offset)
+  if choice.items.is_empty() { fail Fault { offset, problem: :empty_brackets } }
+  hedges.doubtful(choice)
+}
+
+fn read_alternatives(edit s: Scanner, speaker: [Guess]) -> List<Item> {
+  offset = s.offset()
+  _ = s.eat("\{")
+  var choices: List<Choice> = [read_choice(edit s, speaker)]
+  while s.eat("|") { choices.push(read_choice(edit s, speaker)) }
+  expect_close(edit s, "}", offset)
+  if choices.all(choice => choice.items.is_empty()) {
+    fail Fault { offset, problem: :empty_brackets }
+  }
+
+  if choices.size == 1 { fail Fault { offset, problem: :one_alternative } }
+  hedges.alternatives(choices) else fail Fault { offset, problem: :too_confident }
+}
+
+// Reads a phrase and its confidence, and stops at a bar, a closing bracket or the end of the line.
+fn read_choice(edit s: Scanner, speaker: [Guess]) -> Choice {
+  var items = List<Item>()
+  while skip_spaces(edit s) and not is_at_end_of_choice(s) {
+    offset = s.offset()
+    if s.eat("~") {
+      stated = read_confidence(edit s) else fail Fault { offset, problem: :bad_confidence }
+      return Choice { items, stated }
+    }
+
+    if is_at_time(s) or s.peek() is '(' | '{' { fail Fault { offset, problem: :nested } }
+    items.append(read_plain(edit s, speaker))
+  }
+
+  Choice { items, stated: none }
+}
+
+fn read_confidence(edit s: Scanner) -> Percent? {
+  number = try s.eat_while(digits).parse_digits(10)
+  _ = s.eat("%")
+  if skip_spaces(edit s) and not is_at_end_of_choice(s) { return none }
+  Percent.of(number)
+}
+
+fn is_at_end_of_choice(s: Scanner) -> Bool { s.peek() is '|' | ')' | '}' }
+
+fn expect_close(edit s: Scanner, bracket: Str, opened_at: Size) {
+  if s.is_at_end() { fail Fault { offset: opened_at, problem: :unclosed } }
+  if not s.eat(bracket) { fail Fault { offset: s.offset(), problem: :stray_mark } }
 }
 
 // Reads a word, [unclear] or a sound. Punctuation that stands alone gives no item.

@@ -54,3 +54,70 @@ test "a mistake is reported with its place" {
 test "any text is read or refused" (text: Text) {
   _ = read(text) catch mistake { expect mistake.line >= 1 and mistake.column >= 1 }
 }
+
+// Shows each item as its guesses, with their confidence in whole percent.
+fn weighed(text: Str) -> Text { read(text).map(item => shown(item.guesses())).join(" ") }
+
+fn shown(guesses: [Guess]) -> Text {
+  guesses
+    .map(guess => {
+      name: Str = match guess.reading {
+        :word(text) | :sound(text) => text
+        :unclear => "?"
+        :nothing => "-"
+      }
+
+      "{name}={guess.weight / transcript.percent}"
+    })
+    .join("|")
+}
+
+test "a doubt counts half, unless it states its confidence" {
+  expect weighed("a (b c), (d ~80) (e~5%) ([sound: f])") == "a=100 b=50 c=50 d=80 e=5 f=50"
+}
+
+test "alternatives share what isn't stated" {
+  expect weighed(`{a|b} {a|b|c|-} {a|}`) == "a=50|b=50 a=25|b=25|c=25|-=25 a=50|-=50"
+  expect weighed(`{a ~70|b|c} {a ~10|- ~20}`) == "a=70|b=15|c=15 a=10|-=20"
+  expect weighed(`{a ~70 | [unclear] ~30}`) == "a=70|?=30"
+}
+
+test "alternatives of several words are lined up" {
+  expect weighed(`{all right|right}`) == "all=50|-=50 right=50|right=50"
+  expect weighed(`{off ~60|[sound: cough]}`) == "-=60|cough=40 off=60|-=40"
+}
+
+test "a speaker can be doubted too" {
+  expect read("(FO ~70): a") is [:speech(names, _)] and shown(names) == "FO=70"
+  expect read(`{CAPT|FO}: a`) is [:speech(names, _)] and shown(names) == "CAPT=50|FO=50"
+  expect read("(First Officer): a") fails Mistake { problem: :misplaced_speaker, .. }
+}
+
+test "mistakes in doubts and alternatives" {
+  expect read(each("a (b", `a {b|c`, "a (b ~5")) fails Mistake { column: 3, problem: :unclosed, .. }
+  expect read(each("(a|b)", `(a}`, `{a|b)`, "a ~50")) fails Mistake { problem: :stray_mark, .. }
+  expect read(each("((a))", `{(a)|b}`, "(a [0:01])")) fails Mistake { problem: :nested, .. }
+  expect read(each("()", `{-|}`, "(~50)")) fails Mistake { problem: :empty_brackets, .. }
+  expect read(`{a/b}`) fails Mistake { problem: :one_alternative, .. }
+  expect read(each(`{a ~60|b ~41}`, `{a ~60|b ~40|c}`)) fails Mistake {
+    problem: :too_confident,
+    ..,
+  }
+}
+
+test "a confidence is a whole number from 1 to 99, at the end" {
+  stated = each("0", "100", "", "-5", "0.5", "50 b", "99999999999999999999")
+  expect read("(a ~{stated})") fails Mistake { column: 4, problem: :bad_confidence, .. }
+}
+
+test "damaged notation is read or refused" (position: u8, replacement: Ascii?) {
+  whole = `[0:01.5] {A ~60|B}: (go 10:30 ~70) {a b|[unclear]|-} [sound: x]`
+  at = Int(position) % whole.size
+  damaged: Text = if replacement is some(c) {
+    "{whole[..at]}{Char(c)}{whole[at + 1..]}"
+  } else {
+    whole[..at]
+  }
+
+  _ = read(damaged) catch mistake { expect mistake.column <= damaged.size + 1 }
+}

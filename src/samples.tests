@@ -5,11 +5,16 @@ pub table Piece | text: Str {
   flaps_again   | "Flaps,"
   fifteen       | "fifteen"
   fifty         | "fifty"
+  doubted       | "(fifteen)"
+  nearly_sure   | "(flaps set ~90)"
+  either        | "\{fifteen|fifty}"
+  leaning       | "\{flaps set ~70|slats ~20|-}"
   unclear       | "[unclear]"
   click         | "[sound: click]"
   thump         | "[sound: thump]"
   captain       | "\nCAPT:"
   first_officer | "\nFO:"
+  either_pilot  | "\n\{CAPT|FO}:"
   next_second   | ""
   later_second  | ""
 }

@@ -1,0 +1,47 @@
+// Turns a listener's doubts and alternatives into weighted guesses.
+import ./align
+import ./transcript { Guess, Item, Weight, certain, percent }
+
+// A stated confidence. It stops short of 100, since a listener who is certain uses no brackets.
+pub type Percent = Int where 1 <= it <= 99
+
+// A phrase in brackets. It has no time marks, and each item has a single, certain guess.
+pub data Choice { items: List<Item>, stated: Percent? }
+
+const default_doubt = 50
+
+pub fn doubtful(choice: Choice) -> List<Item> {
+  weight = (choice.stated else default_doubt) * percent
+  choice.items.map(item => with_guesses(item, [Guess { ..item.guesses()[0], weight }]))
+}
+
+// Alternatives may have several words, so they're aligned with each other as listeners are. Returns
+// none if the stated confidences leave no room.
+pub fn alternatives(choices: [Choice]) -> List<Item>? {
+  weights = try shares(choices.map(choice => choice.stated))
+  align.columns(choices.map(choice => choice.items)).map(column => {
+    var guesses = weights.map(weight => Guess(:nothing, weight))
+    for cell in column {
+      item = choices[cell.listener].items[cell.index]
+      guesses[cell.listener] = Guess { ..item.guesses()[0], weight: weights[cell.listener] }
+    }
+
+    with_guesses(choices[column[0].listener].items[column[0].index], guesses)
+  })
+}
+
+// The alternatives with no stated confidence share equally what the others leave.
+fn shares(stated: [Percent?]) -> List<Weight>? {
+  left = certain - stated.sum(each => each else 0) * percent
+  unstated = stated.count(each => each is none)
+  if left < unstated { return none }
+  stated.map(each => if each is some(number) { number * percent } else { left / unstated })
+}
+
+fn with_guesses(item: Item, take guesses: List<Guess>) -> Item {
+  match item {
+    :speech(speaker, _) => :speech(speaker, guesses)
+    :sound(_) => :sound(guesses)
+    :time(_) => panic("a choice has no time marks")
+  }
+}
