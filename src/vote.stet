@@ -1,0 +1,131 @@
+// Weighs the panel's guesses at one place in the recording.
+import ./transcript { Guess, Reading, certain }
+
+// The total weight of the guesses with one key, and their most favored spelling.
+pub data Share { reading: Reading, key: Reading, weight: Int }
+
+// Several winners are a tie. `shares` has every reading, heaviest first, and `full_weight` is what
+// one would have if all the listeners were certain of it.
+pub data Decision { winners: List<Share>, is_sure: Bool, shares: List<Share>, full_weight: Int }
+
+// The total confidence behind a reading.
+pub spec fn support(guesses: [Guess], key: Reading) -> Int {
+  guesses.sum(guess => if guess.key == key { guess.weight } else { 0 })
+}
+
+pub fn decide(guesses: [Guess], listeners: Size) -> Decision {
+  // There's a winner whenever there's a guess, and it's spelled as a listener spelled it.
+  claim result.winners.is_empty() == guesses.is_empty()
+  claim every winner in result.winners {
+    any guess in guesses { guess.reading == winner.reading and guess.key == winner.key }
+  }
+
+  // Apart from "I couldn't tell", every reading that loses has less behind it than any winner, and
+  // the winners are level. So a tie is never broken.
+  claim every winner in result.winners {
+    every guess in guesses {
+      if result.winners.any(other => other.key == guess.key) {
+        support(guesses, guess.key) == support(guesses, winner.key)
+      } else {
+        guess.key is :unclear or support(guesses, guess.key) < support(guesses, winner.key)
+      }
+    }
+  }
+
+  // A sure reading stands alone, has over half of the panel's weight, and someone didn't doubt it.
+  claim result.is_sure
+    == (result.winners is [only]
+      and 2 * support(guesses, only.key) > listeners * certain
+      and any guess in guesses { guess.key == only.key and guess.weight == certain })
+
+  shares = tally(guesses)
+  winners = choose(shares)
+  full_weight = listeners * certain
+  is_sure = winners is [winner]
+    and 2 * winner.weight > full_weight
+    and guesses.any(guess => guess.key == winner.key and guess.weight == certain)
+  Decision { winners, is_sure, shares, full_weight }
+}
+
+spec fn is_share_of(share: Share, guesses: [Guess]) -> Bool {
+  share.weight == support(guesses, share.key)
+    and any guess in guesses { guess.reading == share.reading and guess.key == share.key }
+}
+
+fn tally(guesses: [Guess]) -> List<Share> {
+  claim every share in result { is_share_of(share, guesses) }
+  claim every guess in guesses {
+    any share in result { share.key == guess.key }
+  }
+
+  var shares = List<Share>()
+  for at, guess in guesses {
+    invariant every share in shares { is_share_of(share, guesses) }
+    invariant every done in guesses[..at] {
+      any share in shares { share.key == done.key }
+    }
+
+    if shares.any(share => share.key == guess.key) { continue }
+    weight = guesses.sum(other => if other.key == guess.key { Int(other.weight) } else { 0 })
+    shares.push(Share { reading: spelling(guesses, guess.key), key: guess.key, weight })
+  }
+
+  shares.sorted_by(share => (-share.weight, alphabetical(share.key)))
+}
+
+fn spelling(guesses: [Guess], key: Reading) -> Reading {
+  claim any guess in guesses { guess.reading == result and guess.key == key }
+
+  favorite = guesses.filter(guess => guess.key == key).min_by(guess => {
+    weight =
+      guesses.sum(other => if other.reading == guess.reading { Int(other.weight) } else { 0 })
+    (-weight, alphabetical(guess.reading))
+  })
+
+  (favorite else panic("the key came from one of these guesses")).reading
+}
+
+fn alphabetical(reading: Reading) -> (Int, Text) {
+  match reading {
+    :word(text) | :sound(text) => (0, text)
+    :unclear => (1, "")
+    :nothing => (2, "")
+  }
+}
+
+// A listener who couldn't make out the speech has no say in which words it had, but did hear
+// something. So unclear speech never outweighs a word, and only competes with silence.
+fn choose(shares: [Share]) -> List<Share> {
+  claim result.is_empty() == shares.is_empty()
+  claim every winner in result { shares.has(winner) }
+  claim every winner in result {
+    every other in result { other.weight == winner.weight }
+  }
+
+  claim every winner in result {
+    every share in shares {
+      result.has(share) or share.key is :unclear or share.weight < winner.weight
+    }
+  }
+
+  leaders = heaviest(shares.filter(share => share.key is not :unclear))
+  if leaders.any(share => share.key is not :nothing) { return leaders }
+  heaviest(shares.filter(share => share.key is :unclear | :nothing))
+}
+
+fn heaviest(shares: [Share]) -> List<Share> {
+  claim result.is_empty() == shares.is_empty()
+  claim every winner in result { shares.has(winner) }
+  claim every winner in result {
+    every share in shares { share.weight <= winner.weight }
+  }
+
+  claim every winner in result {
+    every share in shares {
+      if share.weight == winner.weight { result.has(share) }
+    }
+  }
+
+  top = shares.max_by(share => share.weight) else return []
+  shares.filter(share => share.weight == top.weight)
+}
