@@ -1,6 +1,6 @@
 // Lines up the listeners' items in columns, each of which stands for one moment of the recording.
 import ./likeness { Features, Vocabulary }
-import ./transcript { Time, Transcript, is_unclear_at }
+import ./transcript { Time, Transcript }
 
 // The item at `index` in the transcript of `listener`.
 pub data Cell { listener: Size, index: Size }
@@ -8,11 +8,7 @@ pub data Cell { listener: Size, index: Size }
 // A column has at most one cell for each listener, and its items are all of one kind.
 pub type Column = List<Cell>
 
-type Token { cell: Cell, features: Features }
-
-// One listener's items between two shared time marks. `is_unclear` says, for the place before each
-// token and the one after the last, whether the listener couldn't make out what was said there.
-type Row { listener: Size, tokens: List<Token>, is_unclear: List<Bool> }
+type Token { cell: Cell, features: Features, is_unclear: Bool }
 
 type Step = pair | skip_column | add_column
 
@@ -45,20 +41,32 @@ fn shared_times(transcripts: [Transcript]) -> List<Time> {
   counts.keys().filter(time => counts.get(time) == transcripts.size)
 }
 
+// Each listener's items from `starts[listener]` up to `ends[listener]` make one row.
 fn align_stretch(transcripts: [Transcript], starts: [Int], ends: [Int]) -> List<Column> {
-  var vocabulary = Vocabulary(), rows = List<Row>()
+  var vocabulary = Vocabulary(), rows = List<List<Token>>()
   for listener, items in transcripts {
-    rows.push(Row(listener, items, starts[listener], ends[listener], edit vocabulary))
+    var row = List<Token>()
+    for index in starts[listener]..ends[listener] {
+      features = vocabulary.features(items[index])
+      row.push(Token {
+        cell: Cell { listener, index },
+        features,
+        is_unclear: items[index].is_unclear(),
+      })
+    }
+
+    if not row.is_empty() { rows.push(row) }
   }
 
   // The clearest and fullest rows go first, since they give the others the most to hold on to.
-  rows.sort_by(row => (row.is_unclear.count(is_unclear => is_unclear), -row.tokens.size))
+  rows.sort_by(row => (row.count(token => token.is_unclear), -row.size))
 
   // The early rows were placed without seeing the later ones, so each is then placed again.
   var columns = List<List<Token>>()
   for _ in 0..2 {
     for row in rows {
-      for edit column in columns { column.retain(token => token.cell.listener != row.listener) }
+      listener = row[0].cell.listener
+      for edit column in columns { column.retain(token => token.cell.listener != listener) }
       columns.retain(column => not column.is_empty())
       columns = add_row(columns, row)
     }
@@ -67,28 +75,9 @@ fn align_stretch(transcripts: [Transcript], starts: [Int], ends: [Int]) -> List<
   columns.map(column => column.map(token => token.cell))
 }
 
-fn Row.new(
-  listener: Size,
-  items: Transcript,
-  start: Size,
-  end: Size,
-  edit vocabulary: Vocabulary,
-) -> Row {
-  var tokens = List<Token>()
-  for index in start..end {
-    tokens.push(Token {
-      cell: Cell { listener, index },
-      features: vocabulary.features(items[index]),
-    })
-  }
-
-  is_unclear = List.filled_by(tokens.size + 1, at => is_unclear_at(items, start + at))
-  Row { listener, tokens, is_unclear }
-}
-
-fn add_row(take columns: List<List<Token>>, row: Row) -> List<List<Token>> {
+fn add_row(take columns: List<List<Token>>, row: [Token]) -> List<List<Token>> {
   var result = List<List<Token>>(), next_column = 0, next_token = 0
-  for step in best_steps(columns, row.tokens, row.is_unclear) {
+  for step in best_steps(columns, row) {
     var column = List<Token>()
     if step is not :add_column {
       column = replace(edit columns[next_column], [])
@@ -96,7 +85,7 @@ fn add_row(take columns: List<List<Token>>, row: Row) -> List<List<Token>> {
     }
 
     if step is not :skip_column {
-      column.push(row.tokens[next_token])
+      column.push(row[next_token])
       next_token += 1
     }
 
@@ -107,17 +96,25 @@ fn add_row(take columns: List<List<Token>>, row: Row) -> List<List<Token>> {
 }
 
 // Finds the steps with the highest total score, by the Needleman-Wunsch algorithm.
-fn best_steps(columns: [List<Token>], tokens: [Token], is_unclear: [Bool]) -> List<Step> {
+fn best_steps(columns: [List<Token>], row: [Token]) -> List<Step> {
+  // Words that one side lacks most likely fell where that side couldn't make anything out, so
+  // speech that's left alone scores a little beside an unclear mark.
+  skip_bonus = beside(row.map(token => Int(token.is_unclear)))
+  add_bonus = beside(columns.map(column => column.count(token => token.is_unclear)))
+
   // scores[t] is the best total for the columns so far and the first t tokens.
-  width = tokens.size + 1
-  var scores = List.filled(width, 0), last_steps = List.filled(width, Step.add_column)
-  for column in columns {
+  width = row.size + 1
+  var scores: List<Int> = [0], last_steps = List.filled(width, Step.add_column)
+  for t, token in row { scores.push(scores[t] + if_speech(token, add_bonus[0])) }
+  for c, column in columns {
     var diagonal = 0
     for t in 0..width {
-      var best = scores[t] + skip_score(column, is_unclear[t]), step = Step.skip_column
+      var best = scores[t] + if_speech(column[0], skip_bonus[t] * column.size)
+      var step = Step.skip_column
       if t > 0 {
-        if scores[t - 1] > best { (best, step) = (scores[t - 1], :add_column) }
-        if pair_score(column, tokens[t - 1]) is some(score) and diagonal + score >= best {
+        added = scores[t - 1] + if_speech(row[t - 1], add_bonus[c + 1])
+        if added > best { (best, step) = (added, :add_column) }
+        if pair_score(column, row[t - 1]) is some(score) and diagonal + score >= best {
           (best, step) = (diagonal + score, :pair)
         }
       }
@@ -145,7 +142,11 @@ fn pair_score(column: [Token], token: Token) -> Int? {
   column.sum(other => likeness.score(other.features, token.features))
 }
 
-// Words that a listener lacks most likely fell where that listener couldn't make anything out.
-fn skip_score(column: [Token], is_unclear: Bool) -> Int {
-  if is_unclear and column[0].features.kind is :speech { column.size } else { 0 }
+// Returns the larger neighbor of each place: the one before each count, and the one after the last.
+fn beside(counts: [Int]) -> List<Int> {
+  List.filled_by(counts.size + 1, at => max(counts.get(at - 1) else 0, counts.get(at) else 0))
+}
+
+fn if_speech(token: Token, bonus: Int) -> Int {
+  if token.features.kind is :speech { bonus } else { 0 }
 }

@@ -52,6 +52,7 @@ test "a sound never goes opposite a word" {
 
 test "missing words are put where the listener marked unclear speech" {
   expect aligned(["go [unclear]", "w x y z"]) == "go/w _/x _/y ?/z"
+  expect aligned(["go [unclear]", "go [unclear]", "w x y z"]) == "go/go/w _/_/x _/_/y ?/?/z"
 }
 
 test "a later listener settles the order of a word and a sound" {

@@ -46,7 +46,13 @@ pub fn read(text: Str) -> Transcript {
   take reader.items
 }
 
-// A line such as "#2 engine" is refused later, so that speech is never skipped without a word.
+// Returns the text as one line, without its comments or any extra spaces.
+pub fn wording(text: Str) -> Text {
+  lines = text.lines().filter(line => not is_comment(line))
+  lines.flat_map(line => unicode.words(line)).join(" ")
+}
+
+// A line such as "#2 engine" is refused later, so that speech is never skipped silently.
 fn is_comment(line: Str) -> Bool {
   rest = unicode.trim(line).strip_prefix("#") else return false
   not starts_with_digit(rest)

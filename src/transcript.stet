@@ -70,4 +70,4 @@ pub fn is_unclear_at(items: [Item], at: Size) -> Bool {
   (before is some(a) and a.is_unclear()) or (after is some(b) and b.is_unclear())
 }
 
-fn Item.is_unclear(self) -> Bool { @guesses().any(guess => guess.key is :unclear) }
+pub fn Item.is_unclear(self) -> Bool { @guesses().any(guess => guess.key is :unclear) }

@@ -8,6 +8,16 @@ pub data Share { reading: Reading, key: Reading, weight: Int }
 // one would have if all the listeners were certain of it.
 pub data Decision { winners: List<Share>, is_sure: Bool, shares: List<Share>, full_weight: Int }
 
+pub fn Decision.is_silence(self) -> Bool { @winners.all(winner => winner.key is :nothing) }
+
+pub fn Decision.is_unclear(self) -> Bool { @winners.any(winner => winner.key is :unclear) }
+
+// Returns whether two decisions came out the same, whatever their margins and spellings.
+pub fn Decision.reads_as(self, other: Decision) -> Bool {
+  @is_sure == other.is_sure
+    and @winners.map(winner => winner.key) == other.winners.map(winner => winner.key)
+}
+
 // The total confidence behind a reading.
 pub spec fn support(guesses: [Guess], key: Reading) -> Int {
   guesses.sum(guess => if guess.key == key { guess.weight } else { 0 })

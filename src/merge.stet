@@ -1,0 +1,124 @@
+// Merges transcripts, by a vote on each column of their alignment.
+import ./align { Column }
+import ./transcript { Guess, Time, Transcript, is_unclear_at }
+import ./vote { Decision }
+
+// `speaker` is none if nobody on the panel names any speaker. Speech can be decided as `nothing`,
+// which is how a close call to leave a word out reaches the list for another listen.
+pub type Entry = time(Time) | speech(speaker: Decision?, Decision) | sound(Decision)
+
+pub fn merge(transcripts: [Transcript]) -> List<Entry> {
+  columns = align.columns(transcripts)
+  speakers = decide_speakers(transcripts, columns)
+  var entries = List<Entry>(), next = List.filled(transcripts.size, 0), latest: Time? = none
+  for at, column in columns {
+    match transcripts[column[0].listener][column[0].index] {
+      :time(_) => if agreed_time(transcripts, column) is some(time) and (latest else -1) < time {
+        latest = time
+        entries.push(:time(time))
+      }
+      :sound(_) => entries.push(:sound(decide_sound(transcripts, column)))
+      :speech(_, _) => {
+        decision = decide_speech(transcripts, column, next)
+        if is_worth_keeping(entries, speakers[at], decision) {
+          entries.push(:speech(speakers[at], decision))
+        }
+      }
+    }
+
+    for cell in column { next[cell.listener] = cell.index + 1 }
+  }
+
+  entries
+}
+
+// Takes the middle time, or the earlier of two, so that it's one that a listener wrote.
+fn agreed_time(transcripts: [Transcript], column: Column) -> Time? {
+  if 2 * column.size < transcripts.size { return none }
+  times = column.map(cell => {
+    :time(time) = transcripts[cell.listener][cell.index] else panic("a column is of one kind")
+    time
+  })
+
+  times.sorted()[(times.size - 1) / 2]
+}
+
+fn written_guesses(transcripts: [Transcript], column: Column) -> List<Guess> {
+  var guesses = List<Guess>()
+  for cell in column {
+    guesses.extend(transcripts[cell.listener][cell.index].guesses())
+  }
+
+  guesses
+}
+
+// A listener who didn't note a sound has no vote against it, but still counts in the panel's size.
+fn decide_sound(transcripts: [Transcript], column: Column) -> Decision {
+  guesses = written_guesses(transcripts, column).filter(guess => guess.key is not :nothing)
+  vote.decide(guesses, transcripts.size)
+}
+
+// `next` has the index of each listener's first item that isn't in an earlier column.
+fn decide_speech(transcripts: [Transcript], column: Column, next: [Int]) -> Decision {
+  var guesses = written_guesses(transcripts, column)
+  for listener, items in transcripts {
+    if column.any(cell => cell.listener == listener) { continue }
+    guesses.push(Guess(if is_unclear_at(items, next[listener]) { :unclear } else { :nothing }))
+  }
+
+  vote.decide(guesses, transcripts.size)
+}
+
+// Drops what the panel is sure wasn't said, and the repeats within one stretch of unclear speech.
+fn is_worth_keeping(entries: [Entry], speaker: Decision?, decision: Decision) -> Bool {
+  if decision.is_sure and decision.is_silence() { return false }
+  some(:speech(last_speaker, last)) = entries.last() else return true
+  not (decision.is_unclear() and decision.reads_as(last) and is_same_speaker(speaker, last_speaker))
+}
+
+pub fn is_same_speaker(a: Decision?, b: Decision?) -> Bool {
+  if a is some(first) and b is some(second) { first.reads_as(second) } else { a == b }
+}
+
+// Returns the speaker for each column. There's one vote for a whole turn, so that the speaker
+// doesn't flicker at each word that some listener missed.
+fn decide_speakers(transcripts: [Transcript], columns: [Column]) -> List<Decision?> {
+  var speakers = List<Decision?>(), has_names = false
+  while speakers.size < columns.size {
+    turn = first_turn(transcripts, columns[speakers.size..])
+    guesses = turn.names.values().flat_map(names => names.filter(name => name.key is not :nothing))
+    if guesses.any(guess => guess.key is :word(_)) { has_names = true }
+    speakers.grow_by(turn.size, vote.decide(guesses, turn.names.size))
+  }
+
+  if has_names { speakers } else { List.filled(columns.size, none) }
+}
+
+// `size` counts columns, and `names` has the speaker that each listener gave for them.
+type Turn { size: Size, names: Map<Size, List<Guess>> }
+
+// A turn lasts until any listener names another speaker, or all of them mark a time.
+fn first_turn(transcripts: [Transcript], columns: [Column]) -> Turn {
+  var names = Map<Size, List<Guess>>()
+  for at, column in columns {
+    ends_here = column.any(cell => match transcripts[cell.listener][cell.index] {
+      :time(_) => at > 0 and column.size == transcripts.size
+      :speech(speaker, _) =>
+        names.get(cell.listener) is some(known) and not is_same_name(known, speaker)
+      :sound(_) => false
+    })
+
+    if ends_here { return Turn { size: at, names } }
+    for cell in column {
+      if transcripts[cell.listener][cell.index] is :speech(speaker, _) {
+        names[cell.listener] = speaker
+      }
+    }
+  }
+
+  Turn { size: columns.size, names }
+}
+
+fn is_same_name(a: [Guess], b: [Guess]) -> Bool {
+  a.map(guess => (guess.key, guess.weight)) == b.map(guess => (guess.key, guess.weight))
+}

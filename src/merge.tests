@@ -1,0 +1,68 @@
+import ./notation
+import ./report
+
+// Returns the merged transcript, with " / " between its lines.
+fn merged(texts: [Str]) -> Text {
+  report.transcript_text(merge(texts.map(text => notation.read(text)))).lines().join(" / ")
+}
+
+test "the majority's words are kept" {
+  expect merged(["flaps fifteen", "uh flaps fifty set", "flaps fifteen set"]) == "flaps fifteen set"
+}
+
+test "a tie is shown as alternatives" {
+  expect merged(["the flaps fifty", "flaps fifteen"]) == `{the|-} flaps {fifteen|fifty}`
+}
+
+test "words that everyone doubted stay doubtful" {
+  expect merged(["go (up now ~95)", "go (up ~95) (now ~95)", `go {up|on} (now)`]) == "go (up now)"
+}
+
+test "one mark of unclear speech stands for any number of words" {
+  expect merged(["set one two three now", "set [unclear] now", "set [unclear] now"])
+    == "set (one two three) now"
+  expect merged(["a b c", "a b c", "[unclear] [sound: bang]"]) == "a b c ([sound: bang])"
+  expect merged(["a b c", "[sound: bang] [unclear]", "[sound: bang] [unclear]"])
+    == "[sound: bang] (a b c)"
+  expect merged(["[unclear] [unclear] go", "[unclear] go"]) == "[unclear] go"
+}
+
+test "unclear speech doesn't reach past other words or a time" {
+  expect merged(["a go b", "[unclear] go", "[unclear] go"]) == "(a) go"
+  expect merged(["a [0:01] b", "[unclear] [0:01]", "[unclear] [0:01]"]) == "(a) / [00:01]"
+}
+
+test "a sound is never voted out, but is doubtful without a majority" {
+  expect merged(["a [sound: click]", "a", "a"]) == "a ([sound: click])"
+  expect merged(["a [sound: click]", "a [sound: Click]", "a"]) == "a [sound: Click]"
+  expect merged(["[sound: bang]", "[sound: thump]"]) == `{[sound: bang]|[sound: thump]}`
+  expect merged([`{[sound: bang] ~10|-}`]) == "([sound: bang])"
+}
+
+test "speakers are voted on" {
+  expect merged(["A: go\nB: yes", "A: go yes", "a: go\nB: yes"]) == "A: go / B: yes"
+  expect merged(["A: go", "B: go"]) == `{A|B}: go`
+  expect merged(["(A): go", "(A ~90): go"]) == "(A): go"
+  expect merged(["go\nA: yes", "go yes", "go yes"]) == "[unclear]: go / (A): yes"
+}
+
+test "a missed word doesn't split a turn, and a dropped turn leaves no trace" {
+  expect merged(["A: a b c", "B: a c"]) == `{A|B}: a {b|-} c`
+  expect merged(["A: a\nB: uh\nA: c", "A: a c", "A: a c"]) == "A: a c"
+}
+
+test "a speaker's vote doesn't reach across a shared time" {
+  expect merged(["A: a [0:01] b", "[0:01] B: b"]) == `A: {a|-} / [00:01] {A|B}: b`
+}
+
+test "a time is kept where at least half of the panel marked one" {
+  expect merged(["a [0:11] b", "a [0:12] b", "a [0:19] b"]) == "a / [00:12] b"
+  expect merged(["a [0:12] b", "a [0:11] b", "a b"]) == "a / [00:11] b"
+  expect merged(["a [0:12] b", "a b"]) == "a / [00:12] b"
+  expect merged(["a [0:12] b", "a b", "a b"]) == "a b"
+}
+
+expect merged(["a b c [0:20] d e f g h i", "a b c d e f [0:10] g h i"])
+  == "a b c / [00:20] d e f g h i"
+
+expect merged(["[0:01] [sound: chime] A: go"]) == "[00:01] [sound: chime] / A: go"
