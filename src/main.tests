@@ -17,8 +17,17 @@ fn failure(exit_code: u8, messages: [Str]) -> CommandResult {
 
 test "merges the files, in any order" with scenarios {
   with_tool(() => {
+    stdout = """
+      [00:05] CAPT: flaps (fifteen)
+
+      # Listen again to 1 passage.
+      #
+      # From [00:05] to the end
+      #   doubtful after "flaps": fifteen 50% | fifty 33%
+
+      """
     expect run_command(each("ann bob cho", "cho bob ann", "bob ann cho"))
-      == CommandResult { stdout: "[00:05] CAPT: flaps (fifteen)\n" }
+      == CommandResult { stdout }
   })
 }
 

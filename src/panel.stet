@@ -2,6 +2,7 @@
 import ./merge
 import ./notation
 import ./report
+import ./review
 import ./transcript { Transcript }
 
 // One listener's file.
@@ -40,5 +41,7 @@ fn combine_in_order(sources: [OrderedSource]) -> Outcome {
   }
 
   if not refusals.is_empty() { return :refused(refusals.sorted()) }
-  :merged(report.transcript_text(merge.merge(transcripts)))
+
+  entries = merge.merge(transcripts)
+  :merged("{report.transcript_text(entries)}\n{review.list_text(entries)}")
 }

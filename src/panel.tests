@@ -1,5 +1,6 @@
 import random
 import ./samples { Panel, text_of }
+import ./transcript { Guess, certain }
 
 fn combined(texts: [Text]) -> Outcome {
   combine(List.filled_by(texts.size, at => Source { name: "{at}", text: texts[at] }))
@@ -10,4 +11,72 @@ test "the files' order, names and comments change nothing" (panel: Panel, seed: 
   var rng = random.new(seed), others = texts.map(text => "# {rng.below(9)}\n\n{text}")
   rng.shuffle(edit others)
   expect combined(texts) is :merged(_) and combined(others) == combined(texts)
+}
+
+fn output_for(panel: Panel) -> Text {
+  :merged(text) = combined(panel.map(script => text_of(script))) else panic("a sample was refused")
+  text
+}
+
+// Returns the guesses at words, sounds and speakers' names.
+fn all_guesses(text: Str) -> List<Guess> {
+  notation.read(text).flat_map(item => match item {
+    :speech(speaker, guesses) => speaker + guesses
+    else => copy item.guesses()
+  })
+}
+
+test "the output reads back, with nothing invented and nothing surer than it was" (panel: Panel) {
+  written = panel.flat_map(script => all_guesses(text_of(script)))
+  for guess in all_guesses(output_for(panel)) {
+    if guess.reading is :unclear | :nothing { continue }
+    expect written.any(each => each.reading == guess.reading)
+    if guess.weight == certain {
+      expect written.any(each => each.key == guess.key and each.weight == certain)
+    }
+  }
+}
+
+test "the output has every shared time, and only times that were written" (panel: Panel) {
+  transcripts = panel.map(script => notation.read(text_of(script)))
+  output = notation.read(output_for(panel))
+  for item in transcripts[0] {
+    if item is :time(_) and transcripts.all(items => items.has(item)) { expect output.has(item) }
+  }
+
+  for item in output {
+    if item is :time(_) { expect transcripts.any(items => items.has(item)) }
+  }
+}
+
+test "every mark of doubt in the output has its line in the list" (panel: Panel) {
+  text = output_for(panel)
+  var listed = Map<Text, Int>(), heading = ""
+  for line in text.lines() {
+    if line.strip_prefix("# From ") is some(range) { heading = range.cut_text(" to ").0 }
+    if line.starts_with("#   ") and not line.contains("speaker") and not line.contains("left out") {
+      listed.increment(heading)
+    }
+  }
+
+  var marked = Map<Text, Int>(), start = "the start"
+  for item in notation.read(text) {
+    if item is :time(time) { start = report.time_text(time) }
+    if item.guesses().any(guess => guess.weight < certain or guess.key is :unclear) {
+      marked.increment(start)
+    }
+  }
+
+  expect listed == marked
+}
+
+test "listeners who all agree get their own transcript back" (
+  words: List<samples.Piece>,
+  extra: u8,
+) {
+  sure = words.filter(piece => piece is :flaps | :fifteen | :fifty | :click | :next_second)
+  text = text_of(sure.first_items(30))
+  :merged(output) = combined(List.filled(1 + extra % 4, text)) else panic("a sample was refused")
+  expect notation.read(output) == notation.read(text)
+  expect output.ends_with("# Nothing needs another listen.\n")
 }
