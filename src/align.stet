@@ -1,5 +1,7 @@
 // Lines up the listeners' items in columns, each of which stands for one moment of the recording.
+import ./cuts
 import ./likeness { Features, Vocabulary }
+import ./matches { Position }
 import ./transcript { Time, Transcript }
 
 // The item at `index` in the transcript of `listener`.
@@ -77,7 +79,7 @@ fn align_stretch(transcripts: [Transcript], starts: [Int], ends: [Int]) -> List<
 
 fn add_row(take columns: List<List<Token>>, row: [Token]) -> List<List<Token>> {
   var result = List<List<Token>>(), next_column = 0, next_token = 0
-  for step in best_steps(columns, row) {
+  for step in steps_in_pieces(columns, row) {
     var column = List<Token>()
     if step is not :add_column {
       column = replace(edit columns[next_column], [])
@@ -93,6 +95,17 @@ fn add_row(take columns: List<List<Token>>, row: [Token]) -> List<List<Token>> {
   }
 
   result
+}
+
+fn steps_in_pieces(columns: [List<Token>], row: [Token]) -> List<Step> {
+  column_ids = columns.map(column => column[0].features.id())
+  var steps = List<Step>(), start = Position { left: 0, right: 0 }
+  for end in cuts.piece_ends(column_ids, row.map(token => token.features.id())) {
+    steps.append(best_steps(columns[start.left..end.left], row[start.right..end.right]))
+    start = end
+  }
+
+  steps
 }
 
 // Finds the steps with the highest total score, by the Needleman-Wunsch algorithm.

@@ -53,6 +53,11 @@ fn Vocabulary.spelling(edit self, key: Reading) -> Spelling {
   Spelling { id, pairs }
 }
 
+// Items with the same id have the same first guess, or are both times.
+pub fn Features.id(self) -> Int {
+  if @kind is :time { -1 } else { @spellings[0].id }
+}
+
 fn letter_pairs(text: Str) -> u64 {
   var pairs: u64 = 0, previous = 0
   for byte in text.bytes {

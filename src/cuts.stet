@@ -1,0 +1,49 @@
+// Divides a long alignment into pieces, since the exact search takes time and memory in proportion
+// to the product of the two lengths. This only matters when listeners share few time marks.
+import ./matches { Position }
+
+// Two sequences of a few hundred items are searched whole.
+const max_uncut_pairs = 1 << 16
+
+// The most pairs in a piece, even if there's no good place to cut it.
+const max_piece_pairs = 1 << 22
+
+// A cut needs this many matching items on each side of it.
+const margin = 2
+
+// Returns the end of each piece, in order. The last is the end of both sequences.
+pub fn piece_ends(left: [Int], right: [Int]) -> List<Position> {
+  var ends = List<Position>()
+  if left.size * right.size > max_uncut_pairs {
+    var run = 0, expected = Position { left: 0, right: 0 }
+    for found in matches.find(left, right) {
+      run = if found == expected { run + 1 } else { 1 }
+      expected = Position { left: found.left + 1, right: found.right + 1 }
+      if run % (2 * margin) == 0 {
+        add_piece(edit ends, Position {
+          left: expected.left - margin,
+          right: expected.right - margin,
+        })
+      }
+    }
+  }
+
+  add_piece(edit ends, Position { left: left.size, right: right.size })
+  ends
+}
+
+// A piece that's still too large has next to nothing in common, so it's divided evenly.
+fn add_piece(edit ends: List<Position>, end: Position) {
+  start = ends.last() else Position { left: 0, right: 0 }
+  if (end.left - start.left) * (end.right - start.right) <= max_piece_pairs {
+    ends.push(end)
+    return
+  }
+
+  add_piece(edit ends, Position {
+    left: (start.left + end.left) / 2,
+    right: (start.right + end.right) / 2,
+  })
+
+  add_piece(edit ends, end)
+}

@@ -1,0 +1,41 @@
+#!/bin/sh
+# Merges five listeners' transcripts of a long recording, and expects the script that was read out.
+set -eu
+
+# Prints WORDS words, with a time on each line if TIMES is 1. Listener 0 is the script itself. Each
+# of the others gets one word in eleven wrong, and never the same one as another listener.
+transcript() {
+  awk -v listener="$1" -v words="$2" -v times="$3" 'BEGIN {
+    seed = 1
+    for (at = 0; at < words; at++) {
+      line = int(at / 8)
+      if (at % 8 == 0) {
+        if (times) printf "[%02d:%02d:%02d] ", 1 + line / 3600, line / 60 % 60, line % 60
+        printf "%s:", line % 2 ? "FO" : "CAPT"
+      }
+
+      seed = (seed * 75 + 74) % 65537
+      word = "w" seed % 500
+      if (listener > 0 && at % 11 == 2 * listener) {
+        slip = int(at / 11) % 5
+        if (slip == 0) word = ""
+        if (slip == 1) word = "w" (seed + 1) % 500
+        if (slip == 2) word = "[unclear]"
+        if (slip == 3) word = word " uh"
+        if (slip == 4) word = "(" word ")"
+      }
+
+      printf " %s%s", word, at % 8 == 7 ? "\n" : ""
+    }
+  }'
+}
+
+check() {
+  for listener in 1 2 3 4 5; do transcript "$listener" "$1" "$2" > "listener$listener"; done
+  { transcript 0 "$1" "$2"; printf '\n# Nothing needs another listen.\n'; } > expected
+  "$PROGRAM" listener? > out
+  cmp expected out
+}
+
+check 200000 1  # a day's recording
+check 24000 0   # two hours with no time marks at all
