@@ -19,6 +19,17 @@ OrderedSource is Ordered
 
 pub fn combine(sources: [Source]) -> Outcome { combine_in_order(sources.map(ordered).sorted()) }
 
+pub proof fn order_of_files_is_ignored(a: [Source], b: [Source]) {
+  require is_permutation(a, b)
+
+  claim if combine(a) returns first {
+    if combine(b) returns second { first == second }
+  }
+
+  permutation_map(a, b, source => ordered(source))
+  permutation_sorted(a.map(ordered).sorted(), b.map(ordered).sorted(), (x, y) => x < y)
+}
+
 fn ordered(source: Source) -> OrderedSource {
   OrderedSource { wording: notation.wording(source.text), name: source.name, text: source.text }
 }
