@@ -1,17 +1,70 @@
 // Merges transcripts, by a vote on each column of their alignment.
 import ./align { Column }
-import ./transcript { Guess, Time, Transcript, is_unclear_at }
+import ./transcript { Guess, Item, Reading, Time, Transcript, certain, is_unclear_at }
 import ./vote { Decision }
 
 // `speaker` is none if nobody on the panel names any speaker. Speech can be decided as `nothing`,
 // which is how a close call to leave a word out reaches the list for another listen.
 pub type Entry = time(Time) | speech(speaker: Decision?, Decision) | sound(Decision)
 
+spec fn guesses_in(item: Item) -> [Guess] {
+  match item {
+    :time(_) => []
+    :speech(speaker, guesses) => speaker + guesses
+    :sound(guesses) => guesses
+  }
+}
+
+// A word, a name or a sound has to be one that some listener wrote, letter for letter.
+spec fn was_written(transcripts: [Transcript], reading: Reading) -> Bool {
+  reading is :unclear | :nothing or any items in transcripts {
+    any item in items {
+      any guess in guesses_in(item) { guess.reading == reading }
+    }
+  }
+}
+
+spec fn was_undoubted(transcripts: [Transcript], key: Reading) -> Bool {
+  key is :unclear | :nothing or any items in transcripts {
+    any item in items {
+      any guess in guesses_in(item) { guess.key == key and guess.weight == certain }
+    }
+  }
+}
+
+spec fn is_faithful(transcripts: [Transcript], decision: Decision) -> Bool {
+  every winner in decision.winners {
+    was_written(transcripts, winner.reading)
+      and (not decision.is_sure or was_undoubted(transcripts, winner.key))
+  }
+}
+
+spec fn are_genuine(transcripts: [Transcript], guesses: [Guess]) -> Bool {
+  every guess in guesses {
+    was_written(transcripts, guess.reading)
+      and (guess.weight != certain or was_undoubted(transcripts, guess.key))
+  }
+}
+
+spec fn is_faithful_entry(transcripts: [Transcript], entry: Entry) -> Bool {
+  match entry {
+    :time(_) => true
+    :speech(none, decision) | :sound(decision) => is_faithful(transcripts, decision)
+    :speech(some(speaker), decision) =>
+      is_faithful(transcripts, speaker) and is_faithful(transcripts, decision)
+  }
+}
+
 pub fn merge(transcripts: [Transcript]) -> List<Entry> {
+  // Nothing is invented, and nothing is sure that every listener doubted.
+  claim every entry in result { is_faithful_entry(transcripts, entry) }
+
   columns = align.columns(transcripts)
   speakers = decide_speakers(transcripts, columns)
   var entries = List<Entry>(), next = List.filled(transcripts.size, 0), latest: Time? = none
   for at, column in columns {
+    invariant every entry in entries { is_faithful_entry(transcripts, entry) }
+
     match transcripts[column[0].listener][column[0].index] {
       :time(_) => if agreed_time(transcripts, column) is some(time) and (latest else -1) < time {
         latest = time
@@ -54,14 +107,27 @@ fn written_guesses(transcripts: [Transcript], column: Column) -> List<Guess> {
 
 // A listener who didn't note a sound has no vote against it, but still counts in the panel's size.
 fn decide_sound(transcripts: [Transcript], column: Column) -> Decision {
-  guesses = written_guesses(transcripts, column).filter(guess => guess.key is not :nothing)
+  claim is_faithful(transcripts, result)
+
+  guesses = without_nothing(written_guesses(transcripts, column))
+  prove are_genuine(transcripts, guesses)
   vote.decide(guesses, transcripts.size)
+}
+
+fn without_nothing(guesses: [Guess]) -> List<Guess> {
+  claim every guess in result { guesses.has(guess) }
+
+  guesses.filter(guess => guess.key is not :nothing)
 }
 
 // `next` has the index of each listener's first item that isn't in an earlier column.
 fn decide_speech(transcripts: [Transcript], column: Column, next: [Int]) -> Decision {
+  claim is_faithful(transcripts, result)
+
   var guesses = written_guesses(transcripts, column)
   for listener, items in transcripts {
+    invariant are_genuine(transcripts, guesses)
+
     if column.any(cell => cell.listener == listener) { continue }
     guesses.push(Guess(if is_unclear_at(items, next[listener]) { :unclear } else { :nothing }))
   }
@@ -83,12 +149,28 @@ pub fn is_same_speaker(a: Decision?, b: Decision?) -> Bool {
 // Returns the speaker for each column. There's one vote for a whole turn, so that the speaker
 // doesn't flicker at each word that some listener missed.
 fn decide_speakers(transcripts: [Transcript], columns: [Column]) -> List<Decision?> {
+  claim every speaker in result {
+    if speaker is some(named) { is_faithful(transcripts, named) }
+  }
+
   var speakers = List<Decision?>(), has_names = false
   while speakers.size < columns.size {
+    invariant every speaker in speakers {
+      if speaker is some(named) { is_faithful(transcripts, named) }
+    }
+
     turn = first_turn(transcripts, columns[speakers.size..])
-    guesses = turn.names.values().flat_map(names => names.filter(name => name.key is not :nothing))
+    var guesses = List<Guess>()
+    for _, names in turn.names {
+      invariant are_genuine(transcripts, guesses)
+
+      guesses.extend(without_nothing(names))
+    }
+
     if guesses.any(guess => guess.key is :word(_)) { has_names = true }
-    speakers.grow_by(turn.size, vote.decide(guesses, turn.names.size))
+    decision = vote.decide(guesses, turn.names.size)
+    prove is_faithful(transcripts, decision)
+    speakers.grow_by(turn.size, decision)
   }
 
   if has_names { speakers } else { List.filled(columns.size, none) }
@@ -99,8 +181,12 @@ type Turn { size: Size, names: Map<Size, List<Guess>> }
 
 // A turn lasts until any listener names another speaker, or all of them mark a time.
 fn first_turn(transcripts: [Transcript], columns: [Column]) -> Turn {
+  claim every _, speaker in result.names { are_genuine(transcripts, speaker) }
+
   var names = Map<Size, List<Guess>>()
   for at, column in columns {
+    invariant every _, speaker in names { are_genuine(transcripts, speaker) }
+
     ends_here = column.any(cell => match transcripts[cell.listener][cell.index] {
       :time(_) => at > 0 and column.size == transcripts.size
       :speech(speaker, _) =>
@@ -110,6 +196,8 @@ fn first_turn(transcripts: [Transcript], columns: [Column]) -> Turn {
 
     if ends_here { return Turn { size: at, names } }
     for cell in column {
+      invariant every _, speaker in names { are_genuine(transcripts, speaker) }
+
       if transcripts[cell.listener][cell.index] is :speech(speaker, _) {
         names[cell.listener] = speaker
       }
