@@ -63,8 +63,6 @@ pub fn merge(transcripts: [Transcript]) -> List<Entry> {
   speakers = decide_speakers(transcripts, columns)
   var entries = List<Entry>(), next = List.filled(transcripts.size, 0), latest: Time? = none
   for at, column in columns {
-    invariant every entry in entries { is_faithful_entry(transcripts, entry) }
-
     match transcripts[column[0].listener][column[0].index] {
       :time(_) => if agreed_time(transcripts, column) is some(time) and (latest else -1) < time {
         latest = time

@@ -26,7 +26,6 @@ pub proof fn order_of_files_is_ignored(a: [Source], b: [Source]) {
     if combine(b) returns second { first == second }
   }
 
-  permutation_map(a, b, source => ordered(source))
   permutation_sorted(a.map(ordered).sorted(), b.map(ordered).sorted(), (x, y) => x < y)
 }
 

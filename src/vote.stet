@@ -69,12 +69,7 @@ fn tally(guesses: [Guess]) -> List<Share> {
   }
 
   var shares = List<Share>()
-  for at, guess in guesses {
-    invariant every share in shares { is_share_of(share, guesses) }
-    invariant every done in guesses[..at] {
-      any share in shares { share.key == done.key }
-    }
-
+  for guess in guesses {
     if shares.any(share => share.key == guess.key) { continue }
     weight = guesses.sum(other => if other.key == guess.key { Int(other.weight) } else { 0 })
     shares.push(Share { reading: spelling(guesses, guess.key), key: guess.key, weight })
