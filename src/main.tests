@@ -31,6 +31,18 @@ test "merges the files, in any order" with scenarios {
   })
 }
 
+const readme: [u8] = embed "../README.md"
+const examples = embed "../examples/"
+
+test "README.md shows what its example prints" with scenarios {
+  with_tool(() => {
+    for (name, contents) in examples { write_file(name, contents) }
+    result = run_command("ann.txt bob.txt cho.txt")
+    indented = result.stdout.lines().map(line => if line.is_empty() { "" } else { "    {line}" })
+    expect result.exit_code == 0 and indented.size > 10 and readme.contains(indented.join("\n"))
+  })
+}
+
 test "every file with a mistake is named, and nothing is printed" with scenarios {
   with_tool(() => {
     write_file("bad", "# Dee\nCAPT: (flaps\n")
