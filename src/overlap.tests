@@ -1,4 +1,8 @@
+import ./merge { Entry }
+import ./notation
 import ./panel { Source }
+import ./samples { Piece, sentence, talked_over }
+import ./vote { Decision, Share }
 
 // Returns all that the command prints for these listeners' files.
 fn output(texts: [Text]) -> Text {
@@ -170,4 +174,75 @@ test "words aren't gathered across their speaker's kept words" {
     # Nothing needs another listen.
 
     """
+}
+
+fn merged(texts: [Text]) -> List<Entry> { merge.merge(texts.map(text => notation.read(text))) }
+
+// Returns the decisions on speech that the result gives, or may give, to this speaker.
+fn said_by(entries: [Entry], name: Str) -> List<Decision> {
+  entries.filter_map(entry => {
+    :speech(some(speaker), decision) = entry else return none
+    if speaker.winners.any(winner => winner.reading == :word(name)) { decision } else { none }
+  })
+}
+
+fn has_word(decisions: [Decision], word: Str) -> Bool {
+  decisions.any(decision => decision.winners.any(winner => winner.reading == :word(word)))
+}
+
+type Points = List<u8> where 1 <= it.size <= 7
+
+test "nobody's words are lost, wherever the listeners put a call" (points: Points, a: u8, b: u8) {
+  words = sentence.words().list()[..1 + a % 12]
+  call = "check speed birds ahead watch out".words().list()[..1 + b % 6]
+  entries = merged(points.map(at => talked_over(words, call.join(" "), at % (words.size + 1))))
+  expect words.all(word => has_word(said_by(entries, "CAPT"), word))
+  expect call.all(word => has_word(said_by(entries, "FO"), word))
+}
+
+type Call = List<Piece> where it.size <= 3
+type Calls = List<Call> where 3 <= it.size <= 5
+
+fn speech_of(call: [Piece]) -> Text {
+  call
+    .filter(piece => notation.read(piece.text) is [:speech(_, _), ..])
+    .map(piece => piece.text)
+    .join(" ")
+}
+
+type Vote { winners: List<Share>, shares: List<Share> }
+
+// Returns the votes on the first officer's speech. A sure and a doubtful [unclear] in a row count
+// as one, since a second vote makes both doubtful, and equal marks are written once.
+fn votes(entries: [Entry]) -> List<Vote> {
+  var votes = List<Vote>(), last: Decision? = none
+  for decision in said_by(entries, "FO") {
+    is_repeat =
+      last is some(before) and Decision { ..before, is_sure: decision.is_sure }.reads_as(decision)
+    if not (is_repeat and decision.is_unclear()) {
+      votes.push(Vote { winners: decision.winners, shares: decision.shares })
+    }
+
+    last = decision
+  }
+
+  votes
+}
+
+test "calls that are far apart get the vote that they'd have had at one place" (calls: Calls) {
+  words = sentence.words().list().flat_map(word => [word, word, word])
+  apart = merged(List.filled_by(calls.size, at => talked_over(words, speech_of(calls[at]), 9 * at)))
+  together = merged(calls.map(call => "FO: {speech_of(call)}"))
+  (found, expected) = (votes(apart), votes(together))
+
+  // If nothing wins, each close call is listed where it was written, so the order can differ.
+  if said_by(together, "FO").all(each => each.is_silence()) {
+    expect found.size == expected.size
+    expect found.all(a => found.count(b => a == b) == expected.count(b => a == b))
+  } else {
+    expect found == expected
+  }
+
+  expect said_by(apart, "FO").all(each => not each.is_sure)
+  expect said_by(apart, "CAPT").count(each => each.is_sure) == words.size
 }

@@ -34,3 +34,10 @@ pub fn text_of(script: [Piece]) -> Text {
 
   text
 }
+
+pub const sentence = "turn left heading two four zero and climb to five thousand feet"
+
+// Returns the captain's words, with the first officer's call written before the one at `point`.
+pub fn talked_over(words: [Str], call: Str, point: Int) -> Text {
+  "CAPT: {words[..point].join(" ")}\nFO: {call}\nCAPT: {words[point..].join(" ")}"
+}
