@@ -2,10 +2,12 @@
 import ./cuts
 import ./likeness { Features, Vocabulary }
 import ./matches { Position }
-import ./transcript { Time, Transcript }
+import ./transcript { Item, Time, Transcript }
 
 // The item at `index` in the transcript of `listener`.
 pub data Cell { listener: Size, index: Size }
+
+pub fn Cell.item(self, transcripts: [Transcript]) -> read Item { transcripts[@listener][@index] }
 
 // A column has at most one cell for each listener, and its items are all of one kind.
 pub type Column = List<Cell>

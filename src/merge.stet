@@ -1,5 +1,6 @@
 // Merges transcripts, by a vote on each column of their alignment.
 import ./align { Column }
+import ./overlap { Stray }
 import ./transcript { Guess, Item, Reading, Time, Transcript, certain, is_unclear_at }
 import ./vote { Decision }
 
@@ -55,25 +56,72 @@ spec fn is_faithful_entry(transcripts: [Transcript], entry: Entry) -> Bool {
   }
 }
 
+spec fn are_faithful(transcripts: [Transcript], entries: [Entry]) -> Bool {
+  every entry in entries { is_faithful_entry(transcripts, entry) }
+}
+
 pub fn merge(transcripts: [Transcript]) -> List<Entry> {
   // Nothing is invented, and nothing is sure that every listener doubted.
   claim every entry in result { is_faithful_entry(transcripts, entry) }
 
   columns = align.columns(transcripts)
+  outcomes = first_vote(transcripts, columns)
+
+  // For each column, the entries that go just before it, and how many of its cells were gathered.
+  var moved_in = List.filled(columns.size, List<Entry>()), moved_out = List.filled(columns.size, 0)
+  for group in overlap.scattered(transcripts, columns, outcomes) {
+    invariant every moved in moved_in { are_faithful(transcripts, moved) }
+
+    for (place, entry) in second_vote(transcripts, group) {
+      invariant every moved in moved_in { are_faithful(transcripts, moved) }
+
+      moved_in[place].push(entry)
+    }
+
+    for stray in group { moved_out[stray.place] += 1 }
+  }
+
+  var entries = List<Entry>()
+  for place, outcome in take outcomes {
+    invariant are_faithful(transcripts, entries)
+
+    for entry in moved_in[place] {
+      invariant are_faithful(transcripts, entries)
+
+      keep(edit entries, entry)
+    }
+
+    if outcome is some(entry) and moved_out[place] < columns[place].size {
+      keep(edit entries, entry)
+    }
+  }
+
+  entries
+}
+
+// Returns each column's outcome, which is none for a time that isn't kept.
+fn first_vote(transcripts: [Transcript], columns: [Column]) -> List<Entry?> {
+  claim every outcome in result {
+    if outcome is some(entry) { is_faithful_entry(transcripts, entry) }
+  }
+
   speakers = decide_speakers(transcripts, columns)
-  var entries = List<Entry>(), next = List.filled(transcripts.size, 0), latest: Time? = none
+  var entries = List<Entry?>(), next = List.filled(transcripts.size, 0), latest: Time? = none
   for at, column in columns {
     match transcripts[column[0].listener][column[0].index] {
       :time(_) => if agreed_time(transcripts, column) is some(time) and (latest else -1) < time {
         latest = time
         entries.push(:time(time))
+      } else {
+        entries.push(none)
       }
       :sound(_) => entries.push(:sound(decide_sound(transcripts, column)))
       :speech(_, _) => {
-        decision = decide_speech(transcripts, column, next)
-        if is_worth_keeping(entries, speakers[at], decision) {
-          entries.push(:speech(speakers[at], decision))
-        }
+        decision = decide_speech(transcripts, column, listener => {
+          is_unclear_at(transcripts[listener], next[listener])
+        })
+
+        entries.push(:speech(speakers[at], decision))
       }
     }
 
@@ -81,6 +129,27 @@ pub fn merge(transcripts: [Transcript]) -> List<Entry> {
   }
 
   entries
+}
+
+// Returns each entry with the index of the column that it goes before.
+fn second_vote(transcripts: [Transcript], group: [Stray]) -> List<(Size, Entry)> {
+  claim every placed in result { is_faithful_entry(transcripts, placed.1) }
+
+  // What's kept this way is never plain.
+  claim every placed in result {
+    placed.1 is :speech(_, decision)
+      and (decision.is_silence() or (decision.is_moved and not decision.is_sure))
+  }
+
+  ballots = overlap.ballots(transcripts, group)
+  columns = ballots.map(ballot => ballot.strays.map(stray => stray.cell))
+  speakers = decide_speakers(transcripts, columns)
+  decisions = List.filled_by(ballots.size, at => {
+    decide_speech(transcripts, columns[at], listener => ballots[at].is_unclear[listener]).moved()
+  })
+
+  places = overlap.places(transcripts, ballots, decisions)
+  List.filled_by(ballots.size, at => (places[at], :speech(speakers[at], decisions[at])))
 }
 
 // Takes the middle time, or the earlier of two, so that it's one that a listener wrote.
@@ -118,19 +187,31 @@ fn without_nothing(guesses: [Guess]) -> List<Guess> {
   guesses.filter(guess => guess.key is not :nothing)
 }
 
-// `next` has the index of each listener's first item that isn't in an earlier column.
-fn decide_speech(transcripts: [Transcript], column: Column, next: [Int]) -> Decision {
+// A listener with nothing in the column votes for silence, unless `is_unclear` is true of them.
+fn decide_speech(
+  transcripts: [Transcript],
+  column: Column,
+  is_unclear: fn(Size) -> Bool,
+) -> Decision {
   claim is_faithful(transcripts, result)
 
   var guesses = written_guesses(transcripts, column)
-  for listener, items in transcripts {
+  for listener in 0..transcripts.size {
     invariant are_genuine(transcripts, guesses)
 
     if column.any(cell => cell.listener == listener) { continue }
-    guesses.push(Guess(if is_unclear_at(items, next[listener]) { :unclear } else { :nothing }))
+    guesses.push(Guess(if is_unclear(listener) { :unclear } else { :nothing }))
   }
 
   vote.decide(guesses, transcripts.size)
+}
+
+fn keep(edit entries: List<Entry>, take entry: Entry) {
+  if entry is :speech(speaker, decision) and not is_worth_keeping(entries, speaker, decision) {
+    return
+  }
+
+  entries.push(entry)
 }
 
 // Drops what the panel is sure wasn't said, and the repeats within one stretch of unclear speech.

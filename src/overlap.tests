@@ -176,6 +176,92 @@ test "words aren't gathered across their speaker's kept words" {
     """
 }
 
+// Returns the transcript and then the list's points, with " / " between the lines.
+fn brief(texts: [Text]) -> Text {
+  output(texts)
+    .lines()
+    .filter_map(line => if line.starts_with("#") { line.strip_prefix("#   ") } else { line })
+    .filter(line => not line.is_empty())
+    .join(" / ")
+}
+
+test "a doubted name counts as that name, and the speaker is voted on as usual" {
+  expect brief(["(B): x\nA: a b c d", "A: a b\nb: x\nA: c d", "A: a b c d\nB: x"])
+    == "B: (x) / A: a b c d / placed differently at first: x 100%"
+  expect brief(["(B): x\nA: a b c d", "A: a b\n(B): x\nA: c d", "A: a b c d"])
+    == "(B): (x) / A: a b c d / speaker doubtful at first: B 50% / "
+      + "placed differently at first: x 67% | no word 33%"
+}
+
+test "words aren't gathered unless they were given to one speaker" {
+  expect brief(["x a b c d", "a b x c d", "a b c d x"]) == "a b c d"
+  expect brief([
+    "B: x\nA: a b c d",
+    "A: a b c d\n{each("C", "[unclear]", `{B|C}`)}: x",
+    "A: a b c d",
+  ]) == "A: a b c d"
+}
+
+test "a word that loses the second vote doesn't decide the place" {
+  expect brief(["B: y\nA: a b c d", "A: a b\nB: x\nA: c d", "A: a b c d\nB: x"])
+    == `A: a b / B: (x) / A: c d / placed differently after "a b": x 67% | y 33%`
+}
+
+test "a call that a listener split is written once, in order" {
+  expect brief(["B: x\nA: a b c d e f\nB: y", "A: a b c\nB: x y\nA: d e f", "A: a b c d e f"])
+    == "B: (x y) / A: a b c d e f / placed differently at first: x 67% | no word 33% / "
+      + `placed differently after "(x)": y 67% | no word 33%`
+}
+
+test "a word that loses again without a majority against it is listed once" {
+  expect brief(["A: a b\nB: (x)\nA: c d", "A: a b c d\nB: (x)", "A: a b c d", "A: a b c d"])
+    == `A: a b c d / left out after "a b": no word 50% | x 25%`
+  expect brief(["B: (x)\nA: a b c d\nB: (y)", "A: a b c d"])
+    == "A: a b c d / left out at first: no word 50% | x 25% / "
+      + `left out after "b c d": no word 50% | y 25%`
+}
+
+test "a call is gathered where it took the place of the other speaker's word" {
+  expect brief(["B: x\nA: b c d e", "A: a b\nB: x\nA: d e", "A: a b c d\nB: x"])
+    == "B: (x) / A: a b c d e / placed differently at first: x 100%"
+
+  // Here the call ties the vote on who said "b".
+  expect brief(["B: (x)\nA: a b c d", "A: a\nB: (x)\nA: c d"]).starts_with("B: (x) / A: a / ")
+}
+
+test "other hearings of a speaker's kept words aren't gathered" {
+  expect brief(["B: p x\nA: a b\nB: r s", "B: p q\nA: a b\nB: x s", "B: p q\nA: a b\nB: r s"])
+    == "B: p q / A: a b / B: r s"
+}
+
+test "a word with alternatives isn't gathered if one of them won" {
+  expect brief(["A: a\nB: \{b|x}\nA: c d", "A: a b c d\nB: x", "A: a b c d"]) == "A: a b c d"
+}
+
+test "unclear speech where the call was put is no vote against it, and doesn't divide it" {
+  expect brief([
+    "B: x\nA: a b c d e f",
+    "A: a b c\nB: x\nA: d e f",
+    "A: a b c d e f\nB: x",
+    "A: a b c [unclear] e f",
+    "A: a b c d e f",
+  ]) == "B: (x) / A: a b c d e f / placed differently at first: x 60% | [unclear] 20% | no word 20%"
+
+  // The first vote leaves {[unclear]|-} at the middle call.
+  expect brief([
+    "B: x\nA: a b c d e f g h",
+    "A: a b\nB: x\nA: c [unclear] e f g h",
+    "A: a b c d\nB: x\nA: e f g h",
+    "A: a b c d [unclear] f\nB: x\nA: g h",
+    "A: a b c d e f g h\nB: x",
+  ]) == "B: (x) / A: a b c d e f g h / placed differently at first: x 100%"
+}
+
+test "a time that isn't shared doesn't stop the gathering" {
+  expect brief(["B: x\nA: a b [0:01] c d", "A: a b [0:02] c d\nB: x", "A: a b [0:03] c d"])
+    == "B: (x) / A: a b / [00:02] A: c d / placed differently at first: x 67% | no word 33%"
+}
+
 fn merged(texts: [Text]) -> List<Entry> { merge.merge(texts.map(text => notation.read(text))) }
 
 // Returns the decisions on speech that the result gives, or may give, to this speaker.

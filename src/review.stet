@@ -24,6 +24,7 @@ table Concern | label: Str {
   unclear     | "unclear"
   left_out    | "left out"
   doubtful    | "doubtful"
+  moved       | "placed differently"
 }
 
 fn concern(decision: Decision) -> Concern? {
@@ -32,8 +33,9 @@ fn concern(decision: Decision) -> Concern? {
     == (decision.is_sure and decision.winners.size <= 1 and not decision.is_unclear())
 
   if decision.winners.size > 1 { return :tie }
+  if decision.is_sure and not decision.is_unclear() { return none }
+  if decision.is_moved { return :moved }
   if decision.is_unclear() { return :unclear }
-  if decision.is_sure { return none }
   if decision.is_silence() { :left_out } else { :doubtful }
 }
 

@@ -5,12 +5,33 @@ import ./transcript { Guess, Reading, certain }
 pub data Share { reading: Reading, key: Reading, weight: Int }
 
 // Several winners are a tie. `shares` has every reading, heaviest first, and `full_weight` is what
-// one would have if all the listeners were certain of it.
-pub data Decision { winners: List<Share>, is_sure: Bool, shares: List<Share>, full_weight: Int }
+// one would have if all the listeners were certain of it. `is_moved` is true of speech that
+// was kept by a second vote, because the listeners placed it differently.
+pub data Decision {
+  winners: List<Share>,
+  is_sure: Bool,
+  shares: List<Share>,
+  full_weight: Int,
+  is_moved: Bool = false,
+}
 
 pub fn Decision.is_silence(self) -> Bool { @winners.all(winner => winner.key is :nothing) }
 
 pub fn Decision.is_unclear(self) -> Bool { @winners.any(winner => winner.key is :unclear) }
+
+pub fn Decision.has_word(self) -> Bool { @winners.any(winner => winner.key is :word(_)) }
+
+// Returns whether any of these guesses counts toward what's written.
+pub fn Decision.is_backed_by(self, guesses: [Guess]) -> Bool {
+  @winners.any(
+    winner => winner.key is not :nothing and guesses.any(guess => guess.key == winner.key)
+  )
+}
+
+// Returns the outcome of a second vote. What it keeps is never sure, since its place is a guess.
+pub fn Decision.moved(take self) -> Decision {
+  if @is_silence() { self } else { Decision { ..self, is_sure: false, is_moved: true } }
+}
 
 // Returns whether two decisions came out the same, whatever their margins and spellings.
 pub fn Decision.reads_as(self, other: Decision) -> Bool {
