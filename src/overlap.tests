@@ -1,7 +1,8 @@
 import ./merge { Entry }
 import ./notation
 import ./panel { Source }
-import ./samples { Piece, sentence, talked_over }
+import ./samples { Call, Crosstalk, Piece, sentence, talked_over }
+import ./transcript { Reading }
 import ./vote { Decision, Share }
 
 // Returns all that the command prints for these listeners' files.
@@ -286,7 +287,6 @@ test "nobody's words are lost, wherever the listeners put a call" (points: Point
   expect call.all(word => has_word(said_by(entries, "FO"), word))
 }
 
-type Call = List<Piece> where it.size <= 3
 type Calls = List<Call> where 3 <= it.size <= 5
 
 fn speech_of(call: [Piece]) -> Text {
@@ -331,4 +331,21 @@ test "calls that are far apart get the vote that they'd have had at one place" (
 
   expect said_by(apart, "FO").all(each => not each.is_sure)
   expect said_by(apart, "CAPT").count(each => each.is_sure) == words.size
+}
+
+test "no listener's word counts toward two words of the result" (hearings: Crosstalk) {
+  transcripts = hearings.map(hearing => notation.read(hearing.text()))
+  var unspent = Map<Reading, Int>()
+  for item in transcripts.flat_map(items => items) {
+    for guess in item.guesses() { unspent.get_or_insert(guess.key, 0) += guess.weight }
+  }
+
+  for entry in merge.merge(transcripts) {
+    :speech(_, decision) = entry else continue
+    for winner in decision.winners {
+      if winner.key is :word(_) { unspent[winner.key] -= winner.weight }
+    }
+  }
+
+  expect unspent.all((_, weight) => weight >= 0)
 }

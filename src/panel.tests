@@ -1,20 +1,25 @@
 import random
-import ./samples { Panel, text_of }
+import ./samples { Crosstalk, Panel, text_of }
 import ./transcript { Guess, certain }
 
 fn combined(texts: [Text]) -> Outcome {
   combine(List.filled_by(texts.size, at => Source { name: "{at}", text: texts[at] }))
 }
 
+fn texts_of(panel: Panel) -> List<Text> { panel.map(script => text_of(script)) }
+
 test "the files' order, names and comments change nothing" (panel: Panel, seed: u8) {
-  texts = panel.map(script => text_of(script))
+  expect_any_order(texts_of(panel), seed)
+}
+
+fn expect_any_order(texts: [Text], seed: u8) {
   var rng = random.new(seed), others = texts.map(text => "# {rng.below(9)}\n\n{text}")
   rng.shuffle(edit others)
   expect combined(texts) is :merged(_) and combined(others) == combined(texts)
 }
 
-fn output_for(panel: Panel) -> Text {
-  :merged(text) = combined(panel.map(script => text_of(script))) else panic("a sample was refused")
+fn output_for(texts: [Text]) -> Text {
+  :merged(text) = combined(texts) else panic("a sample was refused")
   text
 }
 
@@ -27,8 +32,12 @@ fn all_guesses(text: Str) -> List<Guess> {
 }
 
 test "the output reads back, with nothing invented and nothing surer than it was" (panel: Panel) {
-  written = panel.flat_map(script => all_guesses(text_of(script)))
-  for guess in all_guesses(output_for(panel)) {
+  expect_faithful(texts_of(panel))
+}
+
+fn expect_faithful(texts: [Text]) {
+  written = texts.flat_map(text => all_guesses(text))
+  for guess in all_guesses(output_for(texts)) {
     if guess.reading is :unclear | :nothing { continue }
     expect written.any(each => each.reading == guess.reading)
     if guess.weight == certain {
@@ -39,7 +48,7 @@ test "the output reads back, with nothing invented and nothing surer than it was
 
 test "the output has every shared time, and only times that were written" (panel: Panel) {
   transcripts = panel.map(script => notation.read(text_of(script)))
-  output = notation.read(output_for(panel))
+  output = notation.read(output_for(texts_of(panel)))
   for item in transcripts[0] {
     if item is :time(_) and transcripts.all(items => items.has(item)) { expect output.has(item) }
   }
@@ -50,7 +59,11 @@ test "the output has every shared time, and only times that were written" (panel
 }
 
 test "every mark of doubt in the output has its line in the list" (panel: Panel) {
-  text = output_for(panel)
+  expect_doubts_listed(texts_of(panel))
+}
+
+fn expect_doubts_listed(texts: [Text]) {
+  text = output_for(texts)
   var listed = Map<Text, Int>(), heading = ""
   for line in text.lines() {
     if line.strip_prefix("# From ") is some(range) { heading = range.cut_text(" to ").0 }
@@ -68,6 +81,13 @@ test "every mark of doubt in the output has its line in the list" (panel: Panel)
   }
 
   expect listed == marked
+}
+
+test "those rules hold when two people talk at once" (hearings: Crosstalk, seed: u8) {
+  texts = hearings.map(hearing => hearing.text())
+  expect_any_order(texts, seed)
+  expect_faithful(texts)
+  expect_doubts_listed(texts)
 }
 
 test "listeners who all agree get their own transcript back" (

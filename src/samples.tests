@@ -41,3 +41,19 @@ pub const sentence = "turn left heading two four zero and climb to five thousand
 pub fn talked_over(words: [Str], call: Str, point: Int) -> Text {
   "CAPT: {words[..point].join(" ")}\nFO: {call}\nCAPT: {words[point..].join(" ")}"
 }
+
+// One listener's hearing of a call over the start of that sentence. `hidden` counts the captain's
+// words that they missed because of it.
+pub data Hearing { call: Call, point: Point, hidden: Hidden }
+
+pub type Call = List<Piece> where it.size <= 3
+type Point = Int where 0 <= it <= 6
+type Hidden = Int where 0 <= it <= 2
+pub type Crosstalk = List<Hearing> where 2 <= it.size <= 5
+
+pub fn Hearing.text(self) -> Text {
+  var words = sentence.words().list()
+  words.truncate(8)
+  words.remove_range(@point, @point + @hidden)
+  talked_over(words, text_of(@call).trim_prefix("[0:00]"), @point)
+}

@@ -39,3 +39,26 @@ check() {
 
 check 200000 1  # a day's recording
 check 24000 0   # two hours with no time marks at all
+
+# Prints a day of sentences, each with a call that LISTENER puts at a point of their own. Listener 0
+# is the expected result, with the call at the earliest of those points.
+crosstalk() {
+  awk -v listener="$1" 'BEGIN {
+    for (line = 0; line < 20000; line++) {
+      printf "[%02d:%02d:%02d] CAPT:", 1 + line / 3600, line / 60 % 60, line % 60
+      for (at = 0; at < 9; at++) {
+        if (listener == 0 && at == 1) printf "\nFO: (call%d)\nCAPT:", line
+        if (listener > 0 && at == 1 + (listener + line) % 5) printf "\nFO: call%d\nCAPT:", line
+        printf " w%d", at
+      }
+
+      printf "\n"
+    }
+  }'
+}
+
+for listener in 1 2 3 4 5; do crosstalk "$listener" > "listener$listener"; done
+{ crosstalk 0; echo; } > expected
+"$PROGRAM" listener? > out
+grep -v '^#' out | cmp expected -
+[ "$(grep -c '^#   placed differently after "w0": call[0-9]* 100%$' out)" = 20000 ]
