@@ -1,14 +1,7 @@
 # Notes
 
 ## Open questions about the spec
-- **The notation.** SPEC.md gives none, so this program has its own, close to that of accident
-  reports. If the panel already has one, only notation, report and review in src/ depend on it.
-- **Which time marks are shared?** Here, those that every listener wrote with exactly the same time.
-  Other marks are aligned like words, and one is kept where at least half the panel put a mark.
-- **Is leaving out a sound a vote against it?** Here it isn't, since a listener who is following the
-  speech easily lets one pass. Leaving out a word is a vote against that word.
-- **A tie between words that everyone doubted** is shown as `{fifteen|fifty}`, with no second mark.
-  Alternatives are themselves a mark of doubt: read back, each counts as half sure at most.
+None.
 
 ## Rules that must always hold
 1. Every word in the result was written by at least one listener.
@@ -18,8 +11,13 @@
 5. Everything that the result leaves in doubt is on the list for another listen.
 6. Words are never compared across a time mark that all the listeners share.
 7. The result is in the listeners' notation, so the command can read it back.
+8. A call that every listener wrote for one speaker, between the same shared time marks, isn't lost
+   because they placed it at different points in another's sentence. README.md gives the limits.
+9. No listener's word counts toward two words of the result.
 
 ## Other rules that a user would notice
+- A time mark is shared if every listener wrote exactly the same time.
+- A tie between words that everyone doubted is shown as `{fifteen|fifty}`, with no second mark.
 - Case, and punctuation or quotes around a word, are ignored in comparing it. A sign or a point
   before a digit counts, so `-5` isn't `5`. `15` and `fifteen` are different words.
 - A word is spelled as most of its confidence spelled it. Level spellings go by character order.
@@ -40,3 +38,16 @@
 - Sounds are compared by their descriptions. One that listeners placed at different words may appear
   twice, as doubtful.
 - The listeners' comments and line breaks aren't kept. A line begins at each time and each new speaker.
+
+When two people talk at once:
+- A word is left out whether it lost to silence, to `[unclear]` or to another speaker's word. It isn't
+  gathered if it lost to a word of its own speaker, or if any of its alternatives won or tied.
+- Words given to `{CAPT|FO}:` or `[unclear]:` aren't gathered, since they aren't one speaker's.
+- A kept word belongs to each speaker that the result names for it, except one that all who wrote the
+  word ruled out by naming someone else. A kept `[unclear]` isn't a kept word.
+- A speaker's left-out `[unclear]` is gathered with their words. If it wins, it's written as
+  `([unclear])` and listed as `placed differently`.
+- A listener whose `[unclear]` touches any place where a word was put doesn't vote against that word
+  in the second vote.
+- A call that was written in place of another speaker's kept word goes just before that word.
+- A word that loses again is listed beside the winners, or where it was first written if none won.
