@@ -16,9 +16,16 @@ type Group { strays: List<Stray> = [], is_scattered: Bool = false }
 // One column of a second vote. `is_unclear` is as for a Stray, but covers all of their places.
 pub data Ballot { strays: List<Stray>, is_unclear: List<Bool> }
 
-spec fn are_unspent(transcripts: [Transcript], entries: [Entry?], strays: [Stray]) -> Bool {
+spec fn are_unspent(
+  transcripts: [Transcript],
+  columns: [Column],
+  entries: [Entry?],
+  strays: [Stray],
+) -> Bool {
   every stray in strays {
-    entries.get(stray.place) is some(some(:speech(_, decision)))
+    columns.get(stray.place) is some(column)
+      and column.has(stray.cell)
+      and entries.get(stray.place) is some(some(:speech(_, decision)))
       and transcripts.get(stray.cell.listener) is some(items)
       and items.get(stray.cell.index) is some(:speech(_, guesses))
       and every guess in guesses {
@@ -34,13 +41,13 @@ pub fn scattered(
   entries: [Entry?],
 ) -> List<List<Stray>> {
   // A word that already counts toward the result, by any of its alternatives, isn't gathered.
-  claim every group in result { are_unspent(transcripts, entries, group) }
+  claim every group in result { are_unspent(transcripts, columns, entries, group) }
 
   // `open` has the index of the group that each speaker's next stray would join.
   var groups = List<Group>(), open = Map<Reading, Size>()
   var next = List.filled(transcripts.size, 0), last_kept = -1
   for place, column in columns {
-    invariant every group in groups { are_unspent(transcripts, entries, group.strays) }
+    invariant every group in groups { are_unspent(transcripts, columns, entries, group.strays) }
 
     if is_shared_time(transcripts, column) { open.clear() }
     if entries[place] is some(:speech(some(speaker), decision)) {
@@ -48,7 +55,7 @@ pub fn scattered(
       for name in owners { open.swap_remove(name) }
       if decision.has_word() { last_kept = place }
       for cell in column {
-        invariant every group in groups { are_unspent(transcripts, entries, group.strays) }
+        invariant every group in groups { are_unspent(transcripts, columns, entries, group.strays) }
 
         name = left_out_speaker(cell.item(transcripts), decision, owners) else continue
         at = open.get_or_insert(name, groups.size)
