@@ -51,3 +51,6 @@ When two people talk at once:
   in the second vote.
 - A call that was written in place of another speaker's kept word goes just before that word.
 - A word that loses again is listed beside the winners, or where it was first written if none won.
+- To find a word that a match across speakers gave away, each speaker's words are counted between
+  shared time marks. An item counts as its first word, and a tie in the result as all of its words.
+  A stretch is lined up again only once, and that result stands.

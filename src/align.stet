@@ -16,8 +16,9 @@ type Token { cell: Cell, features: Features, is_unclear: Bool }
 
 type Step = pair | skip_column | add_column
 
-// Every item is in exactly one column, and each listener's items stay in their order.
-pub fn columns(transcripts: [Transcript]) -> List<Column> {
+// Every item is in exactly one column, and each listener's items stay in their order. Two cells in
+// `apart` aren't matched if they give one word to different speakers.
+pub fn columns(transcripts: [Transcript], apart: Set<Cell> = Set()) -> List<Column> {
   var columns = List<Column>(), starts = List.filled(transcripts.size, 0)
   for time in shared_times(transcripts) {
     ends = List.filled_by(transcripts.size, listener => {
@@ -25,12 +26,12 @@ pub fn columns(transcripts: [Transcript]) -> List<Column> {
       starts[listener] + (ahead else panic("every listener has each shared time, in order"))
     })
 
-    columns.append(align_stretch(transcripts, starts, ends))
+    columns.append(align_stretch(transcripts, starts, ends, apart))
     columns.push(List.filled_by(ends.size, listener => Cell { listener, index: ends[listener] }))
     starts = ends.map(end => end + 1)
   }
 
-  columns.append(align_stretch(transcripts, starts, transcripts.map(items => items.size)))
+  columns.append(align_stretch(transcripts, starts, transcripts.map(items => items.size), apart))
   columns
 }
 
@@ -46,17 +47,19 @@ fn shared_times(transcripts: [Transcript]) -> List<Time> {
 }
 
 // Each listener's items from `starts[listener]` up to `ends[listener]` make one row.
-fn align_stretch(transcripts: [Transcript], starts: [Int], ends: [Int]) -> List<Column> {
+fn align_stretch(
+  transcripts: [Transcript],
+  starts: [Int],
+  ends: [Int],
+  apart: Set<Cell>,
+) -> List<Column> {
   var vocabulary = Vocabulary(), rows = List<List<Token>>()
   for listener, items in transcripts {
     var row = List<Token>()
     for index in starts[listener]..ends[listener] {
-      features = vocabulary.features(items[index])
-      row.push(Token {
-        cell: Cell { listener, index },
-        features,
-        is_unclear: items[index].is_unclear(),
-      })
+      cell = Cell { listener, index }
+      features = vocabulary.features(items[index], apart.has(cell))
+      row.push(Token { cell, features, is_unclear: items[index].is_unclear() })
     }
 
     if not row.is_empty() { rows.push(row) }

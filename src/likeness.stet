@@ -8,6 +8,9 @@ const different_score = 3
 const max_likeness = 6
 const same_speaker_score = 1
 
+// The exception is a word that two speakers each said, once the two have to be kept apart.
+const kept_apart_score = -1
+
 // Only items of one kind can share a column.
 pub type Kind = time | speech | sound
 
@@ -17,6 +20,7 @@ pub type Features {
   time: Time = 0,
   speaker: Int? = none,
   spellings: List<Spelling> = [],
+  is_kept_apart: Bool = false,
 }
 
 // `pairs` has a bit for each pair of neighboring letters in the key.
@@ -27,7 +31,7 @@ pub type Vocabulary { ids: Map<Reading, Int> }
 
 pub fn Vocabulary.new() -> Vocabulary { Vocabulary { ids: Map() } }
 
-pub fn Vocabulary.features(edit self, item: Item) -> Features {
+pub fn Vocabulary.features(edit self, item: Item, is_kept_apart: Bool) -> Features {
   var spellings = List<Spelling>()
   for guess in item.guesses() {
     if guess.key is not :nothing { spellings.push(@spelling(guess.key)) }
@@ -38,7 +42,7 @@ pub fn Vocabulary.features(edit self, item: Item) -> Features {
     :sound(_) => Features { kind: :sound, spellings }
     :speech(names, _) => {
       speaker: Int? = if names is [only] { @spelling(only.key).id } else { none }
-      Features { kind: :speech, speaker, spellings }
+      Features { kind: :speech, speaker, spellings, is_kept_apart }
     }
   }
 }
@@ -80,6 +84,10 @@ pub fn score(a: Features, b: Features) -> Int {
   var best = different_score
   for x in a.spellings {
     for y in b.spellings { best = max(best, spelling_score(x, y)) }
+  }
+
+  if a.is_kept_apart and b.is_kept_apart and a.speaker != b.speaker and best == same_score {
+    return kept_apart_score
   }
 
   if a.speaker is not none and a.speaker == b.speaker { best + same_speaker_score } else { best }

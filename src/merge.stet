@@ -1,5 +1,6 @@
 // Merges transcripts, by a vote on each column of their alignment.
 import ./align { Column }
+import ./echoes
 import ./overlap { Stray }
 import ./transcript { Guess, Item, Reading, Time, Transcript, certain, is_unclear_at }
 import ./vote { Decision }
@@ -64,7 +65,18 @@ pub fn merge(transcripts: [Transcript]) -> List<Entry> {
   // Nothing is invented, and nothing is sure that every listener doubted.
   claim every entry in result { is_faithful_entry(transcripts, entry) }
 
-  columns = align.columns(transcripts)
+  var columns = align.columns(transcripts), entries = vote_on(transcripts, columns)
+  apart = echoes.to_keep_apart(transcripts, columns, entries)
+  if apart.is_empty() { return entries }
+
+  // The first try is freed before the second is made.
+  (columns, entries) = ([], [])
+  vote_on(transcripts, align.columns(transcripts, apart))
+}
+
+fn vote_on(transcripts: [Transcript], columns: [Column]) -> List<Entry> {
+  claim are_faithful(transcripts, result)
+
   outcomes = first_vote(transcripts, columns)
 
   // For each column, the entries that go just before it, and how many of its cells were gathered.

@@ -79,7 +79,7 @@ fn Group.add(edit self, take stray: Stray, last_kept: Int) {
   @strays.push(stray)
 }
 
-fn is_shared_time(transcripts: [Transcript], column: Column) -> Bool {
+pub fn is_shared_time(transcripts: [Transcript], column: Column) -> Bool {
   first = column[0].item(transcripts)
   first is :time(_) and column.count(cell => cell.item(transcripts) == first) == transcripts.size
 }
@@ -108,7 +108,7 @@ fn left_out_speaker(item: Item, decision: Decision, owners: [Reading]) -> Readin
 }
 
 // Returns the name that the listener gave, doubted or not, unless they gave several.
-fn speaker_of(item: Item) -> Reading? {
+pub fn speaker_of(item: Item) -> Reading? {
   :speech(guesses, _) = item else return none
   name = try guesses.first_where(guess => guess.key is :word(_))
   if guesses.any(guess => guess.key is :word(_) and guess.key != name.key) { return none }

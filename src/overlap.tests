@@ -1,16 +1,9 @@
 import ./merge { Entry }
 import ./notation
-import ./panel { Source }
+import ./results { brief, merged, output, said_by }
 import ./samples { Call, Crosstalk, Piece, sentence, talked_over }
 import ./transcript { Reading }
 import ./vote { Decision, Share }
-
-// Returns all that the command prints for these listeners' files.
-fn output(texts: [Text]) -> Text {
-  sources = List.filled_by(texts.size, at => Source { name: "{at}", text: texts[at] })
-  :merged(text) = panel.combine(sources) else panic("a sample was refused")
-  text
-}
 
 test "a call that everyone placed differently is kept, at the earliest place" {
   texts: List<Text> = [
@@ -177,15 +170,6 @@ test "words aren't gathered across their speaker's kept words" {
     """
 }
 
-// Returns the transcript and then the list's points, with " / " between the lines.
-fn brief(texts: [Text]) -> Text {
-  output(texts)
-    .lines()
-    .filter_map(line => if line.starts_with("#") { line.strip_prefix("#   ") } else { line })
-    .filter(line => not line.is_empty())
-    .join(" / ")
-}
-
 test "a doubted name counts as that name, and the speaker is voted on as usual" {
   expect brief(["(B): x\nA: a b c d", "A: a b\nb: x\nA: c d", "A: a b c d\nB: x"])
     == "B: (x) / A: a b c d / placed differently at first: x 100%"
@@ -261,16 +245,6 @@ test "unclear speech where the call was put is no vote against it, and doesn't d
 test "a time that isn't shared doesn't stop the gathering" {
   expect brief(["B: x\nA: a b [0:01] c d", "A: a b [0:02] c d\nB: x", "A: a b [0:03] c d"])
     == "B: (x) / A: a b / [00:02] A: c d / placed differently at first: x 67% | no word 33%"
-}
-
-fn merged(texts: [Text]) -> List<Entry> { merge.merge(texts.map(text => notation.read(text))) }
-
-// Returns the decisions on speech that the result gives, or may give, to this speaker.
-fn said_by(entries: [Entry], name: Str) -> List<Decision> {
-  entries.filter_map(entry => {
-    :speech(some(speaker), decision) = entry else return none
-    if speaker.winners.any(winner => winner.reading == :word(name)) { decision } else { none }
-  })
 }
 
 fn has_word(decisions: [Decision], word: Str) -> Bool {

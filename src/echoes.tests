@@ -1,0 +1,69 @@
+import ./results { brief, merged, said_by }
+import ./samples { sentence, talked_over }
+
+// Returns each listener's text, with the call at that listener's point in the captain's words.
+fn hearings(words: [Str], call: Str, points: [Int]) -> List<Text> {
+  points.map(point => talked_over(words, call, point))
+}
+
+test "a call that repeats a word of the sentence isn't given to the other speaker" {
+  expect brief(hearings(["now", "turn", "left"], "left", [1, 2, 3, 0, 3]))
+    == "FO: (left) / CAPT: now turn left / placed differently at first: left 100%"
+}
+
+test "nor is it if a listener misheard it" {
+  words = ["now", "turn", "left"]
+  expect brief(hearings(words, "left", [3, 1, 2, 3]) + hearings(words, "yes", [1]))
+    == `CAPT: now / FO: (left) / CAPT: turn left / placed differently after "now": left 80% | yes 20%`
+}
+
+test "a readback doesn't lose its last word to the sentence" {
+  expect brief(hearings(sentence.words().list()[..6], "four zero", [6, 6, 2, 5, 5]))
+    == "CAPT: turn left heading two four / FO: four zero / CAPT: zero"
+}
+
+test "a call and a sentence stay matched where that loses nothing" {
+  expect brief(hearings(sentence.words().list()[..6], "four zero", [6, 5, 4]))
+    == "CAPT: turn left heading two / FO: four zero / CAPT: four zero"
+}
+
+test "only the stretch that gave a word away is lined up again" {
+  lossy = hearings(["now", "turn", "left"], "left", [1, 2, 3, 0, 3])
+  harmless = hearings(["now", "turn", "left"], "turn left", [1, 1, 2, 3, 3])
+  (first, second) = each((lossy, harmless), (harmless, lossy))
+  entries = merged(List.filled_by(5, at => "{first[at]} [0:01] {second[at]}"))
+  expect entries == merged(first) + [:time(1000)] + merged(second)
+}
+
+// Expects the result to give the speaker each of these words, as often as it's among them.
+fn expect_kept(entries: [Entry], name: Str, words: [Str]) {
+  kept = said_by(entries, name).flat_map(decision => decision.winners)
+  for word in words {
+    expect kept.count(winner => winner.reading == :word(word)) >= words.count(each => each == word)
+  }
+}
+
+type Points = List<u8> where 2 <= it.size <= 7
+type Picks = List<u8> where 1 <= it.size <= 3
+
+test "nobody's words are lost if a call shares some" (points: Points, picks: Picks, size: u8) {
+  words = sentence.words().list()[..1 + size % 8]
+  choices = words + ["check", "speed"]
+  call = picks.map(pick => choices[pick % choices.size])
+  entries = merged(hearings(words, call.join(" "), points.map(at => at % (words.size + 1))))
+  expect_kept(entries, "CAPT", words)
+  expect_kept(entries, "FO", call)
+}
+
+// Only about one drawn panel in a hundred needs a second try, so this has every small one.
+test "nobody's words are lost, wherever five listeners put a readback" {
+  words = sentence.words().list()[..4]
+  (start, end) = each((0, 1), (2, 3), (3, 4), (0, 2), (2, 4), (1, 4))
+  for number in 0..5.pow(5) {
+    points = List.filled_by(5, listener => number / 5.pow(listener) % 5)
+    if not points.is_sorted() { continue }
+    entries = merged(hearings(words, words[start..end].join(" "), points))
+    expect_kept(entries, "CAPT", words)
+    expect_kept(entries, "FO", words[start..end])
+  }
+}

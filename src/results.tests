@@ -1,0 +1,31 @@
+// Ways to merge some listeners' texts and look at the result.
+import ./merge { Entry }
+import ./notation
+import ./panel { Source }
+import ./vote { Decision }
+
+// Returns all that the command prints for these listeners' files.
+pub fn output(texts: [Text]) -> Text {
+  sources = List.filled_by(texts.size, at => Source { name: "{at}", text: texts[at] })
+  :merged(text) = panel.combine(sources) else panic("a sample was refused")
+  text
+}
+
+// Returns the transcript and then the list's points, with " / " between the lines.
+pub fn brief(texts: [Text]) -> Text {
+  output(texts)
+    .lines()
+    .filter_map(line => if line.starts_with("#") { line.strip_prefix("#   ") } else { line })
+    .filter(line => not line.is_empty())
+    .join(" / ")
+}
+
+pub fn merged(texts: [Text]) -> List<Entry> { merge.merge(texts.map(text => notation.read(text))) }
+
+// Returns the decisions on speech that the result gives, or may give, to this speaker.
+pub fn said_by(entries: [Entry], name: Str) -> List<Decision> {
+  entries.filter_map(entry => {
+    :speech(some(speaker), decision) = entry else return none
+    if speaker.winners.any(winner => winner.reading == :word(name)) { decision } else { none }
+  })
+}
