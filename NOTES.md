@@ -1,7 +1,9 @@
 # Notes
 
 ## Open questions about the spec
-None.
+- Should a second vote add unclear speech that nobody gave to that speaker? `A: a b c d`,
+  `B: (x) b c (y)` and `A: [unclear]` begin with a line `B: {[unclear]|-}`, though the second listener
+  only named the wrong speaker and misheard twice. It follows from the rule and is listed, so it stays.
 
 ## Rules that must always hold
 1. Every word in the result was written by at least one listener.
