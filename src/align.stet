@@ -1,8 +1,10 @@
 // Lines up the listeners' items in columns, each of which stands for one moment of the recording.
 import ./cuts
-import ./likeness { Features, Vocabulary }
+import ./likeness { Features, Vocabulary, kind_of }
 import ./matches { Position }
 import ./transcript { Item, Time, Transcript }
+
+part proofs/align
 
 // The item at `index` in the transcript of `listener`.
 pub data Cell { listener: Size, index: Size }
@@ -16,34 +18,131 @@ type Token { cell: Cell, features: Features, is_unclear: Bool }
 
 type Step = pair | skip_column | add_column
 
-// Every item is in exactly one column, and each listener's items stay in their order. Two cells in
-// `apart` aren't matched if they give one word to different speakers.
-pub fn columns(transcripts: [Transcript], apart: Set<Cell> = Set()) -> List<Column> {
-  var columns = List<Column>(), starts = List.filled(transcripts.size, 0)
-  for time in shared_times(transcripts) {
-    ends = List.filled_by(transcripts.size, listener => {
-      ahead = transcripts[listener][starts[listener]..].find_where(item => item == :time(time))
-      starts[listener] + (ahead else panic("every listener has each shared time, in order"))
-    })
+pub spec fn is_cell(transcripts: [Transcript], cell: Cell) -> Bool {
+  cell.listener < transcripts.size and cell.index < transcripts[cell.listener].size
+}
 
-    columns.append(align_stretch(transcripts, starts, ends, apart))
-    columns.push(List.filled_by(ends.size, listener => Cell { listener, index: ends[listener] }))
+pub spec fn item_at(transcripts: [Transcript], cell: Cell) -> Item {
+  if is_cell(transcripts, cell) { transcripts[cell.listener][cell.index] } else { :sound([]) }
+}
+
+pub spec fn is_column(transcripts: [Transcript], column: [Cell]) -> Bool {
+  column.size > 0 and column.all_distinct(cell => cell.listener) and every cell in column {
+    is_cell(transcripts, cell)
+      and kind_of(item_at(transcripts, cell)) == kind_of(item_at(transcripts, column[0]))
+  }
+}
+
+// Each listener wrote their part of `earlier` before their part of `later`.
+pub spec fn precedes(earlier: [Cell], later: [Cell]) -> Bool {
+  every a in earlier {
+    every b in later { a.listener != b.listener or a.index < b.index }
+  }
+}
+
+// No item is in two columns, and each listener's items stay in their order.
+pub spec fn are_columns(transcripts: [Transcript], columns: [Column]) -> Bool {
+  (every column in columns { is_column(transcripts, column) }) and every j in 0..columns.size {
+    every i in 0..j { precedes(columns[i], columns[j]) }
+  }
+}
+
+pub spec fn is_placed(columns: [Column], cell: Cell) -> Bool {
+  any column in columns { column.has(cell) }
+}
+
+pub spec fn is_shared(transcripts: [Transcript], time: Time) -> Bool {
+  transcripts.size > 0 and every items in transcripts { items.has(:time(time)) }
+}
+
+// The column is every listener's mark of this time.
+pub spec fn is_mark(transcripts: [Transcript], column: [Cell], time: Time) -> Bool {
+  column.size == transcripts.size
+    and every cell in column { item_at(transcripts, cell) == :time(time) }
+}
+
+pub spec fn is_alignment(transcripts: [Transcript], columns: [Column]) -> Bool {
+  are_columns(transcripts, columns)
+    and (every cell: Cell {
+      if is_cell(transcripts, cell) { is_placed(columns, cell) }
+    })
+    and every time: Time {
+      if is_shared(transcripts, time) {
+        any column in columns { is_mark(transcripts, column, time) }
+      }
+    }
+}
+
+// Two cells in `apart` aren't matched if they give one word to different speakers.
+pub fn columns(transcripts: [Transcript], apart: Set<Cell> = Set()) -> List<Column> {
+  // Every item is placed once and in order, and each shared time has a column of its own.
+  claim is_alignment(transcripts, result)
+
+  times = shared_times(transcripts)
+  var columns = List<Column>(), starts = List.filled(transcripts.size, 0)
+  for at, time in times {
+    invariant starts.size == transcripts.size
+    invariant every listener, start in starts { 0 <= start <= transcripts[listener].size }
+    invariant are_columns(transcripts, columns)
+    invariant every cell: Cell { is_placed(columns, cell) == is_below(cell, starts) }
+    invariant every done in 0..at {
+      any column in columns { is_mark(transcripts, column, times[done]) }
+    }
+
+    ends = find_marks(transcripts, starts, time)
+    stretch = align_stretch(transcripts, starts, ends, apart)
+    proof columns_join(transcripts, columns, stretch, starts)
+    columns.append(stretch)
+    mark = List.filled_by(ends.size, listener => Cell { listener, index: ends[listener] })
+    prove is_mark(transcripts, mark, time)
+    prove every cell: Cell { mark.has(cell) == (ends.get(cell.listener) == cell.index) }
+    proof columns_join(transcripts, columns, [mark], ends)
+    columns.push(mark)
     starts = ends.map(end => end + 1)
   }
 
-  columns.append(align_stretch(transcripts, starts, transcripts.map(items => items.size), apart))
+  last = align_stretch(transcripts, starts, transcripts.map(items => items.size), apart)
+  proof columns_join(transcripts, columns, last, starts)
+  columns.append(last)
   columns
 }
 
-fn shared_times(transcripts: [Transcript]) -> List<Time> {
-  var counts = Map<Time, Int>()
-  for items in transcripts {
-    for item in items {
-      if item is :time(time) { counts.increment(time) }
-    }
+// Returns the index of this time in each transcript.
+fn find_marks(transcripts: [Transcript], starts: [Int], time: Time) -> List<Int> {
+  proved require starts.size == transcripts.size
+  claim result.size == transcripts.size
+  claim every listener, end in result {
+    starts[listener] <= end and transcripts[listener].get(end) == :time(time)
   }
 
-  counts.keys().filter(time => counts.get(time) == transcripts.size)
+  List.filled_by(transcripts.size, listener => {
+    ahead = transcripts[listener][starts[listener]..].find_where(item => item == :time(time))
+    starts[listener] + (ahead else panic("every listener has each shared time, in order"))
+  })
+}
+
+fn shared_times(transcripts: [Transcript]) -> List<Time> {
+  claim every time: Time { result.has(time) == is_shared(transcripts, time) }
+
+  var shared = times_in(transcripts.first() else return [])
+  for at, items in transcripts {
+    invariant every time: Time {
+      shared.has(time)
+        == (transcripts[0].has(:time(time))
+          and every done in 0..at { transcripts[done].has(:time(time)) })
+    }
+
+    marked = Set.of(times_in(items))
+    shared.retain(time => marked.has(time))
+  }
+
+  shared
+}
+
+fn times_in(items: [Item]) -> List<Time> {
+  claim every time: Time { result.has(time) == items.has(:time(time)) }
+
+  items.filter_map(item => if item is :time(time) { time } else { none })
 }
 
 // Each listener's items from `starts[listener]` up to `ends[listener]` make one row.
@@ -53,38 +152,162 @@ fn align_stretch(
   ends: [Int],
   apart: Set<Cell>,
 ) -> List<Column> {
+  proved require is_stretch(transcripts, starts, ends)
+  claim are_columns(transcripts, result)
+  claim every cell: Cell { is_placed(result, cell) == is_between(cell, starts, ends) }
+
+  var rows = rows_of(transcripts, starts, ends, apart)
+  spec unsorted = rows
+
+  // The clearest and fullest rows go first, since they give the others the most to hold on to.
+  rows.sort_by(row => (row.count(token => token.is_unclear), -row.size))
+  prove every token: Token { holds(rows, token) == holds(unsorted, token) }
+  placed = place_rows(rows)
+  columns = placed.map(column => column.map(token => token.cell))
+  proof cells_follow_tokens(transcripts, placed, columns)
+  columns
+}
+
+fn rows_of(
+  transcripts: [Transcript],
+  starts: [Int],
+  ends: [Int],
+  apart: Set<Cell>,
+) -> List<List<Token>> {
+  proved require is_stretch(transcripts, starts, ends)
+  claim are_rows(result)
+  claim every token: Token {
+    if holds(result, token) {
+      is_token(transcripts, token) and is_between(token.cell, starts, ends)
+    }
+  }
+
+  claim every cell: Cell {
+    if is_between(cell, starts, ends) {
+      any row in result {
+        any token in row { token.cell == cell }
+      }
+    }
+  }
+
   var vocabulary = Vocabulary(), rows = List<List<Token>>()
   for listener, items in transcripts {
+    invariant are_rows(rows)
+    invariant every row in rows {
+      every token in row {
+        token.cell.listener < listener
+          and is_token(transcripts, token)
+          and is_between(token.cell, starts, ends)
+      }
+    }
+
+    invariant every cell: Cell {
+      if cell.listener < listener and is_between(cell, starts, ends) {
+        any row in rows {
+          any token in row { token.cell == cell }
+        }
+      }
+    }
+
     var row = List<Token>()
     for index in starts[listener]..ends[listener] {
+      invariant row.size == index - starts[listener]
+      invariant every at, token in row {
+        token.cell.listener == listener
+          and token.cell.index == starts[listener] + at
+          and is_token(transcripts, token)
+      }
+
       cell = Cell { listener, index }
       features = vocabulary.features(items[index], apart.has(cell))
       row.push(Token { cell, features, is_unclear: items[index].is_unclear() })
     }
 
+    prove every cell: Cell {
+      if cell.listener == listener and is_between(cell, starts, ends) {
+        row[cell.index - starts[listener]].cell == cell
+      }
+    }
+
     if not row.is_empty() { rows.push(row) }
   }
 
-  // The clearest and fullest rows go first, since they give the others the most to hold on to.
-  rows.sort_by(row => (row.count(token => token.is_unclear), -row.size))
+  rows
+}
 
-  // The early rows were placed without seeing the later ones, so each is then placed again.
+// The early rows were placed without seeing the later ones, so each is then placed again.
+fn place_rows(rows: [List<Token>]) -> List<List<Token>> {
+  proved require are_rows(rows)
+  claim are_tidy(result)
+  claim every token: Token { holds(result, token) == holds(rows, token) }
+
   var columns = List<List<Token>>()
-  for _ in 0..2 {
-    for row in rows {
-      listener = row[0].cell.listener
-      for edit column in columns { column.retain(token => token.cell.listener != listener) }
-      columns.retain(column => not column.is_empty())
-      columns = add_row(columns, row)
+  for pass in 0..2 {
+    invariant are_tidy(columns)
+    invariant every token: Token { holds(columns, token) == (pass > 0 and holds(rows, token)) }
+
+    for at, row in rows {
+      invariant are_tidy(columns)
+      invariant every token: Token {
+        holds(columns, token)
+          == any k in 0..rows.size { (pass > 0 or k < at) and rows[k].has(token) }
+      }
+
+      columns = add_row(without(columns, row[0].cell.listener), row)
     }
   }
 
-  columns.map(column => column.map(token => token.cell))
+  columns
+}
+
+fn without(take columns: List<List<Token>>, listener: Size) -> List<List<Token>> {
+  proved require are_tidy(columns)
+  claim are_tidy(result)
+  claim every token: Token {
+    holds(result, token) == (holds(old columns, token) and token.cell.listener != listener)
+  }
+
+  for edit column in columns { column.retain(token => token.cell.listener != listener) }
+  prove every at, column in columns {
+    column == (old columns)[at].filter(token => token.cell.listener != listener)
+  }
+
+  prove every column in columns { column.is_empty() or is_tidy(column) }
+  prove every j in 0..columns.size {
+    every i in 0..j { tokens_precede(columns[i], columns[j]) }
+  }
+
+  prove every token: Token {
+    holds(columns, token) == (holds(old columns, token) and token.cell.listener != listener)
+  }
+
+  columns.retain(column => not column.is_empty())
+  columns
 }
 
 fn add_row(take columns: List<List<Token>>, row: [Token]) -> List<List<Token>> {
+  proved require are_tidy(columns) and is_row(row)
+  proved require every column in columns {
+    every token in column { token.cell.listener != row[0].cell.listener }
+  }
+
+  claim are_tidy(result)
+  claim every token: Token {
+    holds(result, token) == (holds(old columns, token) or row.has(token))
+  }
+
+  spec given = columns
+  steps = steps_in_pieces(columns, row)
   var result = List<List<Token>>(), next_column = 0, next_token = 0
-  for step in steps_in_pieces(columns, row) {
+  for at, step in steps {
+    invariant columns.size == given.size
+      and 0 <= next_column <= given.size
+      and 0 <= next_token <= row.size
+    invariant every c in next_column..given.size { columns[c] == given[c] }
+    invariant is_path(steps[at..], given[next_column..], row[next_token..])
+    invariant is_blend(result, given, row, next_column, next_token)
+
+    spec (c, t) = (next_column, next_token)
     var column = List<Token>()
     if step is not :add_column {
       column = replace(edit columns[next_column], [])
@@ -96,6 +319,7 @@ fn add_row(take columns: List<List<Token>>, row: [Token]) -> List<List<Token>> {
       next_token += 1
     }
 
+    proof blend_grows(result, given, row, c, t, step, column)
     result.push(column)
   }
 
@@ -103,10 +327,19 @@ fn add_row(take columns: List<List<Token>>, row: [Token]) -> List<List<Token>> {
 }
 
 fn steps_in_pieces(columns: [List<Token>], row: [Token]) -> List<Step> {
+  claim is_path(result, columns, row)
+
   column_ids = columns.map(column => column[0].features.id())
   var steps = List<Step>(), start = Position { left: 0, right: 0 }
-  for end in cuts.piece_ends(column_ids, row.map(token => token.features.id())) {
-    steps.append(best_steps(columns[start.left..end.left], row[start.right..end.right]))
+  ends = cuts.piece_ends(column_ids, row.map(token => token.features.id()))
+  for at, end in ends {
+    invariant start.left <= columns.size and start.right <= row.size
+    invariant at == 0 or start == ends[at - 1]
+    invariant is_path(steps, columns[..start.left], row[..start.right])
+
+    piece = best_steps(columns[start.left..end.left], row[start.right..end.right])
+    proof paths_join(steps, piece, columns[..end.left], row[..end.right], start.left, start.right)
+    steps.append(piece)
     start = end
   }
 
@@ -115,6 +348,31 @@ fn steps_in_pieces(columns: [List<Token>], row: [Token]) -> List<Step> {
 
 // Finds the steps with the highest total score, by the Needleman-Wunsch algorithm.
 fn best_steps(columns: [List<Token>], row: [Token]) -> List<Step> {
+  claim is_path(result, columns, row)
+
+  table = last_steps(columns, row)
+  var steps = List<Step>(), c = columns.size, t = row.size
+  while c > 0 or t > 0 {
+    invariant 0 <= c <= columns.size and 0 <= t <= row.size
+    invariant is_path(steps.reversed(), columns[c..], row[t..])
+
+    step = table[c * (row.size + 1) + t]
+    proof index_splits(c, t, row.size + 1)
+    prove can_end(step, columns, row, c, t)
+    prove (steps + [step]).reversed() == [step] + steps.reversed()
+    steps.push(step)
+    if step is not :add_column { c -= 1 }
+    if step is not :skip_column { t -= 1 }
+  }
+
+  steps.reversed()
+}
+
+// Returns the last step of the best path through each number of columns, and each number of tokens.
+fn last_steps(columns: [List<Token>], row: [Token]) -> List<Step> {
+  claim result.size == (columns.size + 1) * (row.size + 1)
+  claim is_table(result, columns, row)
+
   // Words that one side lacks most likely fell where that side couldn't make anything out, so
   // speech that's left alone scores a little beside an unclear mark.
   skip_bonus = beside(row.map(token => Int(token.is_unclear)))
@@ -122,11 +380,15 @@ fn best_steps(columns: [List<Token>], row: [Token]) -> List<Step> {
 
   // scores[t] is the best total for the columns so far and the first t tokens.
   width = row.size + 1
-  var scores: List<Int> = [0], last_steps = List.filled(width, Step.add_column)
+  var scores: List<Int> = [0], table = List.filled(width, Step.add_column)
   for t, token in row { scores.push(scores[t] + if_speech(token, add_bonus[0])) }
   for c, column in columns {
+    invariant table.size == (c + 1) * width and is_table(table, columns, row)
+
     var diagonal = 0
     for t in 0..width {
+      invariant table.size == (c + 1) * width + t and is_table(table, columns, row)
+
       var best = scores[t] + if_speech(column[0], skip_bonus[t] * column.size)
       var step = Step.skip_column
       if t > 0 {
@@ -138,24 +400,18 @@ fn best_steps(columns: [List<Token>], row: [Token]) -> List<Step> {
       }
 
       diagonal = replace(edit scores[t], best)
-      last_steps.push(step)
+      proof index_splits(c + 1, t, width)
+      prove can_end(step, columns, row, c + 1, t)
+      table.push(step)
     }
   }
 
-  var steps = List<Step>(), at = last_steps.size - 1
-  while at > 0 {
-    steps.push(last_steps[at])
-    at -= match last_steps[at] {
-      :pair => width + 1
-      :skip_column => width
-      :add_column => 1
-    }
-  }
-
-  steps.reversed()
+  table
 }
 
 fn pair_score(column: [Token], token: Token) -> Int? {
+  claim (result is not none) == can_pair(column, token)
+
   if column[0].features.kind != token.features.kind { return none }
   column.sum(other => likeness.score(other.features, token.features))
 }

@@ -13,6 +13,8 @@ const margin = 2
 
 // Returns the end of each piece, in order. The last is the end of both sequences.
 pub fn piece_ends(left: [Int], right: [Int]) -> List<Position> {
+  claim result.last() is some(end) and end.left == left.size and end.right == right.size
+
   var ends = List<Position>()
   if left.size * right.size > max_uncut_pairs {
     var run = 0, expected = Position { left: 0, right: 0 }
@@ -34,6 +36,8 @@ pub fn piece_ends(left: [Int], right: [Int]) -> List<Position> {
 
 // A piece that's still too large has next to nothing in common, so it's divided evenly.
 fn add_piece(edit ends: List<Position>, end: Position) {
+  claim ends.last() == end
+
   start = ends.last() else Position { left: 0, right: 0 }
   if (end.left - start.left) * (end.right - start.right) <= max_piece_pairs {
     ends.push(end)

@@ -14,6 +14,14 @@ const kept_apart_score = -1
 // Only items of one kind can share a column.
 pub type Kind = time | speech | sound
 
+pub spec fn kind_of(item: Item) -> Kind {
+  match item {
+    :time(_) => :time
+    :speech(_, _) => :speech
+    :sound(_) => :sound
+  }
+}
+
 // An item, reduced to numbers that are quick to compare.
 pub type Features {
   pub readonly kind: Kind,
@@ -32,6 +40,8 @@ pub type Vocabulary { ids: Map<Reading, Int> }
 pub fn Vocabulary.new() -> Vocabulary { Vocabulary { ids: Map() } }
 
 pub fn Vocabulary.features(edit self, item: Item, is_kept_apart: Bool) -> Features {
+  claim result.kind == kind_of(item)
+
   var spellings = List<Spelling>()
   for guess in item.guesses() {
     if guess.key is not :nothing { spellings.push(@spelling(guess.key)) }

@@ -1,0 +1,222 @@
+// What holds of the tokens and steps while a stretch is being aligned.
+part of align
+
+// The steps use up the columns and the row exactly, and pair only items of one kind.
+spec fn is_path(steps: [Step], columns: [List<Token>], row: [Token]) -> Bool {
+  decreases steps.size
+
+  if steps.size == 0 { return columns.size == 0 and row.size == 0 }
+  match steps[0] {
+    :pair => columns.size > 0
+      and row.size > 0
+      and can_pair(columns[0], row[0])
+      and is_path(steps[1..], columns[1..], row[1..])
+    :skip_column => columns.size > 0 and is_path(steps[1..], columns[1..], row)
+    :add_column => row.size > 0 and is_path(steps[1..], columns, row[1..])
+  }
+}
+
+spec fn can_pair(column: [Token], token: Token) -> Bool {
+  column.size > 0 and column[0].features.kind == token.features.kind
+}
+
+// The step can be the last of a path through `c` columns and `t` tokens.
+spec fn can_end(step: Step, columns: [List<Token>], row: [Token], c: Int, t: Int) -> Bool {
+  match step {
+    :pair => 0 < c <= columns.size and 0 < t <= row.size and can_pair(columns[c - 1], row[t - 1])
+    :skip_column => c > 0
+    :add_column => t > 0 or c == 0
+  }
+}
+
+proof fn paths_join(
+  front: [Step],
+  back: [Step],
+  columns: [List<Token>],
+  row: [Token],
+  c: Int,
+  t: Int,
+) {
+  require 0 <= c <= columns.size, 0 <= t <= row.size
+  require is_path(front, columns[..c], row[..t]), is_path(back, columns[c..], row[t..])
+  decreases front.size
+  claim is_path(front + back, columns, row)
+
+  if front.size > 0 {
+    dc = Int(front[0] is not :add_column)
+    dt = Int(front[0] is not :skip_column)
+    paths_join(front[1..], back, columns[dc..], row[dt..], c - dc, t - dt)
+  }
+}
+
+spec fn is_row(row: [Token]) -> Bool {
+  row.size > 0 and every at, token in row {
+    token.cell.listener == row[0].cell.listener and token.cell.index == row[0].cell.index + at
+  }
+}
+
+spec fn is_tidy(column: [Token]) -> Bool {
+  column.size > 0
+    and column.all_distinct(token => token.cell.listener)
+    and every token in column { can_pair(column, token) }
+}
+
+spec fn tokens_precede(earlier: [Token], later: [Token]) -> Bool {
+  every a in earlier {
+    every b in later {
+      a.cell.listener != b.cell.listener or a.cell.index < b.cell.index
+    }
+  }
+}
+
+spec fn are_tidy(columns: [List<Token>]) -> Bool {
+  (every column in columns { is_tidy(column) }) and every j in 0..columns.size {
+    every i in 0..j { tokens_precede(columns[i], columns[j]) }
+  }
+}
+
+spec fn holds(lists: [List<Token>], token: Token) -> Bool {
+  any list in lists { list.has(token) }
+}
+
+spec fn are_rows(rows: [List<Token>]) -> Bool {
+  (every row in rows { is_row(row) }) and every j in 0..rows.size {
+    every i in 0..j { rows[i][0].cell.listener != rows[j][0].cell.listener }
+  }
+}
+
+spec fn is_token(transcripts: [Transcript], token: Token) -> Bool {
+  is_cell(transcripts, token.cell)
+    and token.features.kind == kind_of(item_at(transcripts, token.cell))
+}
+
+spec fn is_below(cell: Cell, ends: [Int]) -> Bool {
+  cell.listener < ends.size and cell.index < ends[cell.listener]
+}
+
+spec fn is_between(cell: Cell, starts: [Int], ends: [Int]) -> Bool {
+  is_below(cell, ends) and not is_below(cell, starts)
+}
+
+spec fn is_stretch(transcripts: [Transcript], starts: [Int], ends: [Int]) -> Bool {
+  starts.size == transcripts.size
+    and ends.size == transcripts.size
+    and every listener, items in transcripts {
+      0 <= starts[listener] <= ends[listener] <= items.size
+    }
+}
+
+spec fn is_table(table: [Step], columns: [List<Token>], row: [Token]) -> Bool {
+  every at, step in table {
+    can_end(step, columns, row, at / (row.size + 1), at % (row.size + 1))
+  }
+}
+
+proof fn index_splits(c: Int, t: Int, width: Int) {
+  require 0 <= c, 0 <= t < width
+  claim (c * width + t) / width == c and (c * width + t) % width == t
+}
+
+// `blend` has just the tokens of the first `c` columns, and the first `t` of the row.
+spec fn is_blend(
+  blend: [List<Token>],
+  columns: [List<Token>],
+  row: [Token],
+  c: Int,
+  t: Int,
+) -> Bool {
+  opaque
+  0 <= c <= columns.size and 0 <= t <= row.size and are_tidy(blend) and every token: Token {
+    holds(blend, token)
+      == ((any i in 0..c { columns[i].has(token) }) or any i in 0..t { row[i] == token })
+  }
+}
+
+proof fn blend_grows(
+  blend: [List<Token>],
+  columns: [List<Token>],
+  row: [Token],
+  c: Int,
+  t: Int,
+  step: Step,
+  column: [Token],
+) {
+  spec dc = Int(step is not :add_column)
+  spec dt = Int(step is not :skip_column)
+
+  require are_tidy(columns), is_row(row), is_blend(blend, columns, row, c, t)
+  require every each in columns {
+    every token in each { token.cell.listener != row[0].cell.listener }
+  }
+
+  require 0 <= c <= columns.size - dc, 0 <= t <= row.size - dt
+  require match step {
+    :pair => can_pair(columns[c], row[t]) and column == columns[c] + [row[t]]
+    :skip_column => column == columns[c]
+    :add_column => column == [row[t]]
+  }
+
+  claim is_blend(blend + [column], columns, row, c + dc, t + dt)
+
+  unfold is_blend(blend, columns, row, c, t)
+  prove is_tidy(column)
+  prove every token: Token {
+    column.has(token) == ((dc == 1 and columns[c].has(token)) or (dt == 1 and row[t] == token))
+  }
+
+  prove every earlier in blend {
+    every token in earlier { holds(blend, token) }
+  }
+
+  prove every earlier in blend { tokens_precede(earlier, column) }
+  prove are_tidy(blend + [column])
+  prove every token: Token {
+    holds(blend + [column], token) == (holds(blend, token) or column.has(token))
+  }
+}
+
+proof fn columns_join(transcripts: [Transcript], front: [Column], back: [Column], ends: [Int]) {
+  require are_columns(transcripts, front), are_columns(transcripts, back)
+  require every cell: Cell {
+    if is_placed(front, cell) { is_below(cell, ends) }
+  }
+
+  require every cell: Cell {
+    if is_placed(back, cell) { not is_below(cell, ends) }
+  }
+
+  claim are_columns(transcripts, front + back)
+  claim every cell: Cell {
+    is_placed(front + back, cell) == (is_placed(front, cell) or is_placed(back, cell))
+  }
+
+  prove every column in front {
+    every cell in column { is_placed(front, cell) }
+  }
+
+  prove every column in back {
+    every cell in column { is_placed(back, cell) }
+  }
+
+  prove every a in front {
+    every b in back { precedes(a, b) }
+  }
+}
+
+proof fn cells_follow_tokens(transcripts: [Transcript], placed: [List<Token>], columns: [Column]) {
+  require are_tidy(placed), columns == placed.map(column => column.map(token => token.cell))
+  require every token: Token {
+    if holds(placed, token) { is_token(transcripts, token) }
+  }
+
+  claim are_columns(transcripts, columns)
+  claim every token: Token {
+    if holds(placed, token) { is_placed(columns, token.cell) }
+  }
+
+  claim every column in columns {
+    every cell in column {
+      any token: Token { holds(placed, token) and token.cell == cell }
+    }
+  }
+}
