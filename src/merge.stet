@@ -1,9 +1,10 @@
 // Merges transcripts, by a vote on each column of their alignment.
-import ./align { Column }
+import ./align { Cell, Column }
 import ./echoes
 import ./overlap { Stray }
-import ./transcript { Guess, Item, Reading, Time, Transcript, certain, is_unclear_at }
-import ./vote { Decision }
+import ./transcript { Guess, Item, Reading, Time, Transcript, certain }
+import ./poll { sound_poll, speech_poll }
+import ./vote { Decision, is_outcome }
 
 // `speaker` is none if nobody on the panel names any speaker. Speech can be decided as `nothing`,
 // which is how a close call to leave a word out reaches the list for another listen.
@@ -59,6 +60,23 @@ spec fn is_faithful_entry(transcripts: [Transcript], entry: Entry) -> Bool {
 
 spec fn are_faithful(transcripts: [Transcript], entries: [Entry]) -> Bool {
   every entry in entries { is_faithful_entry(transcripts, entry) }
+}
+
+proof fn polls_are_genuine(transcripts: [Transcript], cells: [Cell], is_unclear: [Bool]) {
+  claim are_genuine(transcripts, speech_poll(transcripts, cells, is_unclear))
+  claim are_genuine(transcripts, sound_poll(transcripts, cells))
+
+  prove are_genuine(transcripts, poll.written(transcripts, cells))
+}
+
+proof fn outcome_is_faithful(
+  transcripts: [Transcript],
+  decision: Decision,
+  guesses: [Guess],
+  listeners: Int,
+) {
+  require are_genuine(transcripts, guesses), is_outcome(decision, guesses, listeners)
+  claim is_faithful(transcripts, decision)
 }
 
 pub fn merge(transcripts: [Transcript]) -> List<Entry> {
@@ -127,13 +145,20 @@ fn first_vote(transcripts: [Transcript], columns: [Column]) -> List<Entry?> {
       } else {
         entries.push(none)
       }
-      :sound(_) => entries.push(:sound(decide_sound(transcripts, column)))
+      :sound(_) => {
+        decision = poll.decide_sound(transcripts, column)
+        proof polls_are_genuine(transcripts, column, [])
+        proof outcome_is_faithful(
+          transcripts,
+          decision,
+          sound_poll(transcripts, column),
+          transcripts.size,
+        )
+        entries.push(:sound(decision))
+      }
       :speech(_, _) => {
-        decision = decide_speech(transcripts, column, listener => {
-          is_unclear_at(transcripts[listener], next[listener])
-        })
-
-        entries.push(:speech(speakers[at], decision))
+        is_unclear = overlap.unclear_at(transcripts, next)
+        entries.push(:speech(speakers[at], decide_speech(transcripts, column, is_unclear)))
       }
     }
 
@@ -157,7 +182,7 @@ fn second_vote(transcripts: [Transcript], group: [Stray]) -> List<(Size, Entry)>
   columns = ballots.map(ballot => ballot.strays.map(stray => stray.cell))
   speakers = decide_speakers(transcripts, columns)
   decisions = List.filled_by(ballots.size, at => {
-    decide_speech(transcripts, columns[at], listener => ballots[at].is_unclear[listener]).moved()
+    decide_speech(transcripts, columns[at], ballots[at].is_unclear).moved()
   })
 
   places = overlap.places(transcripts, ballots, decisions)
@@ -175,47 +200,18 @@ fn agreed_time(transcripts: [Transcript], column: Column) -> Time? {
   times.sorted()[(times.size - 1) / 2]
 }
 
-fn written_guesses(transcripts: [Transcript], column: Column) -> List<Guess> {
-  var guesses = List<Guess>()
-  for cell in column {
-    guesses.extend(transcripts[cell.listener][cell.index].guesses())
-  }
-
-  guesses
-}
-
-// A listener who didn't note a sound has no vote against it, but still counts in the panel's size.
-fn decide_sound(transcripts: [Transcript], column: Column) -> Decision {
+fn decide_speech(transcripts: [Transcript], column: Column, is_unclear: [Bool]) -> Decision {
   claim is_faithful(transcripts, result)
 
-  guesses = without_nothing(written_guesses(transcripts, column))
-  prove are_genuine(transcripts, guesses)
-  vote.decide(guesses, transcripts.size)
-}
-
-fn without_nothing(guesses: [Guess]) -> List<Guess> {
-  claim every guess in result { guesses.has(guess) }
-
-  guesses.filter(guess => guess.key is not :nothing)
-}
-
-// A listener with nothing in the column votes for silence, unless `is_unclear` is true of them.
-fn decide_speech(
-  transcripts: [Transcript],
-  column: Column,
-  is_unclear: fn(Size) -> Bool,
-) -> Decision {
-  claim is_faithful(transcripts, result)
-
-  var guesses = written_guesses(transcripts, column)
-  for listener in 0..transcripts.size {
-    invariant are_genuine(transcripts, guesses)
-
-    if column.any(cell => cell.listener == listener) { continue }
-    guesses.push(Guess(if is_unclear(listener) { :unclear } else { :nothing }))
-  }
-
-  vote.decide(guesses, transcripts.size)
+  decision = poll.decide_speech(transcripts, column, is_unclear)
+  proof polls_are_genuine(transcripts, column, is_unclear)
+  proof outcome_is_faithful(
+    transcripts,
+    decision,
+    speech_poll(transcripts, column, is_unclear),
+    transcripts.size,
+  )
+  decision
 }
 
 fn keep(edit entries: List<Entry>, take entry: Entry) {
@@ -255,7 +251,7 @@ fn decide_speakers(transcripts: [Transcript], columns: [Column]) -> List<Decisio
     for _, names in turn.names {
       invariant are_genuine(transcripts, guesses)
 
-      guesses.extend(without_nothing(names))
+      guesses.extend(poll.without_nothing(names))
     }
 
     if guesses.any(guess => guess.key is :word(_)) { has_names = true }

@@ -115,7 +115,7 @@ pub fn speaker_of(item: Item) -> Reading? {
   name.key
 }
 
-fn unclear_at(rows: [Transcript], next: [Int]) -> List<Bool> {
+pub fn unclear_at(rows: [Transcript], next: [Int]) -> List<Bool> {
   List.filled_by(rows.size, listener => is_unclear_at(rows[listener], next[listener]))
 }
 

@@ -44,30 +44,71 @@ pub spec fn support(guesses: [Guess], key: Reading) -> Int {
   guesses.sum(guess => if guess.key == key { guess.weight } else { 0 })
 }
 
-pub fn decide(guesses: [Guess], listeners: Size) -> Decision {
-  // There's a winner whenever there's a guess, and it's spelled as a listener spelled it.
-  claim result.winners.is_empty() == guesses.is_empty()
-  claim every winner in result.winners {
-    any guess in guesses { guess.reading == winner.reading and guess.key == winner.key }
-  }
+// There's a winner whenever there's a guess. Every reading has its true share, and is spelled as a
+// listener spelled it.
+spec fn has_true_shares(decision: Decision, guesses: [Guess]) -> Bool {
+  decision.winners.is_empty() == guesses.is_empty()
+    and (every winner in decision.winners { is_share_of(winner, guesses) })
+    and (every share in decision.shares { is_share_of(share, guesses) })
+    and every guess in guesses {
+      any share in decision.shares { share.key == guess.key }
+    }
+}
 
-  // Apart from "I couldn't tell", every reading that loses has less behind it than any winner, and
-  // the winners are level. So a tie is never broken.
-  claim every winner in result.winners {
+pub spec fn wins(decision: Decision, key: Reading) -> Bool {
+  any winner in decision.winners { winner.key == key }
+}
+
+// Apart from "I couldn't tell", every reading that loses has less behind it than any winner, and
+// the winners are level. So a tie is never broken.
+spec fn heaviest_win(decision: Decision, guesses: [Guess]) -> Bool {
+  every winner in decision.winners {
     every guess in guesses {
-      if result.winners.any(other => other.key == guess.key) {
+      if wins(decision, guess.key) {
         support(guesses, guess.key) == support(guesses, winner.key)
       } else {
         guess.key is :unclear or support(guesses, guess.key) < support(guesses, winner.key)
       }
     }
   }
+}
 
-  // A sure reading stands alone, has over half of the panel's weight, and someone didn't doubt it.
-  claim result.is_sure
-    == (result.winners is [only]
-      and 2 * support(guesses, only.key) > listeners * certain
-      and any guess in guesses { guess.key == only.key and guess.weight == certain })
+// "I couldn't tell" only competes with silence. So it never wins beside a word, or over one that
+// has as much behind it as silence does.
+spec fn unclear_gives_way(decision: Decision, guesses: [Guess]) -> Bool {
+  if wins(decision, :unclear) {
+    every guess in guesses {
+      guess.key is :unclear | :nothing
+        or (not wins(decision, guess.key)
+          and support(guesses, guess.key) < support(guesses, :nothing))
+    }
+  } else {
+    true
+  }
+}
+
+// A sure reading stands alone, has over half of the panel's weight, and someone didn't doubt it.
+spec fn is_clear_win(decision: Decision, guesses: [Guess], listeners: Int) -> Bool {
+  decision.winners is [only]
+    and 2 * support(guesses, only.key) > listeners * certain
+    and any guess in guesses { guess.key == only.key and guess.weight == certain }
+}
+
+pub spec fn is_outcome(decision: Decision, guesses: [Guess], listeners: Int) -> Bool {
+  opaque
+  has_true_shares(decision, guesses)
+    and heaviest_win(decision, guesses)
+    and unclear_gives_way(decision, guesses)
+    and decision.is_sure == (is_clear_win(decision, guesses, listeners) and not decision.is_moved)
+    and decision.full_weight == listeners * certain
+}
+
+pub fn decide(guesses: [Guess], listeners: Size) -> Decision {
+  claim has_true_shares(result, guesses)
+  claim heaviest_win(result, guesses)
+  claim unclear_gives_way(result, guesses)
+  claim result.is_sure == is_clear_win(result, guesses, listeners)
+  claim is_outcome(result, guesses, listeners) and not result.is_moved
 
   shares = tally(guesses)
   winners = choose(shares)
@@ -131,6 +172,14 @@ fn choose(shares: [Share]) -> List<Share> {
   claim every winner in result {
     every share in shares {
       result.has(share) or share.key is :unclear or share.weight < winner.weight
+    }
+  }
+
+  claim if result.any(winner => winner.key is :unclear) {
+    every share in shares {
+      share.key is :unclear | :nothing
+        or (not result.has(share)
+          and any other in shares { other.key is :nothing and share.weight < other.weight })
     }
   }
 
