@@ -93,6 +93,7 @@ pub fn merge(transcripts: [Transcript]) -> List<Entry> {
 }
 
 fn vote_on(transcripts: [Transcript], columns: [Column]) -> List<Entry> {
+  proved require align.is_alignment(transcripts, columns)
   claim are_faithful(transcripts, result)
 
   outcomes = first_vote(transcripts, columns)
@@ -131,6 +132,7 @@ fn vote_on(transcripts: [Transcript], columns: [Column]) -> List<Entry> {
 
 // Returns each column's outcome, which is none for a time that isn't kept.
 fn first_vote(transcripts: [Transcript], columns: [Column]) -> List<Entry?> {
+  claim result.size == columns.size
   claim every outcome in result {
     if outcome is some(entry) { is_faithful_entry(transcripts, entry) }
   }
@@ -170,6 +172,7 @@ fn first_vote(transcripts: [Transcript], columns: [Column]) -> List<Entry?> {
 
 // Returns each entry with the index of the column that it goes before.
 fn second_vote(transcripts: [Transcript], group: [Stray]) -> List<(Size, Entry)> {
+  proved require overlap.are_strays(transcripts, group)
   claim every placed in result { is_faithful_entry(transcripts, placed.1) }
 
   // What's kept this way is never plain.

@@ -1,9 +1,11 @@
 // When two people talk at once, listeners put one's words at different points among the other's,
 // and the vote can leave them out at every point. This gathers such words for a second vote.
-import ./align { Cell, Column }
+import ./align { Cell, Column, are_columns, is_alignment, is_cell, is_column, is_placed, item_at }
 import ./merge { Entry }
 import ./transcript { Item, Reading, Transcript, is_unclear_at }
 import ./vote { Decision }
+
+part proofs/overlap
 
 // Speech that the first vote left out, from the column at `place`. `is_unclear` says, of each
 // listener, whether they couldn't make out what was said there.
@@ -13,9 +15,14 @@ pub data Stray { cell: Cell, place: Size, is_unclear: List<Bool> }
 // `is_scattered` is true if another speaker's kept word puts them at several places.
 type Group { strays: List<Stray> = [], is_scattered: Bool = false }
 
+// `open` has the index of the group that each speaker's next stray would join. `last_kept` is the
+// place of the latest kept word, which may be that stray's own place.
+type Gathering { groups: List<Group> = [], open: Map<Reading, Size> = Map(), last_kept: Int = -1 }
+
 // One column of a second vote. `is_unclear` is as for a Stray, but covers all of their places.
 pub data Ballot { strays: List<Stray>, is_unclear: List<Bool> }
 
+// None of them counts toward its own column's outcome, by any of its alternatives.
 spec fn are_unspent(
   transcripts: [Transcript],
   columns: [Column],
@@ -34,54 +41,118 @@ spec fn are_unspent(
   }
 }
 
+// The column is a time that every listener marked.
+pub spec fn is_boundary(transcripts: [Transcript], column: [Cell]) -> Bool {
+  column.size > 0
+    and item_at(transcripts, column[0]) is :time(time)
+    and align.is_mark(transcripts, column, time)
+}
+
+spec fn is_unbroken(transcripts: [Transcript], columns: [Column], start: Int, end: Int) -> Bool {
+  every place, column in columns {
+    if start <= place < end { not is_boundary(transcripts, column) }
+  }
+}
+
+pub spec fn are_strays(transcripts: [Transcript], strays: [Stray]) -> Bool {
+  strays.all_distinct(stray => stray.cell) and every stray in strays {
+    item_at(transcripts, stray.cell) is :speech(_, _) and stray.is_unclear.size == transcripts.size
+  }
+}
+
+pub spec fn is_group(
+  transcripts: [Transcript],
+  columns: [Column],
+  entries: [Entry?],
+  strays: [Stray],
+) -> Bool {
+  are_strays(transcripts, strays)
+    and are_unspent(transcripts, columns, entries, strays)
+    and every a in strays {
+      every b in strays { is_unbroken(transcripts, columns, a.place, b.place + 1) }
+    }
+}
+
+pub spec fn are_disjoint(some_strays: [Stray], others: [Stray]) -> Bool {
+  every a in some_strays {
+    every b in others { a.cell != b.cell }
+  }
+}
+
 // Returns the groups of strays that get a second vote. `entries` has each column's first outcome.
 pub fn scattered(
   transcripts: [Transcript],
   columns: [Column],
   entries: [Entry?],
 ) -> List<List<Stray>> {
-  // A word that already counts toward the result, by any of its alternatives, isn't gathered.
-  claim every group in result { are_unspent(transcripts, columns, entries, group) }
+  proved require are_columns(transcripts, columns) and entries.size == columns.size
 
-  // `open` has the index of the group that each speaker's next stray would join.
-  var groups = List<Group>(), open = Map<Reading, Size>()
-  var next = List.filled(transcripts.size, 0), last_kept = -1
+  // A word isn't gathered if it already counts toward the result, or twice, or across a shared
+  // time.
+  claim every group in result { is_group(transcripts, columns, entries, group) }
+  claim every j in 0..result.size {
+    every i in 0..j { are_disjoint(result[i], result[j]) }
+  }
+
+  var state = Gathering {}, next = List.filled(transcripts.size, 0)
   for place, column in columns {
-    invariant every group in groups { are_unspent(transcripts, columns, entries, group.strays) }
+    invariant is_sound(transcripts, columns, entries, state, place, 0)
+    invariant are_open(transcripts, columns, state.groups, state.open, place)
 
-    if is_shared_time(transcripts, column) { open.clear() }
+    if is_shared_time(transcripts, column) { state.open.clear() }
     if entries[place] is some(:speech(some(speaker), decision)) {
       owners = owners_of(transcripts, column, speaker, decision)
-      for name in owners { open.swap_remove(name) }
-      if decision.has_word() { last_kept = place }
-      for cell in column {
-        invariant every group in groups { are_unspent(transcripts, columns, entries, group.strays) }
+      close(edit state.open, owners)
+      if decision.has_word() { state.last_kept = place }
+      for at, cell in column {
+        invariant is_sound(transcripts, columns, entries, state, place, at)
+        invariant are_open(transcripts, columns, state.groups, state.open, place + 1)
 
         name = left_out_speaker(cell.item(transcripts), decision, owners) else continue
-        at = open.get_or_insert(name, groups.size)
-        if at == groups.size { groups.push(Group {}) }
-        groups[at].add(Stray { cell, place, is_unclear: unclear_at(transcripts, next) }, last_kept)
+        stray = Stray { cell, place, is_unclear: unclear_at(transcripts, next) }
+        spec before = state
+        spec added = stray
+        state.add(name, stray)
+        proof adding_is_sound(transcripts, columns, entries, before, state, name, added, at)
       }
     }
 
     for cell in column { next[cell.listener] = cell.index + 1 }
   }
 
-  groups.filter(group => group.is_scattered).map(group => group.strays)
+  state.groups.filter(group => group.is_scattered).map(group => group.strays)
 }
 
-// `last_kept` is the place of the latest kept word, which may be the stray's own place.
-fn Group.add(edit self, take stray: Stray, last_kept: Int) {
-  if @strays.first() is some(first) and first.place < stray.place and first.place <= last_kept {
-    @is_scattered = true
+fn close(edit open: Map<Reading, Size>, names: [Reading]) {
+  claim every name: Reading {
+    open.get(name) == if names.has(name) { none } else { (old open).get(name) }
   }
 
-  @strays.push(stray)
+  for name in names { open.swap_remove(name) }
+}
+
+fn Gathering.add(edit self, name: Reading, take stray: Stray) {
+  claim is_added(old self, self, name, old stray)
+
+  at = @open.get_or_insert(name, @groups.size)
+  if at == @groups.size { @groups.push(Group {}) }
+  edit group = @groups[at]
+  if group.strays.first() is some(first)
+      and first.place < stray.place
+      and first.place <= @last_kept {
+    group.is_scattered = true
+  }
+
+  group.strays.push(stray)
 }
 
 pub fn is_shared_time(transcripts: [Transcript], column: Column) -> Bool {
+  claim result == is_boundary(transcripts, column)
+
   first = column[0].item(transcripts)
-  first is :time(_) and column.count(cell => cell.item(transcripts) == first) == transcripts.size
+  first is :time(_)
+    and column.size == transcripts.size
+    and column.all(cell => cell.item(transcripts) == first)
 }
 
 // Returns whose word the column keeps, if it keeps one. A call that lost here can sway the vote on
@@ -119,14 +190,44 @@ pub fn unclear_at(rows: [Transcript], next: [Int]) -> List<Bool> {
   List.filled_by(rows.size, listener => is_unclear_at(rows[listener], next[listener]))
 }
 
+pub spec fn cells_of(strays: [Stray]) -> [Cell] { strays.map(stray => stray.cell) }
+
+// Each of the group's strays is on just one ballot, and no ballot has two from one listener.
+pub spec fn are_ballots(transcripts: [Transcript], group: [Stray], ballots: [Ballot]) -> Bool {
+  (every ballot in ballots {
+    is_column(transcripts, cells_of(ballot.strays))
+      and every stray in ballot.strays { group.has(stray) }
+  })
+    and (every stray in group {
+      any ballot in ballots { ballot.strays.has(stray) }
+    })
+    and every j in 0..ballots.size {
+      every i in 0..j { are_disjoint(ballots[i].strays, ballots[j].strays) }
+    }
+}
+
 // Lines up a group's strays as if they had all been written at one place.
 pub fn ballots(transcripts: [Transcript], group: [Stray]) -> List<Ballot> {
-  var rows = List.filled(transcripts.size, List<Stray>())
-  for stray in group { rows[stray.cell.listener].push(stray) }
-  items = rows.map(row => row.map(stray => copy stray.cell.item(transcripts)))
+  proved require are_strays(transcripts, group)
+  claim are_ballots(transcripts, group, result)
+  claim every ballot in result { ballot.is_unclear.size == transcripts.size }
 
+  var rows = List.filled(transcripts.size, List<Stray>())
+  for at, stray in group {
+    invariant rows.size == transcripts.size and are_rows(rows, group[..at])
+
+    rows[stray.cell.listener].push(stray)
+  }
+
+  items = rows.map(row => row.map(stray => copy stray.cell.item(transcripts)))
+  columns = align.columns(items)
   var ballots = List<Ballot>(), next = List.filled(rows.size, 0)
-  for column in align.columns(items) {
+  for at, column in columns {
+    invariant ballots.size == at
+    invariant every done, ballot in ballots {
+      is_picked(ballot.strays, rows, columns[done]) and ballot.is_unclear.size == rows.size
+    }
+
     strays = column.map(cell => rows[cell.listener][cell.index])
     var is_unclear = unclear_at(items, next)
     for listener, edit each in is_unclear {
@@ -137,12 +238,20 @@ pub fn ballots(transcripts: [Transcript], group: [Stray]) -> List<Ballot> {
     for cell in column { next[cell.listener] = cell.index + 1 }
   }
 
+  proof ballots_follow_rows(transcripts, group, rows, items, columns, ballots)
   ballots
 }
 
 // Returns the place for each ballot's decision. All go at the earliest place where a listener wrote
 // any of what won. If nothing won, each stays where it was first written, for the list to point to.
 pub fn places(transcripts: [Transcript], ballots: [Ballot], decisions: [Decision]) -> List<Size> {
+  claim result.size == ballots.size
+  claim every place in result {
+    any ballot in ballots {
+      any stray in ballot.strays { stray.place == place }
+    }
+  }
+
   var earliest = List<Size>(), winning = List<Size>()
   for at, ballot in ballots {
     // If none of the strays backs a winner, a word says more of the place than unclear speech does.
