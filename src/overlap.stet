@@ -3,7 +3,7 @@
 import ./align { Cell, Column, are_columns, is_alignment, is_cell, is_column, is_placed, item_at }
 import ./merge { Entry }
 import ./transcript { Item, Reading, Transcript, is_unclear_at }
-import ./vote { Decision }
+import ./vote { Decision, is_backed, keeps_word, wins }
 
 part proofs/overlap
 
@@ -79,6 +79,56 @@ pub spec fn are_disjoint(some_strays: [Stray], others: [Stray]) -> Bool {
   }
 }
 
+spec fn is_given_to(item: Item, name: Reading) -> Bool {
+  item is :speech(names, _)
+    and name is :word(_)
+    and (any guess in names { guess.key == name })
+    and every guess in names { guess.key is not :word(_) or guess.key == name }
+}
+
+// The listener gave cell `i` of this column to just this speaker, and the vote left it out.
+spec fn is_left_out(
+  transcripts: [Transcript],
+  columns: [Column],
+  entries: [Entry?],
+  place: Int,
+  i: Int,
+  name: Reading,
+) -> Bool {
+  columns.get(place) is some(column)
+    and column.get(i) is some(cell)
+    and is_given_to(item_at(transcripts, cell), name)
+    and item_at(transcripts, cell) is :speech(_, guesses)
+    and entries.get(place) is some(some(:speech(some(_), decision)))
+    and not is_backed(decision, guesses)
+}
+
+// These places have no shared time, and no kept word that the result may give to this speaker.
+spec fn is_gap(
+  transcripts: [Transcript],
+  columns: [Column],
+  entries: [Entry?],
+  start: Int,
+  end: Int,
+  name: Reading,
+) -> Bool {
+  is_unbroken(transcripts, columns, start, end) and every place, entry in entries {
+    if start <= place < end and entry is some(:speech(some(speaker), decision)) {
+      not (keeps_word(decision) and wins(speaker, name))
+    }
+  }
+}
+
+spec fn has_kept_word(entries: [Entry?], start: Int, end: Int) -> Bool {
+  any place, entry in entries {
+    start <= place < end and entry is some(:speech(some(_), decision)) and keeps_word(decision)
+  }
+}
+
+spec fn has_stray(strays: [Stray], place: Int, cell: Cell) -> Bool {
+  any stray in strays { stray.place == place and stray.cell == cell }
+}
+
 // Returns the groups of strays that get a second vote. `entries` has each column's first outcome.
 pub fn scattered(
   transcripts: [Transcript],
@@ -94,19 +144,45 @@ pub fn scattered(
     every i in 0..j { are_disjoint(result[i], result[j]) }
   }
 
+  // One speaker's left-out words are voted on together, if only others' kept words part them.
+  claim every name: Reading {
+    every q, later in columns {
+      every p in 0..q {
+        every i, a in columns[p] {
+          every j, b in later {
+            if is_left_out(transcripts, columns, entries, p, i, name)
+                and is_left_out(transcripts, columns, entries, q, j, name)
+                and is_gap(transcripts, columns, entries, p, q + 1, name)
+                and has_kept_word(entries, p, q + 1) {
+              any group in result { has_stray(group, p, a) and has_stray(group, q, b) }
+            }
+          }
+        }
+      }
+    }
+  }
+
   var state = Gathering {}, next = List.filled(transcripts.size, 0)
   for place, column in columns {
     invariant is_sound(transcripts, columns, entries, state, place, 0)
     invariant are_open(transcripts, columns, state.groups, state.open, place)
+    invariant is_complete(transcripts, columns, entries, state, place, 0, place)
+    invariant are_flagged(entries, state, place)
 
     if is_shared_time(transcripts, column) { state.open.clear() }
     if entries[place] is some(:speech(some(speaker), decision)) {
       owners = owners_of(transcripts, column, speaker, decision)
       close(edit state.open, owners)
       if decision.has_word() { state.last_kept = place }
+      prove every name in owners {
+        not is_gap(transcripts, columns, entries, place, place + 1, name)
+      }
+
       for at, cell in column {
         invariant is_sound(transcripts, columns, entries, state, place, at)
         invariant are_open(transcripts, columns, state.groups, state.open, place + 1)
+        invariant is_complete(transcripts, columns, entries, state, place, at, place + 1)
+        invariant are_flagged(entries, state, place + 1)
 
         name = left_out_speaker(cell.item(transcripts), decision, owners) else continue
         stray = Stray { cell, place, is_unclear: unclear_at(transcripts, next) }
@@ -114,6 +190,8 @@ pub fn scattered(
         spec added = stray
         state.add(name, stray)
         proof adding_is_sound(transcripts, columns, entries, before, state, name, added, at)
+        proof adding_is_complete(transcripts, columns, entries, before, state, name, added, at)
+        proof adding_flags(columns, entries, before, state, name, added, at)
       }
     }
 
@@ -163,6 +241,8 @@ fn owners_of(
   speaker: Decision,
   decision: Decision,
 ) -> List<Reading> {
+  claim every name in result { keeps_word(decision) and wins(speaker, name) }
+
   if not decision.has_word() { return [] }
   speaker.winners.map(winner => winner.key).filter(name => column.any(cell => {
     item = cell.item(transcripts)
@@ -180,6 +260,8 @@ fn left_out_speaker(item: Item, decision: Decision, owners: [Reading]) -> Readin
 
 // Returns the name that the listener gave, doubted or not, unless they gave several.
 pub fn speaker_of(item: Item) -> Reading? {
+  claim every name: Reading { (result == name) == is_given_to(item, name) }
+
   :speech(guesses, _) = item else return none
   name = try guesses.first_where(guess => guess.key is :word(_))
   if guesses.any(guess => guess.key is :word(_) and guess.key != name.key) { return none }

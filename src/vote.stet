@@ -59,6 +59,15 @@ pub spec fn wins(decision: Decision, key: Reading) -> Bool {
   any winner in decision.winners { winner.key == key }
 }
 
+pub spec fn keeps_word(decision: Decision) -> Bool {
+  any winner in decision.winners { winner.key is :word(_) }
+}
+
+// One of these guesses counts toward what's written.
+pub spec fn is_backed(decision: Decision, guesses: [Guess]) -> Bool {
+  any guess in guesses { guess.key is not :nothing and wins(decision, guess.key) }
+}
+
 // Apart from "I couldn't tell", every reading that loses has less behind it than any winner, and
 // the winners are level. So a tie is never broken.
 spec fn heaviest_win(decision: Decision, guesses: [Guess]) -> Bool {

@@ -101,6 +101,94 @@ proof fn adding_is_sound(
   prove every group in after.groups { group.strays.all_distinct(each => each.cell) }
 }
 
+// A left-out word is in its speaker's open group until its gap ends, and so shares a group with
+// each later one in that gap. The places before `end` have closed what they close.
+spec fn is_complete(
+  transcripts: [Transcript],
+  columns: [Column],
+  entries: [Entry?],
+  state: Gathering,
+  place: Int,
+  at: Int,
+  end: Int,
+) -> Bool {
+  every name: Reading {
+    every p, column in columns {
+      every i, a in column {
+        if is_done(p, i, place, at) and is_left_out(transcripts, columns, entries, p, i, name) {
+          is_open = state.open.get(name) is some(g)
+            and g < state.groups.size
+            and has_stray(state.groups[g].strays, p, a)
+          (is_open or not is_gap(transcripts, columns, entries, p, end, name))
+            and every q, later in columns {
+              every j, b in later {
+                if p < q
+                    and is_done(q, j, place, at)
+                    and is_left_out(transcripts, columns, entries, q, j, name)
+                    and is_gap(transcripts, columns, entries, p, q + 1, name) {
+                  any group in state.groups {
+                    has_stray(group.strays, p, a) and has_stray(group.strays, q, b)
+                  }
+                }
+              }
+            }
+        }
+      }
+    }
+  }
+}
+
+proof fn adding_is_complete(
+  transcripts: [Transcript],
+  columns: [Column],
+  entries: [Entry?],
+  before: Gathering,
+  after: Gathering,
+  name: Reading,
+  stray: Stray,
+  at: Int,
+) {
+  require is_added(before, after, name, stray), is_given_to(item_at(transcripts, stray.cell), name)
+  require stray.place < columns.size, columns[stray.place].get(at) == stray.cell
+  require is_complete(transcripts, columns, entries, before, stray.place, at, stray.place + 1)
+  claim is_complete(transcripts, columns, entries, after, stray.place, at + 1, stray.place + 1)
+
+  prove every other: Reading {
+    if is_given_to(item_at(transcripts, stray.cell), other) { other == name }
+  }
+
+  prove every g, group in before.groups {
+    every each in group.strays { has_stray(after.groups[g].strays, each.place, each.cell) }
+  }
+
+  prove after.open.get(name) is some(g)
+    and has_stray(after.groups[g].strays, stray.place, stray.cell)
+}
+
+spec fn are_flagged(entries: [Entry?], state: Gathering, end: Int) -> Bool {
+  not has_kept_word(entries, state.last_kept + 1, end) and every group in state.groups {
+    group.is_scattered or every a in group.strays {
+      every b in group.strays {
+        a.place >= b.place or not has_kept_word(entries, a.place, b.place + 1)
+      }
+    }
+  }
+}
+
+proof fn adding_flags(
+  columns: [Column],
+  entries: [Entry?],
+  before: Gathering,
+  after: Gathering,
+  name: Reading,
+  stray: Stray,
+  at: Int,
+) {
+  require is_added(before, after, name, stray), are_done(columns, before.groups, stray.place, at)
+  require are_flagged(entries, before, stray.place + 1)
+  claim are_flagged(entries, after, stray.place + 1)
+}
+
 proof fn ballots_follow_rows(
   transcripts: [Transcript],
   group: [Stray],
