@@ -2,6 +2,7 @@
 import ./align { Cell, Column }
 import ./echoes
 import ./overlap { Stray }
+import ./speakers { Turn, is_speaker_at, is_speaker_of, name_poll }
 import ./transcript { Guess, Item, Reading, Time, Transcript, certain }
 import ./poll { sound_poll, speech_poll }
 import ./vote { Decision, is_outcome }
@@ -79,6 +80,41 @@ proof fn outcome_is_faithful(
   claim is_faithful(transcripts, decision)
 }
 
+proof fn speaker_is_faithful(
+  transcripts: [Transcript],
+  columns: [Column],
+  place: Int,
+  speaker: Decision,
+) {
+  require is_speaker_at(transcripts, columns, place, speaker)
+  claim is_faithful(transcripts, speaker)
+
+  prove every start: Size {
+    every turn: Turn {
+      if is_speaker_of(transcripts, columns, start, turn, speaker) {
+        is_faithful(transcripts, speaker)
+      }
+    }
+  } by {
+    turn_is_faithful(transcripts, columns, start, turn, speaker)
+  }
+}
+
+proof fn turn_is_faithful(
+  transcripts: [Transcript],
+  columns: [Column],
+  start: Size,
+  turn: Turn,
+  speaker: Decision,
+) {
+  require is_speaker_of(transcripts, columns, start, turn, speaker)
+  claim is_faithful(transcripts, speaker)
+
+  prove every _, name in turn.names { are_genuine(transcripts, name) }
+
+  outcome_is_faithful(transcripts, speaker, name_poll(turn.names), turn.names.size)
+}
+
 pub fn merge(transcripts: [Transcript]) -> List<Entry> {
   // Nothing is invented, and nothing is sure that every listener doubted.
   claim every entry in result { is_faithful_entry(transcripts, entry) }
@@ -132,12 +168,13 @@ fn vote_on(transcripts: [Transcript], columns: [Column]) -> List<Entry> {
 
 // Returns each column's outcome, which is none for a time that isn't kept.
 fn first_vote(transcripts: [Transcript], columns: [Column]) -> List<Entry?> {
+  proved require align.is_alignment(transcripts, columns)
   claim result.size == columns.size
   claim every outcome in result {
     if outcome is some(entry) { is_faithful_entry(transcripts, entry) }
   }
 
-  speakers = decide_speakers(transcripts, columns)
+  names = decide_speakers(transcripts, columns)
   var entries = List<Entry?>(), next = List.filled(transcripts.size, 0), latest: Time? = none
   for at, column in columns {
     match transcripts[column[0].listener][column[0].index] {
@@ -160,7 +197,7 @@ fn first_vote(transcripts: [Transcript], columns: [Column]) -> List<Entry?> {
       }
       :speech(_, _) => {
         is_unclear = overlap.unclear_at(transcripts, next)
-        entries.push(:speech(speakers[at], decide_speech(transcripts, column, is_unclear)))
+        entries.push(:speech(names[at], decide_speech(transcripts, column, is_unclear)))
       }
     }
 
@@ -183,13 +220,13 @@ fn second_vote(transcripts: [Transcript], group: [Stray]) -> List<(Size, Entry)>
 
   ballots = overlap.ballots(transcripts, group)
   columns = ballots.map(ballot => ballot.strays.map(stray => stray.cell))
-  speakers = decide_speakers(transcripts, columns)
+  names = decide_speakers(transcripts, columns)
   decisions = List.filled_by(ballots.size, at => {
     decide_speech(transcripts, columns[at], ballots[at].is_unclear).moved()
   })
 
   places = overlap.places(transcripts, ballots, decisions)
-  List.filled_by(ballots.size, at => (places[at], :speech(speakers[at], decisions[at])))
+  List.filled_by(ballots.size, at => (places[at], :speech(names[at], decisions[at])))
 }
 
 // Takes the middle time, or the earlier of two, so that it's one that a listener wrote.
@@ -236,67 +273,18 @@ pub fn is_same_speaker(a: Decision?, b: Decision?) -> Bool {
   if a is some(first) and b is some(second) { first.reads_as(second) } else { a == b }
 }
 
-// Returns the speaker for each column. There's one vote for a whole turn, so that the speaker
-// doesn't flicker at each word that some listener missed.
 fn decide_speakers(transcripts: [Transcript], columns: [Column]) -> List<Decision?> {
+  proved require every column in columns { align.is_column(transcripts, column) }
   claim every speaker in result {
     if speaker is some(named) { is_faithful(transcripts, named) }
   }
 
-  var speakers = List<Decision?>(), has_names = false
-  while speakers.size < columns.size {
-    invariant every speaker in speakers {
-      if speaker is some(named) { is_faithful(transcripts, named) }
-    }
-
-    turn = first_turn(transcripts, columns[speakers.size..])
-    var guesses = List<Guess>()
-    for _, names in turn.names {
-      invariant are_genuine(transcripts, guesses)
-
-      guesses.extend(poll.without_nothing(names))
-    }
-
-    if guesses.any(guess => guess.key is :word(_)) { has_names = true }
-    decision = vote.decide(guesses, turn.names.size)
-    prove is_faithful(transcripts, decision)
-    speakers.grow_by(turn.size, decision)
+  found = speakers.decide(transcripts, columns)
+  prove every place, speaker in found {
+    if speaker is some(named) { is_faithful(transcripts, named) }
+  } by {
+    if speaker is some(each) { speaker_is_faithful(transcripts, columns, place, each) }
   }
 
-  if has_names { speakers } else { List.filled(columns.size, none) }
-}
-
-// `size` counts columns, and `names` has the speaker that each listener gave for them.
-type Turn { size: Size, names: Map<Size, List<Guess>> }
-
-// A turn lasts until any listener names another speaker, or all of them mark a time.
-fn first_turn(transcripts: [Transcript], columns: [Column]) -> Turn {
-  claim every _, speaker in result.names { are_genuine(transcripts, speaker) }
-
-  var names = Map<Size, List<Guess>>()
-  for at, column in columns {
-    invariant every _, speaker in names { are_genuine(transcripts, speaker) }
-
-    ends_here = column.any(cell => match transcripts[cell.listener][cell.index] {
-      :time(_) => at > 0 and column.size == transcripts.size
-      :speech(speaker, _) =>
-        names.get(cell.listener) is some(known) and not is_same_name(known, speaker)
-      :sound(_) => false
-    })
-
-    if ends_here { return Turn { size: at, names } }
-    for cell in column {
-      invariant every _, speaker in names { are_genuine(transcripts, speaker) }
-
-      if transcripts[cell.listener][cell.index] is :speech(speaker, _) {
-        names[cell.listener] = speaker
-      }
-    }
-  }
-
-  Turn { size: columns.size, names }
-}
-
-fn is_same_name(a: [Guess], b: [Guess]) -> Bool {
-  a.map(guess => (guess.key, guess.weight)) == b.map(guess => (guess.key, guess.weight))
+  found
 }
