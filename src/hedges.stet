@@ -1,6 +1,6 @@
 // Turns a listener's doubts and alternatives into weighted guesses.
 import ./align
-import ./transcript { Guess, Item, Weight, certain, percent }
+import ./transcript { Guess, Item, Weight, certain, has_no_time, percent }
 
 // A stated confidence. It stops short of 100, since a listener who is certain uses no brackets.
 pub type Percent = Int where 1 <= it <= 99
@@ -8,9 +8,16 @@ pub type Percent = Int where 1 <= it <= 99
 // A phrase in brackets. It has no time marks, and each item has a single, certain guess.
 pub data Choice { items: List<Item>, stated: Percent? }
 
+pub spec fn is_phrase(items: [Item]) -> Bool {
+  every item in items { item is :speech(_, [_]) | :sound([_]) }
+}
+
 const default_doubt = 50
 
 pub fn doubtful(choice: Choice) -> List<Item> {
+  proved require is_phrase(choice.items)
+  claim has_no_time(result)
+
   weight = (choice.stated else default_doubt) * percent
   choice.items.map(item => with_guesses(item, [Guess { ..item.guesses()[0], weight }]))
 }
@@ -18,6 +25,9 @@ pub fn doubtful(choice: Choice) -> List<Item> {
 // Alternatives may have several words, so they're aligned with each other as listeners are. Returns
 // none if the stated confidences leave no room.
 pub fn alternatives(choices: [Choice]) -> List<Item>? {
+  proved require every choice in choices { is_phrase(choice.items) }
+  claim if result is some(items) { has_no_time(items) }
+
   weights = try shares(choices.map(choice => choice.stated))
   align.columns(choices.map(choice => choice.items)).map(column => {
     var guesses = weights.map(weight => Guess(:nothing, weight))

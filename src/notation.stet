@@ -1,8 +1,10 @@
 // Reads a transcript. README.md describes the notation.
 import scan { Scanner }
 import unicode
-import ./hedges { Choice, Percent }
-import ./transcript { Guess, Item, Reading, Time, Transcript, is_punctuation }
+import ./hedges { Choice, Percent, is_phrase }
+import ./transcript {
+  Guess, Item, Reading, Time, Transcript, has_no_time, is_punctuation, times_increase,
+}
 
 pub table Problem   | message: Str {
   stray_mark        | "this character is a mark of the notation, and can't stand here"
@@ -32,8 +34,14 @@ type Reader {
   speaker: List<Guess> = [Guess(:unclear)],
   latest_time: Time? = none,
 }
+  claim times_increase(@items)
+  claim every item in @items {
+    if item is :time(time) { @latest_time is some(latest) and time <= latest }
+  }
 
 pub fn read(text: Str) -> Transcript {
+  claim if succeeds { times_increase(result) }
+
   var reader = Reader {}
   for index, line in text.lines() {
     if is_comment(line) { continue }
@@ -147,6 +155,8 @@ fn read_brackets(edit s: Scanner) -> Text {
 }
 
 fn read_doubt(edit s: Scanner, speaker: [Guess]) -> List<Item> {
+  claim if succeeds { has_no_time(result) }
+
   offset = s.offset()
   _ = s.eat("(")
   choice = read_choice(edit s, speaker)
@@ -156,6 +166,8 @@ fn read_doubt(edit s: Scanner, speaker: [Guess]) -> List<Item> {
 }
 
 fn read_alternatives(edit s: Scanner, speaker: [Guess]) -> List<Item> {
+  claim if succeeds { has_no_time(result) }
+
   offset = s.offset()
   _ = s.eat("\{")
   var choices: List<Choice> = [read_choice(edit s, speaker)]
@@ -171,6 +183,8 @@ fn read_alternatives(edit s: Scanner, speaker: [Guess]) -> List<Item> {
 
 // Reads a phrase and its confidence, and stops at a bar, a closing bracket or the end of the line.
 fn read_choice(edit s: Scanner, speaker: [Guess]) -> Choice {
+  claim if succeeds { is_phrase(result.items) }
+
   var items = List<Item>()
   while skip_spaces(edit s) and not is_at_end_of_choice(s) {
     offset = s.offset()
@@ -202,6 +216,8 @@ fn expect_close(edit s: Scanner, bracket: Str, opened_at: Size) {
 
 // Reads a word, [unclear] or a sound. Punctuation that stands alone gives no item.
 fn read_plain(edit s: Scanner, speaker: [Guess]) -> List<Item> {
+  claim if succeeds { is_phrase(result) }
+
   offset = s.offset()
   if s.rest.starts_with("[") {
     reading = parse_mark(read_brackets(edit s)) else fail Fault { offset, problem: :unknown_mark }

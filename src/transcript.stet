@@ -26,6 +26,18 @@ pub type Item =
 
 pub type Transcript = List<Item>
 
+pub spec fn times_increase(items: [Item]) -> Bool {
+  every j, later in items {
+    every i in 0..j {
+      if items[i] is :time(first) and later is :time(second) { first < second }
+    }
+  }
+}
+
+pub spec fn has_no_time(items: [Item]) -> Bool {
+  every item in items { item is not :time(_) }
+}
+
 pub fn Guess.new(take reading: Reading, weight: Weight = certain) -> Guess {
   key: Reading = match reading {
     :word(text) => :word(word_key(text))
