@@ -1,7 +1,7 @@
 // Merges transcripts, by a vote on each column of their alignment.
 import ./align { Cell, Column, is_alignment, is_cell, is_column, is_shared, item_at, precedes }
 import ./echoes
-import ./overlap { Stray, is_boundary }
+import ./overlap { Ballot, Stray, is_boundary, is_unbroken }
 import ./poll { guesses_at, sound_poll, speech_poll, written }
 import ./speakers { Turn, is_speaker_at, is_speaker_of, name_poll, names_anyone }
 import ./transcript { Guess, Item, Reading, Time, Transcript, certain, times_increase }
@@ -13,8 +13,17 @@ part rules, proofs/merge
 // which is how a close call to leave a word out reaches the list for another listen.
 pub type Entry = time(Time) | speech(speaker: Decision?, Decision) | sound(Decision)
 
+// `place` is the index of the column that the entry goes at, or just before. Only the claims need
+// to know which cells were voted on.
+type Vote { place: Size, cells: ProofOnly<Column>, entry: Entry }
+
+fn Vote.new(place: Size, cells: Column, take entry: Entry) -> Vote {
+  Vote { place, cells: proof_only(cells), entry }
+}
+
 pub fn merge(transcripts: [Transcript]) -> List<Entry> {
   proved require are_in_time_order(transcripts)
+  claim is_merge(transcripts, result)
 
   // Nothing is invented, and nothing is sure that every listener doubted.
   claim every entry in result { is_faithful_entry(transcripts, entry) }
@@ -28,42 +37,83 @@ pub fn merge(transcripts: [Transcript]) -> List<Entry> {
   vote_on(transcripts, align.columns(transcripts, apart))
 }
 
-fn vote_on(transcripts: [Transcript], columns: [Column]) -> List<Entry> {
+fn vote_on(transcripts: [Transcript], columns: List<Column>) -> List<Entry> {
   proved require are_in_time_order(transcripts) and is_alignment(transcripts, columns)
-  claim are_faithful(transcripts, result)
+  claim is_merge(transcripts, result) and are_faithful(transcripts, result)
+
+  votes = all_votes(transcripts, columns)
+  spec held = votes
+  proof votes_do_no_harm(transcripts, columns, votes)
+  var entries = List<Entry>()
+  for at, vote in take votes {
+    invariant entries == shown(held[..at])
+
+    keep(edit entries, take vote.entry)
+  }
+
+  prove is_merge_by(transcripts, entries, columns, held)
+  entries
+}
+
+fn all_votes(transcripts: [Transcript], columns: [Column]) -> List<Vote> {
+  proved require are_in_time_order(transcripts) and is_alignment(transcripts, columns)
+  claim are_true_votes(transcripts, columns, result) and are_in_order(result)
+  claim count_once(transcripts, result)
+  claim every place in 0..columns.size { is_voted_on(transcripts, columns, result, place) }
 
   outcomes = first_vote(transcripts, columns)
-
-  // For each column, the entries that go just before it, and how many of its cells were gathered.
-  var moved_in = List.filled(columns.size, List<Entry>()), moved_out = List.filled(columns.size, 0)
-  for group in overlap.scattered(transcripts, columns, outcomes) {
-    invariant every moved in moved_in { are_faithful(transcripts, moved) }
-
-    for (place, entry) in second_vote(transcripts, group) {
-      invariant every moved in moved_in { are_faithful(transcripts, moved) }
-
-      moved_in[place].push(entry)
-    }
-
-    for stray in group { moved_out[stray.place] += 1 }
-  }
-
-  var entries = List<Entry>()
+  spec first = outcomes
+  groups = overlap.scattered(transcripts, columns, outcomes)
+  gathered = Set.of(groups.flat_map(group => group.map(stray => stray.cell)))
+  var votes = second_votes(transcripts, groups, proof_only(columns), proof_only(outcomes))
+  spec second = votes
+  prove every cell: Cell { gathered.has(cell) == is_gathered(groups, cell) }
   for place, outcome in take outcomes {
-    invariant are_faithful(transcripts, entries)
+    invariant is_filled_to(transcripts, columns, second, votes, place)
 
-    for entry in moved_in[place] {
-      invariant are_faithful(transcripts, entries)
-
-      keep(edit entries, entry)
-    }
-
-    if outcome is some(entry) and moved_out[place] < columns[place].size {
-      keep(edit entries, entry)
+    spec before = votes
+    if outcome is some(entry) and columns[place].any(cell => not gathered.has(cell)) {
+      votes.push(Vote(place, columns[place], entry))
+      proof first_vote_is_added(
+        transcripts,
+        columns,
+        first,
+        groups,
+        second,
+        before,
+        votes[before.size],
+      )
+    } else {
+      proof column_is_passed(transcripts, columns, first, groups, second, votes, place)
     }
   }
 
-  entries
+  // The sort is stable, so what a second vote put at a place goes before that column's own outcome.
+  spec unsorted = votes
+  votes.sort_by_int(vote => vote.place)
+  proof order_is_free(transcripts, columns, unsorted, votes)
+  votes
+}
+
+fn second_votes(
+  transcripts: [Transcript],
+  groups: [List<Stray>],
+  columns: ProofOnly<List<Column>>,
+  outcomes: ProofOnly<List<Entry?>>,
+) -> List<Vote> {
+  proved require are_groups(transcripts, columns, outcomes, groups)
+  claim are_second_votes(transcripts, columns, groups, result)
+
+  var votes = List<Vote>()
+  for at, group in groups {
+    invariant are_second_votes(transcripts, columns, groups[..at], votes)
+
+    more = second_vote(transcripts, group)
+    proof group_is_added(transcripts, columns, outcomes, groups, at, votes, more)
+    votes.append(more)
+  }
+
+  votes
 }
 
 // Returns each column's outcome, which is none for a time that isn't kept.
@@ -117,16 +167,9 @@ fn first_vote(transcripts: [Transcript], columns: [Column]) -> List<Entry?> {
   entries
 }
 
-// Returns each entry with the index of the column that it goes before.
-fn second_vote(transcripts: [Transcript], group: [Stray]) -> List<(Size, Entry)> {
+fn second_vote(transcripts: [Transcript], group: [Stray]) -> List<Vote> {
   proved require overlap.are_strays(transcripts, group)
-  claim every placed in result { is_faithful_entry(transcripts, placed.1) }
-
-  // What's kept this way is never plain.
-  claim every placed in result {
-    placed.1 is :speech(_, decision)
-      and (decision.is_silence() or (decision.is_moved and not decision.is_sure))
-  }
+  claim are_votes_on_group(transcripts, group, result)
 
   ballots = overlap.ballots(transcripts, group)
   columns = ballots.map(ballot => ballot.strays.map(stray => stray.cell))
@@ -136,13 +179,12 @@ fn second_vote(transcripts: [Transcript], group: [Stray]) -> List<(Size, Entry)>
     at => decide_again(transcripts, columns[at], ballots[at].is_unclear),
   )
   places = overlap.places(transcripts, ballots, decisions)
-  prove every at in 0..ballots.size {
-    is_faithful_entry(transcripts, :speech(names[at], decisions[at]))
-  } by {
-    vote_is_faithful(transcripts, columns, at, :speech(names[at], decisions[at]))
-  }
+  votes = List.filled_by(ballots.size, at => {
+    Vote(places[at], columns[at], :speech(names[at], decisions[at]))
+  })
 
-  List.filled_by(ballots.size, at => (places[at], :speech(names[at], decisions[at])))
+  proof ballots_are_voted_on(transcripts, group, ballots, columns, votes)
+  votes
 }
 
 fn decide_again(transcripts: [Transcript], column: Column, is_unclear: List<Bool>) -> Decision {
@@ -169,6 +211,9 @@ fn agreed_time(transcripts: [Transcript], column: Column) -> Time? {
 }
 
 fn keep(edit entries: List<Entry>, take entry: Entry) {
+  claim entries
+    == if is_omitted(old entries, old entry) { old entries } else { old entries + [old entry] }
+
   if entry is :speech(speaker, decision) and not is_worth_keeping(entries, speaker, decision) {
     return
   }

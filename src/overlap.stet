@@ -48,7 +48,12 @@ pub spec fn is_boundary(transcripts: [Transcript], column: [Cell]) -> Bool {
     and align.is_mark(transcripts, column, time)
 }
 
-spec fn is_unbroken(transcripts: [Transcript], columns: [Column], start: Int, end: Int) -> Bool {
+pub spec fn is_unbroken(
+  transcripts: [Transcript],
+  columns: [Column],
+  start: Int,
+  end: Int,
+) -> Bool {
   every place, column in columns {
     if start <= place < end { not is_boundary(transcripts, column) }
   }

@@ -1,7 +1,7 @@
 // Collects the guesses for each vote, from the listeners' items at that place.
 import ./align { Cell, Column, is_cell, is_column, item_at }
 import ./transcript { Guess, Item, Reading, Transcript, certain }
-import ./vote { Decision, is_outcome }
+import ./vote { Decision, is_outcome, support }
 
 pub spec fn guesses_at(transcripts: [Transcript], cell: Cell) -> [Guess] {
   match item_at(transcripts, cell) {
@@ -12,6 +12,10 @@ pub spec fn guesses_at(transcripts: [Transcript], cell: Cell) -> [Guess] {
 
 // The guesses of each cell, once.
 pub spec fn written(transcripts: [Transcript], cells: [Cell]) -> [Guess] {
+  claim every guess in result {
+    any cell in cells { guesses_at(transcripts, cell).has(guess) }
+  }
+
   cells.flat_map(cell => guesses_at(transcripts, cell))
 }
 
@@ -29,6 +33,20 @@ pub spec fn absent(listeners: Int, cells: [Cell]) -> [Int] {
 pub spec fn speech_poll(transcripts: [Transcript], cells: [Cell], is_unclear: [Bool]) -> [Guess] {
   written(transcripts, cells)
     + absent(transcripts.size, cells).map(listener => blank(is_unclear.get(listener) == true))
+}
+
+pub proof fn blanks_back_no_word(transcripts: [Transcript], cells: [Cell], is_unclear: [Bool]) {
+  spec own = written(transcripts, cells)
+  spec all = speech_poll(transcripts, cells, is_unclear)
+  claim every guess in own { all.has(guess) }
+  claim every guess in all {
+    if guess.key is not :unclear | :nothing {
+      own.has(guess) and support(all, guess.key) == support(own, guess.key)
+    }
+  }
+
+  claim support(all, :nothing)
+    <= support(own, :nothing) + absent(transcripts.size, cells).size * certain
 }
 
 // A listener with nothing in the column votes for silence, unless `is_unclear` is true of them.

@@ -112,6 +112,18 @@ pub spec fn is_outcome(decision: Decision, guesses: [Guess], listeners: Int) -> 
     and decision.full_weight == listeners * certain
 }
 
+pub proof fn word_beats_silence(decision: Decision, guesses: [Guess], listeners: Int) {
+  require is_outcome(decision, guesses, listeners)
+  require any guess in guesses {
+    guess.key is :word(_) and support(guesses, guess.key) >= support(guesses, :nothing)
+  }
+
+  claim not wins(decision, :unclear)
+  claim any guess in guesses {
+    guess.key is not :unclear | :nothing and wins(decision, guess.key)
+  }
+}
+
 pub fn decide(guesses: [Guess], listeners: Size) -> Decision {
   claim has_true_shares(result, guesses)
   claim heaviest_win(result, guesses)
