@@ -108,7 +108,7 @@ spec fn are_first_votes(transcripts: [Transcript], columns: [Column], outcomes: 
   }
 }
 
-spec fn is_silent(decision: Decision) -> Bool {
+pub spec fn is_silent(decision: Decision) -> Bool {
   every winner in decision.winners { winner.key is :nothing }
 }
 
