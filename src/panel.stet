@@ -1,8 +1,8 @@
 // The whole job, from the files' texts to what's printed.
-import ./merge
+import ./merge { Entry, is_merge }
 import ./notation
-import ./report
-import ./review
+import ./report { is_transcript_of }
+import ./review { is_list_for }
 import ./transcript { Transcript }
 
 // One listener's file.
@@ -33,9 +33,39 @@ fn ordered(source: Source) -> OrderedSource {
   OrderedSource { wording: notation.wording(source.text), name: source.name, text: source.text }
 }
 
+// The text is a merge of these transcripts, and then the list for that same merge.
+spec fn is_output_for(text: [u8], transcripts: [Transcript]) -> Bool {
+  opaque
+  any entries: List<Entry> {
+    any body: Text {
+      any list: Text {
+        is_merge(transcripts, entries)
+          and is_transcript_of(body.bytes, entries)
+          and is_list_for(list.bytes, entries)
+          and text == body.bytes + "\n" + list.bytes
+      }
+    }
+  }
+}
+
+spec fn are_read_from(transcripts: [Transcript], sources: [OrderedSource]) -> Bool {
+  transcripts.size == sources.size and every at, source in sources {
+    notation.read(source.text) returns items and items == transcripts[at]
+  }
+}
+
 fn combine_in_order(sources: [OrderedSource]) -> Outcome {
+  // Each file is one listener, so none is skipped or counted twice.
+  claim if result is :merged(text) {
+    any transcripts: List<Transcript> {
+      are_read_from(transcripts, sources) and is_output_for(text.bytes, transcripts)
+    }
+  }
+
   var transcripts = List<Transcript>(), refusals = List<Text>()
-  for source in sources {
+  for at, source in sources {
+    invariant refusals.size > 0 or are_read_from(transcripts, sources[..at])
+
     // An empty file would vote against every word, and is more likely an accident than a hearing.
     if source.text.lines().all(line => line.is_blank()) {
       refusals.push("{source.name}: the file is empty")
@@ -52,6 +82,13 @@ fn combine_in_order(sources: [OrderedSource]) -> Outcome {
 
   if not refusals.is_empty() { return :refused(refusals.sorted()) }
 
+  :merged(merged_text(transcripts))
+}
+
+fn merged_text(transcripts: [Transcript]) -> Text {
+  proved require merge.are_in_time_order(transcripts)
+  claim is_output_for(result.bytes, transcripts)
+
   entries = merge.merge(transcripts)
-  :merged("{report.transcript_text(entries)}\n{review.list_text(entries)}")
+  "{report.transcript_text(entries)}\n{review.list_text(entries)}"
 }

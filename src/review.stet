@@ -1,9 +1,11 @@
 // Lists the passages that need another listen. The list is written as comments, so that the whole
 // output is still a transcript.
-import ./merge { Entry, is_same_speaker }
+import ./merge { Entry, is_same_speaker, is_silent, reads_alike }
 import ./report { phrase_text, reading_text, time_text }
 import ./transcript { Time }
-import ./vote { Decision }
+import ./vote { Decision, wins }
+
+part proofs/review
 
 // How many of the words before a point are quoted, to help find it.
 const context_size = 3
@@ -27,10 +29,61 @@ table Concern | label: Str {
   moved       | "placed differently"
 }
 
+// Only what the panel is sure of, and could make out, is let through.
+spec fn is_in_doubt(decision: Decision) -> Bool {
+  not decision.is_sure or decision.winners.size > 1 or wins(decision, :unclear)
+}
+
+spec fn last_time(entries: [Entry]) -> Time? {
+  last = entries.last() else return none
+  if last is :time(time) { time } else { last_time(entries[..entries.size - 1]) }
+}
+
+// A decision in doubt, in the passage that begins at `start`.
+spec data Doubt { start: Time?, subject: Subject, decision: Decision }
+
+// The speech and sounds in doubt, in order.
+spec fn doubts_in(entries: [Entry]) -> [Doubt] {
+  last = entries.last() else return []
+  before = doubts_in(entries[..entries.size - 1])
+  start = last_time(entries)
+  match last {
+    :speech(_, decision) if is_in_doubt(decision) =>
+      before + [Doubt { start, subject: :speech, decision }]
+    :sound(decision) if is_in_doubt(decision) =>
+      before + [Doubt { start, subject: :sound, decision }]
+    else => before
+  }
+}
+
+spec fn listed_in(passage: Passage) -> [Doubt] {
+  passage.points.map(point => Doubt {
+    start: passage.start,
+    subject: point.subject,
+    decision: point.decision,
+  })
+}
+
+spec fn has_speaker(listed: [Doubt], start: Time?, speaker: Decision) -> Bool {
+  not is_in_doubt(speaker) or any doubt in listed {
+    doubt.start == start and doubt.subject is :speaker and reads_alike(doubt.decision, speaker)
+  }
+}
+
+// Each word and sound in doubt has its own point, in its own passage, and no other has one. A
+// speaker in doubt has one in each passage where they say anything.
+spec fn are_all_listed(listed: [Doubt], entries: [Entry]) -> Bool {
+  opaque
+  listed.filter(doubt => doubt.subject is not :speaker) == doubts_in(entries)
+    and every at, entry in entries {
+      if entry is :speech(some(speaker), decision) and not is_silent(decision) {
+        has_speaker(listed, last_time(entries[..at]), speaker)
+      }
+    }
+}
+
 fn concern(decision: Decision) -> Concern? {
-  // Only what the panel is sure of, and could make out, is let through.
-  claim (result is none)
-    == (decision.is_sure and decision.winners.size <= 1 and not decision.is_unclear())
+  claim (result is not none) == is_in_doubt(decision)
 
   if decision.winners.size > 1 { return :tie }
   if decision.is_sure and not decision.is_unclear() { return none }
@@ -40,9 +93,19 @@ fn concern(decision: Decision) -> Concern? {
 }
 
 fn passages(entries: [Entry]) -> List<Passage> {
+  claim are_all_listed(result.flat_map(passage => listed_in(passage)), entries)
+
   var passages = List<Passage>(), passage = Passage {}
   var shown = List<Decision>(), last_speaker: Decision? = none
-  for entry in entries {
+  for at, entry in entries {
+    spec listed = passages.flat_map(each => listed_in(each)) + listed_in(passage)
+
+    invariant passage.start == last_time(entries[..at])
+    invariant are_all_listed(listed, entries[..at])
+    invariant if last_speaker is some(named) { has_speaker(listed, passage.start, named) }
+
+    spec before = passages.flat_map(each => listed_in(each)) + listed_in(passage)
+    spec var names: List<Doubt> = []
     match entry {
       :time(time) => {
         passage.end = time
@@ -59,39 +122,86 @@ fn passages(entries: [Entry]) -> List<Passage> {
         if speaker is some(named) and not is_same_speaker(speaker, last_speaker) {
           passage.check(shown, :speaker, named)
           last_speaker = speaker
+          spec names = if_in_doubt(passage.start, :speaker, named)
         }
 
         passage.check(shown, :speech, decision)
         shown.push(decision)
       }
     }
+
+    spec after = before + names + own_doubt(last_time(entries[..at]), entry)
+    prove passages.flat_map(each => listed_in(each)) + listed_in(passage) == after
+    prove if last_speaker is some(named) {
+      has_speaker(before + names, passage.start, named) and has_speaker(after, passage.start, named)
+    }
+
+    prove entries[..at + 1] == entries[..at] + [entry]
+    proof entry_is_listed(before, names, entries[..at], entry)
   }
 
   passages.push(passage)
+  prove are_all_listed(passages.flat_map(each => listed_in(each)), entries)
+  proof filter_flat_map(passages, each => not each.points.is_empty(), each => listed_in(each))
   passages.retain(each => not each.points.is_empty())
   passages
 }
 
 // `shown` is what the transcript has in this passage so far.
 fn Passage.check(edit self, shown: [Decision], subject: Subject, decision: Decision) {
+  claim @start == old @start
+  claim listed_in(self) == listed_in(old self) + if_in_doubt(@start, subject, decision)
+
   found = concern(decision) else return
   after = phrase_text(shown.last_items(context_size))
   @points.push(Point { after, subject, concern: found, decision })
 }
 
-pub fn list_text(entries: [Entry]) -> Text {
-  listed = passages(entries)
-  if listed.is_empty() { return "# Nothing needs another listen.\n" }
+spec fn printed(passage: Passage) -> [u8] {
+  passage.heading().bytes
+    + passage.points.flat_map(point => "#   ".bytes + point.text().bytes + "\n")
+}
 
-  var text = "# Listen again to {listed.size.with_noun("passage", "passages")}.\n"
-  for passage in listed {
-    start = passage.start.map(time_text) else "the start"
-    end = passage.end.map(time_text) else "the end"
-    text.add("#\n# From {start} to {end}\n")
-    for point in passage.points { text.add("#   {point.text()}\n") }
+// The text has a line for each point, under its passage's heading.
+pub spec fn is_list_for(text: [u8], entries: [Entry]) -> Bool {
+  opaque
+  any listed: List<Passage> {
+    are_all_listed(listed.flat_map(passage => listed_in(passage)), entries)
+      and text == title(listed.size).bytes + listed.flat_map(passage => printed(passage))
+  }
+}
+
+pub fn list_text(entries: [Entry]) -> Text {
+  claim is_list_for(result.bytes, entries)
+
+  listed = passages(entries)
+  var text = title(listed.size)
+  for at, passage in listed {
+    invariant text.bytes == title(listed.size).bytes + listed[..at].flat_map(each => printed(each))
+
+    text.add(passage.heading())
+    spec headed = text
+    for done, point in passage.points {
+      invariant text.bytes
+        == headed.bytes
+          + passage.points[..done].flat_map(each => "#   ".bytes + each.text().bytes + "\n")
+
+      text.add("#   {point.text()}\n")
+    }
   }
 
   text
+}
+
+fn title(count: Size) -> Text {
+  if count == 0 { return "# Nothing needs another listen.\n" }
+  "# Listen again to {count.with_noun("passage", "passages")}.\n"
+}
+
+fn Passage.heading(self) -> Text {
+  start = @start.map(time_text) else "the start"
+  end = @end.map(time_text) else "the end"
+  "#\n# From {start} to {end}\n"
 }
 
 fn Point.text(self) -> Text {

@@ -1,0 +1,33 @@
+// Why the list keeps up with the entries.
+part of review
+
+spec fn if_in_doubt(start: Time?, subject: Subject, decision: Decision) -> [Doubt] {
+  if is_in_doubt(decision) { [Doubt { start, subject, decision }] } else { [] }
+}
+
+spec fn own_doubt(start: Time?, entry: Entry) -> [Doubt] {
+  match entry {
+    :time(_) => []
+    :speech(_, decision) => if_in_doubt(start, :speech, decision)
+    :sound(decision) => if_in_doubt(start, :sound, decision)
+  }
+}
+
+proof fn entry_is_listed(listed: [Doubt], names: [Doubt], entries: [Entry], entry: Entry) {
+  spec start = last_time(entries)
+  spec longer = listed + names + own_doubt(start, entry)
+
+  require are_all_listed(listed, entries), every doubt in names { doubt.subject is :speaker }
+  require if entry is :speech(some(speaker), decision) and not is_silent(decision) {
+    has_speaker(listed + names, start, speaker)
+  }
+
+  claim are_all_listed(longer, entries + [entry])
+
+  prove (entries + [entry])[..entries.size] == entries
+  prove doubts_in(entries + [entry]) == doubts_in(entries) + own_doubt(start, entry)
+  prove longer.filter(doubt => doubt.subject is not :speaker) == doubts_in(entries + [entry])
+  prove every at in 0..=entries.size { (entries + [entry])[..at] == entries[..at] }
+  prove every doubt in listed + names { longer.has(doubt) }
+  prove every doubt in listed { longer.has(doubt) }
+}
