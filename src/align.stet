@@ -2,14 +2,19 @@
 import ./cuts
 import ./likeness { Features, Vocabulary, kind_of }
 import ./matches { Position }
-import ./transcript { Item, Time, Transcript }
+import ./sums { plus }
+import ./transcript { Item, Time, Transcript, are_in_time_order, times_increase }
 
 part proofs/align
 
 // The item at `index` in the transcript of `listener`.
 pub data Cell { listener: Size, index: Size }
 
-pub fn Cell.item(self, transcripts: [Transcript]) -> read Item { transcripts[@listener][@index] }
+pub fn Cell.item(self, transcripts: [Transcript]) -> read Item {
+  proved require is_cell(transcripts, self)
+
+  transcripts[@listener][@index]
+}
 
 // A column has at most one cell for each listener, and its items are all of one kind.
 pub type Column = List<Cell>
@@ -75,6 +80,8 @@ pub spec fn is_alignment(transcripts: [Transcript], columns: [Column]) -> Bool {
 
 // Two cells in `apart` aren't matched if they give one word to different speakers.
 pub fn columns(transcripts: [Transcript], apart: Set<Cell> = Set()) -> List<Column> {
+  proved require are_in_time_order(transcripts)
+
   // Every item is placed once and in order, and each shared time has a column of its own.
   claim is_alignment(transcripts, result)
 
@@ -83,12 +90,21 @@ pub fn columns(transcripts: [Transcript], apart: Set<Cell> = Set()) -> List<Colu
   for at, time in times {
     invariant starts.size == transcripts.size
     invariant every listener, start in starts { 0 <= start <= transcripts[listener].size }
+    invariant every listener, start in starts {
+      if at == 0 {
+        start == 0
+      } else {
+        transcripts[listener].get(start - 1) == :time(times[at - 1])
+      }
+    }
+
     invariant are_columns(transcripts, columns)
     invariant every cell: Cell { is_placed(columns, cell) == is_below(cell, starts) }
     invariant every done in 0..at {
       any column in columns { is_mark(transcripts, column, times[done]) }
     }
 
+    prove is_shared(transcripts, time)
     ends = find_marks(transcripts, starts, time)
     stretch = align_stretch(transcripts, starts, ends, apart)
     proof columns_join(transcripts, columns, stretch, starts)
@@ -110,6 +126,11 @@ pub fn columns(transcripts: [Transcript], apart: Set<Cell> = Set()) -> List<Colu
 // Returns the index of this time in each transcript.
 fn find_marks(transcripts: [Transcript], starts: [Int], time: Time) -> List<Int> {
   proved require starts.size == transcripts.size
+  proved require every listener, items in transcripts {
+    0 <= starts[listener]
+      and any index in starts[listener]..items.size { items[index] == :time(time) }
+  }
+
   claim result.size == transcripts.size
   claim every listener, end in result {
     starts[listener] <= end and transcripts[listener].get(end) == :time(time)
@@ -117,15 +138,18 @@ fn find_marks(transcripts: [Transcript], starts: [Int], time: Time) -> List<Int>
 
   List.filled_by(transcripts.size, listener => {
     ahead = transcripts[listener][starts[listener]..].find_where(item => item == :time(time))
-    starts[listener] + (ahead else panic("every listener has each shared time, in order"))
+    starts[listener] + (ahead else never)
   })
 }
 
 fn shared_times(transcripts: [Transcript]) -> List<Time> {
+  proved require are_in_time_order(transcripts)
+  claim is_rising(result)
   claim every time: Time { result.has(time) == is_shared(transcripts, time) }
 
   var shared = times_in(transcripts.first() else return [])
   for at, items in transcripts {
+    invariant is_rising(shared)
     invariant every time: Time {
       shared.has(time)
         == (transcripts[0].has(:time(time))
@@ -140,6 +164,7 @@ fn shared_times(transcripts: [Transcript]) -> List<Time> {
 }
 
 fn times_in(items: [Item]) -> List<Time> {
+  claim if times_increase(items) { is_rising(result) }
   claim every time: Time { result.has(time) == items.has(:time(time)) }
 
   items.filter_map(item => if item is :time(time) { time } else { none })
@@ -327,6 +352,7 @@ fn add_row(take columns: List<List<Token>>, row: [Token]) -> List<List<Token>> {
 }
 
 fn steps_in_pieces(columns: [List<Token>], row: [Token]) -> List<Step> {
+  proved require every column in columns { is_tidy(column) }
   claim is_path(result, columns, row)
 
   column_ids = columns.map(column => column[0].features.id())
@@ -348,6 +374,7 @@ fn steps_in_pieces(columns: [List<Token>], row: [Token]) -> List<Step> {
 
 // Finds the steps with the highest total score, by the Needleman-Wunsch algorithm.
 fn best_steps(columns: [List<Token>], row: [Token]) -> List<Step> {
+  proved require every column in columns { is_tidy(column) }
   claim is_path(result, columns, row)
 
   table = last_steps(columns, row)
@@ -370,6 +397,7 @@ fn best_steps(columns: [List<Token>], row: [Token]) -> List<Step> {
 
 // Returns the last step of the best path through each number of columns, and each number of tokens.
 fn last_steps(columns: [List<Token>], row: [Token]) -> List<Step> {
+  proved require every column in columns { is_tidy(column) }
   claim result.size == (columns.size + 1) * (row.size + 1)
   claim is_table(result, columns, row)
 
@@ -381,7 +409,7 @@ fn last_steps(columns: [List<Token>], row: [Token]) -> List<Step> {
   // scores[t] is the best total for the columns so far and the first t tokens.
   width = row.size + 1
   var scores: List<Int> = [0], table = List.filled(width, Step.add_column)
-  for t, token in row { scores.push(scores[t] + if_speech(token, add_bonus[0])) }
+  for t, token in row { scores.push(plus(scores[t], if_speech(token, add_bonus[0]))) }
   for c, column in columns {
     invariant table.size == (c + 1) * width and is_table(table, columns, row)
 
@@ -389,13 +417,13 @@ fn last_steps(columns: [List<Token>], row: [Token]) -> List<Step> {
     for t in 0..width {
       invariant table.size == (c + 1) * width + t and is_table(table, columns, row)
 
-      var best = scores[t] + if_speech(column[0], skip_bonus[t] * column.size)
+      var best = plus(scores[t], if_speech(column[0], sums.times(skip_bonus[t], column.size)))
       var step = Step.skip_column
       if t > 0 {
-        added = scores[t - 1] + if_speech(row[t - 1], add_bonus[c + 1])
+        added = plus(scores[t - 1], if_speech(row[t - 1], add_bonus[c + 1]))
         if added > best { (best, step) = (added, :add_column) }
-        if pair_score(column, row[t - 1]) is some(score) and diagonal + score >= best {
-          (best, step) = (diagonal + score, :pair)
+        if pair_score(column, row[t - 1]) is some(score) and plus(diagonal, score) >= best {
+          (best, step) = (plus(diagonal, score), :pair)
         }
       }
 
@@ -410,6 +438,7 @@ fn last_steps(columns: [List<Token>], row: [Token]) -> List<Step> {
 }
 
 fn pair_score(column: [Token], token: Token) -> Int? {
+  proved require is_tidy(column)
   claim (result is not none) == can_pair(column, token)
 
   if column[0].features.kind != token.features.kind { return none }

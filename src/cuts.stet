@@ -11,14 +11,32 @@ const max_piece_pairs = 1 << 22
 // A cut needs this many matching items on each side of it.
 const margin = 2
 
+spec fn reaches(end: Position, start: Position) -> Bool {
+  start.left <= end.left and start.right <= end.right
+}
+
+spec fn are_in_order(ends: [Position]) -> Bool {
+  every j, end in ends {
+    every i in 0..j { reaches(end, ends[i]) }
+  }
+}
+
 // Returns the end of each piece, in order. The last is the end of both sequences.
 pub fn piece_ends(left: [Int], right: [Int]) -> List<Position> {
+  claim are_in_order(result)
   claim result.last() is some(end) and end.left == left.size and end.right == right.size
 
   var ends = List<Position>()
-  if left.size * right.size > max_uncut_pairs {
+  if i128(left.size) * right.size > max_uncut_pairs {
     var run = 0, expected = Position { left: 0, right: 0 }
-    for found in matches.find(left, right) {
+    all_found = matches.find(left, right)
+    for at, found in all_found {
+      invariant 0 <= run <= expected.left <= left.size and run <= expected.right <= right.size
+      invariant at == all_found.size or reaches(all_found[at], expected)
+      invariant are_in_order(ends) and every end in ends {
+        end.left + margin <= expected.left and end.right + margin <= expected.right
+      }
+
       run = if found == expected { run + 1 } else { 1 }
       expected = Position { left: found.left + 1, right: found.right + 1 }
       if run % (2 * margin) == 0 {
@@ -36,10 +54,12 @@ pub fn piece_ends(left: [Int], right: [Int]) -> List<Position> {
 
 // A piece that's still too large has next to nothing in common, so it's divided evenly.
 fn add_piece(edit ends: List<Position>, end: Position) {
+  proved require are_in_order(ends) and every each in ends { reaches(end, each) }
+  claim are_in_order(ends)
   claim ends.last() == end
 
   start = ends.last() else Position { left: 0, right: 0 }
-  if (end.left - start.left) * (end.right - start.right) <= max_piece_pairs {
+  if i128(end.left - start.left) * (end.right - start.right) <= max_piece_pairs {
     ends.push(end)
     return
   }

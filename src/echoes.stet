@@ -2,10 +2,10 @@
 // listener's call with another's sentence, which is usually harmless. But it can leave a speaker
 // outvoted at every place, and so give away a word that most of the panel heard them say. This
 // finds where that has happened, so that those words can be lined up again.
-import ./align { Cell, Column }
+import ./align { Cell, Column, is_cell, is_column }
 import ./merge { Entry }
 import ./overlap { is_shared_time, speaker_of }
-import ./transcript { Item, Reading, Transcript }
+import ./transcript { Item, Reading, Time, Transcript }
 
 // The keys of a name and a word.
 type Said { speaker: Reading, word: Reading }
@@ -14,14 +14,13 @@ type Said { speaker: Reading, word: Reading }
 // speaker, between the same shared times. A stretch's agreed words are kept apart if two of them
 // were matched across speakers, and `entries` lacks any of them.
 pub fn to_keep_apart(transcripts: [Transcript], columns: [Column], entries: [Entry]) -> Set<Cell> {
+  proved require every column in columns { is_column(transcripts, column) }
+
   var apart = Set<Cell>(), first_column = 0, first_entry = 0
   for place, column in columns {
     if not is_shared_time(transcripts, column) { continue }
-    ahead = entries[first_entry..].find_where(entry => {
-      entry is :time(time) and column[0].item(transcripts) == :time(time)
-    })
-
-    end = first_entry + (ahead else panic("every shared time is kept"))
+    :time(time) = column[0].item(transcripts) else never
+    end = first_entry + count_before(entries[first_entry..], time)
     apart.extend(in_stretch(transcripts, columns[first_column..place], entries[first_entry..end]))
     (first_column, first_entry) = (place, end)
   }
@@ -30,7 +29,13 @@ pub fn to_keep_apart(transcripts: [Transcript], columns: [Column], entries: [Ent
   apart
 }
 
+fn count_before(entries: [Entry], time: Time) -> Size {
+  entries.find_where(entry => entry is :time(mark) and mark >= time) else entries.size
+}
+
 fn in_stretch(transcripts: [Transcript], columns: [Column], entries: [Entry]) -> List<Cell> {
+  proved require every column in columns { is_column(transcripts, column) }
+
   echoes = columns.flat_map(column => echoes_in(transcripts, column))
   if echoes.is_empty() { return [] }
 
@@ -50,6 +55,8 @@ fn said_in(item: Item) -> Said? {
 
 // Returns each pair in the column that's one word, given to different speakers.
 fn echoes_in(transcripts: [Transcript], column: Column) -> List<(Said, Said)> {
+  proved require is_column(transcripts, column)
+
   :speech(names, _) = column[0].item(transcripts) else return []
   if column.all(cell => cell.item(transcripts) is :speech(each, _) and each == names) { return [] }
   words = column.filter_map(cell => said_in(cell.item(transcripts)))
@@ -60,8 +67,12 @@ fn echoes_in(transcripts: [Transcript], column: Column) -> List<(Said, Said)> {
 
 // Returns how many times over half of the panel heard each speaker say each word, if they did.
 fn agreed_counts(transcripts: [Transcript], cells: [Cell]) -> Map<Said, Int> {
+  proved require every cell in cells { is_cell(transcripts, cell) }
+
   var counts = Map<Said, List<Int>>(), agreed = Map<Said, Int>()
   for cell in cells {
+    invariant every _, by_listener in counts { by_listener.size == transcripts.size > 0 }
+
     said = said_in(cell.item(transcripts)) else continue
     counts.get_or_insert_by(said, () => List.filled(transcripts.size, 0))[cell.listener] += 1
   }

@@ -42,16 +42,20 @@ pub fn alternatives(choices: [Choice]) -> List<Item>? {
 
 // The alternatives with no stated confidence share equally what the others leave.
 fn shares(stated: [Percent?]) -> List<Weight>? {
-  left = certain - stated.sum(each => each else 0) * percent
+  total = stated.sum(each => each else 0)
+  if total > 100 { return none }
+  left = certain - total * percent
   unstated = stated.count(each => each is none)
   if left < unstated { return none }
   stated.map(each => if each is some(number) { number * percent } else { left / unstated })
 }
 
 fn with_guesses(item: Item, take guesses: List<Guess>) -> Item {
+  proved require item is not :time(_)
+
   match item {
     :speech(speaker, _) => :speech(speaker, guesses)
     :sound(_) => :sound(guesses)
-    :time(_) => panic("a choice has no time marks")
+    :time(_) => never
   }
 }

@@ -67,10 +67,8 @@ fn Vocabulary.spelling(edit self, key: Reading) -> Spelling {
   Spelling { id, pairs }
 }
 
-// Items with the same id have the same first guess, or are both times.
-pub fn Features.id(self) -> Int {
-  if @kind is :time { -1 } else { @spellings[0].id }
-}
+// Items with the same id have the same first guess, or are both times, which have no guesses.
+pub fn Features.id(self) -> Int { @spellings.first()?.id else -1 }
 
 fn letter_pairs(text: Str) -> u64 {
   var pairs: u64 = 0, previous = 0
@@ -84,6 +82,7 @@ fn letter_pairs(text: Str) -> u64 {
 
 pub fn score(a: Features, b: Features) -> Int {
   require a.kind == b.kind
+  claim kept_apart_score <= result <= same_score + same_speaker_score
 
   if a.kind is :time {
     if a.time == b.time { return same_score }
@@ -104,6 +103,8 @@ pub fn score(a: Features, b: Features) -> Int {
 }
 
 fn spelling_score(a: Spelling, b: Spelling) -> Int {
+  claim result <= same_score
+
   if a.id == b.id { return same_score }
   common = (a.pairs & b.pairs).count_ones()
   if common == 0 { return different_score }

@@ -1,4 +1,6 @@
 // Reads the listeners' files, and prints the merged transcript.
+must only panic explicitly
+
 import cli
 import io
 import system

@@ -4,7 +4,7 @@ import ./echoes
 import ./overlap { Ballot, Stray, is_boundary, is_unbroken }
 import ./poll { guesses_at, sound_poll, speech_poll, written }
 import ./speakers { Turn, is_speaker_at, is_speaker_of, name_poll, names_anyone }
-import ./transcript { Guess, Item, Reading, Time, Transcript, certain, times_increase }
+import ./transcript { Guess, Item, Reading, Time, Transcript, are_in_time_order, certain }
 import ./vote { Decision, is_backed, is_outcome, keeps_word, support, wins }
 
 part rules, proofs/merge
@@ -127,7 +127,7 @@ fn first_vote(transcripts: [Transcript], columns: [Column]) -> List<Entry?> {
   names = speakers.decide(transcripts, columns)
   var entries = List<Entry?>(), next = List.filled(transcripts.size, 0), latest: Time? = none
   for at, column in columns {
-    invariant entries.size == at
+    invariant entries.size == at and overlap.are_within(transcripts, next)
     invariant every place, outcome in entries {
       if outcome is some(entry) {
         is_first_vote(transcripts, columns, place, entry) and is_faithful_entry(transcripts, entry)
@@ -188,6 +188,7 @@ fn second_vote(transcripts: [Transcript], group: [Stray]) -> List<Vote> {
 }
 
 fn decide_again(transcripts: [Transcript], column: Column, is_unclear: List<Bool>) -> Decision {
+  proved require is_column(transcripts, column) and is_unclear.size == transcripts.size
   claim is_outcome(result, speech_poll(transcripts, column, is_unclear), transcripts.size)
   claim result.is_silence() or (result.is_moved and not result.is_sure)
 
@@ -196,6 +197,7 @@ fn decide_again(transcripts: [Transcript], column: Column, is_unclear: List<Bool
 
 // Takes the middle time, or the earlier of two, so that it's one that a listener wrote.
 fn agreed_time(transcripts: [Transcript], column: Column) -> Time? {
+  proved require is_column(transcripts, column) and item_at(transcripts, column[0]) is :time(_)
   claim (result is none) == (2 * column.size < transcripts.size)
   claim if result is some(time) {
     any cell in column { item_at(transcripts, cell) == :time(time) }
@@ -203,7 +205,7 @@ fn agreed_time(transcripts: [Transcript], column: Column) -> Time? {
 
   if 2 * column.size < transcripts.size { return none }
   times = column.map(cell => {
-    :time(time) = cell.item(transcripts) else panic("a column is of one kind")
+    :time(time) = cell.item(transcripts) else never
     time
   })
 

@@ -172,7 +172,7 @@ pub fn scattered(
     invariant is_sound(transcripts, columns, entries, state, place, 0)
     invariant are_open(transcripts, columns, state.groups, state.open, place)
     invariant is_complete(transcripts, columns, entries, state, place, 0, place)
-    invariant are_flagged(entries, state, place)
+    invariant are_flagged(entries, state, place) and are_within(transcripts, next)
 
     if is_shared_time(transcripts, column) { state.open.clear() }
     if entries[place] is some(:speech(some(speaker), decision)) {
@@ -215,6 +215,7 @@ fn close(edit open: Map<Reading, Size>, names: [Reading]) {
 }
 
 fn Gathering.add(edit self, name: Reading, take stray: Stray) {
+  proved require (@open.get(name) else 0) <= @groups.size
   claim is_added(old self, self, name, old stray)
 
   at = @open.get_or_insert(name, @groups.size)
@@ -230,6 +231,7 @@ fn Gathering.add(edit self, name: Reading, take stray: Stray) {
 }
 
 pub fn is_shared_time(transcripts: [Transcript], column: Column) -> Bool {
+  proved require is_column(transcripts, column)
   claim result == is_boundary(transcripts, column)
 
   first = column[0].item(transcripts)
@@ -246,6 +248,7 @@ fn owners_of(
   speaker: Decision,
   decision: Decision,
 ) -> List<Reading> {
+  proved require is_column(transcripts, column)
   claim every name in result { keeps_word(decision) and wins(speaker, name) }
 
   if not decision.has_word() { return [] }
@@ -273,7 +276,13 @@ pub fn speaker_of(item: Item) -> Reading? {
   name.key
 }
 
+pub spec fn are_within(rows: [Transcript], next: [Int]) -> Bool {
+  next.size == rows.size and every listener, row in rows { 0 <= next[listener] <= row.size }
+}
+
 pub fn unclear_at(rows: [Transcript], next: [Int]) -> List<Bool> {
+  proved require are_within(rows, next)
+
   List.filled_by(rows.size, listener => is_unclear_at(rows[listener], next[listener]))
 }
 
@@ -307,12 +316,17 @@ pub fn ballots(transcripts: [Transcript], group: [Stray]) -> List<Ballot> {
   }
 
   items = rows.map(row => row.map(stray => copy stray.cell.item(transcripts)))
+  prove every listener, row in rows { items[listener].size == row.size }
   columns = align.columns(items)
   var ballots = List<Ballot>(), next = List.filled(rows.size, 0)
   for at, column in columns {
-    invariant ballots.size == at
+    invariant ballots.size == at and are_within(items, next)
     invariant every done, ballot in ballots {
       is_picked(ballot.strays, rows, columns[done]) and ballot.is_unclear.size == rows.size
+    }
+
+    prove every cell in column {
+      cell.listener < rows.size and cell.index < rows[cell.listener].size
     }
 
     strays = column.map(cell => rows[cell.listener][cell.index])
@@ -332,6 +346,11 @@ pub fn ballots(transcripts: [Transcript], group: [Stray]) -> List<Ballot> {
 // Returns the place for each ballot's decision. All go at the earliest place where a listener wrote
 // any of what won. If nothing won, each stays where it was first written, for the list to point to.
 pub fn places(transcripts: [Transcript], ballots: [Ballot], decisions: [Decision]) -> List<Size> {
+  proved require decisions.size == ballots.size
+  proved require every ballot in ballots {
+    ballot.strays.size > 0 and every stray in ballot.strays { is_cell(transcripts, stray.cell) }
+  }
+
   claim result.size == ballots.size
   claim every place in result {
     any ballot in ballots {
@@ -347,7 +366,7 @@ pub fn places(transcripts: [Transcript], ballots: [Ballot], decisions: [Decision
       (not decisions[at].is_backed_by(item.guesses()), item.is_unclear(), stray.place)
     })
 
-    place = (first else panic("a column isn't empty")).place
+    place = (first else never).place
     earliest.push(place)
     if not decisions[at].is_silence() { winning.push(place) }
   }

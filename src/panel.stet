@@ -3,7 +3,7 @@ import ./merge { Entry, is_merge }
 import ./notation
 import ./report { is_transcript_of }
 import ./review { is_list_for }
-import ./transcript { Transcript }
+import ./transcript { Transcript, are_in_time_order }
 
 // One listener's file.
 pub data Source { name: Text, text: Text }
@@ -86,7 +86,7 @@ fn combine_in_order(sources: [OrderedSource]) -> Outcome {
 }
 
 fn merged_text(transcripts: [Transcript]) -> Text {
-  proved require merge.are_in_time_order(transcripts)
+  proved require are_in_time_order(transcripts)
   claim is_output_for(result.bytes, transcripts)
 
   entries = merge.merge(transcripts)

@@ -51,6 +51,7 @@ pub proof fn blanks_back_no_word(transcripts: [Transcript], cells: [Cell], is_un
 
 // A listener with nothing in the column votes for silence, unless `is_unclear` is true of them.
 pub fn decide_speech(transcripts: [Transcript], column: Column, is_unclear: [Bool]) -> Decision {
+  proved require is_column(transcripts, column) and is_unclear.size == transcripts.size
   claim is_outcome(result, speech_poll(transcripts, column, is_unclear), transcripts.size)
   claim not result.is_moved
 
@@ -73,22 +74,19 @@ pub spec fn sound_poll(transcripts: [Transcript], cells: [Cell]) -> [Guess] {
 
 // A listener who didn't note a sound has no vote against it, but still counts in the panel's size.
 pub fn decide_sound(transcripts: [Transcript], column: Column) -> Decision {
+  proved require is_column(transcripts, column)
   claim is_outcome(result, sound_poll(transcripts, column), transcripts.size)
   claim not result.is_moved
 
-  vote.decide(without_nothing(written_guesses(transcripts, column)), transcripts.size)
+  guesses = written_guesses(transcripts, column).filter(guess => guess.key is not :nothing)
+  vote.decide(guesses, transcripts.size)
 }
 
 fn written_guesses(transcripts: [Transcript], column: Column) -> List<Guess> {
+  proved require is_column(transcripts, column)
   claim result == written(transcripts, column)
 
   var guesses = List<Guess>()
   for cell in column { guesses.extend(cell.item(transcripts).guesses()) }
   guesses
-}
-
-pub fn without_nothing(guesses: [Guess]) -> List<Guess> {
-  claim every guess in result { guesses.has(guess) }
-
-  guesses.filter(guess => guess.key is not :nothing)
 }

@@ -207,8 +207,7 @@ fn Passage.heading(self) -> Text {
 fn Point.text(self) -> Text {
   place: Text = if @after.is_empty() { "at first" } else { "after \"{@after}\"" }
   shares = @decision.shares.map(share => {
-    percent = share.weight.mul_div(100, @decision.full_weight, :half_even)
-      else panic("a decision has at least one listener")
+    percent = share.weight.mul_div(100, @decision.full_weight, :half_even) else never
     name: Text = if share.key is :nothing { "no word" } else { reading_text(share.reading) }
     "{name} {percent}%"
   })

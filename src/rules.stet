@@ -53,10 +53,6 @@ spec fn are_faithful(transcripts: [Transcript], entries: [Entry]) -> Bool {
   every entry in entries { is_faithful_entry(transcripts, entry) }
 }
 
-pub spec fn are_in_time_order(transcripts: [Transcript]) -> Bool {
-  every items in transcripts { times_increase(items) }
-}
-
 // The entry is the outcome of a vote on just these cells, which are at most one from each listener.
 spec fn is_vote_on(transcripts: [Transcript], cells: [Cell], entry: Entry) -> Bool {
   opaque

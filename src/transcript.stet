@@ -34,6 +34,10 @@ pub spec fn times_increase(items: [Item]) -> Bool {
   }
 }
 
+pub spec fn are_in_time_order(transcripts: [Transcript]) -> Bool {
+  every items in transcripts { times_increase(items) }
+}
+
 pub spec fn has_no_time(items: [Item]) -> Bool {
   every item in items { item is not :time(_) }
 }
@@ -77,6 +81,8 @@ pub fn Item.guesses(self) -> [Guess] {
 // for any number of words. It reaches past a sound, which may be what hid them, but not past a
 // time.
 pub fn is_unclear_at(items: [Item], at: Size) -> Bool {
+  proved require at <= items.size
+
   before = items[..at].last_where(item => item is not :sound(_))
   after = items[at..].first_where(item => item is not :sound(_))
   (before is some(a) and a.is_unclear()) or (after is some(b) and b.is_unclear())

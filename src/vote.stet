@@ -1,4 +1,5 @@
 // Weighs the panel's guesses at one place in the recording.
+import ./sums
 import ./transcript { Guess, Reading, certain }
 
 // The total weight of the guesses with one key, and their most favored spelling.
@@ -13,7 +14,10 @@ pub data Decision {
   shares: List<Share>,
   full_weight: Int,
   is_moved: Bool = false,
-}
+} where shares.is_empty() or full_weight >= certain
+
+// Twice the weight of this many guesses still fits in an Int.
+const max_guesses = Int.max_value() / (2 * certain)
 
 pub fn Decision.is_silence(self) -> Bool { @winners.all(winner => winner.key is :nothing) }
 
@@ -41,6 +45,8 @@ pub fn Decision.reads_as(self, other: Decision) -> Bool {
 
 // The total confidence behind a reading.
 pub spec fn support(guesses: [Guess], key: Reading) -> Int {
+  claim 0 <= result <= guesses.size * certain
+
   guesses.sum(guess => if guess.key == key { guess.weight } else { 0 })
 }
 
@@ -125,12 +131,14 @@ pub proof fn word_beats_silence(decision: Decision, guesses: [Guess], listeners:
 }
 
 pub fn decide(guesses: [Guess], listeners: Size) -> Decision {
+  proved require listeners > 0 or guesses.is_empty()
   claim has_true_shares(result, guesses)
   claim heaviest_win(result, guesses)
   claim unclear_gives_way(result, guesses)
   claim result.is_sure == is_clear_win(result, guesses, listeners)
   claim is_outcome(result, guesses, listeners) and not result.is_moved
 
+  if max(guesses.size, listeners) > max_guesses { sums.too_large() }
   shares = tally(guesses)
   winners = choose(shares)
   full_weight = listeners * certain
@@ -146,6 +154,7 @@ spec fn is_share_of(share: Share, guesses: [Guess]) -> Bool {
 }
 
 fn tally(guesses: [Guess]) -> List<Share> {
+  proved require guesses.size <= max_guesses
   claim every share in result { is_share_of(share, guesses) }
   claim every guess in guesses {
     any share in result { share.key == guess.key }
@@ -162,6 +171,7 @@ fn tally(guesses: [Guess]) -> List<Share> {
 }
 
 fn spelling(guesses: [Guess], key: Reading) -> Reading {
+  proved require guesses.size <= max_guesses and guesses.any(guess => guess.key == key)
   claim any guess in guesses { guess.reading == result and guess.key == key }
 
   favorite = guesses.filter(guess => guess.key == key).min_by(guess => {
@@ -170,7 +180,7 @@ fn spelling(guesses: [Guess], key: Reading) -> Reading {
     (-weight, alphabetical(guess.reading))
   })
 
-  (favorite else panic("the key came from one of these guesses")).reading
+  (favorite else never).reading
 }
 
 fn alphabetical(reading: Reading) -> (Int, Text) {

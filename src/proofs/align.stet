@@ -220,3 +220,9 @@ proof fn cells_follow_tokens(transcripts: [Transcript], placed: [List<Token>], c
     }
   }
 }
+
+spec fn is_rising(times: [Time]) -> Bool {
+  every j, later in times {
+    every i in 0..j { times[i] < later }
+  }
+}
