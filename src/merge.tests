@@ -66,3 +66,8 @@ expect merged(["a b c [0:20] d e f g h i", "a b c d e f [0:10] g h i"])
   == "a b c / [00:20] d e f g h i"
 
 expect merged(["[0:01] [sound: chime] A: go"]) == "[00:01] [sound: chime] / A: go"
+
+test "a plain word elsewhere doesn't lift a doubt" {
+  expect merged(["(fifteen ~99) [0:01] fifteen", "(fifteen ~99) [0:01] fifteen"])
+    == "(fifteen) / [00:01] fifteen"
+}

@@ -1,8 +1,8 @@
 import ./merge { Entry }
 import ./notation
 import ./results { brief, merged, output, said_by }
-import ./samples { Call, Crosstalk, Piece, sentence, talked_over }
-import ./transcript { Reading }
+import ./samples { Call, Crosstalk, Piece, sentence, talked_over, with_shared_words }
+import ./transcript { Guess, Reading, Transcript, percent }
 import ./vote { Decision, Share }
 
 test "a call that everyone placed differently is kept, at the earliest place" {
@@ -322,6 +322,47 @@ test "no listener's word counts toward two words of the result" (hearings: Cross
   }
 
   expect unspent.all((_, weight) => weight >= 0)
+}
+
+// Every drawn weight is a multiple of this, which leaves 22 bits for telling copies apart.
+const weight_step = 10 * percent
+
+// Takes a different power of two off the weight of each copy of a word, so that a total shows just
+// which copies are in it. Returns the full weights of each word's copies.
+fn mark_copies(edit transcripts: [Transcript]) -> Map<Reading, List<Int>> {
+  var copies = Map<Reading, List<Int>>()
+  for edit items in transcripts {
+    for edit item in items {
+      :speech(speaker, guesses) = item else continue
+      item = :speech(speaker, guesses.map(guess => {
+        if guess.key is not :word(_) { return guess }
+        edit weights = copies.get_or_insert(guess.key, [])
+        weights.push(guess.weight)
+        Guess { ..guess, weight: guess.weight - (1 << (weights.size - 1)) }
+      }))
+    }
+  }
+
+  copies
+}
+
+fn expect_each_copy_counts_once(texts: [Text]) {
+  var transcripts = texts.map(text => notation.read(text)), spent = Map<Reading, Int>()
+  copies = mark_copies(edit transcripts)
+  for winner in speech_in(merge.merge(transcripts)).flat_map(decision => decision.winners) {
+    weights = copies.get(winner.key) else continue
+    counted = (-winner.weight).floor_mod(weight_step)
+    full = List.filled_by(weights.size, at => weights[at] * ((counted >> at) & 1)).sum()
+    edit used = spent.get_or_insert(winner.key, 0)
+    expect winner.weight == full - counted and (used & counted) == 0
+    used |= counted
+  }
+}
+
+test "nor does any one copy of a word, whatever other copies go unused" (hearings: Crosstalk) {
+  texts = hearings.map(hearing => hearing.text())
+  expect_each_copy_counts_once(texts)
+  expect_each_copy_counts_once(texts.map(text => with_shared_words(text)))
 }
 
 type Speaker = capt | fo | twr

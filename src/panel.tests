@@ -1,5 +1,5 @@
 import random
-import ./samples { Crosstalk, Panel, text_of }
+import ./samples { Crosstalk, Panel, text_of, with_shared_words }
 import ./transcript { Guess, certain }
 
 fn combined(texts: [Text]) -> Outcome {
@@ -85,6 +85,53 @@ fn expect_doubts_listed(texts: [Text]) {
 
 test "those rules hold when two people talk at once" (hearings: Crosstalk, seed: u8) {
   texts = hearings.map(hearing => hearing.text())
+  expect_any_order(texts, seed)
+  expect_faithful(texts)
+  expect_doubts_listed(texts)
+}
+
+test "and when the call shares words with the sentence" (hearings: Crosstalk, seed: u8) {
+  texts = hearings.map(hearing => with_shared_words(hearing.text()))
+  expect_any_order(texts, seed)
+  expect_faithful(texts)
+  expect_doubts_listed(texts)
+}
+
+// Scraps of notation, which can be joined in ways that no listener is likely to write.
+const scraps = [
+  "a",
+  "B",
+  "1",
+  "2:3",
+  "é",
+  "\u{301}",
+  "-",
+  ".",
+  "’",
+  "%",
+  ":",
+  " ",
+  " ",
+  "\u{a0}",
+  "\n",
+  "\r",
+  "(1)",
+  `{a|1|-}`,
+  `{[unclear]|[sound: a]}`,
+  "[unclear]",
+  `[sound: (|}#~:]`,
+  "[sound: .]",
+  "[0:01]",
+]
+
+type Jumble = List<u8> where it.size <= 10
+type Jumbles = List<Jumble> where it.size <= 5
+
+test "and for any files that aren't refused" (jumbles: Jumbles, seed: u8) {
+  texts = jumbles
+    .map(jumble => jumble.map(pick => scraps[pick % scraps.size]).join(""))
+    .filter(text => combined([text]) is :merged(_))
+  if texts.is_empty() { return }
   expect_any_order(texts, seed)
   expect_faithful(texts)
   expect_doubts_listed(texts)

@@ -57,3 +57,8 @@ pub fn Hearing.text(self) -> Text {
   words.remove_range(@point, @point + @hidden)
   talked_over(words, text_of(@call).trim_prefix("[0:00]"), @point)
 }
+
+// Changes a hearing's sentence to have the words that calls are drawn from.
+pub fn with_shared_words(text: Str) -> Text {
+  text.replace("left heading two", "flaps set fifteen").replace("zero", "fifty")
+}

@@ -37,3 +37,8 @@ expect_text err 'the same file'
 
 expect_exit 0 "$PROGRAM" --help
 expect_text out usage
+
+if [ -w /dev/full ]; then
+  expect_exit 3 sh -c '"$PROGRAM" ann bob > /dev/full'
+  expect_text err 'the output is incomplete'
+fi
