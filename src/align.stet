@@ -98,20 +98,16 @@ pub fn columns(transcripts: [Transcript], apart: Set<Cell> = Set()) -> List<Colu
       }
     }
 
-    invariant are_columns(transcripts, columns)
     invariant every cell: Cell { is_placed(columns, cell) == is_below(cell, starts) }
     invariant every done in 0..at {
       any column in columns { is_mark(transcripts, column, times[done]) }
     }
 
-    prove is_shared(transcripts, time)
     ends = find_marks(transcripts, starts, time)
     stretch = align_stretch(transcripts, starts, ends, apart)
     proof columns_join(transcripts, columns, stretch, starts)
     columns.append(stretch)
     mark = List.filled_by(ends.size, listener => Cell { listener, index: ends[listener] })
-    prove is_mark(transcripts, mark, time)
-    prove every cell: Cell { mark.has(cell) == (ends.get(cell.listener) == cell.index) }
     proof columns_join(transcripts, columns, [mark], ends)
     columns.push(mark)
     starts = ends.map(end => end + 1)
@@ -149,7 +145,6 @@ fn shared_times(transcripts: [Transcript]) -> List<Time> {
 
   var shared = times_in(transcripts.first() else return [])
   for at, items in transcripts {
-    invariant is_rising(shared)
     invariant every time: Time {
       shared.has(time)
         == (transcripts[0].has(:time(time))
@@ -217,20 +212,11 @@ fn rows_of(
 
   var vocabulary = Vocabulary(), rows = List<List<Token>>()
   for listener, items in transcripts {
-    invariant are_rows(rows)
     invariant every row in rows {
       every token in row {
         token.cell.listener < listener
           and is_token(transcripts, token)
           and is_between(token.cell, starts, ends)
-      }
-    }
-
-    invariant every cell: Cell {
-      if cell.listener < listener and is_between(cell, starts, ends) {
-        any row in rows {
-          any token in row { token.cell == cell }
-        }
       }
     }
 
@@ -268,11 +254,7 @@ fn place_rows(rows: [List<Token>]) -> List<List<Token>> {
 
   var columns = List<List<Token>>()
   for pass in 0..2 {
-    invariant are_tidy(columns)
-    invariant every token: Token { holds(columns, token) == (pass > 0 and holds(rows, token)) }
-
     for at, row in rows {
-      invariant are_tidy(columns)
       invariant every token: Token {
         holds(columns, token)
           == any k in 0..rows.size { (pass > 0 or k < at) and rows[k].has(token) }
@@ -293,17 +275,10 @@ fn without(take columns: List<List<Token>>, listener: Size) -> List<List<Token>>
   }
 
   for edit column in columns { column.retain(token => token.cell.listener != listener) }
-  prove every at, column in columns {
-    column == (old columns)[at].filter(token => token.cell.listener != listener)
-  }
 
   prove every column in columns { column.is_empty() or is_tidy(column) }
   prove every j in 0..columns.size {
     every i in 0..j { tokens_precede(columns[i], columns[j]) }
-  }
-
-  prove every token: Token {
-    holds(columns, token) == (holds(old columns, token) and token.cell.listener != listener)
   }
 
   columns.retain(column => not column.is_empty())
@@ -325,12 +300,10 @@ fn add_row(take columns: List<List<Token>>, row: [Token]) -> List<List<Token>> {
   steps = steps_in_pieces(columns, row)
   var result = List<List<Token>>(), next_column = 0, next_token = 0
   for at, step in steps {
-    invariant columns.size == given.size
-      and 0 <= next_column <= given.size
-      and 0 <= next_token <= row.size
+    // The result has just what the steps so far have used up.
+    invariant is_blend(result, given, row, next_column, next_token)
     invariant every c in next_column..given.size { columns[c] == given[c] }
     invariant is_path(steps[at..], given[next_column..], row[next_token..])
-    invariant is_blend(result, given, row, next_column, next_token)
 
     spec (c, t) = (next_column, next_token)
     var column = List<Token>()
@@ -359,9 +332,7 @@ fn steps_in_pieces(columns: [List<Token>], row: [Token]) -> List<Step> {
   var steps = List<Step>(), start = Position { left: 0, right: 0 }
   ends = cuts.piece_ends(column_ids, row.map(token => token.features.id()))
   for at, end in ends {
-    invariant start.left <= columns.size and start.right <= row.size
     invariant at == 0 or start == ends[at - 1]
-    invariant is_path(steps, columns[..start.left], row[..start.right])
 
     piece = best_steps(columns[start.left..end.left], row[start.right..end.right])
     proof paths_join(steps, piece, columns[..end.left], row[..end.right], start.left, start.right)
@@ -380,13 +351,9 @@ fn best_steps(columns: [List<Token>], row: [Token]) -> List<Step> {
   table = last_steps(columns, row)
   var steps = List<Step>(), c = columns.size, t = row.size
   while c > 0 or t > 0 {
-    invariant 0 <= c <= columns.size and 0 <= t <= row.size
     invariant is_path(steps.reversed(), columns[c..], row[t..])
 
     step = table[c * (row.size + 1) + t]
-    proof index_splits(c, t, row.size + 1)
-    prove can_end(step, columns, row, c, t)
-    prove (steps + [step]).reversed() == [step] + steps.reversed()
     steps.push(step)
     if step is not :add_column { c -= 1 }
     if step is not :skip_column { t -= 1 }
@@ -411,8 +378,6 @@ fn last_steps(columns: [List<Token>], row: [Token]) -> List<Step> {
   var scores: List<Int> = [0], table = List.filled(width, Step.add_column)
   for t, token in row { scores.push(plus(scores[t], if_speech(token, add_bonus[0]))) }
   for c, column in columns {
-    invariant table.size == (c + 1) * width and is_table(table, columns, row)
-
     var diagonal = 0
     for t in 0..width {
       invariant table.size == (c + 1) * width + t and is_table(table, columns, row)
@@ -429,7 +394,6 @@ fn last_steps(columns: [List<Token>], row: [Token]) -> List<Step> {
 
       diagonal = replace(edit scores[t], best)
       proof index_splits(c + 1, t, width)
-      prove can_end(step, columns, row, c + 1, t)
       table.push(step)
     }
   }

@@ -31,7 +31,6 @@ pub fn piece_ends(left: [Int], right: [Int]) -> List<Position> {
     var run = 0, expected = Position { left: 0, right: 0 }
     all_found = matches.find(left, right)
     for at, found in all_found {
-      invariant 0 <= run <= expected.left <= left.size and run <= expected.right <= right.size
       invariant at == all_found.size or reaches(all_found[at], expected)
       invariant are_in_order(ends) and every end in ends {
         end.left + margin <= expected.left and end.right + margin <= expected.right

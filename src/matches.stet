@@ -37,8 +37,6 @@ fn add_matches(edit found: List<Position>, left: [Int], right: [Int], start: Pos
 
   if left.size + right.size <= max_exact_diff {
     for change in diff.items(left, right) {
-      invariant rise_to(found, start.left + left.size, start.right + right.size)
-
       :same(l, r) = change else continue
       if l >= left.size or r >= right.size { bad_diff() }
       next = Position { left: start.left + l, right: start.right + r }

@@ -51,7 +51,6 @@ fn vote_on(transcripts: [Transcript], columns: List<Column>) -> List<Entry> {
     keep(edit entries, take vote.entry)
   }
 
-  prove is_merge_by(transcripts, entries, columns, held)
   entries
 }
 
@@ -69,6 +68,7 @@ fn all_votes(transcripts: [Transcript], columns: [Column]) -> List<Vote> {
   spec second = votes
   prove every cell: Cell { gathered.has(cell) == is_gathered(groups, cell) }
   for place, outcome in take outcomes {
+    // Each column so far has had its vote, and shares no word with an earlier one.
     invariant is_filled_to(transcripts, columns, second, votes, place)
 
     spec before = votes
@@ -106,8 +106,6 @@ fn second_votes(
 
   var votes = List<Vote>()
   for at, group in groups {
-    invariant are_second_votes(transcripts, columns, groups[..at], votes)
-
     more = second_vote(transcripts, group)
     proof group_is_added(transcripts, columns, outcomes, groups, at, votes, more)
     votes.append(more)

@@ -196,7 +196,6 @@ pub fn scattered(
         state.add(name, stray)
         proof adding_is_sound(transcripts, columns, entries, before, state, name, added, at)
         proof adding_is_complete(transcripts, columns, entries, before, state, name, added, at)
-        proof adding_flags(columns, entries, before, state, name, added, at)
       }
     }
 
@@ -321,13 +320,6 @@ pub fn ballots(transcripts: [Transcript], group: [Stray]) -> List<Ballot> {
   var ballots = List<Ballot>(), next = List.filled(rows.size, 0)
   for at, column in columns {
     invariant ballots.size == at and are_within(items, next)
-    invariant every done, ballot in ballots {
-      is_picked(ballot.strays, rows, columns[done]) and ballot.is_unclear.size == rows.size
-    }
-
-    prove every cell in column {
-      cell.listener < rows.size and cell.index < rows[cell.listener].size
-    }
 
     strays = column.map(cell => rows[cell.listener][cell.index])
     var is_unclear = unclear_at(items, next)

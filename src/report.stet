@@ -117,7 +117,6 @@ fn lines(entries: [Entry]) -> List<Line> {
   }
 
   lines.push(line)
-  prove stand_for(lines.flat_map(each => contents(each)), without_silence(entries))
   proof filter_flat_map(
     lines,
     each => each.time is not none or not each.decisions.is_empty(),

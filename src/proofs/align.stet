@@ -158,20 +158,8 @@ proof fn blend_grows(
 
   claim is_blend(blend + [column], columns, row, c + dc, t + dt)
 
-  unfold is_blend(blend, columns, row, c, t)
-  prove is_tidy(column)
-  prove every token: Token {
-    column.has(token) == ((dc == 1 and columns[c].has(token)) or (dt == 1 and row[t] == token))
-  }
-
   prove every earlier in blend {
     every token in earlier { holds(blend, token) }
-  }
-
-  prove every earlier in blend { tokens_precede(earlier, column) }
-  prove are_tidy(blend + [column])
-  prove every token: Token {
-    holds(blend + [column], token) == (holds(blend, token) or column.has(token))
   }
 }
 
@@ -196,10 +184,6 @@ proof fn columns_join(transcripts: [Transcript], front: [Column], back: [Column]
 
   prove every column in back {
     every cell in column { is_placed(back, cell) }
-  }
-
-  prove every a in front {
-    every b in back { precedes(a, b) }
   }
 }
 

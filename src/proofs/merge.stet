@@ -75,12 +75,6 @@ proof fn vote_is_faithful(transcripts: [Transcript], columns: [Column], place: I
       }
     } by {
       polls_are_genuine(transcripts, cells, is_unclear)
-      outcome_is_faithful(
-        transcripts,
-        decision,
-        speech_poll(transcripts, cells, is_unclear),
-        transcripts.size,
-      )
     }
   }
 }
@@ -204,15 +198,6 @@ proof fn group_is_added(
   claim are_second_votes(transcripts, columns, groups[..at + 1], votes + more)
 
   prove every vote in more { is_second_vote(transcripts, columns, vote) }
-  prove every cell: Cell {
-    is_gathered(groups[..at + 1], cell)
-      == (is_gathered(groups[..at], cell) or any stray in groups[at] { stray.cell == cell })
-  }
-
-  prove every stray in groups[at] { not is_gathered(groups[..at], stray.cell) }
-  prove every a in votes {
-    every b in more { share_no_word(transcripts, a, b) }
-  }
 }
 
 // `votes` has the second votes, and the first votes of the columns before `end`.
@@ -272,9 +257,6 @@ proof fn first_vote_is_added(
   claim is_filled_to(transcripts, columns, second, votes + [vote], vote.place + 1)
 
   gathered_cells_lost(transcripts, columns, outcomes, groups, vote.place)
-  prove every earlier in votes { share_no_word(transcripts, earlier, vote) }
-  prove every at, earlier in votes { (votes + [vote])[at] == earlier }
-  prove (votes + [vote])[votes.size] == vote
 }
 
 proof fn column_is_passed(
@@ -295,11 +277,7 @@ proof fn column_is_passed(
   claim is_filled_to(transcripts, columns, second, votes, place + 1)
 
   gathered_cells_lost(transcripts, columns, outcomes, groups, place)
-  if outcomes[place] is some(entry) {
-    leading_word_wins(transcripts, columns[place], entry)
-    prove is_gathered(groups, columns[place][0])
-    prove not has_leading_word(transcripts, columns[place])
-  }
+  if outcomes[place] is some(entry) { leading_word_wins(transcripts, columns[place], entry) }
 
   prove is_voted_on(transcripts, columns, votes, place)
 }
@@ -344,8 +322,6 @@ proof fn order_is_free(
   require every place in 0..columns.size { is_voted_on(transcripts, columns, votes, place) }
   claim are_true_votes(transcripts, columns, sorted), count_once(transcripts, sorted)
   claim every place in 0..columns.size { is_voted_on(transcripts, columns, sorted, place) }
-
-  prove every vote in votes { sorted.has(vote) }
 }
 
 proof fn vote_is_as_heard(transcripts: [Transcript], held: Vote) {
@@ -400,14 +376,8 @@ proof fn mark_is_kept(
   require is_voted_on(transcripts, columns, votes, place)
   claim is_divided_at(transcripts, votes, time)
 
-  prove is_boundary(transcripts, columns[place])
-  prove any vote in votes {
-    vote.place == place and is_own_vote(transcripts, columns, vote)
-  }
-
   if votes.find_where(vote => vote.place == place and is_own_vote(transcripts, columns, vote))
       is some(at) {
     boundary_divides(transcripts, columns, votes, at)
-    prove votes[at].entry == :time(time)
   }
 }

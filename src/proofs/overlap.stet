@@ -175,20 +175,6 @@ spec fn are_flagged(entries: [Entry?], state: Gathering, end: Int) -> Bool {
   }
 }
 
-proof fn adding_flags(
-  columns: [Column],
-  entries: [Entry?],
-  before: Gathering,
-  after: Gathering,
-  name: Reading,
-  stray: Stray,
-  at: Int,
-) {
-  require is_added(before, after, name, stray), are_done(columns, before.groups, stray.place, at)
-  require are_flagged(entries, before, stray.place + 1)
-  claim are_flagged(entries, after, stray.place + 1)
-}
-
 proof fn ballots_follow_rows(
   transcripts: [Transcript],
   group: [Stray],

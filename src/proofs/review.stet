@@ -24,10 +24,5 @@ proof fn entry_is_listed(listed: [Doubt], names: [Doubt], entries: [Entry], entr
 
   claim are_all_listed(longer, entries + [entry])
 
-  prove (entries + [entry])[..entries.size] == entries
-  prove doubts_in(entries + [entry]) == doubts_in(entries) + own_doubt(start, entry)
   prove longer.filter(doubt => doubt.subject is not :speaker) == doubts_in(entries + [entry])
-  prove every at in 0..=entries.size { (entries + [entry])[..at] == entries[..at] }
-  prove every doubt in listed + names { longer.has(doubt) }
-  prove every doubt in listed { longer.has(doubt) }
 }
