@@ -58,6 +58,7 @@ fn all_votes(transcripts: [Transcript], columns: [Column]) -> List<Vote> {
   proved require are_in_time_order(transcripts) and is_alignment(transcripts, columns)
   claim are_true_votes(transcripts, columns, result) and are_in_order(result)
   claim count_once(transcripts, result)
+  claim calls_are_voted_on(transcripts, columns, result)
   claim every place in 0..columns.size { is_voted_on(transcripts, columns, result, place) }
 
   outcomes = first_vote(transcripts, columns)
@@ -92,6 +93,8 @@ fn all_votes(transcripts: [Transcript], columns: [Column]) -> List<Vote> {
   spec unsorted = votes
   votes.sort_by_int(vote => vote.place)
   proof order_is_free(transcripts, columns, unsorted, votes)
+  prove every vote in second { votes.has(vote) }
+  prove are_voted_again(transcripts, columns, groups, votes)
   votes
 }
 

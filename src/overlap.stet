@@ -134,6 +134,32 @@ spec fn has_stray(strays: [Stray], place: Int, cell: Cell) -> Bool {
   any stray in strays { stray.place == place and stray.cell == cell }
 }
 
+// One speaker's left-out words are in one group, if only others' kept words part them.
+pub spec fn gathers_calls(
+  transcripts: [Transcript],
+  columns: [Column],
+  entries: [Entry?],
+  groups: [List<Stray>],
+) -> Bool {
+  opaque
+  every name: Reading {
+    every q, later in columns {
+      every p in 0..q {
+        every i, a in columns[p] {
+          every j, b in later {
+            if is_left_out(transcripts, columns, entries, p, i, name)
+                and is_left_out(transcripts, columns, entries, q, j, name)
+                and is_gap(transcripts, columns, entries, p, q + 1, name)
+                and has_kept_word(entries, p, q + 1) {
+              any group in groups { has_stray(group, p, a) and has_stray(group, q, b) }
+            }
+          }
+        }
+      }
+    }
+  }
+}
+
 // Returns the groups of strays that get a second vote. `entries` has each column's first outcome.
 pub fn scattered(
   transcripts: [Transcript],
@@ -149,23 +175,7 @@ pub fn scattered(
     every i in 0..j { are_disjoint(result[i], result[j]) }
   }
 
-  // One speaker's left-out words are voted on together, if only others' kept words part them.
-  claim every name: Reading {
-    every q, later in columns {
-      every p in 0..q {
-        every i, a in columns[p] {
-          every j, b in later {
-            if is_left_out(transcripts, columns, entries, p, i, name)
-                and is_left_out(transcripts, columns, entries, q, j, name)
-                and is_gap(transcripts, columns, entries, p, q + 1, name)
-                and has_kept_word(entries, p, q + 1) {
-              any group in result { has_stray(group, p, a) and has_stray(group, q, b) }
-            }
-          }
-        }
-      }
-    }
-  }
+  claim gathers_calls(transcripts, columns, entries, result)
 
   var state = Gathering {}, next = List.filled(transcripts.size, 0)
   for place, column in columns {

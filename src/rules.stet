@@ -177,6 +177,33 @@ spec fn is_voted_on(
     })
 }
 
+// Each word of a call that lost at several places is in a second vote.
+spec fn calls_are_voted_on(transcripts: [Transcript], columns: [Column], votes: [Vote]) -> Bool {
+  opaque
+  any outcomes: List<Entry?> {
+    any groups: List<List<Stray>> {
+      are_first_votes(transcripts, columns, outcomes)
+        and overlap.gathers_calls(transcripts, columns, outcomes, groups)
+        and are_voted_again(transcripts, columns, groups, votes)
+    }
+  }
+}
+
+spec fn are_voted_again(
+  transcripts: [Transcript],
+  columns: [Column],
+  groups: [List<Stray>],
+  votes: [Vote],
+) -> Bool {
+  every group in groups {
+    every stray in group {
+      any vote in votes {
+        vote.cells.has(stray.cell) and is_second_vote(transcripts, columns, vote)
+      }
+    }
+  }
+}
+
 spec fn counts_toward(transcripts: [Transcript], cell: Cell, vote: Vote) -> Bool {
   vote.cells.has(cell) and match vote.entry {
     :time(_) => true
@@ -298,6 +325,7 @@ spec fn is_merge_by(
     and (every vote in votes {
       is_as_heard(transcripts, vote) and is_kept(transcripts, entries, vote)
     })
+    and calls_are_voted_on(transcripts, columns, votes)
     and count_once(transcripts, votes)
     and keep_to_shared_times(transcripts, votes)
 }
