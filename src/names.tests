@@ -1,5 +1,9 @@
 // Listeners who disagree about who spoke.
-import ./results { output }
+import random
+import ./merge { Entry }
+import ./results { merged, output, said_by }
+import ./samples { talked_over }
+import ./transcript { Reading }
 
 test "a word isn't doubled when two listeners each give a turn to the other pilot" {
   texts: List<Text> = [
@@ -106,4 +110,122 @@ test "a real call is still kept beside wrong names" {
     #   placed differently at first: Birds! 100%
 
     """
+}
+
+// These share words, within a turn and between turns, as a cockpit's phrases do.
+const phrases = [
+  "trim five point two units",
+  "cleared for takeoff runway two seven",
+  "left two four zero up to five thousand",
+  "flaps fifteen green light",
+  "fifteen green light",
+  "gear up",
+  "pull up pull up",
+  "check",
+]
+
+// `name` is the speaker, as one listener has it.
+data Turn { name: Text, words: List<Text> }
+
+// Returns each listener's turns. They have the same words, but one crew turn in `odds` goes to the
+// other pilot.
+fn hearings(edit rng: random.Rng, listeners: Size, turns: Size, odds: Int) -> List<List<Turn>> {
+  script = List.filled_by(turns, _ => Turn {
+    name: ["CAPT", "FO", "CAPT", "FO", "TWR"][rng.below(5)],
+    words: phrases[rng.below(phrases.size)].words().map(word => "{word}"),
+  })
+
+  List.filled_by(listeners, _ => script.map(turn => {
+    if turn.name == "TWR" or rng.below(odds) > 0 { return turn }
+    Turn { ..turn, name: if turn.name == "FO" { "CAPT" } else { "FO" } }
+  }))
+}
+
+// Each turn is at this second of its own minute, or has no time.
+fn text_of(turns: [Turn], second: Int?) -> Text {
+  var text = ""
+  for at, turn in turns {
+    if second is some(s) {
+      text.add("[{at / 60}:{(at % 60).zero_pad(2)}:{s.zero_pad(2)}] ")
+    }
+
+    text.add("{turn.name}: {turn.words.join(" ")}\n")
+  }
+
+  text
+}
+
+// No two listeners have the same time.
+fn texts_of(panel: [List<Turn>], is_timed: Bool) -> List<Text> {
+  List.filled_by(panel.size, at => text_of(panel[at], if is_timed { at } else { none }))
+}
+
+fn words_in(turns: [Turn]) -> List<Text> { turns.flat_map(turn => turn.words) }
+
+// Expects the result to have just these words, in order, with no tie among them.
+fn expect_words(entries: [Entry], words: [Text]) {
+  found = entries.filter_map(entry => {
+    :speech(_, decision) = entry else return none
+    if decision.is_silence() { none } else { decision.winners.map(winner => winner.reading) }
+  })
+
+  expect found == words.map(word => List.filled(1, Reading.word(word)))
+}
+
+test "disagreeing about who spoke never adds, drops or reorders a word" (
+  seed: u32,
+  is_timed: Bool,
+) {
+  var rng = random.new(seed)
+  panel = hearings(edit rng, listeners: 2 + rng.below(6), turns: 2 + rng.below(7), odds: 3)
+  expect_words(merged(texts_of(panel, is_timed)), words_in(panel[0]))
+}
+
+test "each turn goes to the name that most gave it, at the middle time" (seed: u32) {
+  var rng = random.new(seed)
+  panel = hearings(edit rng, listeners: 3 + 2 * rng.below(3), turns: 2 + rng.below(7), odds: 3)
+  voted = List.filled_by(panel[0].size, at => {
+    panel.map(turns => turns[at]).sorted_by(turn => turn.name)[panel.size / 2]
+  })
+
+  expect output(texts_of(panel, is_timed: true)) == output([text_of(voted, panel.size / 2)])
+}
+
+test "a listener's slip is outvoted, whatever names are wrong around it" (
+  seed: u32,
+  is_timed: Bool,
+) {
+  var rng = random.new(seed)
+  var panel = hearings(edit rng, listeners: 3 + rng.below(5), turns: 2 + rng.below(7), odds: 3)
+  words = words_in(panel[0])
+  (listener, turn) = (rng.below(panel.size), rng.below(panel[0].size))
+  at = rng.below(panel[listener][turn].words.size)
+  edit word = panel[listener][turn].words[at]
+  word = each("", "({word})", words[rng.below(words.size)])
+  expect_words(merged(texts_of(panel, is_timed)), words)
+}
+
+// No time is shared, so the call and the wrong names are lined up together.
+test "a call that repeats its sentence is kept among wrong names" (seed: u32, is_timed: Bool) {
+  var rng = random.new(seed)
+  panel = hearings(edit rng, listeners: 3 + rng.below(3), turns: 2 + rng.below(20), odds: 4)
+  sentence = "turn left heading two four zero".words().list()
+  start = rng.below(sentence.size)
+  call = sentence[start..].first_items(1 + rng.below(3))
+  crosstalk = panel.map(_ => {
+    "TWR: say again\nCAPT: roger\nFO: wilco\n"
+      + talked_over(sentence, call.join(" "), rng.below(sentence.size + 1))
+  })
+
+  texts = texts_of(panel, is_timed)
+  entries = merged(List.filled_by(panel.size, at => texts[at] + crosstalk[at]))
+  end = entries.find_where(entry => {
+    entry is :speech(_, decision) and decision.winners[0].reading == :word("say")
+  }) else panic("the tower is heard")
+
+  expect_words(entries[..end], words_in(panel[0]))
+  for (name, words) in [("CAPT", sentence), ("FO", copy call)] {
+    kept = said_by(entries[end..], name).flat_map(decision => decision.winners)
+    expect words.all(word => kept.any(winner => winner.reading == :word(word)))
+  }
 }

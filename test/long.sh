@@ -62,3 +62,29 @@ for listener in 1 2 3 4 5; do crosstalk "$listener" > "listener$listener"; done
 "$PROGRAM" listener? > out
 grep -v '^#' out | cmp expected -
 [ "$(grep -c '^#   placed differently after "w0": call[0-9]* 100%$' out)" = 20000 ]
+
+# Prints TURNS turns of the same words, at LISTENER's own second, and gives one in twenty to the
+# other pilot. Listener 0 is the expected result. No turn has a majority of wrong names.
+misnamed() {
+  awk -v listener="$1" -v turns="$2" 'BEGIN {
+    seed = 1
+    for (turn = 0; turn < turns; turn++) {
+      seed = (seed * 75 + 74) % 65537
+      is_wrong = listener > 0 && seed % 20 == listener
+      second = 6 * turn + (listener > 0 ? listener : 3)
+      printf "[%02d:%02d:%02d] ", 1 + second / 3600, second / 60 % 60, second % 60
+      printf "%s:", (int(seed / 20) + is_wrong) % 2 ? "FO" : "CAPT"
+      for (at = 0; at < 8; at++) {
+        seed = (seed * 75 + 74) % 65537
+        printf " w%d", seed % 40
+      }
+
+      printf "\n"
+    }
+  }'
+}
+
+for listener in 1 2 3 4 5; do misnamed "$listener" 3000 > "listener$listener"; done
+{ misnamed 0 3000; printf '\n# Nothing needs another listen.\n'; } > expected
+"$PROGRAM" listener? > out
+cmp expected out
