@@ -1,9 +1,7 @@
 # Notes
 
 ## Open questions about the spec
-- Should a second vote add unclear speech that nobody gave to that speaker? `A: a b c d`,
-  `B: (x) b c (y)` and `A: [unclear]` begin with a line `B: {[unclear]|-}`, though the second listener
-  only named the wrong speaker and misheard twice. It follows from the rule and is listed, so it stays.
+None.
 
 ## Rules that must always hold
 1. Every word in the result was written by at least one listener.
@@ -16,6 +14,8 @@
 8. A call that every listener wrote for one speaker, between the same shared time marks, isn't lost
    because they placed it at different points in another's sentence. README.md gives the limits.
 9. No listener's word counts toward two words of the result.
+10. Where everyone wrote the same words in the same turns, disagreeing about who spoke never adds,
+    drops or reorders a word.
 
 ## Other rules that a user would notice
 - A time mark is shared if every listener wrote exactly the same time.
@@ -53,6 +53,8 @@ When two people talk at once:
   in the second vote.
 - A call that was written in place of another speaker's kept word goes just before that word.
 - A word that loses again is listed beside the winners, or where it was first written if none won.
-- To find a word that a match across speakers gave away, each speaker's words are counted between
-  shared time marks. An item counts as its first word, and a tie in the result as all of its words.
-  A stretch is lined up again only once, and that result stands.
+- To find a word that a match across speakers gave away, each speaker's words are counted over the
+  places where the call was put. An item counts as its first word, and a tie in the result as all of
+  its words. A stretch is lined up again only once, and that result stands.
+- The copies of an extra word are each listener's nearest, as far as its speaker's next word on
+  either side that over half of the panel wrote at one place.

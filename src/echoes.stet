@@ -3,54 +3,96 @@
 // outvoted at every place, and so give away a word that most of the panel heard them say. This
 // finds where that has happened, so that those words can be lined up again.
 import ./align { Cell, Column, is_cell, is_column }
-import ./merge { Entry }
-import ./overlap { is_shared_time, speaker_of }
-import ./transcript { Item, Reading, Time, Transcript }
-
-// The keys of a name and a word.
-type Said { speaker: Reading, word: Reading }
+import ./calls { Said, Span, said_in }
+import ./merge { Vote }
+import ./overlap { is_shared_time }
+import ./transcript { Transcript }
 
 // Returns the cells to keep apart. A word is agreed if over half of the panel wrote it for its
-// speaker, between the same shared times. A stretch's agreed words are kept apart if two of them
-// were matched across speakers, and `entries` lacks any of them.
-pub fn to_keep_apart(transcripts: [Transcript], columns: [Column], entries: [Entry]) -> Set<Cell> {
+// speaker. A stretch's agreed words are kept apart if, where listeners placed a call differently,
+// two of them were matched across speakers and `votes` lacks any. Such a match anywhere else is a
+// wrong name, and stays.
+pub fn to_keep_apart(transcripts: [Transcript], columns: [Column], votes: [Vote]) -> Set<Cell> {
   proved require every column in columns { is_column(transcripts, column) }
 
-  var apart = Set<Cell>(), first_column = 0, first_entry = 0
-  for place, column in columns {
+  Set.of(stretches(transcripts, columns).flat_map(stretch => {
+    in_stretch(transcripts, columns[stretch.start..stretch.end], votes, stretch.start)
+  }))
+}
+
+fn stretches(transcripts: [Transcript], columns: [Column]) -> List<Span> {
+  proved require every column in columns { is_column(transcripts, column) }
+  claim calls.are_within(result, columns.size)
+
+  var spans = List<Span>(), start = 0
+  for end, column in columns {
     if not is_shared_time(transcripts, column) { continue }
-    :time(time) = column[0].item(transcripts) else never
-    end = first_entry + count_before(entries[first_entry..], time)
-    apart.extend(in_stretch(transcripts, columns[first_column..place], entries[first_entry..end]))
-    (first_column, first_entry) = (place, end)
+    spans.push(Span { start, end })
+    start = end
   }
 
-  apart.extend(in_stretch(transcripts, columns[first_column..], entries[first_entry..]))
+  spans + [Span { start, end: columns.size }]
+}
+
+fn votes_in(votes: [Vote], start: Int, end: Int) -> [Vote] {
+  later = votes[votes.partition_point(vote => vote.place < start)..]
+  later[..later.partition_point(vote => vote.place < end)]
+}
+
+// `offset` is the place of the first column.
+fn in_stretch(
+  transcripts: [Transcript],
+  columns: [Column],
+  votes: [Vote],
+  offset: Size,
+) -> List<Cell> {
+  proved require every column in columns { is_column(transcripts, column) }
+
+  if columns.all(column => echoes_in(transcripts, column).is_empty()) { return [] }
+
+  // Repeated words may as well be wrong names, so they're only taken for a call if it was lost.
+  found = calls.find(transcripts, columns)
+  lost = found.repeated.filter(span => lacks_word(transcripts, columns, votes, offset, span))
+  spans = calls.joined(found.moved + lost)
+  if spans.is_empty() { return [] }
+
+  agreed = agreed_counts(transcripts, columns.flat_map(column => column))
+  is_harmed = spans.any(span => {
+    echoes = columns[span.start..span.end].flat_map(column => echoes_in(transcripts, column))
+    echoes.any(((own, other)) => agreed.has(own) and agreed.has(other))
+      and lacks_word(transcripts, columns, votes, offset, span)
+  })
+
+  if not is_harmed { return [] }
+  var in_calls = Set<Size>(), apart = List<Cell>()
+  for span in spans {
+    for place in span.start..span.end { in_calls.add(place) }
+  }
+
+  for place, column in columns {
+    if not in_calls.has(place) and not echoes_in(transcripts, column).is_empty() { continue }
+    apart.extend(
+      column.filter(cell => said_in(cell.item(transcripts)) is some(said) and agreed.has(said))
+    )
+  }
+
   apart
 }
 
-fn count_before(entries: [Entry], time: Time) -> Size {
-  entries.find_where(entry => entry is :time(mark) and mark >= time) else entries.size
-}
+// Only the span's own words are counted, so that slips elsewhere can't hide a loss, or feign one.
+fn lacks_word(
+  transcripts: [Transcript],
+  columns: [Column],
+  votes: [Vote],
+  offset: Size,
+  span: Span,
+) -> Bool {
+  proved require span.end <= columns.size
+    and every column in columns { is_column(transcripts, column) }
 
-fn in_stretch(transcripts: [Transcript], columns: [Column], entries: [Entry]) -> List<Cell> {
-  proved require every column in columns { is_column(transcripts, column) }
-
-  echoes = columns.flat_map(column => echoes_in(transcripts, column))
-  if echoes.is_empty() { return [] }
-
-  cells = columns.flat_map(column => column)
-  agreed = agreed_counts(transcripts, cells)
-  if not echoes.any(((own, other)) => agreed.has(own) and agreed.has(other)) { return [] }
-
-  kept = kept_counts(entries)
-  if agreed.all((said, count) => (kept.get(said) else 0) >= count) { return [] }
-  cells.filter(cell => said_in(cell.item(transcripts)) is some(said) and agreed.has(said))
-}
-
-fn said_in(item: Item) -> Said? {
-  guess = try item.guesses().first_where(guess => guess.key is :word(_))
-  Said { speaker: try speaker_of(item), word: guess.key }
+  kept = kept_counts(votes_in(votes, offset + span.start, offset + span.end))
+  agreed = agreed_counts(transcripts, columns[span.start..span.end].flat_map(column => column))
+  agreed.any((said, count) => (kept.get(said) else 0) < count)
 }
 
 // Returns each pair in the column that's one word, given to different speakers.
@@ -86,10 +128,10 @@ fn agreed_counts(transcripts: [Transcript], cells: [Cell]) -> Map<Said, Int> {
 }
 
 // A tie counts for each of its words and speakers, since it's listed for another listen.
-fn kept_counts(entries: [Entry]) -> Map<Said, Int> {
+fn kept_counts(votes: [Vote]) -> Map<Said, Int> {
   var kept = Map<Said, Int>()
-  for entry in entries {
-    :speech(some(speaker), decision) = entry else continue
+  for vote in votes {
+    :speech(some(speaker), decision) = vote.entry else continue
     for name in speaker.winners {
       for word in decision.winners { kept.increment(Said { speaker: name.key, word: word.key }) }
     }

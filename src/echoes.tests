@@ -1,3 +1,4 @@
+import ./merge { Entry }
 import ./results { brief, merged, said_by }
 import ./samples { sentence, talked_over }
 
@@ -25,6 +26,22 @@ test "a readback doesn't lose its last word to the sentence" {
 test "a call and a sentence stay matched where that loses nothing" {
   expect brief(hearings(sentence.words().list()[..6], "four zero", [6, 5, 4]))
     == "CAPT: turn left heading two / FO: four zero / CAPT: four zero"
+}
+
+test "a call is kept even if everyone's words come in the same order" {
+  expect brief(hearings(["seven", "zero", "zero"], "zero", [1, 2, 3]))
+    .starts_with("CAPT: seven / FO: (zero) / CAPT: zero zero / ")
+}
+
+test "and if its copies could pass for words that each listener missed" {
+  expect brief(hearings(["pull", "up", "pull", "up"], "up", [4, 2, 4, 0, 1]))
+    .starts_with("FO: (up) / CAPT: pull up pull up / ")
+}
+
+test "and if it hid a word of the sentence from one listener" {
+  texts = hearings(sentence.words().list()[..6], "birds two", [0, 3])
+    + hearings(["turn", "left", "heading", "four", "zero"], "birds two", [3])
+  expect brief(texts) == "CAPT: turn left heading / FO: birds two / CAPT: two four zero"
 }
 
 test "only the stretch that gave a word away is lined up again" {

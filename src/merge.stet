@@ -15,7 +15,7 @@ pub type Entry = time(Time) | speech(speaker: Decision?, Decision) | sound(Decis
 
 // `place` is the index of the column that the entry goes at, or just before. Only the claims need
 // to know which cells were voted on.
-type Vote { place: Size, cells: ProofOnly<Column>, entry: Entry }
+pub data Vote { place: Size, cells: ProofOnly<Column>, entry: Entry }
 
 fn Vote.new(place: Size, cells: Column, take entry: Entry) -> Vote {
   Vote { place, cells: proof_only(cells), entry }
@@ -28,20 +28,22 @@ pub fn merge(transcripts: [Transcript]) -> List<Entry> {
   // Nothing is invented, and nothing is sure that every listener doubted.
   claim every entry in result { is_faithful_entry(transcripts, entry) }
 
-  var columns = align.columns(transcripts), entries = vote_on(transcripts, columns)
-  apart = echoes.to_keep_apart(transcripts, columns, entries)
-  if apart.is_empty() { return entries }
+  var columns = align.columns(transcripts), votes = all_votes(transcripts, columns)
+  apart = echoes.to_keep_apart(transcripts, columns, votes)
+  if not apart.is_empty() {
+    // The first try is freed before the second is made.
+    (columns, votes) = ([], [])
+    columns = align.columns(transcripts, apart)
+    votes = all_votes(transcripts, columns)
+  }
 
-  // The first try is freed before the second is made.
-  (columns, entries) = ([], [])
-  vote_on(transcripts, align.columns(transcripts, apart))
+  entries_of(transcripts, columns, votes)
 }
 
-fn vote_on(transcripts: [Transcript], columns: List<Column>) -> List<Entry> {
-  proved require are_in_time_order(transcripts) and is_alignment(transcripts, columns)
+fn entries_of(transcripts: [Transcript], columns: [Column], take votes: List<Vote>) -> List<Entry> {
+  proved require are_in_time_order(transcripts) and are_fair_votes(transcripts, columns, votes)
   claim is_merge(transcripts, result) and are_faithful(transcripts, result)
 
-  votes = all_votes(transcripts, columns)
   spec held = votes
   proof votes_do_no_harm(transcripts, columns, votes)
   var entries = List<Entry>()

@@ -1,7 +1,7 @@
 // Listeners who disagree about who spoke.
 import random
 import ./merge { Entry }
-import ./results { merged, output, said_by }
+import ./results { brief, merged, output, said_by }
 import ./samples { talked_over }
 import ./transcript { Reading }
 
@@ -110,6 +110,25 @@ test "a real call is still kept beside wrong names" {
     #   placed differently at first: Birds! 100%
 
     """
+}
+
+test "equal turns are wrong names, unless everyone could have heard a call over one turn" {
+  expect brief(["FO: check\nCAPT: check", "CAPT: check\nFO: check", "FO: check\nFO: check"])
+    == "FO: check check"
+
+  // Each listener gives the captain a different turn.
+  (between, expected) = each(
+    ("\nTWR: go\n", "FO: check / TWR: go / FO: check / TWR: go / FO: check"),
+    ("\n", "CAPT: (check) / FO: check check / placed differently at first: check 100%"),
+  )
+
+  panel = List.filled_by(3, listener => List.filled_by(3, at => {
+    Turn { name: if at == listener { "CAPT" } else { "FO" }, words: ["check"] }
+  }))
+
+  expect brief(panel.map(turns => text_of(turns, none).trim().replace("\n", between))) == expected
+  expect brief(texts_of(panel, is_timed: true))
+    == "[00:01] FO: check / [01:01] FO: check / [02:01] FO: check"
 }
 
 // These share words, within a turn and between turns, as a cockpit's phrases do.

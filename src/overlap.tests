@@ -432,7 +432,7 @@ test "nor does it if others made out nothing" (talk: Conversation) {
   expect not found.any(decision => decision.is_moved and decision.has_word())
 }
 
-// The rule as written does this, and NOTES.md asks whether it should.
+// README.md gives this as a limit.
 test "but it can then add a mark of unclear speech under the wrong name" {
   expect brief(["A: a b c d", "B: (x) b c (y)", "A: [unclear]"])
     .starts_with(`B: {[unclear]|-} / A: (a) b c (d) / tied at first: [unclear] 33% | no word 33%`)

@@ -310,6 +310,16 @@ spec fn is_kept(transcripts: [Transcript], entries: [Entry], vote: Vote) -> Bool
   }
 }
 
+// What the votes on an alignment have to meet, before they're turned into entries.
+spec fn are_fair_votes(transcripts: [Transcript], columns: [Column], votes: [Vote]) -> Bool {
+  is_alignment(transcripts, columns)
+    and are_true_votes(transcripts, columns, votes)
+    and are_in_order(votes)
+    and count_once(transcripts, votes)
+    and calls_are_voted_on(transcripts, columns, votes)
+    and every place in 0..columns.size { is_voted_on(transcripts, columns, votes, place) }
+}
+
 spec fn is_merge_by(
   transcripts: [Transcript],
   entries: [Entry],
