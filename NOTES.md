@@ -55,6 +55,7 @@ When two people talk at once:
 - A word that loses again is listed beside the winners, or where it was first written if none won.
 - To find a word that a match across speakers gave away, each speaker's words are counted over the
   places where the call was put. An item counts as its first word, and a tie in the result as all of
-  its words. A stretch is lined up again only once, and that result stands.
+  its words. A stretch is lined up again only once. That result stands, unless everyone wrote the same
+  words in the stretch and it has others.
 - The copies of an extra word are each listener's nearest, as far as its speaker's next word on
   either side that over half of the panel wrote at one place.

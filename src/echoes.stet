@@ -6,7 +6,7 @@ import ./align { Cell, Column, is_cell, is_column }
 import ./calls { Said, Span, said_in }
 import ./merge { Vote }
 import ./overlap { is_shared_time }
-import ./transcript { Transcript }
+import ./transcript { Reading, Transcript }
 
 // Returns the cells to keep apart. A word is agreed if over half of the panel wrote it for its
 // speaker. A stretch's agreed words are kept apart if, where listeners placed a call differently,
@@ -18,6 +18,44 @@ pub fn to_keep_apart(transcripts: [Transcript], columns: [Column], votes: [Vote]
   Set.of(stretches(transcripts, columns).flat_map(stretch => {
     in_stretch(transcripts, columns[stretch.start..stretch.end], votes, stretch.start)
   }))
+}
+
+// Returns the cells that mustn't be kept apart after all, because everyone wrote the same words in
+// their stretch, and `votes` now has other words there.
+pub fn to_rejoin(
+  transcripts: [Transcript],
+  columns: [Column],
+  votes: [Vote],
+  apart: Set<Cell>,
+) -> List<Cell> {
+  proved require every column in columns { is_column(transcripts, column) }
+
+  stretches(transcripts, columns).flat_map(stretch => {
+    cells = columns[stretch.start..stretch.end].flat_map(column => column)
+    is_garbled = cells.any(cell => apart.has(cell))
+      and garbles(transcripts, cells, votes_in(votes, stretch.start, stretch.end))
+    if is_garbled { cells.filter(cell => apart.has(cell)) } else { [] }
+  })
+}
+
+fn garbles(transcripts: [Transcript], cells: [Cell], votes: [Vote]) -> Bool {
+  proved require every cell in cells { is_cell(transcripts, cell) }
+
+  var rows = List.filled(transcripts.size, List<List<Reading>>())
+  for cell in cells {
+    :speech(_, guesses) = cell.item(transcripts) else continue
+    rows[cell.listener].push(guesses.map(guess => guess.key))
+  }
+
+  kept = votes.filter_map(vote => {
+    if vote.entry is :speech(_, decision) and not decision.is_silence() {
+      decision.winners.map(winner => winner.key)
+    } else {
+      none
+    }
+  })
+
+  rows.all(row => row == rows[0]) and rows.any(row => row != kept)
 }
 
 fn stretches(transcripts: [Transcript], columns: [Column]) -> List<Span> {

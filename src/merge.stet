@@ -29,12 +29,17 @@ pub fn merge(transcripts: [Transcript]) -> List<Entry> {
   claim every entry in result { is_faithful_entry(transcripts, entry) }
 
   var columns = align.columns(transcripts), votes = all_votes(transcripts, columns)
-  apart = echoes.to_keep_apart(transcripts, columns, votes)
-  if not apart.is_empty() {
-    // The first try is freed before the second is made.
+  var apart = echoes.to_keep_apart(transcripts, columns, votes), is_settled = apart.is_empty()
+  while not is_settled {
+    invariant are_fair_votes(transcripts, columns, votes)
+
+    // Each try is freed before the next is made.
     (columns, votes) = ([], [])
     columns = align.columns(transcripts, apart)
     votes = all_votes(transcripts, columns)
+    rejoined = echoes.to_rejoin(transcripts, columns, votes, apart)
+    apart.remove_all(Set.of(rejoined))
+    is_settled = rejoined.is_empty()
   }
 
   entries_of(transcripts, columns, votes)

@@ -200,6 +200,21 @@ test "disagreeing about who spoke never adds, drops or reorders a word" (
   expect_words(merged(texts_of(panel, is_timed)), words_in(panel[0]))
 }
 
+// These fit a call too, and lining them up as one can add a word.
+test "nor does it if each listener gives the captain a different one of some equal turns" {
+  (listeners, turns) = each((3, 3), (4, 3), (5, 3), (4, 4))
+  words: List<Text> = ["gear", "up"]
+  for number in 0..turns.pow(listeners) {
+    picks = List.filled_by(listeners, listener => number / turns.pow(listener) % turns)
+    if not picks.is_sorted() { continue }
+    panel = picks.map(pick => List.filled_by(turns, at => {
+      Turn { name: if at == pick { "CAPT" } else { "FO" }, words }
+    }))
+
+    expect_words(merged(texts_of(panel, is_timed: false)), words_in(panel[0]))
+  }
+}
+
 test "each turn goes to the name that most gave it, at the middle time" (seed: u32) {
   var rng = random.new(seed)
   panel = hearings(edit rng, listeners: 3 + 2 * rng.below(3), turns: 2 + rng.below(7), odds: 3)
