@@ -263,3 +263,13 @@ test "a call that repeats its sentence is kept among wrong names" (seed: u32, is
     expect words.all(word => kept.any(winner => winner.reading == :word(word)))
   }
 }
+
+test "a listener who swaps the pilots throughout doesn't shift a checklist by a turn" {
+  entries = merged(["CAPT: check\nFO: check\n".repeat(10), "FO: check\nCAPT: check\n".repeat(10)])
+  expect_words(entries, List.filled(20, "check"))
+}
+
+test "a wrong name doesn't let a sound split a word in two" {
+  texts: List<Text> = ["FO: check [sound: click]", "CAPT: [sound: click] check"]
+  expect_words(merged(each(texts, texts.reversed())), ["check"])
+}
