@@ -273,3 +273,24 @@ test "a wrong name doesn't let a sound split a word in two" {
   texts: List<Text> = ["FO: check [sound: click]", "CAPT: [sound: click] check"]
   expect_words(merged(each(texts, texts.reversed())), ["check"])
 }
+
+// The turns are much alike, and listeners put sounds and times of their own anywhere among them.
+test "the same words are always lined up word for word" (seed: u32) {
+  var rng = random.new(seed)
+  choices: List<Text> = ["check", "set"]
+  variety = 1 + rng.below(choices.size)
+  words = List.filled_by(1 + rng.below(40), _ => choices[rng.below(variety)])
+  texts = List.filled_by(2 + rng.below(3), listener => {
+    var text = "", pilot = rng.below(2)
+    for at, word in words {
+      pilot = if rng.below(20) == 0 { pilot } else { 1 - pilot }
+      time = if rng.below(4) == 0 { "[{at}:0{listener}]" } else { "" }
+      sound = if rng.below(4) == 0 { "[sound: click]" } else { "" }
+      text.add("{time} {["CAPT", "FO"][pilot]}: {sound} {word}\n")
+    }
+
+    text
+  })
+
+  expect_words(merged(texts), words)
+}
