@@ -37,6 +37,8 @@ None.
   A file with only comments is a listener who heard nothing. A single file is a panel of one.
 - A time that's repeated in a file counts once, at its first place. A time that isn't shared is
   dropped if it isn't later than the one before it in the result.
+- If everyone wrote the same words between two shared time marks, they're lined up word for word,
+  wherever the listeners put names, sounds and other times.
 - Sounds are compared by their descriptions. One that listeners placed at different words may appear
   twice, as doubtful.
 - The listeners' comments and line breaks aren't kept. A line begins at each time and each new speaker.

@@ -165,8 +165,72 @@ fn times_in(items: [Item]) -> List<Time> {
   items.filter_map(item => if item is :time(time) { time } else { none })
 }
 
-// Each listener's items from `starts[listener]` up to `ends[listener]` make one row.
+// The stretch is each listener's items from `starts[listener]` up to `ends[listener]`.
 fn align_stretch(
+  transcripts: [Transcript],
+  starts: [Int],
+  ends: [Int],
+  apart: Set<Cell>,
+) -> List<Column> {
+  proved require is_stretch(transcripts, starts, ends)
+  claim are_columns(transcripts, result)
+  claim every cell: Cell { is_placed(result, cell) == is_between(cell, starts, ends) }
+
+  word_for_word(transcripts, starts, ends, apart) else by_likeness(transcripts, starts, ends, apart)
+}
+
+// If everyone wrote the same words, no likeness of names, times or sounds may pull them out of
+// line. Returns none if they didn't, or if any has to be kept apart.
+fn word_for_word(
+  transcripts: [Transcript],
+  starts: [Int],
+  ends: [Int],
+  apart: Set<Cell>,
+) -> List<Column>? {
+  proved require is_stretch(transcripts, starts, ends)
+  claim if result is some(found) {
+    are_columns(transcripts, found)
+      and every cell: Cell { is_placed(found, cell) == is_between(cell, starts, ends) }
+  }
+
+  var columns = List<Column>(), done = copy starts
+  loop {
+    invariant is_stretch(transcripts, starts, done) and is_stretch(transcripts, done, ends)
+    invariant are_columns(transcripts, columns)
+    invariant every cell: Cell { is_placed(columns, cell) == is_between(cell, starts, done) }
+
+    next = next_words(transcripts, done, ends)
+    marks = by_likeness(transcripts, done, next, apart)
+    proof columns_join(transcripts, columns, marks, done)
+    columns.append(marks)
+    if next == ends { return columns }
+
+    word = List.filled_by(next.size, listener => Cell { listener, index: next[listener] })
+    if word.any(cell => cell.index == ends[cell.listener] or apart.has(cell)) { return none }
+    keys = word.map(cell => cell.item(transcripts).guesses().map(guess => guess.key))
+    if keys.any(each => each != keys[0]) { return none }
+    proof columns_join(transcripts, columns, [word], next)
+    columns.push(word)
+    done = next.map(index => index + 1)
+  }
+}
+
+// Returns the index of each listener's first speech in the stretch, or its end if they have none.
+fn next_words(transcripts: [Transcript], starts: [Int], ends: [Int]) -> List<Int> {
+  proved require is_stretch(transcripts, starts, ends)
+  claim is_stretch(transcripts, starts, result) and is_stretch(transcripts, result, ends)
+  claim every listener, index in result {
+    index == ends[listener] or transcripts[listener][index] is :speech(_, _)
+  }
+
+  List.filled_by(transcripts.size, listener => {
+    items = transcripts[listener][starts[listener]..ends[listener]]
+    starts[listener] + (items.find_where(item => item is :speech(_, _)) else items.size)
+  })
+}
+
+// Each listener's items make one row, which is placed where it best matches the others.
+fn by_likeness(
   transcripts: [Transcript],
   starts: [Int],
   ends: [Int],
