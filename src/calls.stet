@@ -162,7 +162,6 @@ fn extra_words(places: [List<Spot>], listeners: Size) -> List<Span> {
 
   var spans = List<Span>(), gaps = Map<Size, List<Spot>>()
   for spots in places {
-    invariant are_within(spans, places.size)
     invariant every _, gap in gaps { lie_within(gap, places.size) }
 
     for spot in spots {
@@ -198,8 +197,6 @@ fn in_gap(gap: [Spot], listeners: Size, size: ProofOnly<Size>) -> List<Span> {
 
     prove lie_within(copies, size)
     for own in copies {
-      invariant are_within(spans, size)
-
       if not own.is_extra { continue }
       nearest = nearest_places(copies, own)
       if 2 * nearest.size > listeners

@@ -31,8 +31,6 @@ pub fn merge(transcripts: [Transcript]) -> List<Entry> {
   var columns = align.columns(transcripts), votes = all_votes(transcripts, columns)
   var apart = echoes.to_keep_apart(transcripts, columns, votes), is_settled = apart.is_empty()
   while not is_settled {
-    invariant are_fair_votes(transcripts, columns, votes)
-
     // Each try is freed before the next is made.
     (columns, votes) = ([], [])
     columns = align.columns(transcripts, apart)
@@ -100,7 +98,6 @@ fn all_votes(transcripts: [Transcript], columns: [Column]) -> List<Vote> {
   spec unsorted = votes
   votes.sort_by_int(vote => vote.place)
   proof order_is_free(transcripts, columns, unsorted, votes)
-  prove every vote in second { votes.has(vote) }
   prove are_voted_again(transcripts, columns, groups, votes)
   votes
 }

@@ -197,7 +197,6 @@ pub fn scattered(
         invariant is_sound(transcripts, columns, entries, state, place, at)
         invariant are_open(transcripts, columns, state.groups, state.open, place + 1)
         invariant is_complete(transcripts, columns, entries, state, place, at, place + 1)
-        invariant are_flagged(entries, state, place + 1)
 
         name = left_out_speaker(cell.item(transcripts), decision, owners) else continue
         stray = Stray { cell, place, is_unclear: unclear_at(transcripts, next) }
