@@ -2,6 +2,7 @@
 import ./merge { Entry }
 import ./notation
 import ./panel { Source }
+import ./report
 import ./vote { Decision }
 
 // Returns all that the command prints for these listeners' files.
@@ -28,4 +29,11 @@ pub fn said_by(entries: [Entry], name: Str) -> List<Decision> {
     :speech(some(speaker), decision) = entry else return none
     if speaker.winners.any(winner => winner.reading == :word(name)) { decision } else { none }
   })
+}
+
+// Returns just the result's words, with their marks of doubt.
+pub fn words_kept(texts: [Text]) -> Text {
+  report.phrase_text(merged(texts).filter_map(entry => {
+    if entry is :speech(_, decision) and not decision.is_silence() { decision } else { none }
+  }))
 }
