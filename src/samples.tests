@@ -1,4 +1,5 @@
 // Generated transcripts. They have few different pieces, so that listeners often agree or tie.
+import random
 
 pub table Piece | text: Str {
   flaps         | "flaps"
@@ -61,4 +62,17 @@ pub fn Hearing.text(self) -> Text {
 // Changes a hearing's sentence to have the words that calls are drawn from.
 pub fn with_shared_words(text: Str) -> Text {
   text.replace("left heading two", "flaps set fifteen").replace("zero", "fifty")
+}
+
+// Returns each listener's hearing of these words. One word in five is missed, misheard, unclear or
+// followed by another, each by just one listener, so a panel of three or more outvotes every slip.
+pub fn with_slips(edit rng: random.Rng, words: [Text], listeners: Size) -> List<List<Text>> {
+  var panel = List.filled(listeners, copy words)
+  for at in rng.below(5)..words.size by 5 {
+    slips: List<Text> = ["", "mumble", "[unclear]", "{words[at]} uh"]
+    listener = rng.below(listeners)
+    panel[listener][at] = slips[rng.below(slips.size)]
+  }
+
+  panel
 }

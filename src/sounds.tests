@@ -1,5 +1,7 @@
 // Listeners who put background sounds at different points among the words.
-import ./results { words_kept }
+import random
+import ./results { brief, words_kept }
+import ./samples { with_slips }
 
 test "a shout that everyone wrote isn't lost among the sounds around it" {
   texts: List<Text> = [
@@ -19,4 +21,33 @@ test "nor is a word that two of three wrote, on opposite sides of one sound" {
   ]
 
   expect words_kept(texts) == "trim five point two units"
+}
+
+// Long recordings are lined up in pieces, so both kinds are drawn.
+test "wherever listeners put their sounds, the words are the ones spoken" (seed: u32) {
+  var rng = random.new(seed)
+  words = List.filled_by(if seed % 8 == 0 { 300 } else { 1 + rng.below(20) }, at => "w{at}")
+  var panel = with_slips(edit rng, words, listeners: 3 + rng.below(3))
+  for at in 0..words.size {
+    if rng.below(6) > 0 { continue }
+    sounds = 1 + rng.below(6)
+    for edit heard in panel {
+      var point = at + rng.below(3)
+      for sound in 0..sounds {
+        heard[min(point, words.size - 1)].add(" [sound: s{sound}]")
+        if rng.below(4) == 0 { point += 1 }
+      }
+    }
+  }
+
+  expect words_kept(panel.map(heard => heard.join(" "))) == words.join(" ")
+}
+
+test "a sound stays matched in the middle of what a listener couldn't make out" {
+  (unclear, expected) = each(
+    ("[unclear] [sound: bang] d", "(a) [sound: bang] (b c) d / "),
+    ("a [sound: bang] [unclear]", "a [sound: bang] (b c d) / "),
+  )
+
+  expect brief(["a [sound: bang] b c d", unclear]).starts_with(expected)
 }
