@@ -40,7 +40,7 @@ None.
 - If everyone wrote the same words between two shared time marks, they're lined up word for word,
   wherever the listeners put names, sounds and other times.
 - Sounds are compared by their descriptions. One that listeners placed at different words may appear
-  twice, as doubtful.
+  more than once, as doubtful. A sound only chooses among equally good ways to line up the words.
 - The listeners' comments and line breaks aren't kept. A line begins at each time and each new speaker.
 
 When two people talk at once:

@@ -23,6 +23,10 @@ type Token { cell: Cell, features: Features, is_unclear: Bool }
 
 type Step = pair | skip_column | add_column
 
+// Listeners seldom put a sound at quite the same word. So any other score counts this many times
+// over, and sounds only choose among the best ways to line up the rest.
+const above_sounds = 1 << 20
+
 pub spec fn is_cell(transcripts: [Transcript], cell: Cell) -> Bool {
   cell.listener < transcripts.size and cell.index < transcripts[cell.listener].size
 }
@@ -434,8 +438,8 @@ fn last_steps(columns: [List<Token>], row: [Token]) -> List<Step> {
 
   // Words that one side lacks most likely fell where that side couldn't make anything out, so
   // speech that's left alone scores a little beside an unclear mark.
-  skip_bonus = beside(row.map(token => Int(token.is_unclear)))
-  add_bonus = beside(columns.map(column => column.count(token => token.is_unclear)))
+  skip_bonus = beside(row.map(token => unclear_bonus([token])))
+  add_bonus = beside(columns.map(column => unclear_bonus(column)))
 
   // scores[t] is the best total for the columns so far and the first t tokens.
   width = row.size + 1
@@ -470,12 +474,29 @@ fn pair_score(column: [Token], token: Token) -> Int? {
   claim (result is not none) == can_pair(column, token)
 
   if column[0].features.kind != token.features.kind { return none }
-  column.sum(other => likeness.score(other.features, token.features))
+  total = column.sum(other => likeness.score(other.features, token.features))
+  if token.features.kind is :sound { total } else { sums.times(total, above_sounds) }
 }
 
-// Returns the larger neighbor of each place: the one before each count, and the one after the last.
-fn beside(counts: [Int]) -> List<Int> {
-  List.filled_by(counts.size + 1, at => max(counts.get(at - 1) else 0, counts.get(at) else 0))
+// Returns none for a sound, which unclear speech reaches past.
+fn unclear_bonus(column: [Token]) -> Int? {
+  if column.any(token => token.features.kind is :sound) { return none }
+  sums.times(column.count(token => token.is_unclear), above_sounds)
+}
+
+// Returns the larger bonus beside each place: the one before each item, and the one after the last.
+// A bonus fades by the least amount at each sound, so that words stay on its own side if they can.
+fn beside(bonuses: [Int?]) -> List<Int> {
+  claim result.size == bonuses.size + 1
+
+  var larger = List.filled(bonuses.size + 1, 0), after = 0
+  for at, bonus in bonuses { larger[at + 1] = bonus else (max(larger[at], 1) - 1) }
+  for at, bonus in reverse bonuses {
+    after = bonus else (max(after, 1) - 1)
+    larger[at] = max(larger[at], after)
+  }
+
+  larger
 }
 
 fn if_speech(token: Token, bonus: Int) -> Int {

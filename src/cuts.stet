@@ -8,7 +8,7 @@ const max_uncut_pairs = 1 << 16
 // The most pairs in a piece, even if there's no good place to cut it.
 const max_piece_pairs = 1 << 22
 
-// A cut needs this many matching items on each side of it.
+// A cut needs this many matching items on each side of it, in a run with twice as many words.
 const margin = 2
 
 spec fn reaches(end: Position, start: Position) -> Bool {
@@ -21,7 +21,8 @@ spec fn are_in_order(ends: [Position]) -> Bool {
   }
 }
 
-// Returns the end of each piece, in order. The last is the end of both sequences.
+// Returns the end of each piece, in order. The last is the end of both sequences. An item below
+// zero is a time or a sound, which listeners may put on either side of a word.
 pub fn piece_ends(left: [Int], right: [Int]) -> List<Position> {
   claim are_in_order(result)
   claim result.last() is some(end) and end.left == left.size and end.right == right.size
@@ -36,8 +37,10 @@ pub fn piece_ends(left: [Int], right: [Int]) -> List<Position> {
         end.left + margin <= expected.left and end.right + margin <= expected.right
       }
 
-      run = if found == expected { run + 1 } else { 1 }
+      if found != expected { run = 0 }
       expected = Position { left: found.left + 1, right: found.right + 1 }
+      if left[found.left] < 0 { continue }
+      run += 1
       if run % (2 * margin) == 0 {
         add_piece(edit ends, Position {
           left: expected.left - margin,

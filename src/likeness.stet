@@ -67,8 +67,10 @@ fn Vocabulary.spelling(edit self, key: Reading) -> Spelling {
   Spelling { id, pairs }
 }
 
-// Items with the same id have the same first guess, or are both times, which have no guesses.
-pub fn Features.id(self) -> Int { @spellings.first()?.id else -1 }
+// Speech with the same id has the same first guess. Times are all -1, and sounds are all -2.
+pub fn Features.id(self) -> Int {
+  if @kind is :sound { -2 } else { @spellings.first()?.id else -1 }
+}
 
 fn letter_pairs(text: Str) -> u64 {
   var pairs: u64 = 0, previous = 0
