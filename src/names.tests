@@ -1,7 +1,7 @@
 // Listeners who disagree about who spoke.
 import random
 import ./merge { Entry }
-import ./results { brief, merged, output, said_by }
+import ./results { brief, merged, output, said_by, words_kept }
 import ./samples { talked_over }
 import ./transcript { Reading }
 
@@ -293,4 +293,15 @@ test "the same words are always lined up word for word" (seed: u32) {
   })
 
   expect_words(merged(texts), words)
+}
+
+test "stray words don't scatter a sentence when the panel is split on who is who" {
+  texts: List<Text> = [
+    "A: flaps fifteen\nB: roger\nA: positive rate\nB: flaps fifteen\nA: runway two uh seven",
+    "B: flaps fifteen\nA: roger uh\nB: positive rate\nA: flaps fifteen\nB: runway two seven",
+    "A: flaps fifteen\nB: roger\nA: positive rate uh\nB: flaps fifteen\nA: runway two seven",
+    "B: flaps fifteen\nA: roger\nB: positive rate\nA: flaps fifteen\nB: runway two seven",
+  ]
+
+  expect words_kept(texts) == "flaps fifteen roger positive rate flaps fifteen runway two seven"
 }
