@@ -2,7 +2,7 @@
 import random
 import ./merge { Entry }
 import ./results { brief, merged, output, said_by, words_kept }
-import ./samples { talked_over }
+import ./samples { talked_over, with_slips }
 import ./transcript { Reading }
 
 test "a word isn't doubled when two listeners each give a turn to the other pilot" {
@@ -304,4 +304,23 @@ test "stray words don't scatter a sentence when the panel is split on who is who
   ]
 
   expect words_kept(texts) == "flaps fifteen roger positive rate flaps fifteen runway two seven"
+}
+
+// Each listener keeps to one way of naming the pilots, so no name need ever have a majority.
+test "slips are outvoted, however the panel is split on who is who" (seed: u32) {
+  var rng = random.new(seed)
+  words = List.filled_by(3 * (2 + rng.below(40)), at => "w{at % 21}")
+  namings = [["CAPT", "FO"], ["FO", "CAPT"], ["[unclear]", "[unclear]"], ["P1", "P2"]]
+  variety = 2 + rng.below(3)
+  panel = with_slips(edit rng, words, listeners: 3 + rng.below(4))
+  texts = List.filled_by(panel.size, listener => {
+    turns = List.filled_by(words.size / 3, at => Turn {
+      name: namings[listener % variety][at % 2],
+      words: panel[listener][3 * at..3 * at + 3],
+    })
+
+    text_of(turns, none)
+  })
+
+  expect words_kept(texts) == words.join(" ")
 }
