@@ -60,4 +60,5 @@ When two people talk at once:
   its words. A stretch is lined up again only once. That result stands, unless everyone wrote the same
   words in the stretch and it has others.
 - The copies of an extra word are each listener's nearest, as far as its speaker's next word on
-  either side that over half of the panel wrote at one place.
+  either side that over half of the panel wrote at one place. That word belongs to the name that
+  most of them gave it, or to each name in a tie.

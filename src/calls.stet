@@ -170,11 +170,14 @@ fn extra_words(places: [List<Spot>], listeners: Size) -> List<Span> {
       gaps.get_or_insert(spot.word.speaker, []).push(spot)
     }
 
-    kept = spots.first_where(own => 2 * spots.count(spot => spot.word == own.word) > listeners)
-      else continue
-    edit gap = gaps.get_or_insert(kept.word.speaker, [])
-    spans.append(in_gap(gap, listeners, proof_only(places.size)))
-    gap.retain(spot => spot.place == kept.place)
+    for kept in kept_spots(spots, listeners) {
+      invariant every _, gap in gaps { lie_within(gap, places.size) }
+      invariant are_within(spans, places.size)
+
+      edit gap = gaps.get_or_insert(kept.word.speaker, [])
+      spans.append(in_gap(gap, listeners, proof_only(places.size)))
+      gap.retain(spot => spot.place == kept.place)
+    }
   }
 
   for _, gap in gaps {
@@ -184,6 +187,15 @@ fn extra_words(places: [List<Spot>], listeners: Size) -> List<Span> {
   }
 
   spans
+}
+
+// If over half of the panel wrote one word here, returns a copy of it for each name that most of
+// them gave. No name needs a majority, or a panel that's split on names would never end a gap.
+fn kept_spots(spots: [Spot], listeners: Size) -> List<Spot> {
+  copies = spots.filter(own => 2 * spots.count(spot => spot.word.key == own.word.key) > listeners)
+  by_name = copies.group_by(spot => spot.word).values()
+  most = by_name.map(named => named.size).max() else return []
+  by_name.filter_map(named => if named.size == most { named.first() } else { none })
 }
 
 fn in_gap(gap: [Spot], listeners: Size, size: ProofOnly<Size>) -> List<Span> {
