@@ -2,7 +2,7 @@
 import random
 import ./merge { Entry }
 import ./results { brief, merged, output, said_by, words_kept }
-import ./samples { talked_over, with_slips }
+import ./samples { phrases, talked_over, with_slips }
 import ./transcript { Reading }
 
 test "a word isn't doubled when two listeners each give a turn to the other pilot" {
@@ -130,18 +130,6 @@ test "equal turns are wrong names, unless everyone could have heard a call over 
   expect brief(texts_of(panel, is_timed: true))
     == "[00:01] FO: check / [01:01] FO: check / [02:01] FO: check"
 }
-
-// These share words, within a turn and between turns, as a cockpit's phrases do.
-const phrases = [
-  "trim five point two units",
-  "cleared for takeoff runway two seven",
-  "left two four zero up to five thousand",
-  "flaps fifteen green light",
-  "fifteen green light",
-  "gear up",
-  "pull up pull up",
-  "check",
-]
 
 // `name` is the speaker, as one listener has it.
 data Turn { name: Text, words: List<Text> }

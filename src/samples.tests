@@ -36,6 +36,18 @@ pub fn text_of(script: [Piece]) -> Text {
   text
 }
 
+// These share words, within a turn and between turns, as a cockpit's phrases do.
+pub const phrases = [
+  "trim five point two units",
+  "cleared for takeoff runway two seven",
+  "left two four zero up to five thousand",
+  "flaps fifteen green light",
+  "fifteen green light",
+  "gear up",
+  "pull up pull up",
+  "check",
+]
+
 pub const sentence = "turn left heading two four zero and climb to five thousand feet"
 
 // Returns the captain's words, with the first officer's call written before the one at `point`.
