@@ -16,3 +16,8 @@ test "sequences with nothing in common are divided evenly" {
   expect piece_ends(numbers(0, 3000), numbers(5000, 7000))
     == [Position { left: 1500, right: 1000 }, Position { left: 3000, right: 2000 }]
 }
+
+test "a passage that one side lacks isn't divided, however long it is" {
+  ends = piece_ends(numbers(0, 60_000), numbers(0, 200) + numbers(59_800, 60_000))
+  expect not ends.any(end => 200 <= end.left <= 59_800)
+}
