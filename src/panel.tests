@@ -147,3 +147,13 @@ test "listeners who all agree get their own transcript back" (
   expect notation.read(output) == notation.read(text)
   expect output.ends_with("# Nothing needs another listen.\n")
 }
+
+test "a comment ends at a carriage return" {
+  texts: List<Text> = ["# Ann\rCAPT: flaps\r", "# Bob\rCAPT: flaps\r", "CAPT: flaps\n"]
+  expect output_for(texts).starts_with("CAPT: flaps\n")
+}
+
+test "a file can be two parts that each begin with a byte-order mark" {
+  expect output_for(["\u{feff}A: go\n\u{feff}[0:05] B: stop"])
+    .starts_with("A: go\n[00:05] B: stop\n")
+}
