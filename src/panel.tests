@@ -157,3 +157,9 @@ test "a file can be two parts that each begin with a byte-order mark" {
   expect output_for(["\u{feff}A: go\n\u{feff}[0:05] B: stop"])
     .starts_with("A: go\n[00:05] B: stop\n")
 }
+
+test "how a file ends its lines changes nothing" (panel: Panel) {
+  texts = texts_of(panel).map(text => "# Ann\n{text}\n# more\nFO: set")
+  end = each("\r\n", "\r", "\u{b}", "\u{c}", "\u{85}", "\u{2028}", "\u{2029}", "\n\u{feff}")
+  expect combined(texts.map(text => text.replace("\n", end))) == combined(texts)
+}
