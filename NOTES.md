@@ -41,6 +41,8 @@ None.
   wherever the listeners put names, sounds and other times.
 - Sounds are compared by their descriptions. One that listeners placed at different words may appear
   more than once, as doubtful. A sound only chooses among equally good ways to line up the words.
+- A line can end with LF, CR LF, CR or any other line end in Unicode. A byte-order mark is skipped
+  at the start of any line.
 - The listeners' comments and line breaks aren't kept. A line begins at each time and each new speaker.
 
 When two people talk at once:

@@ -43,7 +43,7 @@ pub fn read(text: Str) -> Transcript {
   claim if succeeds { times_increase(result) }
 
   var reader = Reader {}
-  for index, line in text.lines() {
+  for index, line in lines_of(text) {
     if is_comment(line) { continue }
     reader.read_line(line) catch fault {
       column = scan.position(line, fault.offset).column
@@ -56,8 +56,22 @@ pub fn read(text: Str) -> Transcript {
 
 // Returns the text as one line, without its comments or any extra spaces.
 pub fn wording(text: Str) -> Text {
-  lines = text.lines().filter(line => not is_comment(line))
+  lines = lines_of(text).filter(line => not is_comment(line))
   lines.flat_map(line => unicode.words(line)).join(" ")
+}
+
+pub fn is_blank(text: Str) -> Bool { lines_of(text).all(line => line.is_blank()) }
+
+// Whatever an editor shows as a new line has to end a comment. A file that was joined from parts
+// can have a byte-order mark at the start of any line.
+fn lines_of(text: Str) -> List<Str> {
+  text.lines()
+    .flat_map(line => unicode.split_where(line, is_line_end))
+    .map(line => line.trim_prefix("\u{feff}"))
+}
+
+fn is_line_end(c: Char) -> Bool {
+  c is '\r' | '\u{b}' | '\u{c}' | '\u{85}' | '\u{2028}' | '\u{2029}'
 }
 
 // A line such as "#2 engine" is refused later, so that speech is never skipped silently.

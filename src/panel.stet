@@ -67,7 +67,7 @@ fn combine_in_order(sources: [OrderedSource]) -> Outcome {
     invariant refusals.size > 0 or are_read_from(transcripts, sources[..at])
 
     // An empty file would vote against every word, and is more likely an accident than a hearing.
-    if source.text.lines().all(line => line.is_blank()) {
+    if notation.is_blank(source.text) {
       refusals.push("{source.name}: the file is empty")
       continue
     }
