@@ -71,3 +71,8 @@ test "a plain word elsewhere doesn't lift a doubt" {
   expect merged(["(fifteen ~99) [0:01] fifteen", "(fifteen ~99) [0:01] fifteen"])
     == "(fifteen) / [00:01] fifteen"
 }
+
+test "a number and its negative aren't one word after an ellipsis" {
+  expect merged(["...-5 degrees", "5 degrees"]) == `{...-5|5} degrees`
+  expect merged(["…240 knots", "240 knots"]) == "240 knots"
+}

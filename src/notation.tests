@@ -121,3 +121,7 @@ test "damaged notation is read or refused" (position: u8, replacement: Ascii?) {
 
   _ = read(damaged) catch mistake { expect mistake.column <= damaged.size + 1 }
 }
+
+test "a sign isn't dropped from a number in brackets" {
+  expect read(`-{5|15} degrees`) fails Mistake { column: 1, .. }
+}
