@@ -125,3 +125,10 @@ test "damaged notation is read or refused" (position: u8, replacement: Ascii?) {
 test "a sign isn't dropped from a number in brackets" {
   expect read(`-{5|15} degrees`) fails Mistake { column: 1, .. }
 }
+
+test "punctuation before a bracket is dropped only if it isn't the number's sign" {
+  (before, number) = (each("", "\"", "...", "…"), each("(5)", "( 5 ~80)", `{5|15}`))
+  expect read("{before}{number}") == read(number)
+  expect read("{before}{each("-", ".", "-.")}{number}") fails Mistake { column: 1, .. }
+  expect read("{before}-(go)") == read("(go)")
+}

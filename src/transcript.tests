@@ -15,3 +15,11 @@ test "a sound's description is compared like words, but is never a word" {
   expect Guess(:sound("Stall warning.")).key == Guess(:sound("stall warning")).key
   expect Guess(:sound("click")).key != Guess(:word("click")).key
 }
+
+test "whatever punctuation is around two numbers, they're one word just if their signs match" {
+  signs = ["", "-", ".", "-."]
+  (own, other) = (signs[each(0..4)], signs[each(0..4)])
+  before = each("", "\"", "“", "„", "‹", "¿", "...", "…", "\"...", "...\"")
+  after = each("", ".", ",\"", "›", "…", "--")
+  expect are_same("{before}{own}5{after}", "{other}5") == (own == other)
+}
