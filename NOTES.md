@@ -23,7 +23,8 @@ None.
 - Case, and punctuation or quotes around a word, are ignored in comparing it. A sign or a point
   before a digit counts, so `-5` isn't `5`. `15` and `fifteen` are different words.
 - A word is spelled as most of its confidence spelled it. Level spellings go by character order.
-- Punctuation that stands alone, or just after a closing bracket, is dropped.
+- Punctuation that stands alone, or just outside a bracket, is dropped. But a sign or a point before
+  a number in brackets, as in `-(5)`, is refused.
 - `[ ] ( ) { } | ~ : #` can't be part of a word, except for a colon inside a number such as `10:30`.
   Control characters are refused. So is a line that starts with `#` and a digit, as in `#2 engine`.
 - Alternatives of several words are lined up and voted on a word at a time. So `{all right|right}`

@@ -3,7 +3,8 @@ import scan { Scanner }
 import unicode
 import ./hedges { Choice, Percent, is_phrase }
 import ./transcript {
-  Guess, Item, Reading, Time, Transcript, has_no_time, is_punctuation, times_increase,
+  Guess, Item, Reading, Time, Transcript, has_no_time, is_punctuation, sign_in, starts_with_digit,
+  times_increase,
 }
 
 pub table Problem   | message: Str {
@@ -18,6 +19,7 @@ pub table Problem   | message: Str {
   empty_brackets    | "there's nothing in these brackets"
   one_alternative   | "alternatives need a | between them"
   bad_confidence    | "expected a confidence from ~1 to ~99, after the words that it's for"
+  sign_outside      | "a number's sign or point goes inside the brackets"
   too_confident     | "these confidences add up to over 100, or leave nothing for an alternative"
 }
 
@@ -79,8 +81,6 @@ fn is_comment(line: Str) -> Bool {
   rest = unicode.trim(line).strip_prefix("#") else return false
   not starts_with_digit(rest)
 }
-
-fn starts_with_digit(text: Str) -> Bool { text.get(0) is some(first) and first.is_digit() }
 
 fn Reader.read_line(edit self, line: Str) {
   var s = scan.new(line), may_name_speaker = true
@@ -245,7 +245,17 @@ fn read_plain(edit s: Scanner, speaker: [Guess]) -> List<Item> {
     fail Fault { offset, problem: if is_hidden { :control_character } else { :stray_mark } }
   }
 
-  if word.chars.all(is_punctuation) { [] } else { [:speech(speaker, [Guess(:word(word))])] }
+  if not word.chars.all(is_punctuation) { return [:speech(speaker, [Guess(:word(word))])] }
+  if is_at_hedged_number(s) and not sign_in(word).is_empty() {
+    fail Fault { offset, problem: :sign_outside }
+  }
+
+  []
+}
+
+fn is_at_hedged_number(s: Scanner) -> Bool {
+  inside = s.rest.strip_prefix("(") else s.rest.strip_prefix("\{")
+  inside is some(text) and starts_with_digit(text.trim_start())
 }
 
 fn parse_mark(inside: Str) -> Reading? {

@@ -57,18 +57,24 @@ pub fn is_punctuation(c: Char) -> Bool {
 }
 
 fn is_quote(c: Char) -> Bool {
-  c is '"' | '\'' | '“' | '”' | '‘' | '’' | '«' | '»' | '¿' | '¡'
+  c is '"' | '\'' | '“' | '”' | '„' | '‘' | '’' | '‚' | '«' | '»' | '‹' | '›' | '¿' | '¡'
 }
 
 // A point or a dash at the start stays if a digit follows it, since .5 and -5 aren't 5.
 fn word_key(word: Str) -> Text {
   (body, _) = unicode.split_suffix_where(word, is_punctuation)
-  (_, unquoted) = unicode.split_prefix_where(body, is_quote)
-  (lead, bare) = unicode.split_prefix_where(unquoted, is_punctuation)
-  is_number = bare.get(0) is some(first) and first.is_digit()
-  keeps_lead = is_number and not lead.contains("..")
-  unicode.name_key(if keeps_lead { unquoted } else { bare }).replace("’", "'")
+  (lead, bare) = unicode.split_prefix_where(body, is_punctuation)
+  sign = if starts_with_digit(bare) { sign_in(lead) } else { "" }
+  unicode.name_key(sign + bare).replace("’", "'")
 }
+
+// Returns the end of this punctuation, as far as it would be part of a number that came next.
+pub fn sign_in(punctuation: Str) -> Text {
+  marks = punctuation.replace("...", "…").replace("..", "…")
+  unicode.split_suffix_where(marks, c => c is '.' | ',' | '-' | '–' | '—').1
+}
+
+pub fn starts_with_digit(text: Str) -> Bool { text.get(0) is some(first) and first.is_digit() }
 
 pub fn Item.guesses(self) -> [Guess] {
   match self {
