@@ -132,3 +132,7 @@ test "punctuation before a bracket is dropped only if it isn't the number's sign
   expect read("{before}{each("-", ".", "-.")}{number}") fails Mistake { column: 1, .. }
   expect read("{before}-(go)") == read("(go)")
 }
+
+test "a clock time in quotes isn't a speaker" {
+  expect read("A: slot is\n\"10:30\" now")[2] == said("A", "\"10:30\"")
+}
