@@ -136,3 +136,11 @@ test "punctuation before a bracket is dropped only if it isn't the number's sign
 test "a clock time in quotes isn't a speaker" {
   expect read("A: slot is\n\"10:30\" now")[2] == said("A", "\"10:30\"")
 }
+
+test "a number with colons is one word, wherever it is and whatever is around it" {
+  number = each("10:30", "1:02:03", "10:30-10:45", "9:30am-1:00pm", "1.5:1")
+  word = "{each("", "\"", "“", "...", "-")}{number}{each("", ".", "\"")}"
+  expect read("A:{each("\n", " ", " [0:01] ", " at ")}{word}").last() == said("A", word)
+}
+
+expect read("P1:250") == [said("P1", "250")]
