@@ -26,6 +26,7 @@ None.
 - Punctuation that stands alone, or just outside a bracket, is dropped. But a sign or a point before
   a number in brackets, as in `-(5)`, is refused.
 - `[ ] ( ) { } | ~ : #` can't be part of a word, except for a colon inside a number such as `10:30`.
+  A number starts with a digit, after any punctuation, so `P1:250` is a speaker and a word.
   Control characters are refused. So is a line that starts with `#` and a digit, as in `#2 engine`.
 - Alternatives of several words are lined up and voted on a word at a time. So `{all right|right}`
   alone comes out as `{all|-} (right)`.

@@ -266,16 +266,18 @@ fn parse_mark(inside: Str) -> Reading? {
   :sound(description)
 }
 
-// A colon belongs to a word only inside a number, as in 10:30.
+// A colon belongs to a word only between two digits of a number, as in 10:30.
 fn read_word(edit s: Scanner) -> Text {
   start = s.offset()
-  while not s.eat_while(digits).is_empty() and s.rest.strip_prefix(":") is some(after) {
-    if not starts_with_digit(after) { break }
+  _ = s.eat_chars_while(is_punctuation)
+  is_number = starts_with_digit(s.rest)
+  loop {
+    part = s.eat_chars_while(c => not (c.is_space() or is_mark(c) or is_control(c)))
+    ends_in_digit = part.bytes.last() is some(last) and last.is_digit()
+    goes_on = s.rest.strip_prefix(":") is some(after) and starts_with_digit(after)
+    if not (is_number and ends_in_digit and goes_on) { return s.text_since(start) }
     _ = s.eat(":")
   }
-
-  _ = s.eat_chars_while(c => not (c.is_space() or is_mark(c) or is_control(c)))
-  s.text_since(start)
 }
 
 fn is_mark(c: Char) -> Bool {
