@@ -1,7 +1,26 @@
 # Notes
 
 ## Open questions about the spec
-None.
+Each case here has been run. Unless it says otherwise, the list doesn't mention the loss.
+
+1. **Should the list name any word that most listeners wrote between two shared times, but that the
+   result lacks?** It would be longer, but would show these. Today the word is lost if:
+   - three listeners put a call at three points, and name no speakers or different ones for it
+   - they order one speaker's words differently: `one two three`, `two three one` and
+     `two one three` give `two three`
+   - each misses a different one of three turns in a row: `pull up pull up rotate`,
+     `pull up pull up roger` and `rotate roger` lose `rotate`
+   - a call repeats its sentence and someone slips there (under 1% of drawn panels).
+2. **Should a time be a boundary if everyone wrote it, but at different turns?** Today it is.
+   Listeners whose clocks are a second apart can meet on a time by chance. Words near it are then
+   doubled as ties, or lost. The alternative is to ignore it when the words beside it don't match.
+3. **Should a file that stops early, or has only comments, vote against the rest?** Today it does,
+   so two unfinished files erase what a third listener wrote. It could abstain, or be refused.
+4. **Should two different sounds at one place both be kept?** Today they're two hearings of one
+   sound, so two listeners' `[sound: click]` removes a third's `[sound: stall warning]`.
+5. **Is it acceptable that a wrong name beside an added word can double that word?** If one listener
+   writes `FO: check roger` and `CAPT: roger`, and another swaps the pilots, the result has `roger`
+   twice, both plain. The files also fit a call, and ruling that out would lose some real ones.
 
 ## Rules that must always hold
 1. Every word in the result was written by at least one listener.
