@@ -1,6 +1,6 @@
-// Listeners who put background sounds at different points among the words.
+// Listeners who disagree about background sounds, or about where they go among the words.
 import random
-import ./results { brief, words_kept }
+import ./results { brief, output, words_kept }
 import ./samples { with_slips }
 
 test "a shout that everyone wrote isn't lost among the sounds around it" {
@@ -50,4 +50,26 @@ test "a sound stays matched in the middle of what a listener couldn't make out" 
   )
 
   expect brief(["a [sound: bang] b c d", unclear]).starts_with(expected)
+}
+
+test "a sound that loses to another is listed, unless its vote already is" {
+  texts: List<Text> = [
+    "[00:40] CAPT: Gear up. [sound: click]\n[00:45] FO: Roger. [sound: chime]",
+    "[00:40] CAPT: Gear up. [sound: click]\n[00:45] FO: Roger.",
+    "[00:40] CAPT: Gear up. [sound: stall warning]\n[00:45] FO: Roger. ([sound: horn])",
+  ]
+
+  expect output(texts) == """
+    [00:40] CAPT: Gear up. [sound: click]
+    [00:45] FO: Roger. ([sound: chime])
+
+    # Listen again to 2 passages.
+    #
+    # From [00:40] to [00:45]
+    #   sound disputed after "Gear up.": [sound: click] 67% | [sound: stall warning] 33%
+    #
+    # From [00:45] to the end
+    #   sound doubtful after "Roger.": [sound: chime] 33% | [sound: horn] 17%
+
+    """
 }
