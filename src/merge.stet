@@ -5,7 +5,7 @@ import ./overlap { Ballot, Stray, is_boundary, is_unbroken }
 import ./poll { guesses_at, sound_poll, speech_poll, written }
 import ./speakers { Turn, is_speaker_at, is_speaker_of, name_poll, names_anyone }
 import ./transcript { Guess, Item, Reading, Time, Transcript, are_in_time_order, certain }
-import ./vote { Decision, is_backed, is_outcome, keeps_word, support, wins }
+import ./vote { Decision, has_share, is_backed, is_outcome, keeps_word, support, wins }
 
 part rules, proofs/merge
 

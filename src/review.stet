@@ -1,9 +1,10 @@
 // Lists the passages that need another listen. The list is written as comments, so that the whole
 // output is still a transcript.
-import ./merge { Entry, is_same_speaker, is_silent, reads_alike }
+import ./align { Cell }
+import ./merge { Entry, is_merge, is_same_speaker, is_silent, reads_alike }
 import ./report { phrase_text, reading_text, time_text }
-import ./transcript { Time }
-import ./vote { Decision, wins }
+import ./transcript { Reading, Time, Transcript }
+import ./vote { Decision, has_share, wins }
 
 part proofs/review
 
@@ -80,6 +81,23 @@ spec fn are_all_listed(listed: [Doubt], entries: [Entry]) -> Bool {
         has_speaker(listed, last_time(entries[..at]), speaker)
       }
     }
+}
+
+// Every sound that any listener noted is in the transcript, or has its share in a listed doubt.
+pub proof fn no_sound_is_lost(
+  transcripts: [Transcript],
+  entries: [Entry],
+  cell: Cell,
+  key: Reading,
+) {
+  require is_merge(transcripts, entries), merge.is_noted_sound(transcripts, cell, key)
+  claim (any entry in entries { entry is :sound(decision) and wins(decision, key) })
+    or any doubt in doubts_in(entries) {
+      doubt.subject is :sound and has_share(doubt.decision, key)
+    }
+
+  merge.sound_has_share(transcripts, entries, cell, key)
+  sounds_are_doubted(entries)
 }
 
 fn concern(decision: Decision) -> Concern? {

@@ -347,3 +347,9 @@ pub spec fn is_merge(transcripts: [Transcript], entries: [Entry]) -> Bool {
     any votes: List<Vote> { is_merge_by(transcripts, entries, columns, votes) }
   }
 }
+
+pub spec fn is_noted_sound(transcripts: [Transcript], cell: Cell, key: Reading) -> Bool {
+  key is :sound(_)
+    and item_at(transcripts, cell) is :sound(guesses)
+    and any guess in guesses { guess.key == key }
+}

@@ -73,3 +73,22 @@ test "a sound that loses to another is listed, unless its vote already is" {
 
     """
 }
+
+// Each place has its own sounds, so that a copy from another place can't stand in for a lost one.
+test "every sound that anyone noted is in the transcript or on the list" (seed: u32) {
+  var rng = random.new(seed), noted = List<Text>()
+  var texts = List.filled(1 + rng.below(6), Text())
+  for edit text in texts {
+    for at in 0..4 {
+      sound = "[sound: s{at}-{rng.below(2) * rng.below(3)}]"
+      other = "[sound: s{at}-{rng.below(4)}]"
+      forms: List<Text> = ["", sound, sound, "({sound})", "\{{sound}|-}", "\{{sound}|{other}}"]
+      form = forms[rng.below(forms.size)]
+      text.add("w{at} {form} ")
+      noted.append([sound, other].filter(each => form.contains(each)))
+    }
+  }
+
+  printed = output(texts)
+  for sound in noted { expect printed.contains(sound) }
+}

@@ -65,6 +65,10 @@ pub spec fn wins(decision: Decision, key: Reading) -> Bool {
   any winner in decision.winners { winner.key == key }
 }
 
+pub spec fn has_share(decision: Decision, key: Reading) -> Bool {
+  any share in decision.shares { share.key == key }
+}
+
 pub spec fn keeps_word(decision: Decision) -> Bool {
   any winner in decision.winners { winner.key is :word(_) }
 }

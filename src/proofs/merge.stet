@@ -381,3 +381,51 @@ proof fn mark_is_kept(
     boundary_divides(transcripts, columns, votes, at)
   }
 }
+
+spec fn has_sound_share(entries: [Entry], key: Reading) -> Bool {
+  any entry in entries { entry is :sound(decision) and has_share(decision, key) }
+}
+
+pub proof fn sound_has_share(
+  transcripts: [Transcript],
+  entries: [Entry],
+  cell: Cell,
+  key: Reading,
+) {
+  require is_merge(transcripts, entries), is_noted_sound(transcripts, cell, key)
+  claim has_sound_share(entries, key)
+
+  prove every columns: List<Column> {
+    every votes: List<Vote> {
+      if is_merge_by(transcripts, entries, columns, votes) { has_sound_share(entries, key) }
+    }
+  } by {
+    sound_is_voted_on(transcripts, entries, columns, votes, cell, key)
+  }
+}
+
+proof fn sound_is_voted_on(
+  transcripts: [Transcript],
+  entries: [Entry],
+  columns: [Column],
+  votes: [Vote],
+  cell: Cell,
+  key: Reading,
+) {
+  require is_merge_by(transcripts, entries, columns, votes), is_noted_sound(transcripts, cell, key)
+  claim has_sound_share(entries, key)
+
+  prove align.is_placed(columns, cell)
+  prove any held in votes { held.cells.has(cell) }
+  prove every held in votes {
+    if held.cells.has(cell) { held.entry is :sound(decision) and has_share(decision, key) }
+  } by {
+    sound_is_polled(transcripts, held, cell, key)
+  }
+}
+
+proof fn sound_is_polled(transcripts: [Transcript], held: Vote, cell: Cell, key: Reading) {
+  require is_vote_on(transcripts, held.cells, held.entry), held.cells.has(cell)
+  require is_noted_sound(transcripts, cell, key)
+  claim held.entry is :sound(decision) and has_share(decision, key)
+}

@@ -26,3 +26,13 @@ proof fn entry_is_listed(listed: [Doubt], names: [Doubt], entries: [Entry], entr
 
   prove longer.filter(doubt => doubt.subject is not :speaker) == doubts_in(entries + [entry])
 }
+
+proof fn sounds_are_doubted(entries: [Entry]) {
+  claim every entry in entries {
+    if entry is :sound(decision) and is_in_doubt(decision) {
+      any doubt in doubts_in(entries) { doubt.subject is :sound and doubt.decision == decision }
+    }
+  }
+
+  if entries.size > 0 { sounds_are_doubted(entries[..entries.size - 1]) }
+}
