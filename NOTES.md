@@ -16,9 +16,7 @@ Each case here has been run. Unless it says otherwise, the list doesn't mention 
    doubled as ties, or lost. The alternative is to ignore it when the words beside it don't match.
 3. **Should a file that stops early, or has only comments, vote against the rest?** Today it does,
    so two unfinished files erase what a third listener wrote. It could abstain, or be refused.
-4. **Should two different sounds at one place both be kept?** Today they're two hearings of one
-   sound, so two listeners' `[sound: click]` removes a third's `[sound: stall warning]`.
-5. **Is it acceptable that a wrong name beside an added word can double that word?** If one listener
+4. **Is it acceptable that a wrong name beside an added word can double that word?** If one listener
    writes `FO: check roger` and `CAPT: roger`, and another swaps the pilots, the result has `roger`
    twice, both plain. The files also fit a call, and ruling that out would lose some real ones.
 
@@ -35,6 +33,7 @@ Each case here has been run. Unless it says otherwise, the list doesn't mention 
 9. No listener's word counts toward two words of the result.
 10. Where everyone wrote the same words in the same turns, disagreeing about who spoke never adds,
     drops or reorders a word.
+11. Every sound that any listener noted is in the transcript or on the list.
 
 ## Other rules that a user would notice
 - A time mark is shared if every listener wrote exactly the same time.

@@ -62,12 +62,15 @@ test "every mark of doubt in the output has its line in the list" (panel: Panel)
   expect_doubts_listed(texts_of(panel))
 }
 
+// The kinds of line that aren't about a marked word or sound of the transcript.
+const unmarked = ["speaker", "left out", "sound disputed"]
+
 fn expect_doubts_listed(texts: [Text]) {
   text = output_for(texts)
   var listed = Map<Text, Int>(), heading = ""
   for line in text.lines() {
     if line.strip_prefix("# From ") is some(range) { heading = range.cut_text(" to ").0 }
-    if line.starts_with("#   ") and not line.contains("speaker") and not line.contains("left out") {
+    if line.starts_with("#   ") and not unmarked.any(kind => line.contains(kind)) {
       listed.increment(heading)
     }
   }

@@ -28,11 +28,17 @@ table Concern | label: Str {
   left_out    | "left out"
   doubtful    | "doubtful"
   moved       | "placed differently"
+  disputed    | "disputed"
 }
 
 // Only what the panel is sure of, and could make out, is let through.
 spec fn is_in_doubt(decision: Decision) -> Bool {
   not decision.is_sure or decision.winners.size > 1 or wins(decision, :unclear)
+}
+
+// A sound that loses may be a second sound, and not a mishearing, so no majority settles its vote.
+spec fn is_sound_in_doubt(decision: Decision) -> Bool {
+  is_in_doubt(decision) or any share in decision.shares { not wins(decision, share.key) }
 }
 
 spec fn last_time(entries: [Entry]) -> Time? {
@@ -51,7 +57,7 @@ spec fn doubts_in(entries: [Entry]) -> [Doubt] {
   match last {
     :speech(_, decision) if is_in_doubt(decision) =>
       before + [Doubt { start, subject: :speech, decision }]
-    :sound(decision) if is_in_doubt(decision) =>
+    :sound(decision) if is_sound_in_doubt(decision) =>
       before + [Doubt { start, subject: :sound, decision }]
     else => before
   }
@@ -100,11 +106,14 @@ pub proof fn no_sound_is_lost(
   sounds_are_doubted(entries)
 }
 
-fn concern(decision: Decision) -> Concern? {
-  claim (result is not none) == is_in_doubt(decision)
+fn concern(subject: Subject, decision: Decision) -> Concern? {
+  claim (result is not none) == is_listed(subject, decision)
 
   if decision.winners.size > 1 { return :tie }
-  if decision.is_sure and not decision.is_unclear() { return none }
+  if decision.is_sure and not decision.is_unclear() {
+    return if subject is :sound and decision.has_loser() { :disputed } else { none }
+  }
+
   if decision.is_moved { return :moved }
   if decision.is_unclear() { return :unclear }
   if decision.is_silence() { :left_out } else { :doubtful }
@@ -170,7 +179,7 @@ fn Passage.check(edit self, shown: [Decision], subject: Subject, decision: Decis
   claim @start == old @start
   claim listed_in(self) == listed_in(old self) + if_in_doubt(@start, subject, decision)
 
-  found = concern(decision) else return
+  found = concern(subject, decision) else return
   after = phrase_text(shown.last_items(context_size))
   @points.push(Point { after, subject, concern: found, decision })
 }

@@ -25,6 +25,10 @@ pub fn Decision.is_unclear(self) -> Bool { @winners.any(winner => winner.key is 
 
 pub fn Decision.has_word(self) -> Bool { @winners.any(winner => winner.key is :word(_)) }
 
+pub fn Decision.has_loser(self) -> Bool {
+  @shares.any(share => @winners.all(winner => winner.key != share.key))
+}
+
 // Returns whether any of these guesses counts toward what's written.
 pub fn Decision.is_backed_by(self, guesses: [Guess]) -> Bool {
   @winners.any(

@@ -1,8 +1,12 @@
 // Why the list keeps up with the entries.
 part of review
 
+spec fn is_listed(subject: Subject, decision: Decision) -> Bool {
+  if subject is :sound { is_sound_in_doubt(decision) } else { is_in_doubt(decision) }
+}
+
 spec fn if_in_doubt(start: Time?, subject: Subject, decision: Decision) -> [Doubt] {
-  if is_in_doubt(decision) { [Doubt { start, subject, decision }] } else { [] }
+  if is_listed(subject, decision) { [Doubt { start, subject, decision }] } else { [] }
 }
 
 spec fn own_doubt(start: Time?, entry: Entry) -> [Doubt] {
@@ -29,7 +33,7 @@ proof fn entry_is_listed(listed: [Doubt], names: [Doubt], entries: [Entry], entr
 
 proof fn sounds_are_doubted(entries: [Entry]) {
   claim every entry in entries {
-    if entry is :sound(decision) and is_in_doubt(decision) {
+    if entry is :sound(decision) and is_sound_in_doubt(decision) {
       any doubt in doubts_in(entries) { doubt.subject is :sound and doubt.decision == decision }
     }
   }
