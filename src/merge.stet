@@ -1,6 +1,7 @@
 // Merges transcripts, by a vote on each column of their alignment.
 import ./align { Cell, Column, is_alignment, is_cell, is_column, is_shared, item_at, precedes }
 import ./echoes
+import ./losses { Loss, are_losses }
 import ./overlap { Ballot, Stray, is_boundary, is_unbroken }
 import ./poll { guesses_at, sound_poll, speech_poll, written }
 import ./speakers { Turn, is_speaker_at, is_speaker_of, name_poll, names_anyone }
@@ -13,20 +14,24 @@ part rules, proofs/merge
 // which is how a close call to leave a word out reaches the list for another listen.
 pub type Entry = time(Time) | speech(speaker: Decision?, Decision) | sound(Decision)
 
-// `place` is the index of the column that the entry goes at, or just before. Only the claims need
-// to know which cells were voted on.
-pub data Vote { place: Size, cells: ProofOnly<Column>, entry: Entry }
+// `place` is the index of the column that the entry goes at, or just before.
+pub data Vote { place: Size, cells: Column, entry: Entry }
 
-fn Vote.new(place: Size, cells: Column, take entry: Entry) -> Vote {
-  Vote { place, cells: proof_only(cells), entry }
+fn Vote.new(place: Size, take cells: Column, take entry: Entry) -> Vote {
+  Vote { place, cells, entry }
 }
 
-pub fn merge(transcripts: [Transcript]) -> List<Entry> {
+// `places` has the place of each entry's vote, which shows where the losses lie among the entries.
+pub data Merged { entries: List<Entry>, places: List<Size>, losses: List<Loss> }
+  where places.size == entries.size
+
+pub fn merge(transcripts: [Transcript]) -> Merged {
   proved require are_in_time_order(transcripts)
-  claim is_merge(transcripts, result)
+  claim is_merge(transcripts, result.entries)
+  claim accounts_for_words(transcripts, result)
 
   // Nothing is invented, and nothing is sure that every listener doubted.
-  claim every entry in result { is_faithful_entry(transcripts, entry) }
+  claim every entry in result.entries { is_faithful_entry(transcripts, entry) }
 
   var columns = align.columns(transcripts), votes = all_votes(transcripts, columns)
   var apart = echoes.to_keep_apart(transcripts, columns, votes), is_settled = apart.is_empty()
@@ -40,23 +45,27 @@ pub fn merge(transcripts: [Transcript]) -> List<Entry> {
     is_settled = rejoined.is_empty()
   }
 
-  entries_of(transcripts, columns, votes)
+  result_of(transcripts, columns, votes)
 }
 
-fn entries_of(transcripts: [Transcript], columns: [Column], take votes: List<Vote>) -> List<Entry> {
+fn result_of(transcripts: [Transcript], columns: [Column], take votes: List<Vote>) -> Merged {
   proved require are_in_time_order(transcripts) and are_fair_votes(transcripts, columns, votes)
-  claim is_merge(transcripts, result) and are_faithful(transcripts, result)
+  claim is_merge(transcripts, result.entries) and are_faithful(transcripts, result.entries)
+  claim accounts_for_words(transcripts, result)
 
   spec held = votes
   proof votes_do_no_harm(transcripts, columns, votes)
-  var entries = List<Entry>()
+  lost = losses.find(transcripts, columns, votes)
+  proof words_are_kept_or_lost(transcripts, columns, votes, lost)
+  var entries = List<Entry>(), places = List<Size>()
   for at, vote in take votes {
-    invariant entries == shown(held[..at])
+    invariant entries == shown(held[..at]) and places.size == entries.size
 
     keep(edit entries, take vote.entry)
+    if places.size < entries.size { places.push(vote.place) }
   }
 
-  entries
+  Merged { entries, places, losses: lost }
 }
 
 fn all_votes(transcripts: [Transcript], columns: [Column]) -> List<Vote> {

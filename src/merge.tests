@@ -3,7 +3,7 @@ import ./report
 
 // Returns the merged transcript, with " / " between its lines.
 fn merged(texts: [Str]) -> Text {
-  report.transcript_text(merge(texts.map(text => notation.read(text)))).lines().join(" / ")
+  report.transcript_text(merge(texts.map(text => notation.read(text))).entries).lines().join(" / ")
 }
 
 test "the majority's words are kept" {

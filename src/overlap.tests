@@ -314,7 +314,7 @@ test "no listener's word counts toward two words of the result" (hearings: Cross
     for guess in item.guesses() { unspent.get_or_insert(guess.key, 0) += guess.weight }
   }
 
-  for entry in merge.merge(transcripts) {
+  for entry in merge.merge(transcripts).entries {
     :speech(_, decision) = entry else continue
     for winner in decision.winners {
       if winner.key is :word(_) { unspent[winner.key] -= winner.weight }
@@ -349,7 +349,7 @@ fn mark_copies(edit transcripts: [Transcript]) -> Map<Reading, List<Int>> {
 fn expect_each_copy_counts_once(texts: [Text]) {
   var transcripts = texts.map(text => notation.read(text)), spent = Map<Reading, Int>()
   copies = mark_copies(edit transcripts)
-  for winner in speech_in(merge.merge(transcripts)).flat_map(decision => decision.winners) {
+  for winner in speech_in(merge.merge(transcripts).entries).flat_map(decision => decision.winners) {
     weights = copies.get(winner.key) else continue
     counted = (-winner.weight).floor_mod(weight_step)
     full = List.filled_by(weights.size, at => weights[at] * ((counted >> at) & 1)).sum()

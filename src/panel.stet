@@ -89,6 +89,6 @@ fn merged_text(transcripts: [Transcript]) -> Text {
   proved require are_in_time_order(transcripts)
   claim is_output_for(result.bytes, transcripts)
 
-  entries = merge.merge(transcripts)
+  entries = merge.merge(transcripts).entries
   "{report.transcript_text(entries)}\n{review.list_text(entries)}"
 }

@@ -21,7 +21,9 @@ pub fn brief(texts: [Text]) -> Text {
     .join(" / ")
 }
 
-pub fn merged(texts: [Text]) -> List<Entry> { merge.merge(texts.map(text => notation.read(text))) }
+pub fn merged(texts: [Text]) -> List<Entry> {
+  merge.merge(texts.map(text => notation.read(text))).entries
+}
 
 // Returns the decisions on speech that the result gives, or may give, to this speaker.
 pub fn said_by(entries: [Entry], name: Str) -> List<Decision> {

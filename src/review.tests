@@ -1,7 +1,7 @@
 import ./notation
 
 fn listed(texts: [Str]) -> Text {
-  list_text(merge.merge(texts.map(text => notation.read(text))))
+  list_text(merge.merge(texts.map(text => notation.read(text))).entries)
 }
 
 fn points(texts: [Str]) -> List<Text> {

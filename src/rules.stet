@@ -353,3 +353,25 @@ pub spec fn is_noted_sound(transcripts: [Transcript], cell: Cell, key: Reading) 
     and item_at(transcripts, cell) is :sound(guesses)
     and any guess in guesses { guess.key == key }
 }
+
+// The listener wrote this word, doubted or not, with no alternative.
+spec fn is_sole_word(transcripts: [Transcript], cell: Cell, key: Reading) -> Bool {
+  key is :word(_) and item_at(transcripts, cell) is :speech(_, [only]) and only.key == key
+}
+
+spec fn are_kept_or_lost(transcripts: [Transcript], entries: [Entry], lost: [Loss]) -> Bool {
+  every cell: Cell {
+    every key: Reading {
+      if is_sole_word(transcripts, cell, key) {
+        (any entry in entries { entry is :speech(_, decision) and wins(decision, key) })
+          or any loss in lost { loss.cell == cell }
+      }
+    }
+  }
+}
+
+// Every word that a listener wrote, other than as an alternative, is in the result or its losses.
+pub spec fn accounts_for_words(transcripts: [Transcript], merged: Merged) -> Bool {
+  losses.are_cells(transcripts, merged.losses)
+    and are_kept_or_lost(transcripts, merged.entries, merged.losses)
+}

@@ -429,3 +429,26 @@ proof fn sound_is_polled(transcripts: [Transcript], held: Vote, cell: Cell, key:
   require is_noted_sound(transcripts, cell, key)
   claim held.entry is :sound(decision) and has_share(decision, key)
 }
+
+proof fn words_are_kept_or_lost(
+  transcripts: [Transcript],
+  columns: [Column],
+  votes: [Vote],
+  lost: [Loss],
+) {
+  require are_true_votes(transcripts, columns, votes), are_losses(transcripts, votes, lost)
+  claim are_kept_or_lost(transcripts, shown(votes), lost)
+
+  prove every held in votes {
+    if held.entry is :speech(_, decision) and keeps_word(decision) { shown(votes).has(held.entry) }
+  } by {
+    word_is_not_unclear(transcripts, held)
+  }
+}
+
+proof fn word_is_not_unclear(transcripts: [Transcript], held: Vote) {
+  require is_vote_on(transcripts, held.cells, held.entry)
+  claim if held.entry is :speech(_, decision) and keeps_word(decision) {
+    not wins(decision, :unclear)
+  }
+}
