@@ -3,20 +3,12 @@
 ## Open questions about the spec
 Each case here has been run. Unless it says otherwise, the list doesn't mention the loss.
 
-1. **Should the list name any word that most listeners wrote between two shared times, but that the
-   result lacks?** It would be longer, but would show these. Today the word is lost if:
-   - three listeners put a call at three points, and name no speakers or different ones for it
-   - they order one speaker's words differently: `one two three`, `two three one` and
-     `two one three` give `two three`
-   - each misses a different one of three turns in a row: `pull up pull up rotate`,
-     `pull up pull up roger` and `rotate roger` lose `rotate`
-   - a call repeats its sentence and someone slips there (under 1% of drawn panels).
-2. **Should a time be a boundary if everyone wrote it, but at different turns?** Today it is.
+1. **Should a time be a boundary if everyone wrote it, but at different turns?** Today it is.
    Listeners whose clocks are a second apart can meet on a time by chance. Words near it are then
    doubled as ties, or lost. The alternative is to ignore it when the words beside it don't match.
-3. **Should a file that stops early, or has only comments, vote against the rest?** Today it does,
+2. **Should a file that stops early, or has only comments, vote against the rest?** Today it does,
    so two unfinished files erase what a third listener wrote. It could abstain, or be refused.
-4. **Is it acceptable that a wrong name beside an added word can double that word?** If one listener
+3. **Is it acceptable that a wrong name beside an added word can double that word?** If one listener
    writes `FO: check roger` and `CAPT: roger`, and another swaps the pilots, the result has `roger`
    twice, both plain. The files also fit a call, and ruling that out would lose some real ones.
 
@@ -34,6 +26,9 @@ Each case here has been run. Unless it says otherwise, the list doesn't mention 
 10. Where everyone wrote the same words in the same turns, disagreeing about who spoke never adds,
     drops or reorders a word.
 11. Every sound that any listener noted is in the transcript or on the list.
+12. A word that over half of the listeners wrote in one passage, other than as an alternative, is in
+    the transcript or on the list.
+13. Listing what was left out never changes the transcript, or takes another point off the list.
 
 ## Other rules that a user would notice
 - A time mark is shared if every listener wrote exactly the same time.
@@ -84,3 +79,11 @@ When two people talk at once:
 - The copies of an extra word are each listener's nearest, as far as its speaker's next word on
   either side that over half of the panel wrote at one place. That word belongs to the name that
   most of them gave it, or to each name in a tie.
+
+Words that the transcript leaves out:
+- A left-out word lies at the place where it was lined up, even if it then lost a second vote. A place
+  is one vote's worth of words, so a left-out phrase is listed in its own order.
+- `{uh|-}` is left out if silence wins there, since `-` isn't a word.
+- A speaker's percentage doesn't stand in for that of a word that's spelled the same.
+- Of a listener's equally sure copies, the first counts. Only the counted copies choose the spelling.
+- `not placed` words at one place are ordered as they're printed, so capitals come first.

@@ -20,7 +20,8 @@ test "nor is it if a listener misheard it" {
 
 test "a readback doesn't lose its last word to the sentence" {
   expect brief(hearings(sentence.words().list()[..6], "four zero", [6, 6, 2, 5, 5]))
-    == "CAPT: turn left heading two four / FO: four zero / CAPT: zero"
+    == "CAPT: turn left heading two four / FO: four zero / CAPT: zero / "
+      + `not placed after "turn left": zero 60%`
 }
 
 test "a call and a sentence stay matched where that loses nothing" {

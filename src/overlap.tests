@@ -165,7 +165,10 @@ test "words aren't gathered across their speaker's kept words" {
     FO: Gear up.
     [00:15] TWR: Roger.
 
-    # Nothing needs another listen.
+    # Listen again to 1 passage.
+    #
+    # From [00:10] to [00:15]
+    #   not placed at first: Uh 67%
 
     """
 }
@@ -179,12 +182,12 @@ test "a doubted name counts as that name, and the speaker is voted on as usual" 
 }
 
 test "words aren't gathered unless they were given to one speaker" {
-  expect brief(["x a b c d", "a b x c d", "a b c d x"]) == "a b c d"
+  expect brief(["x a b c d", "a b x c d", "a b c d x"]) == "a b c d / not placed at first: x 100%"
   expect brief([
     "B: x\nA: a b c d",
     "A: a b c d\n{each("C", "[unclear]", `{B|C}`)}: x",
     "A: a b c d",
-  ]) == "A: a b c d"
+  ]) == "A: a b c d / not placed at first: x 67%"
 }
 
 test "a word that loses the second vote doesn't decide the place" {
@@ -216,7 +219,7 @@ test "a call is gathered where it took the place of the other speaker's word" {
 
 test "other hearings of a speaker's kept words aren't gathered" {
   expect brief(["B: p x\nA: a b\nB: r s", "B: p q\nA: a b\nB: x s", "B: p q\nA: a b\nB: r s"])
-    == "B: p q / A: a b / B: r s"
+    == `B: p q / A: a b / B: r s / not placed after "p": x 67%`
 }
 
 test "a word with alternatives isn't gathered if one of them won" {

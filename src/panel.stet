@@ -4,6 +4,7 @@ import ./notation
 import ./report { is_transcript_of }
 import ./review { is_list_for }
 import ./transcript { Transcript, are_in_time_order }
+import ./omissions
 
 // One listener's file.
 pub data Source { name: Text, text: Text }
@@ -89,6 +90,7 @@ fn merged_text(transcripts: [Transcript]) -> Text {
   proved require are_in_time_order(transcripts)
   claim is_output_for(result.bytes, transcripts)
 
-  entries = merge.merge(transcripts).entries
-  "{report.transcript_text(entries)}\n{review.list_text(entries)}"
+  merged = merge.merge(transcripts)
+  omitted = omissions.find(transcripts, merged)
+  "{report.transcript_text(merged.entries)}\n{review.list_text(merged.entries, omitted)}"
 }

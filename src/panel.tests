@@ -63,7 +63,7 @@ test "every mark of doubt in the output has its line in the list" (panel: Panel)
 }
 
 // The kinds of line that aren't about a marked word or sound of the transcript.
-const unmarked = ["speaker", "left out", "sound disputed"]
+const unmarked = ["speaker", "left out", "sound disputed", "not placed"]
 
 fn expect_doubts_listed(texts: [Text]) {
   text = output_for(texts)

@@ -1,7 +1,8 @@
 // Lists the passages that need another listen. The list is written as comments, so that the whole
 // output is still a transcript.
 import ./align { Cell }
-import ./merge { Entry, is_merge, is_same_speaker, is_silent, reads_alike }
+import ./merge { Entry, is_merge, is_same_speaker, is_silent, last_time, reads_alike }
+import ./omissions { Finding, Omission, Spot }
 import ./report { phrase_text, reading_text, time_text }
 import ./transcript { Reading, Time, Transcript }
 import ./vote { Decision, has_share, wins }
@@ -14,7 +15,9 @@ const context_size = 3
 // What lies between two time marks. `start` and `end` are none at the ends of the recording.
 type Passage { start: Time? = none, end: Time? = none, points: List<Point> = [] }
 
-type Point { after: Text, subject: Subject, concern: Concern, decision: Decision }
+type Point { after: Text, topic: Topic }
+
+type Topic = vote(Subject, Concern, Decision) | omission(Finding)
 
 table Subject | prefix: Str {
   speech      | ""
@@ -41,11 +44,6 @@ spec fn is_sound_in_doubt(decision: Decision) -> Bool {
   is_in_doubt(decision) or any share in decision.shares { not wins(decision, share.key) }
 }
 
-spec fn last_time(entries: [Entry]) -> Time? {
-  last = entries.last() else return none
-  if last is :time(time) { time } else { last_time(entries[..entries.size - 1]) }
-}
-
 // A decision in doubt, in the passage that begins at `start`.
 spec data Doubt { start: Time?, subject: Subject, decision: Decision }
 
@@ -64,11 +62,11 @@ spec fn doubts_in(entries: [Entry]) -> [Doubt] {
 }
 
 spec fn listed_in(passage: Passage) -> [Doubt] {
-  passage.points.map(point => Doubt {
-    start: passage.start,
-    subject: point.subject,
-    decision: point.decision,
-  })
+  passage.points.flat_map(point => doubts_at(passage.start, point))
+}
+
+spec fn doubts_at(start: Time?, point: Point) -> [Doubt] {
+  if point.topic is :vote(subject, _, decision) { [Doubt { start, subject, decision }] } else { [] }
 }
 
 spec fn has_speaker(listed: [Doubt], start: Time?, speaker: Decision) -> Bool {
@@ -119,9 +117,10 @@ fn concern(subject: Subject, decision: Decision) -> Concern? {
   if decision.is_silence() { :left_out } else { :doubtful }
 }
 
-fn passages(entries: [Entry]) -> List<Passage> {
+fn passages(entries: [Entry], omitted: [Omission]) -> List<Passage> {
   claim are_all_listed(result.flat_map(passage => listed_in(passage)), entries)
 
+  by_spot = omitted.group_by(omission => omission.spot)
   var passages = List<Passage>(), passage = Passage {}
   var shown = List<Decision>(), last_speaker: Decision? = none
   for at, entry in entries {
@@ -133,9 +132,10 @@ fn passages(entries: [Entry]) -> List<Passage> {
 
     spec before = passages.flat_map(each => listed_in(each)) + listed_in(passage)
     spec var names: List<Doubt> = []
+    passage.note(shown, by_spot, Spot { entry: at })
     match entry {
       :time(time) => {
-        passage.end = time
+        passage.finish(time)
         passages.push(replace(edit passage, Passage { start: time }))
         shown.clear()
         last_speaker = none
@@ -153,6 +153,7 @@ fn passages(entries: [Entry]) -> List<Passage> {
         }
 
         passage.check(shown, :speech, decision)
+        passage.note(shown, by_spot, Spot { entry: at, is_beside: true })
         shown.push(decision)
       }
     }
@@ -167,6 +168,8 @@ fn passages(entries: [Entry]) -> List<Passage> {
     proof entry_is_listed(before, names, entries[..at], entry)
   }
 
+  passage.note(shown, by_spot, Spot { entry: entries.size })
+  passage.finish(none)
   passages.push(passage)
   prove are_all_listed(passages.flat_map(each => listed_in(each)), entries)
   proof filter_flat_map(passages, each => not each.points.is_empty(), each => listed_in(each))
@@ -180,8 +183,44 @@ fn Passage.check(edit self, shown: [Decision], subject: Subject, decision: Decis
   claim listed_in(self) == listed_in(old self) + if_in_doubt(@start, subject, decision)
 
   found = concern(subject, decision) else return
-  after = phrase_text(shown.last_items(context_size))
-  @points.push(Point { after, subject, concern: found, decision })
+  @points.push(Point(shown, :vote(subject, found, decision)))
+}
+
+fn Passage.note(edit self, shown: [Decision], by_spot: Map<Spot, List<Omission>>, spot: Spot) {
+  claim @start == old @start and listed_in(self) == listed_in(old self)
+
+  here = by_spot.get(spot) else return
+  for omission in here { @points.push(Point(shown, :omission(omission.finding))) }
+}
+
+fn Point.new(shown: [Decision], take topic: Topic) -> Point {
+  Point { after: phrase_text(shown.last_items(context_size)), topic }
+}
+
+// A word isn't listed as not placed if it has its share in one of the passage's votes. A speaker's
+// name isn't that word, even if it's spelled the same.
+fn Passage.finish(edit self, end: Time?) {
+  claim @start == old @start and listed_in(self) == listed_in(old self)
+
+  @end = end
+  rated = Set.of(@points.flat_map(point => {
+    if point.topic is :vote(:speech, _, decision) {
+      decision.shares.map(share => share.key)
+    } else {
+      []
+    }
+  }))
+
+  proof filter_flat_map(
+    @points,
+    point => not point.repeats(rated),
+    point => doubts_at(@start, point),
+  )
+  @points.retain(point => not point.repeats(rated))
+}
+
+fn Point.repeats(self, rated: Set<Reading>) -> Bool {
+  @topic is :omission(:unplaced(key, _)) and rated.has(key)
 }
 
 spec fn printed(passage: Passage) -> [u8] {
@@ -198,10 +237,10 @@ pub spec fn is_list_for(text: [u8], entries: [Entry]) -> Bool {
   }
 }
 
-pub fn list_text(entries: [Entry]) -> Text {
+pub fn list_text(entries: [Entry], omitted: [Omission]) -> Text {
   claim is_list_for(result.bytes, entries)
 
-  listed = passages(entries)
+  listed = passages(entries, omitted)
   var text = title(listed.size)
   for at, passage in listed {
     invariant text.bytes == title(listed.size).bytes + listed[..at].flat_map(each => printed(each))
@@ -233,11 +272,19 @@ fn Passage.heading(self) -> Text {
 
 fn Point.text(self) -> Text {
   place: Text = if @after.is_empty() { "at first" } else { "after \"{@after}\"" }
-  shares = @decision.shares.map(share => {
-    percent = share.weight.mul_div(100, @decision.full_weight, :half_even) else never
+  match @topic {
+    :vote(subject, found, decision) =>
+      "{subject.prefix}{found.label} {place}: {shares_text(decision)}"
+    :omission(:unplaced(_, decision)) => "not placed {place}: {shares_text(decision)}"
+  }
+}
+
+fn shares_text(decision: Decision) -> Text {
+  shares = decision.shares.map(share => {
+    percent = share.weight.mul_div(100, decision.full_weight, :half_even) else never
     name: Text = if share.key is :nothing { "no word" } else { reading_text(share.reading) }
     "{name} {percent}%"
   })
 
-  "{@subject.prefix}{@concern.label} {place}: {shares.join(" | ")}"
+  shares.join(" | ")
 }

@@ -1,7 +1,9 @@
 import ./notation
 
 fn listed(texts: [Str]) -> Text {
-  list_text(merge.merge(texts.map(text => notation.read(text))).entries)
+  transcripts = texts.map(text => notation.read(text))
+  merged = merge.merge(transcripts)
+  list_text(merged.entries, omissions.find(transcripts, merged))
 }
 
 fn points(texts: [Str]) -> List<Text> {

@@ -375,3 +375,8 @@ pub spec fn accounts_for_words(transcripts: [Transcript], merged: Merged) -> Boo
   losses.are_cells(transcripts, merged.losses)
     and are_kept_or_lost(transcripts, merged.entries, merged.losses)
 }
+
+pub spec fn last_time(entries: [Entry]) -> Time? {
+  last = entries.last() else return none
+  if last is :time(time) { time } else { last_time(entries[..entries.size - 1]) }
+}

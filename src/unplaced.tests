@@ -1,6 +1,6 @@
 // Words that most listeners wrote in a passage, but that lost wherever they were put.
 import random
-import ./results { output }
+import ./results { brief, output }
 
 test "a word that everyone heard, but at different points, is listed" {
   texts: List<Text> = [
@@ -19,6 +19,122 @@ test "a word that everyone heard, but at different points, is listed" {
     #   not placed at first: Birds! 100%
 
     """
+}
+
+test "it doesn't matter who was named, or whether the word was doubted" {
+  texts: List<Text> = [
+    "[00:10] CAPT: Turn left heading two four zero.\n[00:15] TWR: Roger.",
+    "[00:10] CAPT: Turn left heading\nFE: (Check speed)\nCAPT: two four zero.\n[00:15] TWR: Roger.",
+    "[00:10] CAPT: Turn left heading two four zero.\nFO: Check speed\n[00:15] TWR: Roger.",
+  ]
+
+  expect output(texts) == """
+    [00:10] CAPT: Turn left heading two four zero.
+    [00:15] TWR: Roger.
+
+    # Listen again to 1 passage.
+    #
+    # From [00:10] to [00:15]
+    #   not placed after "Turn left heading": Check 50%
+    #   not placed after "Turn left heading": speed 50%
+
+    """
+}
+
+test "a word is skipped if a line of its passage already gives it a percentage" {
+  texts: List<Text> = [
+    "[00:20] TWR: Squawk one two three\n[00:25] TWR: Turn (left) now.",
+    "[00:20] TWR: Squawk two three one\n[00:25] TWR: Turn (left ~10) now.",
+    "[00:20] TWR: Squawk two one three\n[00:25] TWR: Turn right now.",
+  ]
+
+  expect output(texts) == """
+    [00:20] TWR: Squawk two three
+    [00:25] TWR: Turn (right) now.
+
+    # Listen again to 2 passages.
+    #
+    # From [00:20] to [00:25]
+    #   not placed after "Squawk": one 100%
+    #
+    # From [00:25] to the end
+    #   doubtful after "Turn": right 33% | left 20%
+
+    """
+}
+
+test "that line may come later, but not in another passage" {
+  expect brief(["x a b c (x)", "a b x c (x)", "a b c (x)"])
+    == `a b c (x) / doubtful after "a b c": x 50%`
+  expect brief(["x a b c [0:01] (x)", "a b x c [0:01] (x)", "a b c [0:01] (x)"])
+    == "a b c / [00:01] (x) / not placed at first: x 67% / doubtful at first: x 50%"
+}
+
+test "a speaker's percentage isn't the word's" {
+  expect brief(["(tower): tower a b c", "(tower): a b c tower", "(tower): a b c"])
+    == "(tower): a b c / not placed at first: tower 67% / speaker doubtful at first: tower 50%"
+}
+
+test "a time that isn't shared ends a passage only if the result keeps it" {
+  expect brief(["x a b [0:01] c d", "a b [0:02] c d x", "a b c d"]) == "a b / [00:01] c d"
+  expect brief(["x a b [0:01] c d", "a b c d x", "a b c d"])
+    == "a b c d / not placed at first: x 67%"
+}
+
+test "alternatives count by their shares, but only if all of them lost" {
+  expect brief([`a {x|y} c d`, "a b c d x", "a b c d"]) == `a b c d / not placed after "a": x 50%`
+  expect brief([`a {x|b} c d`, "a b c d x", "a b c d"]) == "a b c d"
+  expect brief([`{y x|x} a b c`, "a b c x", "a b c"]) == "a b c / not placed at first: x 67%"
+}
+
+test "a word is spelled as most of its confidence spelled it" {
+  expect brief(["(X!) a b c d", "a b x, c d", "a b c d (X! ~40)"])
+    == "a b c d / not placed at first: x, 63%"
+}
+
+test "at one place, the words come after that place's own line, in character order" {
+  expect brief(["(A): \{y|x} b c d", "(A): a b c d y x", "(A): a b c d"])
+    == "(A): a b c d / speaker doubtful at first: A 50% / not placed at first: x 50% / "
+      + "not placed at first: y 50%"
+}
+
+test "a word that loses its second vote is listed where it was written, unless that vote is" {
+  expect brief(["B: x\nA: a b c d e f", "A: a b\nB: y\nA: c d e f", "A: a b c d\nB: x\nA: e f y"])
+    == "B: (x) / A: a b c d e f / placed differently at first: x 67% | y 33%"
+  expect brief(["B: x\nA: a b c d e f", "A: a b\nB: x y\nA: c d e f", "A: a b c d\nB: x\nA: e f y"])
+    == "B: (x) / A: a b c d e f / placed differently at first: x 100% / "
+      + `not placed after "(x) a b": y 67%`
+}
+
+// Each stray word is written by one listener, with three words that all wrote on either side. So
+// it's sure to lose, and the whole list can be worked out without an alignment.
+test "the list has just those words, each at its first copy and with the surest ones' share" (
+  seed: u32,
+) {
+  var rng = random.new(seed), expected = List<Text>()
+  var texts = List.filled(3 + rng.below(4), Text())
+  for passage in 0..3 {
+    var first = Map<Text, Text>(), surest = Map<Text, List<Int>>()
+    for at in 0..rng.below(16) {
+      (before, word) = ("a{at} b{at} c{at}", "x{rng.below(3)}")
+      (listener, confidence) = (rng.below(texts.size), 10 * (1 + rng.below(10)))
+      for edit text in texts { text.add("{before} ") }
+      texts[listener].add(if confidence == 100 { "{word} " } else { "({word} ~{confidence}) " })
+      _ = first.get_or_insert(word, before)
+      edit best = surest.get_or_insert(word, List.filled(texts.size, 0))[listener]
+      best = max(best, confidence)
+    }
+
+    for edit text in texts { text.add("a b c [0:0{passage}] ") }
+    for word, confidences in surest {
+      if 2 * confidences.count(each => each > 0) <= texts.size { continue }
+      percent = confidences.sum().mul_div(1, texts.size, :half_even) else panic("it's at most 100")
+      expected.push("not placed after \"{first[word]}\": {word} {percent}%")
+    }
+  }
+
+  expect brief(texts).split_text(" / ").filter(line => line.contains("%")).join("\n")
+    == expected.join("\n")
 }
 
 // Listeners miss, misplace, repeat, doubt and misname words. Each passage has its own, so that
