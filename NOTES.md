@@ -6,9 +6,7 @@ Each case here has been run. Unless it says otherwise, the list doesn't mention 
 1. **Should a time be a boundary if everyone wrote it, but at different turns?** Today it is.
    Listeners whose clocks are a second apart can meet on a time by chance. Words near it are then
    doubled as ties, or lost. The alternative is to ignore it when the words beside it don't match.
-2. **Should a file that stops early, or has only comments, vote against the rest?** Today it does,
-   so two unfinished files erase what a third listener wrote. It could abstain, or be refused.
-3. **Is it acceptable that a wrong name beside an added word can double that word?** If one listener
+2. **Is it acceptable that a wrong name beside an added word can double that word?** If one listener
    writes `FO: check roger` and `CAPT: roger`, and another swaps the pilots, the result has `roger`
    twice, both plain. The files also fit a call, and ruling that out would lose some real ones.
 
@@ -87,3 +85,8 @@ Words that the transcript leaves out:
 - A speaker's percentage doesn't stand in for that of a word that's spelled the same.
 - Of a listener's equally sure copies, the first counts. Only the counted copies choose the spelling.
 - `not placed` words at one place are ordered as they're printed, so capitals come first.
+- A word that lost to one of the transcript's is at that word, and not in a gap. A left-out
+  `[unclear]` doesn't count toward a stretch.
+- An `[unclear]` that won at several places in a row, and is written once, is one word at the first
+  of them. Words that lost at the others are in the gap after it.
+- A word that a second vote kept ends a gap where the transcript puts it.

@@ -8,8 +8,11 @@ import ./losses { Loss }
 import ./report
 import ./sums
 
-// A word's decision has just that word's share of the panel.
-pub type Finding = unplaced(key: Reading, Decision)
+// A gap is listed if one listener lost this many words in it.
+const min_stretch = 10
+
+// An unplaced word's decision has just that word's share of the panel.
+pub type Finding = stretch(words: Size) | unplaced(key: Reading, Decision)
 
 // Where a left-out word lies in the result: just before `entry`, or beside it if it lost to it.
 pub data Spot { entry: Size, is_beside: Bool = false }
@@ -82,14 +85,57 @@ pub fn find(transcripts: [Transcript], merged: Merged) -> List<Omission> {
   proved require losses.are_cells(transcripts, merged.losses)
   claim are_located(merged.entries, result) and cover_agreed_words(transcripts, merged, result)
 
-  unplaced_words(transcripts, merged)
-    .sorted_by(omission => (omission.place, omission.finding.spellings()))
+  found = stretches(merged, transcripts.size) + unplaced_words(transcripts, merged)
+  found.sorted_by(omission => (omission.place, omission.finding.spellings()))
 }
 
+// A stretch has none, and so comes before the words at its place.
 fn Finding.spellings(self) -> List<Text> {
   match self {
+    :stretch(_) => []
     :unplaced(_, decision) => decision.shares.map(share => report.reading_text(share.reading))
   }
+}
+
+// A word that lost to one of the transcript's lies at that word, and not in a gap.
+fn stretches(merged: Merged, listeners: Size) -> List<Omission> {
+  claim are_located(merged.entries, result)
+
+  var word_places = List<Size>(), found = List<Omission>()
+  for at, entry in merged.entries {
+    if entry is :speech(_, decision) and not decision.is_silence() {
+      word_places.push(merged.places[at])
+    }
+  }
+
+  in_gaps = merged.losses.filter(loss => not spot_of(merged, loss.place).is_beside)
+  for gap in in_gaps.chunks_by(loss => word_places.partition_point(place => place <= loss.place)) {
+    var words = 0
+    for listener in 0..listeners {
+      words = max(words, gap.count(loss => loss.cell.listener == listener))
+    }
+
+    if words < min_stretch { continue }
+    place = gap[0].place
+    found.push(Omission { place, spot: stretch_spot(merged, place), finding: :stretch(words) })
+  }
+
+  found
+}
+
+// A stretch is listed before any close vote that left out its first word.
+fn stretch_spot(merged: Merged, place: Size) -> Spot {
+  claim is_spot(merged.entries, result)
+
+  var entry = spot_of(merged, place).entry
+  while entry > 0
+      and merged.places[entry - 1] == place
+      and merged.entries[entry - 1] is :speech(_, decision)
+      and decision.is_silence() {
+    entry -= 1
+  }
+
+  Spot { entry }
 }
 
 fn unplaced_words(transcripts: [Transcript], merged: Merged) -> List<Omission> {

@@ -275,6 +275,7 @@ fn Point.text(self) -> Text {
   match @topic {
     :vote(subject, found, decision) =>
       "{subject.prefix}{found.label} {place}: {shares_text(decision)}"
+    :omission(:stretch(words)) => "stretch left out {place}: {words} words"
     :omission(:unplaced(_, decision)) => "not placed {place}: {shares_text(decision)}"
   }
 }
