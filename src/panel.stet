@@ -1,10 +1,10 @@
 // The whole job, from the files' texts to what's printed.
-import ./merge { Entry, is_merge }
+import ./merge { Merged, is_merge }
 import ./notation
 import ./report { is_transcript_of }
 import ./review { is_list_for }
 import ./transcript { Transcript, are_in_time_order }
-import ./omissions
+import ./omissions { Omission }
 
 // One listener's file.
 pub data Source { name: Text, text: Text }
@@ -37,15 +37,23 @@ fn ordered(source: Source) -> OrderedSource {
 // The text is a merge of these transcripts, and then the list for that same merge.
 spec fn is_output_for(text: [u8], transcripts: [Transcript]) -> Bool {
   opaque
-  any entries: List<Entry> {
+  any merged: Merged {
     any body: Text {
       any list: Text {
-        is_merge(transcripts, entries)
-          and is_transcript_of(body.bytes, entries)
-          and is_list_for(list.bytes, entries)
+        is_merge(transcripts, merged.entries)
+          and is_transcript_of(body.bytes, merged.entries)
+          and is_full_list(list.bytes, transcripts, merged)
           and text == body.bytes + "\n" + list.bytes
       }
     }
+  }
+}
+
+// Each word is kept or lost, and the list has any that most listeners lost in one passage.
+spec fn is_full_list(text: [u8], transcripts: [Transcript], merged: Merged) -> Bool {
+  merge.accounts_for_words(transcripts, merged) and any omitted: List<Omission> {
+    omissions.cover_agreed_words(transcripts, merged, omitted)
+      and is_list_for(text, merged.entries, omitted)
   }
 }
 

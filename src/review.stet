@@ -2,7 +2,7 @@
 // output is still a transcript.
 import ./align { Cell }
 import ./merge { Entry, is_merge, is_same_speaker, is_silent, last_time, reads_alike }
-import ./omissions { Finding, Omission, Spot }
+import ./omissions { Finding, Omission, Spot, are_located, start_at }
 import ./report { phrase_text, reading_text, time_text }
 import ./transcript { Reading, Time, Transcript }
 import ./vote { Decision, has_share, wins }
@@ -87,6 +87,25 @@ spec fn are_all_listed(listed: [Doubt], entries: [Entry]) -> Bool {
     }
 }
 
+// The point is that finding's own line, or a vote that gives its word a percentage.
+spec fn covers(point: Point, finding: Finding) -> Bool {
+  match point.topic {
+    :omission(own) => own == finding
+    :vote(subject, _, decision) =>
+      subject is :speech and finding is :unplaced(key, _) and has_share(decision, key)
+  }
+}
+
+spec fn mentions(passage: Passage, finding: Finding) -> Bool {
+  any point in passage.points { covers(point, finding) }
+}
+
+spec fn is_noted(listed: [Passage], entries: [Entry], omission: Omission) -> Bool {
+  any passage in listed {
+    passage.start == start_at(entries, omission.spot) and mentions(passage, omission.finding)
+  }
+}
+
 // Every sound that any listener noted is in the transcript, or has its share in a listed doubt.
 pub proof fn no_sound_is_lost(
   transcripts: [Transcript],
@@ -118,7 +137,9 @@ fn concern(subject: Subject, decision: Decision) -> Concern? {
 }
 
 fn passages(entries: [Entry], omitted: [Omission]) -> List<Passage> {
+  proved require are_located(entries, omitted)
   claim are_all_listed(result.flat_map(passage => listed_in(passage)), entries)
+  claim every omission in omitted { is_noted(result, entries, omission) }
 
   by_spot = omitted.group_by(omission => omission.spot)
   var passages = List<Passage>(), passage = Passage {}
@@ -129,6 +150,12 @@ fn passages(entries: [Entry], omitted: [Omission]) -> List<Passage> {
     invariant passage.start == last_time(entries[..at])
     invariant are_all_listed(listed, entries[..at])
     invariant if last_speaker is some(named) { has_speaker(listed, passage.start, named) }
+    invariant every omission in omitted {
+      omission.spot.entry >= at
+        or is_noted(passages, entries, omission)
+        or (passage.start == start_at(entries, omission.spot)
+          and mentions(passage, omission.finding))
+    }
 
     spec before = passages.flat_map(each => listed_in(each)) + listed_in(passage)
     spec var names: List<Doubt> = []
@@ -179,7 +206,7 @@ fn passages(entries: [Entry], omitted: [Omission]) -> List<Passage> {
 
 // `shown` is what the transcript has in this passage so far.
 fn Passage.check(edit self, shown: [Decision], subject: Subject, decision: Decision) {
-  claim @start == old @start
+  claim @start == old @start and keeps_mentions(old self, self)
   claim listed_in(self) == listed_in(old self) + if_in_doubt(@start, subject, decision)
 
   found = concern(subject, decision) else return
@@ -188,6 +215,10 @@ fn Passage.check(edit self, shown: [Decision], subject: Subject, decision: Decis
 
 fn Passage.note(edit self, shown: [Decision], by_spot: Map<Spot, List<Omission>>, spot: Spot) {
   claim @start == old @start and listed_in(self) == listed_in(old self)
+  claim keeps_mentions(old self, self)
+  claim if by_spot.get(spot) is some(found) {
+    every omission in found { mentions(self, omission.finding) }
+  }
 
   here = by_spot.get(spot) else return
   for omission in here { @points.push(Point(shown, :omission(omission.finding))) }
@@ -197,26 +228,38 @@ fn Point.new(shown: [Decision], take topic: Topic) -> Point {
   Point { after: phrase_text(shown.last_items(context_size)), topic }
 }
 
-// A word isn't listed as not placed if it has its share in one of the passage's votes. A speaker's
-// name isn't that word, even if it's spelled the same.
+// A word isn't listed as not placed if it has its share in one of the passage's votes.
 fn Passage.finish(edit self, end: Time?) {
   claim @start == old @start and listed_in(self) == listed_in(old self)
+  claim keeps_mentions(old self, self)
 
   @end = end
-  rated = Set.of(@points.flat_map(point => {
-    if point.topic is :vote(:speech, _, decision) {
-      decision.shares.map(share => share.key)
-    } else {
-      []
-    }
-  }))
-
+  rated = rated_keys(@points)
   proof filter_flat_map(
     @points,
     point => not point.repeats(rated),
     point => doubts_at(@start, point),
   )
   @points.retain(point => not point.repeats(rated))
+}
+
+// A speaker's name isn't a word of the speech, even if it's spelled the same.
+fn rated_keys(points: [Point]) -> Set<Reading> {
+  claim every key: Reading {
+    if result.has(key) {
+      any point in points {
+        point.topic is :vote(:speech, _, decision) and has_share(decision, key)
+      }
+    }
+  }
+
+  var keys = Set<Reading>()
+  for point in points {
+    :vote(:speech, _, decision) = point.topic else continue
+    for share in decision.shares { keys.add(share.key) }
+  }
+
+  keys
 }
 
 fn Point.repeats(self, rated: Set<Reading>) -> Bool {
@@ -229,16 +272,18 @@ spec fn printed(passage: Passage) -> [u8] {
 }
 
 // The text has a line for each point, under its passage's heading.
-pub spec fn is_list_for(text: [u8], entries: [Entry]) -> Bool {
+pub spec fn is_list_for(text: [u8], entries: [Entry], omitted: [Omission]) -> Bool {
   opaque
   any listed: List<Passage> {
     are_all_listed(listed.flat_map(passage => listed_in(passage)), entries)
+      and (every omission in omitted { is_noted(listed, entries, omission) })
       and text == title(listed.size).bytes + listed.flat_map(passage => printed(passage))
   }
 }
 
 pub fn list_text(entries: [Entry], omitted: [Omission]) -> Text {
-  claim is_list_for(result.bytes, entries)
+  proved require are_located(entries, omitted)
+  claim is_list_for(result.bytes, entries, omitted)
 
   listed = passages(entries, omitted)
   var text = title(listed.size)

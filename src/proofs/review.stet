@@ -40,3 +40,9 @@ proof fn sounds_are_doubted(entries: [Entry]) {
 
   if entries.size > 0 { sounds_are_doubted(entries[..entries.size - 1]) }
 }
+
+spec fn keeps_mentions(before: Passage, after: Passage) -> Bool {
+  every finding: Finding {
+    if mentions(before, finding) { mentions(after, finding) }
+  }
+}
