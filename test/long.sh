@@ -30,9 +30,52 @@ transcript() {
   }'
 }
 
+# Prints the list for those transcripts. Each slip is outvoted, but a wrong or added word is listed if
+# three of the five listeners wrote it in one passage. With no times, there's only one passage.
+slips_listed() {
+  awk -v words="$1" -v times="$2" '
+    function mark(line) { return sprintf("[%02d:%02d:%02d]", 1 + line / 3600, line / 60 % 60, line % 60) }
+    function place(end,    at, text) {
+      for (at = end - 3; at < end; at++) if (at >= 8 * passage) text = text " " script[at]
+      return text == "" ? "at first" : "after \"" substr(text, 2) "\""
+    }
+
+    BEGIN {
+      seed = 1
+      for (at = 0; at < words; at++) {
+        seed = (seed * 75 + 74) % 65537
+        script[at] = "w" seed % 500
+        slip = int(at / 11) % 5
+        if (at % 11 == 0 || at % 11 % 2 || (slip != 1 && slip != 3)) continue
+        passage = times ? int(at / 8) : 0
+        word = slip == 1 ? "w" (seed + 1) % 500 : "uh"
+        key = passage " " word
+        if (!(key in listeners)) {
+          keys[++count] = key
+          passages[count] = passage
+          points[count] = place(slip == 1 ? at : at + 1) ": " word
+        }
+
+        if (!copies[key, at % 11]++) listeners[key]++
+        if (listeners[key] >= 3 && !is_listed[passage]++) listed++
+      }
+
+      total = listed < 1000 ? listed : sprintf("%d,%03d", listed / 1000, listed % 1000)
+      printf "\n# Listen again to %s passage%s.\n", total, listed == 1 ? "" : "s"
+      for (at = 1; at <= count; at++) {
+        if (listeners[keys[at]] < 3) continue
+        passage = passages[at]
+        start = times ? mark(passage) : "the start"
+        end = times && 8 * (passage + 1) < words ? mark(passage + 1) : "the end"
+        if (!is_headed[passage]++) printf "#\n# From %s to %s\n", start, end
+        printf "#   not placed %s %d%%\n", points[at], 20 * listeners[keys[at]]
+      }
+    }'
+}
+
 check() {
   for listener in 1 2 3 4 5; do transcript "$listener" "$1" "$2" > "listener$listener"; done
-  { transcript 0 "$1" "$2"; printf '\n# Nothing needs another listen.\n'; } > expected
+  { transcript 0 "$1" "$2"; slips_listed "$1" "$2"; } > expected
   "$PROGRAM" listener? > out
   cmp expected out
 }
@@ -88,3 +131,14 @@ for listener in 1 2 3 4 5; do misnamed "$listener" 3000 > "listener$listener"; d
 { misnamed 0 3000; printf '\n# Nothing needs another listen.\n'; } > expected
 "$PROGRAM" listener? > out
 cmp expected out
+
+# Without names, the calls get no second vote, and each is listed instead.
+for listener in 1 2 3 4 5; do crosstalk "$listener" | sed 's/CAPT://; s/FO://' > "listener$listener"; done
+"$PROGRAM" listener? > out
+[ "$(grep -c '^#   not placed after "w0": call[0-9]* 100%$' out)" = 20000 ]
+
+# Three listeners never started, so a day's recording is one gap.
+for listener in 1 2; do transcript 0 200000 1 > "listener$listener"; done
+for listener in 3 4 5; do echo '# To do' > "listener$listener"; done
+"$PROGRAM" listener? > out
+[ "$(grep '^#   ' out)" = '#   stretch left out at first: 200000 words' ]
