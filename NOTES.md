@@ -1,14 +1,7 @@
 # Notes
 
 ## Open questions about the spec
-Each case here has been run. Unless it says otherwise, the list doesn't mention the loss.
-
-1. **Should a time be a boundary if everyone wrote it, but at different turns?** Today it is.
-   Listeners whose clocks are a second apart can meet on a time by chance. Words near it are then
-   doubled as ties, or lost. The alternative is to ignore it when the words beside it don't match.
-2. **Is it acceptable that a wrong name beside an added word can double that word?** If one listener
-   writes `FO: check roger` and `CAPT: roger`, and another swaps the pilots, the result has `roger`
-   twice, both plain. The files also fit a call, and ruling that out would lose some real ones.
+None.
 
 ## Rules that must always hold
 1. Every word in the result was written by at least one listener.
