@@ -1,9 +1,9 @@
 // Finds the listeners' words that the transcript leaves out.
 import ./align { Cell, Column, is_alignment, is_cell, item_at }
 import ./merge { Vote }
+import ./poll
 import ./transcript { Transcript }
 import ./vote { is_backed }
-import ./poll
 
 // A word that no vote kept, by any of its alternatives. `place` is the index of its own column,
 // even if it went to a second vote.
@@ -52,13 +52,9 @@ pub fn find(transcripts: [Transcript], columns: [Column], votes: [Vote]) -> List
   is_kept = kept_items(transcripts, votes)
   var losses = List<Loss>()
   for place, column in columns {
-    invariant every loss in losses { is_lost(transcripts, votes, loss.cell) }
-    invariant every earlier in columns[..place] { are_found(transcripts, votes, earlier, losses) }
-
-    for done, cell in column {
+    for cell in column {
       invariant every loss in losses { is_lost(transcripts, votes, loss.cell) }
       invariant every earlier in columns[..place] { are_found(transcripts, votes, earlier, losses) }
-      invariant are_found(transcripts, votes, column[..done], losses)
 
       if is_kept[cell.listener][cell.index] { continue }
       if cell.item(transcripts) is :speech(_, guesses)
@@ -87,7 +83,6 @@ fn kept_items(transcripts: [Transcript], votes: [Vote]) -> List<List<Bool>> {
 
   var is_kept = transcripts.map(items => List.filled(items.size, false))
   for at, vote in votes {
-    invariant is_table_of(is_kept, transcripts)
     invariant every cell: Cell {
       if is_cell(transcripts, cell) {
         is_kept[cell.listener][cell.index]
@@ -98,7 +93,6 @@ fn kept_items(transcripts: [Transcript], votes: [Vote]) -> List<List<Bool>> {
     :speech(_, decision) = vote.entry else continue
     spec before = is_kept
     for done, cell in vote.cells {
-      invariant is_table_of(is_kept, transcripts)
       invariant every each: Cell {
         if is_cell(transcripts, each) {
           is_kept[each.listener][each.index]

@@ -1,12 +1,14 @@
 // Decides which of the words that the transcript leaves out still need another listen. Each may
 // have lost its own vote clearly, so this looks at them together.
-import ./merge { Entry, Merged, last_time }
-import ./transcript { Guess, Reading, Time, Transcript }
-import ./vote { Decision, has_share }
-import ./poll
 import ./losses { Loss }
+import ./merge { Entry, Merged, last_time }
+import ./poll
 import ./report
 import ./sums
+import ./transcript { Guess, Reading, Time, Transcript }
+import ./vote { Decision, has_share }
+
+part proofs/omissions
 
 // A gap is listed if one listener lost this many words in it.
 const min_stretch = 10
@@ -176,14 +178,6 @@ fn unplaced_words(transcripts: [Transcript], merged: Merged) -> List<Omission> {
   found
 }
 
-spec fn is_copy_of(hearing: Hearing, word: PassageWord) -> Bool {
-  hearing.word == word and any guess in hearing.guesses { guess.key == word.key }
-}
-
-spec fn has_copy(copies: [Hearing], listener: Int, word: PassageWord) -> Bool {
-  any hearing in copies { hearing.listener == listener and hearing.word == word }
-}
-
 fn hearings(transcripts: [Transcript], merged: Merged) -> List<Hearing> {
   proved require losses.are_cells(transcripts, merged.losses)
   claim every hearing in result {
@@ -215,14 +209,6 @@ fn hearings(transcripts: [Transcript], merged: Merged) -> List<Hearing> {
   }
 
   found
-}
-
-spec fn are_copied(copies: [Hearing], listener: Int, start: Time?, written: [Guess]) -> Bool {
-  every guess in written {
-    if guess.key is :word(_) {
-      has_copy(copies, listener, PassageWord { start, key: guess.key })
-    }
-  }
 }
 
 fn copies_in(written: [Guess], loss: Loss, spot: Spot, start: Time?) -> List<Hearing> {

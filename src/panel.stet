@@ -1,10 +1,10 @@
 // The whole job, from the files' texts to what's printed.
 import ./merge { Merged, is_merge }
 import ./notation
+import ./omissions { Omission }
 import ./report { is_transcript_of }
 import ./review { is_list_for }
 import ./transcript { Transcript, are_in_time_order }
-import ./omissions { Omission }
 
 // One listener's file.
 pub data Source { name: Text, text: Text }

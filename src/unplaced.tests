@@ -90,6 +90,7 @@ test "alternatives count by their shares, but only if all of them lost" {
 test "a word is spelled as most of its confidence spelled it" {
   expect brief(["(X!) a b c d", "a b x, c d", "a b c d (X! ~40)"])
     == "a b c d / not placed at first: x, 63%"
+  expect brief(["x a b X c d", "a b c d (X)", "a b c d"]) == "a b c d / not placed at first: x 50%"
 }
 
 test "at one place, the words come after that place's own line, in character order" {

@@ -416,7 +416,6 @@ proof fn sound_is_voted_on(
   claim has_sound_share(entries, key)
 
   prove align.is_placed(columns, cell)
-  prove any held in votes { held.cells.has(cell) }
   prove every held in votes {
     if held.cells.has(cell) { held.entry is :sound(decision) and has_share(decision, key) }
   } by {
