@@ -1,9 +1,16 @@
 # Notes
 
 ## Open questions about the spec
-None.
+- Should a word inside an unjoined writing count as "found"? With `takeoff = take off` and
+  `takeoff power = TOGA`, one listener's `takeoff power` doesn't get another's `take off` joined. Only
+  the longest writing at each point counts, or two joins could each depend on the other.
+- If one listener has a change of speaker inside `one five` and another doesn't, only the second's is
+  joined. They then haven't written the same words, so rule 10 doesn't cover them, and a tie can show
+  `five` beside `one five`. Should one listener's change of speaker stop everyone's join?
 
 ## Rules that must always hold
+The writings of one glossary entry count as one word, speaker or sound in all of these.
+
 1. Every word in the result was written by at least one listener.
 2. The reading with the most confidence behind it wins, and a tie is shown as alternatives.
 3. A word that everyone doubted stays marked as doubtful.
@@ -20,12 +27,15 @@ None.
 12. A word that over half of the listeners wrote in one passage, other than as an alternative, is in
     the transcript or on the list.
 13. Listing what was left out never changes the transcript, or takes another point off the list.
+14. If the panel wrote each glossary entry in only one way, the output is exactly as without a glossary.
+15. The order of a glossary's lines, or of the writings on a line, never changes a merge.
 
 ## Other rules that a user would notice
 - A time mark is shared if every listener wrote exactly the same time.
 - A tie between words that everyone doubted is shown as `{fifteen|fifty}`, with no second mark.
 - Case, and punctuation or quotes around a word, are ignored in comparing it. A sign or a point
-  before a digit counts, so `-5` isn't `5`. `15` and `fifteen` are different words.
+  before a digit counts, so `-5` isn't `5`. `15` and `fifteen` are different words, unless a glossary
+  has them in one entry.
 - A word is spelled as most of its confidence spelled it. Level spellings go by character order.
 - Punctuation that stands alone, or just outside a bracket, is dropped. But a sign or a point before
   a number in brackets, as in `-(5)`, is refused.
@@ -83,3 +93,19 @@ Words that the transcript leaves out:
 - An `[unclear]` that won at several places in a row, and is written once, is one word at the first
   of them. Words that lost at the others are in the gap after it.
 - A word that a second vote kept ends a gap where the transcript puts it.
+
+With a glossary:
+- `=` parts two writings, with or without spaces around it, except inside a sound's square brackets.
+- A writing is some words, one speaker or one sound. Punctuation alone is an empty writing.
+- `15 = 15` is accepted, and does nothing. `No. 2` and `no 2` are one writing, which may run past any
+  mark that one of its copies has there.
+- Only a glossary's first mistake is reported, along with the first in each listener's file.
+- A word ends in `.`, `?` or `!` even if quotes follow the mark, or if the mark is just outside its
+  round bracket, as in `(one).` A mark that stands alone doesn't stop a writing, and nor does `…`.
+- A repeated time stops a writing, as any other does. Naming the same speaker again doesn't, unless the
+  doubt about the name changes.
+- No shorter writing of several words is looked for inside one that isn't joined.
+- A misheard word is lined up by the letters that the listeners wrote, and not by an entry's other
+  writings.
+- Each exact spelling counts by itself in choosing what's printed, so `fifteen` and `Fifteen,` don't
+  add up against `15`. In a tie, a joined writing is ordered by its words, one at a time.
