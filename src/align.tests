@@ -1,10 +1,9 @@
-import ./notation
-import ./samples { Panel, text_of }
+import ./samples { Panel, items_of, text_of }
 import ./transcript { Item }
 
 // Shows each column as its listeners' items, with _ for a listener who has none there.
 fn aligned(texts: [Str]) -> Text {
-  transcripts = texts.map(text => notation.read(text))
+  transcripts = texts.map(text => items_of(text))
   columns(transcripts)
     .map(column => {
       List
@@ -61,7 +60,7 @@ test "a later listener settles the order of a word and a sound" {
 }
 
 test "each item is placed once and in order, and none crosses a shared time" (panel: Panel) {
-  transcripts = panel.map(script => notation.read(text_of(script)))
+  transcripts = panel.map(script => items_of(text_of(script)))
   var placed = List.filled(panel.size, 0)
   for column in columns(transcripts) {
     expect Set.of(column.map(cell => cell.listener)).size == column.size > 0

@@ -8,32 +8,49 @@ pub type Percent = Int where 1 <= it <= 99
 // A phrase in brackets. It has no time marks, and each item has a single, certain guess.
 pub data Choice { items: List<Item>, stated: Percent? }
 
+// A choice in curly brackets, with its share of the listener's confidence.
+pub data Alternative { items: List<Item>, weight: Weight }
+
 pub spec fn is_phrase(items: [Item]) -> Bool {
   every item in items { item is :speech(_, [_]) | :sound([_]) }
+}
+
+pub spec fn are_phrases(choices: [Alternative]) -> Bool {
+  every choice in choices { is_phrase(choice.items) }
 }
 
 const default_doubt = 50
 
 pub fn doubtful(choice: Choice) -> List<Item> {
   proved require is_phrase(choice.items)
-  claim has_no_time(result)
+  claim is_phrase(result)
 
   weight = (choice.stated else default_doubt) * percent
   choice.items.map(item => with_guesses(item, [Guess { ..item.guesses()[0], weight }]))
 }
 
-// Alternatives may have several words, so they're aligned with each other as listeners are. Returns
-// none if the stated confidences leave no room.
-pub fn alternatives(choices: [Choice]) -> List<Item>? {
+// Returns none if the stated confidences leave no room.
+pub fn alternatives(choices: [Choice]) -> List<Alternative>? {
   proved require every choice in choices { is_phrase(choice.items) }
-  claim if result is some(items) { has_no_time(items) }
+  claim if result is some(found) { are_phrases(found) }
 
   weights = try shares(choices.map(choice => choice.stated))
+  List.filled_by(choices.size, at => Alternative { items: choices[at].items, weight: weights[at] })
+}
+
+// Alternatives may have several words, so they're aligned with each other as listeners are.
+pub fn lined_up(choices: [Alternative]) -> List<Item> {
+  proved require are_phrases(choices)
+  claim has_no_time(result)
+
   align.columns(choices.map(choice => choice.items)).map(column => {
-    var guesses = weights.map(weight => Guess(:nothing, weight))
+    var guesses = choices.map(choice => Guess(:nothing, choice.weight))
     for cell in column {
-      item = choices[cell.listener].items[cell.index]
-      guesses[cell.listener] = Guess { ..item.guesses()[0], weight: weights[cell.listener] }
+      choice = choices[cell.listener]
+      guesses[cell.listener] = Guess {
+        ..choice.items[cell.index].guesses()[0],
+        weight: choice.weight,
+      }
     }
 
     with_guesses(choices[column[0].listener].items[column[0].index], guesses)

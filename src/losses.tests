@@ -1,9 +1,9 @@
-import ./notation
 import ./report
+import ./samples { items_of }
 
 // Returns the first guess of each word that's left out.
 fn lost(texts: [Str]) -> Text {
-  transcripts = texts.map(text => notation.read(text))
+  transcripts = texts.map(text => items_of(text))
   merge.merge(transcripts).losses
     .map(loss => report.reading_text(loss.cell.item(transcripts).guesses()[0].reading))
     .join(" ")

@@ -1,9 +1,9 @@
-import ./notation
 import ./report
+import ./samples { items_of }
 
 // Returns the merged transcript, with " / " between its lines.
 fn merged(texts: [Str]) -> Text {
-  report.transcript_text(merge(texts.map(text => notation.read(text))).entries).lines().join(" / ")
+  report.transcript_text(merge(texts.map(text => items_of(text))).entries).lines().join(" / ")
 }
 
 test "the majority's words are kept" {

@@ -1,11 +1,9 @@
 // Reads a transcript. README.md describes the notation.
 import scan { Scanner }
 import unicode
-import ./hedges { Choice, Percent, is_phrase }
-import ./transcript {
-  Guess, Item, Reading, Time, Transcript, has_no_time, is_punctuation, sign_in, starts_with_digit,
-  times_increase,
-}
+import ./drafts { Draft, Part, is_draft, is_part }
+import ./hedges { Alternative, Choice, Percent, are_phrases, is_phrase }
+import ./transcript { Guess, Item, Reading, Time, is_punctuation, sign_in, starts_with_digit }
 
 pub table Problem   | message: Str {
   stray_mark        | "this character is a mark of the notation, and can't stand here"
@@ -32,17 +30,17 @@ const digits = ascii_set("0123456789")
 
 // What carries over from one line to the next.
 type Reader {
-  items: Transcript = [],
+  parts: Draft = [],
   speaker: List<Guess> = [Guess(:unclear)],
   latest_time: Time? = none,
 }
-  claim times_increase(@items)
-  claim every item in @items {
-    if item is :time(time) { @latest_time is some(latest) and time <= latest }
+  claim is_draft(@parts)
+  claim every part in @parts {
+    if part is :time(time) { @latest_time is some(latest) and time <= latest }
   }
 
-pub fn read(text: Str) -> Transcript {
-  claim if succeeds { times_increase(result) }
+pub fn read_draft(text: Str) -> Draft {
+  claim if succeeds { is_draft(result) }
 
   var reader = Reader {}
   for index, line in lines_of(text) {
@@ -53,7 +51,7 @@ pub fn read(text: Str) -> Transcript {
     }
   }
 
-  take reader.items
+  take reader.parts
 }
 
 // Returns the text as one line, without its comments or any extra spaces.
@@ -92,22 +90,32 @@ fn Reader.read_line(edit self, line: Str) {
       continue
     }
 
-    items = match s.peek() {
-      '(' => read_doubt(edit s, @speaker)
-      '{' => read_alternatives(edit s, @speaker)
-      else => read_plain(edit s, @speaker)
+    part: Part = match s.peek() {
+      '(' => :phrase(read_doubt(edit s, @speaker))
+      '{' => :alternatives(read_alternatives(edit s, @speaker))
+      else => :phrase(read_plain(edit s, @speaker))
     }
 
     if s.eat(":") {
       misplaced = Fault { offset: s.offset() - 1, problem: :misplaced_speaker }
-      [:speech(_, names)] = items else fail misplaced
+      [:speech(_, names)] = part.items() else fail misplaced
       if not may_name_speaker { fail misplaced }
       @speaker = names
       may_name_speaker = false
     } else {
-      if items.any(item => item is :speech(_, _)) { may_name_speaker = false }
-      @items.append(items)
+      if part.has_speech() { may_name_speaker = false }
+      @add(part)
     }
+  }
+}
+
+fn Reader.add(edit self, take part: Part) {
+  proved require is_part(part) and part is not :time(_)
+
+  if part is :phrase(_) and edit @parts.last() is some(:phrase(items)) {
+    items.append(part.items())
+  } else {
+    @parts.push(part)
   }
 }
 
@@ -119,7 +127,7 @@ fn Reader.add_time(edit self, time: Time, offset: Size) {
   }
 
   @latest_time = time
-  @items.push(:time(time))
+  @parts.push(:time(time))
 }
 
 // Returns whether anything is left on the line.
@@ -169,7 +177,7 @@ fn read_brackets(edit s: Scanner) -> Text {
 }
 
 fn read_doubt(edit s: Scanner, speaker: [Guess]) -> List<Item> {
-  claim if succeeds { has_no_time(result) }
+  claim if succeeds { is_phrase(result) }
 
   offset = s.offset()
   _ = s.eat("(")
@@ -179,8 +187,8 @@ fn read_doubt(edit s: Scanner, speaker: [Guess]) -> List<Item> {
   hedges.doubtful(choice)
 }
 
-fn read_alternatives(edit s: Scanner, speaker: [Guess]) -> List<Item> {
-  claim if succeeds { has_no_time(result) }
+fn read_alternatives(edit s: Scanner, speaker: [Guess]) -> List<Alternative> {
+  claim if succeeds { are_phrases(result) }
 
   offset = s.offset()
   _ = s.eat("\{")

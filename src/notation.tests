@@ -1,3 +1,7 @@
+import ./samples
+
+fn read(text: Str) -> List<Item> { samples.items_of(text) }
+
 fn said(speaker: Str, word: Str) -> Item { :speech([Guess(:word(speaker))], [Guess(:word(word))]) }
 
 fn readings(text: Str) -> List<Reading> {

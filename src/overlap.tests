@@ -1,7 +1,6 @@
 import ./merge { Entry }
-import ./notation
 import ./results { brief, merged, output, said_by }
-import ./samples { Call, Crosstalk, Piece, sentence, talked_over, with_shared_words }
+import ./samples { Call, Crosstalk, Piece, items_of, sentence, talked_over, with_shared_words }
 import ./transcript { Guess, Reading, Transcript, percent }
 import ./vote { Decision, Share }
 
@@ -268,7 +267,7 @@ type Calls = List<Call> where 3 <= it.size <= 5
 
 fn speech_of(call: [Piece]) -> Text {
   call
-    .filter(piece => notation.read(piece.text) is [:speech(_, _), ..])
+    .filter(piece => items_of(piece.text) is [:speech(_, _), ..])
     .map(piece => piece.text)
     .join(" ")
 }
@@ -311,7 +310,7 @@ test "calls that are far apart get the vote that they'd have had at one place" (
 }
 
 test "no listener's word counts toward two words of the result" (hearings: Crosstalk) {
-  transcripts = hearings.map(hearing => notation.read(hearing.text()))
+  transcripts = hearings.map(hearing => items_of(hearing.text()))
   var unspent = Map<Reading, Int>()
   for item in transcripts.flat_map(items => items) {
     for guess in item.guesses() { unspent.get_or_insert(guess.key, 0) += guess.weight }
@@ -350,7 +349,7 @@ fn mark_copies(edit transcripts: [Transcript]) -> Map<Reading, List<Int>> {
 }
 
 fn expect_each_copy_counts_once(texts: [Text]) {
-  var transcripts = texts.map(text => notation.read(text)), spent = Map<Reading, Int>()
+  var transcripts = texts.map(text => items_of(text)), spent = Map<Reading, Int>()
   copies = mark_copies(edit transcripts)
   for winner in speech_in(merge.merge(transcripts).entries).flat_map(decision => decision.winners) {
     weights = copies.get(winner.key) else continue

@@ -1,4 +1,5 @@
 // The whole job, from the files' texts to what's printed.
+import ./drafts
 import ./merge { Merged, is_merge }
 import ./notation
 import ./omissions { Omission }
@@ -59,7 +60,8 @@ spec fn is_full_list(text: [u8], transcripts: [Transcript], merged: Merged) -> B
 
 spec fn are_read_from(transcripts: [Transcript], sources: [OrderedSource]) -> Bool {
   transcripts.size == sources.size and every at, source in sources {
-    notation.read(source.text) returns items and items == transcripts[at]
+    notation.read_draft(source.text) returns draft
+      and drafts.transcript_of(draft) == transcripts[at]
   }
 }
 
@@ -81,12 +83,12 @@ fn combine_in_order(sources: [OrderedSource]) -> Outcome {
       continue
     }
 
-    items = notation.read(source.text) catch e {
+    draft = notation.read_draft(source.text) catch e {
       refusals.push("{source.name}:{e.line}:{e.column}: {e.problem.message}")
       continue
     }
 
-    transcripts.push(items)
+    transcripts.push(drafts.transcript_of(draft))
   }
 
   if not refusals.is_empty() { return :refused(refusals.sorted()) }

@@ -1,5 +1,5 @@
 import random
-import ./samples { Crosstalk, Panel, text_of, with_shared_words }
+import ./samples { Crosstalk, Panel, items_of, text_of, with_shared_words }
 import ./transcript { Guess, certain }
 
 fn combined(texts: [Text]) -> Outcome {
@@ -25,7 +25,7 @@ fn output_for(texts: [Text]) -> Text {
 
 // Returns the guesses at words, sounds and speakers' names.
 fn all_guesses(text: Str) -> List<Guess> {
-  notation.read(text).flat_map(item => match item {
+  items_of(text).flat_map(item => match item {
     :speech(speaker, guesses) => speaker + guesses
     else => copy item.guesses()
   })
@@ -47,8 +47,8 @@ fn expect_faithful(texts: [Text]) {
 }
 
 test "the output has every shared time, and only times that were written" (panel: Panel) {
-  transcripts = panel.map(script => notation.read(text_of(script)))
-  output = notation.read(output_for(texts_of(panel)))
+  transcripts = panel.map(script => items_of(text_of(script)))
+  output = items_of(output_for(texts_of(panel)))
   for item in transcripts[0] {
     if item is :time(_) and transcripts.all(items => items.has(item)) { expect output.has(item) }
   }
@@ -76,7 +76,7 @@ fn expect_doubts_listed(texts: [Text]) {
   }
 
   var marked = Map<Text, Int>(), start = "the start"
-  for item in notation.read(text) {
+  for item in items_of(text) {
     if item is :time(time) { start = report.time_text(time) }
     if item.guesses().any(guess => guess.weight < certain or guess.key is :unclear) {
       marked.increment(start)
@@ -147,7 +147,7 @@ test "listeners who all agree get their own transcript back" (
   sure = words.filter(piece => piece is :flaps | :fifteen | :fifty | :click | :next_second)
   text = text_of(sure.first_items(30))
   :merged(output) = combined(List.filled(1 + extra % 4, text)) else panic("a sample was refused")
-  expect notation.read(output) == notation.read(text)
+  expect items_of(output) == items_of(text)
   expect output.ends_with("# Nothing needs another listen.\n")
 }
 

@@ -1,8 +1,8 @@
 // Ways to merge some listeners' texts and look at the result.
 import ./merge { Entry }
-import ./notation
 import ./panel { Source }
 import ./report
+import ./samples { items_of }
 import ./vote { Decision }
 
 // Returns all that the command prints for these listeners' files.
@@ -22,7 +22,7 @@ pub fn brief(texts: [Text]) -> Text {
 }
 
 pub fn merged(texts: [Text]) -> List<Entry> {
-  merge.merge(texts.map(text => notation.read(text))).entries
+  merge.merge(texts.map(text => items_of(text))).entries
 }
 
 // Returns the decisions on speech that the result gives, or may give, to this speaker.

@@ -1,7 +1,7 @@
-import ./notation
+import ./samples { items_of }
 
 fn listed(texts: [Str]) -> Text {
-  transcripts = texts.map(text => notation.read(text))
+  transcripts = texts.map(text => items_of(text))
   merged = merge.merge(transcripts)
   list_text(merged.entries, omissions.find(transcripts, merged))
 }

@@ -1,5 +1,8 @@
 // Generated transcripts. They have few different pieces, so that listeners often agree or tie.
 import random
+import ./drafts
+import ./notation
+import ./transcript { Transcript }
 
 pub table Piece | text: Str {
   flaps         | "flaps"
@@ -88,3 +91,6 @@ pub fn with_slips(edit rng: random.Rng, words: [Text], listeners: Size) -> List<
 
   panel
 }
+
+// Returns one listener's items, with no glossary.
+pub fn items_of(text: Str) -> Transcript { drafts.transcript_of(notation.read_draft(text)) }

@@ -1,9 +1,9 @@
-import ./notation
+import ./samples { items_of }
 
 // Each text is one listener's hearing of the same place, or "-" for a listener who heard nothing.
 fn voted(texts: [Str]) -> Text {
   guesses = texts.flat_map(text => {
-    if notation.read(text) is [item] { copy item.guesses() } else { [Guess(:nothing)] }
+    if items_of(text) is [item] { copy item.guesses() } else { [Guess(:nothing)] }
   })
 
   decision = decide(guesses, texts.size)
