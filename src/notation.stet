@@ -1,4 +1,4 @@
-// Reads a transcript. README.md describes the notation.
+// Reads a transcript, or one of a glossary's writings. README.md describes the notation.
 import scan { Scanner }
 import unicode
 import ./drafts { Draft, Part, is_draft, is_part }
@@ -19,12 +19,31 @@ pub table Problem   | message: Str {
   bad_confidence    | "expected a confidence from ~1 to ~99, after the words that it's for"
   sign_outside      | "a number's sign or point goes inside the brackets"
   too_confident     | "these confidences add up to over 100, or leave nothing for an alternative"
+  one_writing       | "an entry needs two or more writings, with = between them"
+  empty_writing     | "expected a writing here"
+  mixed_entry       | "an entry is for words, speakers or sounds alone"
+  mixed_writing     | "a writing is some words, one speaker or one sound"
+  not_plain         | "a writing can't have a time, a doubt, alternatives or [unclear]"
+  repeated_writing  | "an earlier line has this writing too"
 }
 
 pub data Mistake { line: Int, column: Int, problem: Problem }
 
 // What a line's reader fails with. `offset` counts bytes from the start of the line.
-type Fault { offset: Size, problem: Problem }
+pub data Fault { offset: Size, problem: Problem }
+
+pub fn Fault.on_line(self, index: Size, line: Str) -> Mistake {
+  Mistake { line: index + 1, column: scan.position(line, @offset).column, problem: @problem }
+}
+
+// A speaker's name or a sound's description is one of `words`, and the only one.
+pub data Writing { kind: WritingKind, words: List<Text> }
+
+pub type WritingKind = speech | speaker | sound
+
+pub fn Writing.reading(self, text: Str) -> Reading {
+  if @kind is :sound { :sound(text) } else { :word(text) }
+}
 
 const digits = ascii_set("0123456789")
 
@@ -45,13 +64,40 @@ pub fn read_draft(text: Str) -> Draft {
   var reader = Reader {}
   for index, line in lines_of(text) {
     if is_comment(line) { continue }
-    reader.read_line(line) catch fault {
-      column = scan.position(line, fault.offset).column
-      fail Mistake { line: index + 1, column, problem: fault.problem }
-    }
+    reader.read_line(line) catch fault { fail fault.on_line(index, line) }
   }
 
   take reader.parts
+}
+
+pub fn read_writing(text: Str) -> Writing {
+  var s = scan.new(text), writing = Writing { kind: :speech, words: [] }
+  while skip_spaces(edit s) {
+    offset = s.offset()
+    if is_at_time(s) or s.peek() is '(' | '{' { fail Fault { offset, problem: :not_plain } }
+    [item] = read_plain(edit s, []) else continue
+    [Guess { reading: :word(word) | :sound(word), .. }] = item.guesses()
+      else fail Fault { offset, problem: :not_plain }
+
+    var kind: WritingKind = if item is :sound(_) { :sound } else { :speech }
+    if s.eat(":") {
+      if kind is :sound or (writing.kind is :speech and not writing.words.is_empty()) {
+        fail Fault { offset: s.offset() - 1, problem: :misplaced_speaker }
+      }
+
+      kind = :speaker
+    }
+
+    if not (writing.words.is_empty() or (writing.kind is :speech and kind is :speech)) {
+      fail Fault { offset, problem: :mixed_writing }
+    }
+
+    writing.kind = kind
+    writing.words.push(word)
+  }
+
+  if writing.words.is_empty() { fail Fault { offset: 0, problem: :empty_writing } }
+  writing
 }
 
 // Returns the text as one line, without its comments or any extra spaces.
@@ -64,7 +110,7 @@ pub fn is_blank(text: Str) -> Bool { lines_of(text).all(line => line.is_blank())
 
 // Whatever an editor shows as a new line has to end a comment. A file that was joined from parts
 // can have a byte-order mark at the start of any line.
-fn lines_of(text: Str) -> List<Str> {
+pub fn lines_of(text: Str) -> List<Str> {
   text.lines()
     .flat_map(line => unicode.split_where(line, is_line_end))
     .map(line => line.trim_prefix("\u{feff}"))
@@ -75,7 +121,7 @@ fn is_line_end(c: Char) -> Bool {
 }
 
 // A line such as "#2 engine" is refused later, so that speech is never skipped silently.
-fn is_comment(line: Str) -> Bool {
+pub fn is_comment(line: Str) -> Bool {
   rest = unicode.trim(line).strip_prefix("#") else return false
   not starts_with_digit(rest)
 }

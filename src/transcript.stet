@@ -43,14 +43,20 @@ pub spec fn has_no_time(items: [Item]) -> Bool {
 }
 
 pub fn Guess.new(take reading: Reading, weight: Weight = certain) -> Guess {
-  key: Reading = match reading {
-    :word(text) => :word(word_key(text))
-    :sound(text) => :sound(unicode.words(text).map(word => word_key(word)).join(" "))
-    :unclear | :nothing => reading
-  }
-
+  key = key_of(reading)
   Guess { reading, key, weight }
 }
+
+// Returns the key that a reading has without a glossary. Only a glossary's words have spaces.
+pub fn key_of(reading: Reading) -> Reading {
+  match reading {
+    :word(text) => :word(if text.has(' ') { phrase_key(text) } else { word_key(text) })
+    :sound(text) => :sound(phrase_key(text))
+    :unclear | :nothing => reading
+  }
+}
+
+fn phrase_key(text: Str) -> Text { unicode.words(text).map(word => word_key(word)).join(" ") }
 
 pub fn is_punctuation(c: Char) -> Bool {
   is_quote(c) or c is '.' | ',' | ';' | '!' | '?' | '…' | '-' | '–' | '—'
