@@ -1,4 +1,5 @@
-// A listener's file as it's written, before each set of alternatives is lined up.
+// A listener's file as it's written, before the glossary is applied and alternatives are lined up.
+import ./glossary { Glossary }
 import ./hedges { Alternative, are_phrases, is_phrase }
 import ./transcript { Item, Time, Transcript, has_no_time, times_increase }
 
@@ -44,11 +45,21 @@ pub fn Part.items(take self) -> List<Item> {
   }
 }
 
-pub fn transcript_of(take draft: Draft) -> Transcript {
+pub fn transcript_of(take draft: Draft, terms: Glossary) -> Transcript {
   proved require is_draft(draft)
   claim times_increase(result)
 
   var items = List<Item>()
-  for part in take draft { items.append(part.items()) }
+  for part in take draft { items.append(with_terms(part, terms).items()) }
   items
+}
+
+fn with_terms(take part: Part, terms: Glossary) -> Part {
+  match edit part {
+    :time(_) => {}
+    :phrase(items) => terms.apply(edit items)
+    :alternatives(alternatives) => for edit each in alternatives { terms.apply(edit each.items) }
+  }
+
+  part
 }

@@ -1,7 +1,7 @@
 // Reads a glossary, whose entries each list the writings of one word, speaker or sound.
 import unicode
 import ./notation { Fault, Writing }
-import ./transcript { Reading, key_of }
+import ./transcript { Guess, Item, Reading, key_of }
 
 // The writings are kept as a tree, with a branch for each word, so that looking one up takes no
 // longer in a large glossary. Speakers have a root of their own, since their keys are words too.
@@ -89,4 +89,27 @@ fn Glossary.add_path(edit self, writing: Writing) -> Size {
   }
 
   at
+}
+
+// Gives each name, word and sound that's in an entry the key of that entry.
+pub fn Glossary.apply(self, edit items: [Item]) {
+  for edit item in items {
+    match edit item {
+      :time(_) => {}
+      :speech(names, guesses) => {
+        @set_keys(edit names, speaker_root)
+        @set_keys(edit guesses, root)
+      }
+      :sound(guesses) => @set_keys(edit guesses, root)
+    }
+  }
+}
+
+fn Glossary.set_keys(self, edit guesses: [Guess], start: Size) {
+  proved require start < @nodes.size
+
+  for edit guess in guesses {
+    end = @nodes[start].next.get(guess.key) else continue
+    if @nodes[end].entry is some(entry) { guess.key = entry }
+  }
 }

@@ -12,15 +12,23 @@ import ./panel { Source }
 //   (fifteen) (fifteen ~80)   doubtful: 50% sure, or as stated
 //   {fifteen|fifty ~30|-}     alternatives, where - is no word at all
 //   [unclear] [sound: click]  unclear speech and a background sound
+//
+// With --glossary terms.txt, the writings on each line of that file vote together:
+//
+//   15 = fifteen = one five
+//   CAPT: = Captain:
+//   [sound: click] = [sound: switch click]
 data Options {
-  files: Files,  // one transcript for each listener
+  files: Files,         // one transcript for each listener
+  glossary: cli.File?,  // different writings of one word, speaker or sound
 }
 
 type Files = List<cli.File> where it.size > 0
 
-Options is cli.Cli { files as "FILE" }
+Options is cli.Cli { files as "FILE", glossary as "--glossary FILE" }
 
 type NamedTwice { first: Text, second: Text }
+type GlossaryIsListener { name: Text }
 
 fn read_sources(files: [cli.File]) -> List<Source> {
   var sources = List<Source>()
@@ -36,23 +44,35 @@ fn read_sources(files: [cli.File]) -> List<Source> {
   sources
 }
 
+fn read_glossary(options: Options) -> Source {
+  file = options.glossary else return panel.no_glossary
+  text = io.read_text(file.path())
+  for listener in options.files {
+    if io.is_same_file(listener.path(), file.path()) { fail GlossaryIsListener { name: "{file}" } }
+  }
+
+  Source { name: "{file}", text }
+}
+
 fn report_error(exit_code: u8, message: Str) -> u8 {
   io.report(exit_code, "panel-merge: {system.unquoted_line(message)}")
 }
 
 fn main() -> u8 {
-  options = cli.read<Options>("panel-merge") catch e { return cli.report(e) }
+  options = cli.read<Options>("panel-merge", reject_repeats: true) catch e { return cli.report(e) }
 
   // The files are read in order of name, so that even a failure doesn't depend on their order.
-  sources = read_sources(options.files.sorted_by(file => "{file}")) catch e {
+  files = options.files.sorted_by(file => "{file}")
+  (sources, glossary) = (read_sources(files), read_glossary(options)) catch e {
     return report_error(2, match e {
       io.Error(error) => error.unquoted()
       NamedTwice(names) =>
         "{names.first} and {names.second} are the same file, and would vote twice"
+      GlossaryIsListener(file) => "{file.name} can't be both the glossary and a listener's file"
     })
   }
 
-  match panel.combine(sources) {
+  match panel.combine(sources, glossary) {
     :merged(text) => {
       io.with_stdout(add => add(text)) catch e {
         return report_error(3, "the output is incomplete: {e}")

@@ -68,10 +68,49 @@ test "nobody votes twice" with scenarios {
   })
 }
 
+test "a glossary can be named anywhere among the files" with scenarios {
+  with_tool(() => {
+    write_file("terms", "fifty = fifteen\n")
+    stdout = "[00:05] CAPT: flaps fifteen\n\n# Nothing needs another listen.\n"
+    args = each("--glossary terms ann bob", "ann --glossary terms bob", "bob ann --glossary=terms")
+    expect run_command(args) == CommandResult { stdout }
+  })
+}
+
+test "an empty glossary changes nothing" with scenarios {
+  with_tool(() => {
+    write_file("terms", each("", "# None yet\n\n"))
+    expect run_command("--glossary terms ann bob") == run_command("ann bob")
+  })
+}
+
+test "a glossary's mistake is reported with the listeners'" with scenarios {
+  with_tool(() => {
+    write_file("g.txt", "15 = fifteen\n# Fifty\n50 = Fifteen\n")
+    write_file("empty", "")
+    message = "g.txt:3:6: an earlier line has this writing too"
+    expect run_command("--glossary g.txt ann bob") == failure(1, [message])
+    expect run_command("--glossary g.txt ann empty")
+      == failure(1, ["empty: the file is empty", message])
+  })
+}
+
+test "a glossary that's missing, given twice or also a listener's file" with scenarios {
+  with_tool(() => {
+    write_file("g.txt", "15 = fifteen\n")
+    expect run_command("--glossary x ann") == failure(2, ["x: no such file or folder"])
+    expect run_command("--glossary g.txt ann {each("g.txt", "./g.txt")}")
+      == failure(2, ["g.txt can't be both the glossary and a listener's file"])
+    twice = run_command("--glossary g.txt ann --glossary {each("g.txt", "bob")}")
+    expect twice.exit_code == 2 and twice.stdout == "" and twice.stderr.contains("given twice")
+  })
+}
+
 test "the command line" with scenarios {
   with_tool(() => {
     expect run_command("").exit_code == 2
     expect run_command("--help").stdout.contains("[unclear]")
+    expect run_command("--help").stdout.contains(each("--glossary FILE", "15 = fifteen = one five"))
   })
 }
 

@@ -1,14 +1,17 @@
 // The whole job, from the files' texts to what's printed.
 import ./drafts
+import ./glossary { Glossary }
 import ./merge { Merged, is_merge }
-import ./notation
+import ./notation { Mistake }
 import ./omissions { Omission }
 import ./report { is_transcript_of }
 import ./review { is_list_for }
 import ./transcript { Transcript, are_in_time_order }
 
-// One listener's file.
+// One listener's file, or the glossary.
 pub data Source { name: Text, text: Text }
+
+pub const no_glossary = Source { name: "", text: "" }
 
 // A refusal has a message for each file that can't be used.
 pub type Outcome = merged(Text) | refused(List<Text>)
@@ -19,13 +22,15 @@ type OrderedSource { wording: Text, name: Text, text: Text }
 
 OrderedSource is Ordered
 
-pub fn combine(sources: [Source]) -> Outcome { combine_in_order(sources.map(ordered).sorted()) }
+pub fn combine(sources: [Source], glossary_file: Source = no_glossary) -> Outcome {
+  combine_in_order(sources.map(ordered).sorted(), glossary_file)
+}
 
-pub proof fn order_of_files_is_ignored(a: [Source], b: [Source]) {
+pub proof fn order_of_files_is_ignored(a: [Source], b: [Source], glossary_file: Source) {
   require is_permutation(a, b)
 
-  claim if combine(a) returns first {
-    if combine(b) returns second { first == second }
+  claim if combine(a, glossary_file) returns first {
+    if combine(b, glossary_file) returns second { first == second }
   }
 
   permutation_sorted(a.map(ordered).sorted(), b.map(ordered).sorted(), (x, y) => x < y)
@@ -58,24 +63,33 @@ spec fn is_full_list(text: [u8], transcripts: [Transcript], merged: Merged) -> B
   }
 }
 
-spec fn are_read_from(transcripts: [Transcript], sources: [OrderedSource]) -> Bool {
+spec fn are_read_from(
+  transcripts: [Transcript],
+  sources: [OrderedSource],
+  terms: Glossary,
+) -> Bool {
   transcripts.size == sources.size and every at, source in sources {
     notation.read_draft(source.text) returns draft
-      and drafts.transcript_of(draft) == transcripts[at]
+      and drafts.transcript_of(draft, terms) == transcripts[at]
   }
 }
 
-fn combine_in_order(sources: [OrderedSource]) -> Outcome {
+fn combine_in_order(sources: [OrderedSource], glossary_file: Source) -> Outcome {
   // Each file is one listener, so none is skipped or counted twice.
   claim if result is :merged(text) {
-    any transcripts: List<Transcript> {
-      are_read_from(transcripts, sources) and is_output_for(text.bytes, transcripts)
+    glossary.read(glossary_file.text) returns terms and any transcripts: List<Transcript> {
+      are_read_from(transcripts, sources, terms) and is_output_for(text.bytes, transcripts)
     }
   }
 
   var transcripts = List<Transcript>(), refusals = List<Text>()
+  terms = glossary.read(glossary_file.text) catch e {
+    refusals.push(refusal(glossary_file.name, e))
+    Glossary()
+  }
+
   for at, source in sources {
-    invariant refusals.size > 0 or are_read_from(transcripts, sources[..at])
+    invariant refusals.size > 0 or are_read_from(transcripts, sources[..at], terms)
 
     // An empty file would vote against every word, and is more likely an accident than a hearing.
     if notation.is_blank(source.text) {
@@ -84,16 +98,20 @@ fn combine_in_order(sources: [OrderedSource]) -> Outcome {
     }
 
     draft = notation.read_draft(source.text) catch e {
-      refusals.push("{source.name}:{e.line}:{e.column}: {e.problem.message}")
+      refusals.push(refusal(source.name, e))
       continue
     }
 
-    transcripts.push(drafts.transcript_of(draft))
+    transcripts.push(drafts.transcript_of(draft, terms))
   }
 
   if not refusals.is_empty() { return :refused(refusals.sorted()) }
 
   :merged(merged_text(transcripts))
+}
+
+fn refusal(name: Str, mistake: Mistake) -> Text {
+  "{name}:{mistake.line}:{mistake.column}: {mistake.problem.message}"
 }
 
 fn merged_text(transcripts: [Transcript]) -> Text {

@@ -5,16 +5,17 @@ import ./report
 import ./samples { items_of }
 import ./vote { Decision }
 
-// Returns all that the command prints for these listeners' files.
-pub fn output(texts: [Text]) -> Text {
+// Returns all that the command prints for these listeners' files, and a glossary's text.
+pub fn output(texts: [Text], terms: Str = "") -> Text {
   sources = List.filled_by(texts.size, at => Source { name: "{at}", text: texts[at] })
-  :merged(text) = panel.combine(sources) else panic("a sample was refused")
+  :merged(text) =
+    panel.combine(sources, Source { name: "terms", text: terms }) else panic("a sample was refused")
   text
 }
 
 // Returns the transcript and then the list's points, with " / " between the lines.
-pub fn brief(texts: [Text]) -> Text {
-  output(texts)
+pub fn brief(texts: [Text], terms: Str = "") -> Text {
+  output(texts, terms)
     .lines()
     .filter_map(line => if line.starts_with("#") { line.strip_prefix("#   ") } else { line })
     .filter(line => not line.is_empty())

@@ -1,6 +1,7 @@
 // Generated transcripts. They have few different pieces, so that listeners often agree or tie.
 import random
 import ./drafts
+import ./glossary
 import ./notation
 import ./transcript { Transcript }
 
@@ -92,5 +93,7 @@ pub fn with_slips(edit rng: random.Rng, words: [Text], listeners: Size) -> List<
   panel
 }
 
-// Returns one listener's items, with no glossary.
-pub fn items_of(text: Str) -> Transcript { drafts.transcript_of(notation.read_draft(text)) }
+// Returns one listener's items.
+pub fn items_of(text: Str, terms: Str = "") -> Transcript {
+  drafts.transcript_of(notation.read_draft(text), glossary.read(terms))
+}
