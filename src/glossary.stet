@@ -110,6 +110,6 @@ fn Glossary.set_keys(self, edit guesses: [Guess], start: Size) {
 
   for edit guess in guesses {
     end = @nodes[start].next.get(guess.key) else continue
-    if @nodes[end].entry is some(entry) { guess.key = entry }
+    if @nodes[end].entry is some(entry) { (guess.key, guess.is_in_glossary) = (entry, true) }
   }
 }

@@ -1,5 +1,5 @@
 // Scores how likely two listeners' items are to be the same moment of the recording.
-import ./transcript { Item, Reading, Time }
+import ./transcript { Guess, Item, Reading, Time, key_of }
 
 // Any pair scores more than an item left alone, so a misheard word lands opposite the right one.
 // An exact match outweighs several such pairs, and a likeness never reaches an exact match.
@@ -31,7 +31,7 @@ pub type Features {
   is_kept_apart: Bool = false,
 }
 
-// `pairs` has a bit for each pair of neighboring letters in the key.
+// `pairs` has a bit for each pair of neighboring letters in what the listener wrote.
 type Spelling { id: Int, pairs: u64 }
 
 // Numbers the keys. Features can only be compared if they came from one Vocabulary.
@@ -44,27 +44,30 @@ pub fn Vocabulary.features(edit self, item: Item, is_kept_apart: Bool) -> Featur
 
   var spellings = List<Spelling>()
   for guess in item.guesses() {
-    if guess.key is not :nothing { spellings.push(@spelling(guess.key)) }
+    if guess.key is not :nothing { spellings.push(@spelling(guess)) }
   }
 
   match item {
     :time(time) => Features { kind: :time, time }
     :sound(_) => Features { kind: :sound, spellings }
     :speech(names, _) => {
-      speaker: Int? = if names is [only] { @spelling(only.key).id } else { none }
+      speaker: Int? = if names is [only] { @id(only.key) } else { none }
       Features { kind: :speech, speaker, spellings, is_kept_apart }
     }
   }
 }
 
-fn Vocabulary.spelling(edit self, key: Reading) -> Spelling {
-  id = @ids.get_or_insert(key, @ids.size)
-  pairs = match key {
-    :word(text) | :sound(text) => letter_pairs(text)
-    :unclear | :nothing => 0
+fn Vocabulary.id(edit self, key: Reading) -> Int { @ids.get_or_insert(key, @ids.size) }
+
+// The letters of an entry's other writings are no clue to a mishearing.
+fn Vocabulary.spelling(edit self, guess: Guess) -> Spelling {
+  pairs = if guess.is_in_glossary {
+    letter_pairs(key_of(guess.reading))
+  } else {
+    letter_pairs(guess.key)
   }
 
-  Spelling { id, pairs }
+  Spelling { id: @id(guess.key), pairs }
 }
 
 // Speech with the same id has the same first guess. Times are all -1, and sounds are all -2.
@@ -72,7 +75,8 @@ pub fn Features.id(self) -> Int {
   if @kind is :sound { -2 } else { @spellings.first()?.id else -1 }
 }
 
-fn letter_pairs(text: Str) -> u64 {
+fn letter_pairs(key: Reading) -> u64 {
+  :word(text) | :sound(text) = key else return 0
   var pairs: u64 = 0, previous = 0
   for byte in text.bytes {
     pairs |= u64(1) << ((previous * 29 + Int(byte)) % 64)

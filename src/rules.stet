@@ -263,7 +263,8 @@ spec fn divides(votes: [Vote], at: Int) -> Bool {
 
 pub spec fn reads_alike(a: Decision, b: Decision) -> Bool {
   a.is_sure == b.is_sure
-    and a.winners.map(winner => winner.key) == b.winners.map(winner => winner.key)
+    and a.winners.size == b.winners.size
+    and every key: Reading { wins(a, key) == wins(b, key) }
 }
 
 pub spec fn are_named_alike(a: Decision?, b: Decision?) -> Bool {

@@ -1,6 +1,6 @@
 // Weighs the panel's guesses at one place in the recording.
 import ./sums
-import ./transcript { Guess, Reading, certain }
+import ./transcript { Guess, Reading, certain, key_of }
 
 // The total weight of the guesses with one key, and their most favored spelling.
 pub data Share { reading: Reading, key: Reading, weight: Int }
@@ -41,10 +41,17 @@ pub fn Decision.moved(take self) -> Decision {
   if @is_silence() { self } else { Decision { ..self, is_sure: false, is_moved: true } }
 }
 
-// Returns whether two decisions came out the same, whatever their margins and spellings.
+// Returns whether two decisions came out the same, whatever their margins and spellings. With a
+// glossary, other spellings can put a tie in another order.
 pub fn Decision.reads_as(self, other: Decision) -> Bool {
   @is_sure == other.is_sure
-    and @winners.map(winner => winner.key) == other.winners.map(winner => winner.key)
+    and @winners.size == other.winners.size
+    and @has_winners_of(other)
+    and other.has_winners_of(self)
+}
+
+fn Decision.has_winners_of(self, other: Decision) -> Bool {
+  other.winners.all(winner => @winners.any(own => own.key == winner.key))
 }
 
 // The total confidence behind a reading.
@@ -175,7 +182,8 @@ fn tally(guesses: [Guess]) -> List<Share> {
     shares.push(Share { reading: spelling(guesses, guess.key), key: guess.key, weight })
   }
 
-  shares.sorted_by(share => (-share.weight, alphabetical(share.key)))
+  // A share's own key may be that of a glossary's other writing, which mustn't sway the order.
+  shares.sorted_by(share => (-share.weight, alphabetical(key_of(share.reading))))
 }
 
 fn spelling(guesses: [Guess], key: Reading) -> Reading {

@@ -48,3 +48,22 @@ test "a word that most listeners lost is listed, however they wrote it" {
   expect brief(["(15) a b c d", "a b c d fifteen", "a b c d"], terms)
     == "a b c d / not placed at first: fifteen 50%"
 }
+
+test "ties and level percentages go by the printed spellings, as without a glossary" {
+  expect brief(["fifty", "fifteen"], "50 = fifty") == brief(["fifty", "fifteen"])
+  expect brief(["Fifteen", "50"], terms) == `{50|Fifteen} / tied at first: 50 50% | Fifteen 50%`
+  expect brief(["Fifteen", "a"], terms) == `{a|Fifteen} / tied at first: a 50% | Fifteen 50%`
+  expect brief(["z", "z", "fifteen", "50"], terms)
+    == "(z) / doubtful at first: z 50% | 50 25% | fifteen 25%"
+}
+
+test "a mishearing is lined up by the letters that were written" {
+  texts: List<Text> = ["fifteen knots", "fifty"]
+  expect brief(texts).starts_with(`{fifteen|fifty} {knots|-}`)
+  expect brief(texts, terms) == brief(texts)
+}
+
+test "a tie between speakers is the same tie, whichever writings are printed" {
+  expect brief(["CAPT: a\nFO: b", "FO: a\nPilot: b"], terms)
+    == `{CAPT|FO}: a b / speaker tied at first: CAPT 50% | FO 50%`
+}
