@@ -142,7 +142,7 @@ fn find_marks(transcripts: [Transcript], starts: [Int], time: Time) -> List<Int>
   })
 }
 
-fn shared_times(transcripts: [Transcript]) -> List<Time> {
+pub fn shared_times(transcripts: [Transcript]) -> List<Time> {
   proved require are_in_time_order(transcripts)
   claim is_rising(result)
   claim every time: Time { result.has(time) == is_shared(transcripts, time) }

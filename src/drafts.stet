@@ -1,7 +1,6 @@
 // A listener's file as it's written, before the glossary is applied and alternatives are lined up.
-import ./glossary { Glossary }
 import ./hedges { Alternative, are_phrases, is_phrase }
-import ./transcript { Item, Time, Transcript, has_no_time, times_increase }
+import ./transcript { Item, Time, has_no_time }
 
 // A phrase is what lies between time marks and curly brackets, on any number of lines.
 pub type Part = time(Time) | phrase(List<Item>) | alternatives(List<Alternative>)
@@ -43,23 +42,4 @@ pub fn Part.items(take self) -> List<Item> {
     :phrase(items) => items
     :alternatives(alternatives) => hedges.lined_up(alternatives)
   }
-}
-
-pub fn transcript_of(take draft: Draft, terms: Glossary) -> Transcript {
-  proved require is_draft(draft)
-  claim times_increase(result)
-
-  var items = List<Item>()
-  for part in take draft { items.append(with_terms(part, terms).items()) }
-  items
-}
-
-fn with_terms(take part: Part, terms: Glossary) -> Part {
-  match edit part {
-    :time(_) => {}
-    :phrase(items) => terms.apply(edit items)
-    :alternatives(alternatives) => for edit each in alternatives { terms.apply(edit each.items) }
-  }
-
-  part
 }

@@ -1,7 +1,8 @@
 // Reads a glossary, whose entries each list the writings of one word, speaker or sound.
 import unicode
 import ./notation { Fault, Writing }
-import ./transcript { Guess, Item, Reading, key_of }
+import ./speakers
+import ./transcript { Guess, Item, Reading, key_of, stop_in }
 
 // The writings are kept as a tree, with a branch for each word, so that looking one up takes no
 // longer in a large glossary. Speakers have a root of their own, since their keys are words too.
@@ -14,8 +15,17 @@ pub type Glossary { nodes: List<Node> = [Node {}, Node {}] }
 const root = 0
 const speaker_root = 1
 
-// `entry` is the key of the entry that has the writing which ends here, if there is one.
-type Node { next: Map<Reading, Size> = Map(), entry: Reading? = none }
+// If a writing ends here, `entry` is its entry, and `stops` has the marks that it may run past.
+type Node { next: Map<Reading, Size> = Map(), entry: Entry? = none, stops: List<Stop> = [] }
+
+type Entry { id: Size, key: Reading }
+
+// The mark that ends the word at `index` in a writing.
+type Stop { index: Size, mark: Char }
+
+// The items from `start` up to `end` are a writing. `writing` and `entry` only serve to tell one
+// from another.
+pub data Match { start: Size, end: Size, writing: Size, entry: Size }
 
 // `offset` counts bytes from the start of the line.
 type Placed { offset: Size, writing: Writing }
@@ -26,7 +36,7 @@ pub fn read(text: Str) -> Glossary {
   var glossary = Glossary()
   for index, line in notation.lines_of(text) {
     if notation.is_comment(line) or unicode.trim(line).is_empty() { continue }
-    glossary.add_entry(read_entry(line)) catch fault { fail fault.on_line(index, line) }
+    glossary.add_entry(index, read_entry(line)) catch fault { fail fault.on_line(index, line) }
   }
 
   glossary
@@ -66,9 +76,9 @@ fn writing_ends(line: Str) -> List<Size> {
 }
 
 // The entry takes the key of its least writing, which no other entry has, whatever their order.
-fn Glossary.add_entry(edit self, writings: [Placed]) {
+fn Glossary.add_entry(edit self, id: Size, writings: [Placed]) {
   least = writings.min_by(each => each.writing.words) else return
-  entry = key_of(least.writing.reading(least.writing.words.join(" ")))
+  entry = Entry { id, key: whole_key(least.writing) }
   ends = writings.map(each => @add_path(each.writing))
   for at, end in ends {
     if @nodes[end].entry is not none {
@@ -81,14 +91,66 @@ fn Glossary.add_entry(edit self, writings: [Placed]) {
 
 // Returns the node where the writing ends.
 fn Glossary.add_path(edit self, writing: Writing) -> Size {
-  var at: Size = if writing.kind is :speaker { speaker_root } else { root }
+  start: Size = if writing.kind is :speaker { speaker_root } else { root }
+  var at = start
   for word in writing.words {
     fresh = @nodes.size
     at = @nodes[at].next.get_or_insert(key_of(writing.reading(word)), fresh)
     if at == fresh { @nodes.push(Node {}) }
   }
 
+  for index, word in writing.words {
+    if stop_in(word) is some(mark) { @nodes[at].stops.push_unique(Stop { index, mark }) }
+  }
+
+  // Once its words are joined, it's looked up as one word.
+  @nodes[start].next[whole_key(writing)] = at
   at
+}
+
+fn whole_key(writing: Writing) -> Reading { key_of(writing.reading(writing.words.join(" "))) }
+
+// Reads a phrase from the left, and finds the longest writing of words that fits at each point.
+pub fn Glossary.find(self, items: [Item]) -> List<Match> {
+  var found = List<Match>(), start = 0
+  while start < items.size {
+    if @longest_at(items, start) is some(longest) {
+      found.push(longest)
+      start = longest.end
+    } else {
+      start += 1
+    }
+  }
+
+  found
+}
+
+fn Glossary.longest_at(self, items: [Item], start: Size) -> Match? {
+  var longest: Match? = none, at = root, passed = List<Stop>()
+  for end in start..items.size {
+    :speech(names, [Guess { reading: :word(word), key, .. }]) = items[end] else break
+    at = @nodes[at].next.get(key) else break
+    if end > start and items[start] is :speech(first, _) and not @is_one_speaker(first, names) {
+      break
+    }
+
+    node = @nodes[at]
+    if node.entry is some(entry) and passed.all(stop => node.stops.has(stop)) {
+      longest = Match { start, end: end + 1, writing: at, entry: entry.id }
+    }
+
+    if stop_in(word) is some(mark) { passed.push(Stop { index: end - start, mark }) }
+  }
+
+  longest
+}
+
+fn Glossary.is_one_speaker(self, a: [Guess], b: [Guess]) -> Bool {
+  if a == b { return true }
+  var first = copy a, second = copy b
+  @set_keys(edit first, speaker_root)
+  @set_keys(edit second, speaker_root)
+  speakers.is_same_name(first, second)
 }
 
 // Gives each name, word and sound that's in an entry the key of that entry.
@@ -110,6 +172,6 @@ fn Glossary.set_keys(self, edit guesses: [Guess], start: Size) {
 
   for edit guess in guesses {
     end = @nodes[start].next.get(guess.key) else continue
-    if @nodes[end].entry is some(entry) { (guess.key, guess.is_in_glossary) = (entry, true) }
+    if @nodes[end].entry is some(entry) { (guess.key, guess.is_in_glossary) = (entry.key, true) }
   }
 }

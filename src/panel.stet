@@ -1,6 +1,7 @@
 // The whole job, from the files' texts to what's printed.
-import ./drafts
+import ./drafts { Draft }
 import ./glossary { Glossary }
+import ./joins
 import ./merge { Merged, is_merge }
 import ./notation { Mistake }
 import ./omissions { Omission }
@@ -63,33 +64,29 @@ spec fn is_full_list(text: [u8], transcripts: [Transcript], merged: Merged) -> B
   }
 }
 
-spec fn are_read_from(
-  transcripts: [Transcript],
-  sources: [OrderedSource],
-  terms: Glossary,
-) -> Bool {
-  transcripts.size == sources.size and every at, source in sources {
-    notation.read_draft(source.text) returns draft
-      and drafts.transcript_of(draft, terms) == transcripts[at]
+spec fn are_read_from(written: [Draft], sources: [OrderedSource]) -> Bool {
+  written.size == sources.size and every at, source in sources {
+    notation.read_draft(source.text) returns draft and draft == written[at]
   }
 }
 
 fn combine_in_order(sources: [OrderedSource], glossary_file: Source) -> Outcome {
   // Each file is one listener, so none is skipped or counted twice.
   claim if result is :merged(text) {
-    glossary.read(glossary_file.text) returns terms and any transcripts: List<Transcript> {
-      are_read_from(transcripts, sources, terms) and is_output_for(text.bytes, transcripts)
+    glossary.read(glossary_file.text) returns terms and any written: List<Draft> {
+      are_read_from(written, sources)
+        and is_output_for(text.bytes, joins.transcripts_of(written, terms))
     }
   }
 
-  var transcripts = List<Transcript>(), refusals = List<Text>()
+  var written = List<Draft>(), refusals = List<Text>()
   terms = glossary.read(glossary_file.text) catch e {
     refusals.push(refusal(glossary_file.name, e))
     Glossary()
   }
 
   for at, source in sources {
-    invariant refusals.size > 0 or are_read_from(transcripts, sources[..at], terms)
+    invariant refusals.size > 0 or are_read_from(written, sources[..at])
 
     // An empty file would vote against every word, and is more likely an accident than a hearing.
     if notation.is_blank(source.text) {
@@ -102,12 +99,12 @@ fn combine_in_order(sources: [OrderedSource], glossary_file: Source) -> Outcome 
       continue
     }
 
-    transcripts.push(drafts.transcript_of(draft, terms))
+    written.push(draft)
   }
 
   if not refusals.is_empty() { return :refused(refusals.sorted()) }
 
-  :merged(merged_text(transcripts))
+  :merged(merged_text(joins.transcripts_of(written, terms)))
 }
 
 fn refusal(name: Str, mistake: Mistake) -> Text {

@@ -1,7 +1,7 @@
 // Generated transcripts. They have few different pieces, so that listeners often agree or tie.
 import random
-import ./drafts
-import ./glossary
+import ./glossary { Glossary }
+import ./joins
 import ./notation
 import ./transcript { Transcript }
 
@@ -93,7 +93,7 @@ pub fn with_slips(edit rng: random.Rng, words: [Text], listeners: Size) -> List<
   panel
 }
 
-// Returns one listener's items.
-pub fn items_of(text: Str, terms: Str = "") -> Transcript {
-  drafts.transcript_of(notation.read_draft(text), glossary.read(terms))
+// Returns one listener's items, with no glossary.
+pub fn items_of(text: Str) -> Transcript {
+  joins.transcripts_of([notation.read_draft(text)], Glossary())[0]
 }

@@ -181,7 +181,7 @@ fn first_turn(transcripts: [Transcript], columns: [Column]) -> Turn {
   Turn { size: columns.size, names }
 }
 
-fn is_same_name(a: [Guess], b: [Guess]) -> Bool {
+pub fn is_same_name(a: [Guess], b: [Guess]) -> Bool {
   claim result == are_alike(a, b)
 
   a.map(guess => (guess.key, guess.weight)) == b.map(guess => (guess.key, guess.weight))

@@ -67,6 +67,12 @@ fn is_quote(c: Char) -> Bool {
   c is '"' | '\'' | '“' | '”' | '„' | '‘' | '’' | '‚' | '«' | '»' | '‹' | '›' | '¿' | '¡'
 }
 
+// Returns the mark that ends a sentence at this word, which closing quotes may follow.
+pub fn stop_in(word: Str) -> Char? {
+  last = try unicode.split_suffix_where(word, is_quote).0.bytes.last()
+  if last is '.' | '?' | '!' { Char(last) } else { none }
+}
+
 // A point or a dash at the start stays if a digit follows it, since .5 and -5 aren't 5.
 fn word_key(word: Str) -> Text {
   (body, _) = unicode.split_suffix_where(word, is_punctuation)

@@ -1,0 +1,113 @@
+// Turns the panel's drafts into transcripts, in which an entry's writings are one reading. A
+// writing of several words is only joined where the panel also wrote its entry in another way.
+import ./align
+import ./drafts { Draft, Part, is_draft }
+import ./glossary { Glossary, Match }
+import ./transcript { Guess, Item, Time, Transcript, are_in_time_order, times_increase }
+
+// An entry, in the stretch that begins at the shared time `start`.
+type Use { start: Time?, entry: Size }
+
+// `varied` has the entries that were written in several ways.
+type Usage { shared: Set<Time>, varied: Set<Use> }
+
+pub fn transcripts_of(take written: List<Draft>, terms: Glossary) -> List<Transcript> {
+  proved require every draft in written { is_draft(draft) }
+  claim result.size == (old written).size and are_in_time_order(result)
+
+  usage = usage_in(written, terms)
+  var transcripts = List<Transcript>()
+  for draft in take written { transcripts.push(transcript_of(draft, terms, usage)) }
+  transcripts
+}
+
+fn usage_in(written: [Draft], terms: Glossary) -> Usage {
+  proved require every draft in written { is_draft(draft) }
+
+  shared = Set.of(align.shared_times(written.map(draft => marks_in(draft))))
+  var first_writings = Map<Use, Size>(), varied = Set<Use>()
+  for draft in written {
+    var start: Time? = none
+    for part in draft {
+      if part is :time(time) and shared.has(time) { start = time }
+      for found in matches_in(part, terms) {
+        use = Use { start, entry: found.entry }
+        if first_writings.get_or_insert(use, found.writing) != found.writing { varied.add(use) }
+      }
+    }
+  }
+
+  Usage { shared, varied }
+}
+
+fn marks_in(draft: [Part]) -> Transcript {
+  claim if is_draft(draft) { times_increase(result) }
+
+  draft.filter_map(part => if part is :time(time) { Item.time(time) } else { none })
+}
+
+fn matches_in(part: Part, terms: Glossary) -> List<Match> {
+  match part {
+    :time(_) => []
+    :phrase(items) => terms.find(items)
+    :alternatives(alternatives) => alternatives.flat_map(each => terms.find(each.items))
+  }
+}
+
+fn transcript_of(take draft: Draft, terms: Glossary, usage: Usage) -> Transcript {
+  proved require is_draft(draft)
+  claim times_increase(result)
+
+  var items = List<Item>(), start: Time? = none
+  for part in take draft {
+    if part is :time(time) and usage.shared.has(time) { start = time }
+    items.append(with_terms(part, terms, usage, start).items())
+  }
+
+  items
+}
+
+fn with_terms(take part: Part, terms: Glossary, usage: Usage, start: Time?) -> Part {
+  match edit part {
+    :time(_) => {}
+    :phrase(items) => rewrite(edit items, terms, usage, start)
+    :alternatives(alternatives) => for edit each in alternatives {
+      rewrite(edit each.items, terms, usage, start)
+    }
+  }
+
+  part
+}
+
+fn rewrite(edit items: List<Item>, terms: Glossary, usage: Usage, start: Time?) {
+  to_join = terms.find(items).filter(found => {
+    found.end - found.start > 1 and usage.varied.has(Use { start, entry: found.entry })
+  })
+
+  if not to_join.is_empty() { items = with_joins(items, to_join) }
+  terms.apply(edit items)
+}
+
+fn with_joins(items: [Item], to_join: [Match]) -> List<Item> {
+  var joined = List<Item>(), done = 0
+  for found in to_join {
+    joined.extend(items[done..found.start])
+    joined.push(as_one_word(items[found.start..found.end]))
+    done = found.end
+  }
+
+  joined.extend(items[done..])
+  joined
+}
+
+fn as_one_word(items: [Item]) -> Item {
+  :speech(speaker, _) = items[0] else never
+  var words = List<Str>(), weight = transcript.certain
+  for item in items {
+    :speech(_, [Guess { reading: :word(word), weight: own, .. }]) = item else never
+    words.push(word)
+    weight = min(weight, own)
+  }
+
+  :speech(speaker, [Guess(:word(words.join(" ")), weight)])
+}
