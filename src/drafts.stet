@@ -2,15 +2,19 @@
 import ./hedges { Alternative, are_phrases, is_phrase }
 import ./transcript { Item, Time, has_no_time }
 
+// The marks that end a sentence just outside a round bracket, by the index of the item before them.
+// They aren't part of any word, but they still stop a writing.
+pub type OuterStops = Map<Size, Char>
+
 // A phrase is what lies between time marks and curly brackets, on any number of lines.
-pub type Part = time(Time) | phrase(List<Item>) | alternatives(List<Alternative>)
+pub type Part = time(Time) | phrase(List<Item>, OuterStops) | alternatives(List<Alternative>)
 
 pub type Draft = List<Part>
 
 pub spec fn is_part(part: Part) -> Bool {
   match part {
     :time(_) => true
-    :phrase(items) => is_phrase(items)
+    :phrase(items, _) => is_phrase(items)
     :alternatives(alternatives) => are_phrases(alternatives)
   }
 }
@@ -26,7 +30,7 @@ pub spec fn is_draft(parts: [Part]) -> Bool {
 pub fn Part.has_speech(self) -> Bool {
   match self {
     :time(_) => false
-    :phrase(items) => has_speech(items)
+    :phrase(items, _) => has_speech(items)
     :alternatives(alternatives) => alternatives.any(each => has_speech(each.items))
   }
 }
@@ -39,7 +43,7 @@ pub fn Part.items(take self) -> List<Item> {
 
   match take self {
     :time(time) => [:time(time)]
-    :phrase(items) => items
+    :phrase(items, _) => items
     :alternatives(alternatives) => hedges.lined_up(alternatives)
   }
 }

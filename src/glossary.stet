@@ -1,5 +1,6 @@
 // Reads a glossary, whose entries each list the writings of one word, speaker or sound.
 import unicode
+import ./drafts { OuterStops }
 import ./notation { Fault, Writing }
 import ./speakers
 import ./transcript { Guess, Item, Reading, key_of, stop_in }
@@ -111,10 +112,10 @@ fn Glossary.add_path(edit self, writing: Writing) -> Size {
 fn whole_key(writing: Writing) -> Reading { key_of(writing.reading(writing.words.join(" "))) }
 
 // Reads a phrase from the left, and finds the longest writing of words that fits at each point.
-pub fn Glossary.find(self, items: [Item]) -> List<Match> {
+pub fn Glossary.find(self, items: [Item], outer: OuterStops) -> List<Match> {
   var found = List<Match>(), start = 0
   while start < items.size {
-    if @longest_at(items, start) is some(longest) {
+    if @longest_at(items, outer, start) is some(longest) {
       found.push(longest)
       start = longest.end
     } else {
@@ -125,7 +126,7 @@ pub fn Glossary.find(self, items: [Item]) -> List<Match> {
   found
 }
 
-fn Glossary.longest_at(self, items: [Item], start: Size) -> Match? {
+fn Glossary.longest_at(self, items: [Item], outer: OuterStops, start: Size) -> Match? {
   var longest: Match? = none, at = root, passed = List<Stop>()
   for end in start..items.size {
     :speech(names, [Guess { reading: :word(word), key, .. }]) = items[end] else break
@@ -139,7 +140,9 @@ fn Glossary.longest_at(self, items: [Item], start: Size) -> Match? {
       longest = Match { start, end: end + 1, writing: at, entry: entry.id }
     }
 
-    if stop_in(word) is some(mark) { passed.push(Stop { index: end - start, mark }) }
+    if (outer.get(end) else stop_in(word)) is some(mark) {
+      passed.push(Stop { index: end - start, mark })
+    }
   }
 
   longest

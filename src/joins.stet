@@ -1,7 +1,7 @@
 // Turns the panel's drafts into transcripts, in which an entry's writings are one reading. A
 // writing of several words is only joined where the panel also wrote its entry in another way.
 import ./align
-import ./drafts { Draft, Part, is_draft }
+import ./drafts { Draft, OuterStops, Part, is_draft }
 import ./glossary { Glossary, Match }
 import ./transcript { Guess, Item, Time, Transcript, are_in_time_order, times_increase }
 
@@ -49,8 +49,8 @@ fn marks_in(draft: [Part]) -> Transcript {
 fn matches_in(part: Part, terms: Glossary) -> List<Match> {
   match part {
     :time(_) => []
-    :phrase(items) => terms.find(items)
-    :alternatives(alternatives) => alternatives.flat_map(each => terms.find(each.items))
+    :phrase(items, stops) => terms.find(items, stops)
+    :alternatives(alternatives) => alternatives.flat_map(each => terms.find(each.items, Map()))
   }
 }
 
@@ -70,17 +70,17 @@ fn transcript_of(take draft: Draft, terms: Glossary, usage: Usage) -> Transcript
 fn with_terms(take part: Part, terms: Glossary, usage: Usage, start: Time?) -> Part {
   match edit part {
     :time(_) => {}
-    :phrase(items) => rewrite(edit items, terms, usage, start)
+    :phrase(items, stops) => rewrite(edit items, stops, terms, usage, start)
     :alternatives(alternatives) => for edit each in alternatives {
-      rewrite(edit each.items, terms, usage, start)
+      rewrite(edit each.items, Map(), terms, usage, start)
     }
   }
 
   part
 }
 
-fn rewrite(edit items: List<Item>, terms: Glossary, usage: Usage, start: Time?) {
-  to_join = terms.find(items).filter(found => {
+fn rewrite(edit items: List<Item>, stops: OuterStops, terms: Glossary, usage: Usage, start: Time?) {
+  to_join = terms.find(items, stops).filter(found => {
     found.end - found.start > 1 and usage.varied.has(Use { start, entry: found.entry })
   })
 

@@ -67,6 +67,15 @@ test "nor past the end of a sentence, unless the glossary has that mark there" {
   expect first_of(["No. 2", "II"], each("no 2 = No. 2 = II", "No. 2 = no 2 = II")) == "No. 2"
 }
 
+test "a sentence can end just outside a round bracket" {
+  expect first_of(["set {each("(one).", "(one ~80)?\"", "(one.),")} five", "15"]).ends_with("/five")
+  expect first_of([each("(one), five", "(one) . five", "(set). one five"), "15"])
+    .ends_with("one five")
+  expect first_of(["(No). 2 (no)! 2", "number two"]) == "No 2/no/2"
+}
+
+expect first_of(["[0:01] one\n[0:01] five", "[0:01] 15"]) == "one/five"
+
 test "each alternative is read by itself, before they're lined up" {
   expect first_of([`{one five|15}`]) == "one five|15"
   expect first_of([`{one|five}`, "15"]) == "one|five"

@@ -3,7 +3,9 @@ import scan { Scanner }
 import unicode
 import ./drafts { Draft, Part, is_draft, is_part }
 import ./hedges { Alternative, Choice, Percent, are_phrases, is_phrase }
-import ./transcript { Guess, Item, Reading, Time, is_punctuation, sign_in, starts_with_digit }
+import ./transcript {
+  Guess, Item, Reading, Time, is_punctuation, sign_in, starts_with_digit, stop_in,
+}
 
 pub table Problem   | message: Str {
   stray_mark        | "this character is a mark of the notation, and can't stand here"
@@ -136,10 +138,11 @@ fn Reader.read_line(edit self, line: Str) {
       continue
     }
 
+    is_doubted = s.peek() == '('
     part: Part = match s.peek() {
-      '(' => :phrase(read_doubt(edit s, @speaker))
+      '(' => :phrase(read_doubt(edit s, @speaker), Map())
       '{' => :alternatives(read_alternatives(edit s, @speaker))
-      else => :phrase(read_plain(edit s, @speaker))
+      else => :phrase(read_plain(edit s, @speaker), Map())
     }
 
     if s.eat(":") {
@@ -151,6 +154,7 @@ fn Reader.read_line(edit self, line: Str) {
     } else {
       if part.has_speech() { may_name_speaker = false }
       @add(part)
+      if is_doubted and stop_ahead(s) is some(mark) { @add_stop(mark) }
     }
   }
 }
@@ -158,18 +162,35 @@ fn Reader.read_line(edit self, line: Str) {
 fn Reader.add(edit self, take part: Part) {
   proved require is_part(part) and part is not :time(_)
 
-  if part is :phrase(_) and edit @parts.last() is some(:phrase(items)) {
+  if part is :phrase(_, _) and edit @parts.last() is some(:phrase(items, _)) {
     items.append(part.items())
   } else {
     @parts.push(part)
   }
 }
 
+fn Reader.add_stop(edit self, mark: Char) {
+  if edit @parts.last() is some(:phrase(items, stops)) and not items.is_empty() {
+    stops[items.size - 1] = mark
+  }
+}
+
+// Returns the mark that ends a sentence, if the scanner is at punctuation that will be dropped.
+fn stop_ahead(s: Scanner) -> Char? {
+  var ahead = copy s
+  word = read_word(edit ahead)
+  if word.chars.all(is_punctuation) { stop_in(word) } else { none }
+}
+
 // Two lines may begin at the same time. Only the first mark is kept, so times always increase.
+// The second still ends a phrase.
 fn Reader.add_time(edit self, time: Time, offset: Size) {
   if @latest_time is some(latest) {
     if time < latest { fail Fault { offset, problem: :time_goes_back } }
-    if time == latest { return }
+    if time == latest {
+      @parts.push(:phrase([], Map()))
+      return
+    }
   }
 
   @latest_time = time
