@@ -1,6 +1,8 @@
+import random
 import ./notation
 import ./report
 import ./results { brief }
+import ./transcript { Reading, percent }
 
 const terms = """
   15 = fifteen = one five
@@ -95,4 +97,159 @@ test "a joined writing is one word in a tie, a quotation and a stretch" {
   expect brief(["15 b c d e f g h one five", "# none", "# none"], terms) == ""
   expect brief(["15 a b c d e f g h one five", "# none", "# none"], terms)
     == "stretch left out at first: 10 words"
+}
+
+// The rest of this file is a slow model of the rules, which works on drawn words and not on text.
+data Word { letter: Text, is_final: Bool, confidence: Int }
+
+type Token = word(Word) | either(List<Word>, List<Word>) | time(Int) | speaker(Text) | sound
+
+// A word of a transcript. `meaning` is its entry, or else its letter.
+data Heard { text: Text, confidence: Int, meaning: Text }
+
+// Words that a writing may run across. `side` is which alternative they're in, if any.
+data Run { stretch: Int, side: Int?, words: List<Word> }
+
+data Term { entry: Int, words: List<Word> }
+
+fn Word.text(self) -> Text {
+  if @is_final { "{@letter}." } else { @letter }
+}
+
+fn spaced(words: [Word]) -> Text { words.map(word => word.text()).join(" ") }
+
+fn letters(words: [Word]) -> Text { words.map(word => word.letter).join("") }
+
+fn drawn_words(edit rng: random.Rng, most: Size, confidence: Int) -> List<Word> {
+  List.filled_by(1 + rng.below(most), _ => {
+    Word { letter: ["a", "b", "c"][rng.below(3)], is_final: rng.below(6) == 0, confidence }
+  })
+}
+
+fn drawn_terms(edit rng: random.Rng) -> List<Term> {
+  var found = List<Term>()
+  for _ in 0..12 {
+    words = drawn_words(edit rng, 3, 100)
+    if found.any(term => letters(term.words) == letters(words)) { continue }
+    found.push(Term { entry: rng.below(3), words })
+  }
+
+  found.filter(term => found.count(other => other.entry == term.entry) > 1)
+}
+
+fn drawn_tokens(edit rng: random.Rng) -> List<Token> {
+  var tokens = List<Token>()
+  for second in 0..3 {
+    if rng.below(4) > 0 { tokens.push(:time(second)) }
+    for _ in 0..rng.below(10) {
+      tokens.push(match rng.below(16) {
+        0 => :either(drawn_words(edit rng, 3, 50), drawn_words(edit rng, 3, 50))
+        1 | 2 => :speaker(["A", "Ann", "B"][rng.below(3)])
+        3 => :sound
+        else => :word(drawn_words(edit rng, 1, [100, 100, 70, 40][rng.below(4)])[0])
+      })
+    }
+  }
+
+  tokens
+}
+
+fn Token.text(self) -> Text {
+  match self {
+    :word(word) if word.confidence < 100 => "({word.text()} ~{word.confidence})"
+    :word(word) => word.text()
+    :either(left, right) => "\{{spaced(left)}|{spaced(right)}}"
+    :time(second) => "[0:0{second}]"
+    :speaker(name) => "\n{name}:"
+    :sound => "[sound: a]"
+  }
+}
+
+fn runs_in(tokens: [Token], everyone: [List<Token>]) -> List<Run> {
+  var runs = List<Run>(), stretch = -1, name = "", last_name: Text? = none
+  for token in tokens {
+    match token {
+      :word(word) => {
+        if last_name != name { runs.push(Run { stretch, side: none, words: [] }) }
+        runs[runs.size - 1].words.push(word)
+      }
+      :either(left, right) => {
+        runs.push(Run { stretch, side: 0, words: left })
+        runs.push(Run { stretch, side: 1, words: right })
+      }
+      :time(second) => if everyone.all(others => others.has(token)) { stretch = second }
+      :speaker(given) => name = if given == "Ann" { "A" } else { given }
+      :sound => {}
+    }
+
+    if token is not :speaker(_) {
+      last_name = if token is :word(_) { name } else { none }
+    }
+  }
+
+  runs
+}
+
+// Divides the words into writings, and single words that are in none.
+fn pieces_of(words: [Word], all: [Term]) -> List<(Term?, List<Word>)> {
+  if words.is_empty() { return [] }
+  longest: Term? = all.filter(term => fits(term, words)).max_by(term => term.words.size)
+  size = longest?.words.size else 1
+  [(longest, copy words[..size])] + pieces_of(words[size..], all)
+}
+
+fn fits(term: Term, words: [Word]) -> Bool {
+  if not letters(words).starts_with(letters(term.words)) { return false }
+  for at in 0..term.words.size - 1 {
+    if words[at].is_final and not term.words[at].is_final { return false }
+  }
+
+  true
+}
+
+fn modeled(run: Run, all_runs: [Run], all: [Term]) -> List<Heard> {
+  found = all_runs
+    .filter(other => other.stretch == run.stretch)
+    .flat_map(other => pieces_of(other.words, all).filter_map(piece => piece.0))
+  pieces_of(run.words, all).flat_map(((longest, words)) => {
+    is_joined =
+      longest is some(term) and found.any(each => each.entry == term.entry and each != term)
+    groups: List<List<Word>> = if is_joined { [words] } else { words.map(word => [word]) }
+    groups.map(group => Heard {
+      text: spaced(group),
+      confidence: group.map(word => word.confidence).min() else panic("it has a word"),
+      meaning: all
+          .first_where(term => letters(term.words) == letters(group))
+          .map(term => "{term.entry}")
+        else letters(group),
+    })
+  })
+}
+
+test "drawn panels and glossaries are joined as the model says" (seed: u32) {
+  var rng = random.new(seed), keys = Set<(Text, Reading)>()
+  all = drawn_terms(edit rng)
+  entries = all.group_by(term => term.entry).values()
+  lines = entries.map(entry => entry.map(term => spaced(term.words)).join(" = "))
+  everyone = List.filled_by(1 + rng.below(3), _ => drawn_tokens(edit rng))
+  written = everyone.map(tokens => notation.read_draft(tokens.map(token => token.text()).join(" ")))
+  transcripts = transcripts_of(written, glossary.read("A: = Ann:\n{lines.join("\n")}"))
+  runs = everyone.map(tokens => runs_in(tokens, everyone))
+  for listener, items in transcripts {
+    for side in 0..2 {
+      expected = runs[listener]
+        .filter(run => (run.side else side) == side)
+        .flat_map(run => modeled(run, runs.flat_map(each => each), all))
+      guesses = items
+        .filter_map(item => item.guesses().get(side) else item.guesses().first())
+        .filter(guess => guess.key is :word(_))
+      expect guesses.map(guess => (report.reading_text(guess.reading), guess.weight / percent))
+        == expected.map(heard => (heard.text, heard.confidence))
+      for at, guess in guesses { keys.add((expected[at].meaning, guess.key)) }
+    }
+  }
+
+  for (meaning, key) in keys {
+    expect keys.all(((other, other_key)) => (meaning == other) == (key == other_key))
+  }
 }
