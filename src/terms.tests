@@ -1,5 +1,8 @@
 // Whole merges with a glossary.
+import random
 import ./results { output }
+import ./samples { Crosstalk, Panel, items_of, text_of, with_shared_words }
+import ./transcript { Guess }
 
 test "words, speakers and sounds that are written in three ways" {
   terms = "# Cockpit terms\n"
@@ -134,4 +137,90 @@ test "a writing that isn't placed, and a spoken word that's also a speaker" {
     #   doubtful after "Thanks,": captain. 50% | capt. 33%
 
     """
+}
+
+// The samples only have each entry's first writing. The others sort and look unlike it.
+const unused_terms = """
+  fifteen = 2
+  fifty = 1 = five zero
+  flaps = zz
+  flaps set = config
+  slats = a
+  turn left = port
+  zero = fiftyish
+  CAPT: = Pilot:
+  FO: = Aide:
+  [sound: thump] = [sound: bang]
+  """
+
+test "entries that are written in only one way change nothing" (panel: Panel, hearings: Crosstalk) {
+  for texts in drawn_texts(panel, hearings) { expect output(texts, unused_terms) == output(texts) }
+}
+
+fn drawn_texts(panel: Panel, hearings: Crosstalk) -> List<List<Text>> {
+  [
+    panel.map(script => text_of(script)),
+    hearings.map(hearing => hearing.text()),
+    hearings.map(hearing => with_shared_words(hearing.text())),
+  ]
+}
+
+// The samples have several writings of each entry.
+const used_terms = """
+  fifteen = flaps set = heading two
+  fifty = slats = flaps fifteen = four zero
+  flaps = turn = left
+  [sound: click] = [sound: thump]
+  """
+
+test "the order of the files, the lines and their writings changes nothing" (
+  panel: Panel,
+  hearings: Crosstalk,
+  seed: u8,
+) {
+  terms = if seed % 2 == 0 { "{used_terms}\nCAPT: = FO:" } else { "{used_terms}\nFO: = Aide:" }
+  var rng = random.new(seed), entries = terms.lines().map(line => line.split('=').list())
+  rng.shuffle(edit entries)
+  for edit writings in entries { rng.shuffle(edit writings) }
+  shuffled = entries.map(writings => writings.join("=")).join("\n")
+  for texts in drawn_texts(panel, hearings) {
+    var others = copy texts
+    rng.shuffle(edit others)
+    expect output(others, shuffled) == output(texts, terms)
+  }
+}
+
+test "the output reads back, with no word that nobody wrote" (panel: Panel, hearings: Crosstalk) {
+  for texts in drawn_texts(panel, hearings) {
+    written = texts.flat_map(text => guesses_in(text))
+    for guess in guesses_in(output(texts, used_terms)) {
+      expect guess.key is :unclear | :nothing or written.any(each => each.reading == guess.reading)
+    }
+  }
+}
+
+fn guesses_in(text: Str) -> List<Guess> { items_of(text).flat_map(item => copy item.guesses()) }
+
+test "a panel that only differs in its writings has nothing to listen to again" (seed: u32) {
+  entries = ["15=fifteen=one five", "V1=vee one=v 1", "[sound: click]=[sound: switch click]"]
+  var rng = random.new(seed), texts = List.filled(1 + rng.below(5), Text())
+  for second in 0..3 {
+    for edit text in texts {
+      text.add("\n[0:0{second}] {["CAPT:", "Pilot:"][rng.below(2)]}")
+    }
+
+    for _ in 0..rng.below(8) {
+      writings = entries[rng.below(entries.size)].split('=').list()
+      for edit text in texts { text.add(" {writings[rng.below(writings.size)]}") }
+    }
+  }
+
+  printed = output(texts, "CAPT: = Pilot:\n{entries.join("\n")}")
+  expect printed.ends_with("# Nothing needs another listen.\n")
+}
+
+test "a writing stays doubtful if everyone doubted any part of it" {
+  doubted = each("(one ~99) five", "one (five ~99)", `{one five|fifteen}`)
+  transcript = output([doubted, doubted, "(15 ~99)"], "15 = fifteen = one five").cut('\n').0
+  expect transcript.starts_with("(") and transcript.ends_with(")")
 }
