@@ -113,6 +113,7 @@ fn whole_key(writing: Writing) -> Reading { key_of(writing.reading(writing.words
 
 // Reads a phrase from the left, and finds the longest writing of words that fits at each point.
 pub fn Glossary.find(self, items: [Item], outer: OuterStops) -> List<Match> {
+  if @nodes[root].next.is_empty() { return [] }
   var found = List<Match>(), start = 0
   while start < items.size {
     if @longest_at(items, outer, start) is some(longest) {
@@ -173,8 +174,11 @@ pub fn Glossary.apply(self, edit items: [Item]) {
 fn Glossary.set_keys(self, edit guesses: [Guess], start: Size) {
   proved require start < @nodes.size
 
+  if @nodes[start].next.is_empty() { return }
   for edit guess in guesses {
     end = @nodes[start].next.get(guess.key) else continue
-    if @nodes[end].entry is some(entry) { (guess.key, guess.is_in_glossary) = (entry.key, true) }
+    if @nodes[end].entry is some(entry) and entry.key != guess.key {
+      (guess.key, guess.has_other_key) = (entry.key, true)
+    }
   }
 }

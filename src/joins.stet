@@ -5,11 +5,11 @@ import ./drafts { Draft, OuterStops, Part, is_draft }
 import ./glossary { Glossary, Match }
 import ./transcript { Guess, Item, Time, Transcript, are_in_time_order, times_increase }
 
-// An entry, in the stretch that begins at the shared time `start`.
-type Use { start: Time?, entry: Size }
+// The entries in one stretch between shared times. `varied` has those written in several ways.
+type Stretch { first_writings: Map<Size, Size> = Map(), varied: Set<Size> = Set() }
 
-// `varied` has the entries that were written in several ways.
-type Usage { shared: Set<Time>, varied: Set<Use> }
+// `stretches` is by the shared time that each begins at, and only has those with a writing.
+type Usage { shared: Set<Time>, stretches: Map<Time?, Stretch> }
 
 pub fn transcripts_of(take written: List<Draft>, terms: Glossary) -> List<Transcript> {
   proved require every draft in written { is_draft(draft) }
@@ -25,19 +25,24 @@ fn usage_in(written: [Draft], terms: Glossary) -> Usage {
   proved require every draft in written { is_draft(draft) }
 
   shared = Set.of(align.shared_times(written.map(draft => marks_in(draft))))
-  var first_writings = Map<Use, Size>(), varied = Set<Use>()
+  var stretches = Map<Time?, Stretch>()
   for draft in written {
     var start: Time? = none
     for part in draft {
       if part is :time(time) and shared.has(time) { start = time }
-      for found in matches_in(part, terms) {
-        use = Use { start, entry: found.entry }
-        if first_writings.get_or_insert(use, found.writing) != found.writing { varied.add(use) }
-      }
+      found = matches_in(part, terms)
+      if not found.is_empty() { stretches.get_or_insert(start, Stretch {}).note(found) }
     }
   }
 
-  Usage { shared, varied }
+  Usage { shared, stretches }
+}
+
+fn Stretch.note(edit self, found: [Match]) {
+  for each in found {
+    first = @first_writings.get_or_insert(each.entry, each.writing)
+    if first != each.writing { @varied.add(each.entry) }
+  }
 }
 
 fn marks_in(draft: [Part]) -> Transcript {
@@ -80,23 +85,26 @@ fn with_terms(take part: Part, terms: Glossary, usage: Usage, start: Time?) -> P
 }
 
 fn rewrite(edit items: List<Item>, stops: OuterStops, terms: Glossary, usage: Usage, start: Time?) {
-  to_join = terms.find(items, stops).filter(found => {
-    found.end - found.start > 1 and usage.varied.has(Use { start, entry: found.entry })
-  })
+  if usage.stretches.get(start) is some(stretch) and not stretch.varied.is_empty() {
+    to_join = terms.find(items, stops)
+      .filter(found => found.end - found.start > 1 and stretch.varied.has(found.entry))
+    if not to_join.is_empty() { items = with_joins(replace(edit items, []), to_join) }
+  }
 
-  if not to_join.is_empty() { items = with_joins(items, to_join) }
   terms.apply(edit items)
 }
 
-fn with_joins(items: [Item], to_join: [Match]) -> List<Item> {
-  var joined = List<Item>(), done = 0
-  for found in to_join {
-    joined.extend(items[done..found.start])
-    joined.push(as_one_word(items[found.start..found.end]))
-    done = found.end
+fn with_joins(take items: List<Item>, to_join: [Match]) -> List<Item> {
+  var joined = List<Item>(), next = 0
+  for at, item in take items {
+    joined.push(item)
+    if to_join.get(next) is some(found) and found.end == at + 1 {
+      words = joined.split_off(joined.size - (found.end - found.start))
+      joined.push(as_one_word(words))
+      next += 1
+    }
   }
 
-  joined.extend(items[done..])
   joined
 }
 

@@ -61,7 +61,7 @@ fn Vocabulary.id(edit self, key: Reading) -> Int { @ids.get_or_insert(key, @ids.
 
 // The letters of an entry's other writings are no clue to a mishearing.
 fn Vocabulary.spelling(edit self, guess: Guess) -> Spelling {
-  pairs = if guess.is_in_glossary {
+  pairs = if guess.has_other_key {
     letter_pairs(key_of(guess.reading))
   } else {
     letter_pairs(guess.key)

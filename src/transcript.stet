@@ -14,9 +14,9 @@ pub type Weight = Int where 0 <= it <= certain
 // What could be heard at one place. A speaker's name is a `word` too.
 pub type Reading = word(Text) | sound(Text) | unclear | nothing
 
-// Guesses with the same key are the same reading, however they're spelled. One that's in the
-// glossary has its entry's key, which may be that of another writing.
-pub data Guess { reading: Reading, key: Reading, weight: Weight, is_in_glossary: Bool = false }
+// Guesses with the same key are the same reading, however they're spelled. `has_other_key` is true
+// if the glossary has given it the key of another writing.
+pub data Guess { reading: Reading, key: Reading, weight: Weight, has_other_key: Bool = false }
 
 // Speech is one word or one unclear stretch. There are several guesses if the listener gave
 // alternatives.
