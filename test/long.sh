@@ -142,3 +142,24 @@ for listener in 1 2; do transcript 0 200000 1 > "listener$listener"; done
 for listener in 3 4 5; do echo '# To do' > "listener$listener"; done
 "$PROGRAM" listener? > out
 [ "$(grep '^#   ' out)" = '#   stretch left out at first: 200000 words' ]
+
+# Only two of five listeners write as the script does, and one writes each of its words as two. That
+# one also gets some wrong, so that the rest have to be lined up by likeness.
+awk 'BEGIN {
+  print "CAPT: = Captain:"
+  for (at = 0; at < 5000; at++) printf "x%d = y%d = word %d = w%d\n", at, at, at, at
+}' > glossary
+
+check_glossary() {
+  transcript 0 "$1" "$2" > listener1
+  cp listener1 listener2
+  sed 's/ w/ x/g; s/CAPT/Captain/' listener1 > listener3
+  sed 's/ w/ y/g' listener1 > listener4
+  transcript 5 "$1" "$2" | sed 's/ w/ word /g; s/(w/(word /g; s/CAPT/Captain/' > listener5
+  { cat listener1; printf '\n# Nothing needs another listen.\n'; } > expected
+  "$PROGRAM" --glossary glossary listener? > out
+  cmp expected out
+}
+
+check_glossary 200000 1
+check_glossary 24000 0
