@@ -31,6 +31,37 @@ pub data Match { start: Size, end: Size, writing: Size, entry: Size }
 // `offset` counts bytes from the start of the line.
 type Placed { offset: Size, writing: Writing }
 
+pub spec fn is_word(item: Item) -> Bool { item is :speech(_, [only]) and only.reading is :word(_) }
+
+spec fn is_match(items: [Item], found: Match) -> Bool {
+  found.start < found.end <= items.size
+    and every at in found.start..found.end { is_word(items[at]) }
+}
+
+// Each is some words in a row, so it has no sound or unclear speech, and no two overlap.
+pub spec fn are_matches(items: [Item], matches: [Match]) -> Bool {
+  every j, later in matches {
+    is_match(items, later) and every i in 0..j { matches[i].end <= later.start }
+  }
+}
+
+spec fn are_written_alike(a: [Guess], b: [Guess]) -> Bool {
+  a.size == b.size and every at, guess in a {
+    guess.reading == b[at].reading and guess.weight == b[at].weight
+  }
+}
+
+// They have the same spellings and the same confidence, and can only differ in their keys.
+pub spec fn is_written_alike(a: Item, b: Item) -> Bool {
+  match a {
+    :time(_) => a == b
+    :speech(names, guesses) => b is :speech(other_names, others)
+      and are_written_alike(names, other_names)
+      and are_written_alike(guesses, others)
+    :sound(guesses) => b is :sound(others) and are_written_alike(guesses, others)
+  }
+}
+
 pub fn Glossary.new() -> Glossary { Glossary {} }
 
 pub fn read(text: Str) -> Glossary {
@@ -80,7 +111,13 @@ fn writing_ends(line: Str) -> List<Size> {
 fn Glossary.add_entry(edit self, id: Size, writings: [Placed]) {
   least = writings.min_by(each => each.writing.words) else return
   entry = Entry { id, key: whole_key(least.writing) }
-  ends = writings.map(each => @add_path(each.writing))
+  var ends = List<Size>()
+  for each in writings {
+    invariant every end in ends { end < @nodes.size }
+
+    ends.push(@add_path(each.writing))
+  }
+
   for at, end in ends {
     if @nodes[end].entry is not none {
       fail Fault { offset: writings[at].offset, problem: :repeated_writing }
@@ -92,6 +129,8 @@ fn Glossary.add_entry(edit self, id: Size, writings: [Placed]) {
 
 // Returns the node where the writing ends.
 fn Glossary.add_path(edit self, writing: Writing) -> Size {
+  claim result < @nodes.size and @nodes.size >= (old @nodes).size
+
   start: Size = if writing.kind is :speaker { speaker_root } else { root }
   var at = start
   for word in writing.words {
@@ -113,6 +152,8 @@ fn whole_key(writing: Writing) -> Reading { key_of(writing.reading(writing.words
 
 // Reads a phrase from the left, and finds the longest writing of words that fits at each point.
 pub fn Glossary.find(self, items: [Item], outer: OuterStops) -> List<Match> {
+  claim are_matches(items, result)
+
   if @nodes[root].next.is_empty() { return [] }
   var found = List<Match>(), start = 0
   while start < items.size {
@@ -128,6 +169,8 @@ pub fn Glossary.find(self, items: [Item], outer: OuterStops) -> List<Match> {
 }
 
 fn Glossary.longest_at(self, items: [Item], outer: OuterStops, start: Size) -> Match? {
+  claim if result is some(found) { found.start == start and is_match(items, found) }
+
   var longest: Match? = none, at = root, passed = List<Stop>()
   for end in start..items.size {
     :speech(names, [Guess { reading: :word(word), key, .. }]) = items[end] else break
@@ -159,6 +202,8 @@ fn Glossary.is_one_speaker(self, a: [Guess], b: [Guess]) -> Bool {
 
 // Gives each name, word and sound that's in an entry the key of that entry.
 pub fn Glossary.apply(self, edit items: [Item]) {
+  claim every at, item in items { is_written_alike((old items)[at], item) }
+
   for edit item in items {
     match edit item {
       :time(_) => {}
@@ -173,6 +218,7 @@ pub fn Glossary.apply(self, edit items: [Item]) {
 
 fn Glossary.set_keys(self, edit guesses: [Guess], start: Size) {
   proved require start < @nodes.size
+  claim are_written_alike(old guesses, guesses)
 
   if @nodes[start].next.is_empty() { return }
   for edit guess in guesses {

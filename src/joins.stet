@@ -1,8 +1,10 @@
 // Turns the panel's drafts into transcripts, in which an entry's writings are one reading. A
 // writing of several words is only joined where the panel also wrote its entry in another way.
 import ./align
-import ./drafts { Draft, OuterStops, Part, is_draft }
-import ./glossary { Glossary, Match }
+import ./drafts { Draft, OuterStops, Part, is_draft, is_part }
+import ./glossary { Glossary, Match, are_matches, is_word }
+import ./hedges { is_phrase }
+import ./report
 import ./transcript { Guess, Item, Time, Transcript, are_in_time_order, times_increase }
 
 // The entries in one stretch between shared times. `varied` has those written in several ways.
@@ -64,7 +66,12 @@ fn transcript_of(take draft: Draft, terms: Glossary, usage: Usage) -> Transcript
   claim times_increase(result)
 
   var items = List<Item>(), start: Time? = none
-  for part in take draft {
+  for at, part in take draft {
+    invariant times_increase(items)
+    invariant every item in items {
+      if item is :time(time) { (old draft)[..at].has(:time(time)) }
+    }
+
     if part is :time(time) and usage.shared.has(time) { start = time }
     items.append(with_terms(part, terms, usage, start).items())
   }
@@ -73,6 +80,10 @@ fn transcript_of(take draft: Draft, terms: Glossary, usage: Usage) -> Transcript
 }
 
 fn with_terms(take part: Part, terms: Glossary, usage: Usage, start: Time?) -> Part {
+  proved require is_part(part)
+  claim is_part(result)
+    and if old part is :time(_) { result == old part } else { result is not :time(_) }
+
   match edit part {
     :time(_) => {}
     :phrase(items, stops) => rewrite(edit items, stops, terms, usage, start)
@@ -85,6 +96,11 @@ fn with_terms(take part: Part, terms: Glossary, usage: Usage, start: Time?) -> P
 }
 
 fn rewrite(edit items: List<Item>, stops: OuterStops, terms: Glossary, usage: Usage, start: Time?) {
+  proved require is_phrase(items)
+
+  // A glossary never adds, drops, moves or respells a word or a mark.
+  claim is_phrase(items) and wording(items) == wording(old items)
+
   if usage.stretches.get(start) is some(stretch) and not stretch.varied.is_empty() {
     to_join = terms.find(items, stops)
       .filter(found => found.end - found.start > 1 and stretch.varied.has(found.entry))
@@ -94,28 +110,62 @@ fn rewrite(edit items: List<Item>, stops: OuterStops, terms: Glossary, usage: Us
   terms.apply(edit items)
 }
 
+// A phrase's words and marks, each with a space after it.
+spec fn wording(items: [Item]) -> [u8] { items.flat_map(item => spelled(item) + " ") }
+
+spec fn spelled(item: Item) -> [u8] {
+  match item {
+    :speech(_, [only]) | :sound([only]) => report.notation_of(only.reading)
+    else => ""
+  }
+}
+
 fn with_joins(take items: List<Item>, to_join: [Match]) -> List<Item> {
-  var joined = List<Item>(), next = 0
+  proved require is_phrase(items) and are_matches(items, to_join)
+  claim is_phrase(result) and wording(result) == wording(old items)
+
+  var joined = List<Item>(), words = List<Item>(), next = 0
   for at, item in take items {
-    joined.push(item)
-    if to_join.get(next) is some(found) and found.end == at + 1 {
-      words = joined.split_off(joined.size - (found.end - found.start))
+    invariant is_phrase(joined) and every word in words { is_word(word) }
+    invariant wording(joined) + wording(words) == wording((old items)[..at])
+    invariant if to_join.get(next) is some(found) {
+      at < found.end and (words.is_empty() or found.start < at)
+    } else {
+      words.is_empty()
+    }
+
+    if to_join.get(next) is some(found) and found.start <= at {
+      words.push(item)
+      if at + 1 < found.end { continue }
       joined.push(as_one_word(words))
+      words.clear()
       next += 1
+    } else {
+      joined.push(item)
     }
   }
 
   joined
 }
 
-fn as_one_word(items: [Item]) -> Item {
-  :speech(speaker, _) = items[0] else never
-  var words = List<Str>(), weight = transcript.certain
-  for item in items {
-    :speech(_, [Guess { reading: :word(word), weight: own, .. }]) = item else never
-    words.push(word)
-    weight = min(weight, own)
+fn as_one_word(words: [Item]) -> Item {
+  proved require words.size > 0 and every word in words { is_word(word) }
+  claim is_word(result) and wording([result]) == wording(words)
+
+  // It's just as sure as its least sure word.
+  claim every word in words { result.guesses()[0].weight <= word.guesses()[0].weight }
+  claim any word in words { result.guesses()[0].weight == word.guesses()[0].weight }
+
+  :speech(speaker, [first]) = words[0] else never
+  var text = report.reading_text(first.reading), weight = first.weight
+  for at in 1..words.size {
+    invariant text.bytes + " " == wording(words[..at])
+    invariant every word in words[..at] { weight <= word.guesses()[0].weight }
+
+    guess = words[at].guesses()[0]
+    text.add(" {report.reading_text(guess.reading)}")
+    weight = min(weight, guess.weight)
   }
 
-  :speech(speaker, [Guess(:word(words.join(" ")), weight)])
+  :speech(speaker, [Guess(:word(text), weight)])
 }

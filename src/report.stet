@@ -5,7 +5,7 @@ import ./vote { Decision }
 
 type Line { time: Time? = none, speaker: Decision? = none, decisions: List<Decision> = [] }
 
-spec fn notation_of(reading: Reading) -> [u8] {
+pub spec fn notation_of(reading: Reading) -> [u8] {
   match reading {
     :word(text) => text.bytes
     :sound(description) => "[sound: ".bytes + description.bytes + "]"
