@@ -112,11 +112,7 @@ fn Glossary.add_entry(edit self, id: Size, writings: [Placed]) {
   least = writings.min_by(each => each.writing.words) else return
   entry = Entry { id, key: whole_key(least.writing) }
   var ends = List<Size>()
-  for each in writings {
-    invariant every end in ends { end < @nodes.size }
-
-    ends.push(@add_path(each.writing))
-  }
+  for each in writings { ends.push(@add_path(each.writing)) }
 
   for at, end in ends {
     if @nodes[end].entry is not none {

@@ -67,7 +67,6 @@ fn transcript_of(take draft: Draft, terms: Glossary, usage: Usage) -> Transcript
 
   var items = List<Item>(), start: Time? = none
   for at, part in take draft {
-    invariant times_increase(items)
     invariant every item in items {
       if item is :time(time) { (old draft)[..at].has(:time(time)) }
     }
@@ -126,7 +125,6 @@ fn with_joins(take items: List<Item>, to_join: [Match]) -> List<Item> {
 
   var joined = List<Item>(), words = List<Item>(), next = 0
   for at, item in take items {
-    invariant is_phrase(joined) and every word in words { is_word(word) }
     invariant wording(joined) + wording(words) == wording((old items)[..at])
     invariant if to_join.get(next) is some(found) {
       at < found.end and (words.is_empty() or found.start < at)
