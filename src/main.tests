@@ -43,6 +43,19 @@ test "README.md shows what its example prints" with scenarios {
   })
 }
 
+test "README.md shows its glossary, and what that does" with scenarios {
+  with_tool(() => {
+    for (name, contents) in examples { write_file(name, contents) }
+    write_file("ann", "CAPT: Flaps 15")
+    write_file("bob", "Captain: Flaps fifteen")
+    write_file("cho", "Captain: Flaps one five")
+    expect run_command("--glossary terms.txt ann bob cho")
+      == CommandResult { stdout: "Captain: Flaps 15\n\n# Nothing needs another listen.\n" }
+    terms = scenarios.read_file("terms.txt") else panic("it's an example")
+    expect readme.contains(terms.lines().map(line => "    {line}\n").join(""))
+  })
+}
+
 test "every file with a mistake is named, and nothing is printed" with scenarios {
   with_tool(() => {
     write_file("bad", "# Dee\nCAPT: (flaps\n")
