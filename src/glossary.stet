@@ -1,4 +1,5 @@
 // Reads a glossary, whose entries each list the writings of one word, speaker or sound.
+import scan { Scanner }
 import unicode
 import ./drafts { OuterStops }
 import ./notation { Fault, Writing }
@@ -75,12 +76,11 @@ pub fn read(text: Str) -> Glossary {
 }
 
 fn read_entry(line: Str) -> List<Placed> {
-  var writings = List<Placed>(), start = 0
-  for end in writing_ends(line) {
-    piece = line.slice(start, end) else panic("= is a whole character")
-    (_, text) = unicode.split_prefix_where(piece, c => c.is_space())
-    offset = end - text.size
-    writing = notation.read_writing(text) catch fault {
+  var writings = List<Placed>(), s = scan.new(line)
+  loop {
+    _ = s.eat_chars_while(c => c.is_space())
+    offset = s.offset()
+    writing = notation.read_writing(eat_writing(edit s)) catch fault {
       fail Fault { ..fault, offset: offset + fault.offset }
     }
 
@@ -89,22 +89,20 @@ fn read_entry(line: Str) -> List<Placed> {
     }
 
     writings.push(Placed { offset, writing })
-    start = end + 1
+    if not s.eat("=") { break }
   }
 
   if writings is [only] { fail Fault { offset: only.offset, problem: :one_writing } }
   writings
 }
 
-// A sound's description may have an = of its own.
-fn writing_ends(line: Str) -> List<Size> {
-  var ends = List<Size>(), is_in_brackets = false
-  for at, byte in line.bytes {
-    if byte is '[' | ']' { is_in_brackets = byte == '[' }
-    if byte == '=' and not is_in_brackets { ends.push(at) }
-  }
-
-  ends + [line.size]
+// Reads up to the next =, unless that's in a sound's description.
+fn eat_writing(edit s: Scanner) -> Str {
+  var is_in_brackets = false
+  s.eat_chars_while(c => {
+    if c is '[' | ']' { is_in_brackets = c == '[' }
+    is_in_brackets or c != '='
+  })
 }
 
 // The entry takes the key of its least writing, which no other entry has, whatever their order.
@@ -113,7 +111,6 @@ fn Glossary.add_entry(edit self, id: Size, writings: [Placed]) {
   entry = Entry { id, key: whole_key(least.writing) }
   var ends = List<Size>()
   for each in writings { ends.push(@add_path(each.writing)) }
-
   for at, end in ends {
     if @nodes[end].entry is not none {
       fail Fault { offset: writings[at].offset, problem: :repeated_writing }
