@@ -57,7 +57,7 @@ pub fn Vocabulary.features(edit self, item: Item, is_kept_apart: Bool) -> Featur
   }
 }
 
-fn Vocabulary.id(edit self, key: Reading) -> Int { @ids.get_or_insert(key, @ids.size) }
+inline fn Vocabulary.id(edit self, key: Reading) -> Int { @ids.get_or_insert(key, @ids.size) }
 
 // The letters of an entry's other writings are no clue to a mishearing.
 fn Vocabulary.spelling(edit self, guess: Guess) -> Spelling {

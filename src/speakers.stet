@@ -184,5 +184,10 @@ fn first_turn(transcripts: [Transcript], columns: [Column]) -> Turn {
 pub fn is_same_name(a: [Guess], b: [Guess]) -> Bool {
   claim result == are_alike(a, b)
 
-  a.map(guess => (guess.key, guess.weight)) == b.map(guess => (guess.key, guess.weight))
+  if a.size != b.size { return false }
+  for at, guess in a {
+    if guess.key != b[at].key or guess.weight != b[at].weight { return false }
+  }
+
+  true
 }
