@@ -27,7 +27,8 @@ The writings of one glossary entry count as one word, speaker or sound in all of
 12. A word that over half of the listeners wrote in one passage, other than as an alternative, is in
     the transcript or on the list.
 13. Listing what was left out never changes the transcript, or takes another point off the list.
-14. If the panel wrote each glossary entry in only one way, the output is exactly as without a glossary.
+14. If the panel wrote each glossary entry in only one way, the output is exactly as without a
+    glossary.
 15. The order of a glossary's lines, or of the writings on a line, never changes a merge.
 
 ## Other rules that a user would notice
@@ -102,8 +103,8 @@ With a glossary:
 - Only a glossary's first mistake is reported, along with the first in each listener's file.
 - A word ends in `.`, `?` or `!` even if quotes follow the mark, or if the mark is just outside its
   round bracket, as in `(one).` A mark that stands alone doesn't stop a writing, and nor does `…`.
-- A repeated time stops a writing, as any other does. Naming the same speaker again doesn't, unless the
-  doubt about the name changes.
+- A repeated time stops a writing, as any other does. Naming the same speaker again doesn't, unless
+  the doubt about the name changes.
 - No shorter writing of several words is looked for inside one that isn't joined.
 - A misheard word is lined up by the letters that the listeners wrote, and not by an entry's other
   writings.
