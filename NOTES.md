@@ -1,12 +1,15 @@
 # Notes
 
 ## Open questions about the spec
-- Should a word inside an unjoined writing count as "found"? With `takeoff = take off` and
-  `takeoff power = TOGA`, one listener's `takeoff power` doesn't get another's `take off` joined. Only
-  the longest writing at each point counts, or two joins could each depend on the other.
-- If one listener has a change of speaker inside `one five` and another doesn't, only the second's is
-  joined. They then haven't written the same words, so rule 10 doesn't cover them, and a tie can show
-  `five` beside `one five`. Should one listener's change of speaker stop everyone's join?
+- Should `--house-style` print a first writing that nobody in that vote wrote? Its ticket makes no
+  exception, but SPEC.md says that every word in the result was written by a listener, and rule 14
+  says that an entry written in only one way changes nothing. The ticket lifts neither, so they're
+  kept: with `15 = fifteen`, three votes for `fifteen` print `fifteen`. A `15` elsewhere in the
+  recording isn't borrowed. To change this, we'd also need to know what capitals and punctuation a
+  supplied word should have.
+- Should stops also be shared where the files differ only in an entry's writings, as with `at 15` and
+  `at fifteen`? Those listeners didn't type the same words, so joining stays as it was, and a wrong
+  name inside `one five` can still give `{one|one five} {five|-}` there.
 
 ## Rules that must always hold
 The writings of one glossary entry count as one word, speaker or sound in all of these.
@@ -29,7 +32,12 @@ The writings of one glossary entry count as one word, speaker or sound in all of
 13. Listing what was left out never changes the transcript, or takes another point off the list.
 14. If the panel wrote each glossary entry in only one way, the output is exactly as without a
     glossary.
-15. The order of a glossary's lines, or of the writings on a line, never changes a merge.
+15. The order of a glossary's lines, or of the writings on a line, never changes a merge, except that
+    house style goes by which writing is first on a line.
+16. House style changes only how readings are written. It never changes what wins, what's doubtful, a
+    percentage, or which points are listed.
+17. Where everyone typed the same words between two shared time marks, whatever stops a writing in
+    one file stops it at that point in all of them.
 
 ## Other rules that a user would notice
 - A time mark is shared if every listener wrote exactly the same time.
@@ -105,8 +113,18 @@ With a glossary:
   round bracket, as in `(one).` A mark that stands alone doesn't stop a writing, and nor does `…`.
 - A repeated time stops a writing, as any other does. Naming the same speaker again doesn't, unless
   the doubt about the name changes.
-- No shorter writing of several words is looked for inside one that isn't joined.
+- No shorter writing of several words is looked for inside one that isn't joined. Nor does a word
+  inside a longer writing count as found, so `takeoff power` doesn't get another's `take off` joined.
+- In deciding whether everyone typed the same words, case, punctuation, doubts, names, times, sounds
+  and `[unclear]` are ignored. Alternatives are compared in the order typed, so `{one|-} five` has
+  the words of `one five`, but `{one|five}` doesn't. The recording's two ends count as shared times.
 - A misheard word is lined up by the letters that the listeners wrote, and not by an entry's other
   writings.
 - Each exact spelling counts by itself in choosing what's printed, so `fifteen` and `Fifteen,` don't
   add up against `15`. In a tie, a joined writing is ordered by its words, one at a time.
+
+In house style:
+- One listener's first writing is enough, however doubtful, and even as an alternative.
+- It has to be among what that vote counts. For a speaker, that's each listener's last name in the
+  turn, and a line of several turns is named by its first. For a `not placed` word, it's the counted
+  copies.
