@@ -1,13 +1,11 @@
 // A listener's file as it's written, before the glossary is applied and alternatives are lined up.
 import ./hedges { Alternative, are_phrases, is_phrase }
+import ./stops { Stops }
 import ./transcript { Item, Time, has_no_time }
 
-// The marks that end a sentence just outside a round bracket, by the index of the item before them.
-// They aren't part of any word, but they still stop a writing.
-pub type OuterStops = Map<Size, Char>
-
-// A phrase is what lies between time marks and curly brackets, on any number of lines.
-pub type Part = time(Time) | phrase(List<Item>, OuterStops) | alternatives(List<Alternative>)
+// A phrase is what lies between time marks and curly brackets, on any number of lines. As it's
+// read, its stops are the marks just outside its round brackets, which aren't part of any word.
+pub type Part = time(Time) | phrase(List<Item>, Stops) | alternatives(List<Alternative>)
 
 pub type Draft = List<Part>
 

@@ -1,9 +1,9 @@
 // Reads a glossary, whose entries each list the writings of one word, speaker or sound.
 import scan { Scanner }
 import unicode
-import ./drafts { OuterStops }
 import ./notation { Fault, Writing }
 import ./speakers
+import ./stops { Stop, Stops }
 import ./transcript { Guess, Item, Reading, key_of, stop_in }
 
 // The writings are kept as a tree, with a branch for each word, so that looking one up takes no
@@ -17,13 +17,13 @@ pub type Glossary { nodes: List<Node> = [Node {}, Node {}] }
 const root = 0
 const speaker_root = 1
 
-// If a writing ends here, `entry` is its entry, and `stops` has the marks that it may run past.
-type Node { next: Map<Reading, Size> = Map(), entry: Entry? = none, stops: List<Stop> = [] }
+// If a writing ends here, `entry` is its entry, and `passes` has the marks that it may run past.
+type Node { next: Map<Reading, Size> = Map(), entry: Entry? = none, passes: List<Pass> = [] }
 
 type Entry { id: Size, key: Reading }
 
-// The mark that ends the word at `index` in a writing.
-type Stop { index: Size, mark: Char }
+// A stop after the word at `index` in a writing.
+type Pass { index: Size, stop: Stop }
 
 // The items from `start` up to `end` are a writing. `writing` and `entry` only serve to tell one
 // from another.
@@ -133,7 +133,9 @@ fn Glossary.add_path(edit self, writing: Writing) -> Size {
   }
 
   for index, word in writing.words {
-    if stop_in(word) is some(mark) { @nodes[at].stops.push_unique(Stop { index, mark }) }
+    if stop_in(word) is some(mark) {
+      @nodes[at].passes.push_unique(Pass { index, stop: :mark(mark) })
+    }
   }
 
   // Once its words are joined, it's looked up as one word.
@@ -143,14 +145,16 @@ fn Glossary.add_path(edit self, writing: Writing) -> Size {
 
 fn whole_key(writing: Writing) -> Reading { key_of(writing.reading(writing.words.join(" "))) }
 
+pub fn Glossary.has_words(self) -> Bool { not @nodes[root].next.is_empty() }
+
 // Reads a phrase from the left, and finds the longest writing of words that fits at each point.
-pub fn Glossary.find(self, items: [Item], outer: OuterStops) -> List<Match> {
+pub fn Glossary.find(self, items: [Item], given: Stops) -> List<Match> {
   claim are_matches(items, result)
 
-  if @nodes[root].next.is_empty() { return [] }
+  if not @has_words() { return [] }
   var found = List<Match>(), start = 0
   while start < items.size {
-    if @longest_at(items, outer, start) is some(longest) {
+    if @longest_at(items, given, start) is some(longest) {
       found.push(longest)
       start = longest.end
     } else {
@@ -161,10 +165,10 @@ pub fn Glossary.find(self, items: [Item], outer: OuterStops) -> List<Match> {
   found
 }
 
-fn Glossary.longest_at(self, items: [Item], outer: OuterStops, start: Size) -> Match? {
+fn Glossary.longest_at(self, items: [Item], given: Stops, start: Size) -> Match? {
   claim if result is some(found) { found.start == start and is_match(items, found) }
 
-  var longest: Match? = none, at = root, passed = List<Stop>()
+  var longest: Match? = none, at = root, passed = List<Pass>()
   for end in start..items.size {
     :speech(names, [Guess { reading: :word(word), key, .. }]) = items[end] else break
     at = @nodes[at].next.get(key) else break
@@ -173,19 +177,17 @@ fn Glossary.longest_at(self, items: [Item], outer: OuterStops, start: Size) -> M
     }
 
     node = @nodes[at]
-    if node.entry is some(entry) and passed.all(stop => node.stops.has(stop)) {
+    if node.entry is some(entry) and passed.all(pass => node.passes.has(pass)) {
       longest = Match { start, end: end + 1, writing: at, entry: entry.id }
     }
 
-    if (outer.get(end) else stop_in(word)) is some(mark) {
-      passed.push(Stop { index: end - start, mark })
-    }
+    for stop in stops.after(word, end, given) { passed.push(Pass { index: end - start, stop }) }
   }
 
   longest
 }
 
-fn Glossary.is_one_speaker(self, a: [Guess], b: [Guess]) -> Bool {
+pub fn Glossary.is_one_speaker(self, a: [Guess], b: [Guess]) -> Bool {
   if a == b { return true }
   var first = copy a, second = copy b
   @set_keys(edit first, speaker_root)

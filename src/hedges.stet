@@ -1,5 +1,6 @@
 // Turns a listener's doubts and alternatives into weighted guesses.
 import ./align
+import ./stops { Stops }
 import ./transcript { Guess, Item, Weight, certain, has_no_time, percent }
 
 // A stated confidence. It stops short of 100, since a listener who is certain uses no brackets.
@@ -9,7 +10,7 @@ pub type Percent = Int where 1 <= it <= 99
 pub data Choice { items: List<Item>, stated: Percent? }
 
 // A choice in curly brackets, with its share of the listener's confidence.
-pub data Alternative { items: List<Item>, weight: Weight }
+pub data Alternative { items: List<Item>, weight: Weight, stops: Stops = Map() }
 
 pub spec fn is_phrase(items: [Item]) -> Bool {
   every item in items { item is :speech(_, [_]) | :sound([_]) }

@@ -1,10 +1,11 @@
 // Turns the panel's drafts into transcripts, in which an entry's writings are one reading. A
 // writing of several words is only joined where the panel also wrote its entry in another way.
 import ./align
-import ./drafts { Draft, OuterStops, Part, is_draft, is_part }
+import ./drafts { Draft, Part, is_draft, is_part }
 import ./glossary { Glossary, Match, are_matches, is_word }
 import ./hedges { is_phrase }
 import ./report
+import ./stops { Stops }
 import ./transcript { Guess, Item, Time, Transcript, are_in_time_order, times_increase }
 
 // The entries in one stretch between shared times. `varied` has those written in several ways.
@@ -17,16 +18,15 @@ pub fn transcripts_of(take written: List<Draft>, terms: Glossary) -> List<Transc
   proved require every draft in written { is_draft(draft) }
   claim result.size == (old written).size and are_in_time_order(result)
 
-  usage = usage_in(written, terms)
+  shared = Set.of(align.shared_times(written.map(draft => marks_in(draft))))
+  stops.share(edit written, shared, terms)
+  usage = usage_in(written, shared, terms)
   var transcripts = List<Transcript>()
   for draft in take written { transcripts.push(transcript_of(draft, terms, usage)) }
   transcripts
 }
 
-fn usage_in(written: [Draft], terms: Glossary) -> Usage {
-  proved require every draft in written { is_draft(draft) }
-
-  shared = Set.of(align.shared_times(written.map(draft => marks_in(draft))))
+fn usage_in(written: [Draft], take shared: Set<Time>, terms: Glossary) -> Usage {
   var stretches = Map<Time?, Stretch>()
   for draft in written {
     var start: Time? = none
@@ -57,7 +57,7 @@ fn matches_in(part: Part, terms: Glossary) -> List<Match> {
   match part {
     :time(_) => []
     :phrase(items, stops) => terms.find(items, stops)
-    :alternatives(alternatives) => alternatives.flat_map(each => terms.find(each.items, Map()))
+    :alternatives(alternatives) => alternatives.flat_map(each => terms.find(each.items, each.stops))
   }
 }
 
@@ -87,14 +87,14 @@ fn with_terms(take part: Part, terms: Glossary, usage: Usage, start: Time?) -> P
     :time(_) => {}
     :phrase(items, stops) => rewrite(edit items, stops, terms, usage, start)
     :alternatives(alternatives) => for edit each in alternatives {
-      rewrite(edit each.items, Map(), terms, usage, start)
+      rewrite(edit each.items, each.stops, terms, usage, start)
     }
   }
 
   part
 }
 
-fn rewrite(edit items: List<Item>, stops: OuterStops, terms: Glossary, usage: Usage, start: Time?) {
+fn rewrite(edit items: List<Item>, stops: Stops, terms: Glossary, usage: Usage, start: Time?) {
   proved require is_phrase(items)
 
   // A glossary never adds, drops, moves or respells a word or a mark.

@@ -100,7 +100,8 @@ test "a joined writing is one word in a tie, a quotation and a stretch" {
 }
 
 // The rest of this file is a slow model of the rules, which works on drawn words and not on text.
-data Word { letter: Text, is_final: Bool, confidence: Int }
+// `is_stopped` is true if another listener's copy is final, and that counts for this one.
+data Word { letter: Text, is_final: Bool, confidence: Int, is_stopped: Bool = false }
 
 type Token = word(Word) | either(List<Word>, List<Word>) | time(Int) | speaker(Text) | sound
 
@@ -154,6 +155,20 @@ fn drawn_tokens(edit rng: random.Rng) -> List<Token> {
   tokens
 }
 
+// Returns the same words, with other full stops and without some of the other marks.
+fn retyped(edit rng: random.Rng, tokens: [Token]) -> List<Token> {
+  tokens.filter_map(token => match token {
+    :word(word) => Token.word(with_drawn_stops(edit rng, [word])[0])
+    :either(left, right) =>
+      Token.either(with_drawn_stops(edit rng, left), with_drawn_stops(edit rng, right))
+    else => if rng.below(3) > 0 { token } else { none }
+  })
+}
+
+fn with_drawn_stops(edit rng: random.Rng, words: [Word]) -> List<Word> {
+  words.map(word => Word { ..word, is_final: rng.below(8) == 0 })
+}
+
 fn Token.text(self) -> Text {
   match self {
     :word(word) if word.confidence < 100 => "({word.text()} ~{word.confidence})"
@@ -190,6 +205,34 @@ fn runs_in(tokens: [Token], everyone: [List<Token>]) -> List<Run> {
   runs
 }
 
+fn typed(runs: [Run]) -> Text {
+  runs.map(run => "{if run.side == 1 { "|" } else { "" }}{letters(run.words)}").join("")
+}
+
+// Where everyone typed the same words, cuts these runs where anyone's end, and notes their marks.
+fn with_others_stops(own: [Run], everyone: [List<Run>]) -> List<Run> {
+  own.chunks_by(run => run.stretch).flat_map(runs => {
+    rows = everyone.map(others => others.filter(run => run.stretch == runs[0].stretch))
+    if rows.any(row => typed(row) != typed(runs)) { return copy runs }
+    var cut = List<Run>(), done = 0
+    for run in runs {
+      for word in run.words {
+        if rows.any(row => begins_run(row, done)) { cut.push(Run { ..run, words: [] }) }
+        is_stopped = rows.any(row => row.flat_map(each => each.words)[done].is_final)
+        cut[cut.size - 1].words.push(Word { ..word, is_stopped })
+        done += 1
+      }
+    }
+
+    cut
+  })
+}
+
+fn begins_run(runs: [Run], word: Int) -> Bool {
+  first = runs.first() else return false
+  word == 0 or begins_run(runs[1..], word - first.words.size)
+}
+
 // Divides the words into writings, and single words that are in none.
 fn pieces_of(words: [Word], all: [Term]) -> List<(Term?, List<Word>)> {
   if words.is_empty() { return [] }
@@ -201,7 +244,7 @@ fn pieces_of(words: [Word], all: [Term]) -> List<(Term?, List<Word>)> {
 fn fits(term: Term, words: [Word]) -> Bool {
   if not letters(words).starts_with(letters(term.words)) { return false }
   for at in 0..term.words.size - 1 {
-    if words[at].is_final and not term.words[at].is_final { return false }
+    if (words[at].is_final or words[at].is_stopped) and not term.words[at].is_final { return false }
   }
 
   true
@@ -226,15 +269,20 @@ fn modeled(run: Run, all_runs: [Run], all: [Term]) -> List<Heard> {
   })
 }
 
-test "drawn panels and glossaries are joined as the model says" (seed: u32) {
+test "drawn panels and glossaries are joined as the model says" (seed: u32, is_retyped: Bool) {
   var rng = random.new(seed), keys = Set<(Text, Reading)>()
   all = drawn_terms(edit rng)
   entries = all.group_by(term => term.entry).values()
   lines = entries.map(entry => entry.map(term => spaced(term.words)).join(" = "))
-  everyone = List.filled_by(1 + rng.below(3), _ => drawn_tokens(edit rng))
+  script = drawn_tokens(edit rng)
+  everyone = List.filled_by(1 + rng.below(3), _ => {
+    if is_retyped { retyped(edit rng, script) } else { drawn_tokens(edit rng) }
+  })
+
   written = everyone.map(tokens => notation.read_draft(tokens.map(token => token.text()).join(" ")))
   transcripts = transcripts_of(written, glossary.read("A: = Ann:\n{lines.join("\n")}"))
-  runs = everyone.map(tokens => runs_in(tokens, everyone))
+  own_runs = everyone.map(tokens => runs_in(tokens, everyone))
+  runs = own_runs.map(own => with_others_stops(own, own_runs))
   for listener, items in transcripts {
     for side in 0..2 {
       expected = runs[listener]

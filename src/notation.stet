@@ -171,7 +171,7 @@ fn Reader.add(edit self, take part: Part) {
 
 fn Reader.add_stop(edit self, mark: Char) {
   if edit @parts.last() is some(:phrase(items, stops)) and not items.is_empty() {
-    stops[items.size - 1] = mark
+    stops[items.size - 1] = [:mark(mark)]
   }
 }
 
