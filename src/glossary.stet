@@ -20,7 +20,11 @@ const speaker_root = 1
 // If a writing ends here, `entry` is its entry, and `passes` has the marks that it may run past.
 type Node { next: Map<Reading, Size> = Map(), entry: Entry? = none, passes: List<Pass> = [] }
 
-type Entry { id: Size, key: Reading }
+// In house style, `preferred` is the node where the entry's first writing ends.
+type Entry { id: Size, key: Reading, preferred: Size? }
+
+// Which writing a vote prints: the one with most confidence behind it, or its entry's first.
+pub type Style = majority | house
 
 // A stop after the word at `index` in a writing.
 type Pass { index: Size, stop: Stop }
@@ -52,7 +56,8 @@ spec fn are_written_alike(a: [Guess], b: [Guess]) -> Bool {
   }
 }
 
-// They have the same spellings and the same confidence, and can only differ in their keys.
+// They have the same spellings and the same confidence, and can only differ in what a glossary
+// sets.
 pub spec fn is_written_alike(a: Item, b: Item) -> Bool {
   match a {
     :time(_) => a == b
@@ -65,11 +70,13 @@ pub spec fn is_written_alike(a: Item, b: Item) -> Bool {
 
 pub fn Glossary.new() -> Glossary { Glossary {} }
 
-pub fn read(text: Str) -> Glossary {
+pub fn read(text: Str, style: Style = :majority) -> Glossary {
   var glossary = Glossary()
   for index, line in notation.lines_of(text) {
     if notation.is_comment(line) or unicode.trim(line).is_empty() { continue }
-    glossary.add_entry(index, read_entry(line)) catch fault { fail fault.on_line(index, line) }
+    glossary.add_entry(index, read_entry(line), style) catch fault {
+      fail fault.on_line(index, line)
+    }
   }
 
   glossary
@@ -106,9 +113,8 @@ fn eat_writing(edit s: Scanner) -> Str {
 }
 
 // The entry takes the key of its least writing, which no other entry has, whatever their order.
-fn Glossary.add_entry(edit self, id: Size, writings: [Placed]) {
+fn Glossary.add_entry(edit self, id: Size, writings: [Placed], style: Style) {
   least = writings.min_by(each => each.writing.words) else return
-  entry = Entry { id, key: whole_key(least.writing) }
   var ends = List<Size>()
   for each in writings { ends.push(@add_path(each.writing)) }
   for at, end in ends {
@@ -117,6 +123,8 @@ fn Glossary.add_entry(edit self, id: Size, writings: [Placed]) {
     }
   }
 
+  preferred: Size? = if style is :house { ends[0] } else { none }
+  entry = Entry { id, key: whole_key(least.writing), preferred }
   for end in ends { @nodes[end].entry = entry }
 }
 
@@ -218,8 +226,8 @@ fn Glossary.set_keys(self, edit guesses: [Guess], start: Size) {
   if @nodes[start].next.is_empty() { return }
   for edit guess in guesses {
     end = @nodes[start].next.get(guess.key) else continue
-    if @nodes[end].entry is some(entry) and entry.key != guess.key {
-      (guess.key, guess.has_other_key) = (entry.key, true)
-    }
+    entry = @nodes[end].entry else continue
+    guess.is_preferred = entry.preferred == end
+    if entry.key != guess.key { (guess.key, guess.has_other_key) = (entry.key, true) }
   }
 }

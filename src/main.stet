@@ -4,6 +4,7 @@ must only panic explicitly
 import cli
 import io
 import system
+import ./glossary { Style }
 import ./panel { Source }
 
 // Merges several listeners' transcripts of one recording, and lists what needs another listen.
@@ -18,10 +19,13 @@ import ./panel { Source }
 //   15 = fifteen = one five
 //   CAPT: = Captain:
 //   [sound: click] = [sound: switch click]
+//
+// Add --house-style to print each line's first writing, at each place where a listener wrote it.
 data Options {
   files: Files,         // one transcript for each listener
   glossary: cli.File?,  // different writings of one word, speaker or sound
-}
+  house_style: Bool,    // prefer the first writing on each of the glossary's lines
+} where not house_style or glossary is not none, "--house-style needs --glossary"
 
 type Files = List<cli.File> where it.size > 0
 
@@ -29,6 +33,19 @@ Options is cli.Cli { files as "FILE", glossary as "--glossary FILE" }
 
 type NamedTwice { first: Text, second: Text }
 type GlossaryIsListener { name: Text }
+
+fn read_options() -> Options {
+  options = cli.read<Options>("panel-merge", reject_repeats: true)
+
+  // `reject_repeats` only covers the options that take a value.
+  args = Env.args()
+  end = args.find_where(arg => arg == "--") else args.size
+  if args[..end].count(arg => arg == "--house-style") > 1 {
+    fail cli.invalid("panel-merge", "--house-style was given twice")
+  }
+
+  options
+}
 
 fn read_sources(files: [cli.File]) -> List<Source> {
   var sources = List<Source>()
@@ -59,11 +76,11 @@ fn report_error(exit_code: u8, message: Str) -> u8 {
 }
 
 fn main() -> u8 {
-  options = cli.read<Options>("panel-merge", reject_repeats: true) catch e { return cli.report(e) }
+  options = read_options() catch e { return cli.report(e) }
 
   // The files are read in order of name, so that even a failure doesn't depend on their order.
   files = options.files.sorted_by(file => "{file}")
-  (sources, glossary) = (read_sources(files), read_glossary(options)) catch e {
+  (sources, terms) = (read_sources(files), read_glossary(options)) catch e {
     return report_error(2, match e {
       io.Error(error) => error.unquoted()
       NamedTwice(names) =>
@@ -72,7 +89,8 @@ fn main() -> u8 {
     })
   }
 
-  match panel.combine(sources, glossary) {
+  style: Style = if options.house_style { :house } else { :majority }
+  match panel.combine(sources, terms, style) {
     :merged(text) => {
       io.with_stdout(add => add(text)) catch e {
         return report_error(3, "the output is incomplete: {e}")

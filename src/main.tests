@@ -119,11 +119,43 @@ test "a glossary that's missing, given twice or also a listener's file" with sce
   })
 }
 
+test "house style can be asked for anywhere among the arguments" with scenarios {
+  with_tool(() => {
+    write_file("terms", "fifty = fifteen\n")
+    stdout = "[00:05] CAPT: flaps fifty\n\n# Nothing needs another listen.\n"
+    args = each(
+      "--house-style --glossary terms ann bob cho",
+      "--glossary terms ann --house-style bob cho",
+      "ann bob cho --glossary terms --house-style",
+    )
+    expect run_command(args) == CommandResult { stdout }
+  })
+}
+
+test "house style that's given twice, or without a glossary" with scenarios {
+  with_tool(() => {
+    write_file("g.txt", "15 = fifteen\n")
+    twice = run_command("--house-style --glossary g.txt ann --house-style")
+    expect twice.exit_code == 2 and twice.stdout == "" and twice.stderr.contains("given twice")
+    alone = run_command("--house-style ann bob")
+    expect alone.exit_code == 2 and alone.stdout == "" and alone.stderr.contains("needs --glossary")
+  })
+}
+
+test "a listener's file can have that option's name" with scenarios {
+  with_tool(() => {
+    write_file("g.txt", "15 = fifteen\n")
+    write_file("--house-style", "[00:05] CAPT: flaps 15\n")
+    expect run_command("--house-style --glossary g.txt -- --house-style ann").exit_code == 0
+  })
+}
+
 test "the command line" with scenarios {
   with_tool(() => {
     expect run_command("").exit_code == 2
     expect run_command("--help").stdout.contains("[unclear]")
     expect run_command("--help").stdout.contains(each("--glossary FILE", "15 = fifteen = one five"))
+    expect run_command("--help").stdout.contains("--house-style")
   })
 }
 

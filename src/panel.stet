@@ -1,6 +1,6 @@
 // The whole job, from the files' texts to what's printed.
 import ./drafts { Draft }
-import ./glossary { Glossary }
+import ./glossary { Glossary, Style }
 import ./joins
 import ./merge { Merged, is_merge }
 import ./notation { Mistake }
@@ -23,15 +23,24 @@ type OrderedSource { wording: Text, name: Text, text: Text }
 
 OrderedSource is Ordered
 
-pub fn combine(sources: [Source], glossary_file: Source = no_glossary) -> Outcome {
-  combine_in_order(sources.map(ordered).sorted(), glossary_file)
+pub fn combine(
+  sources: [Source],
+  glossary_file: Source = no_glossary,
+  style: Style = :majority,
+) -> Outcome {
+  combine_in_order(sources.map(ordered).sorted(), glossary_file, style)
 }
 
-pub proof fn order_of_files_is_ignored(a: [Source], b: [Source], glossary_file: Source) {
+pub proof fn order_of_files_is_ignored(
+  a: [Source],
+  b: [Source],
+  glossary_file: Source,
+  style: Style,
+) {
   require is_permutation(a, b)
 
-  claim if combine(a, glossary_file) returns first {
-    if combine(b, glossary_file) returns second { first == second }
+  claim if combine(a, glossary_file, style) returns first {
+    if combine(b, glossary_file, style) returns second { first == second }
   }
 
   permutation_sorted(a.map(ordered).sorted(), b.map(ordered).sorted(), (x, y) => x < y)
@@ -70,17 +79,17 @@ spec fn are_read_from(written: [Draft], sources: [OrderedSource]) -> Bool {
   }
 }
 
-fn combine_in_order(sources: [OrderedSource], glossary_file: Source) -> Outcome {
+fn combine_in_order(sources: [OrderedSource], glossary_file: Source, style: Style) -> Outcome {
   // Each file is one listener, so none is skipped or counted twice.
   claim if result is :merged(text) {
-    glossary.read(glossary_file.text) returns terms and any written: List<Draft> {
+    glossary.read(glossary_file.text, style) returns terms and any written: List<Draft> {
       are_read_from(written, sources)
         and is_output_for(text.bytes, joins.transcripts_of(written, terms))
     }
   }
 
   var written = List<Draft>(), refusals = List<Text>()
-  terms = glossary.read(glossary_file.text) catch e {
+  terms = glossary.read(glossary_file.text, style) catch e {
     refusals.push(refusal(glossary_file.name, e))
     Glossary()
   }

@@ -1,4 +1,5 @@
 // Ways to merge some listeners' texts and look at the result.
+import ./glossary { Style }
 import ./merge { Entry }
 import ./panel { Source }
 import ./report
@@ -6,16 +7,16 @@ import ./samples { items_of }
 import ./vote { Decision }
 
 // Returns all that the command prints for these listeners' files, and a glossary's text.
-pub fn output(texts: [Text], terms: Str = "") -> Text {
+pub fn output(texts: [Text], terms: Str = "", style: Style = :majority) -> Text {
   sources = List.filled_by(texts.size, at => Source { name: "{at}", text: texts[at] })
-  :merged(text) =
-    panel.combine(sources, Source { name: "terms", text: terms }) else panic("a sample was refused")
+  :merged(text) = panel.combine(sources, Source { name: "terms", text: terms }, style)
+    else panic("a sample was refused")
   text
 }
 
 // Returns the transcript and then the list's points, with " / " between the lines.
-pub fn brief(texts: [Text], terms: Str = "") -> Text {
-  output(texts, terms)
+pub fn brief(texts: [Text], terms: Str = "", style: Style = :majority) -> Text {
+  output(texts, terms, style)
     .lines()
     .filter_map(line => if line.starts_with("#") { line.strip_prefix("#   ") } else { line })
     .filter(line => not line.is_empty())

@@ -15,8 +15,15 @@ pub type Weight = Int where 0 <= it <= certain
 pub type Reading = word(Text) | sound(Text) | unclear | nothing
 
 // Guesses with the same key are the same reading, however they're spelled. `has_other_key` is true
-// if the glossary has given it the key of another writing.
-pub data Guess { reading: Reading, key: Reading, weight: Weight, has_other_key: Bool = false }
+// if the glossary has given it the key of another writing. `is_preferred` is true if house style
+// is on, and this is its entry's first writing.
+pub data Guess {
+  reading: Reading,
+  key: Reading,
+  weight: Weight,
+  has_other_key: Bool = false,
+  is_preferred: Bool = false,
+}
 
 // Speech is one word or one unclear stretch. There are several guesses if the listener gave
 // alternatives.

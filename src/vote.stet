@@ -186,6 +186,7 @@ fn tally(guesses: [Guess]) -> List<Share> {
   shares.sorted_by(share => (-share.weight, alphabetical(key_of(share.reading))))
 }
 
+// House style only chooses among the spellings in this vote, and so never supplies a word.
 fn spelling(guesses: [Guess], key: Reading) -> Reading {
   proved require guesses.size <= max_guesses and guesses.any(guess => guess.key == key)
   claim any guess in guesses { guess.reading == result and guess.key == key }
@@ -193,7 +194,7 @@ fn spelling(guesses: [Guess], key: Reading) -> Reading {
   favorite = guesses.filter(guess => guess.key == key).min_by(guess => {
     weight =
       guesses.sum(other => if other.reading == guess.reading { Int(other.weight) } else { 0 })
-    (-weight, alphabetical(guess.reading))
+    (not guess.is_preferred, -weight, alphabetical(guess.reading))
   })
 
   (favorite else never).reading
