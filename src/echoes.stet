@@ -49,7 +49,7 @@ fn garbles(transcripts: [Transcript], cells: [Cell], votes: [Vote]) -> Bool {
 
   kept = votes.filter_map(vote => {
     if vote.entry is :speech(_, decision) and not decision.is_silence() {
-      decision.winners.map(winner => winner.key)
+      decision.winning_keys()
     } else {
       none
     }

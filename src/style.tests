@@ -152,3 +152,17 @@ test "a reading that loses is in house style on the list" {
   texts: List<Text> = ["a", "a", "a", "a", "fifteen", "fifteen", "15", "b"]
   expect styled(texts) == "(a) / doubtful at first: a 50% | 15 38% | b 12%"
 }
+
+// Whether a call is kept here depends on comparing the result, ties and all, with what was written.
+test "putting a tie in another order doesn't change what's kept beside it" {
+  ties = each([`{15|a}`, `{fifteen|a}`], [`{a|15}`, `{a|fifteen}`])
+  texts: List<Text> = [
+    "CAPT: check\nFO: check check {ties[0]}",
+    "FO: check\nCAPT: check\nFO: check {ties[1]}",
+    "FO: check check\nCAPT: check\nFO: {ties[1]}",
+  ]
+
+  expect styled(texts) == brief(texts, entries)
+    .replace("a|fifteen", "15|a")
+    .replace("a 50% | fifteen 50%", "15 50% | a 50%")
+}

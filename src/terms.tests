@@ -1,8 +1,14 @@
 // Whole merges with a glossary.
 import random
+import ./glossary { Style }
+import ./joins
+import ./merge { Entry }
+import ./notation
+import ./omissions { Omission }
 import ./results { output }
 import ./samples { Crosstalk, Panel, items_of, text_of, with_shared_words }
 import ./transcript { Guess }
+import ./vote { Decision, Share }
 
 test "words, speakers and sounds that are written in three ways" {
   terms = "# Cockpit terms\n"
@@ -157,6 +163,14 @@ test "entries that are written in only one way change nothing" (panel: Panel, he
   for texts in drawn_texts(panel, hearings) { expect output(texts, unused_terms) == output(texts) }
 }
 
+test "nor do they in house style, whichever writing is first" (panel: Panel, hearings: Crosstalk) {
+  reversed = unused_terms.lines().map(line => line.split('=').list().reversed().join("="))
+  for texts in drawn_texts(panel, hearings) {
+    expect output(texts, unused_terms, :house) == output(texts)
+    expect output(texts, reversed.join("\n"), :house) == output(texts)
+  }
+}
+
 fn drawn_texts(panel: Panel, hearings: Crosstalk) -> List<List<Text>> {
   [
     panel.map(script => text_of(script)),
@@ -190,10 +204,72 @@ test "the order of the files, the lines and their writings changes nothing" (
   }
 }
 
+test "in house style, no order matters but which writing is first" (
+  panel: Panel,
+  hearings: Crosstalk,
+  seed: u8,
+) {
+  var rng = random.new(seed), entries = used_terms.lines().map(line => line.split('=').list())
+  rng.shuffle(edit entries)
+  for edit writings in entries { rng.shuffle(edit writings[1..]) }
+  shuffled = entries.map(writings => writings.join("=")).join("\n")
+  for texts in drawn_texts(panel, hearings) {
+    var others = copy texts
+    rng.shuffle(edit others)
+    expect output(others, shuffled, :house) == output(texts, used_terms, :house)
+  }
+}
+
+test "house style changes no winner, doubt, percentage or point" (
+  panel: Panel,
+  hearings: Crosstalk,
+  seed: u8,
+) {
+  var rng = random.new(seed)
+  var entries = "{used_terms}\nCAPT: = Pilot:".lines().map(line => line.split('=').list())
+  for edit writings in entries { rng.shuffle(edit writings) }
+  terms = entries.map(writings => writings.join("=")).join("\n")
+  for drawn in drawn_texts(panel, hearings) {
+    texts = drawn.map(text => if rng.below(2) == 0 { text.replace("CAPT", "Pilot") } else { text })
+    expect unspelled(texts, terms, :house) == unspelled(texts, terms, :majority)
+    expect point_count(output(texts, terms, :house)) == point_count(output(texts, terms))
+  }
+}
+
+fn point_count(text: Str) -> Int { text.lines().count(line => line.starts_with("#")) }
+
+// Returns all that the output is made from, with keys for its spellings.
+fn unspelled(texts: [Text], terms: Str, style: Style) -> (List<Entry>, Set<Omission>) {
+  drafts = texts.map(text => notation.read_draft(text))
+  transcripts = joins.transcripts_of(drafts, glossary.read(terms, style))
+  merged = merge.merge(transcripts)
+  entries = merged.entries.map(entry => match entry {
+    :time(_) => copy entry
+    :speech(speaker, decision) => Entry.speech(speaker.map(by_key), by_key(decision))
+    :sound(decision) => Entry.sound(by_key(decision))
+  })
+
+  omitted = omissions.find(transcripts, merged).map(omission => match omission.finding {
+    :stretch(_) => copy omission
+    :unplaced(key, decision) => Omission { ..omission, finding: :unplaced(key, by_key(decision)) }
+  })
+
+  (entries, Set.of(omitted))
+}
+
+fn by_key(decision: Decision) -> Decision {
+  Decision { ..decision, winners: keyed(decision.winners), shares: keyed(decision.shares) }
+}
+
+fn keyed(shares: [Share]) -> List<Share> {
+  shares.sorted_by(share => share.usual_rank).map(share => Share { ..share, reading: share.key })
+}
+
 test "the output reads back, with no word that nobody wrote" (panel: Panel, hearings: Crosstalk) {
   for texts in drawn_texts(panel, hearings) {
     written = texts.flat_map(text => guesses_in(text))
-    for guess in guesses_in(output(texts, used_terms)) {
+    printed = Style.all.flat_map(style => guesses_in(output(texts, used_terms, style)))
+    for guess in printed {
       expect guess.key is :unclear | :nothing or written.any(each => each.reading == guess.reading)
     }
   }

@@ -2,8 +2,9 @@
 import ./sums
 import ./transcript { Guess, Reading, certain, key_of }
 
-// The total weight of the guesses with one key, and their most favored spelling.
-pub data Share { reading: Reading, key: Reading, weight: Int }
+// The total weight of the guesses with one key, and their most favored spelling. `usual_rank` is
+// its position among the shares without house style, which can put level ones in another order.
+pub data Share { reading: Reading, key: Reading, weight: Int, usual_rank: Size = 0 }
 
 // Several winners are a tie. `shares` has every reading, heaviest first, and `full_weight` is what
 // one would have if all the listeners were certain of it. `is_moved` is true of speech that
@@ -34,6 +35,11 @@ pub fn Decision.is_backed_by(self, guesses: [Guess]) -> Bool {
   @winners.any(
     winner => winner.key is not :nothing and guesses.any(guess => guess.key == winner.key)
   )
+}
+
+// Returns the winners' keys, in an order that house style doesn't affect.
+pub fn Decision.winning_keys(self) -> List<Reading> {
+  @winners.sorted_by(winner => winner.usual_rank).map(winner => winner.key)
 }
 
 // Returns the outcome of a second vote. What it keeps is never sure, since its place is a guess.
@@ -182,11 +188,29 @@ fn tally(guesses: [Guess]) -> List<Share> {
     shares.push(Share { reading: spelling(guesses, guess.key), key: guess.key, weight })
   }
 
-  // A share's own key may be that of a glossary's other writing, which mustn't sway the order.
-  shares.sorted_by(share => (-share.weight, alphabetical(key_of(share.reading))))
+  shares.sort_by(printed_order)
+  for rank, edit share in shares { share.usual_rank = rank }
+  if guesses.any(guess => guess.is_preferred) { in_house_style(shares, guesses) } else { shares }
 }
 
-// House style only chooses among the spellings in this vote, and so never supplies a word.
+// A share's own key may be that of a glossary's other writing, which mustn't sway the order.
+fn printed_order(share: Share) -> (Int, (Int, Text)) {
+  (-share.weight, alphabetical(key_of(share.reading)))
+}
+
+// This only chooses among the spellings in the vote, and so never supplies a word.
+fn in_house_style(take shares: List<Share>, guesses: [Guess]) -> List<Share> {
+  preferred = guesses.filter(guess => guess.is_preferred)
+  for edit share in shares {
+    if preferred.any(guess => guess.key == share.key) {
+      share.reading = spelling(preferred, share.key)
+    }
+  }
+
+  shares.sort_by(printed_order)
+  shares
+}
+
 fn spelling(guesses: [Guess], key: Reading) -> Reading {
   proved require guesses.size <= max_guesses and guesses.any(guess => guess.key == key)
   claim any guess in guesses { guess.reading == result and guess.key == key }
@@ -194,7 +218,7 @@ fn spelling(guesses: [Guess], key: Reading) -> Reading {
   favorite = guesses.filter(guess => guess.key == key).min_by(guess => {
     weight =
       guesses.sum(other => if other.reading == guess.reading { Int(other.weight) } else { 0 })
-    (not guess.is_preferred, -weight, alphabetical(guess.reading))
+    (-weight, alphabetical(guess.reading))
   })
 
   (favorite else never).reading
