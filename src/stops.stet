@@ -25,9 +25,27 @@ pub fn after(word: Str, index: Size, stops: Stops) -> List<Stop> {
   if stop_in(word) is some(mark) { [:mark(mark)] } else { [] }
 }
 
+spec fn is_same_but_for_stops(a: Part, b: Part) -> Bool {
+  match a {
+    :time(_) => a == b
+    :phrase(items, _) => b is :phrase(others, _) and items == others
+    :alternatives(alternatives) => b is :alternatives(others)
+      and alternatives.size == others.size
+      and every at, each in alternatives {
+        each.items == others[at].items and each.weight == others[at].weight
+      }
+  }
+}
+
 pub fn share(edit written: [Draft], shared: Set<Time>, terms: Glossary) {
   proved require every draft in written { is_draft(draft) }
   claim every draft in written { is_draft(draft) }
+
+  // No word, name, time, sound or confidence changes.
+  claim every listener, draft in written {
+    draft.size == (old written)[listener].size
+      and every at, part in draft { is_same_but_for_stops((old written)[listener][at], part) }
+  }
 
   if not terms.has_words() { return }
   for change in take changes_to(written, shared, terms) {
@@ -125,7 +143,7 @@ fn phrase_words(
 
 fn set_stops(edit part: Part, place: Place, take stops: List<Stop>) {
   proved require is_part(part)
-  claim is_part(part) and if old part is :time(_) { part == old part } else { part is not :time(_) }
+  claim is_part(part) and is_same_but_for_stops(old part, part)
 
   match edit part {
     :time(_) => panic("a time has no words")

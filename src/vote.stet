@@ -5,6 +5,7 @@ import ./transcript { Guess, Reading, certain, key_of }
 // The total weight of the guesses with one key, and their most favored spelling. `usual_rank` is
 // its position among the shares without house style, which can put level ones in another order.
 pub data Share { reading: Reading, key: Reading, weight: Int, usual_rank: Size = 0 }
+  where weight >= 0
 
 // Several winners are a tie. `shares` has every reading, heaviest first, and `full_weight` is what
 // one would have if all the listeners were certain of it. `is_moved` is true of speech that
@@ -65,6 +66,19 @@ pub spec fn support(guesses: [Guess], key: Reading) -> Int {
   claim 0 <= result <= guesses.size * certain
 
   guesses.sum(guess => if guess.key == key { guess.weight } else { 0 })
+}
+
+// If anyone in the vote wrote this reading in house style, it's spelled as one of them spelled it.
+spec fn is_in_style(share: Share, guesses: [Guess]) -> Bool {
+  not (any guess in guesses { guess.is_preferred and guess.key == share.key })
+    or any guess in guesses {
+      guess.is_preferred and guess.key == share.key and guess.reading == share.reading
+    }
+}
+
+spec fn are_in_style(decision: Decision, guesses: [Guess]) -> Bool {
+  (every winner in decision.winners { is_in_style(winner, guesses) })
+    and every share in decision.shares { is_in_style(share, guesses) }
 }
 
 // There's a winner whenever there's a guess. Every reading has its true share, and is spelled as a
@@ -133,6 +147,7 @@ spec fn is_clear_win(decision: Decision, guesses: [Guess], listeners: Int) -> Bo
 pub spec fn is_outcome(decision: Decision, guesses: [Guess], listeners: Int) -> Bool {
   opaque
   has_true_shares(decision, guesses)
+    and are_in_style(decision, guesses)
     and heaviest_win(decision, guesses)
     and unclear_gives_way(decision, guesses)
     and decision.is_sure == (is_clear_win(decision, guesses, listeners) and not decision.is_moved)
@@ -153,7 +168,7 @@ pub proof fn word_beats_silence(decision: Decision, guesses: [Guess], listeners:
 
 pub fn decide(guesses: [Guess], listeners: Size) -> Decision {
   proved require listeners > 0 or guesses.is_empty()
-  claim has_true_shares(result, guesses)
+  claim has_true_shares(result, guesses) and are_in_style(result, guesses)
   claim heaviest_win(result, guesses)
   claim unclear_gives_way(result, guesses)
   claim result.is_sure == is_clear_win(result, guesses, listeners)
@@ -176,7 +191,7 @@ spec fn is_share_of(share: Share, guesses: [Guess]) -> Bool {
 
 fn tally(guesses: [Guess]) -> List<Share> {
   proved require guesses.size <= max_guesses
-  claim every share in result { is_share_of(share, guesses) }
+  claim every share in result { is_share_of(share, guesses) and is_in_style(share, guesses) }
   claim every guess in guesses {
     any share in result { share.key == guess.key }
   }
@@ -200,6 +215,19 @@ fn printed_order(share: Share) -> (Int, (Int, Text)) {
 
 // This only chooses among the spellings in the vote, and so never supplies a word.
 fn in_house_style(take shares: List<Share>, guesses: [Guess]) -> List<Share> {
+  proved require guesses.size <= max_guesses
+  proved require every share in shares { is_share_of(share, guesses) }
+  claim every share in result { is_share_of(share, guesses) and is_in_style(share, guesses) }
+
+  // Every reading is still there, with the weight and the rank that it had.
+  claim result.size == (old shares).size and every before in old shares {
+    any share in result {
+      share.key == before.key
+        and share.weight == before.weight
+        and share.usual_rank == before.usual_rank
+    }
+  }
+
   preferred = guesses.filter(guess => guess.is_preferred)
   for edit share in shares {
     if preferred.any(guess => guess.key == share.key) {
