@@ -51,6 +51,8 @@ test "README.md shows its glossary, and what that does" with scenarios {
     write_file("cho", "Captain: Flaps one five")
     expect run_command("--glossary terms.txt ann bob cho")
       == CommandResult { stdout: "Captain: Flaps 15\n\n# Nothing needs another listen.\n" }
+    expect run_command("--house-style --glossary terms.txt ann bob cho")
+      == CommandResult { stdout: "CAPT: Flaps 15\n\n# Nothing needs another listen.\n" }
     terms = scenarios.read_file("terms.txt") else panic("it's an example")
     expect readme.contains(terms.lines().map(line => "    {line}\n").join(""))
   })
