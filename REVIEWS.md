@@ -90,3 +90,102 @@ README.md or NOTES.md allows each of these, but each could hurt a user. The firs
 9. **Those who couldn't make out a turn decide its speaker.** `CAPT: Gear up. / FO: Engine fire. /
    CAPT: Okay` and twice `CAPT: Gear up. [unclear] Okay` give `(Engine fire.)` to a plain `CAPT:`.
    The words are listed, but FO appears nowhere.
+
+## 2027-01-08, a second review, at 546aaeb
+
+The code is the same as above, so I looked elsewhere, and don't repeat those findings. I ran:
+- about 90 handmade panels, mostly on missed turns, unshared times, speakers' votes and signs
+- 18,000 drawn panels in which listeners miss whole turns, or note one that nobody else did
+- 5,500 in which most files are identical, and the rest have a passage repeated, moved, missing,
+  unclear or from another recording, at up to 4,000 words. Only repeats and other recordings did harm.
+- up to 40 listeners (38 s for 20,000 words), and up to 200,000 words with unfinished files.
+
+I found six more bugs.
+
+### Bugs
+
+**4. A turn that two of three wrote at the same time vanishes, unlisted.** Each listener misses a
+different turn, and no word is repeated:
+
+    [00:10] CAPT: Gear up. / [02:10] TWR: Turn left.
+    [00:10] CAPT: Gear up. / [01:10] CAPT: Engine fire!
+    [01:10] CAPT: Engine fire! / [02:10] TWR: Turn left.
+
+- Right: all three turns, as you get with the times taken out. README.md lets neighboring misses lose
+  a word, but it must then be listed. Two of three wrote these between the result's `[00:10]` and
+  `[02:10]`, so rule 12 in NOTES.md applies.
+- Got: `[00:10] CAPT: Gear up. / [02:10] TWR: Turn left.` and `# Nothing needs another listen.`
+- If the fire is FO's, it's kept and listed, but at `[00:10]` and before `Gear up.`
+- It isn't rare. I drew 1,016 recordings of 200 turns, where three listeners each missed 5% or 10% of
+  the turns and made no other slip. In 119, a word that most of them wrote was nowhere in the output.
+
+**5. Listeners who missed a turn vote on its speaker, and can overrule those who heard it.**
+
+    [00:10] CAPT: Gear up. / [00:40] CAPT: I have control.    (two files)
+    [00:10] FO: Gear up. / [00:40] FO: I have control.        (one file)
+    [00:10] FO: Gear up.                                      (two files)
+
+- Right: `[00:40] CAPT: I have control.`, by two to one. README.md says that speakers are voted on
+  "among those who wrote any of that turn".
+- Got: a plain `[00:40] FO: I have control.`, with nothing listed.
+- It also removes a doubt that everyone had. Give two files `[00:10] {CAPT|FO}: Gear up. / [00:40]
+  {CAPT|FO}: I have control.`, and the third just `[00:10] CAPT: Gear up.` The turn at 00:40 should be
+  a listed tie. It's a plain `CAPT:`, with nothing listed.
+
+**6. One file that has its text twice doubles what the other two agree on.**
+
+    seq 200 > a; cp a b; cat a a | sed 's/^100$/[unclear]/' > c
+
+- Right: 1 to 200, once, with the second copy listed as a stretch left out. Two of the three files are
+  identical. With `seq 180`, each number does come out once.
+- Got: 1 to 134, and then 67 to 200. So 68 words are there twice, all plain but for `{100|-}`, which
+  two of three were sure of. The list has those ties and a stretch left out, but doesn't say that
+  anything was doubled. With `seq 1000`, and `[unclear]` for each hundredth, it prints 1,933 words.
+- It happened to 41 of 784 drawn cockpit recordings of 300 words or more, where just one listener
+  repeated all or part of the text, and slipped on one word in twenty.
+
+**7. The minus is dropped from `-(.5)` and `-{.5|.6}`.**
+
+    Trim -(.5)
+    Trim -(.5)
+    Trim .5
+
+- Right: refused, with exit 1, as NOTES.md says of "a sign or a point before a number in brackets".
+  `-(0.5)` is refused, and `(-.5)` gives a listed tie.
+- Got: a plain `Trim .5`, with nothing listed, though two of three wrote a negative number.
+
+**8. A time that two of three marked is dropped, if one of them missed the turn before it.**
+
+    [00:10] CAPT: Gear up. / [00:20] FO: Roger. / [05:00] FO: Engine fire!
+    [00:10] CAPT: Gear up. / [05:04] FO: Engine fire!
+    [00:10] CAPT: Gear up. / [00:20] FO: Roger. / FO: Engine fire!
+
+- Right: `[05:00] FO: Engine fire!`, as you get with `[05:03]`, or if the second file has `Roger.`
+  README.md says that a time "is kept where at least half of the panel put a mark".
+- Got: `[00:20] FO: Roger. Engine fire!`, with nothing listed. The fire reads as over four minutes
+  early.
+
+**9. With unfinished files, one wrong name adds minutes.** This has 90,000 words:
+
+    awk 'BEGIN { s = 1; for (t = 0; t < 15000; t++) {
+      printf "[%d:%02d] %s: turn left heading", t / 12, t % 12 * 5, t % 2 ? "FO" : "TWR"
+      for (w = 0; w < 3; w++) { s = (s * 75 + 74) % 65537; printf " %d", s % 10 }
+      print "" } }' > a
+    sed '$s/FO/CAPT/' a > b; head -1 a > c; cp c d
+
+- Right: seconds. It takes 17 s without the wrong name, and 1 s with it if `c` and `d` are complete.
+  README.md gives half a minute for 200,000 words with no shared times, and at most three times that.
+- Got: 138 s. On a similar panel, each doubling of the length took four times as long. A varied
+  vocabulary suffers less, at about 100 s for 200,000 words.
+
+### For the owner to decide
+
+README.md or NOTES.md allows each of these. The first three end with "Nothing needs another listen."
+
+10. **Times can disagree by any amount.** One listener has `[00:20] FO: Check speed.`, one has it at
+    `[09:00]`, and the third missed it. It's printed plainly at `[00:20]`. Should a wide gap be listed?
+11. **A space turns speech into a comment.** `#2 engine is out` is refused, but `# 2 engine is out`
+    and `#Two engine is out` are skipped.
+12. **Feet and inches are one word.** `5'`, `5"` and `6'` give a plain `5"`, since quotes are ignored.
+13. **Each kind of dash is a different minus.** `-5`, `–5` and `−5` lose to two votes for `5`, though
+    that's listed. The glossary line `-5 = –5 = −5` mends it, but only for that number.
