@@ -148,3 +148,12 @@ test "a number with colons is one word, wherever it is and whatever is around it
 }
 
 expect read("P1:250") == [said("P1", "250")]
+
+test "a bracket inside a word or a number is refused" {
+  split = each("(un)able", "5.(2)", "fif(teen)", "-(.5)", `-{.5|.6}`, `{un|-}able`, "(10):30")
+  expect read("CAPT: We are\n{split}") fails Mistake { line: 2, .. }
+}
+
+test "a bracket may touch mere punctuation, or a speaker's colon" {
+  expect read(each(`CAPT: "(go),"`, "CAPT:(go)")) == read("CAPT: (go)")
+}
