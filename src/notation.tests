@@ -157,3 +157,36 @@ test "a bracket inside a word or a number is refused" {
 test "a bracket may touch mere punctuation, or a speaker's colon" {
   expect read(each(`CAPT: "(go),"`, "CAPT:(go)")) == read("CAPT: (go)")
 }
+
+fn word_keys(text: Str) -> List<Reading> {
+  read("A: at {text}")
+    .flat_map(item => item.guesses().map(guess => guess.key))
+    .filter(key => key is :word(_))
+}
+
+// Every cut of each text is tried, with the middle part doubted or as either of two alternatives.
+test "brackets are refused just where they would change the words" {
+  text = each("unable", "-5.2,", "-.5", "…5", `"go,"`, "take-off now.", "it's 5%", "10:30 - 5")
+  (open, close) =
+    each(("(", ")"), ("(", " ~80)"), ("\{", "|[sound: x]}"), ("\{[sound: x] ~5 | ", " }"))
+  cuts = List.filled_by(text.size + 1, at => text.first_bytes(at).size)
+  for end in cuts {
+    for start in cuts.filter(at => at < end) {
+      (before, inside, after) = (text[..start], text[start..end], text[end..])
+      if inside.chars.all(is_punctuation) or inside != inside.trim() { continue }
+      is_harmless = (word_keys("{before} {inside} {after}") == word_keys(text)) catch _ { false }
+      marked = "{before}{open}{inside}{close}{after}"
+      if is_harmless {
+        expect word_keys(marked) == word_keys(text)
+      } else {
+        expect word_keys(marked) fails Mistake { .. }
+      }
+    }
+  }
+}
+
+test "nor can a word run from one pair of brackets into the next" {
+  (first, second) = (each("(5)", `{5|6}`, `{5|[unclear]}`), each("(2)", `{-|2}`))
+  expect read("{first}{each("", ".", ":", `{-|[sound: x]}`)}{second}") fails Mistake { .. }
+  expect read("{first}{each(" ", ", ", "[sound: x]")}{second}").last() == read(second).last()
+}
