@@ -46,8 +46,10 @@ The writings of one glossary entry count as one word, speaker or sound in all of
   before a digit counts, so `-5` isn't `5`. `15` and `fifteen` are different words, unless a glossary
   has them in one entry.
 - A word is spelled as most of its confidence spelled it. Level spellings go by character order.
-- Punctuation that stands alone, or just outside a bracket, is dropped. But a sign or a point before
-  a number in brackets, as in `-(5)`, is refused.
+- Punctuation that stands alone, or just outside a bracket, is dropped.
+- In deciding whether a bracket splits a word, each alternative is tried, and spaces just inside the
+  brackets are ignored. Only a space, a speaker's colon or square brackets end a word, so `(go),(stop)`,
+  `take-(off)` and `10:(30)` are refused.
 - `[ ] ( ) { } | ~ : #` can't be part of a word, except for a colon inside a number such as `10:30`.
   A number starts with a digit, after any punctuation, so `P1:250` is a speaker and a word.
   Control characters are refused. So is a line that starts with `#` and a digit, as in `#2 engine`.

@@ -20,6 +20,7 @@ pub table Problem   | message: Str {
   one_alternative   | "alternatives need a | between them"
   bad_confidence    | "expected a confidence from ~1 to ~99, after the words that it's for"
   sign_outside      | "a number's sign or point goes inside the brackets"
+  split_word        | "brackets go around a whole word or number, and can't stand inside one"
   too_confident     | "these confidences add up to over 100, or leave nothing for an alternative"
   one_writing       | "an entry needs two or more writings, with = between them"
   empty_writing     | "expected a writing here"
@@ -157,6 +158,8 @@ fn Reader.read_line(edit self, line: Str) {
       if is_doubted and stop_ahead(s) is some(mark) { @add_stop(mark) }
     }
   }
+
+  if line.has('(') or line.has('{') { expect_whole_words(line) }
 }
 
 fn Reader.add(edit self, take part: Part) {
@@ -320,17 +323,7 @@ fn read_plain(edit s: Scanner, speaker: [Guess]) -> List<Item> {
     fail Fault { offset, problem: if is_hidden { :control_character } else { :stray_mark } }
   }
 
-  if not word.chars.all(is_punctuation) { return [:speech(speaker, [Guess(:word(word))])] }
-  if is_at_hedged_number(s) and not sign_in(word).is_empty() {
-    fail Fault { offset, problem: :sign_outside }
-  }
-
-  []
-}
-
-fn is_at_hedged_number(s: Scanner) -> Bool {
-  inside = s.rest.strip_prefix("(") else s.rest.strip_prefix("\{")
-  inside is some(text) and starts_with_digit(text.trim_start())
+  if word.chars.all(is_punctuation) { [] } else { [:speech(speaker, [Guess(:word(word))])] }
 }
 
 fn parse_mark(inside: Str) -> Reading? {
@@ -353,6 +346,73 @@ fn read_word(edit s: Scanner) -> Text {
     if not (is_number and ends_in_digit and goes_on) { return s.text_since(start) }
     _ = s.eat(":")
   }
+}
+
+// The text just before a point, as far as what comes next could be part of it. A `number` ends in a
+// digit, and a `clock` is a number and then a colon.
+type Stub = nothing | sign | word | number | clock
+
+// Each alternative can leave a stub of its own. The values are the offsets where they begin.
+type Stubs = Map<Stub, Size>
+
+// Fails if a word would run on past a round or curly bracket, were that not there. Spaces just
+// inside the brackets are only padding, and don't end a word.
+fn expect_whole_words(line: Str) {
+  var s = scan.new(line), stubs = no_stubs(), at_opening = no_stubs(), at_bars: Stubs = Map()
+  while not s.is_at_end() {
+    offset = s.offset()
+    if s.eat("(") or s.eat("\{") {
+      (at_opening, at_bars) = (stubs, Map())
+      _ = skip_spaces(edit s)
+    } else if s.eat("|") {
+      for stub, start in stubs { at_bars[stub] = start }
+      stubs = at_opening
+      _ = skip_spaces(edit s)
+    } else if s.eat(")") or s.eat("}") {
+      for stub, start in at_bars { stubs[stub] = start }
+    } else if s.eat("~") {
+      _ = read_confidence(edit s)
+    } else if s.eat(":") {
+      stubs = if stubs.get(:number) is some(start) { one_stub(:clock, start) } else { no_stubs() }
+    } else if s.peek() == '[' {
+      _ = read_brackets(edit s)
+      stubs = no_stubs()
+    } else if not s.eat_chars_while(c => c.is_space()).is_empty() {
+      if not (is_at_end_of_choice(s) or s.peek() == '~') { stubs = no_stubs() }
+    } else {
+      stubs = continued(stubs, read_word(edit s), offset)
+    }
+  }
+}
+
+fn one_stub(stub: Stub, start: Size) -> Stubs { Map.of_pairs([(stub, start)]) }
+
+fn no_stubs() -> Stubs { one_stub(:nothing, 0) }
+
+// Returns the stubs after this word or punctuation, or fails if it's the rest of one of them.
+fn continued(stubs: Stubs, text: Str, offset: Size) -> Stubs {
+  (lead, bare) = unicode.split_prefix_where(text, is_punctuation)
+  var next: Stubs = Map()
+  for stub, start in stubs {
+    if stub is :sign and starts_with_digit(bare) and sign_in(lead) == lead {
+      fail Fault { offset: start, problem: :sign_outside }
+    }
+
+    is_in_word = stub is :word | :number
+    if (is_in_word and not bare.is_empty()) or (stub is :clock and starts_with_digit(text)) {
+      fail Fault { offset: start, problem: :split_word }
+    }
+
+    if is_in_word { next[:word] = start } else { next[stub_of(lead, bare)] = offset }
+  }
+
+  next
+}
+
+// `lead` is the punctuation that some text starts with, and `bare` is the rest.
+fn stub_of(lead: Str, bare: Str) -> Stub {
+  last = bare.bytes.last() else return if sign_in(lead).is_empty() { :nothing } else { :sign }
+  if starts_with_digit(bare) and last.is_digit() { :number } else { :word }
 }
 
 fn is_mark(c: Char) -> Bool {
