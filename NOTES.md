@@ -1,15 +1,7 @@
 # Notes
 
 ## Open questions about the spec
-- Should `--house-style` print a first writing that nobody in that vote wrote? Its ticket makes no
-  exception, but SPEC.md says that every word in the result was written by a listener, and rule 14
-  says that an entry written in only one way changes nothing. The ticket lifts neither, so they're
-  kept: with `15 = fifteen`, three votes for `fifteen` print `fifteen`. A `15` elsewhere in the
-  recording isn't borrowed. To change this, we'd also need to know what capitals and punctuation a
-  supplied word should have.
-- Should stops also be shared where the files differ only in an entry's writings, as with `at 15` and
-  `at fifteen`? Those listeners didn't type the same words, so joining stays as it was, and a wrong
-  name inside `one five` can still give `{one|one five} {five|-}` there.
+None.
 
 ## Rules that must always hold
 The writings of one glossary entry count as one word, speaker or sound in all of these.
