@@ -1,5 +1,8 @@
 // Listeners who missed a turn.
-import ./results { brief }
+import random
+import ./report
+import ./results { brief, output }
+import ./samples { phrases }
 
 // Merges files that have " / " between their lines.
 fn merged(texts: [Text]) -> Text { brief(texts.map(text => text.replace(" / ", "\n"))) }
@@ -10,4 +13,75 @@ test "a turn is kept, at its time, when each listener misses a different one" {
   turn = "[02:10] TWR: Turn left."
   expect merged(["{gear} / {turn}", "{gear} / {fire}", "{fire} / {turn}"])
     == "{gear} / {fire} / {turn}"
+}
+
+// `writers` are the listeners who didn't miss it.
+data Turn { second: Int, name: Text, words: Text, writers: List<Size> }
+
+fn Turn.line(self, late: Int = 0) -> Text {
+  "{report.time_text(1000 * (@second + late))} {@name}: {@words}"
+}
+
+// Draws turns that are up to `max_gap` seconds apart, and that at least `quorum` listeners wrote.
+// They're made of the first few `choices`, or of words of their own if there are none.
+fn script(
+  edit rng: random.Rng,
+  listeners: Size,
+  quorum: Size,
+  max_gap: Int,
+  choices: [Str],
+) -> List<Turn> {
+  variety = 1 + rng.below(max(choices.size, 1))
+  var second = 0
+  List.filled_by(2 + rng.below(10), at => {
+    second += max_gap - rng.below(max_gap / 2 + 1)
+    var writers: List<Size> = List.filled_by(listeners, listener => listener)
+    rng.shuffle(edit writers)
+    writers.truncate(quorum + rng.below(2) * rng.below(listeners - quorum + 1))
+    own = List.filled_by(1 + rng.below(4), word => "w{at}x{word}").join(" ")
+    words: Text = choices.get(rng.below(variety)) else own
+    Turn { second, name: ["CAPT", "FO", "TWR"][rng.below(3)], words, writers }
+  })
+}
+
+fn files(turns: [Turn], listeners: Size, line: fn(Turn, Size) -> Text) -> List<Text> {
+  List.filled_by(listeners, listener => {
+    heard = turns.filter(turn => turn.writers.has(listener))
+    "# A listener\n" + heard.map(turn => line(turn, listener)).join("\n")
+  })
+}
+
+const checks = ["check", "check check", "set", "check [unclear]"]
+
+test "if most wrote each turn, the result is as if nobody had missed any" (seed: u32) {
+  var rng = random.new(seed)
+  listeners = 3 + rng.below(5)
+  choices: List<Str> = each([], copy phrases[..], copy checks[..])
+  turns = script(edit rng, listeners, listeners / 2 + 1, max_gap: each(2, 60), choices)
+  transcript = turns.map(turn => turn.line()).join("\n")
+  expect output(files(turns, listeners, (turn, _) => turn.line())).starts_with("{transcript}\n\n")
+}
+
+test "a turn that most wrote keeps its time, speaker and words among any others" (seed: u32) {
+  var rng = random.new(seed)
+  listeners = 2 + rng.below(6)
+  choices: List<Str> = each([], copy phrases[..], copy checks[..3])
+  turns = script(edit rng, listeners, quorum: 1, max_gap: each(2, 60), choices)
+  text = output(files(turns, listeners, (turn, _) => turn.line()))
+  for turn in turns {
+    if 2 * turn.writers.size > listeners { expect text.contains(turn.line()) }
+  }
+}
+
+test "and so it does if the listeners' times are a few seconds apart" (seed: u32) {
+  var rng = random.new(seed)
+  listeners = 3 + rng.below(4)
+  turns = script(edit rng, listeners, listeners / 2 + 1, max_gap: 60, each([], copy phrases[..]))
+  texts = files(turns, listeners, (turn, listener) => turn.line(late: listener))
+
+  // With the very same words, README.md has the files lined up word for word instead.
+  wordings = files(turns, listeners, (turn, _) => turn.words).map(text => text.replace("\n", " "))
+  if wordings.all(wording => wording == wordings[0]) { return }
+  lines = turns.map(turn => turn.line(late: turn.writers.sorted()[(turn.writers.size - 1) / 2]))
+  expect output(texts) == output([lines.join("\n")])
 }
