@@ -1,7 +1,9 @@
 // Lines up the listeners' items in columns, each of which stands for one moment of the recording.
+import ./anchors
 import ./cuts
 import ./likeness { Features, Vocabulary, kind_of }
 import ./matches { Position }
+import ./ranks { Ranks }
 import ./sums { plus }
 import ./transcript { Item, Time, Transcript, are_in_time_order, times_increase }
 
@@ -180,7 +182,12 @@ fn align_stretch(
   claim are_columns(transcripts, result)
   claim every cell: Cell { is_placed(result, cell) == is_between(cell, starts, ends) }
 
-  word_for_word(transcripts, starts, ends, apart) else by_likeness(transcripts, starts, ends, apart)
+  if not anchors.are_out_of_step(transcripts, starts, ends)
+      and word_for_word(transcripts, starts, ends, apart) is some(found) {
+    return found
+  }
+
+  by_likeness(transcripts, starts, ends, apart)
 }
 
 // If everyone wrote the same words, no likeness of names, times or sounds may pull them out of
@@ -250,7 +257,7 @@ fn by_likeness(
   // The clearest and fullest rows go first, since they give the others the most to hold on to.
   rows.sort_by(row => (row.count(token => token.is_unclear), -row.size))
   prove every token: Token { holds(rows, token) == holds(unsorted, token) }
-  placed = place_rows(rows)
+  placed = place_rows(rows, anchors.find(transcripts, starts, ends, apart))
   columns = placed.map(column => column.map(token => token.cell))
   proof cells_follow_tokens(transcripts, placed, columns)
   columns
@@ -314,22 +321,45 @@ fn rows_of(
   rows
 }
 
-// The early rows were placed without seeing the later ones, so each is then placed again.
-fn place_rows(rows: [List<Token>]) -> List<List<Token>> {
+// The ranked items go in first. The early rows are placed without seeing the rest of the later
+// ones, so each is then placed again.
+fn place_rows(rows: [List<Token>], fixed: Ranks) -> List<List<Token>> {
   proved require are_rows(rows)
   claim are_tidy(result)
   claim every token: Token { holds(result, token) == holds(rows, token) }
 
-  var columns = List<List<Token>>()
+  var columns = in_rank_order(rows, fixed)
   for pass in 0..2 {
     for at, row in rows {
       invariant every token: Token {
-        holds(columns, token)
-          == any k in 0..rows.size { (pass > 0 or k < at) and rows[k].has(token) }
+        holds(columns, token) == any k in 0..rows.size {
+          (pass > 0 or k < at or fixed.has(token.cell)) and rows[k].has(token)
+        }
       }
 
-      columns = add_row(without(columns, row[0].cell.listener), row)
+      columns = add_row(without(columns, row[0].cell.listener), row, fixed)
     }
+  }
+
+  columns
+}
+
+// Lines up just the items that have a rank.
+fn in_rank_order(rows: [List<Token>], fixed: Ranks) -> List<List<Token>> {
+  proved require are_rows(rows)
+  claim are_tidy(result)
+  claim every token: Token {
+    holds(result, token) == (holds(rows, token) and fixed.has(token.cell))
+  }
+
+  var columns = List<List<Token>>()
+  for at, row in rows {
+    invariant are_tidy(columns) and every token: Token {
+      holds(columns, token) == (holds(rows[..at], token) and fixed.has(token.cell))
+    }
+
+    ranked = row.filter(token => fixed.has(token.cell))
+    if not ranked.is_empty() { columns = add_row(columns, ranked, fixed) }
   }
 
   columns
@@ -353,7 +383,7 @@ fn without(take columns: List<List<Token>>, listener: Size) -> List<List<Token>>
   columns
 }
 
-fn add_row(take columns: List<List<Token>>, row: [Token]) -> List<List<Token>> {
+fn add_row(take columns: List<List<Token>>, row: [Token], fixed: Ranks) -> List<List<Token>> {
   proved require are_tidy(columns) and is_row(row)
   proved require every column in columns {
     every token in column { token.cell.listener != row[0].cell.listener }
@@ -365,7 +395,7 @@ fn add_row(take columns: List<List<Token>>, row: [Token]) -> List<List<Token>> {
   }
 
   spec given = columns
-  steps = steps_in_pieces(columns, row)
+  steps = steps_by_rank(columns, row, fixed)
   var result = List<List<Token>>(), next_column = 0, next_token = 0
   for at, step in steps {
     // The result has just what the steps so far have used up.
@@ -390,6 +420,45 @@ fn add_row(take columns: List<List<Token>>, row: [Token]) -> List<List<Token>> {
   }
 
   result
+}
+
+fn steps_by_rank(columns: [List<Token>], row: [Token], fixed: Ranks) -> List<Step> {
+  proved require every column in columns { is_tidy(column) }
+  claim is_path(result, columns, row)
+
+  if fixed.is_empty() { return steps_in_pieces(columns, row) }
+  left = columns.map(column => rank_of(column, fixed))
+  right = row.map(token => rank_of([token], fixed))
+  var steps = List<Step>(), start = Position { left: 0, right: 0 }
+  ends = ranks.piece_ends(left, right)
+  for at, end in ends {
+    invariant at == 0 or start == ends[at - 1]
+
+    is_fixed_pair = end.left == start.left + 1
+      and end.right == start.right + 1
+      and right[start.right] is some(rank)
+      and left[start.left] == rank
+      and columns[start.left][0].features.kind == row[start.right].features.kind
+    piece: List<Step> = if is_fixed_pair {
+      [:pair]
+    } else {
+      steps_in_pieces(columns[start.left..end.left], row[start.right..end.right])
+    }
+
+    proof paths_join(steps, piece, columns[..end.left], row[..end.right], start.left, start.right)
+    steps.append(piece)
+    start = end
+  }
+
+  steps
+}
+
+fn rank_of(column: [Token], fixed: Ranks) -> ranks.Rank? {
+  for token in column {
+    if fixed.get(token.cell) is some(rank) { return rank }
+  }
+
+  none
 }
 
 fn steps_in_pieces(columns: [List<Token>], row: [Token]) -> List<Step> {

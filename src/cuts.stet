@@ -24,7 +24,7 @@ spec fn reaches(end: Position, start: Position) -> Bool {
   start.left <= end.left and start.right <= end.right
 }
 
-spec fn are_in_order(ends: [Position]) -> Bool {
+pub spec fn are_in_order(ends: [Position]) -> Bool {
   every j, end in ends {
     every i in 0..j { reaches(end, ends[i]) }
   }

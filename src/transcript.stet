@@ -4,6 +4,9 @@ import unicode
 // A position in the recording, in milliseconds.
 pub type Time = Int where it >= 0
 
+// How far apart two listeners' times for one moment are expected to be, at most.
+pub const near = 5000
+
 // The weight of one percent of confidence. Every number up to 16 divides it, so that equal shares
 // among alternatives add up exactly, and a tie isn't lost to rounding.
 pub const percent = 720_720
@@ -49,6 +52,8 @@ pub spec fn are_in_time_order(transcripts: [Transcript]) -> Bool {
 pub spec fn has_no_time(items: [Item]) -> Bool {
   every item in items { item is not :time(_) }
 }
+
+pub fn are_near(a: Int, b: Int) -> Bool { -near <= i128(a) - b <= near }
 
 pub fn Guess.new(take reading: Reading, weight: Weight = certain) -> Guess {
   key = key_of(reading)

@@ -50,8 +50,9 @@ proof fn paths_join(
 }
 
 spec fn is_row(row: [Token]) -> Bool {
-  row.size > 0 and every at, token in row {
-    token.cell.listener == row[0].cell.listener and token.cell.index == row[0].cell.index + at
+  row.size > 0 and every j, token in row {
+    token.cell.listener == row[0].cell.listener
+      and every i in 0..j { row[i].cell.index < token.cell.index }
   }
 }
 
@@ -98,7 +99,7 @@ spec fn is_between(cell: Cell, starts: [Int], ends: [Int]) -> Bool {
   is_below(cell, ends) and not is_below(cell, starts)
 }
 
-spec fn is_stretch(transcripts: [Transcript], starts: [Int], ends: [Int]) -> Bool {
+pub spec fn is_stretch(transcripts: [Transcript], starts: [Int], ends: [Int]) -> Bool {
   starts.size == transcripts.size
     and ends.size == transcripts.size
     and every listener, items in transcripts {

@@ -1,0 +1,158 @@
+// Finds the turns that have a sure place in a stretch, so that the rest can be lined up around
+// them. By likeness alone, a turn that one listener missed is matched with one that another missed.
+import ./align { Cell, is_stretch }
+import ./ranks { Ranks }
+import ./transcript { Guess, Reading, Transcript, are_near, near }
+
+// A listener's items from one of their time marks up to the next.
+type Turn {
+  first: Cell,
+  time: Int,
+  earlier: Int?,            // the listener's mark before this one
+  later: Int?,              // and their mark after it
+  position: Size,           // how many of the listener's words in the stretch come before it
+  wording: Size,            // equal for turns with the same words
+  naming: Size,             // equal for turns that give them to the same speakers
+  sounds: List<Readings?>,  // what each of its items is, if it's a sound
+}
+
+// The keys of an item's guesses.
+type Readings = List<Reading>
+
+// One word's alternatives, and its speaker's names if it has to be kept apart.
+type Word { keys: Readings, names: Readings }
+
+// Several listeners' hearings of one turn, in order of time.
+type Hearings = List<Turn> where it.size > 0
+
+// Stands for the time of whatever comes before a listener's first mark. It's near no real one.
+const lead_in = -2 * near
+
+// Gives one rank to all the copies of each item, in the turns that over half of the panel wrote.
+pub fn find(transcripts: [Transcript], starts: [Int], ends: [Int], apart: Set<Cell>) -> Ranks {
+  proved require is_stretch(transcripts, starts, ends)
+
+  var ranks: Ranks = Map()
+  for place, hearings in matched(turns_in(transcripts, starts, ends, apart)) {
+    if 2 * hearings.size > transcripts.size { add_ranks(edit ranks, place, hearings) }
+  }
+
+  ranks
+}
+
+// Returns whether lining up the stretch word for word would split a turn that over half of the
+// panel wrote identically, as when each listener misses a different one of some equal turns.
+pub fn are_out_of_step(transcripts: [Transcript], starts: [Int], ends: [Int]) -> Bool {
+  proved require is_stretch(transcripts, starts, ends)
+
+  identical_turns(turns_in(transcripts, starts, ends, Set())).any(hearings => {
+    2 * hearings.size > transcripts.size
+      and hearings.any(turn => turn.position != hearings[0].position)
+  })
+}
+
+// Returns the turns in order of time, or none at all if the stretch has no marks.
+fn turns_in(transcripts: [Transcript], starts: [Int], ends: [Int], apart: Set<Cell>) -> List<Turn> {
+  proved require is_stretch(transcripts, starts, ends)
+
+  var has_marks = false
+  for listener, items in transcripts {
+    if items[starts[listener]..ends[listener]].any(item => item is :time(_)) { has_marks = true }
+  }
+
+  if not has_marks { return [] }
+  var turns = List<Turn>()
+  var wordings = Map<List<Word>, Size>()
+  var namings = Map<List<Readings>, Size>()
+  for listener, items in transcripts {
+    var first = Cell { listener, index: starts[listener] }, time = lead_in, earlier: Int? = none
+    var words = List<Word>(), names = List<Readings>(), sounds = List<Readings?>(), position = 0
+    for index in starts[listener]..=ends[listener] {
+      invariant 0 <= position and position + words.size <= index
+
+      cell = Cell { listener, index }
+      item = items[..ends[listener]].get(index)
+      if item is some(:sound(guesses)) {
+        sounds.push(keys_of(guesses))
+      } else if item is some(:speech(speaker, guesses)) {
+        words.push(Word {
+          keys: keys_of(guesses),
+          names: if apart.has(cell) { keys_of(speaker) } else { [] },
+        })
+
+        names.push(keys_of(speaker))
+        sounds.push(none)
+      } else {
+        later: Int? = if item is some(:time(mark)) { mark } else { none }
+        wording = wordings.get_or_insert(words, wordings.size)
+        naming = namings.get_or_insert(names, namings.size)
+        turns.push(Turn { first, time, earlier, later, position, wording, naming, sounds })
+        position += words.size
+        (first, earlier, time) = (cell, time, later else time)
+        (words, names, sounds) = ([], [], [none])
+      }
+    }
+  }
+
+  turns.sort_by_int(turn => turn.time)
+  turns
+}
+
+fn keys_of(guesses: [Guess]) -> Readings { guesses.map(guess => guess.key) }
+
+// Groups the turns that have the same words at nearly the same time. The groups come in an order
+// that fits every listener's own.
+fn matched(turns: [Turn]) -> List<Hearings> {
+  var groups = List<Hearings>()
+  for _, alike in turns.group_by(turn => turn.wording) {
+    for run in take close_runs(alike) {
+      if is_one_turn(run) { groups.push(run) } else { groups.append(identical_turns(run)) }
+    }
+  }
+
+  groups.sort_by_int(hearings => hearings[0].time)
+  groups
+}
+
+fn close_runs(turns: [Turn]) -> List<Hearings> {
+  var runs = List<Hearings>()
+  for turn in turns {
+    if edit runs.last() is some(run) and are_near(run[run.size - 1].time, turn.time) {
+      run.push(turn)
+    } else {
+      runs.push([turn])
+    }
+  }
+
+  runs
+}
+
+// If any of them marked another time from the first to the last, these may be neighboring turns,
+// such as a call and its readback.
+fn is_one_turn(run: Hearings) -> Bool {
+  (first, last) = (run[0].time, run[run.size - 1].time)
+  run.all(turn => {
+    not (turn.earlier is some(before) and before >= first)
+      and not (turn.later is some(after) and after <= last)
+  })
+}
+
+// Groups the turns that have exactly the same time, words and speakers.
+fn identical_turns(turns: [Turn]) -> List<Hearings> {
+  turns
+    .group_by(turn => (turn.time, turn.wording, turn.naming))
+    .filter_map((_, same) => Hearings.of(same))
+}
+
+// Sounds are left to likeness, unless everyone has the same ones at the same points.
+fn add_ranks(edit ranks: Ranks, place: Int, hearings: Hearings) {
+  has_same_sounds = hearings.all(turn => turn.sounds == hearings[0].sounds)
+  for turn in hearings {
+    var count = 0
+    for at, sound in turn.sounds {
+      if sound is not none and not has_same_sounds { continue }
+      ranks[Cell { ..turn.first, index: turn.first.index + at }] = (place, count)
+      count += 1
+    }
+  }
+}
