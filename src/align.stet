@@ -428,7 +428,7 @@ fn steps_by_rank(columns: [List<Token>], row: [Token], fixed: Ranks) -> List<Ste
 
   if fixed.is_empty() { return steps_in_pieces(columns, row) }
   left = columns.map(column => rank_of(column, fixed))
-  right = row.map(token => rank_of([token], fixed))
+  right = row.map(token => copy fixed.get(token.cell))
   var steps = List<Step>(), start = Position { left: 0, right: 0 }
   ends = ranks.piece_ends(left, right)
   for at, end in ends {
@@ -455,7 +455,7 @@ fn steps_by_rank(columns: [List<Token>], row: [Token], fixed: Ranks) -> List<Ste
 
 fn rank_of(column: [Token], fixed: Ranks) -> ranks.Rank? {
   for token in column {
-    if fixed.get(token.cell) is some(rank) { return rank }
+    if fixed.get(token.cell) is some(rank) and not rank.is_loose { return rank }
   }
 
   none

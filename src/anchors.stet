@@ -1,7 +1,7 @@
 // Finds the turns that have a sure place in a stretch, so that the rest can be lined up around
 // them. By likeness alone, a turn that one listener missed is matched with one that another missed.
 import ./align { Cell, is_stretch }
-import ./ranks { Ranks }
+import ./ranks { Rank, Ranks }
 import ./transcript { Guess, Reading, Transcript, are_near, near }
 
 // A listener's items from one of their time marks up to the next.
@@ -13,6 +13,8 @@ type Turn {
   position: Size,           // how many of the listener's words in the stretch come before it
   wording: Size,            // equal for turns with the same words
   naming: Size,             // equal for turns that give them to the same speakers
+  keys: Readings,           // of all its words' guesses
+  speaker: Readings,        // of its first word
   sounds: List<Readings?>,  // what each of its items is, if it's a sound
 }
 
@@ -28,16 +30,88 @@ type Hearings = List<Turn> where it.size > 0
 // Stands for the time of whatever comes before a listener's first mark. It's near no real one.
 const lead_in = -2 * near
 
-// Gives one rank to all the copies of each item, in the turns that over half of the panel wrote.
+// Gives one rank to all the copies of each item in an agreed turn, which is one that over half of
+// the panel wrote. What a listener wrote around one that they missed gets a loose rank, by its
+// time.
 pub fn find(transcripts: [Transcript], starts: [Int], ends: [Int], apart: Set<Cell>) -> Ranks {
   proved require is_stretch(transcripts, starts, ends)
 
+  groups = matched(turns_in(transcripts, starts, ends, apart))
   var ranks: Ranks = Map()
-  for place, hearings in matched(turns_in(transcripts, starts, ends, apart)) {
-    if 2 * hearings.size > transcripts.size { add_ranks(edit ranks, place, hearings) }
+  for place, hearings in groups {
+    if is_agreed(hearings, transcripts.size) { add_ranks(edit ranks, place, hearings) }
+  }
+
+  for listener in 0..transcripts.size {
+    var start = 0
+    for end in 0..=groups.size {
+      invariant 0 <= start <= end
+
+      if groups.get(end) is some(hearings)
+          and not (is_agreed(hearings, transcripts.size) and has(hearings, listener)) {
+        continue
+      }
+
+      if has_missed(groups[start..end], listener, transcripts.size) {
+        for place in start..end { add_loose_ranks(edit ranks, place, groups[place], listener) }
+      }
+
+      start = end + 1
+    }
   }
 
   ranks
+}
+
+fn is_agreed(hearings: Hearings, listeners: Size) -> Bool { 2 * hearings.size > listeners }
+
+fn has(hearings: Hearings, listener: Size) -> Bool {
+  hearings.any(turn => turn.first.listener == listener)
+}
+
+// The groups lie between two of this listener's agreed turns. Returns whether they have others, and
+// the listener missed them all. Otherwise the listener may have misheard one or left out its mark.
+fn has_missed(groups: [Hearings], listener: Size, listeners: Size) -> Bool {
+  if not groups.any(hearings => is_agreed(hearings, listeners)) { return false }
+  own = groups.filter(hearings => has(hearings, listener))
+  var writers_of = Map<Reading, Set<List<Size>>>()
+  for hearings in own {
+    for key in hearings[0].keys { writers_of.get_or_insert(key, Set()).add(writers(hearings)) }
+  }
+
+  // Two turns are never one if somebody wrote both, so only strangers' turns are compared.
+  not writers_of.is_empty() and groups.all(other => {
+    turn = other[0]
+    close = close_to(own, turn.time)
+      .filter_map(hearings => if are_strangers(writers(hearings), other) {
+        hearings[0]
+      } else {
+        none
+      })
+
+    if not is_agreed(other, listeners) {
+      return not close.any(each => each.keys.any(key => turn.keys.has(key)))
+    }
+
+    has_its_words = (turn.keys + [:unclear]).any(key => {
+      writers_of.get(key) is some(panels) and panels.any(panel => are_strangers(panel, other))
+    })
+
+    not has_its_words and close.all(each => each.time != turn.time and each.speaker != turn.speaker)
+  })
+}
+
+fn close_to(groups: [Hearings], time: Int) -> [Hearings] {
+  later = groups[
+    groups.partition_point(each => each[0].time < time and not are_near(each[0].time, time))..
+  ]
+  later[..later.partition_point(each => are_near(each[0].time, time))]
+}
+
+fn writers(hearings: Hearings) -> List<Size> { hearings.map(turn => turn.first.listener) }
+
+fn are_strangers(listeners: [Size], hearings: Hearings) -> Bool {
+  not listeners.any(listener => has(hearings, listener))
 }
 
 // Returns whether lining up the stretch word for word would split a turn that over half of the
@@ -46,7 +120,7 @@ pub fn are_out_of_step(transcripts: [Transcript], starts: [Int], ends: [Int]) ->
   proved require is_stretch(transcripts, starts, ends)
 
   identical_turns(turns_in(transcripts, starts, ends, Set())).any(hearings => {
-    2 * hearings.size > transcripts.size
+    is_agreed(hearings, transcripts.size)
       and hearings.any(turn => turn.position != hearings[0].position)
   })
 }
@@ -86,7 +160,21 @@ fn turns_in(transcripts: [Transcript], starts: [Int], ends: [Int], apart: Set<Ce
         later: Int? = if item is some(:time(mark)) { mark } else { none }
         wording = wordings.get_or_insert(words, wordings.size)
         naming = namings.get_or_insert(names, namings.size)
-        turns.push(Turn { first, time, earlier, later, position, wording, naming, sounds })
+        keys = words.flat_map(word => word.keys).filter(key => key is not :nothing)
+        speaker = names.first() else []
+        turns.push(Turn {
+          first,
+          time,
+          earlier,
+          later,
+          position,
+          wording,
+          naming,
+          keys,
+          speaker,
+          sounds,
+        })
+
         position += words.size
         (first, earlier, time) = (cell, time, later else time)
         (words, names, sounds) = ([], [], [none])
@@ -151,8 +239,15 @@ fn add_ranks(edit ranks: Ranks, place: Int, hearings: Hearings) {
     var count = 0
     for at, sound in turn.sounds {
       if sound is not none and not has_same_sounds { continue }
-      ranks[Cell { ..turn.first, index: turn.first.index + at }] = (place, count)
+      ranks[turn.cell(at)] = Rank { place, index: count }
       count += 1
     }
   }
 }
+
+fn add_loose_ranks(edit ranks: Ranks, place: Int, hearings: Hearings, listener: Size) {
+  turn = hearings.first_where(turn => turn.first.listener == listener) else return
+  for at in 0..turn.sounds.size { ranks[turn.cell(at)] = Rank { place, is_loose: true } }
+}
+
+fn Turn.cell(self, at: Size) -> Cell { Cell { ..@first, index: @first.index + at } }

@@ -2,7 +2,8 @@
 import random
 import ./report
 import ./results { brief, output }
-import ./samples { phrases }
+import ./samples { items_of, phrases }
+import ./transcript { Item, certain }
 
 // Merges files that have " / " between their lines.
 fn merged(texts: [Text]) -> Text { brief(texts.map(text => text.replace(" / ", "\n"))) }
@@ -62,14 +63,24 @@ test "if most wrote each turn, the result is as if nobody had missed any" (seed:
   expect output(files(turns, listeners, (turn, _) => turn.line())).starts_with("{transcript}\n\n")
 }
 
+fn is_plain(item: Item) -> Bool { item.guesses().all(guess => guess.weight == certain) }
+
 test "a turn that most wrote keeps its time, speaker and words among any others" (seed: u32) {
   var rng = random.new(seed)
   listeners = 2 + rng.below(6)
   choices: List<Str> = each([], copy phrases[..], copy checks[..3])
-  turns = script(edit rng, listeners, quorum: 1, max_gap: each(2, 60), choices)
+  max_gap = each(2, 60)
+  turns = script(edit rng, listeners, quorum: 1, max_gap, choices)
   text = output(files(turns, listeners, (turn, _) => turn.line()))
   for turn in turns {
-    if 2 * turn.writers.size > listeners { expect text.contains(turn.line()) }
+    if 2 * turn.writers.size <= listeners { continue }
+
+    // If another turn could be a hearing of this one, a second vote may put a listed call inside
+    // it.
+    if choices.is_empty() and max_gap == 60 { expect text.contains(turn.line()) }
+    (own, plain) = (items_of(turn.line()), items_of(text).filter(is_plain))
+    start = plain.find(own[0]) else panic("the time of {turn.line()} is kept")
+    expect plain[start..].first_items(own.size) == own
   }
 }
 
@@ -84,4 +95,23 @@ test "and so it does if the listeners' times are a few seconds apart" (seed: u32
   if wordings.all(wording => wording == wordings[0]) { return }
   lines = turns.map(turn => turn.line(late: turn.writers.sorted()[(turn.writers.size - 1) / 2]))
   expect output(texts) == output([lines.join("\n")])
+}
+
+test "a turn that half wrote stays at its own time, and out of one that some of them missed" {
+  (gear, fire) = ("[00:10] CAPT: Gear up.", "[01:10] FO: Engine fire!")
+  expect merged([gear, gear, gear, "{gear} / {fire}", fire, fire])
+    .starts_with("{gear} / " + `[01:10] FO: {Engine|-} {fire!|-} / `)
+}
+
+test "but a misheard turn still counts if it's near in time, or has some of the words" {
+  sure = "[00:10] CAPT: Turn (left)"
+  expect merged([sure, sure, each("[00:14] CAPT: Burn right", "[00:19] FO: Turn right")])
+    .starts_with(`[00:10] CAPT: Turn {left|right} / `)
+}
+
+test "a time that only some marked isn't a boundary for the others' words" {
+  marked = "[00:10] CAPT: Flaps / [00:40] FO: (fifteen)"
+  unmarked = "[00:10] CAPT: Flaps / FO: fifty"
+  expect merged([marked, marked, unmarked]).contains(`[00:40] FO: {fifteen|fifty}`)
+  expect merged([marked, unmarked, unmarked]) == "[00:10] CAPT: Flaps / FO: fifty"
 }
