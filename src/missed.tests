@@ -115,3 +115,23 @@ test "a time that only some marked isn't a boundary for the others' words" {
   expect merged([marked, marked, unmarked]).contains(`[00:40] FO: {fifteen|fifty}`)
   expect merged([marked, unmarked, unmarked]) == "[00:10] CAPT: Flaps / FO: fifty"
 }
+
+test "those who missed a turn can't overrule those who heard it on its speaker" {
+  captain: Text = "[00:10] CAPT: Gear up. / [00:40] CAPT: I have control."
+  first_officer: Text = "[00:10] FO: Gear up. / [00:40] FO: I have control."
+  missed: Text = "[00:10] FO: Gear up."
+  expect merged([captain, captain, first_officer, missed, missed])
+    == "[00:10] FO: Gear up. / [00:40] CAPT: I have control."
+}
+
+test "nor can they remove a doubt about its speaker" {
+  unsure: Text = `[00:10] {CAPT|FO}: Gear up. / [00:40] {CAPT|FO}: I have control.`
+  expect merged([unsure, unsure, "[00:10] CAPT: Gear up."])
+    == `[00:10] CAPT: Gear up. / [00:40] {CAPT|FO}: I have control. / `
+      + "speaker tied at first: CAPT 50% | FO 50%"
+}
+
+test "nor do they get a say by writing a next turn that's left out" {
+  go: Text = "[00:10] A: go"
+  expect merged([go, go, "[00:10] B: go / [00:20] B: uh", "[00:20] B: uh", "# Eve"]) == go
+}
