@@ -1,9 +1,11 @@
 // Listeners who missed a turn.
 import random
+import ./merge { Entry }
 import ./report
 import ./results { brief, output }
 import ./samples { items_of, phrases }
 import ./transcript { Item, certain }
+import ./vote { Decision }
 
 // Merges files that have " / " between their lines.
 fn merged(texts: [Text]) -> Text { brief(texts.map(text => text.replace(" / ", "\n"))) }
@@ -134,4 +136,30 @@ test "nor can they remove a doubt about its speaker" {
 test "nor do they get a say by writing a next turn that's left out" {
   go: Text = "[00:10] A: go"
   expect merged([go, go, "[00:10] B: go / [00:20] B: uh", "[00:20] B: uh", "# Eve"]) == go
+}
+
+// A vote among just a turn's writers shows what they alone make of its speaker.
+test "only those who wrote a turn have a say in its speaker" (seed: u32) {
+  var rng = random.new(seed)
+  listeners = 3 + rng.below(5)
+  turns = script(edit rng, listeners, quorum: 1, max_gap: 60, [])
+  habit = rng.below(1000)
+  entries =
+    results.merged(files(turns, listeners, (turn, listener) => named(turn, listener, habit)))
+  for turn in turns {
+    if 2 * turn.writers.size <= listeners { continue }
+    alone = results.merged(turn.writers.sorted().map(listener => named(turn, listener, habit)))
+    start = entries.find(alone[0]) else panic("the time of {turn.line()} is kept")
+    expect speakers_in(entries[start..].first_items(alone.size)) == speakers_in(alone)
+  }
+}
+
+// Each listener keeps to one name for a few minutes, so that the names don't show where turns end.
+fn named(turn: Turn, listener: Size, habit: Int) -> Text {
+  var rng = random.new(habit + 1000 * listener + 10_000 * (turn.second / 200))
+  Turn { ..turn, name: ["CAPT", "CAPT", "FO", "(FO)", `{CAPT|FO}`][rng.below(5)] }.line()
+}
+
+fn speakers_in(entries: [Entry]) -> List<Decision?> {
+  entries.map(entry => if entry is :speech(speaker, _) { speaker } else { none })
 }

@@ -36,11 +36,12 @@ spec fn are_alike(a: [Guess], b: [Guess]) -> Bool {
     and every at, guess in a { guess.key == b[at].key and guess.weight == b[at].weight }
 }
 
-// A turn doesn't reach across a place where everyone marked a time.
+// A turn doesn't reach across a place where at least half marked a time, as they have at every time
+// that the transcript keeps.
 spec fn is_turn(transcripts: [Transcript], columns: [Column], names: Names) -> Bool {
   are_names_in(transcripts, columns, names) and every at, column in columns {
     at == 0
-      or column.size != transcripts.size
+      or 2 * column.size < transcripts.size
       or any cell in column { item_at(transcripts, cell) is not :time(_) }
   }
 }
