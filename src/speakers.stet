@@ -150,24 +150,28 @@ pub fn decide(transcripts: [Transcript], columns: [Column]) -> List<Decision?> {
   if has_names { speakers } else { List.filled(columns.size, none) }
 }
 
-// A turn lasts until any listener names another speaker, or all of them mark a time.
+// A turn lasts until any listener names another speaker, or at least half of them mark a time. It
+// also ends at a word whose writers all missed the turn so far, or have marked a time since.
 fn first_turn(transcripts: [Transcript], columns: [Column]) -> Turn {
   proved require every column in columns { is_column(transcripts, column) }
   claim min(1, columns.size) <= result.size <= columns.size
   claim is_turn(transcripts, columns[..result.size], result.names)
 
-  var names: Names = Map()
+  var names: Names = Map(), carrying_on = Set<Size>()
   for at, column in columns {
     invariant is_turn(transcripts, columns[..at], names)
 
     ends_here = column.any(cell => match cell.item(transcripts) {
-      :time(_) => at > 0 and column.size == transcripts.size
+      :time(_) => at > 0 and 2 * column.size >= transcripts.size
       :speech(speaker, _) =>
         names.get(cell.listener) is some(known) and not is_same_name(known, speaker)
       :sound(_) => false
     })
 
-    if ends_here { return Turn { size: at, names } }
+    is_fresh = column[0].item(transcripts) is :speech(_, _)
+      and not names.is_empty()
+      and not column.any(cell => carrying_on.has(cell.listener))
+    if ends_here or is_fresh { return Turn { size: at, names } }
     spec before = names
     for done, cell in column {
       invariant are_names_in(transcripts, columns[..at] + [column[..done]], names)
@@ -175,7 +179,14 @@ fn first_turn(transcripts: [Transcript], columns: [Column]) -> Turn {
         names.get(later.listener) == before.get(later.listener)
       }
 
-      if cell.item(transcripts) is :speech(speaker, _) { names[cell.listener] = speaker }
+      match cell.item(transcripts) {
+        :time(_) => _ = carrying_on.swap_remove(cell.listener)
+        :speech(speaker, _) => {
+          names[cell.listener] = speaker
+          carrying_on.add(cell.listener)
+        }
+        :sound(_) => {}
+      }
     }
   }
 
