@@ -148,3 +148,31 @@ test "a gap is listed just when one listener lost ten words or more in it" (seed
   expect output(texts).lines().filter_map(line => line.strip_prefix("#   ")).join("\n")
     == expected.join("\n")
 }
+
+const later = """
+  [03:20] FO: Engine fire, number two.
+  [03:25] CAPT: Airport is fifteen miles. Shut it down. Declare an emergency.
+  """
+
+// Without the later times, the short files stop partway through a timed turn.
+fn rest_of_flight(is_timed: Bool) -> Text {
+  if is_timed { later } else { later.replace("[03:20] ", "").replace("[03:25] ", "") }
+}
+
+test "unfinished files don't hide the rest if their last word is said again" {
+  expect output([flaps, flaps, flaps + rest_of_flight(each(true, false))]) == """
+    [00:05] CAPT: Flaps fifteen.
+
+    # Listen again to 1 passage.
+    #
+    # From [00:05] to the end
+    #   stretch left out after "Flaps fifteen.": 14 words
+
+    """
+}
+
+test "an unfinished file's last word counts where it was said, and not at a later copy" {
+  text = output([flaps, flaps + rest_of_flight(each(true, false))])
+  expect text.starts_with(flaps)
+    and text.contains(`CAPT: {Airport|-} {is|-} {fifteen|-} {miles.|-}`)
+}
