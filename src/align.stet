@@ -1,6 +1,7 @@
 // Lines up the listeners' items in columns, each of which stands for one moment of the recording.
 import ./anchors
 import ./cuts
+import ./endings
 import ./likeness { Features, Vocabulary, kind_of }
 import ./matches { Position }
 import ./ranks { Ranks }
@@ -84,8 +85,13 @@ pub spec fn is_alignment(transcripts: [Transcript], columns: [Column]) -> Bool {
     }
 }
 
-// Two cells in `apart` aren't matched if they give one word to different speakers.
-pub fn columns(transcripts: [Transcript], apart: Set<Cell> = Set()) -> List<Column> {
+// Two cells in `apart` aren't matched if they give one word to different speakers. `may_stop_early`
+// is true of whole files, and not of parts that are lined up by themselves.
+pub fn columns(
+  transcripts: [Transcript],
+  apart: Set<Cell> = Set(),
+  may_stop_early: Bool = false,
+) -> List<Column> {
   proved require are_in_time_order(transcripts)
 
   // Every item is placed once and in order, and each shared time has a column of its own.
@@ -110,7 +116,7 @@ pub fn columns(transcripts: [Transcript], apart: Set<Cell> = Set()) -> List<Colu
     }
 
     ends = find_marks(transcripts, starts, time)
-    stretch = align_stretch(transcripts, starts, ends, apart)
+    stretch = align_stretch(transcripts, starts, ends, apart, may_stop_early: false)
     proof columns_join(transcripts, columns, stretch, starts)
     columns.append(stretch)
     mark = List.filled_by(ends.size, listener => Cell { listener, index: ends[listener] })
@@ -119,7 +125,8 @@ pub fn columns(transcripts: [Transcript], apart: Set<Cell> = Set()) -> List<Colu
     starts = ends.map(end => end + 1)
   }
 
-  last = align_stretch(transcripts, starts, transcripts.map(items => items.size), apart)
+  last =
+    align_stretch(transcripts, starts, transcripts.map(items => items.size), apart, may_stop_early)
   proof columns_join(transcripts, columns, last, starts)
   columns.append(last)
   columns
@@ -177,6 +184,7 @@ fn align_stretch(
   starts: [Int],
   ends: [Int],
   apart: Set<Cell>,
+  may_stop_early: Bool,
 ) -> List<Column> {
   proved require is_stretch(transcripts, starts, ends)
   claim are_columns(transcripts, result)
@@ -187,7 +195,36 @@ fn align_stretch(
     return found
   }
 
-  by_likeness(transcripts, starts, ends, apart)
+  var columns = by_likeness(transcripts, starts, ends, apart)
+  if may_stop_early {
+    columns = rearranged(transcripts, starts, ends, columns, endings.moves(transcripts, columns))
+  }
+
+  columns
+}
+
+// Lines up the stretch again with these items moved, and the others as they were.
+fn rearranged(
+  transcripts: [Transcript],
+  starts: [Int],
+  ends: [Int],
+  take columns: List<Column>,
+  take moves: Ranks,
+) -> List<Column> {
+  proved require is_stretch(transcripts, starts, ends) and are_columns(transcripts, columns)
+  proved require every cell: Cell { is_placed(columns, cell) == is_between(cell, starts, ends) }
+  claim are_columns(transcripts, result)
+  claim every cell: Cell { is_placed(result, cell) == is_between(cell, starts, ends) }
+
+  if moves.is_empty() { return columns }
+  for place, column in columns {
+    for cell in column { _ = moves.get_or_insert(cell, ranks.column_rank(place)) }
+  }
+
+  placed = in_rank_order(rows_of(transcripts, starts, ends, Set()), moves)
+  result = placed.map(column => column.map(token => token.cell))
+  proof cells_follow_tokens(transcripts, placed, result)
+  result
 }
 
 // If everyone wrote the same words, no likeness of names, times or sounds may pull them out of

@@ -2,7 +2,7 @@
 // them. By likeness alone, a turn that one listener missed is matched with one that another missed.
 import ./align { Cell, is_stretch }
 import ./ranks { Rank, Ranks }
-import ./transcript { Guess, Reading, Transcript, are_near, near }
+import ./transcript { Reading, Transcript, are_near, keys_of, near }
 
 // A listener's items from one of their time marks up to the next.
 type Turn {
@@ -185,8 +185,6 @@ fn turns_in(transcripts: [Transcript], starts: [Int], ends: [Int], apart: Set<Ce
   turns.sort_by_int(turn => turn.time)
   turns
 }
-
-fn keys_of(guesses: [Guess]) -> Readings { guesses.map(guess => guess.key) }
 
 // Groups the turns that have the same words at nearly the same time. The groups come in an order
 // that fits every listener's own.

@@ -33,12 +33,13 @@ pub fn merge(transcripts: [Transcript]) -> Merged {
   // Nothing is invented, and nothing is sure that every listener doubted.
   claim every entry in result.entries { is_faithful_entry(transcripts, entry) }
 
-  var columns = align.columns(transcripts), votes = all_votes(transcripts, columns)
+  var columns = align.columns(transcripts, may_stop_early: true)
+  var votes = all_votes(transcripts, columns)
   var apart = echoes.to_keep_apart(transcripts, columns, votes), is_settled = apart.is_empty()
   while not is_settled {
     // Each try is freed before the next is made.
     (columns, votes) = ([], [])
-    columns = align.columns(transcripts, apart)
+    columns = align.columns(transcripts, apart, may_stop_early: true)
     votes = all_votes(transcripts, columns)
     rejoined = echoes.to_rejoin(transcripts, columns, votes, apart)
     apart.remove_all(Set.of(rejoined))

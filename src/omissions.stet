@@ -11,7 +11,7 @@ import ./vote { Decision, has_share }
 part proofs/omissions
 
 // A gap is listed if one listener lost this many words in it.
-const min_stretch = 10
+pub const min_stretch = 10
 
 // An unplaced word's decision has just that word's share of the panel.
 pub type Finding = stretch(words: Size) | unplaced(key: Reading, Decision)

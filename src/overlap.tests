@@ -294,7 +294,9 @@ fn votes(entries: [Entry]) -> List<Vote> {
 test "calls that are far apart get the vote that they'd have had at one place" (calls: Calls) {
   words = sentence.words().list().flat_map(word => [word, word, word])
   apart = merged(List.filled_by(calls.size, at => talked_over(words, speech_of(calls[at]), 9 * at)))
-  together = merged(calls.map(call => "FO: {speech_of(call)}"))
+
+  // The time keeps a shorter call from reading as a file that stops early.
+  together = merged(calls.map(call => "FO: {speech_of(call)} [0:01]"))
   (found, expected) = (votes(apart), votes(together))
 
   // If nothing wins, each close call is listed where it was written, so the order can differ.

@@ -11,6 +11,9 @@ pub Rank is Ordered
 
 pub type Ranks = Map<Cell, Rank>
 
+// Returns the rank that keeps an item in the column at this index.
+pub fn column_rank(place: Size) -> Rank { Rank { place } }
+
 // Divides an alignment so that two items of one rank make a piece of their own. A rank that only
 // the right has is in a piece with the free items that lie between lower and higher ones on the
 // left. The last piece ends where both sequences do.

@@ -213,7 +213,7 @@ test "files that stop at different points keep just what most of them reached" (
 }
 
 test "an earlier slip, or another time, doesn't hide where a file stops" {
-  short = each("[00:06] CAPT: Flaps fifteen.", "[00:05] CAPT: Slats fifteen.")
+  short = each("[00:06] CAPT: Flaps fifteen.", "[00:05] CAPT: Uh Flaps fifteen.")
   expect output([short, short, flaps + rest_of_flight(false)]).ends_with(": 14 words\n")
 }
 

@@ -69,6 +69,8 @@ pub fn key_of(reading: Reading) -> Reading {
   }
 }
 
+pub fn keys_of(guesses: [Guess]) -> List<Reading> { guesses.map(guess => guess.key) }
+
 fn phrase_key(text: Str) -> Text { unicode.words(text).map(word => word_key(word)).join(" ") }
 
 pub fn is_punctuation(c: Char) -> Bool {
