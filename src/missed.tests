@@ -163,3 +163,34 @@ fn named(turn: Turn, listener: Size, habit: Int) -> Text {
 fn speakers_in(entries: [Entry]) -> List<Decision?> {
   entries.map(entry => if entry is :speech(speaker, _) { speaker } else { none })
 }
+
+test "a time that most marked is kept, although one of them missed the turn before" {
+  gear = "[00:10] CAPT: Gear up."
+  roger = "[00:20] FO: Roger."
+  fire = each("Engine fire!", "uh Engine fire!", "[unclear] fire!", "fire!")
+  expect merged([
+    "{gear} / {roger} / [05:00] FO: Engine fire!",
+    "{gear} / [05:04] FO: {fire}",
+    "{gear} / {roger} / FO: Engine fire!",
+  ]) == "{gear} / {roger} / [05:00] FO: Engine fire!"
+}
+
+test "a turn doesn't take the time of the next, from a listener who missed it" {
+  expect merged(["B: go / A: Roger. / B: Engine fire!", "B: go / [05:04] B: Engine fire!"])
+    .starts_with(`B: go / A: {Roger.|-} / [05:04] B: Engine fire!`)
+}
+
+test "but a listener who only missed its first word still marks it" {
+  expect merged(["[00:20] A: Roger, wilco", "[00:21] A: wilco", "A: Roger, wilco"])
+    == "[00:20] A: Roger, wilco"
+}
+
+test "a time that most marked isn't displaced by others' later ones" {
+  expect merged([
+    "[00:19] TWR: check / [00:32] CAPT: set",
+    "[00:32] CAPT: set",
+    "[00:32] CAPT: set",
+    "[00:38] TWR: check / [00:43] CAPT: set",
+    "[00:38] TWR: check / [00:43] CAPT: set",
+  ]) == "TWR: check / [00:32] CAPT: set"
+}
