@@ -194,3 +194,29 @@ test "a time that most marked isn't displaced by others' later ones" {
     "[00:38] TWR: check / [00:43] CAPT: set",
   ]) == "TWR: check / [00:32] CAPT: set"
 }
+
+// The first listener misses nothing, so the words line up however few times are marked.
+test "marks before one word count together, whatever their writers missed" (seed: u32) {
+  var rng = random.new(seed), lines = List<Text>()
+  listeners = 3 + rng.below(5)
+  var texts = List.filled(listeners, Text("# A listener\n"))
+  for turn in script(edit rng, listeners, listeners / 2 + 1, max_gap: 60, []) {
+    untimed = "{turn.name}: {turn.words}"
+    var delays = List<Int>()
+    for listener, edit text in texts {
+      if listener > 0 and not turn.writers.has(listener) { continue }
+      if rng.below(3) == 0 {
+        text.add("{untimed}\n")
+      } else {
+        late = rng.below(20)
+        delays.push(late)
+        text.add("{turn.line(late)}\n")
+      }
+    }
+
+    is_kept = 2 * delays.size >= listeners
+    lines.push(if is_kept { turn.line(delays.sorted()[(delays.size - 1) / 2]) } else { untimed })
+  }
+
+  expect output(texts) == output([lines.join("\n")])
+}
