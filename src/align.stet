@@ -3,6 +3,7 @@ import ./anchors
 import ./cuts
 import ./endings
 import ./likeness { Features, Vocabulary, kind_of }
+import ./marks
 import ./matches { Position }
 import ./ranks { Ranks }
 import ./sums { plus }
@@ -190,17 +191,18 @@ fn align_stretch(
   claim are_columns(transcripts, result)
   claim every cell: Cell { is_placed(result, cell) == is_between(cell, starts, ends) }
 
-  if not anchors.are_out_of_step(transcripts, starts, ends)
-      and word_for_word(transcripts, starts, ends, apart) is some(found) {
-    return found
+  in_step = if anchors.are_out_of_step(transcripts, starts, ends) {
+    none
+  } else {
+    word_for_word(transcripts, starts, ends, apart)
   }
 
-  var columns = by_likeness(transcripts, starts, ends, apart)
+  var columns = in_step else by_likeness(transcripts, starts, ends, apart)
   if may_stop_early {
     columns = rearranged(transcripts, starts, ends, columns, endings.moves(transcripts, columns))
   }
 
-  columns
+  rearranged(transcripts, starts, ends, columns, marks.moves(transcripts, columns))
 }
 
 // Lines up the stretch again with these items moved, and the others as they were.
@@ -221,7 +223,7 @@ fn rearranged(
     for cell in column { _ = moves.get_or_insert(cell, ranks.column_rank(place)) }
   }
 
-  placed = in_rank_order(rows_of(transcripts, starts, ends, Set()), moves)
+  placed = in_rank_order(rows_of(transcripts, starts, ends, Set(), Map()), moves)
   result = placed.map(column => column.map(token => token.cell))
   proof cells_follow_tokens(transcripts, placed, result)
   result
@@ -248,9 +250,9 @@ fn word_for_word(
     invariant every cell: Cell { is_placed(columns, cell) == is_between(cell, starts, done) }
 
     next = next_words(transcripts, done, ends)
-    marks = by_likeness(transcripts, done, next, apart)
-    proof columns_join(transcripts, columns, marks, done)
-    columns.append(marks)
+    between = by_likeness(transcripts, done, next, apart)
+    proof columns_join(transcripts, columns, between, done)
+    columns.append(between)
     if next == ends { return columns }
 
     word = List.filled_by(next.size, listener => Cell { listener, index: next[listener] })
@@ -288,13 +290,14 @@ fn by_likeness(
   claim are_columns(transcripts, result)
   claim every cell: Cell { is_placed(result, cell) == is_between(cell, starts, ends) }
 
-  var rows = rows_of(transcripts, starts, ends, apart)
+  fixed = anchors.find(transcripts, starts, ends, apart)
+  var rows = rows_of(transcripts, starts, ends, apart, fixed)
   spec unsorted = rows
 
   // The clearest and fullest rows go first, since they give the others the most to hold on to.
   rows.sort_by(row => (row.count(token => token.is_unclear), -row.size))
   prove every token: Token { holds(rows, token) == holds(unsorted, token) }
-  placed = place_rows(rows, anchors.find(transcripts, starts, ends, apart))
+  placed = place_rows(rows, fixed)
   columns = placed.map(column => column.map(token => token.cell))
   proof cells_follow_tokens(transcripts, placed, columns)
   columns
@@ -305,6 +308,7 @@ fn rows_of(
   starts: [Int],
   ends: [Int],
   apart: Set<Cell>,
+  fixed: Ranks,
 ) -> List<List<Token>> {
   proved require is_stretch(transcripts, starts, ends)
   claim are_rows(result)
@@ -342,7 +346,7 @@ fn rows_of(
       }
 
       cell = Cell { listener, index }
-      features = vocabulary.features(items[index], apart.has(cell))
+      features = vocabulary.features(items[index], apart.has(cell), fixed.has(cell))
       row.push(Token { cell, features, is_unclear: items[index].is_unclear() })
     }
 

@@ -81,23 +81,18 @@ fn has_missed(groups: [Hearings], listener: Size, listeners: Size) -> Bool {
 
   // Two turns are never one if somebody wrote both, so only strangers' turns are compared.
   not writers_of.is_empty() and groups.all(other => {
-    turn = other[0]
-    close = close_to(own, turn.time)
-      .filter_map(hearings => if are_strangers(writers(hearings), other) {
-        hearings[0]
-      } else {
-        none
-      })
-
-    if not is_agreed(other, listeners) {
-      return not close.any(each => each.keys.any(key => turn.keys.has(key)))
-    }
-
-    has_its_words = (turn.keys + [:unclear]).any(key => {
+    is_missed = is_agreed(other, listeners)
+    keys = if is_missed { other[0].keys + [:unclear] } else { other[0].keys }
+    has_its_words = keys.any(key => {
       writers_of.get(key) is some(panels) and panels.any(panel => are_strangers(panel, other))
     })
 
-    not has_its_words and close.all(each => each.time != turn.time and each.speaker != turn.speaker)
+    has_its_time = close_to(own, other[0].time).any(hearings => {
+      are_strangers(writers(hearings), other)
+        and other.any(turn => turn.time == hearings[0].time or turn.speaker == hearings[0].speaker)
+    })
+
+    not (has_its_words or (is_missed and has_its_time))
   })
 }
 
@@ -186,11 +181,17 @@ fn turns_in(transcripts: [Transcript], starts: [Int], ends: [Int], apart: Set<Ce
   turns
 }
 
-// Groups the turns that have the same words at nearly the same time. The groups come in an order
+// Groups the turns that have the same words at nearly the same time, or at any if they're only
+// written once. The groups come in an order
 // that fits every listener's own.
 fn matched(turns: [Turn]) -> List<Hearings> {
   var groups = List<Hearings>()
   for _, alike in turns.group_by(turn => turn.wording) {
+    if Hearings.of(alike) is some(all) and is_one_turn(all) {
+      groups.push(all)
+      continue
+    }
+
     for run in take close_runs(alike) {
       if is_one_turn(run) { groups.push(run) } else { groups.append(identical_turns(run)) }
     }

@@ -1,5 +1,5 @@
 // Scores how likely two listeners' items are to be the same moment of the recording.
-import ./transcript { Guess, Item, Reading, Time, key_of }
+import ./transcript { Guess, Item, Reading, Time, are_near, key_of }
 
 // Any pair scores more than an item left alone, so a misheard word lands opposite the right one.
 // An exact match outweighs several such pairs, and a likeness never reaches an exact match.
@@ -29,6 +29,7 @@ pub type Features {
   speaker: Int? = none,
   spellings: List<Spelling> = [],
   is_kept_apart: Bool = false,
+  is_ranked: Bool = false,
 }
 
 // `pairs` has a bit for each pair of neighboring letters in what the listener wrote.
@@ -39,7 +40,12 @@ pub type Vocabulary { ids: Map<Reading, Int> }
 
 pub fn Vocabulary.new() -> Vocabulary { Vocabulary { ids: Map() } }
 
-pub fn Vocabulary.features(edit self, item: Item, is_kept_apart: Bool) -> Features {
+pub fn Vocabulary.features(
+  edit self,
+  item: Item,
+  is_kept_apart: Bool,
+  is_ranked: Bool,
+) -> Features {
   claim result.kind == kind_of(item)
 
   var spellings = List<Spelling>()
@@ -48,7 +54,7 @@ pub fn Vocabulary.features(edit self, item: Item, is_kept_apart: Bool) -> Featur
   }
 
   match item {
-    :time(time) => Features { kind: :time, time }
+    :time(time) => Features { kind: :time, time, is_ranked }
     :sound(_) => Features { kind: :sound, spellings }
     :speech(names, _) => {
       speaker: Int? = if names is [only] { @id(only.key) } else { none }
@@ -92,6 +98,9 @@ pub fn score(a: Features, b: Features) -> Int {
 
   if a.kind is :time {
     if a.time == b.time { return same_score }
+
+    // A far mark would be drawn into an agreed turn, and take the words after it along.
+    if (a.is_ranked or b.is_ranked) and not are_near(a.time, b.time) { return 0 }
     seconds_apart = (a.time - b.time).abs() / 1000
     return different_score + max(max_likeness - seconds_apart, 0)
   }

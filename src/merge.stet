@@ -140,6 +140,7 @@ fn first_vote(transcripts: [Transcript], columns: [Column]) -> List<Entry?> {
   }
 
   names = speakers.decide(transcripts, columns)
+  is_late = late_times(transcripts, columns)
   var entries = List<Entry?>(), next = List.filled(transcripts.size, 0), latest: Time? = none
   for at, column in columns {
     invariant entries.size == at and overlap.are_within(transcripts, next)
@@ -159,7 +160,9 @@ fn first_vote(transcripts: [Transcript], columns: [Column]) -> List<Entry?> {
     }
 
     outcome: Entry? = match column[0].item(transcripts) {
-      :time(_) => if agreed_time(transcripts, column) is some(time) and (latest else -1) < time {
+      :time(_) => if agreed_time(transcripts, column) is some(time)
+          and (latest else -1) < time
+          and not is_late[at] {
         latest = time
         :time(time)
       } else {
@@ -225,6 +228,28 @@ fn agreed_time(transcripts: [Transcript], column: Column) -> Time? {
   })
 
   times.sorted()[(times.size - 1) / 2]
+}
+
+// Returns whether each column is a time that would displace a later one which most marked exactly.
+fn late_times(transcripts: [Transcript], columns: [Column]) -> List<Bool> {
+  proved require every column in columns { is_column(transcripts, column) }
+  claim result.size == columns.size
+  claim every place, is_late in result {
+    not (is_late and is_boundary(transcripts, columns[place]))
+  }
+
+  var is_late = List.filled(columns.size, false), limit: Time? = none
+  for place, column in reverse columns {
+    if column[0].item(transcripts) is not :time(_) { continue }
+    time = agreed_time(transcripts, column) else continue
+    if 2 * column.count(cell => cell.item(transcripts) == :time(time)) > transcripts.size {
+      limit = time
+    } else {
+      is_late[place] = limit is some(next) and time >= next
+    }
+  }
+
+  is_late
 }
 
 fn keep(edit entries: List<Entry>, take entry: Entry) {

@@ -195,16 +195,24 @@ test "a time that most marked isn't displaced by others' later ones" {
   ]) == "TWR: check / [00:32] CAPT: set"
 }
 
-// The first listener misses nothing, so the words line up however few times are marked.
+fn any_word(edit rng: random.Rng) -> Text {
+  List.filled_by(6, _ => "{Char(u8('a') + u8(rng.below(26)))}").join("")
+}
+
+// The turns that can be missed have longer ones between them, and the words are unlike. So they
+// line up however few times are marked, which README.md doesn't promise of neighboring misses.
 test "marks before one word count together, whatever their writers missed" (seed: u32) {
   var rng = random.new(seed), lines = List<Text>()
   listeners = 3 + rng.below(5)
   var texts = List.filled(listeners, Text("# A listener\n"))
-  for turn in script(edit rng, listeners, listeners / 2 + 1, max_gap: 60, []) {
+  parity = rng.below(2)
+  for at, drawn in script(edit rng, listeners, listeners / 2 + 1, max_gap: 60, []) {
+    size = if at % 2 == parity { 1 + rng.below(4) } else { 6 }
+    turn = Turn { ..drawn, words: List.filled_by(size, _ => any_word(edit rng)).join(" ") }
     untimed = "{turn.name}: {turn.words}"
     var delays = List<Int>()
     for listener, edit text in texts {
-      if listener > 0 and not turn.writers.has(listener) { continue }
+      if at % 2 == parity and not turn.writers.has(listener) { continue }
       if rng.below(3) == 0 {
         text.add("{untimed}\n")
       } else {
@@ -219,4 +227,21 @@ test "marks before one word count together, whatever their writers missed" (seed
   }
 
   expect output(texts) == output([lines.join("\n")])
+}
+
+test "marks of one time stay together if a repeated word is matched with a later copy" {
+  later = "[01:28] FO: roger / [02:18] TWR: go"
+  expect merged([
+    "CAPT: roger / {later}",
+    "[00:57] CAPT: roger / {later}",
+    "[00:57] FO: roger / TWR: go",
+  ]) == "[00:57] CAPT: roger / {later}"
+}
+
+test "a mark isn't drawn to a far one whose turn its listener left unmarked" {
+  expect merged([
+    "[00:43] FO: Set. / [01:22] TWR: Go ahead. / CAPT: Gear is up. / FO: Checked.",
+    "TWR: Go ahead. / [02:15] CAPT: Gear is up. / [02:50] FO: Checked.",
+    "[00:40] FO: Set. / [02:49] FO: Checked.",
+  ]) == "[00:40] FO: Set. / TWR: Go ahead. / CAPT: Gear is up. / [02:49] FO: Checked."
 }
