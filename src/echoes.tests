@@ -85,3 +85,14 @@ test "nobody's words are lost, wherever five listeners put a readback" {
     expect_kept(entries, "FO", words[start..end])
   }
 }
+
+test "alternatives that everyone typed alike don't hide a call" {
+  last = each(`{right|left}`, `{left|right}`)
+  expect brief([
+    "CAPT: check\nFO: check check {last}",
+    "FO: check\nCAPT: check\nFO: check {last}",
+    "FO: check check\nCAPT: check\nFO: {last}",
+  ])
+    == `CAPT: (check) / FO: check check {left|right} / placed differently at first: check 100% / `
+      + `tied after "(check) check check": left 50% | right 50%`
+}
