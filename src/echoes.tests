@@ -96,3 +96,30 @@ test "alternatives that everyone typed alike don't hide a call" {
     == `CAPT: (check) / FO: check check {left|right} / placed differently at first: check 100% / `
       + `tied after "(check) check check": left 50% | right 50%`
 }
+
+const hedges = [
+  `{right|left}`,
+  `{left ~70|right}`,
+  `{left ~30|right}`,
+  `{-|uh}`,
+  `{uh ~30|-}`,
+  `{[unclear]|left}`,
+  `{turn right|left}`,
+]
+
+test "a call is kept whatever alternatives everyone typed beside it" (points: Points, size: u8) {
+  words = List.filled(2 + size % 3, Str("zero"))
+  texts = hearings(words, "zero", points.map(at => at % (words.size + 1)))
+  hedged = "TWR: {each(hedges)}\n"
+  entries = merged(texts.map(text => if size < 128 { hedged + text } else { "{text}\n{hedged}" }))
+  expect said_by(entries, "FO") == said_by(merged(texts), "FO")
+  expect said_by(entries, "CAPT") == said_by(merged(texts), "CAPT")
+}
+
+test "and if the call is itself alternatives, in any order" (points: Points, size: u8) {
+  words = List.filled(2 + size % 3, Str("zero"))
+  call = each(`{zero|hero}`, `{hero|zero}`, `{hero ~30|zero}`, `{zero ~30|hero}`)
+  entries = merged(hearings(words, call, points.map(at => at % (words.size + 1))))
+  expect not said_by(entries, "FO").all(decision => decision.is_silence())
+  expect_kept(entries, "CAPT", words)
+}
