@@ -6,7 +6,8 @@ import ./align { Cell, Column, is_cell, is_column }
 import ./calls { Said, Span, said_in }
 import ./merge { Vote }
 import ./overlap { is_shared_time }
-import ./transcript { Reading, Transcript }
+import ./transcript { Guess, Item, Reading, Transcript, keys_of }
+import ./vote { Decision }
 
 // Returns the cells to keep apart. A word is agreed if over half of the panel wrote it for its
 // speaker. A stretch's agreed words are kept apart if, where listeners placed a call differently,
@@ -38,24 +39,30 @@ pub fn to_rejoin(
   })
 }
 
+// Compares `votes` with a vote on each word in turn, if everyone wrote the same ones.
 fn garbles(transcripts: [Transcript], cells: [Cell], votes: [Vote]) -> Bool {
   proved require every cell in cells { is_cell(transcripts, cell) }
 
-  var rows = List.filled(transcripts.size, List<List<Reading>>())
+  var rows = List.filled(transcripts.size, List<List<Guess>>())
   for cell in cells {
-    :speech(_, guesses) = cell.item(transcripts) else continue
-    rows[cell.listener].push(guesses.map(guess => guess.key))
+    if cell.item(transcripts) is :speech(_, guesses) { rows[cell.listener].push(guesses) }
   }
 
-  kept = votes.filter_map(vote => {
-    if vote.entry is :speech(_, decision) and not decision.is_silence() {
-      decision.winning_keys()
-    } else {
-      none
-    }
+  first = rows.first() else return false
+  if rows.any(row => row.map(keys_of) != first.map(keys_of)) { return false }
+  in_step = List.filled_by(first.size, at => {
+    vote.decide(rows.flat_map(row => row.get(at) else panic("the rows are alike")), rows.size)
   })
 
-  rows.all(row => row == rows[0]) and rows.any(row => row != kept)
+  voted = votes.filter_map(vote => if vote.entry is :speech(_, decision) { decision } else { none })
+  words_kept(voted) != words_kept(in_step)
+}
+
+// A tie is a set, since its printed order depends on spellings and on house style.
+fn words_kept(decisions: [Decision]) -> List<Set<Reading>> {
+  decisions
+    .filter(decision => not decision.is_silence())
+    .map(decision => Set.of(decision.winners.map(winner => winner.key)))
 }
 
 fn stretches(transcripts: [Transcript], columns: [Column]) -> List<Span> {
@@ -133,16 +140,29 @@ fn lacks_word(
   agreed.any((said, count) => (kept.get(said) else 0) < count)
 }
 
-// Returns each pair in the column that's one word, given to different speakers.
+// Returns each pair in the column that's one word, by any of its alternatives, given to different
+// speakers.
 fn echoes_in(transcripts: [Transcript], column: Column) -> List<(Said, Said)> {
   proved require is_column(transcripts, column)
 
   :speech(names, _) = column[0].item(transcripts) else return []
   if column.all(cell => cell.item(transcripts) is :speech(each, _) and each == names) { return [] }
-  words = column.filter_map(cell => said_in(cell.item(transcripts)))
-  words.flat_map(own => {
-    words.filter(other => other.word == own.word and other != own).map(other => (own, other))
-  })
+  var echoes = List<(Said, Said)>()
+  for a in column {
+    own = said_in(a.item(transcripts)) else continue
+    for b in column {
+      other = said_in(b.item(transcripts)) else continue
+      if own.speaker != other.speaker and share_word(a.item(transcripts), b.item(transcripts)) {
+        echoes.push((own, other))
+      }
+    }
+  }
+
+  echoes
+}
+
+fn share_word(a: Item, b: Item) -> Bool {
+  a.guesses().any(own => own.key is :word(_) and b.guesses().any(other => other.key == own.key))
 }
 
 // Returns how many times over half of the panel heard each speaker say each word, if they did.

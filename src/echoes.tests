@@ -103,7 +103,7 @@ const hedges = [
   `{left ~30|right}`,
   `{-|uh}`,
   `{uh ~30|-}`,
-  `{[unclear]|left}`,
+  `say {[unclear]|left} again`,
   `{turn right|left}`,
 ]
 

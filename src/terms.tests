@@ -5,6 +5,7 @@ import ./joins
 import ./merge { Entry }
 import ./notation
 import ./omissions { Omission }
+import ./report
 import ./results { output }
 import ./samples { Crosstalk, Panel, items_of, text_of, with_shared_words }
 import ./transcript { Guess }
@@ -262,7 +263,9 @@ fn by_key(decision: Decision) -> Decision {
 }
 
 fn keyed(shares: [Share]) -> List<Share> {
-  shares.sorted_by(share => share.usual_rank).map(share => Share { ..share, reading: share.key })
+  shares
+    .sorted_by(share => (-share.weight, report.reading_text(share.key)))
+    .map(share => Share { ..share, reading: share.key })
 }
 
 test "the output reads back, with no word that nobody wrote" (panel: Panel, hearings: Crosstalk) {

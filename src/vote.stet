@@ -2,10 +2,8 @@
 import ./sums
 import ./transcript { Guess, Reading, certain, key_of }
 
-// The total weight of the guesses with one key, and their most favored spelling. `usual_rank` is
-// its position among the shares without house style, which can put level ones in another order.
-pub data Share { reading: Reading, key: Reading, weight: Int, usual_rank: Size = 0 }
-  where weight >= 0
+// The total weight of the guesses with one key, and their most favored spelling.
+pub data Share { reading: Reading, key: Reading, weight: Int } where weight >= 0
 
 // Several winners are a tie. `shares` has every reading, heaviest first, and `full_weight` is what
 // one would have if all the listeners were certain of it. `is_moved` is true of speech that
@@ -36,11 +34,6 @@ pub fn Decision.is_backed_by(self, guesses: [Guess]) -> Bool {
   @winners.any(
     winner => winner.key is not :nothing and guesses.any(guess => guess.key == winner.key)
   )
-}
-
-// Returns the winners' keys, in an order that house style doesn't affect.
-pub fn Decision.winning_keys(self) -> List<Reading> {
-  @winners.sorted_by(winner => winner.usual_rank).map(winner => winner.key)
 }
 
 // Returns the outcome of a second vote. What it keeps is never sure, since its place is a guess.
@@ -204,7 +197,6 @@ fn tally(guesses: [Guess]) -> List<Share> {
   }
 
   shares.sort_by(printed_order)
-  for rank, edit share in shares { share.usual_rank = rank }
   if guesses.any(guess => guess.is_preferred) { in_house_style(shares, guesses) } else { shares }
 }
 
@@ -219,13 +211,9 @@ fn in_house_style(take shares: List<Share>, guesses: [Guess]) -> List<Share> {
   proved require every share in shares { is_share_of(share, guesses) }
   claim every share in result { is_share_of(share, guesses) and is_in_style(share, guesses) }
 
-  // Every reading is still there, with the weight and the rank that it had.
+  // Every reading is still there, with the weight that it had.
   claim result.size == (old shares).size and every before in old shares {
-    any share in result {
-      share.key == before.key
-        and share.weight == before.weight
-        and share.usual_rank == before.usual_rank
-    }
+    any share in result { share.key == before.key and share.weight == before.weight }
   }
 
   preferred = guesses.filter(guess => guess.is_preferred)
