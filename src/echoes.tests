@@ -123,3 +123,23 @@ test "and if the call is itself alternatives, in any order" (points: Points, siz
   expect not said_by(entries, "FO").all(decision => decision.is_silence())
   expect_kept(entries, "CAPT", words)
 }
+
+// Expects no word to be plainly this speaker's more often than it's among these.
+fn expect_no_more(entries: [Entry], name: Str, words: [Str]) {
+  plain = entries.filter_map(entry => {
+    :speech(some(speaker), decision) = entry else return none
+    is_theirs = speaker.is_sure and speaker.winners[0].reading == :word(name)
+    if is_theirs and decision.is_sure { decision.winners[0].reading } else { none }
+  })
+
+  for reading in plain {
+    expect plain.count(each => each == reading) <= words.count(word => reading == :word(word))
+  }
+}
+
+const question = "is that the trim warning"
+
+test "a call's word isn't given to the sentence as well" {
+  words = question.words().list()
+  expect_no_more(merged(hearings(words, "it is the trim", [0, 2, 5])), "CAPT", words)
+}
