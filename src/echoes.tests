@@ -1,3 +1,4 @@
+import random
 import ./merge { Entry }
 import ./results { brief, merged, said_by }
 import ./samples { sentence, talked_over }
@@ -142,4 +143,18 @@ const question = "is that the trim warning"
 test "a call's word isn't given to the sentence as well" {
   words = question.words().list()
   expect_no_more(merged(hearings(words, "it is the trim", [0, 2, 5])), "CAPT", words)
+}
+
+test "nobody plainly gets a word more often than it was written for them" (seed: u32) {
+  var rng = random.new(seed)
+  words = each(question, "no it is not the trim is it", "pull up pull up").words().list()
+  var call: List<Str> = ["it"]
+  for word in words {
+    if rng.below(5) < 3 { call.push(word) }
+  }
+
+  points = List.filled_by(3 + rng.below(3), _ => Int(rng.below(words.size + 1)))
+  entries = merged(hearings(words, call.join(" "), points))
+  expect_no_more(entries, "CAPT", words)
+  expect_no_more(entries, "FO", call)
 }
