@@ -1,7 +1,8 @@
 // A call often repeats words of the sentence that it's spoken over. The alignment then matches one
 // listener's call with another's sentence, which is usually harmless. But it can leave a speaker
-// outvoted at every place, and so give away a word that most of the panel heard them say. This
-// finds where that has happened, so that those words can be lined up again.
+// outvoted at every place, and so give away a word that most of the panel heard them say, or
+// give them one that nobody did. This finds where that has happened, so that those words can be
+// lined up again.
 import ./align { Cell, Column, is_cell, is_column }
 import ./calls { Said, Span, said_in }
 import ./merge { Vote }
@@ -11,8 +12,8 @@ import ./vote { Decision }
 
 // Returns the cells to keep apart. A word is agreed if over half of the panel wrote it for its
 // speaker. A stretch's agreed words are kept apart if, where listeners placed a call differently,
-// two of them were matched across speakers and `votes` lacks any. Such a match anywhere else is a
-// wrong name, and stays.
+// two of them were matched across speakers and `votes` lacks or adds any. Such a match anywhere
+// else is a wrong name, and stays.
 pub fn to_keep_apart(transcripts: [Transcript], columns: [Column], votes: [Vote]) -> Set<Cell> {
   proved require every column in columns { is_column(transcripts, column) }
 
@@ -105,7 +106,8 @@ fn in_stretch(
   is_harmed = spans.any(span => {
     echoes = columns[span.start..span.end].flat_map(column => echoes_in(transcripts, column))
     echoes.any(((own, other)) => agreed.has(own) and agreed.has(other))
-      and lacks_word(transcripts, columns, votes, offset, span)
+      and (lacks_word(transcripts, columns, votes, offset, span)
+        or adds_word(transcripts, columns, votes, offset, span))
   })
 
   if not is_harmed { return [] }
@@ -140,6 +142,27 @@ fn lacks_word(
   agreed.any((said, count) => (kept.get(said) else 0) < count)
 }
 
+// Returns whether `votes` plainly gives a speaker some word more often than any listener did.
+fn adds_word(
+  transcripts: [Transcript],
+  columns: [Column],
+  votes: [Vote],
+  offset: Size,
+  span: Span,
+) -> Bool {
+  proved require span.end <= columns.size
+    and every column in columns { is_column(transcripts, column) }
+
+  plain = votes_in(votes, offset + span.start, offset + span.end).filter(vote => {
+    vote.entry is :speech(some(speaker), decision) and speaker.is_sure and decision.is_sure
+  })
+
+  written = counts_of(transcripts, columns[span.start..span.end].flat_map(column => column))
+  kept_counts(plain).any((said, count) => {
+    written.get(said) is some(by_listener) and by_listener.all(own => own < count)
+  })
+}
+
 // Returns each pair in the column that's one word, by any of its alternatives, given to different
 // speakers.
 fn echoes_in(transcripts: [Transcript], column: Column) -> List<(Said, Said)> {
@@ -169,7 +192,21 @@ fn share_word(a: Item, b: Item) -> Bool {
 fn agreed_counts(transcripts: [Transcript], cells: [Cell]) -> Map<Said, Int> {
   proved require every cell in cells { is_cell(transcripts, cell) }
 
-  var counts = Map<Said, List<Int>>(), agreed = Map<Said, Int>()
+  var agreed = Map<Said, Int>()
+  for said, by_listener in counts_of(transcripts, cells) {
+    middle = by_listener.sorted()[(by_listener.size - 1) / 2]
+    if middle > 0 { agreed[said] = middle }
+  }
+
+  agreed
+}
+
+// Returns how many times each listener gave each speaker each word.
+fn counts_of(transcripts: [Transcript], cells: [Cell]) -> Map<Said, List<Int>> {
+  proved require every cell in cells { is_cell(transcripts, cell) }
+  claim every _, by_listener in result { by_listener.size > 0 }
+
+  var counts = Map<Said, List<Int>>()
   for cell in cells {
     invariant every _, by_listener in counts { by_listener.size == transcripts.size > 0 }
 
@@ -177,12 +214,7 @@ fn agreed_counts(transcripts: [Transcript], cells: [Cell]) -> Map<Said, Int> {
     counts.get_or_insert_by(said, () => List.filled(transcripts.size, 0))[cell.listener] += 1
   }
 
-  for said, by_listener in counts {
-    middle = by_listener.sorted()[(by_listener.size - 1) / 2]
-    if middle > 0 { agreed[said] = middle }
-  }
-
-  agreed
+  counts
 }
 
 // A tie counts for each of its words and speakers, since it's listed for another listen.
