@@ -6,17 +6,20 @@ import ./transcript { Reading, Transcript, are_near, keys_of, near }
 
 // A listener's items from one of their time marks up to the next.
 type Turn {
-  first: Cell,
+  listener: Size,
   time: Int,
-  earlier: Int?,            // the listener's mark before this one
-  later: Int?,              // and their mark after it
-  position: Size,           // how many of the listener's words in the stretch come before it
-  wording: Size,            // equal for turns with the same words
-  naming: Size,             // equal for turns that give them to the same speakers
-  keys: Readings,           // of all its words' guesses
-  speaker: Readings,        // of its first word
-  sounds: List<Readings?>,  // what each of its items is, if it's a sound
+  earlier: Int?,      // the listener's mark before this one
+  later: Int?,        // and their mark after it
+  position: Size,     // how many of the listener's words in the stretch come before it
+  wording: Size,      // equal for turns with the same words
+  naming: Size,       // equal for turns that give them to the same speakers
+  keys: Readings,     // of all its words' guesses
+  speaker: Readings,  // of its first word
+  parts: List<Part>,
 }
+
+// One of a turn's items, and what it is if it's a sound.
+type Part { cell: Cell, sound: Readings? = none }
 
 // The keys of an item's guesses.
 type Readings = List<Reading>
@@ -42,6 +45,7 @@ pub fn find(transcripts: [Transcript], starts: [Int], ends: [Int], apart: Set<Ce
     if is_agreed(hearings, transcripts.size) { add_ranks(edit ranks, place, hearings) }
   }
 
+  if ranks.is_empty() { return ranks }
   for listener in 0..transcripts.size {
     var start = 0
     for end in 0..=groups.size {
@@ -66,7 +70,7 @@ pub fn find(transcripts: [Transcript], starts: [Int], ends: [Int], apart: Set<Ce
 fn is_agreed(hearings: Hearings, listeners: Size) -> Bool { 2 * hearings.size > listeners }
 
 fn has(hearings: Hearings, listener: Size) -> Bool {
-  hearings.any(turn => turn.first.listener == listener)
+  hearings.any(turn => turn.listener == listener)
 }
 
 // The groups lie between two of this listener's agreed turns. Returns whether they have others, and
@@ -103,7 +107,7 @@ fn close_to(groups: [Hearings], time: Int) -> [Hearings] {
   later[..later.partition_point(each => are_near(each[0].time, time))]
 }
 
-fn writers(hearings: Hearings) -> List<Size> { hearings.map(turn => turn.first.listener) }
+fn writers(hearings: Hearings) -> List<Size> { hearings.map(turn => turn.listener) }
 
 fn are_strangers(listeners: [Size], hearings: Hearings) -> Bool {
   not listeners.any(listener => has(hearings, listener))
@@ -134,15 +138,15 @@ fn turns_in(transcripts: [Transcript], starts: [Int], ends: [Int], apart: Set<Ce
   var wordings = Map<List<Word>, Size>()
   var namings = Map<List<Readings>, Size>()
   for listener, items in transcripts {
-    var first = Cell { listener, index: starts[listener] }, time = lead_in, earlier: Int? = none
-    var words = List<Word>(), names = List<Readings>(), sounds = List<Readings?>(), position = 0
+    var time = lead_in, earlier: Int? = none
+    var words = List<Word>(), names = List<Readings>(), parts = List<Part>(), position = 0
     for index in starts[listener]..=ends[listener] {
       invariant 0 <= position and position + words.size <= index
 
       cell = Cell { listener, index }
       item = items[..ends[listener]].get(index)
       if item is some(:sound(guesses)) {
-        sounds.push(keys_of(guesses))
+        parts.push(Part { cell, sound: keys_of(guesses) })
       } else if item is some(:speech(speaker, guesses)) {
         words.push(Word {
           keys: keys_of(guesses),
@@ -150,7 +154,7 @@ fn turns_in(transcripts: [Transcript], starts: [Int], ends: [Int], apart: Set<Ce
         })
 
         names.push(keys_of(speaker))
-        sounds.push(none)
+        parts.push(Part { cell })
       } else {
         later: Int? = if item is some(:time(mark)) { mark } else { none }
         wording = wordings.get_or_insert(words, wordings.size)
@@ -158,7 +162,7 @@ fn turns_in(transcripts: [Transcript], starts: [Int], ends: [Int], apart: Set<Ce
         keys = words.flat_map(word => word.keys).filter(key => key is not :nothing)
         speaker = names.first() else []
         turns.push(Turn {
-          first,
+          listener,
           time,
           earlier,
           later,
@@ -167,12 +171,12 @@ fn turns_in(transcripts: [Transcript], starts: [Int], ends: [Int], apart: Set<Ce
           naming,
           keys,
           speaker,
-          sounds,
+          parts,
         })
 
         position += words.size
-        (first, earlier, time) = (cell, time, later else time)
-        (words, names, sounds) = ([], [], [none])
+        (earlier, time) = (time, later else time)
+        (words, names, parts) = ([], [], [Part { cell }])
       }
     }
   }
@@ -182,8 +186,7 @@ fn turns_in(transcripts: [Transcript], starts: [Int], ends: [Int], apart: Set<Ce
 }
 
 // Groups the turns that have the same words at nearly the same time, or at any if they're only
-// written once. The groups come in an order
-// that fits every listener's own.
+// written once. The groups come in an order that fits every listener's own.
 fn matched(turns: [Turn]) -> List<Hearings> {
   var groups = List<Hearings>()
   for _, alike in turns.group_by(turn => turn.wording) {
@@ -233,20 +236,16 @@ fn identical_turns(turns: [Turn]) -> List<Hearings> {
 
 // Sounds are left to likeness, unless everyone has the same ones at the same points.
 fn add_ranks(edit ranks: Ranks, place: Int, hearings: Hearings) {
-  has_same_sounds = hearings.all(turn => turn.sounds == hearings[0].sounds)
+  sounds = hearings.map(turn => turn.parts.map(part => part.sound))
+  has_same_sounds = sounds.all(each => each == sounds[0])
   for turn in hearings {
-    var count = 0
-    for at, sound in turn.sounds {
-      if sound is not none and not has_same_sounds { continue }
-      ranks[turn.cell(at)] = Rank { place, index: count }
-      count += 1
+    for index, part in turn.parts.filter(part => has_same_sounds or part.sound is none) {
+      ranks[part.cell] = Rank { place, index }
     }
   }
 }
 
 fn add_loose_ranks(edit ranks: Ranks, place: Int, hearings: Hearings, listener: Size) {
-  turn = hearings.first_where(turn => turn.first.listener == listener) else return
-  for at in 0..turn.sounds.size { ranks[turn.cell(at)] = Rank { place, is_loose: true } }
+  turn = hearings.first_where(turn => turn.listener == listener) else return
+  for part in turn.parts { ranks[part.cell] = Rank { place, is_loose: true } }
 }
-
-fn Turn.cell(self, at: Size) -> Cell { Cell { ..@first, index: @first.index + at } }

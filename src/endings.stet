@@ -32,6 +32,7 @@ pub fn moves(transcripts: [Transcript], columns: [Column]) -> Ranks {
     for short in 0..rows.size {
       if not rows.any(row => stops_short(rows[short], row)) { continue }
       for long in 0..rows.size {
+        if long == short { continue }
         (own, other) = parting(rows[short], rows[long]) else continue
         rows.edit_two(short, long, (a, b) => rejoin(edit a[own..], edit b[other..], edit moved))
         is_settled = false

@@ -10,7 +10,7 @@ type Mark {
   place: Size,
   time: Time,
   following: List<(Cell, Size)> = [],
-  speaker: List<Reading>? = none,
+  speaker: List<Reading>? = none,  // of the first word
   first_word: List<Reading>? = none,
   is_unclear: Bool = false,  // unclear speech came before any word, and may cover others' words
   word: Size? = none,        // the first place where at least half of the panel wrote anything
