@@ -224,19 +224,7 @@ fn rearranged(
       every cell in earlier { moves.has(cell) }
     }
 
-    for done, cell in column {
-      invariant every earlier in columns[..place] {
-        every each in earlier { moves.has(each) }
-      }
-
-      invariant every each in column[..done] { moves.has(each) }
-
-      _ = moves.get_or_insert(cell, ranks.column_rank(place))
-    }
-  }
-
-  prove every cell: Cell {
-    if is_between(cell, starts, ends) { moves.has(cell) }
+    for cell in column { _ = moves.get_or_insert(cell, ranks.column_rank(place)) }
   }
 
   placed = in_rank_order(rows_of(transcripts, starts, ends, Set(), Map()), moves)

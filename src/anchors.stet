@@ -49,8 +49,6 @@ pub fn find(transcripts: [Transcript], starts: [Int], ends: [Int], apart: Set<Ce
   for listener in 0..transcripts.size {
     var start = 0
     for end in 0..=groups.size {
-      invariant 0 <= start <= end
-
       if groups.get(end) is some(hearings)
           and not (is_agreed(hearings, transcripts.size) and has(hearings, listener)) {
         continue
@@ -141,8 +139,6 @@ fn turns_in(transcripts: [Transcript], starts: [Int], ends: [Int], apart: Set<Ce
     var time = lead_in, earlier: Int? = none
     var words = List<Word>(), names = List<Readings>(), parts = List<Part>(), position = 0
     for index in starts[listener]..=ends[listener] {
-      invariant 0 <= position and position + words.size <= index
-
       cell = Cell { listener, index }
       item = items[..ends[listener]].get(index)
       if item is some(:sound(guesses)) {

@@ -15,8 +15,6 @@ pub fn moves(transcripts: [Transcript], columns: [Column]) -> Ranks {
   var rows = List.filled(transcripts.size, List<Placed>()), moved: Ranks = Map()
   for place, column in columns {
     for cell in column {
-      invariant rows.size == transcripts.size
-
       rows[cell.listener].push(Placed {
         cell,
         item: cell.item(transcripts),

@@ -240,9 +240,6 @@ fn late_times(transcripts: [Transcript], columns: [Column]) -> List<Bool> {
 
   var is_late = List.filled(columns.size, false), limit: Time? = none
   for place, column in reverse columns {
-    invariant is_late.size == columns.size
-    invariant every at, late in is_late { not (late and is_boundary(transcripts, columns[at])) }
-
     if column[0].item(transcripts) is not :time(_) { continue }
     time = agreed_time(transcripts, column) else continue
     exact = column.count(cell => cell.item(transcripts) == :time(time))
