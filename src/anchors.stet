@@ -24,8 +24,8 @@ type Part { cell: Cell, sound: Readings? = none }
 // The keys of an item's guesses.
 type Readings = List<Reading>
 
-// One word's alternatives, and its speaker's names if it has to be kept apart.
-type Word { keys: Readings, names: Readings }
+// A turn's words. Their speakers only count if it may have a call that has to be kept apart.
+type Wording { words: List<Readings>, naming: Size? }
 
 // Several listeners' hearings of one turn, in order of time.
 type Hearings = List<Turn> where it.size > 0
@@ -133,29 +133,27 @@ fn turns_in(transcripts: [Transcript], starts: [Int], ends: [Int], apart: Set<Ce
 
   if not has_marks { return [] }
   var turns = List<Turn>()
-  var wordings = Map<List<Word>, Size>()
+  var wordings = Map<Wording, Size>()
   var namings = Map<List<Readings>, Size>()
   for listener, items in transcripts {
     var time = lead_in, earlier: Int? = none
-    var words = List<Word>(), names = List<Readings>(), parts = List<Part>(), position = 0
+    var words = List<Readings>(), names = List<Readings>(), parts = List<Part>(), position = 0
     for index in starts[listener]..=ends[listener] {
       cell = Cell { listener, index }
       item = items[..ends[listener]].get(index)
       if item is some(:sound(guesses)) {
         parts.push(Part { cell, sound: keys_of(guesses) })
       } else if item is some(:speech(speaker, guesses)) {
-        words.push(Word {
-          keys: keys_of(guesses),
-          names: if apart.has(cell) { keys_of(speaker) } else { [] },
-        })
-
+        words.push(keys_of(guesses))
         names.push(keys_of(speaker))
         parts.push(Part { cell })
       } else {
         later: Int? = if item is some(:time(mark)) { mark } else { none }
-        wording = wordings.get_or_insert(words, wordings.size)
         naming = namings.get_or_insert(names, namings.size)
-        keys = words.flat_map(word => word.keys).filter(key => key is not :nothing)
+        has_call = names.any(name => name != names[0]) and parts.any(part => apart.has(part.cell))
+        keys = words.flat_map(word => word).filter(key => key is not :nothing)
+        typed = Wording { words, naming: if has_call { naming } else { none } }
+        wording = wordings.get_or_insert(typed, wordings.size)
         speaker = names.first() else []
         turns.push(Turn {
           listener,
@@ -170,7 +168,7 @@ fn turns_in(transcripts: [Transcript], starts: [Int], ends: [Int], apart: Set<Ce
           parts,
         })
 
-        position += words.size
+        position += names.size
         (earlier, time) = (time, later else time)
         (words, names, parts) = ([], [], [Part { cell }])
       }
@@ -223,10 +221,13 @@ fn is_one_turn(run: Hearings) -> Bool {
   })
 }
 
-// Groups the turns that have exactly the same time, words and speakers.
+// Groups the turns that have exactly the same time and words. If that leaves any alone, the times
+// may only agree by chance, as with one listener's call and another's readback, so speakers count
+// too.
 fn identical_turns(turns: [Turn]) -> List<Hearings> {
+  has_lone_turn = turns.group_by(turn => (turn.time, turn.wording)).any((_, same) => same.size == 1)
   turns
-    .group_by(turn => (turn.time, turn.wording, turn.naming))
+    .group_by(turn => (turn.time, turn.wording, if has_lone_turn { turn.naming } else { 0 }))
     .filter_map((_, same) => Hearings.of(same))
 }
 

@@ -245,3 +245,25 @@ test "a mark isn't drawn to a far one whose turn its listener left unmarked" {
     "[00:40] FO: Set. / [02:49] FO: Checked.",
   ]) == "[00:40] FO: Set. / TWR: Go ahead. / CAPT: Gear is up. / [02:49] FO: Checked."
 }
+
+test "wrong names don't cost a turn that most wrote, even among equal ones" (seed: u32) {
+  var rng = random.new(seed)
+  listeners = 3 + rng.below(5)
+  turns = script(edit rng, listeners, listeners / 2 + 1, max_gap: each(2, 60), checks[..3])
+  habit = rng.below(1000)
+  entries =
+    results.merged(files(turns, listeners, (turn, listener) => named(turn, listener, habit)))
+  alone = turns.flat_map(turn => {
+    results.merged(turn.writers.sorted().map(listener => named(turn, listener, habit)))
+  })
+
+  expect speakers_in(entries) == speakers_in(alone)
+}
+
+test "a call isn't taken for another listener's readback at the same second" {
+  texts = [10, 12, 9].map(second => {
+    "[00:{second.zero_pad(2)}] CAPT: Flaps up. / [00:{second + 2}] FO: Flaps up."
+  })
+
+  expect merged(texts) == "[00:10] CAPT: Flaps up. / [00:12] FO: Flaps up."
+}
