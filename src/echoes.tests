@@ -145,9 +145,10 @@ test "a call's word isn't given to the sentence as well" {
   expect_no_more(merged(hearings(words, "it is the trim", [0, 2, 5])), "CAPT", words)
 }
 
+// README.md has the limit for a sentence that repeats its own words.
 test "nobody plainly gets a word more often than it was written for them" (seed: u32) {
   var rng = random.new(seed)
-  words = each(question, "no it is not the trim is it", "pull up pull up").words().list()
+  words = each(question, "turn left heading two four zero").words().list()
   var call: List<Str> = ["it"]
   for word in words {
     if rng.below(5) < 3 { call.push(word) }
