@@ -168,3 +168,11 @@ test "a reader that goes away ends the tool with 141" with scenarios {
     expect process.wait_for_exit(1m) == 141
   })
 }
+
+test "a file with a bracket inside a word is refused" with scenarios {
+  with_tool(() => {
+    write_file("ann", "CAPT: We are (un)able\n")
+    message = "ann:1:15: brackets go around a whole word or number, and can't stand inside one"
+    expect run_command("ann bob cho") == failure(1, [message])
+  })
+}

@@ -163,3 +163,33 @@ check_glossary() {
 
 check_glossary 200000 1
 check_glossary 24000 0
+
+# Prints a day of timed turns from a few words, of which LISTENER misses one in five. Neighboring
+# turns are missed by different listeners, and LATE is added to each time.
+missing() {
+  awk -v listener="$1" -v late="$2" 'BEGIN {
+    seed = 1
+    for (turn = 0; turn < 25000; turn++) {
+      second = 20 * turn + late
+      line = sprintf("[%02d:%02d:%02d] %s:", 1 + second / 3600, second / 60 % 60, second % 60, turn % 2 ? "FO" : "CAPT")
+      for (at = 0; at < 8; at++) {
+        seed = (seed * 75 + 74) % 65537
+        line = line " w" seed % 3
+      }
+
+      if (turn % 5 + 1 != listener) print line
+    }
+  }'
+}
+
+for listener in 1 2 3 4 5; do missing "$listener" $((listener == 5 ? 3 : 0)) > "listener$listener"; done
+{ missing 0 0; printf '\n# Nothing needs another listen.\n'; } > expected
+"$PROGRAM" listener? > out
+cmp expected out
+
+# Three listeners stopped a fifth of the way through a recording with no times.
+for listener in 1 2; do transcript 0 24000 0 > "listener$listener"; done
+for listener in 3 4 5; do transcript 0 4800 0 > "listener$listener"; done
+"$PROGRAM" listener? > out
+grep -v '^#' out | grep . | cmp listener3 -
+[ "$(grep '^#   ' out | sed 's/ after .*:/:/')" = '#   stretch left out: 19200 words' ]
