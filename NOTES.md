@@ -1,7 +1,9 @@
 # Notes
 
 ## Open questions about the spec
-None.
+- Should a listener who missed a whole turn vote against its words? The ticket says that a turn which
+  most wrote keeps its words, but rule 2 gives silence its vote. Rule 2 is kept, so a word that two of
+  three doubted at 50% ties with `-`, and a less sure one is left out and listed.
 
 ## Rules that must always hold
 The writings of one glossary entry count as one word, speaker or sound in all of these.
@@ -30,6 +32,12 @@ The writings of one glossary entry count as one word, speaker or sound in all of
     percentage, or which points are listed.
 17. Where everyone typed the same words between two shared time marks, whatever stops a writing in
     one file stops it at that point in all of them.
+18. Where files differ only in whole, timed turns that some missed, each turn that most wrote keeps
+    its words, time and speaker, unless its words were doubted too much to win by rule 2.
+19. If most files are just the start of another, ten or more words after their end never vanish
+    unlisted.
+20. A listener who missed a turn has no say in who spoke it. README.md says what counts as missing it.
+21. A time that only some listeners marked is never a boundary for the others' words.
 
 ## Other rules that a user would notice
 - A time mark is shared if every listener wrote exactly the same time.
@@ -55,14 +63,26 @@ The writings of one glossary entry count as one word, speaker or sound in all of
 - Every file is taken to cover the whole recording, so one that stops early votes against the rest.
   A file with only comments is a listener who heard nothing. A single file is a panel of one.
 - A time that's repeated in a file counts once, at its first place. A time that isn't shared is
-  dropped if it isn't later than the one before it in the result.
+  dropped if it isn't later than the one before it in the result, or isn't earlier than a following
+  one that most marked exactly.
 - If everyone wrote the same words between two shared time marks, they're lined up word for word,
-  wherever the listeners put names, sounds and other times.
+  wherever the listeners put names, sounds and other times. README.md has the one exception.
 - Sounds are compared by their descriptions. One that listeners placed at different words may appear
   more than once, as doubtful. A sound only chooses among equally good ways to line up the words.
 - A line can end with LF, CR LF, CR or any other line end in Unicode. A byte-order mark is skipped
   at the start of any line.
 - The listeners' comments and line breaks aren't kept. A line begins at each time and each new speaker.
+
+When a listener misses a turn, or stops early:
+- Doubts, sounds and names are ignored in matching timed turns. Where times have to be exactly equal,
+  names have to be too, if any of the turns has a time that nobody else gave it.
+- Two turns are never one if some listener wrote both.
+- A speaker's vote also ends at a time that half marked but that's dropped, and at a word whose
+  writers all missed the turn so far, or have just marked a time of their own.
+- A mark followed by `[unclear]`, or by no word that half of the panel has, stays where likeness puts
+  it. One that's far from the marks there goes with a near one, if only stray words lie between.
+- A file is the start of another if its times, names, words and sounds are, after the last shared
+  time. Doubts are ignored, and it may stop inside a phrase that the glossary joins.
 
 When two people talk at once:
 - A word is left out whether it lost to silence, to `[unclear]` or to another speaker's word. It isn't
