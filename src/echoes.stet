@@ -50,10 +50,12 @@ fn garbles(transcripts: [Transcript], cells: [Cell], votes: [Vote]) -> Bool {
   }
 
   first = rows.first() else return false
-  if rows.any(row => row.map(keys_of) != first.map(keys_of)) { return false }
-  in_step = List.filled_by(first.size, at => {
-    vote.decide(rows.flat_map(row => row.get(at) else panic("the rows are alike")), rows.size)
-  })
+  if rows.any(row => row.size != first.size or row.map(keys_of) != first.map(keys_of)) {
+    return false
+  }
+
+  in_step =
+    List.filled_by(first.size, at => { vote.decide(rows.flat_map(row => row[at]), rows.size) })
 
   voted = votes.filter_map(vote => if vote.entry is :speech(_, decision) { decision } else { none })
   words_kept(voted) != words_kept(in_step)
