@@ -1,43 +1,36 @@
 # Notes
 
-## Open questions about the spec
-- Should a listener who missed a whole turn vote against its words? The ticket says that a turn which
-  most wrote keeps its words, but rule 2 gives silence its vote. Rule 2 is kept, so a word that two of
-  three doubted at 50% ties with `-`, and a less sure one is left out and listed.
-
 ## Rules that must always hold
-The writings of one glossary entry count as one word, speaker or sound in all of these.
+The writings of one glossary entry count as one word, speaker or sound in all of these. README.md
+explains the terms, and gives the limits of rules 7 to 10.
 
-1. Every word in the result was written by at least one listener.
+1. Every word in the result was written by at least one listener, and no listener's word counts
+   toward two words of the result.
 2. The reading with the most confidence behind it wins, and a tie is shown as alternatives.
 3. A word that everyone doubted stays marked as doubtful.
-4. The order of the input files never changes the outcome.
-5. Everything that the result leaves in doubt is on the list for another listen.
-6. Words are never compared across a time mark that all the listeners share.
-7. The result is in the listeners' notation, so the command can read it back.
+4. The order of the input files, of a glossary's lines or of the writings on a line never changes the
+   outcome, except that house style goes by which writing is first on its line.
+5. The result is in the listeners' notation, so the command can read it back.
+6. Words are never compared across a time that all the listeners marked. A time that only some marked
+   is never a boundary for the others' words.
+7. Everything that the result leaves in doubt is on the list for another listen. Each of these is in
+   the transcript or on the list:
+   - every sound that any listener noted
+   - a word that over half of the listeners wrote in one passage, other than as an alternative
+   - ten or more words after the end of most files, if those files are just the start of another.
 8. A call that every listener wrote for one speaker, between the same shared time marks, isn't lost
-   because they placed it at different points in another's sentence. README.md gives the limits.
-9. No listener's word counts toward two words of the result.
-10. Where everyone wrote the same words in the same turns, disagreeing about who spoke never adds,
-    drops or reorders a word.
-11. Every sound that any listener noted is in the transcript or on the list.
-12. A word that over half of the listeners wrote in one passage, other than as an alternative, is in
-    the transcript or on the list.
-13. Listing what was left out never changes the transcript, or takes another point off the list.
-14. If the panel wrote each glossary entry in only one way, the output is exactly as without a
+   because they placed it at different points in another's sentence.
+9. Where everyone wrote the same words in the same turns, disagreeing about who spoke never adds,
+   drops or reorders a word.
+10. Where files differ only in whole, timed turns that some missed, each turn that most wrote keeps
+    its words, time and speaker. A listener who missed a turn has no say in who spoke it. They do vote
+    against its words, so a word that the rest doubted can still tie or lose by rule 2.
+11. If the panel wrote each glossary entry in only one way, the output is exactly as without a
     glossary.
-15. The order of a glossary's lines, or of the writings on a line, never changes a merge, except that
-    house style goes by which writing is first on a line.
-16. House style changes only how readings are written. It never changes what wins, what's doubtful, a
-    percentage, or which points are listed.
-17. Where everyone typed the same words between two shared time marks, whatever stops a writing in
+12. Where everyone typed the same words between two shared time marks, whatever stops a writing in
     one file stops it at that point in all of them.
-18. Where files differ only in whole, timed turns that some missed, each turn that most wrote keeps
-    its words, time and speaker, unless its words were doubted too much to win by rule 2.
-19. If most files are just the start of another, ten or more words after their end never vanish
-    unlisted.
-20. A listener who missed a turn has no say in who spoke it. README.md says what counts as missing it.
-21. A time that only some listeners marked is never a boundary for the others' words.
+13. House style changes only how readings are written. It never changes what wins, what's doubtful, a
+    percentage, or which points are listed.
 
 ## Other rules that a user would notice
 - A time mark is shared if every listener wrote exactly the same time.
@@ -60,13 +53,10 @@ The writings of one glossary entry count as one word, speaker or sound in all of
   result has none, and the list doesn't ask about them.
 - `[unclear]` covers the missing words on both sides of it, as far as that listener's next word or
   time mark. Equal marks of unclear speech in a row are written once.
-- Every file is taken to cover the whole recording, so one that stops early votes against the rest.
-  A file with only comments is a listener who heard nothing. A single file is a panel of one.
+- A single file is a panel of one.
 - A time that's repeated in a file counts once, at its first place. A time that isn't shared is
   dropped if it isn't later than the one before it in the result, or isn't earlier than a following
   one that most marked exactly.
-- If everyone wrote the same words between two shared time marks, they're lined up word for word,
-  wherever the listeners put names, sounds and other times. README.md has the one exception.
 - Sounds are compared by their descriptions. One that listeners placed at different words may appear
   more than once, as doubtful. A sound only chooses among equally good ways to line up the words.
 - A line can end with LF, CR LF, CR or any other line end in Unicode. A byte-order mark is skipped
@@ -98,8 +88,7 @@ When two people talk at once:
 - A word that loses again is listed beside the winners, or where it was first written if none won.
 - To find a word that a match across speakers gave away, each speaker's words are counted over the
   places where the call was put. An item counts as its first word, and a tie in the result as all of
-  its words. A stretch is lined up again only once. That result stands, unless everyone wrote the same
-  words in the stretch and it has others.
+  its words. A stretch is lined up again only once.
 - The copies of an extra word are each listener's nearest, as far as its speaker's next word on
   either side that over half of the panel wrote at one place. That word belongs to the name that
   most of them gave it, or to each name in a tie.
