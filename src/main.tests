@@ -67,6 +67,18 @@ test "every file with a mistake is named, and nothing is printed" with scenarios
   })
 }
 
+test "one empty file, or one whose time goes back, is enough to refuse a panel" with scenarios {
+  with_tool(() => {
+    write_file("a.txt", "[00:10] CAPT: Gear up.\n")
+    write_file("b.txt", "[00:10] CAPT: Gear up.\n[00:09] FO: Roger.\n")
+    expect run_command("a.txt b.txt")
+      == failure(1, ["b.txt:2:1: this time is earlier than the one before it"])
+    write_file("a.txt", "CAPT: Gear up.\n")
+    write_file("b.txt", " \n")
+    expect run_command("a.txt b.txt") == failure(1, ["b.txt: the file is empty"])
+  })
+}
+
 test "a file that can't be read" with scenarios {
   with_tool(() => {
     expect run_command(each("ann x y", "y x ann")) == failure(2, ["x: no such file or folder"])
@@ -80,6 +92,10 @@ test "nobody votes twice" with scenarios {
   with_tool(() => {
     expect run_command("ann bob ./ann")
       == failure(2, ["./ann and ann are the same file, and would vote twice"])
+    write_file("a.txt", "CAPT: Gear up.\n")
+    write_file("b.txt", "CAPT: Gear down.\n")
+    expect run_command("a.txt b.txt ./a.txt")
+      == failure(2, ["./a.txt and a.txt are the same file, and would vote twice"])
   })
 }
 

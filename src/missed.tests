@@ -267,3 +267,22 @@ test "a call isn't taken for another listener's readback at the same second" {
 
   expect merged(texts) == "[00:10] CAPT: Flaps up. / [00:12] FO: Flaps up."
 }
+
+test "a listener who missed a turn still votes against its words" {
+  texts: List<Text> = [
+    "[00:10] CAPT: Gear up.\n[00:40] FO: Engine (fire)\n",
+    "[00:10] CAPT: Gear up.\n[00:40] FO: Engine (fire)\n",
+    "[00:10] CAPT: Gear up.\n",
+  ]
+
+  expect output(texts) == """
+    [00:10] CAPT: Gear up.
+    [00:40] FO: Engine \{fire|-}
+
+    # Listen again to 1 passage.
+    #
+    # From [00:40] to the end
+    #   tied after "Engine": fire 33% | no word 33%
+
+    """
+}

@@ -1,4 +1,5 @@
 import random
+import ./results { output }
 import ./samples { Crosstalk, Panel, items_of, text_of, with_shared_words }
 import ./transcript { Guess, certain }
 
@@ -165,4 +166,20 @@ test "how a file ends its lines changes nothing" (panel: Panel) {
   texts = texts_of(panel).map(text => "# Ann\n{text}\n# more\nFO: set")
   end = each("\r\n", "\r", "\u{b}", "\u{c}", "\u{85}", "\u{2028}", "\u{2029}", "\n\u{feff}")
   expect combined(texts.map(text => text.replace("\n", end))) == combined(texts)
+}
+
+test "files agree however they write their times, capitals and line ends" {
+  texts: List<Text> = [
+    "\u{feff}# Microphone 2\r\n[1:05.250] TWR: Slot is 10:30.\r\n[61:05] FO: Roger.\r\n",
+    "[01:05.25] TWR: Slot is\n10:30. [1:01:05] FO: Roger.\n",
+    "[01:05.25] twr: slot is 10:30\n[1:01:05] fo: ROGER\n",
+  ]
+
+  expect output(texts) == """
+    [01:05.25] TWR: Slot is 10:30.
+    [01:01:05] FO: Roger.
+
+    # Nothing needs another listen.
+
+    """
 }
