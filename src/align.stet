@@ -1,4 +1,7 @@
 // Lines up the listeners' items in columns, each of which stands for one moment of the recording.
+import ./alignment {
+  Cell, Column, are_columns, is_alignment, is_cell, is_mark, is_placed, is_shared, item_at,
+}
 import ./anchors
 import ./cuts
 import ./endings
@@ -11,18 +14,6 @@ import ./transcript { Item, Time, Transcript, are_in_time_order, times_increase 
 
 part proofs/align
 
-// The item at `index` in the transcript of `listener`.
-pub data Cell { listener: Size, index: Size }
-
-pub fn Cell.item(self, transcripts: [Transcript]) -> read Item {
-  proved require is_cell(transcripts, self)
-
-  transcripts[@listener][@index]
-}
-
-// A column has at most one cell for each listener, and its items are all of one kind.
-pub type Column = List<Cell>
-
 type Token { cell: Cell, features: Features, is_unclear: Bool }
 
 type Step = pair | skip_column | add_column
@@ -30,61 +21,6 @@ type Step = pair | skip_column | add_column
 // Listeners seldom put a sound at quite the same word. So any other score counts this many times
 // over, and sounds only choose among the best ways to line up the rest.
 const above_sounds = 1 << 20
-
-pub spec fn is_cell(transcripts: [Transcript], cell: Cell) -> Bool {
-  cell.listener < transcripts.size and cell.index < transcripts[cell.listener].size
-}
-
-pub spec fn item_at(transcripts: [Transcript], cell: Cell) -> Item {
-  if is_cell(transcripts, cell) { transcripts[cell.listener][cell.index] } else { :sound([]) }
-}
-
-pub spec fn is_column(transcripts: [Transcript], column: [Cell]) -> Bool {
-  column.size > 0 and column.all_distinct(cell => cell.listener) and every cell in column {
-    is_cell(transcripts, cell)
-      and kind_of(item_at(transcripts, cell)) == kind_of(item_at(transcripts, column[0]))
-  }
-}
-
-// Each listener wrote their part of `earlier` before their part of `later`.
-pub spec fn precedes(earlier: [Cell], later: [Cell]) -> Bool {
-  every a in earlier {
-    every b in later { a.listener != b.listener or a.index < b.index }
-  }
-}
-
-// No item is in two columns, and each listener's items stay in their order.
-pub spec fn are_columns(transcripts: [Transcript], columns: [Column]) -> Bool {
-  (every column in columns { is_column(transcripts, column) }) and every j in 0..columns.size {
-    every i in 0..j { precedes(columns[i], columns[j]) }
-  }
-}
-
-pub spec fn is_placed(columns: [Column], cell: Cell) -> Bool {
-  any column in columns { column.has(cell) }
-}
-
-pub spec fn is_shared(transcripts: [Transcript], time: Time) -> Bool {
-  transcripts.size > 0 and every items in transcripts { items.has(:time(time)) }
-}
-
-// The column is every listener's mark of this time.
-pub spec fn is_mark(transcripts: [Transcript], column: [Cell], time: Time) -> Bool {
-  column.size == transcripts.size
-    and every cell in column { item_at(transcripts, cell) == :time(time) }
-}
-
-pub spec fn is_alignment(transcripts: [Transcript], columns: [Column]) -> Bool {
-  are_columns(transcripts, columns)
-    and (every cell: Cell {
-      if is_cell(transcripts, cell) { is_placed(columns, cell) }
-    })
-    and every time: Time {
-      if is_shared(transcripts, time) {
-        any column in columns { is_mark(transcripts, column, time) }
-      }
-    }
-}
 
 // Two cells in `apart` aren't matched if they give one word to different speakers. `may_stop_early`
 // is true of whole files, and not of parts that are lined up by themselves.

@@ -1,6 +1,7 @@
 // Finds the turns that have a sure place in a stretch, so that the rest can be lined up around
 // them. By likeness alone, a turn that one listener missed is matched with one that another missed.
-import ./align { Cell, is_stretch }
+import ./align { is_stretch }
+import ./alignment { Cell }
 import ./ranks { Rank, Ranks }
 import ./transcript { Reading, Transcript, are_near, keys_of, near }
 

@@ -2,7 +2,7 @@
 // voice for another, or someone's call was matched with the sentence that it was spoken over. This
 // finds where the files show a call, so that all the rest can be taken for wrong names.
 import random
-import ./align { Column, is_column }
+import ./alignment { Column, is_column }
 import ./overlap { speaker_of }
 import ./transcript { Item, Reading, Transcript }
 

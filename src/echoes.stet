@@ -3,7 +3,7 @@
 // outvoted at every place, and so give away a word that most of the panel heard them say, or
 // give them one that nobody did. This finds where that has happened, so that those words can be
 // lined up again.
-import ./align { Cell, Column, is_cell, is_column }
+import ./alignment { Cell, Column, is_cell, is_column }
 import ./calls { Said, Span, said_in }
 import ./merge { Vote }
 import ./overlap { is_shared_time }

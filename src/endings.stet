@@ -1,6 +1,6 @@
 // A file that stops early can have its last words matched with later copies in a longer file, since
 // they're just as alike. That would hide what it lacks, so this moves them back.
-import ./align { Cell, Column, is_column }
+import ./alignment { Cell, Column, is_column }
 import ./omissions { min_stretch }
 import ./ranks { Rank, Ranks, column_rank }
 import ./sums

@@ -1,5 +1,5 @@
 // Finds the listeners' words that the transcript leaves out.
-import ./align { Cell, Column, is_alignment, is_cell, item_at }
+import ./alignment { Cell, Column, is_alignment, is_cell, item_at }
 import ./merge { Vote }
 import ./poll
 import ./transcript { Transcript }
@@ -46,7 +46,7 @@ spec fn are_found(transcripts: [Transcript], votes: [Vote], cells: [Cell], losse
 // Returns them in order of place.
 pub fn find(transcripts: [Transcript], columns: [Column], votes: [Vote]) -> List<Loss> {
   proved require is_alignment(transcripts, columns)
-  proved require every vote in votes { align.is_column(transcripts, vote.cells) }
+  proved require every vote in votes { alignment.is_column(transcripts, vote.cells) }
   claim are_cells(transcripts, result) and are_losses(transcripts, votes, result)
 
   is_kept = kept_items(transcripts, votes)
@@ -73,7 +73,7 @@ spec fn is_table_of(flags: [List<Bool>], transcripts: [Transcript]) -> Bool {
 }
 
 fn kept_items(transcripts: [Transcript], votes: [Vote]) -> List<List<Bool>> {
-  proved require every vote in votes { align.is_column(transcripts, vote.cells) }
+  proved require every vote in votes { alignment.is_column(transcripts, vote.cells) }
   claim is_table_of(result, transcripts)
   claim every cell: Cell {
     if is_cell(transcripts, cell) {

@@ -1,6 +1,6 @@
 // A time mark belongs just before the next word that its listener wrote. Likeness alone can leave
 // it before words that they missed, where it would count for another turn.
-import ./align { Cell, Column, is_column }
+import ./alignment { Cell, Column, is_column }
 import ./ranks { Rank, Ranks, column_rank }
 import ./transcript { Reading, Time, Transcript, are_near, keys_of }
 

@@ -1,5 +1,6 @@
 // Merges transcripts, by a vote on each column of their alignment.
-import ./align { Cell, Column, is_alignment, is_cell, is_column, is_shared, item_at, precedes }
+import ./align
+import ./alignment { Cell, Column, is_alignment, is_cell, is_column, is_shared, item_at, precedes }
 import ./echoes
 import ./losses { Loss, are_losses }
 import ./overlap { Ballot, Stray, is_boundary, is_unbroken }

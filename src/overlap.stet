@@ -1,6 +1,9 @@
 // When two people talk at once, listeners put one's words at different points among the other's,
 // and the vote can leave them out at every point. This gathers such words for a second vote.
-import ./align { Cell, Column, are_columns, is_alignment, is_cell, is_column, is_placed, item_at }
+import ./align
+import ./alignment {
+  Cell, Column, are_columns, is_alignment, is_cell, is_column, is_placed, item_at,
+}
 import ./merge { Entry }
 import ./transcript { Item, Reading, Transcript, is_unclear_at }
 import ./vote { Decision, is_backed, keeps_word, wins }
@@ -45,7 +48,7 @@ spec fn are_unspent(
 pub spec fn is_boundary(transcripts: [Transcript], column: [Cell]) -> Bool {
   column.size > 0
     and item_at(transcripts, column[0]) is :time(time)
-    and align.is_mark(transcripts, column, time)
+    and alignment.is_mark(transcripts, column, time)
 }
 
 pub spec fn is_unbroken(

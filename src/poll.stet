@@ -1,5 +1,5 @@
 // Collects the guesses for each vote, from the listeners' items at that place.
-import ./align { Cell, Column, is_cell, is_column, item_at }
+import ./alignment { Cell, Column, is_cell, is_column, item_at }
 import ./transcript { Guess, Item, Reading, Transcript, certain }
 import ./vote { Decision, is_outcome, support }
 

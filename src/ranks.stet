@@ -1,6 +1,6 @@
 // Ranks fix where items go in an alignment, whatever their likeness. Items of one rank share a
 // column, and lower ranks come first. An item with no rank is free to go anywhere.
-import ./align { Cell }
+import ./alignment { Cell }
 import ./cuts { are_in_order }
 import ./matches { Position }
 

@@ -1,6 +1,6 @@
 // Lists the passages that need another listen. The list is written as comments, so that the whole
 // output is still a transcript.
-import ./align { Cell }
+import ./alignment { Cell }
 import ./merge { Entry, is_merge, is_same_speaker, is_silent, last_time, reads_alike }
 import ./omissions { Finding, Omission, Spot, are_located, start_at }
 import ./report { phrase_text, reading_text, time_text }

@@ -250,7 +250,7 @@ spec fn keep_to_shared_times(transcripts: [Transcript], votes: [Vote]) -> Bool {
 spec fn is_divided_at(transcripts: [Transcript], votes: [Vote], time: Time) -> Bool {
   any at, mark in votes {
     mark.entry == :time(time)
-      and align.is_mark(transcripts, mark.cells, time)
+      and alignment.is_mark(transcripts, mark.cells, time)
       and divides(votes, at)
   }
 }

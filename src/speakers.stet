@@ -1,6 +1,6 @@
 // Votes on who is speaking. There's one vote for a whole turn, so that the speaker doesn't flicker
 // at each word that some listener missed.
-import ./align { Cell, Column, is_column, item_at }
+import ./alignment { Cell, Column, is_column, item_at }
 import ./transcript { Guess, Transcript }
 import ./vote { Decision, is_outcome }
 

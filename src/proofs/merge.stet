@@ -228,7 +228,7 @@ proof fn gathered_cells_lost(
   groups: [List<Stray>],
   place: Int,
 ) {
-  require align.are_columns(transcripts, columns),
+  require alignment.are_columns(transcripts, columns),
     are_groups(transcripts, columns, outcomes, groups)
   require 0 <= place < columns.size
   claim every cell in columns[place] {
@@ -248,7 +248,7 @@ proof fn first_vote_is_added(
   votes: [Vote],
   vote: Vote,
 ) {
-  require align.are_columns(transcripts, columns),
+  require alignment.are_columns(transcripts, columns),
     are_groups(transcripts, columns, outcomes, groups)
   require are_second_votes(transcripts, columns, groups, second)
   require is_filled_to(transcripts, columns, second, votes, vote.place)
@@ -268,7 +268,7 @@ proof fn column_is_passed(
   votes: [Vote],
   place: Int,
 ) {
-  require align.are_columns(transcripts, columns),
+  require alignment.are_columns(transcripts, columns),
     are_groups(transcripts, columns, outcomes, groups)
   require are_first_votes(transcripts, columns, outcomes), 0 <= place < columns.size
   require are_second_votes(transcripts, columns, groups, second)
@@ -330,7 +330,7 @@ proof fn vote_is_as_heard(transcripts: [Transcript], held: Vote) {
 }
 
 proof fn boundary_divides(transcripts: [Transcript], columns: [Column], votes: [Vote], at: Int) {
-  require align.are_columns(transcripts, columns),
+  require alignment.are_columns(transcripts, columns),
     are_true_votes(transcripts, columns, votes),
     are_in_order(votes),
     count_once(transcripts, votes)
@@ -356,7 +356,7 @@ proof fn votes_do_no_harm(transcripts: [Transcript], columns: [Column], votes: [
 
   prove every place, column in columns {
     every time: Time {
-      if align.is_mark(transcripts, column, time) { is_divided_at(transcripts, votes, time) }
+      if alignment.is_mark(transcripts, column, time) { is_divided_at(transcripts, votes, time) }
     }
   } by {
     mark_is_kept(transcripts, columns, votes, place, time)
@@ -370,9 +370,9 @@ proof fn mark_is_kept(
   place: Int,
   time: Time,
 ) {
-  require align.are_columns(transcripts, columns), are_true_votes(transcripts, columns, votes)
+  require alignment.are_columns(transcripts, columns), are_true_votes(transcripts, columns, votes)
   require are_in_order(votes), count_once(transcripts, votes)
-  require 0 <= place < columns.size, align.is_mark(transcripts, columns[place], time)
+  require 0 <= place < columns.size, alignment.is_mark(transcripts, columns[place], time)
   require is_voted_on(transcripts, columns, votes, place)
   claim is_divided_at(transcripts, votes, time)
 
@@ -415,7 +415,7 @@ proof fn sound_is_voted_on(
   require is_merge_by(transcripts, entries, columns, votes), is_noted_sound(transcripts, cell, key)
   claim has_sound_share(entries, key)
 
-  prove align.is_placed(columns, cell)
+  prove alignment.is_placed(columns, cell)
   prove every held in votes {
     if held.cells.has(cell) { held.entry is :sound(decision) and has_share(decision, key) }
   } by {
