@@ -1,35 +1,37 @@
-// Lines up the listeners' items in columns, each of which stands for one moment of the recording.
-import ./alignment {
-  Cell, Column, are_columns, is_alignment, is_cell, is_mark, is_placed, is_shared, item_at,
-}
+// Lines up the listeners' items in columns. Each stretch between shared times has these passes:
+//
+// 1. Its items are matched: word for word if everyone wrote the same words, and otherwise by
+//    likeness, around the timed turns that most wrote (anchors.stet).
+// 2. An unfinished file's last words move back to the start that they copy (endings.stet). It takes
+//    the columns of the first pass to see where the two files fell out of step.
+// 3. Each time mark moves up to its listener's next word (marks.stet). This comes last, since a
+//    word that moved afterward would leave its mark behind.
+import ./alignment { Cell, Column, are_columns, is_alignment, is_cell, is_mark, is_placed, item_at }
 import ./anchors
 import ./endings
 import ./likeness { Vocabulary, kind_of }
 import ./marks
 import ./ranks { Ranks }
 import ./search { Step, Token, can_pair, is_path, is_tidy }
-import ./transcript { Item, Time, Transcript, are_in_time_order, times_increase }
+import ./stretches { Stretch, columns_join, is_below, is_done_up_to, is_in, is_stretch, line_up }
+import ./transcript { Transcript, are_in_time_order, has_no_time, keys_of }
 
 part proofs/align
 
-// Two cells in `apart` aren't matched if they give one word to different speakers. `may_stop_early`
-// is true of whole files, and not of parts that are lined up by themselves.
-pub fn columns(
-  transcripts: [Transcript],
-  apart: Set<Cell> = Set(),
-  may_stop_early: Bool = false,
-) -> List<Column> {
+// Lines up the listeners' whole files. Two cells in `apart` aren't matched if they give one word to
+// different speakers.
+pub fn files(transcripts: [Transcript], apart: Set<Cell> = Set()) -> List<Column> {
   proved require are_in_time_order(transcripts)
 
   // Every item is placed once and in order, and each shared time has a column of its own.
   claim is_alignment(transcripts, result)
 
-  times = shared_times(transcripts)
-  var columns = List<Column>(), starts = List.filled(transcripts.size, 0)
+  times = stretches.shared_times(transcripts)
+  var columns = List<Column>(), rest = stretches.whole(transcripts)
   for at, time in times {
-    invariant starts.size == transcripts.size
-    invariant every listener, start in starts { 0 <= start <= transcripts[listener].size }
-    invariant every listener, start in starts {
+    invariant is_stretch(transcripts, rest)
+    invariant every listener, end in rest.ends { end == transcripts[listener].size }
+    invariant every listener, start in rest.starts {
       if at == 0 {
         start == 0
       } else {
@@ -37,112 +39,81 @@ pub fn columns(
       }
     }
 
-    invariant every cell: Cell { is_placed(columns, cell) == is_below(cell, starts) }
+    invariant every cell: Cell { is_placed(columns, cell) == is_below(cell, rest.starts) }
     invariant every done in 0..at {
       any column in columns { is_mark(transcripts, column, times[done]) }
     }
 
-    ends = find_marks(transcripts, starts, time)
-    stretch = align_stretch(transcripts, starts, ends, apart, may_stop_early: false)
-    proof columns_join(transcripts, columns, stretch, starts)
-    columns.append(stretch)
-    mark = List.filled_by(ends.size, listener => Cell { listener, index: ends[listener] })
-    proof columns_join(transcripts, columns, [mark], ends)
+    stretch = rest.before_time(transcripts, time)
+    found = with_marks_moved(transcripts, stretch, matched(transcripts, stretch, apart))
+    proof columns_join(transcripts, columns, found, stretch.starts)
+    columns.append(found)
+    mark = stretch.next_cells()
+    rest.skip_past(mark)
+    proof columns_join(transcripts, columns, [mark], stretch.ends)
     columns.push(mark)
-    starts = ends.map(end => end + 1)
   }
 
-  last =
-    align_stretch(transcripts, starts, transcripts.map(items => items.size), apart, may_stop_early)
-  proof columns_join(transcripts, columns, last, starts)
+  // Every file reaches the last shared time, so only this stretch can have one that stops early.
+  ending = with_endings_moved(transcripts, rest, matched(transcripts, rest, apart))
+  last = with_marks_moved(transcripts, rest, ending)
+  proof columns_join(transcripts, columns, last, rest.starts)
   columns.append(last)
   columns
 }
 
-// Returns the index of this time in each transcript.
-fn find_marks(transcripts: [Transcript], starts: [Int], time: Time) -> List<Int> {
-  proved require starts.size == transcripts.size
-  proved require every listener, items in transcripts {
-    0 <= starts[listener]
-      and any index in starts[listener]..items.size { items[index] == :time(time) }
-  }
+// Lines up short phrases by themselves, such as a listener's alternatives or the copies of a call.
+pub fn phrases(transcripts: [Transcript]) -> List<Column> {
+  proved require every items in transcripts { has_no_time(items) }
+  claim is_alignment(transcripts, result)
 
-  claim result.size == transcripts.size
-  claim every listener, end in result {
-    starts[listener] <= end and transcripts[listener].get(end) == :time(time)
-  }
-
-  List.filled_by(transcripts.size, listener => {
-    ahead = transcripts[listener][starts[listener]..].find_where(item => item == :time(time))
-    starts[listener] + (ahead else never)
-  })
+  matched(transcripts, stretches.whole(transcripts), Set())
 }
 
-pub fn shared_times(transcripts: [Transcript]) -> List<Time> {
-  proved require are_in_time_order(transcripts)
-  claim is_rising(result)
-  claim every time: Time { result.has(time) == is_shared(transcripts, time) }
+fn matched(transcripts: [Transcript], stretch: Stretch, apart: Set<Cell>) -> List<Column> {
+  proved require is_stretch(transcripts, stretch)
+  claim line_up(transcripts, result, stretch)
 
-  var shared = times_in(transcripts.first() else return [])
-  for at, items in transcripts {
-    invariant every time: Time {
-      shared.has(time)
-        == (transcripts[0].has(:time(time))
-          and every done in 0..at { transcripts[done].has(:time(time)) })
-    }
-
-    marked = Set.of(times_in(items))
-    shared.retain(time => marked.has(time))
+  if anchors.are_out_of_step(transcripts, stretch) {
+    return by_likeness(transcripts, stretch, apart)
   }
 
-  shared
+  word_for_word(transcripts, stretch, apart) else by_likeness(transcripts, stretch, apart)
 }
 
-fn times_in(items: [Item]) -> List<Time> {
-  claim if times_increase(items) { is_rising(result) }
-  claim every time: Time { result.has(time) == items.has(:time(time)) }
-
-  items.filter_map(item => if item is :time(time) { time } else { none })
-}
-
-// The stretch is each listener's items from `starts[listener]` up to `ends[listener]`.
-fn align_stretch(
+fn with_endings_moved(
   transcripts: [Transcript],
-  starts: [Int],
-  ends: [Int],
-  apart: Set<Cell>,
-  may_stop_early: Bool,
+  stretch: Stretch,
+  take columns: List<Column>,
 ) -> List<Column> {
-  proved require is_stretch(transcripts, starts, ends)
-  claim are_columns(transcripts, result)
-  claim every cell: Cell { is_placed(result, cell) == is_between(cell, starts, ends) }
+  proved require is_stretch(transcripts, stretch) and line_up(transcripts, columns, stretch)
+  claim line_up(transcripts, result, stretch)
 
-  in_step = if anchors.are_out_of_step(transcripts, starts, ends) {
-    none
-  } else {
-    word_for_word(transcripts, starts, ends, apart)
-  }
+  moves = endings.moves(transcripts, columns)
+  rearranged(transcripts, stretch, columns, moves)
+}
 
-  var columns = in_step else by_likeness(transcripts, starts, ends, apart)
-  if may_stop_early {
-    columns = rearranged(transcripts, starts, ends, columns, endings.moves(transcripts, columns))
-  }
+fn with_marks_moved(
+  transcripts: [Transcript],
+  stretch: Stretch,
+  take columns: List<Column>,
+) -> List<Column> {
+  proved require is_stretch(transcripts, stretch) and line_up(transcripts, columns, stretch)
+  claim line_up(transcripts, result, stretch)
 
-  rearranged(transcripts, starts, ends, columns, marks.moves(transcripts, columns))
+  moves = marks.moves(transcripts, columns)
+  rearranged(transcripts, stretch, columns, moves)
 }
 
 // Lines up the stretch again with these items moved, and the others as they were.
 fn rearranged(
   transcripts: [Transcript],
-  starts: [Int],
-  ends: [Int],
+  stretch: Stretch,
   take columns: List<Column>,
   take moves: Ranks,
 ) -> List<Column> {
-  proved require is_stretch(transcripts, starts, ends) and are_columns(transcripts, columns)
-  proved require every cell: Cell { is_placed(columns, cell) == is_between(cell, starts, ends) }
-  claim are_columns(transcripts, result)
-  claim every cell: Cell { is_placed(result, cell) == is_between(cell, starts, ends) }
+  proved require is_stretch(transcripts, stretch) and line_up(transcripts, columns, stretch)
+  claim line_up(transcripts, result, stretch)
 
   if moves.is_empty() { return columns }
   for place, column in columns {
@@ -153,7 +124,7 @@ fn rearranged(
     for cell in column { _ = moves.get_or_insert(cell, ranks.column_rank(place)) }
   }
 
-  placed = in_rank_order(rows_of(transcripts, starts, ends, Set(), Map()), moves)
+  placed = in_rank_order(rows_of(transcripts, stretch, Set(), Map()), moves)
   result = placed.map(column => column.map(token => token.cell))
   proof cells_follow_tokens(transcripts, placed, result)
   result
@@ -161,67 +132,37 @@ fn rearranged(
 
 // If everyone wrote the same words, no likeness of names, times or sounds may pull them out of
 // line. Returns none if they didn't, or if any has to be kept apart.
-fn word_for_word(
-  transcripts: [Transcript],
-  starts: [Int],
-  ends: [Int],
-  apart: Set<Cell>,
-) -> List<Column>? {
-  proved require is_stretch(transcripts, starts, ends)
-  claim if result is some(found) {
-    are_columns(transcripts, found)
-      and every cell: Cell { is_placed(found, cell) == is_between(cell, starts, ends) }
-  }
+fn word_for_word(transcripts: [Transcript], stretch: Stretch, apart: Set<Cell>) -> List<Column>? {
+  proved require is_stretch(transcripts, stretch)
+  claim if result is some(found) { line_up(transcripts, found, stretch) }
 
-  var columns = List<Column>(), done = copy starts
+  var columns = List<Column>(), rest = copy stretch
   loop {
-    invariant is_stretch(transcripts, starts, done) and is_stretch(transcripts, done, ends)
-    invariant are_columns(transcripts, columns)
-    invariant every cell: Cell { is_placed(columns, cell) == is_between(cell, starts, done) }
+    invariant is_done_up_to(transcripts, columns, stretch, rest)
 
-    next = next_words(transcripts, done, ends)
-    between = by_likeness(transcripts, done, next, apart)
-    proof columns_join(transcripts, columns, between, done)
+    pause = rest.before_speech(transcripts)
+    between = by_likeness(transcripts, pause, apart)
+    proof columns_join(transcripts, columns, between, pause.starts)
     columns.append(between)
-    if next == ends { return columns }
+    if pause == rest { return columns }
 
-    word = List.filled_by(next.size, listener => Cell { listener, index: next[listener] })
-    if word.any(cell => cell.index == ends[cell.listener] or apart.has(cell)) { return none }
-    keys = word.map(cell => cell.item(transcripts).guesses().map(guess => guess.key))
+    word = pause.next_cells()
+    if word.any(cell => cell.index == rest.ends[cell.listener] or apart.has(cell)) { return none }
+    keys = word.map(cell => keys_of(cell.item(transcripts).guesses()))
     if keys.any(each => each != keys[0]) { return none }
-    proof columns_join(transcripts, columns, [word], next)
+    rest.skip_past(word)
+    proof columns_join(transcripts, columns, [word], pause.ends)
     columns.push(word)
-    done = next.map(index => index + 1)
   }
-}
-
-// Returns the index of each listener's first speech in the stretch, or its end if they have none.
-fn next_words(transcripts: [Transcript], starts: [Int], ends: [Int]) -> List<Int> {
-  proved require is_stretch(transcripts, starts, ends)
-  claim is_stretch(transcripts, starts, result) and is_stretch(transcripts, result, ends)
-  claim every listener, index in result {
-    index == ends[listener] or transcripts[listener][index] is :speech(_, _)
-  }
-
-  List.filled_by(transcripts.size, listener => {
-    items = transcripts[listener][starts[listener]..ends[listener]]
-    starts[listener] + (items.find_where(item => item is :speech(_, _)) else items.size)
-  })
 }
 
 // Each listener's items make one row, which is placed where it best matches the others.
-fn by_likeness(
-  transcripts: [Transcript],
-  starts: [Int],
-  ends: [Int],
-  apart: Set<Cell>,
-) -> List<Column> {
-  proved require is_stretch(transcripts, starts, ends)
-  claim are_columns(transcripts, result)
-  claim every cell: Cell { is_placed(result, cell) == is_between(cell, starts, ends) }
+fn by_likeness(transcripts: [Transcript], stretch: Stretch, apart: Set<Cell>) -> List<Column> {
+  proved require is_stretch(transcripts, stretch)
+  claim line_up(transcripts, result, stretch)
 
-  fixed = anchors.find(transcripts, starts, ends, apart)
-  var rows = rows_of(transcripts, starts, ends, apart, fixed)
+  fixed = anchors.find(transcripts, stretch, apart)
+  var rows = rows_of(transcripts, stretch, apart, fixed)
   spec unsorted = rows
 
   // The clearest and fullest rows go first, since they give the others the most to hold on to.
@@ -235,21 +176,18 @@ fn by_likeness(
 
 fn rows_of(
   transcripts: [Transcript],
-  starts: [Int],
-  ends: [Int],
+  stretch: Stretch,
   apart: Set<Cell>,
   fixed: Ranks,
 ) -> List<List<Token>> {
-  proved require is_stretch(transcripts, starts, ends)
+  proved require is_stretch(transcripts, stretch)
   claim are_rows(result)
   claim every token: Token {
-    if holds(result, token) {
-      is_token(transcripts, token) and is_between(token.cell, starts, ends)
-    }
+    if holds(result, token) { is_token(transcripts, token) and is_in(token.cell, stretch) }
   }
 
   claim every cell: Cell {
-    if is_between(cell, starts, ends) {
+    if is_in(cell, stretch) {
       any row in result {
         any token in row { token.cell == cell }
       }
@@ -262,16 +200,16 @@ fn rows_of(
       every token in row {
         token.cell.listener < listener
           and is_token(transcripts, token)
-          and is_between(token.cell, starts, ends)
+          and is_in(token.cell, stretch)
       }
     }
 
     var row = List<Token>()
-    for index in starts[listener]..ends[listener] {
-      invariant row.size == index - starts[listener]
+    for index in stretch.starts[listener]..stretch.ends[listener] {
+      invariant row.size == index - stretch.starts[listener]
       invariant every at, token in row {
         token.cell.listener == listener
-          and token.cell.index == starts[listener] + at
+          and token.cell.index == stretch.starts[listener] + at
           and is_token(transcripts, token)
       }
 
@@ -281,8 +219,8 @@ fn rows_of(
     }
 
     prove every cell: Cell {
-      if cell.listener == listener and is_between(cell, starts, ends) {
-        row[cell.index - starts[listener]].cell == cell
+      if cell.listener == listener and is_in(cell, stretch) {
+        row[cell.index - stretch.starts[listener]].cell == cell
       }
     }
 

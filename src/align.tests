@@ -4,7 +4,7 @@ import ./transcript { Item }
 // Shows each column as its listeners' items, with _ for a listener who has none there.
 fn aligned(texts: [Str]) -> Text {
   transcripts = texts.map(text => items_of(text))
-  columns(transcripts)
+  files(transcripts)
     .map(column => {
       List
         .filled_by(texts.size, listener => {
@@ -62,7 +62,7 @@ test "a later listener settles the order of a word and a sound" {
 test "each item is placed once and in order, and none crosses a shared time" (panel: Panel) {
   transcripts = panel.map(script => items_of(text_of(script)))
   var placed = List.filled(panel.size, 0)
-  for column in columns(transcripts) {
+  for column in files(transcripts) {
     expect Set.of(column.map(cell => cell.listener)).size == column.size > 0
     first = transcripts[column[0].listener][column[0].index]
     for cell in column {

@@ -1,8 +1,8 @@
 // Finds the turns that have a sure place in a stretch, so that the rest can be lined up around
 // them. By likeness alone, a turn that one listener missed is matched with one that another missed.
-import ./align { is_stretch }
 import ./alignment { Cell }
 import ./ranks { Rank, Ranks }
+import ./stretches { Stretch, is_stretch }
 import ./transcript { Reading, Transcript, are_near, keys_of, near }
 
 // A listener's items from one of their time marks up to the next.
@@ -37,10 +37,10 @@ const lead_in = -2 * near
 // Gives one rank to all the copies of each item in an agreed turn, which is one that over half of
 // the panel wrote. What a listener wrote around one that they missed gets a loose rank, by its
 // time.
-pub fn find(transcripts: [Transcript], starts: [Int], ends: [Int], apart: Set<Cell>) -> Ranks {
-  proved require is_stretch(transcripts, starts, ends)
+pub fn find(transcripts: [Transcript], stretch: Stretch, apart: Set<Cell>) -> Ranks {
+  proved require is_stretch(transcripts, stretch)
 
-  groups = matched(turns_in(transcripts, starts, ends, apart))
+  groups = matched(turns_in(transcripts, stretch, apart))
   var ranks: Ranks = Map()
   for place, hearings in groups {
     if is_agreed(hearings, transcripts.size) { add_ranks(edit ranks, place, hearings) }
@@ -114,22 +114,24 @@ fn are_strangers(listeners: [Size], hearings: Hearings) -> Bool {
 
 // Returns whether lining up the stretch word for word would split a turn that over half of the
 // panel wrote identically, as when each listener misses a different one of some equal turns.
-pub fn are_out_of_step(transcripts: [Transcript], starts: [Int], ends: [Int]) -> Bool {
-  proved require is_stretch(transcripts, starts, ends)
+pub fn are_out_of_step(transcripts: [Transcript], stretch: Stretch) -> Bool {
+  proved require is_stretch(transcripts, stretch)
 
-  identical_turns(turns_in(transcripts, starts, ends, Set())).any(hearings => {
+  identical_turns(turns_in(transcripts, stretch, Set())).any(hearings => {
     is_agreed(hearings, transcripts.size)
       and hearings.any(turn => turn.position != hearings[0].position)
   })
 }
 
 // Returns the turns in order of time, or none at all if the stretch has no marks.
-fn turns_in(transcripts: [Transcript], starts: [Int], ends: [Int], apart: Set<Cell>) -> List<Turn> {
-  proved require is_stretch(transcripts, starts, ends)
+fn turns_in(transcripts: [Transcript], stretch: Stretch, apart: Set<Cell>) -> List<Turn> {
+  proved require is_stretch(transcripts, stretch)
 
   var has_marks = false
   for listener, items in transcripts {
-    if items[starts[listener]..ends[listener]].any(item => item is :time(_)) { has_marks = true }
+    if items[stretch.starts[listener]..stretch.ends[listener]].any(item => item is :time(_)) {
+      has_marks = true
+    }
   }
 
   if not has_marks { return [] }
@@ -139,9 +141,9 @@ fn turns_in(transcripts: [Transcript], starts: [Int], ends: [Int], apart: Set<Ce
   for listener, items in transcripts {
     var time = lead_in, earlier: Int? = none
     var words = List<Readings>(), names = List<Readings>(), parts = List<Part>(), position = 0
-    for index in starts[listener]..=ends[listener] {
+    for index in stretch.starts[listener]..=stretch.ends[listener] {
       cell = Cell { listener, index }
-      item = items[..ends[listener]].get(index)
+      item = items[..stretch.ends[listener]].get(index)
       if item is some(:sound(guesses)) {
         parts.push(Part { cell, sound: keys_of(guesses) })
       } else if item is some(:speech(speaker, guesses)) {

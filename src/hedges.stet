@@ -44,7 +44,7 @@ pub fn lined_up(choices: [Alternative]) -> List<Item> {
   proved require are_phrases(choices)
   claim has_no_time(result)
 
-  align.columns(choices.map(choice => choice.items)).map(column => {
+  align.phrases(choices.map(choice => choice.items)).map(column => {
     var guesses = choices.map(choice => Guess(:nothing, choice.weight))
     for cell in column {
       choice = choices[cell.listener]

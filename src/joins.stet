@@ -1,24 +1,24 @@
 // Turns the panel's drafts into transcripts, in which an entry's writings are one reading. A
 // writing of several words is only joined where the panel also wrote its entry in another way.
-import ./align
 import ./drafts { Draft, Part, is_draft, is_part }
 import ./glossary { Glossary, Match, are_matches, is_word }
 import ./hedges { is_phrase }
 import ./report
 import ./stops { Stops }
+import ./stretches { shared_times }
 import ./transcript { Guess, Item, Time, Transcript, are_in_time_order, times_increase }
 
 // The entries in one stretch between shared times. `varied` has those written in several ways.
-type Stretch { first_writings: Map<Size, Size> = Map(), varied: Set<Size> = Set() }
+type StretchUsage { first_writings: Map<Size, Size> = Map(), varied: Set<Size> = Set() }
 
 // `stretches` is by the shared time that each begins at, and only has those with a writing.
-type Usage { shared: Set<Time>, stretches: Map<Time?, Stretch> }
+type Usage { shared: Set<Time>, stretches: Map<Time?, StretchUsage> }
 
 pub fn transcripts_of(take written: List<Draft>, terms: Glossary) -> List<Transcript> {
   proved require every draft in written { is_draft(draft) }
   claim result.size == (old written).size and are_in_time_order(result)
 
-  shared = Set.of(align.shared_times(written.map(draft => marks_in(draft))))
+  shared = Set.of(shared_times(written.map(draft => marks_in(draft))))
   stops.share(edit written, shared, terms)
   usage = usage_in(written, shared, terms)
   var transcripts = List<Transcript>()
@@ -27,20 +27,20 @@ pub fn transcripts_of(take written: List<Draft>, terms: Glossary) -> List<Transc
 }
 
 fn usage_in(written: [Draft], take shared: Set<Time>, terms: Glossary) -> Usage {
-  var stretches = Map<Time?, Stretch>()
+  var stretches = Map<Time?, StretchUsage>()
   for draft in written {
     var start: Time? = none
     for part in draft {
       if part is :time(time) and shared.has(time) { start = time }
       found = matches_in(part, terms)
-      if not found.is_empty() { stretches.get_or_insert(start, Stretch {}).note(found) }
+      if not found.is_empty() { stretches.get_or_insert(start, StretchUsage {}).note(found) }
     }
   }
 
   Usage { shared, stretches }
 }
 
-fn Stretch.note(edit self, found: [Match]) {
+fn StretchUsage.note(edit self, found: [Match]) {
   for each in found {
     first = @first_writings.get_or_insert(each.entry, each.writing)
     if first != each.writing { @varied.add(each.entry) }

@@ -34,13 +34,16 @@ pub fn merge(transcripts: [Transcript]) -> Merged {
   // Nothing is invented, and nothing is sure that every listener doubted.
   claim every entry in result.entries { is_faithful_entry(transcripts, entry) }
 
-  var columns = align.columns(transcripts, may_stop_early: true)
+  var columns = align.files(transcripts)
   var votes = all_votes(transcripts, columns)
   var apart = echoes.to_keep_apart(transcripts, columns, votes), is_settled = apart.is_empty()
+
+  // Keeping words apart can garble a stretch, which is then tried again without that. A try that
+  // isn't the last takes cells out of `apart`, and none are ever added, so this ends.
   while not is_settled {
     // Each try is freed before the next is made.
     (columns, votes) = ([], [])
-    columns = align.columns(transcripts, apart, may_stop_early: true)
+    columns = align.files(transcripts, apart)
     votes = all_votes(transcripts, columns)
     rejoined = echoes.to_rejoin(transcripts, columns, votes, apart)
     apart.remove_all(Set.of(rejoined))

@@ -328,7 +328,7 @@ pub fn ballots(transcripts: [Transcript], group: [Stray]) -> List<Ballot> {
 
   items = rows.map(row => row.map(stray => copy stray.cell.item(transcripts)))
   prove every listener, row in rows { items[listener].size == row.size }
-  columns = align.columns(items)
+  columns = align.phrases(items)
   var ballots = List<Ballot>(), next = List.filled(rows.size, 0)
   for at, column in columns {
     invariant ballots.size == at and are_within(items, next)

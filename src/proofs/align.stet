@@ -37,22 +37,6 @@ spec fn is_token(transcripts: [Transcript], token: Token) -> Bool {
     and token.features.kind == kind_of(item_at(transcripts, token.cell))
 }
 
-spec fn is_below(cell: Cell, ends: [Int]) -> Bool {
-  cell.listener < ends.size and cell.index < ends[cell.listener]
-}
-
-spec fn is_between(cell: Cell, starts: [Int], ends: [Int]) -> Bool {
-  is_below(cell, ends) and not is_below(cell, starts)
-}
-
-pub spec fn is_stretch(transcripts: [Transcript], starts: [Int], ends: [Int]) -> Bool {
-  starts.size == transcripts.size
-    and ends.size == transcripts.size
-    and every listener, items in transcripts {
-      0 <= starts[listener] <= ends[listener] <= items.size
-    }
-}
-
 // `blend` has just the tokens of the first `c` columns, and the first `t` of the row.
 spec fn is_blend(
   blend: [List<Token>],
@@ -99,30 +83,6 @@ proof fn blend_grows(
   }
 }
 
-proof fn columns_join(transcripts: [Transcript], front: [Column], back: [Column], ends: [Int]) {
-  require are_columns(transcripts, front), are_columns(transcripts, back)
-  require every cell: Cell {
-    if is_placed(front, cell) { is_below(cell, ends) }
-  }
-
-  require every cell: Cell {
-    if is_placed(back, cell) { not is_below(cell, ends) }
-  }
-
-  claim are_columns(transcripts, front + back)
-  claim every cell: Cell {
-    is_placed(front + back, cell) == (is_placed(front, cell) or is_placed(back, cell))
-  }
-
-  prove every column in front {
-    every cell in column { is_placed(front, cell) }
-  }
-
-  prove every column in back {
-    every cell in column { is_placed(back, cell) }
-  }
-}
-
 proof fn cells_follow_tokens(transcripts: [Transcript], placed: [List<Token>], columns: [Column]) {
   require are_tidy(placed), columns == placed.map(column => column.map(token => token.cell))
   require every token: Token {
@@ -138,11 +98,5 @@ proof fn cells_follow_tokens(transcripts: [Transcript], placed: [List<Token>], c
     every cell in column {
       any token: Token { holds(placed, token) and token.cell == cell }
     }
-  }
-}
-
-spec fn is_rising(times: [Time]) -> Bool {
-  every j, later in times {
-    every i in 0..j { times[i] < later }
   }
 }
