@@ -13,6 +13,7 @@ import ./likeness { Vocabulary, kind_of }
 import ./marks
 import ./ranks { Ranks }
 import ./search { Step, Token, can_pair, is_path, is_tidy }
+import ./slots
 import ./stretches { Stretch, columns_join, is_below, is_done_up_to, is_in, is_stretch, line_up }
 import ./transcript { Transcript, are_in_time_order, has_no_time, keys_of }
 
@@ -90,7 +91,7 @@ fn with_endings_moved(
   claim line_up(transcripts, result, stretch)
 
   moves = endings.moves(transcripts, columns)
-  rearranged(transcripts, stretch, columns, moves)
+  slots.rearranged(transcripts, stretch, columns, moves)
 }
 
 fn with_marks_moved(
@@ -102,32 +103,7 @@ fn with_marks_moved(
   claim line_up(transcripts, result, stretch)
 
   moves = marks.moves(transcripts, columns)
-  rearranged(transcripts, stretch, columns, moves)
-}
-
-// Lines up the stretch again with these items moved, and the others as they were.
-fn rearranged(
-  transcripts: [Transcript],
-  stretch: Stretch,
-  take columns: List<Column>,
-  take moves: Ranks,
-) -> List<Column> {
-  proved require is_stretch(transcripts, stretch) and line_up(transcripts, columns, stretch)
-  claim line_up(transcripts, result, stretch)
-
-  if moves.is_empty() { return columns }
-  for place, column in columns {
-    invariant every earlier in columns[..place] {
-      every cell in earlier { moves.has(cell) }
-    }
-
-    for cell in column { _ = moves.get_or_insert(cell, ranks.column_rank(place)) }
-  }
-
-  placed = in_rank_order(rows_of(transcripts, stretch, Set(), Map()), moves)
-  result = placed.map(column => column.map(token => token.cell))
-  proof cells_follow_tokens(transcripts, placed, result)
-  result
+  slots.rearranged(transcripts, stretch, columns, moves)
 }
 
 // If everyone wrote the same words, no likeness of names, times or sounds may pull them out of

@@ -42,8 +42,8 @@ pub fn find(transcripts: [Transcript], stretch: Stretch, apart: Set<Cell>) -> Ra
 
   groups = matched(turns_in(transcripts, stretch, apart))
   var ranks: Ranks = Map()
-  for place, hearings in groups {
-    if is_agreed(hearings, transcripts.size) { add_ranks(edit ranks, place, hearings) }
+  for number, hearings in groups {
+    if is_agreed(hearings, transcripts.size) { add_ranks(edit ranks, number, hearings) }
   }
 
   if ranks.is_empty() { return ranks }
@@ -56,7 +56,9 @@ pub fn find(transcripts: [Transcript], stretch: Stretch, apart: Set<Cell>) -> Ra
       }
 
       if has_missed(groups[start..end], listener, transcripts.size) {
-        for place in start..end { add_loose_ranks(edit ranks, place, groups[place], listener) }
+        for number in start..end {
+          add_loose_ranks(edit ranks, number, groups[number], listener)
+        }
       }
 
       start = end + 1
@@ -235,17 +237,17 @@ fn identical_turns(turns: [Turn]) -> List<Hearings> {
 }
 
 // Sounds are left to likeness, unless everyone has the same ones at the same points.
-fn add_ranks(edit ranks: Ranks, place: Int, hearings: Hearings) {
+fn add_ranks(edit ranks: Ranks, number: Int, hearings: Hearings) {
   sounds = hearings.map(turn => turn.parts.map(part => part.sound))
   has_same_sounds = sounds.all(each => each == sounds[0])
   for turn in hearings {
-    for index, part in turn.parts.filter(part => has_same_sounds or part.sound is none) {
-      ranks[part.cell] = Rank { place, index }
+    for item, part in turn.parts.filter(part => has_same_sounds or part.sound is none) {
+      ranks[part.cell] = Rank { turn: number, item }
     }
   }
 }
 
-fn add_loose_ranks(edit ranks: Ranks, place: Int, hearings: Hearings, listener: Size) {
+fn add_loose_ranks(edit ranks: Ranks, number: Int, hearings: Hearings, listener: Size) {
   turn = hearings.first_where(turn => turn.listener == listener) else return
-  for part in turn.parts { ranks[part.cell] = Rank { place, is_loose: true } }
+  for part in turn.parts { ranks[part.cell] = Rank { turn: number, is_loose: true } }
 }

@@ -2,28 +2,27 @@
 // they're just as alike. That would hide what it lacks, so this moves them back.
 import ./alignment { Cell, Column, is_column }
 import ./omissions { min_stretch }
-import ./ranks { Rank, Ranks, column_rank }
-import ./sums
+import ./slots { Moves, Slot }
 import ./transcript { Item, Transcript, key_of, keys_of }
 
-type Placed { cell: Cell, item: read Item, rank: Rank }
+type SlottedItem { cell: Cell, item: read Item, slot: Slot }
 
-// Returns the new ranks of the items that have to move. The columns end the recording.
-pub fn moves(transcripts: [Transcript], columns: [Column]) -> Ranks {
+// Returns the new slots of the items that have to move. The columns end the recording.
+pub fn moves(transcripts: [Transcript], columns: [Column]) -> Moves {
   proved require every column in columns { is_column(transcripts, column) }
 
-  var rows = List.filled(transcripts.size, List<Placed>()), moved: Ranks = Map()
+  var rows = List.filled(transcripts.size, List<SlottedItem>()), moved: Moves = Map()
   for place, column in columns {
     for cell in column {
-      rows[cell.listener].push(Placed {
+      rows[cell.listener].push(SlottedItem {
         cell,
         item: cell.item(transcripts),
-        rank: column_rank(place),
+        slot: slots.in_column(place),
       })
     }
   }
 
-  // Moving one pair's words can part them from a third listener's. Ranks only fall, so this ends.
+  // Moving one pair's words can part them from a third listener's. Slots only fall, so this ends.
   var is_settled = false
   while not is_settled {
     is_settled = true
@@ -42,18 +41,18 @@ pub fn moves(transcripts: [Transcript], columns: [Column]) -> Ranks {
 }
 
 // A file that's only a little shorter may just have missed a word, or have put a call earlier.
-fn stops_short(short: [Placed], long: [Placed]) -> Bool {
+fn stops_short(short: [SlottedItem], long: [SlottedItem]) -> Bool {
   long.size - short.size >= min_stretch or (is_start(short, long) and not is_start(long, short))
 }
 
 // Finds the first place where two rows fall out of step, although all that's left of the short one
 // is just what comes next in the long one. Returns the index in each.
-fn parting(short: [Placed], long: [Placed]) -> (Size, Size)? {
+fn parting(short: [SlottedItem], long: [SlottedItem]) -> (Size, Size)? {
   claim if result is some((own, other)) { own < short.size and other < long.size }
 
   var own = 0, other = 0, was_in_step = true
   while own < short.size and other < long.size {
-    (a, b) = (short[own].rank, long[other].rank)
+    (a, b) = (short[own].slot, long[other].slot)
     if a != b and was_in_step and is_start(short[own..], long[other..]) { return (own, other) }
     was_in_step = a == b
     if a <= b { own += 1 }
@@ -63,12 +62,12 @@ fn parting(short: [Placed], long: [Placed]) -> (Size, Size)? {
   none
 }
 
-fn is_start(short: [Placed], long: [Placed]) -> Bool {
+fn is_start(short: [SlottedItem], long: [SlottedItem]) -> Bool {
   same = common_size(short, long)
   same == short.size or (long.get(same) is some(next) and begins_phrase(short[same..], next.item))
 }
 
-fn common_size(short: [Placed], long: [Placed]) -> Size {
+fn common_size(short: [SlottedItem], long: [SlottedItem]) -> Size {
   claim result <= min(short.size, long.size)
 
   var size = 0
@@ -90,7 +89,7 @@ fn is_same(a: Item, b: Item) -> Bool {
 }
 
 // A file may stop inside a phrase that the glossary has joined into one word in the other.
-fn begins_phrase(words: [Placed], joined: Item) -> Bool {
+fn begins_phrase(words: [SlottedItem], joined: Item) -> Bool {
   var rest = wording(joined) else return false
   for word in words {
     text = wording(word.item) else return false
@@ -105,23 +104,23 @@ fn wording(item: Item) -> Text? {
   if key_of(only.reading) is :word(text) { text } else { none }
 }
 
-// Gives each pair the earlier of its ranks. The words of a cut phrase go straight after its first.
-fn rejoin(edit short: [Placed], edit long: [Placed], edit moved: Ranks) {
+// Gives each pair the earlier of its slots. The words of a cut phrase go straight after its first.
+fn rejoin(edit short: [SlottedItem], edit long: [SlottedItem], edit moved: Moves) {
   pairs = min(common_size(short, long) + 1, min(short.size, long.size))
-  var rank = Rank { place: 0 }
+  var slot = slots.in_column(0)
   for at, edit own in short {
     if at < pairs {
-      rank = min(own.rank, long[at].rank)
-      long[at].move_to(rank, edit moved)
+      slot = min(own.slot, long[at].slot)
+      long[at].move_to(slot, edit moved)
     } else {
-      rank = min(own.rank, Rank { ..rank, index: sums.plus(rank.index, 1) })
+      slot = min(own.slot, slot.next_word())
     }
 
-    own.move_to(rank, edit moved)
+    own.move_to(slot, edit moved)
   }
 }
 
-fn Placed.move_to(edit self, rank: Rank, edit moved: Ranks) {
-  @rank = rank
-  moved[@cell] = rank
+fn SlottedItem.move_to(edit self, slot: Slot, edit moved: Moves) {
+  @slot = slot
+  moved[@cell] = slot
 }

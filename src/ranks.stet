@@ -4,15 +4,13 @@ import ./alignment { Cell }
 import ./cuts { are_in_order }
 import ./matches { Position }
 
-// An item with a loose rank can go anywhere between the lower and higher ones that aren't loose.
-pub data Rank { place: Int, index: Int = 0, is_loose: Bool = false }
+// `turn` numbers the panel's timed turns in order, and `item` the items of that turn. An item with
+// a loose rank can go anywhere between the lower and higher ones that aren't loose.
+pub data Rank { turn: Int, item: Int = 0, is_loose: Bool = false }
 
 pub Rank is Ordered
 
 pub type Ranks = Map<Cell, Rank>
-
-// Returns the rank that keeps an item in the column at this index.
-pub fn column_rank(place: Size) -> Rank { Rank { place } }
 
 // Divides an alignment so that two items of one rank make a piece of their own. A rank that only
 // the right has is in a piece with the free items that lie between lower and higher ones on the
