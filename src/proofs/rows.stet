@@ -1,5 +1,5 @@
-// What holds of the tokens and steps while a stretch is being aligned.
-part of align
+// What holds of the tokens while rows are being added to the columns.
+part of rows
 
 spec fn is_row(row: [Token]) -> Bool {
   row.size > 0 and every j, token in row {
