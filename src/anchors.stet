@@ -1,6 +1,8 @@
 // Finds the turns that have a sure place in a stretch, so that the rest can be lined up around
 // them. By likeness alone, a turn that one listener missed is matched with one that another missed.
 import ./alignment { Cell }
+import ./majority { is_over_half }
+import ./ranges
 import ./ranks { Rank, Ranks }
 import ./stretches { Stretch, is_stretch }
 import ./transcript { Reading, Transcript, are_near, keys_of, near }
@@ -68,7 +70,7 @@ pub fn find(transcripts: [Transcript], stretch: Stretch, apart: Set<Cell>) -> Ra
   ranks
 }
 
-fn is_agreed(hearings: Hearings, listeners: Size) -> Bool { 2 * hearings.size > listeners }
+fn is_agreed(hearings: Hearings, listeners: Size) -> Bool { is_over_half(hearings.size, listeners) }
 
 fn has(hearings: Hearings, listener: Size) -> Bool {
   hearings.any(turn => turn.listener == listener)
@@ -92,20 +94,15 @@ fn has_missed(groups: [Hearings], listener: Size, listeners: Size) -> Bool {
       writers_of.get(key) is some(panels) and panels.any(panel => are_strangers(panel, other))
     })
 
-    has_its_time = close_to(own, other[0].time).any(hearings => {
+    time = i128(other[0].time)
+    nearby = ranges.between(own, time - near, time + near + 1, hearings => hearings[0].time)
+    has_its_time = nearby.any(hearings => {
       are_strangers(writers(hearings), other)
         and other.any(turn => turn.time == hearings[0].time or turn.speaker == hearings[0].speaker)
     })
 
     not (has_its_words or (is_missed and has_its_time))
   })
-}
-
-fn close_to(groups: [Hearings], time: Int) -> [Hearings] {
-  later = groups[
-    groups.partition_point(each => each[0].time < time and not are_near(each[0].time, time))..
-  ]
-  later[..later.partition_point(each => are_near(each[0].time, time))]
 }
 
 fn writers(hearings: Hearings) -> List<Size> { hearings.map(turn => turn.listener) }

@@ -3,6 +3,7 @@
 // finds where the files show a call, so that all the rest can be taken for wrong names.
 import random
 import ./alignment { Column, is_column }
+import ./majority { is_at_least_half, is_over_half }
 import ./overlap { speaker_of }
 import ./transcript { Item, Reading, Transcript }
 
@@ -97,7 +98,7 @@ fn spots_of(transcripts: [Transcript], columns: [Column]) -> List<List<Spot>> {
         Word { speaker, key, mark: u64(rng.below(1 << 62)) }
       })
 
-      is_extra = 2 * column.size <= transcripts.size
+      is_extra = is_at_least_half(transcripts.size - column.size, transcripts.size)
       spots.push(Spot { listener: cell.listener, place, word, is_extra })
     }
 
@@ -192,7 +193,10 @@ fn extra_words(places: [List<Spot>], listeners: Size) -> List<Span> {
 // If over half of the panel wrote one word here, returns a copy of it for each name that most of
 // them gave. No name needs a majority, or a panel that's split on names would never end a gap.
 fn kept_spots(spots: [Spot], listeners: Size) -> List<Spot> {
-  copies = spots.filter(own => 2 * spots.count(spot => spot.word.key == own.word.key) > listeners)
+  copies = spots.filter(own => {
+    is_over_half(spots.count(spot => spot.word.key == own.word.key), listeners)
+  })
+
   by_name = copies.group_by(spot => spot.word).values()
   most = by_name.map(named => named.size).max() else return []
   by_name.filter_map(named => if named.size == most { named.first() } else { none })
@@ -211,7 +215,7 @@ fn in_gap(gap: [Spot], listeners: Size, size: ProofOnly<Size>) -> List<Span> {
     for own in copies {
       if not own.is_extra { continue }
       nearest = nearest_places(copies, own)
-      if 2 * nearest.size > listeners
+      if is_over_half(nearest.size, listeners)
           and nearest.min() is some(start)
           and nearest.max() is some(last)
           and start < last {

@@ -7,6 +7,7 @@ import ./alignment { Cell, Column, is_cell, is_column }
 import ./calls { Said, Span, said_in }
 import ./merge { Vote }
 import ./overlap { is_shared_time }
+import ./ranges
 import ./transcript { Guess, Item, Reading, Transcript, keys_of }
 import ./vote { Decision }
 
@@ -83,8 +84,7 @@ fn stretches(transcripts: [Transcript], columns: [Column]) -> List<Span> {
 }
 
 fn votes_in(votes: [Vote], start: Int, end: Int) -> [Vote] {
-  later = votes[votes.partition_point(vote => vote.place < start)..]
-  later[..later.partition_point(vote => vote.place < end)]
+  ranges.between(votes, start, end, vote => vote.place)
 }
 
 // `offset` is the place of the first column.

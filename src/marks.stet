@@ -1,6 +1,8 @@
 // A time mark belongs just before the next word that its listener wrote. Likeness alone can leave
 // it before words that they missed, where it would count for another turn.
 import ./alignment { Cell, Column, is_column }
+import ./majority { is_at_least_half }
+import ./ranges
 import ./slots { Moves, Slot }
 import ./transcript { Reading, Time, Transcript, are_near, keys_of }
 
@@ -48,7 +50,7 @@ pub fn moves(transcripts: [Transcript], columns: [Column]) -> Moves {
 fn may_be_kept(transcripts: [Transcript], column: Column) -> Bool {
   proved require is_column(transcripts, column)
 
-  2 * column.size >= transcripts.size and column[0].item(transcripts) is not :time(_)
+  is_at_least_half(column.size, transcripts.size) and column[0].item(transcripts) is not :time(_)
 }
 
 // Returns them in order of place.
@@ -95,7 +97,8 @@ fn target_place(marks: [Mark], at: Size) -> Size? {
   proved require at < marks.size
 
   mark = marks[at]
-  others = between(marks, mark.place, mark.place + 1).filter(other => other.cell != mark.cell)
+  others = ranges.between(marks, mark.place, mark.place + 1, place_of)
+    .filter(other => other.cell != mark.cell)
   near = others.filter(other => are_near(other.time, mark.time))
   if near.is_empty() and not others.is_empty() {
     return place_of_near_word(marks, mark) else mark.word_place
@@ -114,7 +117,7 @@ fn target_place(marks: [Mark], at: Size) -> Size? {
 // as far as their first agreed word, and returns the place of its word.
 fn place_of_near_word(marks: [Mark], mark: Mark) -> Size? {
   end = try mark.agreed_place
-  for other in between(marks, mark.place + 1, end) {
+  for other in ranges.between(marks, mark.place + 1, end, place_of) {
     if are_near(other.time, mark.time) and other.word_place is some(place) and place <= end {
       return place
     }
@@ -123,16 +126,13 @@ fn place_of_near_word(marks: [Mark], mark: Mark) -> Size? {
   none
 }
 
-fn between(marks: [Mark], start: Int, end: Int) -> [Mark] {
-  later = marks[marks.partition_point(mark => mark.place < start)..]
-  later[..later.partition_point(mark => mark.place < end)]
-}
+fn place_of(mark: Mark) -> Int { mark.place }
 
 // The group's listeners all missed the words before `target`. If those follow a mark with their
 // time, or nearly that and their speaker, they're the start of the same turn. Returns that mark's
 // slot.
 fn missed_start(marks: [Mark], group: [Mark], start: Size, target: Size, moved: Moves) -> Slot? {
-  other = try between(marks, start, target).last_where(mark => {
+  other = try ranges.between(marks, start, target, place_of).last_where(mark => {
     (mark.word_place else -1) < target
       and not group.any(own => own.cell.listener == mark.cell.listener)
   })

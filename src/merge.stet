@@ -3,6 +3,7 @@ import ./align
 import ./alignment { Cell, Column, is_alignment, is_cell, is_column, is_shared, item_at, precedes }
 import ./echoes
 import ./losses { Loss, are_losses }
+import ./majority { is_at_least_half, is_over_half }
 import ./overlap { Ballot, Stray, is_boundary, is_unbroken }
 import ./poll { guesses_at, sound_poll, speech_poll, written }
 import ./speakers { Turn, is_speaker_at, is_speaker_of, name_poll, names_anyone }
@@ -225,7 +226,7 @@ fn agreed_time(transcripts: [Transcript], column: Column) -> Time? {
     any cell in column { item_at(transcripts, cell) == :time(time) }
   }
 
-  if 2 * column.size < transcripts.size { return none }
+  if not is_at_least_half(column.size, transcripts.size) { return none }
   times = column.map(cell => {
     :time(time) = cell.item(transcripts) else never
     time
@@ -252,7 +253,7 @@ fn late_times(transcripts: [Transcript], columns: [Column]) -> List<Bool> {
     }
 
     prove if is_boundary(transcripts, column) { exact == column.size }
-    if 2 * exact > transcripts.size {
+    if is_over_half(exact, transcripts.size) {
       limit = time
     } else {
       is_late[place] = limit is some(next) and time >= next

@@ -1,6 +1,7 @@
 // Decides which of the words that the transcript leaves out still need another listen. Each may
 // have lost its own vote clearly, so this looks at them together.
 import ./losses { Loss }
+import ./majority { is_over_half }
 import ./merge { Entry, Merged, last_time }
 import ./poll
 import ./report
@@ -244,7 +245,7 @@ fn weigh(word: PassageWord, copies: [Hearing], listeners: Size) -> Decision? {
     count += 1
   }
 
-  if 2 * count > listeners { vote.decide(guesses, listeners) } else { none }
+  if is_over_half(count, listeners) { vote.decide(guesses, listeners) } else { none }
 }
 
 fn Hearing.weight(self) -> Int {

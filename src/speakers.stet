@@ -1,6 +1,7 @@
 // Votes on who is speaking. There's one vote for a whole turn, so that the speaker doesn't flicker
 // at each word that some listener missed.
 import ./alignment { Cell, Column, is_column, item_at }
+import ./majority { is_at_least_half }
 import ./transcript { Guess, Transcript }
 import ./vote { Decision, is_outcome }
 
@@ -162,7 +163,7 @@ fn first_turn(transcripts: [Transcript], columns: [Column]) -> Turn {
     invariant is_turn(transcripts, columns[..at], names)
 
     ends_here = column.any(cell => match cell.item(transcripts) {
-      :time(_) => at > 0 and 2 * column.size >= transcripts.size
+      :time(_) => at > 0 and is_at_least_half(column.size, transcripts.size)
       :speech(speaker, _) =>
         names.get(cell.listener) is some(known) and not is_same_name(known, speaker)
       :sound(_) => false

@@ -1,4 +1,5 @@
 // Weighs the panel's guesses at one place in the recording.
+import ./majority { is_over_half }
 import ./sums
 import ./transcript { Guess, Reading, certain, key_of }
 
@@ -172,7 +173,7 @@ pub fn decide(guesses: [Guess], listeners: Size) -> Decision {
   winners = choose(shares)
   full_weight = listeners * certain
   is_sure = winners is [winner]
-    and 2 * winner.weight > full_weight
+    and is_over_half(winner.weight, full_weight)
     and guesses.any(guess => guess.key == winner.key and guess.weight == certain)
   Decision { winners, is_sure, shares, full_weight }
 }
