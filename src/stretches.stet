@@ -80,6 +80,16 @@ pub fn Stretch.items(self, transcripts: [Transcript], listener: Size) -> [Item] 
   transcripts[listener][@starts[listener]..@ends[listener]]
 }
 
+pub fn Stretch.has_marks(self, transcripts: [Transcript]) -> Bool {
+  proved require is_stretch(transcripts, self)
+
+  for listener in 0..transcripts.size {
+    if @items(transcripts, listener).any(item => item is :time(_)) { return true }
+  }
+
+  false
+}
+
 // Returns the part before a time that every listener marked in this stretch.
 pub fn Stretch.before_time(self, transcripts: [Transcript], time: Time) -> Stretch {
   proved require is_stretch(transcripts, self)
