@@ -8,8 +8,23 @@ import ./calls { Said, Span, said_in }
 import ./merge { Vote }
 import ./overlap { is_shared_time }
 import ./ranges
+import ./sums
 import ./transcript { Guess, Item, Reading, Transcript, keys_of }
 import ./vote { Decision }
+
+// Some columns in a row, and the votes at their places. `start` is the place of the first.
+type Excerpt { columns: [Column], votes: [Vote], start: Int = 0 }
+
+// The span counts from the excerpt's own first column.
+fn Excerpt.within(self, span: Span) -> Excerpt {
+  proved require span.end <= @columns.size
+
+  (start, end) = (sums.plus(@start, span.start), sums.plus(@start, span.end))
+  votes = ranges.between(@votes, start, end, vote => vote.place)
+  Excerpt { columns: @columns[span.start..span.end], votes, start }
+}
+
+fn Excerpt.cells(self) -> List<Cell> { @columns.flat_map(column => column) }
 
 // Returns the cells to keep apart. A word is agreed if over half of the panel wrote it for its
 // speaker. A stretch's agreed words are kept apart if, where listeners placed a call differently,
@@ -18,9 +33,9 @@ import ./vote { Decision }
 pub fn to_keep_apart(transcripts: [Transcript], columns: [Column], votes: [Vote]) -> Set<Cell> {
   proved require every column in columns { is_column(transcripts, column) }
 
-  Set.of(stretches(transcripts, columns).flat_map(stretch => {
-    in_stretch(transcripts, columns[stretch.start..stretch.end], votes, stretch.start)
-  }))
+  whole = Excerpt { columns, votes }
+  Set.of(stretch_spans(transcripts, columns)
+    .flat_map(span => { in_stretch(transcripts, whole.within(span)) }))
 }
 
 // Returns the cells that mustn't be kept apart after all, because everyone wrote the same words in
@@ -33,10 +48,11 @@ pub fn to_rejoin(
 ) -> List<Cell> {
   proved require every column in columns { is_column(transcripts, column) }
 
-  stretches(transcripts, columns).flat_map(stretch => {
-    cells = columns[stretch.start..stretch.end].flat_map(column => column)
-    is_garbled = cells.any(cell => apart.has(cell))
-      and garbles(transcripts, cells, votes_in(votes, stretch.start, stretch.end))
+  whole = Excerpt { columns, votes }
+  stretch_spans(transcripts, columns).flat_map(span => {
+    stretch = whole.within(span)
+    cells = stretch.cells()
+    is_garbled = cells.any(cell => apart.has(cell)) and garbles(transcripts, cells, stretch.votes)
     if is_garbled { cells.filter(cell => apart.has(cell)) } else { [] }
   })
 }
@@ -69,7 +85,7 @@ fn words_kept(decisions: [Decision]) -> List<Set<Reading>> {
     .map(decision => Set.of(decision.winners.map(winner => winner.key)))
 }
 
-fn stretches(transcripts: [Transcript], columns: [Column]) -> List<Span> {
+fn stretch_spans(transcripts: [Transcript], columns: [Column]) -> List<Span> {
   proved require every column in columns { is_column(transcripts, column) }
   claim calls.are_within(result, columns.size)
 
@@ -83,33 +99,24 @@ fn stretches(transcripts: [Transcript], columns: [Column]) -> List<Span> {
   spans + [Span { start, end: columns.size }]
 }
 
-fn votes_in(votes: [Vote], start: Int, end: Int) -> [Vote] {
-  ranges.between(votes, start, end, vote => vote.place)
-}
+fn in_stretch(transcripts: [Transcript], stretch: Excerpt) -> List<Cell> {
+  proved require every column in stretch.columns { is_column(transcripts, column) }
 
-// `offset` is the place of the first column.
-fn in_stretch(
-  transcripts: [Transcript],
-  columns: [Column],
-  votes: [Vote],
-  offset: Size,
-) -> List<Cell> {
-  proved require every column in columns { is_column(transcripts, column) }
-
+  columns = stretch.columns
   if columns.all(column => echoes_in(transcripts, column).is_empty()) { return [] }
 
   // Repeated words may as well be wrong names, so they're only taken for a call if it was lost.
   found = calls.find(transcripts, columns)
-  lost = found.repeated.filter(span => lacks_word(transcripts, columns, votes, offset, span))
+  lost = found.repeated.filter(span => lacks_word(transcripts, stretch.within(span)))
   spans = calls.joined(found.moved + lost)
   if spans.is_empty() { return [] }
 
-  agreed = agreed_counts(transcripts, columns.flat_map(column => column))
+  agreed = agreed_counts(transcripts, stretch.cells())
   is_harmed = spans.any(span => {
-    echoes = columns[span.start..span.end].flat_map(column => echoes_in(transcripts, column))
+    call = stretch.within(span)
+    echoes = call.columns.flat_map(column => echoes_in(transcripts, column))
     echoes.any(((own, other)) => agreed.has(own) and agreed.has(other))
-      and (lacks_word(transcripts, columns, votes, offset, span)
-        or adds_word(transcripts, columns, votes, offset, span))
+      and (lacks_word(transcripts, call) or adds_word(transcripts, call))
   })
 
   if not is_harmed { return [] }
@@ -128,38 +135,23 @@ fn in_stretch(
   apart
 }
 
-// Only the span's own words are counted, so that slips elsewhere can't hide a loss, or feign one.
-fn lacks_word(
-  transcripts: [Transcript],
-  columns: [Column],
-  votes: [Vote],
-  offset: Size,
-  span: Span,
-) -> Bool {
-  proved require span.end <= columns.size
-    and every column in columns { is_column(transcripts, column) }
+// Only the call's own words are counted, so that slips elsewhere can't hide a loss, or feign one.
+fn lacks_word(transcripts: [Transcript], call: Excerpt) -> Bool {
+  proved require every column in call.columns { is_column(transcripts, column) }
 
-  kept = kept_counts(votes_in(votes, offset + span.start, offset + span.end))
-  agreed = agreed_counts(transcripts, columns[span.start..span.end].flat_map(column => column))
-  agreed.any((said, count) => (kept.get(said) else 0) < count)
+  kept = kept_counts(call.votes)
+  agreed_counts(transcripts, call.cells()).any((said, count) => (kept.get(said) else 0) < count)
 }
 
-// Returns whether `votes` plainly gives a speaker some word more often than any listener did.
-fn adds_word(
-  transcripts: [Transcript],
-  columns: [Column],
-  votes: [Vote],
-  offset: Size,
-  span: Span,
-) -> Bool {
-  proved require span.end <= columns.size
-    and every column in columns { is_column(transcripts, column) }
+// Returns whether the votes plainly give a speaker some word more often than any listener did.
+fn adds_word(transcripts: [Transcript], call: Excerpt) -> Bool {
+  proved require every column in call.columns { is_column(transcripts, column) }
 
-  plain = votes_in(votes, offset + span.start, offset + span.end).filter(vote => {
+  plain = call.votes.filter(vote => {
     vote.entry is :speech(some(speaker), decision) and speaker.is_sure and decision.is_sure
   })
 
-  written = counts_of(transcripts, columns[span.start..span.end].flat_map(column => column))
+  written = counts_of(transcripts, call.cells())
   kept_counts(plain).any((said, count) => {
     written.get(said) is some(by_listener) and by_listener.all(own => own < count)
   })
