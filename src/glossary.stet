@@ -18,10 +18,14 @@ const root = 0
 const speaker_root = 1
 
 // If a writing ends here, `entry` is its entry, and `passes` has the marks that it may run past.
-type Node { next: Map<Reading, Size> = Map(), entry: Entry? = none, passes: List<Pass> = [] }
+type Node {
+  next: Map<Reading, Size> = Map(),
+  entry: GlossaryEntry? = none,
+  passes: List<Pass> = [],
+}
 
 // In house style, `preferred` is the node where the entry's first writing ends.
-type Entry { id: Size, key: Reading, preferred: Size? }
+type GlossaryEntry { id: Size, key: Reading, preferred: Size? }
 
 // Which writing a vote prints: the one with most confidence behind it, or its entry's first.
 pub type Style = majority | house
@@ -34,7 +38,7 @@ type Pass { index: Size, stop: Stop }
 pub data Match { start: Size, end: Size, writing: Size, entry: Size }
 
 // `offset` counts bytes from the start of the line.
-type Placed { offset: Size, writing: Writing }
+type LocatedWriting { offset: Size, writing: Writing }
 
 pub spec fn is_word(item: Item) -> Bool { item is :speech(_, [only]) and only.reading is :word(_) }
 
@@ -82,8 +86,8 @@ pub fn read(text: Str, style: Style = :majority) -> Glossary {
   glossary
 }
 
-fn read_entry(line: Str) -> List<Placed> {
-  var writings = List<Placed>(), s = scan.new(line)
+fn read_entry(line: Str) -> List<LocatedWriting> {
+  var writings = List<LocatedWriting>(), s = scan.new(line)
   loop {
     _ = s.eat_chars_while(c => c.is_space())
     offset = s.offset()
@@ -95,7 +99,7 @@ fn read_entry(line: Str) -> List<Placed> {
       fail Fault { offset, problem: :mixed_entry }
     }
 
-    writings.push(Placed { offset, writing })
+    writings.push(LocatedWriting { offset, writing })
     if not s.eat("=") { break }
   }
 
@@ -113,7 +117,7 @@ fn eat_writing(edit s: Scanner) -> Str {
 }
 
 // The entry takes the key of its least writing, which no other entry has, whatever their order.
-fn Glossary.add_entry(edit self, id: Size, writings: [Placed], style: Style) {
+fn Glossary.add_entry(edit self, id: Size, writings: [LocatedWriting], style: Style) {
   least = writings.min_by(each => each.writing.words) else return
   var ends = List<Size>()
   for each in writings { ends.push(@add_path(each.writing)) }
@@ -124,7 +128,7 @@ fn Glossary.add_entry(edit self, id: Size, writings: [Placed], style: Style) {
   }
 
   preferred: Size? = if style is :house { ends[0] } else { none }
-  entry = Entry { id, key: whole_key(least.writing), preferred }
+  entry = GlossaryEntry { id, key: whole_key(least.writing), preferred }
   for end in ends { @nodes[end].entry = entry }
 }
 

@@ -1,10 +1,10 @@
 // Merges transcripts, by a vote on each column of their alignment.
 import ./align
 import ./alignment { Cell, Column, is_alignment, is_cell, is_column, is_shared, item_at, precedes }
-import ./echoes
+import ./realign
 import ./losses { Loss, are_losses }
 import ./majority { is_at_least_half, is_over_half }
-import ./overlap { Ballot, Stray, is_boundary, is_unbroken }
+import ./revote { Ballot, Stray, is_boundary, is_unbroken }
 import ./poll { guesses_at, sound_poll, speech_poll, written }
 import ./speakers { Turn, is_speaker_at, is_speaker_of, name_poll, names_anyone }
 import ./transcript { Guess, Item, Reading, Time, Transcript, are_in_time_order, certain }
@@ -37,7 +37,7 @@ pub fn merge(transcripts: [Transcript]) -> Merged {
 
   var columns = align.files(transcripts)
   var votes = all_votes(transcripts, columns)
-  var apart = echoes.to_keep_apart(transcripts, columns, votes), is_settled = apart.is_empty()
+  var apart = realign.to_keep_apart(transcripts, columns, votes), is_settled = apart.is_empty()
 
   // Keeping words apart can garble a stretch, which is then tried again without that. A try that
   // isn't the last takes cells out of `apart`, and none are ever added, so this ends.
@@ -46,7 +46,7 @@ pub fn merge(transcripts: [Transcript]) -> Merged {
     (columns, votes) = ([], [])
     columns = align.files(transcripts, apart)
     votes = all_votes(transcripts, columns)
-    rejoined = echoes.to_rejoin(transcripts, columns, votes, apart)
+    rejoined = realign.to_rejoin(transcripts, columns, votes, apart)
     apart.remove_all(Set.of(rejoined))
     is_settled = rejoined.is_empty()
   }
@@ -83,7 +83,7 @@ fn all_votes(transcripts: [Transcript], columns: [Column]) -> List<Vote> {
 
   outcomes = first_vote(transcripts, columns)
   spec first = outcomes
-  groups = overlap.scattered(transcripts, columns, outcomes)
+  groups = revote.scattered(transcripts, columns, outcomes)
   gathered = Set.of(groups.flat_map(group => group.map(stray => stray.cell)))
   var votes = second_votes(transcripts, groups, proof_only(columns), proof_only(outcomes))
   spec second = votes
@@ -148,7 +148,7 @@ fn first_vote(transcripts: [Transcript], columns: [Column]) -> List<Entry?> {
   is_late = late_times(transcripts, columns)
   var entries = List<Entry?>(), next = List.filled(transcripts.size, 0), latest: Time? = none
   for at, column in columns {
-    invariant entries.size == at and overlap.are_within(transcripts, next)
+    invariant entries.size == at and revote.are_within(transcripts, next)
     invariant every place, outcome in entries {
       if outcome is some(entry) {
         is_first_vote(transcripts, columns, place, entry) and is_faithful_entry(transcripts, entry)
@@ -176,7 +176,7 @@ fn first_vote(transcripts: [Transcript], columns: [Column]) -> List<Entry?> {
       }
       :sound(_) => :sound(poll.decide_sound(transcripts, column))
       :speech(_, _) => {
-        is_unclear = overlap.unclear_at(transcripts, next)
+        is_unclear = revote.unclear_at(transcripts, next)
         :speech(names[at], poll.decide_speech(transcripts, column, is_unclear))
       }
     }
@@ -191,17 +191,17 @@ fn first_vote(transcripts: [Transcript], columns: [Column]) -> List<Entry?> {
 }
 
 fn second_vote(transcripts: [Transcript], group: [Stray]) -> List<Vote> {
-  proved require overlap.are_strays(transcripts, group)
+  proved require revote.are_strays(transcripts, group)
   claim are_votes_on_group(transcripts, group, result)
 
-  ballots = overlap.ballots(transcripts, group)
+  ballots = revote.ballots(transcripts, group)
   columns = ballots.map(ballot => ballot.strays.map(stray => stray.cell))
   names = speakers.decide(transcripts, columns)
   decisions = List.filled_by(
     ballots.size,
     at => decide_again(transcripts, columns[at], ballots[at].is_unclear),
   )
-  places = overlap.places(transcripts, ballots, decisions)
+  places = revote.places(transcripts, ballots, decisions)
   votes = List.filled_by(ballots.size, at => {
     Vote(places[at], columns[at], :speech(names[at], decisions[at]))
   })

@@ -183,7 +183,7 @@ spec fn calls_are_voted_on(transcripts: [Transcript], columns: [Column], votes: 
   any outcomes: List<Entry?> {
     any groups: List<List<Stray>> {
       are_first_votes(transcripts, columns, outcomes)
-        and overlap.gathers_calls(transcripts, columns, outcomes, groups)
+        and revote.gathers_calls(transcripts, columns, outcomes, groups)
         and are_voted_again(transcripts, columns, groups, votes)
     }
   }

@@ -105,9 +105,9 @@ spec fn are_groups(
   outcomes: [Entry?],
   groups: [List<Stray>],
 ) -> Bool {
-  (every group in groups { overlap.is_group(transcripts, columns, outcomes, group) })
+  (every group in groups { revote.is_group(transcripts, columns, outcomes, group) })
     and every j in 0..groups.size {
-      every i in 0..j { overlap.are_disjoint(groups[i], groups[j]) }
+      every i in 0..j { revote.are_disjoint(groups[i], groups[j]) }
     }
 }
 
@@ -135,8 +135,8 @@ proof fn ballots_are_voted_on(
   columns: [Column],
   votes: [Vote],
 ) {
-  require overlap.are_ballots(transcripts, group, ballots), votes.size == ballots.size
-  require columns == ballots.map(ballot => overlap.cells_of(ballot.strays))
+  require revote.are_ballots(transcripts, group, ballots), votes.size == ballots.size
+  require columns == ballots.map(ballot => revote.cells_of(ballot.strays))
   require every at, vote in votes { vote.cells == columns[at] and is_never_plain(vote.entry) }
   require every at, vote in votes { is_vote_on(transcripts, columns[at], vote.entry) }
   require every at, vote in votes { has_true_speaker(transcripts, columns, at, vote.entry) }

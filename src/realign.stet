@@ -4,9 +4,9 @@
 // give them one that nobody did. This finds where that has happened, so that those words can be
 // lined up again.
 import ./alignment { Cell, Column, is_cell, is_column }
-import ./calls { Said, Span, said_in }
+import ./call_spans { Said, Span, said_in }
 import ./merge { Vote }
-import ./overlap { is_shared_time }
+import ./revote { is_shared_time }
 import ./ranges
 import ./sums
 import ./transcript { Guess, Item, Reading, Transcript, keys_of }
@@ -87,7 +87,7 @@ fn words_kept(decisions: [Decision]) -> List<Set<Reading>> {
 
 fn stretch_spans(transcripts: [Transcript], columns: [Column]) -> List<Span> {
   proved require every column in columns { is_column(transcripts, column) }
-  claim calls.are_within(result, columns.size)
+  claim call_spans.are_within(result, columns.size)
 
   var spans = List<Span>(), start = 0
   for end, column in columns {
@@ -106,9 +106,9 @@ fn in_stretch(transcripts: [Transcript], stretch: Excerpt) -> List<Cell> {
   if columns.all(column => echoes_in(transcripts, column).is_empty()) { return [] }
 
   // Repeated words may as well be wrong names, so they're only taken for a call if it was lost.
-  found = calls.find(transcripts, columns)
+  found = call_spans.find(transcripts, columns)
   lost = found.repeated.filter(span => lacks_word(transcripts, stretch.within(span)))
-  spans = calls.joined(found.moved + lost)
+  spans = call_spans.joined(found.moved + lost)
   if spans.is_empty() { return [] }
 
   agreed = agreed_counts(transcripts, stretch.cells())

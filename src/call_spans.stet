@@ -4,7 +4,7 @@
 import random
 import ./alignment { Column, is_column }
 import ./majority { is_at_least_half, is_over_half }
-import ./overlap { speaker_of }
+import ./revote { speaker_of }
 import ./transcript { Item, Reading, Transcript }
 
 // The keys of a name and a word.
@@ -23,13 +23,13 @@ type Word { speaker: Size, key: Size, mark: u64 }
 
 // A listener's word, in the column at `place`. It's extra if at least half of the panel has nothing
 // there, which isn't so of a word that one of them misheard or gave to the wrong speaker.
-type Spot { listener: Size, place: Size, word: Word, is_extra: Bool }
+type WordSpot { listener: Size, place: Size, word: Word, is_extra: Bool }
 
 pub spec fn are_within(spans: [Span], size: Int) -> Bool {
   every span in spans { span.end <= size }
 }
 
-spec fn lie_within(spots: [Spot], size: Int) -> Bool {
+spec fn lie_within(spots: [WordSpot], size: Int) -> Bool {
   every spot in spots { spot.place < size }
 }
 
@@ -82,14 +82,14 @@ pub fn joined(spans: [Span]) -> List<Span> {
 }
 
 // Returns each column's words, apart from those that aren't one speaker's.
-fn spots_of(transcripts: [Transcript], columns: [Column]) -> List<List<Spot>> {
+fn spots_of(transcripts: [Transcript], columns: [Column]) -> List<List<WordSpot>> {
   proved require every column in columns { is_column(transcripts, column) }
   claim result.size == columns.size and every spots in result { lie_within(spots, columns.size) }
 
   var ids = Map<Reading, Size>(), words = Map<Said, Word>(), rng = random.new(0)
-  var places = List<List<Spot>>()
+  var places = List<List<WordSpot>>()
   for place, column in columns {
-    var spots = List<Spot>()
+    var spots = List<WordSpot>()
     for cell in column {
       said = said_in(cell.item(transcripts)) else continue
       word = words.get_or_insert_by(said, () => {
@@ -99,7 +99,7 @@ fn spots_of(transcripts: [Transcript], columns: [Column]) -> List<List<Spot>> {
       })
 
       is_extra = is_at_least_half(transcripts.size - column.size, transcripts.size)
-      spots.push(Spot { listener: cell.listener, place, word, is_extra })
+      spots.push(WordSpot { listener: cell.listener, place, word, is_extra })
     }
 
     places.push(spots)
@@ -110,7 +110,7 @@ fn spots_of(transcripts: [Transcript], columns: [Column]) -> List<List<Spot>> {
 
 // Returns the spans over which these listeners wrote the same words for one speaker, and the same
 // for the others, but put them together differently.
-fn swaps(places: [List<Spot>], listeners: [Size]) -> List<Span> {
+fn swaps(places: [List<WordSpot>], listeners: [Size]) -> List<Span> {
   claim are_within(result, places.size)
 
   // `leads` is how far each listener's total is from the first's. Where that's back to what it was
@@ -138,11 +138,11 @@ fn swaps(places: [List<Spot>], listeners: [Size]) -> List<Span> {
   spans
 }
 
-fn mark_of(spots: [Spot], listener: Size) -> u64 {
+fn mark_of(spots: [WordSpot], listener: Size) -> u64 {
   spots.first_where(spot => spot.listener == listener)?.word.mark else 0
 }
 
-fn words_of(places: [List<Spot>], listener: Size) -> List<Word> {
+fn words_of(places: [List<WordSpot>], listener: Size) -> List<Word> {
   places.filter_map(spots => spots.first_where(spot => spot.listener == listener)?.word)
 }
 
@@ -157,11 +157,11 @@ fn is_swap(rows: [List<Word>]) -> Bool {
 
 // Finds the calls that slips keep from being exact swaps. Returns the span of each extra word's
 // copies, which have to lie between the same kept words of its speaker, or be one of those.
-fn extra_words(places: [List<Spot>], listeners: Size) -> List<Span> {
+fn extra_words(places: [List<WordSpot>], listeners: Size) -> List<Span> {
   proved require every spots in places { lie_within(spots, places.size) }
   claim are_within(result, places.size)
 
-  var spans = List<Span>(), gaps = Map<Size, List<Spot>>()
+  var spans = List<Span>(), gaps = Map<Size, List<WordSpot>>()
   for spots in places {
     invariant every _, gap in gaps { lie_within(gap, places.size) }
 
@@ -192,7 +192,7 @@ fn extra_words(places: [List<Spot>], listeners: Size) -> List<Span> {
 
 // If over half of the panel wrote one word here, returns a copy of it for each name that most of
 // them gave. No name needs a majority, or a panel that's split on names would never end a gap.
-fn kept_spots(spots: [Spot], listeners: Size) -> List<Spot> {
+fn kept_spots(spots: [WordSpot], listeners: Size) -> List<WordSpot> {
   copies = spots.filter(own => {
     is_over_half(spots.count(spot => spot.word.key == own.word.key), listeners)
   })
@@ -202,7 +202,7 @@ fn kept_spots(spots: [Spot], listeners: Size) -> List<Spot> {
   by_name.filter_map(named => if named.size == most { named.first() } else { none })
 }
 
-fn in_gap(gap: [Spot], listeners: Size, size: ProofOnly<Size>) -> List<Span> {
+fn in_gap(gap: [WordSpot], listeners: Size, size: ProofOnly<Size>) -> List<Span> {
   proved require lie_within(gap, size)
   claim are_within(result, size)
 
@@ -228,7 +228,7 @@ fn in_gap(gap: [Spot], listeners: Size, size: ProofOnly<Size>) -> List<Span> {
 }
 
 // Returns where each listener's nearest copy is, unless `own`'s listener has another copy there.
-fn nearest_places(copies: [Spot], own: Spot) -> List<Size> {
+fn nearest_places(copies: [WordSpot], own: WordSpot) -> List<Size> {
   claim every place in result {
     any spot in copies { spot.place == place }
   }

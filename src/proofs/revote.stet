@@ -1,5 +1,5 @@
 // What holds of the groups while they're being gathered, and of a group's rows.
-part of overlap
+part of revote
 
 // Cell `i` of the column at `p` comes before cell `at` of the one at `place`.
 spec fn is_done(p: Int, i: Int, place: Int, at: Int) -> Bool {

@@ -8,7 +8,7 @@ import ./merge { Entry }
 import ./transcript { Item, Reading, Transcript, is_unclear_at }
 import ./vote { Decision, is_backed, keeps_word, wins }
 
-part proofs/overlap
+part proofs/revote
 
 // Speech that the first vote left out, from the column at `place`. `is_unclear` says, of each
 // listener, whether they couldn't make out what was said there.
