@@ -3,9 +3,8 @@ import scan { Scanner }
 import unicode
 import ./drafts { Draft, Part, is_draft, is_part }
 import ./hedges { Alternative, Choice, Percent, are_phrases, is_phrase }
-import ./transcript {
-  Guess, Item, Reading, Time, is_punctuation, sign_in, starts_with_digit, stop_in,
-}
+import ./splits { SplitFinder }
+import ./transcript { Guess, Item, Reading, Time, is_punctuation, starts_with_digit, stop_in }
 
 pub table Problem   | message: Str {
   stray_mark        | "this character is a mark of the notation, and can't stand here"
@@ -130,26 +129,28 @@ pub fn is_comment(line: Str) -> Bool {
 }
 
 fn Reader.read_line(edit self, line: Str) {
-  var s = scan.new(line), may_name_speaker = true
+  var s = scan.new(line), finder = SplitFinder(), may_name_speaker = true
   while skip_spaces(edit s) {
     start = s.offset()
     if is_at_time(s) {
       @add_time(read_time(edit s), start)
+      finder.end_word()
       may_name_speaker = true
       continue
     }
 
     is_doubted = s.peek() == '('
     part: Part = match s.peek() {
-      '(' => :phrase(read_doubt(edit s, @speaker), Map())
-      '{' => :alternatives(read_alternatives(edit s, @speaker))
-      else => :phrase(read_plain(edit s, @speaker), Map())
+      '(' => :phrase(read_doubt(edit s, edit finder, @speaker), Map())
+      '{' => :alternatives(read_alternatives(edit s, edit finder, @speaker))
+      else => :phrase(read_piece(edit s, edit finder, @speaker), Map())
     }
 
     if s.eat(":") {
       misplaced = Fault { offset: s.offset() - 1, problem: :misplaced_speaker }
       [:speech(_, names)] = part.items() else fail misplaced
       if not may_name_speaker { fail misplaced }
+      finder.add_colon()
       @speaker = names
       may_name_speaker = false
     } else {
@@ -157,9 +158,12 @@ fn Reader.read_line(edit self, line: Str) {
       @add(part)
       if is_doubted and stop_ahead(s) is some(mark) { @add_stop(mark) }
     }
+
+    if s.peek() is some(c) and c.is_space() { finder.end_word() }
   }
 
-  if line.has('(') or line.has('{') { expect_whole_words(line) }
+  // Any other mistake comes first, since a bracket that's out of place can look like a split.
+  if finder.first_split is some(fault) { fail fault }
 }
 
 fn Reader.add(edit self, take part: Part) {
@@ -246,24 +250,34 @@ fn read_brackets(edit s: Scanner) -> Text {
   unicode.words(inside).join(" ")
 }
 
-fn read_doubt(edit s: Scanner, speaker: [Guess]) -> List<Item> {
+fn read_doubt(edit s: Scanner, edit finder: SplitFinder, speaker: [Guess]) -> List<Item> {
   claim if succeeds { is_phrase(result) }
 
   offset = s.offset()
   _ = s.eat("(")
-  choice = read_choice(edit s, speaker)
+  choice = read_choice(edit s, edit finder, speaker)
   expect_close(edit s, ")", offset)
   if choice.items.is_empty() { fail Fault { offset, problem: :empty_brackets } }
   hedges.doubtful(choice)
 }
 
-fn read_alternatives(edit s: Scanner, speaker: [Guess]) -> List<Alternative> {
+fn read_alternatives(
+  edit s: Scanner,
+  edit finder: SplitFinder,
+  speaker: [Guess],
+) -> List<Alternative> {
   claim if succeeds { are_phrases(result) }
 
   offset = s.offset()
   _ = s.eat("\{")
-  var choices: List<Choice> = [read_choice(edit s, speaker)]
-  while s.eat("|") { choices.push(read_choice(edit s, speaker)) }
+  var fork = finder.begin_alternatives()
+  var choices: List<Choice> = [read_choice(edit s, edit finder, speaker)]
+  while s.eat("|") {
+    finder.next_alternative(edit fork)
+    choices.push(read_choice(edit s, edit finder, speaker))
+  }
+
+  finder.end_alternatives(fork)
   expect_close(edit s, "}", offset)
   if choices.all(choice => choice.items.is_empty()) {
     fail Fault { offset, problem: :empty_brackets }
@@ -274,10 +288,12 @@ fn read_alternatives(edit s: Scanner, speaker: [Guess]) -> List<Alternative> {
 }
 
 // Reads a phrase and its confidence, and stops at a bar, a closing bracket or the end of the line.
-fn read_choice(edit s: Scanner, speaker: [Guess]) -> Choice {
+fn read_choice(edit s: Scanner, edit finder: SplitFinder, speaker: [Guess]) -> Choice {
   claim if succeeds { is_phrase(result.items) }
 
-  var items = List<Item>()
+  // Spaces just inside the brackets are only padding, so just those between pieces end a word.
+  _ = skip_spaces(edit s)
+  var items = List<Item>(), end = s.offset()
   while skip_spaces(edit s) and not is_at_end_of_choice(s) {
     offset = s.offset()
     if s.eat("~") {
@@ -286,7 +302,9 @@ fn read_choice(edit s: Scanner, speaker: [Guess]) -> Choice {
     }
 
     if is_at_time(s) or s.peek() is '(' | '{' { fail Fault { offset, problem: :nested } }
-    items.append(read_plain(edit s, speaker))
+    if offset > end { finder.end_word() }
+    items.append(read_piece(edit s, edit finder, speaker))
+    end = s.offset()
   }
 
   Choice { items, stated: none }
@@ -304,6 +322,16 @@ fn is_at_end_of_choice(s: Scanner) -> Bool { s.peek() is '|' | ')' | '}' }
 fn expect_close(edit s: Scanner, bracket: Str, opened_at: Size) {
   if s.is_at_end() { fail Fault { offset: opened_at, problem: :unclosed } }
   if not s.eat(bracket) { fail Fault { offset: s.offset(), problem: :stray_mark } }
+}
+
+// Reads as `read_plain` does, and tells the finder what was there.
+fn read_piece(edit s: Scanner, edit finder: SplitFinder, speaker: [Guess]) -> List<Item> {
+  claim if succeeds { is_phrase(result) }
+
+  (offset, is_text) = (s.offset(), not s.rest.starts_with("["))
+  items = read_plain(edit s, speaker)
+  if is_text { finder.add_text(s.text_since(offset), offset) } else { finder.end_word() }
+  items
 }
 
 // Reads a word, [unclear] or a sound. Punctuation that stands alone gives no item.
@@ -346,73 +374,6 @@ fn read_word(edit s: Scanner) -> Text {
     if not (is_number and ends_in_digit and goes_on) { return s.text_since(start) }
     _ = s.eat(":")
   }
-}
-
-// The text just before a point, as far as what comes next could be part of it. A `number` ends in a
-// digit, and a `clock` is a number and then a colon.
-type Stub = nothing | sign | word | number | clock
-
-// Each alternative can leave a stub of its own. The values are the offsets where they begin.
-type Stubs = Map<Stub, Size>
-
-// Fails if a word would run on past a round or curly bracket, were that not there. Spaces just
-// inside the brackets are only padding, and don't end a word.
-fn expect_whole_words(line: Str) {
-  var s = scan.new(line), stubs = no_stubs(), at_opening = no_stubs(), at_bars: Stubs = Map()
-  while not s.is_at_end() {
-    offset = s.offset()
-    if s.eat("(") or s.eat("\{") {
-      (at_opening, at_bars) = (stubs, Map())
-      _ = skip_spaces(edit s)
-    } else if s.eat("|") {
-      for stub, start in stubs { at_bars[stub] = start }
-      stubs = at_opening
-      _ = skip_spaces(edit s)
-    } else if s.eat(")") or s.eat("}") {
-      for stub, start in at_bars { stubs[stub] = start }
-    } else if s.eat("~") {
-      _ = read_confidence(edit s)
-    } else if s.eat(":") {
-      stubs = if stubs.get(:number) is some(start) { one_stub(:clock, start) } else { no_stubs() }
-    } else if s.peek() == '[' {
-      _ = read_brackets(edit s)
-      stubs = no_stubs()
-    } else if not s.eat_chars_while(c => c.is_space()).is_empty() {
-      if not (is_at_end_of_choice(s) or s.peek() == '~') { stubs = no_stubs() }
-    } else {
-      stubs = continued(stubs, read_word(edit s), offset)
-    }
-  }
-}
-
-fn one_stub(stub: Stub, start: Size) -> Stubs { Map.of_pairs([(stub, start)]) }
-
-fn no_stubs() -> Stubs { one_stub(:nothing, 0) }
-
-// Returns the stubs after this word or punctuation, or fails if it's the rest of one of them.
-fn continued(stubs: Stubs, text: Str, offset: Size) -> Stubs {
-  (lead, bare) = unicode.split_prefix_where(text, is_punctuation)
-  var next: Stubs = Map()
-  for stub, start in stubs {
-    if stub is :sign and starts_with_digit(bare) and sign_in(lead) == lead {
-      fail Fault { offset: start, problem: :sign_outside }
-    }
-
-    is_in_word = stub is :word | :number
-    if (is_in_word and not bare.is_empty()) or (stub is :clock and starts_with_digit(text)) {
-      fail Fault { offset: start, problem: :split_word }
-    }
-
-    if is_in_word { next[:word] = start } else { next[stub_of(lead, bare)] = offset }
-  }
-
-  next
-}
-
-// `lead` is the punctuation that some text starts with, and `bare` is the rest.
-fn stub_of(lead: Str, bare: Str) -> Stub {
-  last = bare.bytes.last() else return if sign_in(lead).is_empty() { :nothing } else { :sign }
-  if starts_with_digit(bare) and last.is_digit() { :number } else { :word }
 }
 
 fn is_mark(c: Char) -> Bool {

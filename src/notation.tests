@@ -190,3 +190,8 @@ test "nor can a word run from one pair of brackets into the next" {
   expect read("{first}{each("", ".", ":", `{-|[sound: x]}`)}{second}") fails Mistake { .. }
   expect read("{first}{each(" ", ", ", "[sound: x]")}{second}").last() == read(second).last()
 }
+
+test "a split word is reported only if its line has no other mistake, and then just the first" {
+  expect read("(un)able (go") fails Mistake { column: 10, problem: :unclosed, .. }
+  expect read("a -(5) (un)able") fails Mistake { column: 3, problem: :sign_outside, .. }
+}
