@@ -1,7 +1,7 @@
 // Reads a glossary, whose entries each list the writings of one word, speaker or sound.
-import scan { Scanner }
 import unicode
-import ./notation { Fault, Writing }
+import ./glossary_lines { LocatedWriting, Writing, fault_at, read_entry }
+import ./notation
 import ./speakers
 import ./stops { Stop, Stops }
 import ./transcript { Guess, Item, Reading, key_of, stop_in }
@@ -36,9 +36,6 @@ type Pass { index: Size, stop: Stop }
 // The items from `start` up to `end` are a writing. `writing` and `entry` only serve to tell one
 // from another.
 pub data Match { start: Size, end: Size, writing: Size, entry: Size }
-
-// `offset` counts bytes from the start of the line.
-type LocatedWriting { offset: Size, writing: Writing }
 
 pub spec fn is_word(item: Item) -> Bool { item is :speech(_, [only]) and only.reading is :word(_) }
 
@@ -86,45 +83,13 @@ pub fn read(text: Str, style: Style = :majority) -> Glossary {
   glossary
 }
 
-fn read_entry(line: Str) -> List<LocatedWriting> {
-  var writings = List<LocatedWriting>(), s = scan.new(line)
-  loop {
-    _ = s.eat_chars_while(c => c.is_space())
-    offset = s.offset()
-    writing = notation.read_writing(eat_writing(edit s)) catch fault {
-      fail Fault { ..fault, offset: offset + fault.offset }
-    }
-
-    if writings.first() is some(first) and first.writing.kind != writing.kind {
-      fail Fault { offset, problem: :mixed_entry }
-    }
-
-    writings.push(LocatedWriting { offset, writing })
-    if not s.eat("=") { break }
-  }
-
-  if writings is [only] { fail Fault { offset: only.offset, problem: :one_writing } }
-  writings
-}
-
-// Reads up to the next =, unless that's in a sound's description.
-fn eat_writing(edit s: Scanner) -> Str {
-  var is_in_brackets = false
-  s.eat_chars_while(c => {
-    if c is '[' | ']' { is_in_brackets = c == '[' }
-    is_in_brackets or c != '='
-  })
-}
-
 // The entry takes the key of its least writing, which no other entry has, whatever their order.
 fn Glossary.add_entry(edit self, id: Size, writings: [LocatedWriting], style: Style) {
   least = writings.min_by(each => each.writing.words) else return
   var ends = List<Size>()
   for each in writings { ends.push(@add_path(each.writing)) }
   for at, end in ends {
-    if @nodes[end].entry is not none {
-      fail Fault { offset: writings[at].offset, problem: :repeated_writing }
-    }
+    if @nodes[end].entry is not none { fail fault_at(writings[at].offset, :repeated_writing) }
   }
 
   preferred: Size? = if style is :house { ends[0] } else { none }

@@ -1,11 +1,14 @@
-import ./notation { Mistake, Problem }
+import ./glossary_lines { GlossaryProblem }
+import ./mistakes { Mistake }
 
-fn mistake_in(text: Str) -> Mistake? {
+fn mistake_in(text: Str) -> Mistake<GlossaryProblem>? {
   _ = read(text) catch mistake { return mistake }
   none
 }
 
-fn at(line: Int, column: Int, problem: Problem) -> Mistake? { Mistake { line, column, problem } }
+fn at(line: Int, column: Int, problem: GlossaryProblem) -> Mistake<GlossaryProblem>? {
+  Mistake { line, column, problem }
+}
 
 test "entries of words, speakers and sounds, with comments and blank lines" {
   lines = [
@@ -50,13 +53,14 @@ test "a writing has no time, doubt, alternatives or unclear speech" {
 }
 
 test "what a transcript would refuse is refused" {
-  expect mistake_in(each("a = b # c", "a = b ~5", "a = b | c", "a = b )")) == at(1, 7, :stray_mark)
-  expect mistake_in("#2 = number two") == at(1, 1, :stray_mark)
-  expect mistake_in("FO: = First Officer:") == at(1, 20, :misplaced_speaker)
-  expect mistake_in("[sound: a]: = B:") == at(1, 11, :misplaced_speaker)
-  expect mistake_in("a = [mumble]") == at(1, 5, :unknown_mark)
-  expect mistake_in("a = [sound: b = c") == at(1, 5, :unclosed)
-  expect mistake_in("a = b\u{7}") == at(1, 6, :control_character)
+  expect mistake_in(each("a = b # c", "a = b ~5", "a = b | c", "a = b )"))
+    == at(1, 7, :in_notation(:stray_mark))
+  expect mistake_in("#2 = number two") == at(1, 1, :in_notation(:stray_mark))
+  expect mistake_in("FO: = First Officer:") == at(1, 20, :in_notation(:misplaced_speaker))
+  expect mistake_in("[sound: a]: = B:") == at(1, 11, :in_notation(:misplaced_speaker))
+  expect mistake_in("a = [mumble]") == at(1, 5, :in_notation(:unknown_mark))
+  expect mistake_in("a = [sound: b = c") == at(1, 5, :in_notation(:unclosed))
+  expect mistake_in("a = b\u{7}") == at(1, 6, :in_notation(:control_character))
 }
 
 test "a writing can be repeated on its own line, but not on a later one" {

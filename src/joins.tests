@@ -2,6 +2,7 @@ import random
 import ./notation
 import ./report
 import ./results { brief }
+import ./samples { glossary_of }
 import ./transcript { Reading, percent }
 
 const terms = """
@@ -15,7 +16,7 @@ const terms = """
 
 // Returns the first listener's items, with a slash between them.
 fn first_of(texts: [Str], text: Str = terms) -> Text {
-  transcripts_of(texts.map(each => notation.read_draft(each)), glossary.read(text))[0]
+  transcripts_of(texts.map(each => notation.read_draft(each)), glossary_of(text))[0]
     .filter(item => item is not :time(_))
     .map(item => item.guesses().map(guess => report.reading_text(guess.reading)).join("|"))
     .join("/")
@@ -280,7 +281,7 @@ test "drawn panels and glossaries are joined as the model says" (seed: u32, is_r
   })
 
   written = everyone.map(tokens => notation.read_draft(tokens.map(token => token.text()).join(" ")))
-  transcripts = transcripts_of(written, glossary.read("A: = Ann:\n{lines.join("\n")}"))
+  transcripts = transcripts_of(written, glossary_of("A: = Ann:\n{lines.join("\n")}"))
   own_runs = everyone.map(tokens => runs_in(tokens, everyone))
   runs = own_runs.map(own => with_others_stops(own, own_runs))
   for listener, items in transcripts {

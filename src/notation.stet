@@ -1,8 +1,9 @@
-// Reads a transcript, or one of a glossary's writings. README.md describes the notation.
+// Reads a transcript. README.md describes the notation.
 import scan { Scanner }
 import unicode
 import ./drafts { Draft, Part, is_draft, is_part }
 import ./hedges { Alternative, Choice, Percent, are_phrases, is_phrase }
+import ./mistakes { Fault }
 import ./splits { SplitFinder }
 import ./transcript { Guess, Item, Reading, Time, is_punctuation, starts_with_digit, stop_in }
 
@@ -21,31 +22,9 @@ pub table Problem   | message: Str {
   sign_outside      | "a number's sign or point goes inside the brackets"
   split_word        | "brackets go around a whole word or number, and can't stand inside one"
   too_confident     | "these confidences add up to over 100, or leave nothing for an alternative"
-  one_writing       | "an entry needs two or more writings, with = between them"
-  empty_writing     | "expected a writing here"
-  mixed_entry       | "an entry is for words, speakers or sounds alone"
-  mixed_writing     | "a writing is some words, one speaker or one sound"
-  not_plain         | "a writing can't have a time, a doubt, alternatives or [unclear]"
-  repeated_writing  | "an earlier line has this writing too"
 }
 
-pub data Mistake { line: Int, column: Int, problem: Problem }
-
-// What a line's reader fails with. `offset` counts bytes from the start of the line.
-pub data Fault { offset: Size, problem: Problem }
-
-pub fn Fault.on_line(self, index: Size, line: Str) -> Mistake {
-  Mistake { line: index + 1, column: scan.position(line, @offset).column, problem: @problem }
-}
-
-// A speaker's name or a sound's description is one of `words`, and the only one.
-pub data Writing { kind: WritingKind, words: List<Text> }
-
-pub type WritingKind = speech | speaker | sound
-
-pub fn Writing.reading(self, text: Str) -> Reading {
-  if @kind is :sound { :sound(text) } else { :word(text) }
-}
+fn fault_at(offset: Size, problem: Problem) -> Fault<Problem> { Fault { offset, problem } }
 
 const digits = ascii_set("0123456789")
 
@@ -70,36 +49,6 @@ pub fn read_draft(text: Str) -> Draft {
   }
 
   take reader.parts
-}
-
-pub fn read_writing(text: Str) -> Writing {
-  var s = scan.new(text), writing = Writing { kind: :speech, words: [] }
-  while skip_spaces(edit s) {
-    offset = s.offset()
-    if is_at_time(s) or s.peek() is '(' | '{' { fail Fault { offset, problem: :not_plain } }
-    [item] = read_plain(edit s, []) else continue
-    [Guess { reading: :word(word) | :sound(word), .. }] = item.guesses()
-      else fail Fault { offset, problem: :not_plain }
-
-    var kind: WritingKind = if item is :sound(_) { :sound } else { :speech }
-    if s.eat(":") {
-      if kind is :sound or (writing.kind is :speech and not writing.words.is_empty()) {
-        fail Fault { offset: s.offset() - 1, problem: :misplaced_speaker }
-      }
-
-      kind = :speaker
-    }
-
-    if not (writing.words.is_empty() or (writing.kind is :speech and kind is :speech)) {
-      fail Fault { offset, problem: :mixed_writing }
-    }
-
-    writing.kind = kind
-    writing.words.push(word)
-  }
-
-  if writing.words.is_empty() { fail Fault { offset: 0, problem: :empty_writing } }
-  writing
 }
 
 // Returns the text as one line, without its comments or any extra spaces.
@@ -147,7 +96,7 @@ fn Reader.read_line(edit self, line: Str) {
     }
 
     if s.eat(":") {
-      misplaced = Fault { offset: s.offset() - 1, problem: :misplaced_speaker }
+      misplaced = fault_at(s.offset() - 1, :misplaced_speaker)
       [:speech(_, names)] = part.items() else fail misplaced
       if not may_name_speaker { fail misplaced }
       finder.add_colon()
@@ -193,7 +142,7 @@ fn stop_ahead(s: Scanner) -> Char? {
 // The second still ends a phrase.
 fn Reader.add_time(edit self, time: Time, offset: Size) {
   if @latest_time is some(latest) {
-    if time < latest { fail Fault { offset, problem: :time_goes_back } }
+    if time < latest { fail fault_at(offset, :time_goes_back) }
     if time == latest {
       @parts.push(:phrase([], Map()))
       return
@@ -205,7 +154,7 @@ fn Reader.add_time(edit self, time: Time, offset: Size) {
 }
 
 // Returns whether anything is left on the line.
-fn skip_spaces(edit s: Scanner) -> Bool {
+pub fn skip_spaces(edit s: Scanner) -> Bool {
   _ = s.eat_chars_while(c => c.is_space())
   not s.is_at_end()
 }
@@ -216,7 +165,7 @@ fn is_at_time(s: Scanner) -> Bool {
 
 fn read_time(edit s: Scanner) -> Time {
   offset = s.offset()
-  parse_time(read_brackets(edit s)) else fail Fault { offset, problem: :bad_time }
+  parse_time(read_brackets(edit s)) else fail fault_at(offset, :bad_time)
 }
 
 fn parse_time(text: Str) -> Time? {
@@ -242,11 +191,9 @@ fn read_brackets(edit s: Scanner) -> Text {
   start = s.offset()
   _ = s.eat("[")
   inside = s.eat_chars_while(c => c is not '[' | ']' and not is_control(c))
-  if s.peek() is some(c) and is_control(c) {
-    fail Fault { offset: s.offset(), problem: :control_character }
-  }
+  if s.peek() is some(c) and is_control(c) { fail fault_at(s.offset(), :control_character) }
 
-  if not s.eat("]") { fail Fault { offset: start, problem: :unclosed } }
+  if not s.eat("]") { fail fault_at(start, :unclosed) }
   unicode.words(inside).join(" ")
 }
 
@@ -257,7 +204,7 @@ fn read_doubt(edit s: Scanner, edit finder: SplitFinder, speaker: [Guess]) -> Li
   _ = s.eat("(")
   choice = read_choice(edit s, edit finder, speaker)
   expect_close(edit s, ")", offset)
-  if choice.items.is_empty() { fail Fault { offset, problem: :empty_brackets } }
+  if choice.items.is_empty() { fail fault_at(offset, :empty_brackets) }
   hedges.doubtful(choice)
 }
 
@@ -279,12 +226,10 @@ fn read_alternatives(
 
   finder.end_alternatives(fork)
   expect_close(edit s, "}", offset)
-  if choices.all(choice => choice.items.is_empty()) {
-    fail Fault { offset, problem: :empty_brackets }
-  }
+  if choices.all(choice => choice.items.is_empty()) { fail fault_at(offset, :empty_brackets) }
 
-  if choices.size == 1 { fail Fault { offset, problem: :one_alternative } }
-  hedges.alternatives(choices) else fail Fault { offset, problem: :too_confident }
+  if choices.size == 1 { fail fault_at(offset, :one_alternative) }
+  hedges.alternatives(choices) else fail fault_at(offset, :too_confident)
 }
 
 // Reads a phrase and its confidence, and stops at a bar, a closing bracket or the end of the line.
@@ -297,11 +242,11 @@ fn read_choice(edit s: Scanner, edit finder: SplitFinder, speaker: [Guess]) -> C
   while skip_spaces(edit s) and not is_at_end_of_choice(s) {
     offset = s.offset()
     if s.eat("~") {
-      stated = read_confidence(edit s) else fail Fault { offset, problem: :bad_confidence }
+      stated = read_confidence(edit s) else fail fault_at(offset, :bad_confidence)
       return Choice { items, stated }
     }
 
-    if is_at_time(s) or s.peek() is '(' | '{' { fail Fault { offset, problem: :nested } }
+    if not is_at_plain(s) { fail fault_at(offset, :nested) }
     if offset > end { finder.end_word() }
     items.append(read_piece(edit s, edit finder, speaker))
     end = s.offset()
@@ -320,8 +265,8 @@ fn read_confidence(edit s: Scanner) -> Percent? {
 fn is_at_end_of_choice(s: Scanner) -> Bool { s.peek() is '|' | ')' | '}' }
 
 fn expect_close(edit s: Scanner, bracket: Str, opened_at: Size) {
-  if s.is_at_end() { fail Fault { offset: opened_at, problem: :unclosed } }
-  if not s.eat(bracket) { fail Fault { offset: s.offset(), problem: :stray_mark } }
+  if s.is_at_end() { fail fault_at(opened_at, :unclosed) }
+  if not s.eat(bracket) { fail fault_at(s.offset(), :stray_mark) }
 }
 
 // Reads as `read_plain` does, and tells the finder what was there.
@@ -334,13 +279,15 @@ fn read_piece(edit s: Scanner, edit finder: SplitFinder, speaker: [Guess]) -> Li
   items
 }
 
+pub fn is_at_plain(s: Scanner) -> Bool { not (is_at_time(s) or s.peek() is '(' | '{') }
+
 // Reads a word, [unclear] or a sound. Punctuation that stands alone gives no item.
-fn read_plain(edit s: Scanner, speaker: [Guess]) -> List<Item> {
+pub fn read_plain(edit s: Scanner, speaker: [Guess]) -> List<Item> {
   claim if succeeds { is_phrase(result) }
 
   offset = s.offset()
   if s.rest.starts_with("[") {
-    reading = parse_mark(read_brackets(edit s)) else fail Fault { offset, problem: :unknown_mark }
+    reading = parse_mark(read_brackets(edit s)) else fail fault_at(offset, :unknown_mark)
     guesses: List<Guess> = [Guess(reading)]
     return [if reading is :sound(_) { :sound(guesses) } else { :speech(speaker, guesses) }]
   }
@@ -348,7 +295,7 @@ fn read_plain(edit s: Scanner, speaker: [Guess]) -> List<Item> {
   word = read_word(edit s)
   if word.is_empty() {
     is_hidden = s.peek() is some(c) and is_control(c)
-    fail Fault { offset, problem: if is_hidden { :control_character } else { :stray_mark } }
+    fail fault_at(offset, if is_hidden { :control_character } else { :stray_mark })
   }
 
   if word.chars.all(is_punctuation) { [] } else { [:speech(speaker, [Guess(:word(word))])] }

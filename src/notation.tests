@@ -1,3 +1,4 @@
+import ./mistakes { Mistake }
 import ./samples
 
 fn read(text: Str) -> List<Item> { samples.items_of(text) }

@@ -3,7 +3,8 @@ import ./drafts { Draft }
 import ./glossary { Glossary, Style }
 import ./joins
 import ./merge { Merged, is_merge }
-import ./notation { Mistake }
+import ./mistakes { Mistake }
+import ./notation
 import ./omissions { Omission }
 import ./report { is_transcript_of }
 import ./review { is_list_for }
@@ -90,7 +91,7 @@ fn combine_in_order(sources: [OrderedSource], glossary_file: Source, style: Styl
 
   var written = List<Draft>(), refusals = List<Text>()
   terms = glossary.read(glossary_file.text, style) catch e {
-    refusals.push(refusal(glossary_file.name, e))
+    refusals.push(refusal(glossary_file.name, e, e.problem.message()))
     Glossary()
   }
 
@@ -104,7 +105,7 @@ fn combine_in_order(sources: [OrderedSource], glossary_file: Source, style: Styl
     }
 
     draft = notation.read_draft(source.text) catch e {
-      refusals.push(refusal(source.name, e))
+      refusals.push(refusal(source.name, e, e.problem.message))
       continue
     }
 
@@ -116,8 +117,8 @@ fn combine_in_order(sources: [OrderedSource], glossary_file: Source, style: Styl
   :merged(merged_text(joins.transcripts_of(written, terms)))
 }
 
-fn refusal(name: Str, mistake: Mistake) -> Text {
-  "{name}:{mistake.line}:{mistake.column}: {mistake.problem.message}"
+fn refusal<P>(name: Str, mistake: Mistake<P>, message: Str) -> Text {
+  "{name}:{mistake.line}:{mistake.column}: {message}"
 }
 
 fn merged_text(transcripts: [Transcript]) -> Text {

@@ -1,6 +1,6 @@
 // Generated transcripts. They have few different pieces, so that listeners often agree or tie.
 import random
-import ./glossary { Glossary }
+import ./glossary { Glossary, Style }
 import ./joins
 import ./notation
 import ./transcript { Transcript }
@@ -96,4 +96,8 @@ pub fn with_slips(edit rng: random.Rng, words: [Text], listeners: Size) -> List<
 // Returns one listener's items, with no glossary.
 pub fn items_of(text: Str) -> Transcript {
   joins.transcripts_of([notation.read_draft(text)], Glossary())[0]
+}
+
+pub fn glossary_of(text: Str, style: Style = :majority) -> Glossary {
+  glossary.read(text, style) catch _ { panic("a sample glossary was refused") }
 }

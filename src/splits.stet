@@ -4,7 +4,8 @@
 // notation.stet reports each piece of a line as it reads it. Two pieces of text only meet, with
 // nothing to end a word between them, at a round or curly bracket or a speaker's colon.
 import unicode
-import ./notation { Fault, Problem }
+import ./mistakes { Fault }
+import ./notation { Problem }
 import ./transcript { is_punctuation, sign_in, starts_with_digit }
 
 // The text just before a point, as far as what comes next could be part of it. `start` is its
@@ -17,7 +18,7 @@ type StubKind = nothing | sign | word | number | clock
 const no_stub = Stub { kind: :nothing, start: 0 }
 
 // There can be several stubs, since each alternative leaves one of its own.
-pub type SplitFinder { stubs: List<Stub>, pub readonly first_split: Fault? = none }
+pub type SplitFinder { stubs: List<Stub>, pub readonly first_split: Fault<Problem>? = none }
 
 // The stubs before some alternatives, and those that the finished ones have left.
 pub type Fork { before: List<Stub>, after: List<Stub> = [] }

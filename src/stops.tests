@@ -1,10 +1,9 @@
 // Where everyone typed the same words, what stops a writing in one file stops it in all of them.
 import random
-import ./glossary
 import ./joins
 import ./notation
 import ./results { output }
-import ./samples
+import ./samples { glossary_of }
 
 const terms = """
   15 = fifteen = one five
@@ -15,7 +14,7 @@ const terms = """
 
 // Returns whether the first listener's `phrase` becomes one word.
 fn is_joined(phrase: Str, texts: [Str]) -> Bool {
-  joins.transcripts_of(texts.map(text => notation.read_draft(text)), glossary.read(terms))[0]
+  joins.transcripts_of(texts.map(text => notation.read_draft(text)), glossary_of(terms))[0]
     .any(item => item.guesses().any(guess => guess.reading == :word(phrase)))
 }
 

@@ -7,7 +7,7 @@ import ./notation
 import ./omissions { Omission }
 import ./report
 import ./results { output }
-import ./samples { Crosstalk, Panel, items_of, text_of, with_shared_words }
+import ./samples { Crosstalk, Panel, glossary_of, items_of, text_of, with_shared_words }
 import ./transcript { Guess }
 import ./vote { Decision, Share }
 
@@ -242,7 +242,7 @@ fn point_count(text: Str) -> Int { text.lines().count(line => line.starts_with("
 // Returns all that the output is made from, with keys for its spellings.
 fn unspelled(texts: [Text], terms: Str, style: Style) -> (List<Entry>, Set<Omission>) {
   drafts = texts.map(text => notation.read_draft(text))
-  transcripts = joins.transcripts_of(drafts, glossary.read(terms, style))
+  transcripts = joins.transcripts_of(drafts, glossary_of(terms, style))
   merged = merge.merge(transcripts)
   entries = merged.entries.map(entry => match entry {
     :time(_) => copy entry
