@@ -13,7 +13,7 @@ import ./marks
 import ./rows { by_likeness }
 import ./slots
 import ./stretches { Stretch, columns_join, is_below, is_done_up_to, is_stretch, line_up }
-import ./transcript { Transcript, are_in_time_order, has_no_time, keys_of }
+import ./transcript { Transcript, are_in_time_order, has_no_time, have_same_keys }
 
 // Lines up the listeners' whole files. Two cells in `apart` aren't matched if they give one word to
 // different speakers.
@@ -98,6 +98,7 @@ fn with_marks_moved(
   proved require is_stretch(transcripts, stretch) and line_up(transcripts, columns, stretch)
   claim line_up(transcripts, result, stretch)
 
+  if not stretch.has_marks(transcripts) { return columns }
   moves = marks.moves(transcripts, columns)
   slots.rearranged(transcripts, stretch, columns, moves)
 }
@@ -120,8 +121,8 @@ fn word_for_word(transcripts: [Transcript], stretch: Stretch, apart: Set<Cell>) 
 
     word = pause.next_cells()
     if word.any(cell => cell.index == rest.ends[cell.listener] or apart.has(cell)) { return none }
-    keys = word.map(cell => keys_of(cell.item(transcripts).guesses()))
-    if keys.any(each => each != keys[0]) { return none }
+    first = word[0].item(transcripts).guesses()
+    if not word.all(cell => have_same_keys(cell.item(transcripts).guesses(), first)) { return none }
     rest.skip_past(word)
     proof columns_join(transcripts, columns, [word], pause.ends)
     columns.push(word)

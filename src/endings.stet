@@ -3,7 +3,7 @@
 import ./alignment { Cell, Column, is_column }
 import ./omissions { min_stretch }
 import ./slots { Moves, Slot }
-import ./transcript { Item, Transcript, key_of, keys_of }
+import ./transcript { Item, Transcript, have_same_keys, key_of }
 
 type SlottedItem { cell: Cell, item: read Item, slot: Slot }
 
@@ -82,9 +82,9 @@ fn is_same(a: Item, b: Item) -> Bool {
   match a {
     :time(_) => a == b
     :speech(names, words) => b is :speech(others, _)
-      and keys_of(names) == keys_of(others)
-      and keys_of(words) == keys_of(b.guesses())
-    :sound(sounds) => b is :sound(others) and keys_of(sounds) == keys_of(others)
+      and have_same_keys(names, others)
+      and have_same_keys(words, b.guesses())
+    :sound(sounds) => b is :sound(others) and have_same_keys(sounds, others)
   }
 }
 

@@ -57,7 +57,10 @@ pub fn wording(text: Str) -> Text {
   lines.flat_map(line => unicode.words(line)).join(" ")
 }
 
-pub fn is_blank(text: Str) -> Bool { lines_of(text).all(line => line.is_blank()) }
+// Goes a line at a time, so as to stop at the first that isn't blank.
+pub fn is_blank(text: Str) -> Bool {
+  text.split('\n').all(part => lines_of(part).all(line => line.is_blank()))
+}
 
 // Whatever an editor shows as a new line has to end a comment. A file that was joined from parts
 // can have a byte-order mark at the start of any line.

@@ -15,6 +15,8 @@ pub fn by_likeness(transcripts: [Transcript], stretch: Stretch, apart: Set<Cell>
   proved require is_stretch(transcripts, stretch)
   claim line_up(transcripts, result, stretch)
 
+  // Going word for word asks for what lies between each two words, which is usually nothing.
+  if stretch.starts == stretch.ends { return [] }
   fixed = anchors.find(transcripts, stretch, apart)
   var rows = rows_of(transcripts, stretch, apart, fixed)
   spec unsorted = rows

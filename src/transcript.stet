@@ -71,6 +71,16 @@ pub fn key_of(reading: Reading) -> Reading {
 
 pub fn keys_of(guesses: [Guess]) -> List<Reading> { guesses.map(guess => guess.key) }
 
+// Compares as `keys_of` would, without copying the keys.
+pub fn have_same_keys(a: [Guess], b: [Guess]) -> Bool {
+  if a.size != b.size { return false }
+  for at, guess in a {
+    if guess.key != b[at].key { return false }
+  }
+
+  true
+}
+
 fn phrase_key(text: Str) -> Text { unicode.words(text).map(word => word_key(word)).join(" ") }
 
 pub fn is_punctuation(c: Char) -> Bool {
