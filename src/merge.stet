@@ -31,9 +31,7 @@ pub fn merge(transcripts: [Transcript]) -> Merged {
   proved require are_in_time_order(transcripts)
   claim is_merge(transcripts, result.entries)
   claim accounts_for_words(transcripts, result)
-
-  // Nothing is invented, and nothing is sure that every listener doubted.
-  claim every entry in result.entries { is_faithful_entry(transcripts, entry) }
+  claim have_faithful_speakers(transcripts, result.entries)
 
   var columns = align.files(transcripts)
   var votes = all_votes(transcripts, columns)
@@ -56,7 +54,8 @@ pub fn merge(transcripts: [Transcript]) -> Merged {
 
 fn result_of(transcripts: [Transcript], columns: [Column], take votes: List<Vote>) -> Merged {
   proved require are_in_time_order(transcripts) and are_fair_votes(transcripts, columns, votes)
-  claim is_merge(transcripts, result.entries) and are_faithful(transcripts, result.entries)
+  claim is_merge(transcripts, result.entries)
+    and have_faithful_speakers(transcripts, result.entries)
   claim accounts_for_words(transcripts, result)
 
   spec held = votes
@@ -76,10 +75,7 @@ fn result_of(transcripts: [Transcript], columns: [Column], take votes: List<Vote
 
 fn all_votes(transcripts: [Transcript], columns: [Column]) -> List<Vote> {
   proved require are_in_time_order(transcripts) and is_alignment(transcripts, columns)
-  claim are_true_votes(transcripts, columns, result) and are_in_order(result)
-  claim count_once(transcripts, result)
-  claim calls_are_voted_on(transcripts, columns, result)
-  claim every place in 0..columns.size { is_voted_on(transcripts, columns, result, place) }
+  claim are_fair_votes(transcripts, columns, result)
 
   outcomes = first_vote(transcripts, columns)
   spec first = outcomes
@@ -141,7 +137,7 @@ fn first_vote(transcripts: [Transcript], columns: [Column]) -> List<Entry?> {
   proved require are_in_time_order(transcripts) and is_alignment(transcripts, columns)
   claim are_first_votes(transcripts, columns, result)
   claim every outcome in result {
-    if outcome is some(entry) { is_faithful_entry(transcripts, entry) }
+    if outcome is some(entry) { has_faithful_speaker(transcripts, entry) }
   }
 
   names = speakers.decide(transcripts, columns)
@@ -151,7 +147,8 @@ fn first_vote(transcripts: [Transcript], columns: [Column]) -> List<Entry?> {
     invariant entries.size == at and revote.are_within(transcripts, next)
     invariant every place, outcome in entries {
       if outcome is some(entry) {
-        is_first_vote(transcripts, columns, place, entry) and is_faithful_entry(transcripts, entry)
+        is_first_vote(transcripts, columns, place, entry)
+          and has_faithful_speaker(transcripts, entry)
       } else {
         not is_boundary(transcripts, columns[place])
           and item_at(transcripts, columns[place][0]) is :time(_)
@@ -182,7 +179,7 @@ fn first_vote(transcripts: [Transcript], columns: [Column]) -> List<Entry?> {
     }
 
     prove if outcome is some(entry) { is_first_vote(transcripts, columns, at, entry) }
-    proof if outcome is some(entry) { vote_is_faithful(transcripts, columns, at, entry) }
+    proof if outcome is some(entry) { speaker_is_faithful(transcripts, columns, at, entry) }
     entries.push(outcome)
     for cell in column { next[cell.listener] = cell.index + 1 }
   }

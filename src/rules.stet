@@ -1,56 +1,40 @@
 // What a merge promises, in terms of what the listeners wrote.
 part of merge
 
-spec fn guesses_in(item: Item) -> [Guess] {
-  match item {
-    :time(_) => []
-    :speech(speaker, guesses) => speaker + guesses
-    :sound(guesses) => guesses
-  }
-}
-
-// A word, a name or a sound has to be one that some listener wrote, letter for letter.
-spec fn was_written(transcripts: [Transcript], reading: Reading) -> Bool {
-  reading is :unclear | :nothing or any items in transcripts {
-    any item in items {
-      any guess in guesses_in(item) { guess.reading == reading }
-    }
-  }
-}
-
-spec fn was_undoubted(transcripts: [Transcript], key: Reading) -> Bool {
-  key is :unclear | :nothing or any items in transcripts {
-    any item in items {
-      any guess in guesses_in(item) { guess.key == key and guess.weight == certain }
-    }
-  }
-}
-
-spec fn is_faithful(transcripts: [Transcript], decision: Decision) -> Bool {
+// Each winner is among these guesses, letter for letter. It's only sure if one of them was.
+spec fn is_faithful(decision: Decision, guesses: [Guess]) -> Bool {
   every winner in decision.winners {
-    was_written(transcripts, winner.reading)
-      and (not decision.is_sure or was_undoubted(transcripts, winner.key))
+    (winner.reading is :unclear | :nothing
+        or any guess in guesses { guess.reading == winner.reading })
+      and (not decision.is_sure
+        or winner.key is :unclear | :nothing
+        or any guess in guesses { guess.key == winner.key and guess.weight == certain })
   }
 }
 
-spec fn are_genuine(transcripts: [Transcript], guesses: [Guess]) -> Bool {
-  every guess in guesses {
-    was_written(transcripts, guess.reading)
-      and (guess.weight != certain or was_undoubted(transcripts, guess.key))
-  }
+// A word or a sound has to be faithful to what was written in its very own vote.
+spec fn is_as_heard(transcripts: [Transcript], vote: Vote) -> Bool {
+  :speech(_, decision) | :sound(decision) = vote.entry else return true
+  is_faithful(decision, written(transcripts, vote.cells))
 }
 
-spec fn is_faithful_entry(transcripts: [Transcript], entry: Entry) -> Bool {
-  match entry {
-    :time(_) => true
-    :speech(none, decision) | :sound(decision) => is_faithful(transcripts, decision)
-    :speech(some(speaker), decision) =>
-      is_faithful(transcripts, speaker) and is_faithful(transcripts, decision)
-  }
+spec fn names_in(item: Item) -> [Guess] {
+  if item is :speech(names, _) { names } else { [] }
 }
 
-spec fn are_faithful(transcripts: [Transcript], entries: [Entry]) -> Bool {
-  every entry in entries { is_faithful_entry(transcripts, entry) }
+spec fn names_given(transcripts: [Transcript]) -> [Guess] {
+  transcripts.flat_map(items => items.flat_map(item => names_in(item)))
+}
+
+// A speaker is voted on for a whole turn, so their name needn't be in any one word's vote. It has
+// to be faithful to the names in the files. This is all that's promised of a second vote's speaker.
+spec fn has_faithful_speaker(transcripts: [Transcript], entry: Entry) -> Bool {
+  :speech(some(speaker), _) = entry else return true
+  is_faithful(speaker, names_given(transcripts))
+}
+
+spec fn have_faithful_speakers(transcripts: [Transcript], entries: [Entry]) -> Bool {
+  every entry in entries { has_faithful_speaker(transcripts, entry) }
 }
 
 // The entry is the outcome of a vote on just these cells, which are at most one from each listener.
@@ -138,7 +122,7 @@ spec fn is_own_vote(transcripts: [Transcript], columns: [Column], vote: Vote) ->
 
 spec fn are_true_votes(transcripts: [Transcript], columns: [Column], votes: [Vote]) -> Bool {
   every vote in votes {
-    is_faithful_entry(transcripts, vote.entry)
+    has_faithful_speaker(transcripts, vote.entry)
       and (is_own_vote(transcripts, columns, vote) or is_second_vote(transcripts, columns, vote))
   }
 }
@@ -224,22 +208,6 @@ spec fn count_once(transcripts: [Transcript], votes: [Vote]) -> Bool {
   }
 }
 
-// Each winner was written in this very vote. It's only sure if someone there didn't doubt it.
-spec fn is_as_heard(transcripts: [Transcript], vote: Vote) -> Bool {
-  guesses = written(transcripts, vote.cells)
-  if vote.entry is :speech(_, decision) | :sound(decision) {
-    every winner in decision.winners {
-      winner.reading is :unclear | :nothing
-        or ((any guess in guesses { guess.reading == winner.reading })
-          and (not decision.is_sure
-            or winner.key is :unclear | :nothing
-            or any guess in guesses { guess.key == winner.key and guess.weight == certain }))
-    }
-  } else {
-    true
-  }
-}
-
 // Every shared time is there, and all that was voted on is on the side where its listener wrote it.
 spec fn keep_to_shared_times(transcripts: [Transcript], votes: [Vote]) -> Bool {
   every time: Time {
@@ -321,6 +289,7 @@ spec fn are_fair_votes(transcripts: [Transcript], columns: [Column], votes: [Vot
     and every place in 0..columns.size { is_voted_on(transcripts, columns, votes, place) }
 }
 
+// Besides being fair, the votes do no harm: nothing is invented, lost or moved past a shared time.
 spec fn is_merge_by(
   transcripts: [Transcript],
   entries: [Entry],
@@ -328,16 +297,11 @@ spec fn is_merge_by(
   votes: [Vote],
 ) -> Bool {
   opaque
-  is_alignment(transcripts, columns)
+  are_fair_votes(transcripts, columns, votes)
     and entries == shown(votes)
-    and are_true_votes(transcripts, columns, votes)
-    and are_in_order(votes)
-    and (every place in 0..columns.size { is_voted_on(transcripts, columns, votes, place) })
     and (every vote in votes {
       is_as_heard(transcripts, vote) and is_kept(transcripts, entries, vote)
     })
-    and calls_are_voted_on(transcripts, columns, votes)
-    and count_once(transcripts, votes)
     and keep_to_shared_times(transcripts, votes)
 }
 

@@ -1,40 +1,25 @@
 // Why the votes keep the rules in rules.stet.
 part of merge
 
-proof fn polls_are_genuine(transcripts: [Transcript], cells: [Cell], is_unclear: [Bool]) {
-  claim are_genuine(transcripts, speech_poll(transcripts, cells, is_unclear))
-  claim are_genuine(transcripts, sound_poll(transcripts, cells))
-
-  prove are_genuine(transcripts, poll.written(transcripts, cells))
-}
-
-proof fn outcome_is_faithful(
-  transcripts: [Transcript],
-  decision: Decision,
-  guesses: [Guess],
-  listeners: Int,
-) {
-  require are_genuine(transcripts, guesses), is_outcome(decision, guesses, listeners)
-  claim is_faithful(transcripts, decision)
-}
-
 proof fn speaker_is_faithful(
   transcripts: [Transcript],
   columns: [Column],
   place: Int,
-  speaker: Decision,
+  entry: Entry,
 ) {
-  require is_speaker_at(transcripts, columns, place, speaker)
-  claim is_faithful(transcripts, speaker)
+  require has_true_speaker(transcripts, columns, place, entry)
+  claim has_faithful_speaker(transcripts, entry)
 
-  prove every start: Size {
-    every turn: Turn {
-      if is_speaker_of(transcripts, columns, start, turn, speaker) {
-        is_faithful(transcripts, speaker)
+  if entry is :speech(some(speaker), _) {
+    prove every start: Size {
+      every turn: Turn {
+        if is_speaker_of(transcripts, columns, start, turn, speaker) {
+          is_faithful(speaker, names_given(transcripts))
+        }
       }
+    } by {
+      turn_is_faithful(transcripts, columns, start, turn, speaker)
     }
-  } by {
-    turn_is_faithful(transcripts, columns, start, turn, speaker)
   }
 }
 
@@ -46,36 +31,15 @@ proof fn turn_is_faithful(
   speaker: Decision,
 ) {
   require is_speaker_of(transcripts, columns, start, turn, speaker)
-  claim is_faithful(transcripts, speaker)
+  claim is_faithful(speaker, names_given(transcripts))
 
-  prove every _, name in turn.names { are_genuine(transcripts, name) }
-
-  outcome_is_faithful(transcripts, speaker, name_poll(turn.names), turn.names.size)
-}
-
-proof fn vote_is_faithful(transcripts: [Transcript], columns: [Column], place: Int, entry: Entry) {
-  require 0 <= place < columns.size, is_vote_on(transcripts, columns[place], entry)
-  require has_true_speaker(transcripts, columns, place, entry)
-  claim is_faithful_entry(transcripts, entry)
-
-  cells = columns[place]
-  if entry is :speech(some(speaker), _) {
-    speaker_is_faithful(transcripts, columns, place, speaker)
+  prove is_faithful(speaker, name_poll(turn.names))
+  prove every cell: Cell {
+    every guess in names_in(item_at(transcripts, cell)) { names_given(transcripts).has(guess) }
   }
 
-  if entry is :sound(decision) {
-    polls_are_genuine(transcripts, cells, [])
-    outcome_is_faithful(transcripts, decision, sound_poll(transcripts, cells), transcripts.size)
-  }
-
-  if entry is :speech(_, decision) {
-    prove every is_unclear: List<Bool> {
-      if is_outcome(decision, speech_poll(transcripts, cells, is_unclear), transcripts.size) {
-        is_faithful(transcripts, decision)
-      }
-    } by {
-      polls_are_genuine(transcripts, cells, is_unclear)
-    }
+  prove every _, name in turn.names {
+    every guess in name { names_given(transcripts).has(guess) }
   }
 }
 
@@ -115,7 +79,7 @@ spec fn are_votes_on_group(transcripts: [Transcript], group: [Stray], votes: [Vo
   (every at, vote in votes {
     is_vote_on(transcripts, vote.cells, vote.entry)
       and has_true_speaker(transcripts, votes.map(each => each.cells), at, vote.entry)
-      and is_faithful_entry(transcripts, vote.entry)
+      and has_faithful_speaker(transcripts, vote.entry)
       and is_never_plain(vote.entry)
       and (any stray in group { stray.place == vote.place })
       and every cell in vote.cells {
@@ -146,8 +110,8 @@ proof fn ballots_are_voted_on(
 
   claim are_votes_on_group(transcripts, group, votes)
 
-  prove every at, vote in votes { is_faithful_entry(transcripts, vote.entry) } by {
-    vote_is_faithful(transcripts, columns, at, vote.entry)
+  prove every at, vote in votes { has_faithful_speaker(transcripts, vote.entry) } by {
+    speaker_is_faithful(transcripts, columns, at, vote.entry)
   }
 
   prove every at, ballot in ballots {
@@ -171,7 +135,7 @@ spec fn are_second_votes(
   votes: [Vote],
 ) -> Bool {
   (every vote in votes {
-    is_faithful_entry(transcripts, vote.entry)
+    has_faithful_speaker(transcripts, vote.entry)
       and is_second_vote(transcripts, columns, vote)
       and every cell in vote.cells { is_gathered(groups, cell) }
   })
@@ -253,7 +217,7 @@ proof fn first_vote_is_added(
   require are_second_votes(transcripts, columns, groups, second)
   require is_filled_to(transcripts, columns, second, votes, vote.place)
   require outcomes.get(vote.place) is some(some(entry)) and entry == vote.entry
-  require is_own_vote(transcripts, columns, vote), is_faithful_entry(transcripts, vote.entry)
+  require is_own_vote(transcripts, columns, vote), has_faithful_speaker(transcripts, vote.entry)
   claim is_filled_to(transcripts, columns, second, votes + [vote], vote.place + 1)
 
   gathered_cells_lost(transcripts, columns, outcomes, groups, vote.place)
@@ -327,6 +291,16 @@ proof fn order_is_free(
 proof fn vote_is_as_heard(transcripts: [Transcript], held: Vote) {
   require is_vote_on(transcripts, held.cells, held.entry)
   claim is_as_heard(transcripts, held)
+
+  if held.entry is :speech(_, decision) {
+    prove every is_unclear: List<Bool> {
+      if is_outcome(decision, speech_poll(transcripts, held.cells, is_unclear), transcripts.size) {
+        is_faithful(decision, written(transcripts, held.cells))
+      }
+    } by {
+      poll.blanks_back_no_word(transcripts, held.cells, is_unclear)
+    }
+  }
 }
 
 proof fn boundary_divides(transcripts: [Transcript], columns: [Column], votes: [Vote], at: Int) {
@@ -340,11 +314,7 @@ proof fn boundary_divides(transcripts: [Transcript], columns: [Column], votes: [
 }
 
 proof fn votes_do_no_harm(transcripts: [Transcript], columns: [Column], votes: [Vote]) {
-  require is_alignment(transcripts, columns),
-    are_true_votes(transcripts, columns, votes),
-    are_in_order(votes),
-    count_once(transcripts, votes)
-  require every place in 0..columns.size { is_voted_on(transcripts, columns, votes, place) }
+  require are_fair_votes(transcripts, columns, votes)
   claim every held in votes {
     is_as_heard(transcripts, held) and is_kept(transcripts, shown(votes), held)
   } by {
