@@ -40,7 +40,7 @@ test "a line can't mix words, speakers and sounds" {
   expect mistake_in("{first} = {second}") == expected
 }
 
-test "and nor can a writing" {
+test "a writing can't mix words, speakers and sounds" {
   writing =
     each("A: go", "go [sound: a]", "[sound: a] go", "[sound: a] [sound: b]", "[sound: a] A:")
   expect mistake_in("x = {writing}")?.problem == :mixed_writing

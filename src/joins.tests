@@ -28,7 +28,7 @@ test "words are joined just if their entry is also written in another way" {
   expect first_of(["one five", each("One, five.", "150", "15: a", "[sound: 15]")]) == "one/five"
 }
 
-test "that has to be between the same shared times" {
+test "words are only joined for another writing between the same shared times" {
   expect first_of(["one five [0:01] one five", "[0:01] 15"]) == "one/five/one five"
   expect first_of(["one five [0:01] one five", "[0:02] 15"]) == "one five/one five"
   expect first_of(["one five [0:01]", "[0:01] 15", "a"]) == "one five"
@@ -54,14 +54,14 @@ test "a writing runs across round brackets, lines and the same speaker's name" {
   expect first_of(["A: {first}{between}{last}", "15"]) == "one five"
 }
 
-test "but not across other marks, or a change of speaker" {
+test "a writing stops at a time, a sound, unclear speech, a curly bracket or another speaker" {
   between = each("[0:01]", "[sound: a]", "[unclear]", "([unclear])", "\nB:", "\n(A):")
   expect first_of(["A: one {between} five", "15"]).ends_with("/five")
   expect first_of([each(`one {five|nine}`, `{one|-} five`, `{one|a} {five|b}`), "15"])
     .contains("/five")
 }
 
-test "nor past the end of a sentence, unless the glossary has that mark there" {
+test "a writing stops at the end of a sentence, unless the glossary has that mark there" {
   stop = each(".", "?", "!", "...", ".\"", "?”")
   expect first_of(["one{stop} five", "15"]) == "one{stop}/five"
   expect first_of(["\"one, five{stop}", "15"]) == "\"one, five{stop}"

@@ -160,7 +160,7 @@ test "house style that's given twice, or without a glossary" with scenarios {
   })
 }
 
-test "a listener's file can have that option's name" with scenarios {
+test "a listener's file can be named --house-style" with scenarios {
   with_tool(() => {
     write_file("g.txt", "15 = fifteen\n")
     write_file("--house-style", "[00:05] CAPT: flaps 15\n")

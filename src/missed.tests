@@ -86,7 +86,7 @@ test "a turn that most wrote keeps its time, speaker and words among any others"
   }
 }
 
-test "and so it does if the listeners' times are a few seconds apart" (seed: u32) {
+test "a turn that most wrote is kept if the listeners' times are a few seconds apart" (seed: u32) {
   var rng = random.new(seed)
   listeners = 3 + rng.below(4)
   turns = script(edit rng, listeners, listeners / 2 + 1, max_gap: 60, each([], copy phrases[..]))
@@ -105,7 +105,7 @@ test "a turn that half wrote stays at its own time, and out of one that some of 
     .starts_with("{gear} / " + `[01:10] FO: {Engine|-} {fire!|-} / `)
 }
 
-test "but a misheard turn still counts if it's near in time, or has some of the words" {
+test "a misheard turn counts as a hearing if it's near in time, or has some of the words" {
   sure = "[00:10] CAPT: Turn (left)"
   expect merged([sure, sure, each("[00:14] CAPT: Burn right", "[00:19] FO: Turn right")])
     .starts_with(`[00:10] CAPT: Turn {left|right} / `)
@@ -126,14 +126,14 @@ test "those who missed a turn can't overrule those who heard it on its speaker" 
     == "[00:10] FO: Gear up. / [00:40] CAPT: I have control."
 }
 
-test "nor can they remove a doubt about its speaker" {
+test "a listener who missed a turn can't remove a doubt about its speaker" {
   unsure: Text = `[00:10] {CAPT|FO}: Gear up. / [00:40] {CAPT|FO}: I have control.`
   expect merged([unsure, unsure, "[00:10] CAPT: Gear up."])
     == `[00:10] CAPT: Gear up. / [00:40] {CAPT|FO}: I have control. / `
       + "speaker tied at first: CAPT 50% | FO 50%"
 }
 
-test "nor do they get a say by writing a next turn that's left out" {
+test "a listener who missed a turn gets no say in it by writing a next one that's left out" {
   go: Text = "[00:10] A: go"
   expect merged([go, go, "[00:10] B: go / [00:20] B: uh", "[00:20] B: uh", "# Eve"]) == go
 }
@@ -180,7 +180,7 @@ test "a turn doesn't take the time of the next, from a listener who missed it" {
     .starts_with(`B: go / A: {Roger.|-} / [05:04] B: Engine fire!`)
 }
 
-test "but a listener who only missed its first word still marks it" {
+test "a listener who only missed a turn's first word still marks its time" {
   expect merged(["[00:20] A: Roger, wilco", "[00:21] A: wilco", "A: Roger, wilco"])
     == "[00:20] A: Roger, wilco"
 }

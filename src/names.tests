@@ -54,7 +54,7 @@ test "wrong names add no word in files with no times" {
     """
 }
 
-test "nor do they when five listeners get several wrong" {
+test "wrong names add no word when five listeners get several wrong" {
   texts: List<Text> = [
     "[01:05] FO: Gear up.\n[01:25] FO: Left two four zero, up to five thousand.",
     "[01:06] CAPT: Gear up.\n[01:26] FO: Left two four zero, up to five thousand.",
@@ -189,7 +189,7 @@ test "disagreeing about who spoke never adds, drops or reorders a word" (
 }
 
 // These fit a call too, and lining them up as one can add a word.
-test "nor does it if each listener gives the captain a different one of some equal turns" {
+test "no word changes if each listener gives the captain a different one of some equal turns" {
   (listeners, turns) = each((3, 3), (4, 3), (5, 3), (4, 4))
   words: List<Text> = ["gear", "up"]
   for number in 0..turns.pow(listeners) {

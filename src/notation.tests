@@ -92,7 +92,7 @@ test "alternatives of several words are lined up" {
   expect weighed(`{off ~60|[sound: cough]}`) == "-=60|cough=40 off=60|-=40"
 }
 
-test "a speaker can be doubted too" {
+test "a speaker can be doubted" {
   expect read("(FO ~70): a") is [:speech(names, _)] and shown(names) == "FO=70"
   expect read(`{CAPT|FO}: a`) is [:speech(names, _)] and shown(names) == "CAPT=50|FO=50"
   expect read("(First Officer): a") fails Mistake { problem: :misplaced_speaker, .. }
@@ -186,7 +186,7 @@ test "brackets are refused just where they would change the words" {
   }
 }
 
-test "nor can a word run from one pair of brackets into the next" {
+test "a word can't run from one pair of brackets into the next" {
   (first, second) = (each("(5)", `{5|6}`, `{5|[unclear]}`), each("(2)", `{-|2}`))
   expect read("{first}{each("", ".", ":", `{-|[sound: x]}`)}{second}") fails Mistake { .. }
   expect read("{first}{each(" ", ", ", "[sound: x]")}{second}").last() == read(second).last()

@@ -87,14 +87,20 @@ fn expect_doubts_listed(texts: [Text]) {
   expect listed == marked
 }
 
-test "those rules hold when two people talk at once" (hearings: Crosstalk, seed: u8) {
+test "the rules on order, invention and listing hold when two people talk at once" (
+  hearings: Crosstalk,
+  seed: u8,
+) {
   texts = hearings.map(hearing => hearing.text())
   expect_any_order(texts, seed)
   expect_faithful(texts)
   expect_doubts_listed(texts)
 }
 
-test "and when the call shares words with the sentence" (hearings: Crosstalk, seed: u8) {
+test "the rules on order, invention and listing hold when a call shares words with the sentence" (
+  hearings: Crosstalk,
+  seed: u8,
+) {
   texts = hearings.map(hearing => with_shared_words(hearing.text()))
   expect_any_order(texts, seed)
   expect_faithful(texts)
@@ -131,7 +137,10 @@ const scraps = [
 type Jumble = List<u8> where it.size <= 10
 type Jumbles = List<Jumble> where it.size <= 5
 
-test "and for any files that aren't refused" (jumbles: Jumbles, seed: u8) {
+test "the rules on order, invention and listing hold for any files that aren't refused" (
+  jumbles: Jumbles,
+  seed: u8,
+) {
   texts = jumbles
     .map(jumble => jumble.map(pick => scraps[pick % scraps.size]).join(""))
     .filter(text => combined([text]) is :merged(_))

@@ -13,7 +13,7 @@ test "a call that repeats a word of the sentence isn't given to the other speake
     == "FO: (left) / CAPT: now turn left / placed differently at first: left 100%"
 }
 
-test "nor is it if a listener misheard it" {
+test "a call that repeats a word keeps its speaker, although a listener misheard it" {
   words = ["now", "turn", "left"]
   expect brief(hearings(words, "left", [3, 1, 2, 3]) + hearings(words, "yes", [1]))
     == `CAPT: now / FO: (left) / CAPT: turn left / placed differently after "now": left 80% | yes 20%`
@@ -35,12 +35,12 @@ test "a call is kept even if everyone's words come in the same order" {
     .starts_with("CAPT: seven / FO: (zero) / CAPT: zero zero / ")
 }
 
-test "and if its copies could pass for words that each listener missed" {
+test "a call is kept if its copies could pass for words that each listener missed" {
   expect brief(hearings(["pull", "up", "pull", "up"], "up", [4, 2, 4, 0, 1]))
     .starts_with("FO: (up) / CAPT: pull up pull up / ")
 }
 
-test "and if it hid a word of the sentence from one listener" {
+test "a call is kept if it hid a word of the sentence from one listener" {
   texts = hearings(sentence.words().list()[..6], "birds two", [0, 3])
     + hearings(["turn", "left", "heading", "four", "zero"], "birds two", [3])
   expect brief(texts) == "CAPT: turn left heading / FO: birds two / CAPT: two four zero"
@@ -117,7 +117,7 @@ test "a call is kept whatever alternatives everyone typed beside it" (points: Po
   expect said_by(entries, "CAPT") == said_by(merged(texts), "CAPT")
 }
 
-test "and if the call is itself alternatives, in any order" (points: Points, size: u8) {
+test "a call is kept if it's itself alternatives, in any order" (points: Points, size: u8) {
   words = List.filled(2 + size % 3, Str("zero"))
   call = each(`{zero|hero}`, `{hero|zero}`, `{hero ~30|zero}`, `{zero ~30|hero}`)
   entries = merged(hearings(words, call, points.map(at => at % (words.size + 1))))

@@ -363,7 +363,7 @@ fn expect_each_copy_counts_once(texts: [Text]) {
   }
 }
 
-test "nor does any one copy of a word, whatever other copies go unused" (hearings: Crosstalk) {
+test "no copy of a word counts twice, whatever other copies go unused" (hearings: Crosstalk) {
   texts = hearings.map(hearing => hearing.text())
   expect_each_copy_counts_once(texts)
   expect_each_copy_counts_once(texts.map(text => with_shared_words(text)))
@@ -420,8 +420,8 @@ test "one listener's wrong name is outvoted without a trace" (talk: Conversation
   expect output(others + [talk.text(is_misnamed: true)]) == output(others)
 }
 
-// Their mishearings lose to what they took for another speaker's words, and so are gathered.
-test "a second vote keeps none of that listener's mishearings" (talk: Conversation) {
+// A listener's mishearings lose to what they took for another speaker's words, and so are gathered.
+test "a second vote keeps no mishearing that's under a wrong name" (talk: Conversation) {
   others = List.filled(each(2..5), talk.text())
   found = speech_in(merged(others + [talk.text(is_misnamed: true, has_slips: true)]))
   expect found.all(decision => decision.is_sure and not decision.is_moved)
@@ -429,7 +429,9 @@ test "a second vote keeps none of that listener's mishearings" (talk: Conversati
     == talk.turns.flat_map(turn => turn.phrase.map(spoken => Reading.word(spoken.word.name)))
 }
 
-test "nor does it if others made out nothing" (talk: Conversation) {
+test "a second vote keeps no mishearing under a wrong name, even if others made out nothing" (
+  talk: Conversation,
+) {
   unclear = talk.turns.map(turn => "{turn.speaker.name}: [unclear]").join("\n")
   others = List.filled(2, talk.text()) + List.filled(each(1..4), unclear)
   found = speech_in(merged(others + [talk.text(is_misnamed: true, has_slips: true)]))
@@ -437,7 +439,7 @@ test "nor does it if others made out nothing" (talk: Conversation) {
 }
 
 // README.md gives this as a limit.
-test "but it can then add a mark of unclear speech under the wrong name" {
+test "a second vote can add a mark of unclear speech under a wrong name" {
   expect brief(["A: a b c d", "B: (x) b c (y)", "A: [unclear]"])
     .starts_with(`B: {[unclear]|-} / A: (a) b c (d) / tied at first: [unclear] 33% | no word 33%`)
 }

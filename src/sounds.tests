@@ -13,7 +13,7 @@ test "a shout that everyone wrote isn't lost among the sounds around it" {
   expect words_kept(texts) == "Fire! Engine two."
 }
 
-test "nor is a word that two of three wrote, on opposite sides of one sound" {
+test "a word that two of three wrote on opposite sides of one sound isn't lost" {
   texts: List<Text> = [
     "FO: trim five [sound: click] point two units",
     "FO: trim five point [sound: click] two units",

@@ -86,7 +86,7 @@ test "a word, a tie or kept unclear speech ends a gap" {
     == brief([others, others, others])
 }
 
-test "so does a word that a second vote put there, which isn't itself left out" {
+test "a word that a second vote keeps ends a gap, and isn't itself left out" {
   others: List<Text> = ["A: a w x\nB: birds\nA: y z", "A: a w x y z\nB: birds"]
   kept = `A: a / B: (birds) / A: w x y z / placed differently after "a": birds 100%`
   expect brief(others + ["A: a {first_five}\nB: birds\nA: {last_five} w x y z"]) == kept
@@ -217,7 +217,7 @@ test "an earlier slip, or another time, doesn't hide where a file stops" {
   expect output([short, short, flaps + rest_of_flight(false)]).ends_with(": 14 words\n")
 }
 
-test "nor does stopping inside a phrase that the glossary joins" {
+test "stopping inside a phrase that the glossary joins doesn't hide where a file stops" {
   short: Text = "CAPT: Heading two four"
   whole = "{short} zero. Shut down number two. We have four minutes. Hold on 240 now."
   expect brief([short, short, whole], "240 = two four zero")

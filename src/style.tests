@@ -1,7 +1,7 @@
 // House style prints an entry's first writing, in each vote where a listener wrote it.
 import ./results { brief, output }
 
-test "a word, a phrase, a speaker and a sound" {
+test "house style applies to a word, a phrase, a speaker and a sound" {
   terms = "15 = fifteen = one five\n"
     + "takeoff = take-off = take off\n"
     + "CAPT: = Captain:\n"
@@ -26,7 +26,7 @@ test "a word, a phrase, a speaker and a sound" {
     """
 }
 
-test "a tie, in the transcript and the list" {
+test "house style applies to a tie, in the transcript and the list" {
   terms = "15 = fifteen\nfifty = 50\n"
   texts: List<Text> = [
     "[00:10] FO: Speed (15 ~40) knots (now).\n",
@@ -66,7 +66,7 @@ test "a first writing that's spelled in several ways" {
     """
 }
 
-test "a second vote and its speaker" {
+test "house style applies to a second vote and its speaker" {
   terms = "V1 = vee one\nFO: = F/O:\n"
   texts: List<Text> = [
     "[00:10] FO: V1\nCAPT: Turn left heading two four zero.\n[00:15] TWR: Roger.\n",
@@ -122,7 +122,7 @@ test "one listener's first writing is enough, however they doubted it" {
   expect styled(["Captain: a", "Captain: a", each("CAPT: a", `{CAPT|FO}: a`)]) == "CAPT: a"
 }
 
-test "its spellings compete as usual, and the glossary's own has no say" {
+test "a first writing's spellings compete as usual, and the glossary's own has no say" {
   expect styled(["50", "50", "(fifty)", "(Fifty. ~60)"]) == "Fifty."
   expect styled(["number two", "number two", "no 2"]) == "no 2"
 }

@@ -164,7 +164,10 @@ test "entries that are written in only one way change nothing" (panel: Panel, he
   for texts in drawn_texts(panel, hearings) { expect output(texts, unused_terms) == output(texts) }
 }
 
-test "nor do they in house style, whichever writing is first" (panel: Panel, hearings: Crosstalk) {
+test "entries that are written in only one way change nothing, whichever writing is first" (
+  panel: Panel,
+  hearings: Crosstalk,
+) {
   reversed = unused_terms.lines().map(line => line.split('=').list().reversed().join("="))
   for texts in drawn_texts(panel, hearings) {
     expect output(texts, unused_terms, :house) == output(texts)

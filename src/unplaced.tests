@@ -21,7 +21,7 @@ test "a word that everyone heard, but at different points, is listed" {
     """
 }
 
-test "it doesn't matter who was named, or whether the word was doubted" {
+test "a word is listed as not placed whoever was named, and even if it was doubted" {
   texts: List<Text> = [
     "[00:10] CAPT: Turn left heading two four zero.\n[00:15] TWR: Roger.",
     "[00:10] CAPT: Turn left heading\nFE: (Check speed)\nCAPT: two four zero.\n[00:15] TWR: Roger.",
@@ -63,7 +63,7 @@ test "a word is skipped if a line of its passage already gives it a percentage" 
     """
 }
 
-test "that line may come later, but not in another passage" {
+test "a word's percentage on a later line counts as listing it, but not one in another passage" {
   expect brief(["x a b c (x)", "a b x c (x)", "a b c (x)"])
     == `a b c (x) / doubtful after "a b c": x 50%`
   expect brief(["x a b c [0:01] (x)", "a b x c [0:01] (x)", "a b c [0:01] (x)"])
@@ -109,7 +109,7 @@ test "a word that loses its second vote is listed where it was written, unless t
 
 // Each stray word is written by one listener, with three words that all wrote on either side. So
 // it's sure to lose, and the whole list can be worked out without an alignment.
-test "the list has just those words, each at its first copy and with the surest ones' share" (
+test "just the words that most lost are listed, at their first copy and by their surest ones" (
   seed: u32,
 ) {
   var rng = random.new(seed), expected = List<Text>()
