@@ -102,29 +102,34 @@ test "a joined writing is one word in a tie, a quotation and a stretch" {
 
 // The rest of this file is a slow model of the rules, which works on drawn words and not on text.
 // `is_stopped` is true if another listener's copy is final, and that counts for this one.
-data Word { letter: Text, is_final: Bool, confidence: Int, is_stopped: Bool = false }
+data DrawnWord { letter: Text, is_final: Bool, confidence: Int, is_stopped: Bool = false }
 
-type Token = word(Word) | either(List<Word>, List<Word>) | time(Int) | speaker(Text) | sound
+type DrawnToken =
+  | word(DrawnWord)
+  | either(List<DrawnWord>, List<DrawnWord>)
+  | time(Int)
+  | speaker(Text)
+  | sound
 
 // A word of a transcript. `meaning` is its entry, or else its letter.
 data Heard { text: Text, confidence: Int, meaning: Text }
 
 // Words that a writing may run across. `side` is which alternative they're in, if any.
-data Run { stretch: Int, side: Int?, words: List<Word> }
+data Run { stretch: Int, side: Int?, words: List<DrawnWord> }
 
-data Term { entry: Int, words: List<Word> }
+data Term { entry: Int, words: List<DrawnWord> }
 
-fn Word.text(self) -> Text {
+fn DrawnWord.text(self) -> Text {
   if @is_final { "{@letter}." } else { @letter }
 }
 
-fn spaced(words: [Word]) -> Text { words.map(word => word.text()).join(" ") }
+fn spaced(words: [DrawnWord]) -> Text { words.map(word => word.text()).join(" ") }
 
-fn letters(words: [Word]) -> Text { words.map(word => word.letter).join("") }
+fn letters(words: [DrawnWord]) -> Text { words.map(word => word.letter).join("") }
 
-fn drawn_words(edit rng: random.Rng, most: Size, confidence: Int) -> List<Word> {
+fn drawn_words(edit rng: random.Rng, most: Size, confidence: Int) -> List<DrawnWord> {
   List.filled_by(1 + rng.below(most), _ => {
-    Word { letter: ["a", "b", "c"][rng.below(3)], is_final: rng.below(6) == 0, confidence }
+    DrawnWord { letter: ["a", "b", "c"][rng.below(3)], is_final: rng.below(6) == 0, confidence }
   })
 }
 
@@ -139,8 +144,8 @@ fn drawn_terms(edit rng: random.Rng) -> List<Term> {
   found.filter(term => found.count(other => other.entry == term.entry) > 1)
 }
 
-fn drawn_tokens(edit rng: random.Rng) -> List<Token> {
-  var tokens = List<Token>()
+fn drawn_tokens(edit rng: random.Rng) -> List<DrawnToken> {
+  var tokens = List<DrawnToken>()
   for second in 0..3 {
     if rng.below(4) > 0 { tokens.push(:time(second)) }
     for _ in 0..rng.below(10) {
@@ -157,20 +162,20 @@ fn drawn_tokens(edit rng: random.Rng) -> List<Token> {
 }
 
 // Returns the same words, with other full stops and without some of the other marks.
-fn retyped(edit rng: random.Rng, tokens: [Token]) -> List<Token> {
+fn retyped(edit rng: random.Rng, tokens: [DrawnToken]) -> List<DrawnToken> {
   tokens.filter_map(token => match token {
-    :word(word) => Token.word(with_drawn_stops(edit rng, [word])[0])
+    :word(word) => DrawnToken.word(with_drawn_stops(edit rng, [word])[0])
     :either(left, right) =>
-      Token.either(with_drawn_stops(edit rng, left), with_drawn_stops(edit rng, right))
+      DrawnToken.either(with_drawn_stops(edit rng, left), with_drawn_stops(edit rng, right))
     else => if rng.below(3) > 0 { token } else { none }
   })
 }
 
-fn with_drawn_stops(edit rng: random.Rng, words: [Word]) -> List<Word> {
-  words.map(word => Word { ..word, is_final: rng.below(8) == 0 })
+fn with_drawn_stops(edit rng: random.Rng, words: [DrawnWord]) -> List<DrawnWord> {
+  words.map(word => DrawnWord { ..word, is_final: rng.below(8) == 0 })
 }
 
-fn Token.text(self) -> Text {
+fn DrawnToken.text(self) -> Text {
   match self {
     :word(word) if word.confidence < 100 => "({word.text()} ~{word.confidence})"
     :word(word) => word.text()
@@ -181,7 +186,7 @@ fn Token.text(self) -> Text {
   }
 }
 
-fn runs_in(tokens: [Token], everyone: [List<Token>]) -> List<Run> {
+fn runs_in(tokens: [DrawnToken], everyone: [List<DrawnToken>]) -> List<Run> {
   var runs = List<Run>(), stretch = -1, name = "", last_name: Text? = none
   for token in tokens {
     match token {
@@ -220,7 +225,7 @@ fn with_others_stops(own: [Run], everyone: [List<Run>]) -> List<Run> {
       for word in run.words {
         if rows.any(row => begins_run(row, done)) { cut.push(Run { ..run, words: [] }) }
         is_stopped = rows.any(row => row.flat_map(each => each.words)[done].is_final)
-        cut[cut.size - 1].words.push(Word { ..word, is_stopped })
+        cut[cut.size - 1].words.push(DrawnWord { ..word, is_stopped })
         done += 1
       }
     }
@@ -235,14 +240,14 @@ fn begins_run(runs: [Run], word: Int) -> Bool {
 }
 
 // Divides the words into writings, and single words that are in none.
-fn pieces_of(words: [Word], all: [Term]) -> List<(Term?, List<Word>)> {
+fn pieces_of(words: [DrawnWord], all: [Term]) -> List<(Term?, List<DrawnWord>)> {
   if words.is_empty() { return [] }
   longest: Term? = all.filter(term => fits(term, words)).max_by(term => term.words.size)
   size = longest?.words.size else 1
   [(longest, copy words[..size])] + pieces_of(words[size..], all)
 }
 
-fn fits(term: Term, words: [Word]) -> Bool {
+fn fits(term: Term, words: [DrawnWord]) -> Bool {
   if not letters(words).starts_with(letters(term.words)) { return false }
   for at in 0..term.words.size - 1 {
     if (words[at].is_final or words[at].is_stopped) and not term.words[at].is_final { return false }
@@ -258,7 +263,7 @@ fn modeled(run: Run, all_runs: [Run], all: [Term]) -> List<Heard> {
   pieces_of(run.words, all).flat_map(((longest, words)) => {
     is_joined =
       longest is some(term) and found.any(each => each.entry == term.entry and each != term)
-    groups: List<List<Word>> = if is_joined { [words] } else { words.map(word => [word]) }
+    groups: List<List<DrawnWord>> = if is_joined { [words] } else { words.map(word => [word]) }
     groups.map(group => Heard {
       text: spaced(group),
       confidence: group.map(word => word.confidence).min() else panic("it has a word"),

@@ -2,19 +2,16 @@
 import random
 import ./merge { Entry }
 import ./report
-import ./results { brief, output }
+import ./results { brief, entries_of, output }
 import ./samples { items_of, phrases }
 import ./transcript { Item, certain }
 import ./vote { Decision }
-
-// Merges files that have " / " between their lines.
-fn merged(texts: [Text]) -> Text { brief(texts.map(text => text.replace(" / ", "\n"))) }
 
 test "a turn is kept, at its time, when each listener misses a different one" {
   gear = "[00:10] CAPT: Gear up."
   fire = "[01:10] {each("CAPT", "FO")}: Engine fire!"
   turn = "[02:10] TWR: Turn left."
-  expect merged(["{gear} / {turn}", "{gear} / {fire}", "{fire} / {turn}"])
+  expect brief(["{gear} / {turn}", "{gear} / {fire}", "{fire} / {turn}"])
     == "{gear} / {fire} / {turn}"
 }
 
@@ -101,41 +98,41 @@ test "a turn that most wrote is kept if the listeners' times are a few seconds a
 
 test "a turn that half wrote stays at its own time, and out of one that some of them missed" {
   (gear, fire) = ("[00:10] CAPT: Gear up.", "[01:10] FO: Engine fire!")
-  expect merged([gear, gear, gear, "{gear} / {fire}", fire, fire])
+  expect brief([gear, gear, gear, "{gear} / {fire}", fire, fire])
     .starts_with("{gear} / " + `[01:10] FO: {Engine|-} {fire!|-} / `)
 }
 
 test "a misheard turn counts as a hearing if it's near in time, or has some of the words" {
   sure = "[00:10] CAPT: Turn (left)"
-  expect merged([sure, sure, each("[00:14] CAPT: Burn right", "[00:19] FO: Turn right")])
+  expect brief([sure, sure, each("[00:14] CAPT: Burn right", "[00:19] FO: Turn right")])
     .starts_with(`[00:10] CAPT: Turn {left|right} / `)
 }
 
 test "a time that only some marked isn't a boundary for the others' words" {
   marked = "[00:10] CAPT: Flaps / [00:40] FO: (fifteen)"
   unmarked = "[00:10] CAPT: Flaps / FO: fifty"
-  expect merged([marked, marked, unmarked]).contains(`[00:40] FO: {fifteen|fifty}`)
-  expect merged([marked, unmarked, unmarked]) == "[00:10] CAPT: Flaps / FO: fifty"
+  expect brief([marked, marked, unmarked]).contains(`[00:40] FO: {fifteen|fifty}`)
+  expect brief([marked, unmarked, unmarked]) == "[00:10] CAPT: Flaps / FO: fifty"
 }
 
 test "those who missed a turn can't overrule those who heard it on its speaker" {
   captain: Text = "[00:10] CAPT: Gear up. / [00:40] CAPT: I have control."
   first_officer: Text = "[00:10] FO: Gear up. / [00:40] FO: I have control."
   missed: Text = "[00:10] FO: Gear up."
-  expect merged([captain, captain, first_officer, missed, missed])
+  expect brief([captain, captain, first_officer, missed, missed])
     == "[00:10] FO: Gear up. / [00:40] CAPT: I have control."
 }
 
 test "a listener who missed a turn can't remove a doubt about its speaker" {
   unsure: Text = `[00:10] {CAPT|FO}: Gear up. / [00:40] {CAPT|FO}: I have control.`
-  expect merged([unsure, unsure, "[00:10] CAPT: Gear up."])
+  expect brief([unsure, unsure, "[00:10] CAPT: Gear up."])
     == `[00:10] CAPT: Gear up. / [00:40] {CAPT|FO}: I have control. / `
       + "speaker tied at first: CAPT 50% | FO 50%"
 }
 
 test "a listener who missed a turn gets no say in it by writing a next one that's left out" {
   go: Text = "[00:10] A: go"
-  expect merged([go, go, "[00:10] B: go / [00:20] B: uh", "[00:20] B: uh", "# Eve"]) == go
+  expect brief([go, go, "[00:10] B: go / [00:20] B: uh", "[00:20] B: uh", "# Eve"]) == go
 }
 
 // A vote among just a turn's writers shows what they alone make of its speaker.
@@ -144,11 +141,10 @@ test "only those who wrote a turn have a say in its speaker" (seed: u32) {
   listeners = 3 + rng.below(5)
   turns = script(edit rng, listeners, quorum: 1, max_gap: 60, [])
   habit = rng.below(1000)
-  entries =
-    results.merged(files(turns, listeners, (turn, listener) => named(turn, listener, habit)))
+  entries = entries_of(files(turns, listeners, (turn, listener) => named(turn, listener, habit)))
   for turn in turns {
     if 2 * turn.writers.size <= listeners { continue }
-    alone = results.merged(turn.writers.sorted().map(listener => named(turn, listener, habit)))
+    alone = entries_of(turn.writers.sorted().map(listener => named(turn, listener, habit)))
     start = entries.find(alone[0]) else panic("the time of {turn.line()} is kept")
     expect speakers_in(entries[start..].first_items(alone.size)) == speakers_in(alone)
   }
@@ -168,7 +164,7 @@ test "a time that most marked is kept, although one of them missed the turn befo
   gear = "[00:10] CAPT: Gear up."
   roger = "[00:20] FO: Roger."
   fire = each("Engine fire!", "uh Engine fire!", "[unclear] fire!", "fire!")
-  expect merged([
+  expect brief([
     "{gear} / {roger} / [05:00] FO: Engine fire!",
     "{gear} / [05:04] FO: {fire}",
     "{gear} / {roger} / FO: Engine fire!",
@@ -176,17 +172,17 @@ test "a time that most marked is kept, although one of them missed the turn befo
 }
 
 test "a turn doesn't take the time of the next, from a listener who missed it" {
-  expect merged(["B: go / A: Roger. / B: Engine fire!", "B: go / [05:04] B: Engine fire!"])
+  expect brief(["B: go / A: Roger. / B: Engine fire!", "B: go / [05:04] B: Engine fire!"])
     .starts_with(`B: go / A: {Roger.|-} / [05:04] B: Engine fire!`)
 }
 
 test "a listener who only missed a turn's first word still marks its time" {
-  expect merged(["[00:20] A: Roger, wilco", "[00:21] A: wilco", "A: Roger, wilco"])
+  expect brief(["[00:20] A: Roger, wilco", "[00:21] A: wilco", "A: Roger, wilco"])
     == "[00:20] A: Roger, wilco"
 }
 
 test "a time that most marked isn't displaced by others' later ones" {
-  expect merged([
+  expect brief([
     "[00:19] TWR: check / [00:32] CAPT: set",
     "[00:32] CAPT: set",
     "[00:32] CAPT: set",
@@ -231,7 +227,7 @@ test "marks before one word count together, whatever their writers missed" (seed
 
 test "marks of one time stay together if a repeated word is matched with a later copy" {
   later = "[01:28] FO: roger / [02:18] TWR: go"
-  expect merged([
+  expect brief([
     "CAPT: roger / {later}",
     "[00:57] CAPT: roger / {later}",
     "[00:57] FO: roger / TWR: go",
@@ -239,7 +235,7 @@ test "marks of one time stay together if a repeated word is matched with a later
 }
 
 test "a mark isn't drawn to a far one whose turn its listener left unmarked" {
-  expect merged([
+  expect brief([
     "[00:43] FO: Set. / [01:22] TWR: Go ahead. / CAPT: Gear is up. / FO: Checked.",
     "TWR: Go ahead. / [02:15] CAPT: Gear is up. / [02:50] FO: Checked.",
     "[00:40] FO: Set. / [02:49] FO: Checked.",
@@ -251,10 +247,9 @@ test "wrong names don't cost a turn that most wrote, even among equal ones" (see
   listeners = 3 + rng.below(5)
   turns = script(edit rng, listeners, listeners / 2 + 1, max_gap: each(2, 60), checks[..3])
   habit = rng.below(1000)
-  entries =
-    results.merged(files(turns, listeners, (turn, listener) => named(turn, listener, habit)))
+  entries = entries_of(files(turns, listeners, (turn, listener) => named(turn, listener, habit)))
   alone = turns.flat_map(turn => {
-    results.merged(turn.writers.sorted().map(listener => named(turn, listener, habit)))
+    entries_of(turn.writers.sorted().map(listener => named(turn, listener, habit)))
   })
 
   expect speakers_in(entries) == speakers_in(alone)
@@ -265,7 +260,7 @@ test "a call isn't taken for another listener's readback at the same second" {
     "[00:{second.zero_pad(2)}] CAPT: Flaps up. / [00:{second + 2}] FO: Flaps up."
   })
 
-  expect merged(texts) == "[00:10] CAPT: Flaps up. / [00:12] FO: Flaps up."
+  expect brief(texts) == "[00:10] CAPT: Flaps up. / [00:12] FO: Flaps up."
 }
 
 test "a listener who missed a turn still votes against its words" {

@@ -1,7 +1,7 @@
 // Listeners who disagree about who spoke.
 import random
 import ./merge { Entry }
-import ./results { brief, merged, output, said_by, words_kept }
+import ./results { brief, entries_of, output, said_by, words_kept }
 import ./samples { phrases, talked_over, with_slips }
 import ./transcript { Reading }
 
@@ -185,7 +185,7 @@ test "disagreeing about who spoke never adds, drops or reorders a word" (
 ) {
   var rng = random.new(seed)
   panel = hearings(edit rng, listeners: 2 + rng.below(6), turns: 2 + rng.below(7), odds: 3)
-  expect_words(merged(texts_of(panel, is_timed)), words_in(panel[0]))
+  expect_words(entries_of(texts_of(panel, is_timed)), words_in(panel[0]))
 }
 
 // These fit a call too, and lining them up as one can add a word.
@@ -199,7 +199,7 @@ test "no word changes if each listener gives the captain a different one of some
       Turn { name: if at == pick { "CAPT" } else { "FO" }, words }
     }))
 
-    expect_words(merged(texts_of(panel, is_timed: false)), words_in(panel[0]))
+    expect_words(entries_of(texts_of(panel, is_timed: false)), words_in(panel[0]))
   }
 }
 
@@ -224,7 +224,7 @@ test "a listener's slip is outvoted, whatever names are wrong around it" (
   at = rng.below(panel[listener][turn].words.size)
   edit word = panel[listener][turn].words[at]
   word = each("", "({word})", words[rng.below(words.size)])
-  expect_words(merged(texts_of(panel, is_timed)), words)
+  expect_words(entries_of(texts_of(panel, is_timed)), words)
 }
 
 // No time is shared, so the call and the wrong names are lined up together.
@@ -240,7 +240,7 @@ test "a call that repeats its sentence is kept among wrong names" (seed: u32, is
   })
 
   texts = texts_of(panel, is_timed)
-  entries = merged(List.filled_by(panel.size, at => texts[at] + crosstalk[at]))
+  entries = entries_of(List.filled_by(panel.size, at => texts[at] + crosstalk[at]))
   end = entries.find_where(entry => {
     entry is :speech(_, decision) and decision.winners[0].reading == :word("say")
   }) else panic("the tower is heard")
@@ -253,13 +253,14 @@ test "a call that repeats its sentence is kept among wrong names" (seed: u32, is
 }
 
 test "a listener who swaps the pilots throughout doesn't shift a checklist by a turn" {
-  entries = merged(["CAPT: check\nFO: check\n".repeat(10), "FO: check\nCAPT: check\n".repeat(10)])
+  entries =
+    entries_of(["CAPT: check\nFO: check\n".repeat(10), "FO: check\nCAPT: check\n".repeat(10)])
   expect_words(entries, List.filled(20, "check"))
 }
 
 test "a wrong name doesn't let a sound split a word in two" {
   texts: List<Text> = ["FO: check [sound: click]", "CAPT: [sound: click] check"]
-  expect_words(merged(each(texts, texts.reversed())), ["check"])
+  expect_words(entries_of(each(texts, texts.reversed())), ["check"])
 }
 
 // The turns are much alike, and listeners put sounds and times of their own anywhere among them.
@@ -280,7 +281,7 @@ test "the same words are always lined up word for word" (seed: u32) {
     text
   })
 
-  expect_words(merged(texts), words)
+  expect_words(entries_of(texts), words)
 }
 
 test "stray words don't scatter a sentence when the panel is split on who is who" {

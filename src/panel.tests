@@ -1,13 +1,7 @@
 import random
-import ./results { output }
-import ./samples { Crosstalk, Panel, items_of, text_of, with_shared_words }
+import ./results { outcome, output }
+import ./samples { Crosstalk, Panel, items_of, text_of, texts_of, with_shared_words }
 import ./transcript { Guess, certain }
-
-fn combined(texts: [Text]) -> Outcome {
-  combine(List.filled_by(texts.size, at => Source { name: "{at}", text: texts[at] }))
-}
-
-fn texts_of(panel: Panel) -> List<Text> { panel.map(script => text_of(script)) }
 
 test "the files' order, names and comments change nothing" (panel: Panel, seed: u8) {
   expect_any_order(texts_of(panel), seed)
@@ -16,12 +10,7 @@ test "the files' order, names and comments change nothing" (panel: Panel, seed: 
 fn expect_any_order(texts: [Text], seed: u8) {
   var rng = random.new(seed), others = texts.map(text => "# {rng.below(9)}\n\n{text}")
   rng.shuffle(edit others)
-  expect combined(texts) is :merged(_) and combined(others) == combined(texts)
-}
-
-fn output_for(texts: [Text]) -> Text {
-  :merged(text) = combined(texts) else panic("a sample was refused")
-  text
+  expect outcome(texts) is :merged(_) and outcome(others) == outcome(texts)
 }
 
 // Returns the guesses at words, sounds and speakers' names.
@@ -38,7 +27,7 @@ test "the output reads back, with nothing invented and nothing surer than it was
 
 fn expect_faithful(texts: [Text]) {
   written = texts.flat_map(text => all_guesses(text))
-  for guess in all_guesses(output_for(texts)) {
+  for guess in all_guesses(output(texts)) {
     if guess.reading is :unclear | :nothing { continue }
     expect written.any(each => each.reading == guess.reading)
     if guess.weight == certain {
@@ -49,12 +38,12 @@ fn expect_faithful(texts: [Text]) {
 
 test "the output has every shared time, and only times that were written" (panel: Panel) {
   transcripts = panel.map(script => items_of(text_of(script)))
-  output = items_of(output_for(texts_of(panel)))
+  printed = items_of(output(texts_of(panel)))
   for item in transcripts[0] {
-    if item is :time(_) and transcripts.all(items => items.has(item)) { expect output.has(item) }
+    if item is :time(_) and transcripts.all(items => items.has(item)) { expect printed.has(item) }
   }
 
-  for item in output {
+  for item in printed {
     if item is :time(_) { expect transcripts.any(items => items.has(item)) }
   }
 }
@@ -67,7 +56,7 @@ test "every mark of doubt in the output has its line in the list" (panel: Panel)
 const unmarked = ["speaker", "left out", "sound disputed", "not placed"]
 
 fn expect_doubts_listed(texts: [Text]) {
-  text = output_for(texts)
+  text = output(texts)
   var listed = Map<Text, Int>(), heading = ""
   for line in text.lines() {
     if line.strip_prefix("# From ") is some(range) { heading = range.cut_text(" to ").0 }
@@ -143,7 +132,7 @@ test "the rules on order, invention and listing hold for any files that aren't r
 ) {
   texts = jumbles
     .map(jumble => jumble.map(pick => scraps[pick % scraps.size]).join(""))
-    .filter(text => combined([text]) is :merged(_))
+    .filter(text => outcome([text]) is :merged(_))
   if texts.is_empty() { return }
   expect_any_order(texts, seed)
   expect_faithful(texts)
@@ -156,25 +145,24 @@ test "listeners who all agree get their own transcript back" (
 ) {
   sure = words.filter(piece => piece is :flaps | :fifteen | :fifty | :click | :next_second)
   text = text_of(sure.first_items(30))
-  :merged(output) = combined(List.filled(1 + extra % 4, text)) else panic("a sample was refused")
-  expect items_of(output) == items_of(text)
-  expect output.ends_with("# Nothing needs another listen.\n")
+  printed = output(List.filled(1 + extra % 4, text))
+  expect items_of(printed) == items_of(text)
+  expect printed.ends_with("# Nothing needs another listen.\n")
 }
 
 test "a comment ends at a carriage return" {
   texts: List<Text> = ["# Ann\rCAPT: flaps\r", "# Bob\rCAPT: flaps\r", "CAPT: flaps\n"]
-  expect output_for(texts).starts_with("CAPT: flaps\n")
+  expect output(texts).starts_with("CAPT: flaps\n")
 }
 
 test "a file can be two parts that each begin with a byte-order mark" {
-  expect output_for(["\u{feff}A: go\n\u{feff}[0:05] B: stop"])
-    .starts_with("A: go\n[00:05] B: stop\n")
+  expect output(["\u{feff}A: go\n\u{feff}[0:05] B: stop"]).starts_with("A: go\n[00:05] B: stop\n")
 }
 
 test "how a file ends its lines changes nothing" (panel: Panel) {
   texts = texts_of(panel).map(text => "# Ann\n{text}\n# more\nFO: set")
   end = each("\r\n", "\r", "\u{b}", "\u{c}", "\u{85}", "\u{2028}", "\u{2029}", "\n\u{feff}")
-  expect combined(texts.map(text => text.replace("\n", end))) == combined(texts)
+  expect outcome(texts.map(text => text.replace("\n", end))) == outcome(texts)
 }
 
 test "files agree however they write their times, capitals and line ends" {

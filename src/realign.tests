@@ -1,6 +1,6 @@
 import random
 import ./merge { Entry }
-import ./results { brief, merged, said_by }
+import ./results { brief, entries_of, said_by }
 import ./samples { sentence, talked_over }
 
 // Returns each listener's text, with the call at that listener's point in the captain's words.
@@ -50,8 +50,8 @@ test "only the stretch that gave a word away is lined up again" {
   lossy = hearings(["now", "turn", "left"], "left", [1, 2, 3, 0, 3])
   harmless = hearings(["now", "turn", "left"], "turn left", [1, 1, 2, 3, 3])
   (first, second) = each((lossy, harmless), (harmless, lossy))
-  entries = merged(List.filled_by(5, at => "{first[at]} [0:01] {second[at]}"))
-  expect entries == merged(first) + [:time(1000)] + merged(second)
+  entries = entries_of(List.filled_by(5, at => "{first[at]} [0:01] {second[at]}"))
+  expect entries == entries_of(first) + [:time(1000)] + entries_of(second)
 }
 
 // Expects the result to give the speaker each of these words, as often as it's among them.
@@ -69,7 +69,7 @@ test "nobody's words are lost if a call shares some" (points: Points, picks: Pic
   words = sentence.words().list()[..1 + size % 8]
   choices = words + ["check", "speed"]
   call = picks.map(pick => choices[pick % choices.size])
-  entries = merged(hearings(words, call.join(" "), points.map(at => at % (words.size + 1))))
+  entries = entries_of(hearings(words, call.join(" "), points.map(at => at % (words.size + 1))))
   expect_kept(entries, "CAPT", words)
   expect_kept(entries, "FO", call)
 }
@@ -81,7 +81,7 @@ test "nobody's words are lost, wherever five listeners put a readback" {
   for number in 0..5.pow(5) {
     points = List.filled_by(5, listener => number / 5.pow(listener) % 5)
     if not points.is_sorted() { continue }
-    entries = merged(hearings(words, words[start..end].join(" "), points))
+    entries = entries_of(hearings(words, words[start..end].join(" "), points))
     expect_kept(entries, "CAPT", words)
     expect_kept(entries, "FO", words[start..end])
   }
@@ -112,15 +112,16 @@ test "a call is kept whatever alternatives everyone typed beside it" (points: Po
   words = List.filled(2 + size % 3, Str("zero"))
   texts = hearings(words, "zero", points.map(at => at % (words.size + 1)))
   hedged = "TWR: {each(hedges)}\n"
-  entries = merged(texts.map(text => if size < 128 { hedged + text } else { "{text}\n{hedged}" }))
-  expect said_by(entries, "FO") == said_by(merged(texts), "FO")
-  expect said_by(entries, "CAPT") == said_by(merged(texts), "CAPT")
+  entries =
+    entries_of(texts.map(text => if size < 128 { hedged + text } else { "{text}\n{hedged}" }))
+  expect said_by(entries, "FO") == said_by(entries_of(texts), "FO")
+  expect said_by(entries, "CAPT") == said_by(entries_of(texts), "CAPT")
 }
 
 test "a call is kept if it's itself alternatives, in any order" (points: Points, size: u8) {
   words = List.filled(2 + size % 3, Str("zero"))
   call = each(`{zero|hero}`, `{hero|zero}`, `{hero ~30|zero}`, `{zero ~30|hero}`)
-  entries = merged(hearings(words, call, points.map(at => at % (words.size + 1))))
+  entries = entries_of(hearings(words, call, points.map(at => at % (words.size + 1))))
   expect not said_by(entries, "FO").all(decision => decision.is_silence())
   expect_kept(entries, "CAPT", words)
 }
@@ -142,7 +143,7 @@ const question = "is that the trim warning"
 
 test "a call's word isn't given to the sentence as well" {
   words = question.words().list()
-  expect_no_more(merged(hearings(words, "it is the trim", [0, 2, 5])), "CAPT", words)
+  expect_no_more(entries_of(hearings(words, "it is the trim", [0, 2, 5])), "CAPT", words)
 }
 
 // README.md has the limit for a sentence that repeats its own words.
@@ -155,7 +156,7 @@ test "nobody plainly gets a word more often than it was written for them" (seed:
   }
 
   points = List.filled_by(3 + rng.below(3), _ => Int(rng.below(words.size + 1)))
-  entries = merged(hearings(words, call.join(" "), points))
+  entries = entries_of(hearings(words, call.join(" "), points))
   expect_no_more(entries, "CAPT", words)
   expect_no_more(entries, "FO", call)
 }

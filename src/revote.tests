@@ -1,5 +1,5 @@
 import ./merge { Entry }
-import ./results { brief, merged, output, said_by }
+import ./results { brief, entries_of, output, said_by, speech_in }
 import ./samples { Call, Crosstalk, Piece, items_of, sentence, talked_over, with_shared_words }
 import ./transcript { Guess, Reading, Transcript, percent }
 import ./vote { Decision, Share }
@@ -253,17 +253,21 @@ fn has_word(decisions: [Decision], word: Str) -> Bool {
   decisions.any(decision => decision.winners.any(winner => winner.reading == :word(word)))
 }
 
-type Points = List<u8> where 1 <= it.size <= 7
+type CallPoints = List<u8> where 1 <= it.size <= 7
 
-test "nobody's words are lost, wherever the listeners put a call" (points: Points, a: u8, b: u8) {
+test "nobody's words are lost, wherever the listeners put a call" (
+  points: CallPoints,
+  a: u8,
+  b: u8,
+) {
   words = sentence.words().list()[..1 + a % 12]
   call = "check speed birds ahead watch out".words().list()[..1 + b % 6]
-  entries = merged(points.map(at => talked_over(words, call.join(" "), at % (words.size + 1))))
+  entries = entries_of(points.map(at => talked_over(words, call.join(" "), at % (words.size + 1))))
   expect words.all(word => has_word(said_by(entries, "CAPT"), word))
   expect call.all(word => has_word(said_by(entries, "FO"), word))
 }
 
-type Calls = List<Call> where 3 <= it.size <= 5
+type DrawnCalls = List<Call> where 3 <= it.size <= 5
 
 fn speech_of(call: [Piece]) -> Text {
   call
@@ -272,17 +276,17 @@ fn speech_of(call: [Piece]) -> Text {
     .join(" ")
 }
 
-type Vote { winners: List<Share>, shares: List<Share> }
+type Tally { winners: List<Share>, shares: List<Share> }
 
 // Returns the votes on the first officer's speech. A sure and a doubtful [unclear] in a row count
 // as one, since a second vote makes both doubtful, and equal marks are written once.
-fn votes(entries: [Entry]) -> List<Vote> {
-  var votes = List<Vote>(), last: Decision? = none
+fn votes(entries: [Entry]) -> List<Tally> {
+  var votes = List<Tally>(), last: Decision? = none
   for decision in said_by(entries, "FO") {
     is_repeat =
       last is some(before) and Decision { ..before, is_sure: decision.is_sure }.reads_as(decision)
     if not (is_repeat and decision.is_unclear()) {
-      votes.push(Vote { winners: decision.winners, shares: decision.shares })
+      votes.push(Tally { winners: decision.winners, shares: decision.shares })
     }
 
     last = decision
@@ -291,12 +295,13 @@ fn votes(entries: [Entry]) -> List<Vote> {
   votes
 }
 
-test "calls that are far apart get the vote that they'd have had at one place" (calls: Calls) {
+test "calls that are far apart get the vote that they'd have had at one place" (calls: DrawnCalls) {
   words = sentence.words().list().flat_map(word => [word, word, word])
-  apart = merged(List.filled_by(calls.size, at => talked_over(words, speech_of(calls[at]), 9 * at)))
+  apart =
+    entries_of(List.filled_by(calls.size, at => talked_over(words, speech_of(calls[at]), 9 * at)))
 
   // The time keeps a shorter call from reading as a file that stops early.
-  together = merged(calls.map(call => "FO: {speech_of(call)} [0:01]"))
+  together = entries_of(calls.map(call => "FO: {speech_of(call)} [0:01]"))
   (found, expected) = (votes(apart), votes(together))
 
   // If nothing wins, each close call is listed where it was written, so the order can differ.
@@ -405,14 +410,10 @@ fn Conversation.text(self, is_misnamed: Bool = false, has_slips: Bool = false) -
   text
 }
 
-fn speech_in(entries: [Entry]) -> List<Decision> {
-  entries.filter_map(entry => if entry is :speech(_, decision) { decision } else { none })
-}
-
 test "a wrong name adds no word, and puts none in doubt" (talk: Conversation) {
   others = List.filled(each(1..5), talk.text())
-  found = speech_in(merged(others + [talk.text(is_misnamed: true)]))
-  expect found == speech_in(merged(others + [talk.text()]))
+  found = speech_in(entries_of(others + [talk.text(is_misnamed: true)]))
+  expect found == speech_in(entries_of(others + [talk.text()]))
 }
 
 test "one listener's wrong name is outvoted without a trace" (talk: Conversation) {
@@ -423,7 +424,7 @@ test "one listener's wrong name is outvoted without a trace" (talk: Conversation
 // A listener's mishearings lose to what they took for another speaker's words, and so are gathered.
 test "a second vote keeps no mishearing that's under a wrong name" (talk: Conversation) {
   others = List.filled(each(2..5), talk.text())
-  found = speech_in(merged(others + [talk.text(is_misnamed: true, has_slips: true)]))
+  found = speech_in(entries_of(others + [talk.text(is_misnamed: true, has_slips: true)]))
   expect found.all(decision => decision.is_sure and not decision.is_moved)
   expect found.map(decision => decision.winners[0].reading)
     == talk.turns.flat_map(turn => turn.phrase.map(spoken => Reading.word(spoken.word.name)))
@@ -434,7 +435,7 @@ test "a second vote keeps no mishearing under a wrong name, even if others made 
 ) {
   unclear = talk.turns.map(turn => "{turn.speaker.name}: [unclear]").join("\n")
   others = List.filled(2, talk.text()) + List.filled(each(1..4), unclear)
-  found = speech_in(merged(others + [talk.text(is_misnamed: true, has_slips: true)]))
+  found = speech_in(entries_of(others + [talk.text(is_misnamed: true, has_slips: true)]))
   expect not found.any(decision => decision.is_moved and decision.has_word())
 }
 

@@ -40,6 +40,8 @@ pub fn text_of(script: [Piece]) -> Text {
   text
 }
 
+pub fn texts_of(panel: Panel) -> List<Text> { panel.map(script => text_of(script)) }
+
 // These share words, within a turn and between turns, as a cockpit's phrases do.
 pub const phrases = [
   "trim five point two units",
@@ -61,14 +63,14 @@ pub fn talked_over(words: [Str], call: Str, point: Int) -> Text {
 
 // One listener's hearing of a call over the start of that sentence. `hidden` counts the captain's
 // words that they missed because of it.
-pub data Hearing { call: Call, point: Point, hidden: Hidden }
+pub data CallHearing { call: Call, point: CallPoint, hidden: Hidden }
 
 pub type Call = List<Piece> where it.size <= 3
-type Point = Int where 0 <= it <= 6
+type CallPoint = Int where 0 <= it <= 6
 type Hidden = Int where 0 <= it <= 2
-pub type Crosstalk = List<Hearing> where 2 <= it.size <= 5
+pub type Crosstalk = List<CallHearing> where 2 <= it.size <= 5
 
-pub fn Hearing.text(self) -> Text {
+pub fn CallHearing.text(self) -> Text {
   var words = sentence.words().list()
   words.truncate(8)
   words.remove_range(@point, @point + @hidden)

@@ -7,7 +7,7 @@ import ./notation
 import ./omissions { Omission }
 import ./report
 import ./results { output }
-import ./samples { Crosstalk, Panel, glossary_of, items_of, text_of, with_shared_words }
+import ./samples { Crosstalk, Panel, glossary_of, items_of, texts_of, with_shared_words }
 import ./transcript { Guess }
 import ./vote { Decision, Share }
 
@@ -177,7 +177,7 @@ test "entries that are written in only one way change nothing, whichever writing
 
 fn drawn_texts(panel: Panel, hearings: Crosstalk) -> List<List<Text>> {
   [
-    panel.map(script => text_of(script)),
+    texts_of(panel),
     hearings.map(hearing => hearing.text()),
     hearings.map(hearing => with_shared_words(hearing.text())),
   ]
