@@ -1,11 +1,9 @@
 // Listeners who missed a turn.
 import random
-import ./merge { Entry }
-import ./report
-import ./results { brief, entries_of, output }
+import ./results { brief, entries_of, output, speakers_in }
 import ./samples { items_of, phrases }
 import ./transcript { Item, certain }
-import ./vote { Decision }
+import ./turns { DrawnTurn, checks, files, named, script }
 
 test "a turn is kept, at its time, when each listener misses a different one" {
   gear = "[00:10] CAPT: Gear up."
@@ -14,44 +12,6 @@ test "a turn is kept, at its time, when each listener misses a different one" {
   expect brief(["{gear} / {turn}", "{gear} / {fire}", "{fire} / {turn}"])
     == "{gear} / {fire} / {turn}"
 }
-
-// `writers` are the listeners who didn't miss it.
-data Turn { second: Int, name: Text, words: Text, writers: List<Size> }
-
-fn Turn.line(self, late: Int = 0) -> Text {
-  "{report.time_text(1000 * (@second + late))} {@name}: {@words}"
-}
-
-// Draws turns that are up to `max_gap` seconds apart, and that at least `quorum` listeners wrote.
-// They're made of the first few `choices`, or of words of their own if there are none.
-fn script(
-  edit rng: random.Rng,
-  listeners: Size,
-  quorum: Size,
-  max_gap: Int,
-  choices: [Str],
-) -> List<Turn> {
-  variety = 1 + rng.below(max(choices.size, 1))
-  var second = 0
-  List.filled_by(2 + rng.below(10), at => {
-    second += max_gap - rng.below(max_gap / 2 + 1)
-    var writers: List<Size> = List.filled_by(listeners, listener => listener)
-    rng.shuffle(edit writers)
-    writers.truncate(quorum + rng.below(2) * rng.below(listeners - quorum + 1))
-    own = List.filled_by(1 + rng.below(4), word => "w{at}x{word}").join(" ")
-    words: Text = choices.get(rng.below(variety)) else own
-    Turn { second, name: ["CAPT", "FO", "TWR"][rng.below(3)], words, writers }
-  })
-}
-
-fn files(turns: [Turn], listeners: Size, line: fn(Turn, Size) -> Text) -> List<Text> {
-  List.filled_by(listeners, listener => {
-    heard = turns.filter(turn => turn.writers.has(listener))
-    "# A listener\n" + heard.map(turn => line(turn, listener)).join("\n")
-  })
-}
-
-const checks = ["check", "check check", "set", "check [unclear]"]
 
 test "if most wrote each turn, the result is as if nobody had missed any" (seed: u32) {
   var rng = random.new(seed)
@@ -90,7 +50,8 @@ test "a turn that most wrote is kept if the listeners' times are a few seconds a
   texts = files(turns, listeners, (turn, listener) => turn.line(late: listener))
 
   // With the very same words, README.md has the files lined up word for word instead.
-  wordings = files(turns, listeners, (turn, _) => turn.words).map(text => text.replace("\n", " "))
+  wordings =
+    files(turns, listeners, (turn, _) => turn.words.join(" ")).map(text => text.replace("\n", " "))
   if wordings.all(wording => wording == wordings[0]) { return }
   lines = turns.map(turn => turn.line(late: turn.writers.sorted()[(turn.writers.size - 1) / 2]))
   expect output(texts) == output([lines.join("\n")])
@@ -150,16 +111,6 @@ test "only those who wrote a turn have a say in its speaker" (seed: u32) {
   }
 }
 
-// Each listener keeps to one name for a few minutes, so that the names don't show where turns end.
-fn named(turn: Turn, listener: Size, habit: Int) -> Text {
-  var rng = random.new(habit + 1000 * listener + 10_000 * (turn.second / 200))
-  Turn { ..turn, name: ["CAPT", "CAPT", "FO", "(FO)", `{CAPT|FO}`][rng.below(5)] }.line()
-}
-
-fn speakers_in(entries: [Entry]) -> List<Decision?> {
-  entries.map(entry => if entry is :speech(speaker, _) { speaker } else { none })
-}
-
 test "a time that most marked is kept, although one of them missed the turn before" {
   gear = "[00:10] CAPT: Gear up."
   roger = "[00:20] FO: Roger."
@@ -204,8 +155,8 @@ test "marks before one word count together, whatever their writers missed" (seed
   parity = rng.below(2)
   for at, drawn in script(edit rng, listeners, listeners / 2 + 1, max_gap: 60, []) {
     size = if at % 2 == parity { 1 + rng.below(4) } else { 6 }
-    turn = Turn { ..drawn, words: List.filled_by(size, _ => any_word(edit rng)).join(" ") }
-    untimed = "{turn.name}: {turn.words}"
+    turn = DrawnTurn { ..drawn, words: List.filled_by(size, _ => any_word(edit rng)) }
+    untimed = turn.untimed_line()
     var delays = List<Int>()
     for listener, edit text in texts {
       if at % 2 == parity and not turn.writers.has(listener) { continue }

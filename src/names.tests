@@ -4,6 +4,7 @@ import ./merge { Entry }
 import ./results { brief, entries_of, output, said_by, words_kept }
 import ./samples { phrases, talked_over, with_slips }
 import ./transcript { Reading }
+import ./turns { DrawnTurn }
 
 test "a word isn't doubled when two listeners each give a turn to the other pilot" {
   texts: List<Text> = [
@@ -123,7 +124,11 @@ test "equal turns are wrong names, unless everyone could have heard a call over 
   )
 
   panel = List.filled_by(3, listener => List.filled_by(3, at => {
-    Turn { name: if at == listener { "CAPT" } else { "FO" }, words: ["check"] }
+    DrawnTurn {
+      second: 60 * at,
+      name: if at == listener { "CAPT" } else { "FO" },
+      words: ["check"],
+    }
   }))
 
   expect brief(panel.map(turns => text_of(turns, none).trim().replace("\n", between))) == expected
@@ -131,43 +136,39 @@ test "equal turns are wrong names, unless everyone could have heard a call over 
     == "[00:01] FO: check / [01:01] FO: check / [02:01] FO: check"
 }
 
-// `name` is the speaker, as one listener has it.
-data Turn { name: Text, words: List<Text> }
-
 // Returns each listener's turns. They have the same words, but one crew turn in `odds` goes to the
 // other pilot.
-fn hearings(edit rng: random.Rng, listeners: Size, turns: Size, odds: Int) -> List<List<Turn>> {
-  script = List.filled_by(turns, _ => Turn {
+fn hearings(
+  edit rng: random.Rng,
+  listeners: Size,
+  turns: Size,
+  odds: Int,
+) -> List<List<DrawnTurn>> {
+  script = List.filled_by(turns, at => DrawnTurn {
+    second: 60 * at,
     name: ["CAPT", "FO", "CAPT", "FO", "TWR"][rng.below(5)],
     words: phrases[rng.below(phrases.size)].words().map(word => "{word}"),
   })
 
   List.filled_by(listeners, _ => script.map(turn => {
     if turn.name == "TWR" or rng.below(odds) > 0 { return turn }
-    Turn { ..turn, name: if turn.name == "FO" { "CAPT" } else { "FO" } }
+    DrawnTurn { ..turn, name: if turn.name == "FO" { "CAPT" } else { "FO" } }
   }))
 }
 
-// Each turn is at this second of its own minute, or has no time.
-fn text_of(turns: [Turn], second: Int?) -> Text {
-  var text = ""
-  for at, turn in turns {
-    if second is some(s) {
-      text.add("[{at / 60}:{(at % 60).zero_pad(2)}:{s.zero_pad(2)}] ")
-    }
-
-    text.add("{turn.name}: {turn.words.join(" ")}\n")
-  }
-
-  text
+// Each turn is marked this many seconds late, or has no time.
+fn text_of(turns: [DrawnTurn], late: Int?) -> Text {
+  lines =
+    turns.map(turn => if late is some(seconds) { turn.line(seconds) } else { turn.untimed_line() })
+  "{lines.join("\n")}\n"
 }
 
 // No two listeners have the same time.
-fn texts_of(panel: [List<Turn>], is_timed: Bool) -> List<Text> {
+fn texts_of(panel: [List<DrawnTurn>], is_timed: Bool) -> List<Text> {
   List.filled_by(panel.size, at => text_of(panel[at], if is_timed { at } else { none }))
 }
 
-fn words_in(turns: [Turn]) -> List<Text> { turns.flat_map(turn => turn.words) }
+fn words_in(turns: [DrawnTurn]) -> List<Text> { turns.flat_map(turn => turn.words) }
 
 // Expects the result to have just these words, in order, with no tie among them.
 fn expect_words(entries: [Entry], words: [Text]) {
@@ -196,7 +197,7 @@ test "no word changes if each listener gives the captain a different one of some
     picks = List.filled_by(listeners, listener => number / turns.pow(listener) % turns)
     if not picks.is_sorted() { continue }
     panel = picks.map(pick => List.filled_by(turns, at => {
-      Turn { name: if at == pick { "CAPT" } else { "FO" }, words }
+      DrawnTurn { second: 60 * at, name: if at == pick { "CAPT" } else { "FO" }, words }
     }))
 
     expect_words(entries_of(texts_of(panel, is_timed: false)), words_in(panel[0]))
@@ -303,7 +304,8 @@ test "slips are outvoted, however the panel is split on who is who" (seed: u32) 
   variety = 2 + rng.below(3)
   panel = with_slips(edit rng, words, listeners: 3 + rng.below(4))
   texts = List.filled_by(panel.size, listener => {
-    turns = List.filled_by(words.size / 3, at => Turn {
+    turns = List.filled_by(words.size / 3, at => DrawnTurn {
+      second: 60 * at,
       name: namings[listener % variety][at % 2],
       words: panel[listener][3 * at..3 * at + 3],
     })

@@ -48,3 +48,7 @@ pub fn said_by(entries: [Entry], name: Str) -> List<Decision> {
 pub fn words_kept(texts: [Text]) -> Text {
   report.phrase_text(speech_in(entries_of(texts)).filter(decision => not decision.is_silence()))
 }
+
+pub fn speakers_in(entries: [Entry]) -> List<Decision?> {
+  entries.map(entry => if entry is :speech(speaker, _) { speaker } else { none })
+}
