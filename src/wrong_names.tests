@@ -1,7 +1,7 @@
 // Listeners who disagree about who spoke.
 import random
 import ./merge { Entry }
-import ./results { brief, entries_of, output, said_by, words_kept }
+import ./results { brief, entries_of, output, said_by, speech_in, words_kept }
 import ./samples { phrases, talked_over, with_slips }
 import ./transcript { Reading }
 import ./turns { DrawnTurn }
@@ -314,4 +314,75 @@ test "slips are outvoted, however the panel is split on who is who" (seed: u32) 
   })
 
   expect words_kept(texts) == words.join(" ")
+}
+
+type Speaker = capt | fo | twr
+type CockpitWord = flaps | fifteen | fifty | set | check
+type Slip = right | missed | misheard | doubted | misheard_in_doubt | unclear
+
+// `slip` is how the listener who names the wrong speaker hears the word.
+data Spoken { word: CockpitWord, slip: Slip }
+type Phrase = List<Spoken> where 1 <= it.size <= 4
+data SpokenTurn { speaker: Speaker, phrase: Phrase }
+type SpokenTurns = List<SpokenTurn> where 1 <= it.size <= 5
+
+// Nobody talks at once. One listener gives the turn at `wrong_turn` to `wrong_speaker`.
+data Conversation { turns: SpokenTurns, wrong_turn: u8, wrong_speaker: Speaker }
+
+fn Spoken.as_heard(self) -> Text {
+  match @slip {
+    :right => @word.name
+    :missed => ""
+    :misheard => "uh"
+    :doubted => "({@word.name})"
+    :misheard_in_doubt => "(uh)"
+    :unclear => "[unclear]"
+  }
+}
+
+fn Conversation.text(self, is_misnamed: Bool = false, has_slips: Bool = false) -> Text {
+  var text = ""
+  for at, turn in @turns {
+    is_wrong = is_misnamed and at == @wrong_turn % @turns.size
+    speaker = if is_wrong { @wrong_speaker } else { turn.speaker }
+    words = turn.phrase.map(each => if has_slips { each.as_heard() } else { "{each.word.name}" })
+    text.add("{speaker.name}: {words.join(" ")}\n")
+  }
+
+  text
+}
+
+test "a wrong name adds no word, and puts none in doubt" (talk: Conversation) {
+  others = List.filled(each(1..5), talk.text())
+  found = speech_in(entries_of(others + [talk.text(is_misnamed: true)]))
+  expect found == speech_in(entries_of(others + [talk.text()]))
+}
+
+test "one listener's wrong name is outvoted without a trace" (talk: Conversation) {
+  others = List.filled(each(2..5), talk.text())
+  expect output(others + [talk.text(is_misnamed: true)]) == output(others)
+}
+
+// A listener's mishearings lose to what they took for another speaker's words, and so are gathered.
+test "a second vote keeps no mishearing that's under a wrong name" (talk: Conversation) {
+  others = List.filled(each(2..5), talk.text())
+  found = speech_in(entries_of(others + [talk.text(is_misnamed: true, has_slips: true)]))
+  expect found.all(decision => decision.is_sure and not decision.is_moved)
+  expect found.map(decision => decision.winners[0].reading)
+    == talk.turns.flat_map(turn => turn.phrase.map(spoken => Reading.word(spoken.word.name)))
+}
+
+test "a second vote keeps no mishearing under a wrong name, even if others made out nothing" (
+  talk: Conversation,
+) {
+  unclear = talk.turns.map(turn => "{turn.speaker.name}: [unclear]").join("\n")
+  others = List.filled(2, talk.text()) + List.filled(each(1..4), unclear)
+  found = speech_in(entries_of(others + [talk.text(is_misnamed: true, has_slips: true)]))
+  expect not found.any(decision => decision.is_moved and decision.has_word())
+}
+
+// README.md gives this as a limit.
+test "a second vote can add a mark of unclear speech under a wrong name" {
+  expect brief(["A: a b c d", "B: (x) b c (y)", "A: [unclear]"])
+    .starts_with(`B: {[unclear]|-} / A: (a) b c (d) / tied at first: [unclear] 33% | no word 33%`)
 }
