@@ -103,3 +103,33 @@ pub fn items_of(text: Str) -> Transcript {
 pub fn glossary_of(text: Str, style: Style = :majority) -> Glossary {
   glossary.read(text, style) catch _ { panic("a sample glossary was refused") }
 }
+
+pub fn drawn_texts(panel: Panel, hearings: Crosstalk) -> List<List<Text>> {
+  [
+    texts_of(panel),
+    hearings.map(hearing => hearing.text()),
+    hearings.map(hearing => with_shared_words(hearing.text())),
+  ]
+}
+
+// The samples only have each entry's first writing. The others sort and look unlike it.
+pub const unused_terms = """
+  fifteen = 2
+  fifty = 1 = five zero
+  flaps = zz
+  flaps set = config
+  slats = a
+  turn left = port
+  zero = fiftyish
+  CAPT: = Pilot:
+  FO: = Aide:
+  [sound: thump] = [sound: bang]
+  """
+
+// The samples have several writings of each entry.
+pub const used_terms = """
+  fifteen = flaps set = heading two
+  fifty = slats = flaps fifteen = four zero
+  flaps = turn = left
+  [sound: click] = [sound: thump]
+  """

@@ -1,15 +1,10 @@
-// Whole merges with a glossary.
+// Whole merges with a glossary. An entry's writings are one reading, in the alignment, the votes
+// and the list.
 import random
 import ./glossary { Style }
-import ./joins
-import ./merge { Entry }
-import ./notation
-import ./omissions { Omission }
-import ./report
-import ./results { output }
-import ./samples { Crosstalk, Panel, glossary_of, items_of, texts_of, with_shared_words }
+import ./results { brief, output }
+import ./samples { Crosstalk, Panel, drawn_texts, items_of, unused_terms, used_terms }
 import ./transcript { Guess }
-import ./vote { Decision, Share }
 
 test "words, speakers and sounds that are written in three ways" {
   terms = "# Cockpit terms\n"
@@ -146,50 +141,9 @@ test "a writing that isn't placed, and a spoken word that's also a speaker" {
     """
 }
 
-// The samples only have each entry's first writing. The others sort and look unlike it.
-const unused_terms = """
-  fifteen = 2
-  fifty = 1 = five zero
-  flaps = zz
-  flaps set = config
-  slats = a
-  turn left = port
-  zero = fiftyish
-  CAPT: = Pilot:
-  FO: = Aide:
-  [sound: thump] = [sound: bang]
-  """
-
 test "entries that are written in only one way change nothing" (panel: Panel, hearings: Crosstalk) {
   for texts in drawn_texts(panel, hearings) { expect output(texts, unused_terms) == output(texts) }
 }
-
-test "entries that are written in only one way change nothing, whichever writing is first" (
-  panel: Panel,
-  hearings: Crosstalk,
-) {
-  reversed = unused_terms.lines().map(line => line.split('=').list().reversed().join("="))
-  for texts in drawn_texts(panel, hearings) {
-    expect output(texts, unused_terms, :house) == output(texts)
-    expect output(texts, reversed.join("\n"), :house) == output(texts)
-  }
-}
-
-fn drawn_texts(panel: Panel, hearings: Crosstalk) -> List<List<Text>> {
-  [
-    texts_of(panel),
-    hearings.map(hearing => hearing.text()),
-    hearings.map(hearing => with_shared_words(hearing.text())),
-  ]
-}
-
-// The samples have several writings of each entry.
-const used_terms = """
-  fifteen = flaps set = heading two
-  fifty = slats = flaps fifteen = four zero
-  flaps = turn = left
-  [sound: click] = [sound: thump]
-  """
 
 test "the order of the files, the lines and their writings changes nothing" (
   panel: Panel,
@@ -206,69 +160,6 @@ test "the order of the files, the lines and their writings changes nothing" (
     rng.shuffle(edit others)
     expect output(others, shuffled) == output(texts, terms)
   }
-}
-
-test "in house style, no order matters but which writing is first" (
-  panel: Panel,
-  hearings: Crosstalk,
-  seed: u8,
-) {
-  var rng = random.new(seed), entries = used_terms.lines().map(line => line.split('=').list())
-  rng.shuffle(edit entries)
-  for edit writings in entries { rng.shuffle(edit writings[1..]) }
-  shuffled = entries.map(writings => writings.join("=")).join("\n")
-  for texts in drawn_texts(panel, hearings) {
-    var others = copy texts
-    rng.shuffle(edit others)
-    expect output(others, shuffled, :house) == output(texts, used_terms, :house)
-  }
-}
-
-test "house style changes no winner, doubt, percentage or point" (
-  panel: Panel,
-  hearings: Crosstalk,
-  seed: u8,
-) {
-  var rng = random.new(seed)
-  var entries = "{used_terms}\nCAPT: = Pilot:".lines().map(line => line.split('=').list())
-  for edit writings in entries { rng.shuffle(edit writings) }
-  terms = entries.map(writings => writings.join("=")).join("\n")
-  for drawn in drawn_texts(panel, hearings) {
-    texts = drawn.map(text => if rng.below(2) == 0 { text.replace("CAPT", "Pilot") } else { text })
-    expect unspelled(texts, terms, :house) == unspelled(texts, terms, :majority)
-    expect point_count(output(texts, terms, :house)) == point_count(output(texts, terms))
-  }
-}
-
-fn point_count(text: Str) -> Int { text.lines().count(line => line.starts_with("#")) }
-
-// Returns all that the output is made from, with keys for its spellings.
-fn unspelled(texts: [Text], terms: Str, style: Style) -> (List<Entry>, Set<Omission>) {
-  drafts = texts.map(text => notation.read_draft(text))
-  transcripts = joins.transcripts_of(drafts, glossary_of(terms, style))
-  merged = merge.merge(transcripts)
-  entries = merged.entries.map(entry => match entry {
-    :time(_) => copy entry
-    :speech(speaker, decision) => Entry.speech(speaker.map(by_key), by_key(decision))
-    :sound(decision) => Entry.sound(by_key(decision))
-  })
-
-  omitted = omissions.find(transcripts, merged).map(omission => match omission.finding {
-    :stretch(_) => copy omission
-    :unplaced(key, decision) => Omission { ..omission, finding: :unplaced(key, by_key(decision)) }
-  })
-
-  (entries, Set.of(omitted))
-}
-
-fn by_key(decision: Decision) -> Decision {
-  Decision { ..decision, winners: keyed(decision.winners), shares: keyed(decision.shares) }
-}
-
-fn keyed(shares: [Share]) -> List<Share> {
-  shares
-    .sorted_by(share => (-share.weight, report.reading_text(share.key)))
-    .map(share => Share { ..share, reading: share.key })
 }
 
 test "the output reads back, with no word that nobody wrote" (panel: Panel, hearings: Crosstalk) {
@@ -305,4 +196,74 @@ test "a writing stays doubtful if everyone doubted any part of it" {
   doubted = each("(one ~99) five", "one (five ~99)", `{one five|fifteen}`)
   transcript = output([doubted, doubted, "(15 ~99)"], "15 = fifteen = one five").cut('\n').0
   expect transcript.starts_with("(") and transcript.ends_with(")")
+}
+
+const short_terms = """
+  15 = fifteen
+  50 = fifty
+  CAPT: = Captain: = Pilot:
+  [sound: click] = [sound: switch click]
+  """
+
+test "writings vote together, and are printed as most of their confidence wrote them" {
+  expect brief(["flaps 15", "flaps Fifteen,", "flaps (Fifteen,)"], short_terms) == "flaps Fifteen,"
+  expect brief(["flaps 15", "flaps fifteen"], short_terms) == "flaps 15"
+  expect brief(["(15 ~60)", "(fifteen ~70)", "fifty"], short_terms)
+    == "(fifteen) / doubtful at first: fifteen 43% | fifty 33%"
+}
+
+test "a reading that everyone doubted stays doubtful" {
+  expect brief([`{15|fifteen}`, `{fifteen|15}`], short_terms) == "(15) / doubtful at first: 15 100%"
+}
+
+test "writings are lined up together, in alternatives too" {
+  expect brief(["15 a", "fifteen b c", "d 15 c"], short_terms) == "15 c"
+  expect brief([`{15 set|fifteen}`], short_terms)
+    == `(15) {set|-} / doubtful at first: 15 100% / tied after "(15)": set 50% | no word 50%`
+}
+
+test "speakers and sounds have entries of their own" {
+  texts: List<Text> = ["CAPT: a [sound: click]", "Pilot: a [sound: Switch click.]"]
+  expect brief(texts, short_terms) == "CAPT: a [sound: Switch click.]"
+  expect brief(["capt", "captain"], short_terms)
+    == `{capt|captain} / tied at first: capt 50% | captain 50%`
+  expect brief(["15: a", "fifteen: a"], short_terms).starts_with(`{15|fifteen}: a`)
+  expect brief(["[sound: 15]", "[sound: fifteen]"], short_terms).starts_with(`{[sound: 15]|`)
+}
+
+test "a speaker's writings are one speaker, in a turn and in a second vote" {
+  expect brief(["CAPT: a\nPilot: b", "CAPT: a b", "Captain: a\nCAPT: b"], short_terms)
+    == "CAPT: a b"
+  texts: List<Text> = [
+    "CAPT: 15\nFO: a b c d",
+    "FO: a b\nPilot: fifteen\nFO: c d",
+    "FO: a b c d\nPilot: 15",
+  ]
+  expect brief(texts, short_terms)
+    == "Pilot: (15) / FO: a b c d / placed differently at first: 15 100%"
+}
+
+test "a word that most listeners lost is listed, however they wrote it" {
+  expect brief(["(15) a b c d", "a b c d fifteen", "a b c d"], short_terms)
+    == "a b c d / not placed at first: fifteen 50%"
+}
+
+test "ties and level percentages go by the printed spellings, as without a glossary" {
+  expect brief(["fifty", "fifteen"], "50 = fifty") == brief(["fifty", "fifteen"])
+  expect brief(["Fifteen", "50"], short_terms)
+    == `{50|Fifteen} / tied at first: 50 50% | Fifteen 50%`
+  expect brief(["Fifteen", "a"], short_terms) == `{a|Fifteen} / tied at first: a 50% | Fifteen 50%`
+  expect brief(["z", "z", "fifteen", "50"], short_terms)
+    == "(z) / doubtful at first: z 50% | 50 25% | fifteen 25%"
+}
+
+test "a mishearing is lined up by the letters that were written" {
+  texts: List<Text> = ["fifteen knots", "fifty"]
+  expect brief(texts).starts_with(`{fifteen|fifty} {knots|-}`)
+  expect brief(texts, short_terms) == brief(texts)
+}
+
+test "a tie between speakers is the same tie, whichever writings are printed" {
+  expect brief(["CAPT: a\nFO: b", "FO: a\nPilot: b"], short_terms)
+    == `{CAPT|FO}: a b / speaker tied at first: CAPT 50% | FO 50%`
 }

@@ -1,5 +1,14 @@
 // House style prints an entry's first writing, in each vote where a listener wrote it.
+import random
+import ./glossary { Style }
+import ./joins
+import ./merge { Entry }
+import ./notation
+import ./omissions { Omission }
+import ./report
 import ./results { brief, output }
+import ./samples { Crosstalk, Panel, drawn_texts, glossary_of, unused_terms, used_terms }
+import ./vote { Decision, Share }
 
 test "house style applies to a word, a phrase, a speaker and a sound" {
   terms = "15 = fifteen = one five\n"
@@ -106,7 +115,7 @@ test "first writings of several words, and one that isn't placed" {
     """
 }
 
-const entries = """
+const house_terms = """
   15 = fifteen = one five
   fifty = 50
   2 = two
@@ -115,7 +124,7 @@ const entries = """
   [sound: click] = [sound: switch click]
   """
 
-fn styled(texts: [Text]) -> Text { brief(texts, entries, :house) }
+fn styled(texts: [Text]) -> Text { brief(texts, house_terms, :house) }
 
 test "one listener's first writing is enough, however they doubted it" {
   expect styled(["fifteen", "fifteen", each("15", "(15 ~1)", `{a ~90|15}`)]) == "15"
@@ -162,7 +171,81 @@ test "putting a tie in another order doesn't change what's kept beside it" {
     "FO: check check\nCAPT: check\nFO: {ties[1]}",
   ]
 
-  expect styled(texts) == brief(texts, entries)
+  expect styled(texts) == brief(texts, house_terms)
     .replace("a|fifteen", "15|a")
     .replace("a 50% | fifteen 50%", "15 50% | a 50%")
+}
+
+test "entries that are written in only one way change nothing, whichever writing is first" (
+  panel: Panel,
+  hearings: Crosstalk,
+) {
+  reversed = unused_terms.lines().map(line => line.split('=').list().reversed().join("="))
+  for texts in drawn_texts(panel, hearings) {
+    expect output(texts, unused_terms, :house) == output(texts)
+    expect output(texts, reversed.join("\n"), :house) == output(texts)
+  }
+}
+
+test "in house style, no order matters but which writing is first" (
+  panel: Panel,
+  hearings: Crosstalk,
+  seed: u8,
+) {
+  var rng = random.new(seed), entries = used_terms.lines().map(line => line.split('=').list())
+  rng.shuffle(edit entries)
+  for edit writings in entries { rng.shuffle(edit writings[1..]) }
+  shuffled = entries.map(writings => writings.join("=")).join("\n")
+  for texts in drawn_texts(panel, hearings) {
+    var others = copy texts
+    rng.shuffle(edit others)
+    expect output(others, shuffled, :house) == output(texts, used_terms, :house)
+  }
+}
+
+test "house style changes no winner, doubt, percentage or point" (
+  panel: Panel,
+  hearings: Crosstalk,
+  seed: u8,
+) {
+  var rng = random.new(seed)
+  var entries = "{used_terms}\nCAPT: = Pilot:".lines().map(line => line.split('=').list())
+  for edit writings in entries { rng.shuffle(edit writings) }
+  terms = entries.map(writings => writings.join("=")).join("\n")
+  for drawn in drawn_texts(panel, hearings) {
+    texts = drawn.map(text => if rng.below(2) == 0 { text.replace("CAPT", "Pilot") } else { text })
+    expect unspelled(texts, terms, :house) == unspelled(texts, terms, :majority)
+    expect point_count(output(texts, terms, :house)) == point_count(output(texts, terms))
+  }
+}
+
+fn point_count(text: Str) -> Int { text.lines().count(line => line.starts_with("#")) }
+
+// Returns all that the output is made from, with keys for its spellings.
+fn unspelled(texts: [Text], terms: Str, style: Style) -> (List<Entry>, Set<Omission>) {
+  drafts = texts.map(text => notation.read_draft(text))
+  transcripts = joins.transcripts_of(drafts, glossary_of(terms, style))
+  merged = merge.merge(transcripts)
+  entries = merged.entries.map(entry => match entry {
+    :time(_) => copy entry
+    :speech(speaker, decision) => Entry.speech(speaker.map(by_key), by_key(decision))
+    :sound(decision) => Entry.sound(by_key(decision))
+  })
+
+  omitted = omissions.find(transcripts, merged).map(omission => match omission.finding {
+    :stretch(_) => copy omission
+    :unplaced(key, decision) => Omission { ..omission, finding: :unplaced(key, by_key(decision)) }
+  })
+
+  (entries, Set.of(omitted))
+}
+
+fn by_key(decision: Decision) -> Decision {
+  Decision { ..decision, winners: keyed(decision.winners), shares: keyed(decision.shares) }
+}
+
+fn keyed(shares: [Share]) -> List<Share> {
+  shares
+    .sorted_by(share => (-share.weight, report.reading_text(share.key)))
+    .map(share => Share { ..share, reading: share.key })
 }
