@@ -1,16 +1,16 @@
 #!/bin/sh
 # Merges five listeners' transcripts of a long recording, and expects the script that was read out.
-set -eu
+. "$(dirname "$0")/helpers.sh"
 
 # Prints WORDS words, with a time on each line if TIMES is 1. Listener 0 is the script itself. Each
 # of the others gets one word in eleven wrong, and never the same one as another listener.
 transcript() {
-  awk -v listener="$1" -v words="$2" -v times="$3" 'BEGIN {
+  awk -v listener="$1" -v words="$2" -v times="$3" "$awk_mark"' BEGIN {
     seed = 1
     for (at = 0; at < words; at++) {
       line = int(at / 8)
       if (at % 8 == 0) {
-        if (times) printf "[%02d:%02d:%02d] ", 1 + line / 3600, line / 60 % 60, line % 60
+        if (times) printf "%s ", mark(line)
         printf "%s:", line % 2 ? "FO" : "CAPT"
       }
 
@@ -33,8 +33,7 @@ transcript() {
 # Prints the list for those transcripts. Each slip is outvoted, but a wrong or added word is listed if
 # three of the five listeners wrote it in one passage. With no times, there's only one passage.
 slips_listed() {
-  awk -v words="$1" -v times="$2" '
-    function mark(line) { return sprintf("[%02d:%02d:%02d]", 1 + line / 3600, line / 60 % 60, line % 60) }
+  awk -v words="$1" -v times="$2" "$awk_mark"'
     function place(end,    at, text) {
       for (at = end - 3; at < end; at++) if (at >= 8 * passage) text = text " " script[at]
       return text == "" ? "at first" : "after \"" substr(text, 2) "\""
@@ -73,22 +72,25 @@ slips_listed() {
     }'
 }
 
-check() {
+check_slips() {
   for listener in 1 2 3 4 5; do transcript "$listener" "$1" "$2" > "listener$listener"; done
   { transcript 0 "$1" "$2"; slips_listed "$1" "$2"; } > expected
-  "$PROGRAM" listener? > out
+  merge
   cmp expected out
 }
 
-check 200000 1  # a day's recording
-check 24000 0   # two hours with no time marks at all
+begin_check "slips are outvoted in a day's recording"
+check_slips 200000 1
+
+begin_check "slips are outvoted in two hours with no time marks"
+check_slips 24000 0
 
 # Prints a day of sentences, each with a call that LISTENER puts at a point of their own. Listener 0
 # is the expected result, with the call at the earliest of those points.
 crosstalk() {
-  awk -v listener="$1" 'BEGIN {
+  awk -v listener="$1" "$awk_mark"' BEGIN {
     for (line = 0; line < 20000; line++) {
-      printf "[%02d:%02d:%02d] CAPT:", 1 + line / 3600, line / 60 % 60, line % 60
+      printf "%s CAPT:", mark(line)
       for (at = 0; at < 9; at++) {
         if (listener == 0 && at == 1) printf "\nFO: (call%d)\nCAPT:", line
         if (listener > 0 && at == 1 + (listener + line) % 5) printf "\nFO: call%d\nCAPT:", line
@@ -100,22 +102,23 @@ crosstalk() {
   }'
 }
 
+begin_check "calls that are placed differently get a second vote"
 for listener in 1 2 3 4 5; do crosstalk "$listener" > "listener$listener"; done
 { crosstalk 0; echo; } > expected
-"$PROGRAM" listener? > out
+merge
 grep -v '^#' out | cmp expected -
-[ "$(grep -c '^#   placed differently after "w0": call[0-9]* 100%$' out)" = 20000 ]
+expect_equal "$(grep -c '^#   placed differently after "w0": call[0-9]* 100%$' out)" 20000
 
 # Prints TURNS turns of the same words, at LISTENER's own second, and gives one in twenty to the
 # other pilot. Listener 0 is the expected result. No turn has a majority of wrong names.
 misnamed() {
-  awk -v listener="$1" -v turns="$2" 'BEGIN {
+  awk -v listener="$1" -v turns="$2" "$awk_mark"' BEGIN {
     seed = 1
     for (turn = 0; turn < turns; turn++) {
       seed = (seed * 75 + 74) % 65537
       is_wrong = listener > 0 && seed % 20 == listener
       second = 6 * turn + (listener > 0 ? listener : 3)
-      printf "[%02d:%02d:%02d] ", 1 + second / 3600, second / 60 % 60, second % 60
+      printf "%s ", mark(second)
       printf "%s:", (int(seed / 20) + is_wrong) % 2 ? "FO" : "CAPT"
       for (at = 0; at < 8; at++) {
         seed = (seed * 75 + 74) % 65537
@@ -127,21 +130,22 @@ misnamed() {
   }'
 }
 
+begin_check "wrong names are outvoted"
 for listener in 1 2 3 4 5; do misnamed "$listener" 3000 > "listener$listener"; done
-{ misnamed 0 3000; printf '\n# Nothing needs another listen.\n'; } > expected
-"$PROGRAM" listener? > out
+{ misnamed 0 3000; empty_list; } > expected
+merge
 cmp expected out
 
-# Without names, the calls get no second vote, and each is listed instead.
+begin_check "calls with no names get no second vote, and are listed instead"
 for listener in 1 2 3 4 5; do crosstalk "$listener" | sed 's/CAPT://; s/FO://' > "listener$listener"; done
-"$PROGRAM" listener? > out
-[ "$(grep -c '^#   not placed after "w0": call[0-9]* 100%$' out)" = 20000 ]
+merge
+expect_equal "$(grep -c '^#   not placed after "w0": call[0-9]* 100%$' out)" 20000
 
-# Three listeners never started, so a day's recording is one gap.
+begin_check "a day's recording is one gap if most listeners never started"
 for listener in 1 2; do transcript 0 200000 1 > "listener$listener"; done
 for listener in 3 4 5; do echo '# To do' > "listener$listener"; done
-"$PROGRAM" listener? > out
-[ "$(grep '^#   ' out)" = '#   stretch left out at first: 200000 words' ]
+merge
+expect_equal "$(grep '^#   ' out)" '#   stretch left out at first: 200000 words'
 
 # Only two of five listeners write as the script does, and one writes each of its words as two. That
 # one also gets some wrong, so that the rest have to be lined up by likeness.
@@ -156,22 +160,25 @@ check_glossary() {
   sed 's/ w/ x/g; s/CAPT/Captain/' listener1 > listener3
   sed 's/ w/ y/g' listener1 > listener4
   transcript 5 "$1" "$2" | sed 's/ w/ word /g; s/(w/(word /g; s/CAPT/Captain/' > listener5
-  { cat listener1; printf '\n# Nothing needs another listen.\n'; } > expected
-  "$PROGRAM" --glossary glossary listener? > out
+  { cat listener1; empty_list; } > expected
+  merge --glossary glossary
   cmp expected out
 }
 
+begin_check "a glossary's writings vote together in a day's recording"
 check_glossary 200000 1
+
+begin_check "a glossary's writings vote together with no time marks"
 check_glossary 24000 0
 
 # Prints a day of timed turns from a few words, of which LISTENER misses one in five. Neighboring
 # turns are missed by different listeners, and LATE is added to each time.
 missing() {
-  awk -v listener="$1" -v late="$2" 'BEGIN {
+  awk -v listener="$1" -v late="$2" "$awk_mark"' BEGIN {
     seed = 1
     for (turn = 0; turn < 25000; turn++) {
       second = 20 * turn + late
-      line = sprintf("[%02d:%02d:%02d] %s:", 1 + second / 3600, second / 60 % 60, second % 60, turn % 2 ? "FO" : "CAPT")
+      line = sprintf("%s %s:", mark(second), turn % 2 ? "FO" : "CAPT")
       for (at = 0; at < 8; at++) {
         seed = (seed * 75 + 74) % 65537
         line = line " w" seed % 3
@@ -182,14 +189,15 @@ missing() {
   }'
 }
 
+begin_check "turns that each listener missed are kept"
 for listener in 1 2 3 4 5; do missing "$listener" $((listener == 5 ? 3 : 0)) > "listener$listener"; done
-{ missing 0 0; printf '\n# Nothing needs another listen.\n'; } > expected
-"$PROGRAM" listener? > out
+{ missing 0 0; empty_list; } > expected
+merge
 cmp expected out
 
-# Three listeners stopped a fifth of the way through a recording with no times.
+begin_check "the rest is listed if most listeners stopped early, with no time marks"
 for listener in 1 2; do transcript 0 24000 0 > "listener$listener"; done
 for listener in 3 4 5; do transcript 0 4800 0 > "listener$listener"; done
-"$PROGRAM" listener? > out
+merge
 grep -v '^#' out | grep . | cmp listener3 -
-[ "$(grep '^#   ' out | sed 's/ after .*:/:/')" = '#   stretch left out: 19200 words' ]
+expect_equal "$(grep '^#   ' out | sed 's/ after .*:/:/')" '#   stretch left out: 19200 words'

@@ -1,6 +1,6 @@
 #!/bin/sh
 # Merges long recordings in house style, where the listeners typed the same words or different ones.
-set -eu
+. "$(dirname "$0")/helpers.sh"
 
 awk 'BEGIN {
   print "CAPT: = Captain:"
@@ -9,21 +9,21 @@ awk 'BEGIN {
 
 # Prints a day's recording, with NAME as its speaker and PREFIX before each word's number.
 transcript() {
-  awk -v name="$1" -v prefix="$2" 'BEGIN {
+  awk -v name="$1" -v prefix="$2" "$awk_mark"' BEGIN {
     for (line = 0; line < 25000; line++) {
-      printf "[%02d:%02d:%02d] %s:", 1 + line / 3600, line / 60 % 60, line % 60, name
+      printf "%s %s:", mark(line), name
       for (at = 0; at < 8; at++) printf " %s%d", prefix, (8 * line + at) % 5000
       printf "\n"
     }
   }'
 }
 
-# One listener in five writes in house style.
+begin_check "one listener's first writings are printed for a panel of five"
 transcript CAPT w > listener1
 for listener in 2 3; do transcript Captain x > "listener$listener"; done
 for listener in 4 5; do transcript Captain 'word ' > "listener$listener"; done
-{ cat listener1; printf '\n# Nothing needs another listen.\n'; } > expected
-"$PROGRAM" --house-style --glossary glossary listener? > out
+{ cat listener1; empty_list; } > expected
+merge --house-style --glossary glossary
 cmp expected out
 
 # Prints 200,000 words with no times. LISTENER names the wrong speaker inside one writing in five.
@@ -40,7 +40,8 @@ misnamed() {
   }'
 }
 
+begin_check "wrong names inside writings add no word"
 for listener in 1 2 3 4 5; do misnamed "$listener" > "listener$listener"; done
-{ misnamed 0; printf '\n# Nothing needs another listen.\n'; } > expected
-"$PROGRAM" --house-style --glossary glossary listener? > out
+{ misnamed 0; empty_list; } > expected
+merge --house-style --glossary glossary
 cmp expected out
