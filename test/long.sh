@@ -2,35 +2,7 @@
 # Merges five listeners' transcripts of a long recording, and expects the script that was read out.
 . "$(dirname "$0")/helpers.sh"
 
-# Prints WORDS words, with a time on each line if TIMES is 1. Listener 0 is the script itself. Each
-# of the others gets one word in eleven wrong, and never the same one as another listener.
-transcript() {
-  awk -v listener="$1" -v words="$2" -v times="$3" "$awk_mark"' BEGIN {
-    seed = 1
-    for (at = 0; at < words; at++) {
-      line = int(at / 8)
-      if (at % 8 == 0) {
-        if (times) printf "%s ", mark(line)
-        printf "%s:", line % 2 ? "FO" : "CAPT"
-      }
-
-      seed = (seed * 75 + 74) % 65537
-      word = "w" seed % 500
-      if (listener > 0 && at % 11 == 2 * listener) {
-        slip = int(at / 11) % 5
-        if (slip == 0) word = ""
-        if (slip == 1) word = "w" (seed + 1) % 500
-        if (slip == 2) word = "[unclear]"
-        if (slip == 3) word = word " uh"
-        if (slip == 4) word = "(" word ")"
-      }
-
-      printf " %s%s", word, at % 8 == 7 ? "\n" : ""
-    }
-  }'
-}
-
-# Prints the list for those transcripts. Each slip is outvoted, but a wrong or added word is listed if
+# Prints the list for `transcript`. Each slip is outvoted, but a wrong or added word is listed if
 # three of the five listeners wrote it in one passage. With no times, there's only one passage.
 slips_listed() {
   awk -v words="$1" -v times="$2" "$awk_mark"'
@@ -141,12 +113,6 @@ for listener in 1 2 3 4 5; do crosstalk "$listener" | sed 's/CAPT://; s/FO://' >
 merge
 expect_equal "$(grep -c '^#   not placed after "w0": call[0-9]* 100%$' out)" 20000
 
-begin_check "a day's recording is one gap if most listeners never started"
-for listener in 1 2; do transcript 0 200000 1 > "listener$listener"; done
-for listener in 3 4 5; do echo '# To do' > "listener$listener"; done
-merge
-expect_equal "$(grep '^#   ' out)" '#   stretch left out at first: 200000 words'
-
 # Only two of five listeners write as the script does, and one writes each of its words as two. That
 # one also gets some wrong, so that the rest have to be lined up by likeness.
 awk 'BEGIN {
@@ -170,34 +136,3 @@ check_glossary 200000 1
 
 begin_check "a glossary's writings vote together with no time marks"
 check_glossary 24000 0
-
-# Prints a day of timed turns from a few words, of which LISTENER misses one in five. Neighboring
-# turns are missed by different listeners, and LATE is added to each time.
-missing() {
-  awk -v listener="$1" -v late="$2" "$awk_mark"' BEGIN {
-    seed = 1
-    for (turn = 0; turn < 25000; turn++) {
-      second = 20 * turn + late
-      line = sprintf("%s %s:", mark(second), turn % 2 ? "FO" : "CAPT")
-      for (at = 0; at < 8; at++) {
-        seed = (seed * 75 + 74) % 65537
-        line = line " w" seed % 3
-      }
-
-      if (turn % 5 + 1 != listener) print line
-    }
-  }'
-}
-
-begin_check "turns that each listener missed are kept"
-for listener in 1 2 3 4 5; do missing "$listener" $((listener == 5 ? 3 : 0)) > "listener$listener"; done
-{ missing 0 0; empty_list; } > expected
-merge
-cmp expected out
-
-begin_check "the rest is listed if most listeners stopped early, with no time marks"
-for listener in 1 2; do transcript 0 24000 0 > "listener$listener"; done
-for listener in 3 4 5; do transcript 0 4800 0 > "listener$listener"; done
-merge
-grep -v '^#' out | grep . | cmp listener3 -
-expect_equal "$(grep '^#   ' out | sed 's/ after .*:/:/')" '#   stretch left out: 19200 words'

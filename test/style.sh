@@ -8,7 +8,7 @@ awk 'BEGIN {
 }' > glossary
 
 # Prints a day's recording, with NAME as its speaker and PREFIX before each word's number.
-transcript() {
+written_as() {
   awk -v name="$1" -v prefix="$2" "$awk_mark"' BEGIN {
     for (line = 0; line < 25000; line++) {
       printf "%s %s:", mark(line), name
@@ -19,9 +19,9 @@ transcript() {
 }
 
 begin_check "one listener's first writings are printed for a panel of five"
-transcript CAPT w > listener1
-for listener in 2 3; do transcript Captain x > "listener$listener"; done
-for listener in 4 5; do transcript Captain 'word ' > "listener$listener"; done
+written_as CAPT w > listener1
+for listener in 2 3; do written_as Captain x > "listener$listener"; done
+for listener in 4 5; do written_as Captain 'word ' > "listener$listener"; done
 { cat listener1; empty_list; } > expected
 merge --house-style --glossary glossary
 cmp expected out
