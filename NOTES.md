@@ -33,19 +33,16 @@ explains the terms, and gives the limits of rules 7 to 10.
     percentage, or which points are listed.
 
 ## Other rules that a user would notice
-- A time mark is shared if every listener wrote exactly the same time.
 - A tie between words that everyone doubted is shown as `{fifteen|fifty}`, with no second mark.
 - Case, and punctuation or quotes around a word, are ignored in comparing it. A sign or a point
-  before a digit counts, so `-5` isn't `5`. `15` and `fifteen` are different words, unless a glossary
-  has them in one entry.
+  before a digit counts, so `-5` isn't `5`.
 - A word is spelled as most of its confidence spelled it. Level spellings go by character order.
 - Punctuation that stands alone, or just outside a bracket, is dropped.
 - In deciding whether a bracket splits a word, each alternative is tried, and spaces just inside the
   brackets are ignored. Only a space, a speaker's colon or square brackets end a word, so `(go),(stop)`,
   `take-(off)` and `10:(30)` are refused.
-- `[ ] ( ) { } | ~ : #` can't be part of a word, except for a colon inside a number such as `10:30`.
-  A number starts with a digit, after any punctuation, so `P1:250` is a speaker and a word.
-  Control characters are refused. So is a line that starts with `#` and a digit, as in `#2 engine`.
+- `[ ] ( ) { } | ~ : #` can't be part of a word, except for a colon inside a number, which starts with
+  a digit after any punctuation. Control characters are refused.
 - Alternatives of several words are lined up and voted on a word at a time. So `{all right|right}`
   alone comes out as `{all|-} (right)`.
 - Equal shares are exact for up to 16 alternatives, and may be rounded down beyond that.
@@ -54,6 +51,7 @@ explains the terms, and gives the limits of rules 7 to 10.
 - `[unclear]` covers the missing words on both sides of it, as far as that listener's next word or
   time mark. Equal marks of unclear speech in a row are written once.
 - A single file is a panel of one.
+- Only the first mistake in each file is reported. On its line, a split word comes after any other.
 - A time that's repeated in a file counts once, at its first place. A time that isn't shared is
   dropped if it isn't later than the one before it in the result, or isn't earlier than a following
   one that most marked exactly.
@@ -111,7 +109,6 @@ With a glossary:
 - A writing is some words, one speaker or one sound. Punctuation alone is an empty writing.
 - `15 = 15` is accepted, and does nothing. `No. 2` and `no 2` are one writing, which may run past any
   mark that one of its copies has there.
-- Only a glossary's first mistake is reported, along with the first in each listener's file.
 - A word ends in `.`, `?` or `!` even if quotes follow the mark, or if the mark is just outside its
   round bracket, as in `(one).` A mark that stands alone doesn't stop a writing, and nor does `…`.
 - A repeated time stops a writing, as any other does. Naming the same speaker again doesn't, unless

@@ -34,24 +34,27 @@ test "merges the files, in any order" with scenarios {
 const readme: [u8] = embed "../README.md"
 const examples = embed "../examples/"
 
-test "README.md shows what its example prints" with scenarios {
+test "every command in README.md prints just what's shown below it" with scenarios {
   with_tool(() => {
-    for (name, contents) in examples { write_file(name, contents) }
-    result = run_command("ann.txt bob.txt cho.txt")
-    indented = result.stdout.lines().map(line => if line.is_empty() { "" } else { "    {line}" })
-    expect result.exit_code == 0 and indented.size > 10 and readme.contains(indented.join("\n"))
+    for (name, contents) in examples { write_file("examples/{name}", contents) }
+    text = readme.utf8() else panic("it's UTF-8")
+    sessions =
+      text.split_text("```").filter_map(block => block.strip_prefix("\n$ out/panel-merge "))
+    expect sessions.size == 5
+    for session in sessions {
+      (args, some(stdout)) = session.cut('\n') else panic("a command has a line of its own")
+      expect run_command(args) == CommandResult { stdout }
+    }
   })
 }
 
 test "README.md shows its glossary, and what that does" with scenarios {
   with_tool(() => {
     for (name, contents) in examples { write_file(name, contents) }
-    write_file("ann", "CAPT: Flaps 15")
-    write_file("bob", "Captain: Flaps fifteen")
-    write_file("cho", "Captain: Flaps one five")
-    expect run_command("--glossary terms.txt ann bob cho")
+    args = "--glossary terms.txt flaps1.txt flaps2.txt flaps3.txt"
+    expect run_command(args)
       == CommandResult { stdout: "Captain: Flaps 15\n\n# Nothing needs another listen.\n" }
-    expect run_command("--house-style --glossary terms.txt ann bob cho")
+    expect run_command("--house-style {args}")
       == CommandResult { stdout: "CAPT: Flaps 15\n\n# Nothing needs another listen.\n" }
     terms = scenarios.read_file("terms.txt") else panic("it's an example")
     expect readme.contains(terms.lines().map(line => "    {line}\n").join(""))

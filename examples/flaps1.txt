@@ -1,0 +1,1 @@
+CAPT: Flaps 15

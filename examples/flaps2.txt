@@ -1,0 +1,1 @@
+Captain: Flaps fifteen
