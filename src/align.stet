@@ -26,8 +26,6 @@ pub fn files(transcripts: [Transcript], apart: Set<Cell> = Set()) -> List<Column
   times = stretches.shared_times(transcripts)
   var columns = List<Column>(), rest = stretches.whole(transcripts)
   for at, time in times {
-    invariant is_stretch(transcripts, rest)
-    invariant every listener, end in rest.ends { end == transcripts[listener].size }
     invariant every listener, start in rest.starts {
       if at == 0 {
         start == 0

@@ -83,6 +83,7 @@ fn kept_items(transcripts: [Transcript], votes: [Vote]) -> List<List<Bool>> {
 
   var is_kept = transcripts.map(items => List.filled(items.size, false))
   for at, vote in votes {
+    // An item is flagged just if one of the votes so far keeps it.
     invariant every cell: Cell {
       if is_cell(transcripts, cell) {
         is_kept[cell.listener][cell.index]

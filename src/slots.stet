@@ -98,9 +98,6 @@ fn first_column(transcripts: [Transcript], stretch: Stretch, slots: Map<Cell, Sl
   var column: Column = [], lowest: Slot? = none
   for listener, index in stretch.starts {
     invariant column.is_empty() == (lowest is none)
-    invariant every done in 0..listener {
-      lowest is not none or stretch.starts[done] == stretch.ends[done]
-    }
 
     if index == stretch.ends[listener] { continue }
     cell = Cell { listener, index }

@@ -298,6 +298,7 @@ proof fn vote_is_as_heard(transcripts: [Transcript], held: Vote) {
         is_faithful(decision, written(transcripts, held.cells))
       }
     } by {
+      // The poll also has absent listeners' votes, but none of those is for a word.
       poll.blanks_back_no_word(transcripts, held.cells, is_unclear)
     }
   }
